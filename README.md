@@ -1,0 +1,2 @@
+# thinair
+Buttons in thin air: turns tracked fingertips into presses on floating panels, and pinches on distant ones.
