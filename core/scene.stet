@@ -1,0 +1,90 @@
+// The panels that hands can reach. Each is checked as it comes in.
+
+import vectors { vec3 }
+import ./surface { Surface, Vec2, Vec3, is_position, is_within }
+
+// A rectangle on a panel. Its center is measured from the panel's, with x right and y up. Its face
+// rests level with the panel, and it's pressed once it has been pushed in by `travel`.
+pub data Button { id: Text, center: Vec2, size: Vec2, travel: F64 = 0.008 }
+
+// A flat rectangle in space. `facing` points out of its front, toward the user, and `up` only has
+// to be roughly right. Where buttons overlap, the later one is on top.
+pub data Panel {
+  id: Text,
+  center: Vec3,
+  size: Vec2,
+  facing: Vec3 = vec3(0.0, 0.0, 1.0),
+  up: Vec3 = vec3(0.0, 1.0, 0.0),
+  buttons: List<Button> = [],
+}
+
+// Names one button of one panel.
+pub data Target { panel: Text, button: Text }
+
+// Why a panel was refused. A Text is the id of the button at fault.
+pub type BadPanel = center | size | orientation | button(Text) | duplicate_button(Text)
+
+pub BadPanel is Shown {
+  fn text(self) -> Text {
+    match self {
+      :center => "the panel's center has to be finite"
+      :size => "the panel's size has to be finite and above zero"
+      :orientation => "the panel's facing and up have to be directions that aren't parallel"
+      :button(id) => "button {id} needs a finite center, and a finite size and travel above zero"
+      :duplicate_button(id) => "the panel has two buttons called {id}"
+    }
+  }
+}
+
+// A panel that has been checked, with its place in space worked out.
+pub type Placed { pub readonly panel: Panel, pub readonly surface: Surface }
+
+pub type Scene { panels: Map<Text, Placed> }
+
+pub fn Scene.new() -> Scene { Scene { panels: Map() } }
+
+// Adds a panel, or replaces the one with the same id. That's how to move it or change its buttons.
+pub fn Scene.put(edit self, take panel: Panel) fails BadPanel {
+  if not is_position(panel.center) { fail :center }
+  if not is_size(panel.size) { fail :size }
+  surface = Surface.of(panel.center, panel.size, panel.facing, panel.up) else fail :orientation
+  check_buttons(panel.buttons)
+  id = panel.id
+  @panels[id] = Placed { panel, surface }
+}
+
+// Removes a panel and returns it, or returns none if there's no such panel.
+pub fn Scene.remove(edit self, id: Str) -> Panel? {
+  removed = @get(id)
+
+  // This keeps the others in order, which is what settles ties between them.
+  @panels.retain((other, _) => other != id)
+  removed
+}
+
+pub fn Scene.get(self, id: Str) -> Panel? { @panels.get(id)?.panel }
+
+// Returns the button on top at a point. Any part of one that's past the panel's edge is cut off.
+pub fn Placed.button_at(self, point: Vec2) -> read Button? {
+  if not @surface.contains(point) { return none }
+  @panel.buttons.last_where(button => button.contains(point))
+}
+
+pub fn Button.contains(self, point: Vec2, margin: F64 = 0.0) -> Bool {
+  is_within(@size, point - @center, margin)
+}
+
+// Whether a number can be a distance between two different places.
+pub fn is_length(x: F64) -> Bool { x > 0.0 and x.is_finite() }
+
+fn is_size(size: Vec2) -> Bool { is_length(size.x) and is_length(size.y) }
+
+fn check_buttons(buttons: [Button]) fails BadPanel {
+  var seen = Set<Text>()
+  for button in buttons {
+    is_sound = button.center.is_finite() and is_size(button.size) and is_length(button.travel)
+    if not is_sound { fail :button(button.id) }
+    if seen.has(button.id) { fail :duplicate_button(button.id) }
+    seen.add(button.id)
+  }
+}

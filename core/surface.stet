@@ -1,0 +1,43 @@
+// A flat rectangle in space, and the geometry of reaching it.
+//
+// A surface's own coordinates start at its center. Seen from the front, x runs right, y runs up,
+// and z is the height in front of it, so a point behind it has a negative z.
+
+import vectors { vec3 }
+
+pub type Vec2 = vectors.Vec2<F64>
+pub type Vec3 = vectors.Vec3<F64>
+
+pub type Surface { center: Vec3, right: Vec3, up: Vec3, normal: Vec3, size: Vec2 }
+
+// Whether a point is finite, and small enough that arithmetic on it stays finite.
+pub fn is_position(point: Vec3) -> Bool { point.length_squared().is_finite() }
+
+// Whether a rectangle around the origin, grown by `margin` on each side, holds a point.
+pub fn is_within(size: Vec2, point: Vec2, margin: F64) -> Bool {
+  point.x.abs() <= size.x / 2.0 + margin and point.y.abs() <= size.y / 2.0 + margin
+}
+
+// Returns none if `facing` and `up` don't settle which way the surface is turned.
+pub fn Surface.of(center: Vec3, size: Vec2, facing: Vec3, up: Vec3) -> Surface? {
+  normal = try facing.normalize()
+  across = (try up.normalize()).cross(normal)
+
+  // If the two are all but parallel, rounding would choose which way is right.
+  if across.length() < 1e-9 { return none }
+  right = try across.normalize()
+  Surface { center, right, up: normal.cross(right), normal, size }
+}
+
+pub fn Surface.to_local(self, point: Vec3) -> Vec3 {
+  offset = point - @center
+  vec3(offset.dot(@right), offset.dot(@up), offset.dot(@normal))
+}
+
+pub fn Surface.to_world(self, point: Vec2, height: F64 = 0.0) -> Vec3 {
+  @center + @right * point.x + @up * point.y + @normal * height
+}
+
+pub fn Surface.contains(self, point: Vec2, margin: F64 = 0.0) -> Bool {
+  is_within(@size, point, margin)
+}
