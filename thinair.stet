@@ -6,7 +6,10 @@ pub module
 
 must only panic explicitly
 
+import ./core/gesture
+import ./core/pointer
 import ./core/scene
+import ./core/settings
 import ./core/surface
 
 // These are std's vectors, so `vectors.vec2` and `vectors.vec3` make them.
@@ -18,3 +21,13 @@ pub type Panel = scene.Panel
 pub type Button = scene.Button
 pub type Target = scene.Target
 pub type BadPanel = scene.BadPanel
+
+pub type Pointer = pointer.Pointer
+pub type Settings = settings.Settings
+pub type BadSetting = settings.BadSetting
+pub type Hand = pointer.Hand
+
+pub type Event = gesture.Event
+pub type Reason = gesture.Reason
+pub type View = pointer.View
+pub type Push = pointer.Push

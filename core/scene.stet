@@ -39,7 +39,7 @@ pub BadPanel is Shown {
 // A panel that has been checked, with its place in space worked out.
 pub type Placed { pub readonly panel: Panel, pub readonly surface: Surface }
 
-pub type Scene { panels: Map<Text, Placed> }
+pub type Scene { internal readonly panels: Map<Text, Placed> }
 
 pub fn Scene.new() -> Scene { Scene { panels: Map() } }
 

@@ -1,0 +1,37 @@
+// Follows a fingertip toward the fronts of panels, and finds where it lands.
+
+import ./scene { Scene }
+import ./surface { Vec3 }
+
+// The panels that a fingertip could land on next, each with where the fingertip last was in its
+// coordinates. A panel gets here once the fingertip is well in front of it, and stays until the
+// fingertip reaches its plane. So a finger that comes through from behind can't press by trembling
+// at the surface.
+pub type Approaches { by_panel: Map<Text, Vec3> }
+
+// `at` is in the panel's coordinates, and `fraction` is how much of the step came before it.
+pub data Landing { panel: Text, at: Vec3, fraction: F64 }
+
+pub fn Approaches.new() -> Approaches { Approaches { by_panel: Map() } }
+
+// Moves the fingertip in a straight line to `tip`, and returns the first front that it crossed.
+pub fn Approaches.advance(edit self, scene: Scene, tip: Vec3, clearance: F64) -> Landing? {
+  var still_ahead = Map<Text, Vec3>(), first: Landing? = none
+  for id, placed in scene.panels {
+    before = @by_panel.get(id)
+    now = placed.surface.to_local(tip)
+    if now.z > clearance or (now.z > 0.0 and before is not none) {
+      still_ahead[id] = now
+    } else if before is some(from) and now.z <= 0.0 {
+      fraction = from.z / (from.z - now.z)
+      at = from.mix(now, fraction)
+      is_first = first is not some(other) or fraction <= other.fraction
+      if is_first and placed.surface.contains(at.xy()) {
+        first = Landing { panel: id, at, fraction }
+      }
+    }
+  }
+
+  @by_panel = still_ahead
+  first
+}

@@ -1,0 +1,34 @@
+// A hand's hold on one panel, from when it lands until it leaves.
+
+import ./gesture { Event, Gesture, Reason }
+import ./scene { Placed, Target }
+import ./surface { Surface, Vec2 }
+
+pub type Contact {
+  pub readonly panel: Text,
+  pub readonly surface: Surface,
+  pub readonly gesture: Gesture,
+
+  // How far the button can sink, or 0 if the contact has no button.
+  pub readonly travel: F64,
+}
+
+pub fn Contact.new(placed: Placed, point: Vec2) -> Contact {
+  panel = placed.panel.id
+  var contact = Contact { panel, surface: placed.surface, gesture: :inert, travel: 0.0 }
+  if placed.button_at(point) is some(button) {
+    contact.gesture = :touching(Target { panel, button: button.id })
+    contact.travel = button.travel
+  }
+
+  contact
+}
+
+pub fn Contact.press(edit self, edit events: List<Event>) { @gesture.press(edit events) }
+
+pub fn Contact.complete(edit self, edit events: List<Event>) { @gesture.complete(edit events) }
+
+pub fn Contact.cancel(edit self, reason: Reason, edit events: List<Event>) {
+  @gesture.cancel(reason, edit events)
+  @travel = 0.0
+}

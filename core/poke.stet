@@ -1,0 +1,40 @@
+// A fingertip that has gone into a panel from the front.
+
+import ./approach { Landing }
+import ./contact { Contact }
+import ./gesture { Event }
+import ./scene { Placed }
+import ./settings { Settings }
+import ./surface { Vec3 }
+
+// `tip` is where the fingertip last was, in the panel's coordinates.
+pub type Poke { pub contact: Contact, tip: Vec3 }
+
+pub fn Poke.new(placed: Placed, landing: Landing) -> Poke {
+  Poke { contact: Contact(placed, landing.at.xy()), tip: landing.at }
+}
+
+// Moves the fingertip to a point in space, and returns whether the poke goes on.
+pub fn Poke.follow(edit self, tip: Vec3, settings: Settings, edit events: List<Event>) -> Bool {
+  @tip = @contact.surface.to_local(tip)
+  if @tip.z > settings.clearance {
+    @contact.complete(edit events)
+    return false
+  }
+
+  if -@tip.z >= @contact.travel { @contact.press(edit events) }
+  if -@tip.z > @contact.travel + settings.push_through {
+    @contact.cancel(:pushed_through, edit events)
+    return false
+  }
+
+  true
+}
+
+// How far the button has sunk.
+pub fn Poke.depth(self) -> F64 { (-@tip.z).clamp(0.0, @contact.travel) }
+
+// Where the fingertip would be if the panel and its button were solid.
+pub fn Poke.held_tip(self) -> Vec3 {
+  @contact.surface.to_world(@tip.xy(), max(@tip.z, -@contact.travel))
+}

@@ -1,0 +1,27 @@
+// The distances and times that decide what a hand meant.
+
+import ./scene { is_length }
+
+pub data Settings {
+  // How far in front of a panel a finger has to come to end one poke and be ready for the next.
+  clearance: F64 = 0.005,
+
+  // A poke that goes this far past the bottom of its button, or past a bare panel, is given up.
+  push_through: F64 = 0.25,
+}
+
+// Names a setting that's out of range.
+pub data BadSetting { name: Text }
+
+pub BadSetting is Shown {
+  fn text(self) -> Text { "the setting {@name} is out of range" }
+}
+
+pub fn Settings.check(self) fails BadSetting {
+  check_that(is_length(@clearance), "clearance")
+  check_that(is_length(@push_through), "push_through")
+}
+
+fn check_that(is_in_range: Bool, name: Str) fails BadSetting {
+  if not is_in_range { fail BadSetting { name } }
+}

@@ -1,0 +1,96 @@
+import thinair { BadSetting, Panel, Pointer, Settings, Target }
+import vectors { vec3 }
+import ./rig { Rig, is_near, keypad, left, right }
+
+test "a poke presses on the way in, and activates on the way out" {
+  steps = each(1, 2, 7, 100)
+  var rig = Rig()
+  rig.trace([(0.05, 0.0, 0.2), (0.05, 0.0, -0.1)], steps)
+  expect rig.drain() == [:pressed(right)]
+  rig.trace([(0.05, 0.0, -0.1), (0.05, 0.0, 0.2)], steps)
+  expect rig.drain() == [:activated(right)]
+}
+
+test "a light touch sinks the button but doesn't press it" {
+  var rig = Rig()
+  rig.trace([(0.05, 0.0, 0.05), (0.05, 0.0, -0.003)])
+  expect rig.pointer.depth_of("pad", "right") == 0.003
+  expect rig.pointer.depth_of("pad", "left") == 0.0
+  rig.tip(0.05, 0.0, 0.05)
+  expect rig.drain() == [] and rig.pointer.view.push is none
+}
+
+test "the fingertip is held at the bottom of a button, or on a bare panel" {
+  (y, held) = each((0.0, -0.008), (0.15, 0.0))
+  var rig = Rig()
+  rig.trace([(0.05, y, 0.05), (0.05, y, -0.1)])
+  expect is_near(rig.pointer.view.fingertip, vec3(0.05, y, held))
+  expect rig.pointer.depth_of("pad", "right") == -held
+  rig.tip(0.05, y, 0.03)
+  expect rig.pointer.view.fingertip == vec3(0.05, y, 0.03)
+}
+
+test "a fast poke presses the button that it crossed, and not the one behind either sample" {
+  var rig = Rig()
+  rig.tip(0.03, 0.15, 0.2)
+  rig.tip(-0.03, -0.06, -0.15)
+  expect rig.drain() == [:pressed(left)]
+}
+
+test "a finger from behind presses nothing, even if it trembles at the surface" {
+  var rig = Rig()
+  rig.trace([(0.05, 0.0, -0.1), (0.05, 0.0, 0.004), (0.05, 0.0, -0.02), (0.05, 0.0, 0.1)])
+  expect rig.drain() == []
+}
+
+test "a finger that goes around the edge presses nothing, and isn't held" {
+  var rig = Rig()
+  rig.trace([(0.3, 0.0, 0.1), (0.3, 0.0, -0.02), (0.05, 0.0, -0.02)], each(1, 20))
+  expect rig.pointer.view.fingertip == vec3(0.05, 0.0, -0.02)
+  rig.tip(0.05, 0.0, 0.1)
+  expect rig.drain() == []
+}
+
+test "a finger that trembles in a button activates it once" {
+  var rig = Rig()
+  rig.tip(0.05, 0.0, 0.05)
+  for _ in 0..10 { rig.trace([(0.05, 0.0, -0.01), (0.05, 0.0, 0.004)]) }
+  rig.tip(0.05, 0.0, 0.05)
+  expect rig.drain() == [:pressed(right), :activated(right)]
+}
+
+test "a poke through two panels only presses the first" {
+  panels = [keypad(), keypad("behind", -0.03)]
+  var rig = Rig(each(panels, [panels[1], panels[0]]))
+  rig.trace([(0.05, 0.0, 0.1), (0.05, 0.0, -0.1), (0.05, 0.0, 0.1)], each(1, 20))
+  expect rig.drain() == [:pressed(right), :activated(right)]
+}
+
+test "of two panels in the same place, the later is poked" {
+  var rig = Rig([keypad("earlier"), keypad()])
+  rig.trace([(0.05, 0.0, 0.1), (0.05, 0.0, -0.1)])
+  expect rig.drain() == [:pressed(right)]
+}
+
+test "reaching right through a panel cancels the press, and frees the finger" {
+  var rig = Rig()
+  rig.trace([(0.05, 0.0, 0.1), (0.05, 0.0, -0.3)], each(1, 20))
+  expect rig.pointer.view.fingertip == vec3(0.05, 0.0, -0.3)
+  rig.trace([(0.05, 0.0, -0.3), (0.05, 0.0, 0.1)])
+  expect rig.drain() == [:pressed(right), :canceled(right, :pushed_through)]
+}
+
+test "a panel that lies flat is poked from above" {
+  desk = Panel { ..keypad("desk"), facing: vec3(0.0, 1.0, 0.0), up: vec3(0.0, 0.0, -1.0) }
+  var rig = Rig([desk])
+  rig.trace([(-0.05, -0.1, 0.0), (-0.05, 0.1, 0.0)])
+  expect rig.drain() == []
+  rig.trace([(-0.05, 0.1, 0.0), (-0.05, -0.02, 0.0)])
+  expect rig.drain() == [:pressed(Target { panel: "desk", button: "left" })]
+}
+
+test "a distance that's out of range is refused by name" {
+  bad = each(0.0, -1.0, F64.infinity(), 0.0 / 0.0)
+  expect Pointer.new(Settings { clearance: bad }) fails BadSetting { name: "clearance" }
+  expect Pointer.new(Settings { push_through: bad }) fails BadSetting { name: "push_through" }
+}

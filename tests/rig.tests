@@ -1,0 +1,51 @@
+// A pointer and a scene for tests to move a hand through. It keeps the events that come out.
+
+import thinair { Button, Event, Hand, Panel, Pointer, Scene, Settings, Target, Vec3 }
+import vectors { vec2, vec3 }
+
+pub data Rig { pointer: Pointer, scene: Scene, events: List<Event> = [] }
+
+// A panel 40 cm square that faces +z. Two keys, each 10 cm square, meet at its center.
+pub fn keypad(id: Str = "pad", z: F64 = 0.0) -> Panel {
+  size = vec2(0.1, 0.1)
+  buttons: List<Button> = [
+    Button { id: "left", center: vec2(-0.05, 0.0), size },
+    Button { id: "right", center: vec2(0.05, 0.0), size },
+  ]
+
+  Panel { id, center: vec3(0.0, 0.0, z), size: vec2(0.4, 0.4), buttons }
+}
+
+pub const left = Target { panel: "pad", button: "left" }
+pub const right = Target { panel: "pad", button: "right" }
+
+pub fn Rig.new(panels: [Panel] = [keypad()], settings: Settings = Settings {}) -> Rig {
+  var scene = Scene.new()
+  for panel in panels { scene.put(panel) }
+  Rig { pointer: Pointer.new(settings), scene }
+}
+
+pub fn Rig.show(edit self, hand: Hand) { @events.append(@pointer.update(hand, @scene)) }
+
+// Puts the fingertip at a point, in one sample.
+pub fn Rig.tip(edit self, x: F64, y: F64, z: F64) { @show(Hand { index_tip: vec3(x, y, z) }) }
+
+// Moves the fingertip through some points, with `steps` samples from each to the next.
+pub fn Rig.trace(edit self, points: [(F64, F64, F64)], steps: Int = 20) {
+  path = points.map(((x, y, z)) => vec3(x, y, z))
+  for i, to in path {
+    if i > 0 {
+      for step in 1..steps {
+        at = path[i - 1].mix(to, F64(step) / F64(steps))
+        @tip(at.x, at.y, at.z)
+      }
+    }
+
+    @tip(to.x, to.y, to.z)
+  }
+}
+
+// Returns the events since the last call.
+pub fn Rig.drain(edit self) -> List<Event> { replace(edit @events, []) }
+
+pub fn is_near(a: Vec3?, b: Vec3) -> Bool { a is some(point) and (point - b).length() < 1e-9 }
