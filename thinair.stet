@@ -7,6 +7,7 @@ pub module
 must only panic explicitly
 
 import ./core/gesture
+import ./core/hand
 import ./core/pointer
 import ./core/scene
 import ./core/settings
@@ -25,9 +26,11 @@ pub type BadPanel = scene.BadPanel
 pub type Pointer = pointer.Pointer
 pub type Settings = settings.Settings
 pub type BadSetting = settings.BadSetting
-pub type Hand = pointer.Hand
+pub type Hand = hand.Hand
+pub type BadSample = pointer.BadSample
 
 pub type Event = gesture.Event
 pub type Reason = gesture.Reason
 pub type View = pointer.View
+pub type Tracking = pointer.Tracking
 pub type Push = pointer.Push

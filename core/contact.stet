@@ -26,7 +26,10 @@ pub fn Contact.new(placed: Placed, point: Vec2) -> Contact {
 
 pub fn Contact.press(edit self, edit events: List<Event>) { @gesture.press(edit events) }
 
-pub fn Contact.complete(edit self, edit events: List<Event>) { @gesture.complete(edit events) }
+// Ends the contact because the hand has let go. That only completes a press if it was seen to.
+pub fn Contact.release(edit self, was_seen: Bool, edit events: List<Event>) {
+  if was_seen { @gesture.complete(edit events) } else { @cancel(:tracking_lost, edit events) }
+}
 
 pub fn Contact.cancel(edit self, reason: Reason, edit events: List<Event>) {
   @gesture.cancel(reason, edit events)

@@ -9,7 +9,10 @@ pub type Event =
   | activated(Target)  // The press was completed, so do what the button says.
   | canceled(Target, Reason)
 
-pub type Reason = pushed_through
+pub type Reason =
+  | pushed_through
+  | tracking_lost  // The hand was lost for longer than the grace period, or let go while unseen.
+  | reset
 
 // A gesture gets its button as it lands, and can lose it but never gain another.
 pub type Gesture = inert | touching(Target) | pressing(Target)

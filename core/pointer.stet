@@ -1,26 +1,44 @@
 // Follows one hand from sample to sample.
 
 import ./approach { Approaches }
-import ./gesture { Event }
+import ./gesture { Event, Reason }
+import ./hand { Hand }
 import ./poke { Poke }
 import ./scene { Scene, Target }
 import ./settings { BadSetting, Settings }
 import ./surface { Vec3 }
 
-// One sample of a hand.
-pub data Hand { index_tip: Vec3 }
+pub type Tracking =
+  | tracked
+  | interrupted  // The hand is unseen but within its grace period, and the view stays as it was.
+  | lost
 
 // A button that's being touched or pressed, and how far it has sunk.
 pub data Push { target: Target, depth: F64 }
 
 // What to draw for a hand.
 pub data View {
+  tracking: Tracking = :lost,
   fingertip: Vec3? = none,  // During a poke, it's held at the surface.
   push: Push? = none,
 }
 
+// Why a sample was refused.
+pub type BadSample = time_went_back | confidence_out_of_range
+
+pub BadSample is Shown {
+  fn text(self) -> Text {
+    match self {
+      :time_went_back => "a sample's time can't be before the last one's"
+      :confidence_out_of_range => "a hand's confidence has to be from 0 to 1"
+    }
+  }
+}
+
 pub type Pointer {
   settings: Settings,
+  last_update: Duration? = none,
+  last_seen: Duration? = none,
   approaches: Approaches = Approaches.new(),
   poke: Poke? = none,
   pub readonly view: View = View {},
@@ -31,22 +49,39 @@ pub fn Pointer.new(settings: Settings = Settings {}) -> Pointer fails BadSetting
   Pointer { settings }
 }
 
-// Takes the next sample, and returns what happened since the last one, in order.
-pub fn Pointer.update(edit self, hand: Hand, scene: Scene) -> List<Event> {
+// Takes the next sample, and returns what happened since the last one, in order. `now` is the
+// sample's time on any steady clock, and `hand` is none if the tracker has no hand to report.
+pub fn Pointer.update(edit self, now: Duration, hand: Hand?, scene: Scene) -> List<Event>
+    fails BadSample {
+  if @last_update is some(last) and now < last { fail :time_went_back }
+  if hand is some(given) and (given.confidence < 0.0 or given.confidence > 1.0) {
+    fail :confidence_out_of_range
+  }
+
+  @last_update = now
   var events = List<Event>()
 
-  // This runs during a poke too, so that panels behind the first are passed without being touched.
-  landing = @approaches.advance(scene, hand.index_tip, @settings.clearance)
-  if @poke is none and landing is some(landed) {
-    placed = scene.panels.get(landed.panel) else panic("a landing is on one of the scene's panels")
-    @poke = Poke(placed, landed)
+  // This comes first because a hand that's back too late has been lost, even with no call between.
+  if @last_seen is some(seen) and now - seen > @settings.grace {
+    @forget_hand(:tracking_lost, edit events)
   }
 
-  if edit @poke is some(poke) and not poke.follow(hand.index_tip, @settings, edit events) {
-    @poke = none
+  if hand is some(given) and given.is_tracked(@settings.min_confidence) {
+    @follow(given, scene, edit events)
+    @last_seen = now
+  } else if @view.tracking is :tracked {
+    @view.tracking = :interrupted
   }
 
-  @view = @view_of(hand)
+  events
+}
+
+// Cancels whatever the hand is doing, and forgets where it was and what time it is. Call this when
+// the hand jumps without moving, as when the user teleports, or when the app loses focus.
+pub fn Pointer.reset(edit self) -> List<Event> {
+  var events = List<Event>()
+  @forget_hand(:reset, edit events)
+  @last_update = none
   events
 }
 
@@ -56,8 +91,35 @@ pub fn Pointer.depth_of(self, panel: Str, button: Str) -> F64 {
   if push.target.panel == panel and push.target.button == button { push.depth } else { 0.0 }
 }
 
+fn Pointer.forget_hand(edit self, reason: Reason, edit events: List<Event>) {
+  if edit @poke is some(poke) { poke.contact.cancel(reason, edit events) }
+  self = Pointer { settings: @settings, last_update: @last_update }
+}
+
+fn Pointer.follow(edit self, hand: Hand, scene: Scene, edit events: List<Event>) {
+  was_seen = @view.tracking is :tracked
+
+  // This runs during a poke too, so that panels behind the first are passed without being touched.
+  landing = @approaches.advance(scene, hand.index_tip, @settings.clearance)
+  if @poke is none and landing is some(landed) {
+    placed = scene.panels.get(landed.panel) else panic("a landing is on one of the scene's panels")
+    var poke = Poke(placed, landed)
+
+    // An unseen finger may have gone around the panel. It's still held there, but can't press.
+    if not was_seen { poke.contact.cancel(:tracking_lost, edit events) }
+    @poke = poke
+  }
+
+  if edit @poke is some(poke)
+      and not poke.follow(hand.index_tip, was_seen, @settings, edit events) {
+    @poke = none
+  }
+
+  @view = @view_of(hand)
+}
+
 fn Pointer.view_of(self, hand: Hand) -> View {
-  poke = @poke else return View { fingertip: hand.index_tip }
+  poke = @poke else return View { tracking: :tracked, fingertip: hand.index_tip }
   push = poke.contact.gesture.target().map(target => Push { target, depth: poke.depth() })
-  View { fingertip: poke.held_tip(), push }
+  View { tracking: :tracked, fingertip: poke.held_tip(), push }
 }

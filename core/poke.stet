@@ -14,11 +14,18 @@ pub fn Poke.new(placed: Placed, landing: Landing) -> Poke {
   Poke { contact: Contact(placed, landing.at.xy()), tip: landing.at }
 }
 
-// Moves the fingertip to a point in space, and returns whether the poke goes on.
-pub fn Poke.follow(edit self, tip: Vec3, settings: Settings, edit events: List<Event>) -> Bool {
+// Moves the fingertip to a point in space, and returns whether the poke goes on. `was_seen` is
+// false if the hand was lost on its way there.
+pub fn Poke.follow(
+  edit self,
+  tip: Vec3,
+  was_seen: Bool,
+  settings: Settings,
+  edit events: List<Event>,
+) -> Bool {
   @tip = @contact.surface.to_local(tip)
   if @tip.z > settings.clearance {
-    @contact.complete(edit events)
+    @contact.release(was_seen, edit events)
     return false
   }
 

@@ -8,6 +8,12 @@ pub data Settings {
 
   // A poke that goes this far past the bottom of its button, or past a bare panel, is given up.
   push_through: F64 = 0.25,
+
+  // A sample with less confidence than this counts as a lost hand.
+  min_confidence: F64 = 0.5,
+
+  // How long a hand can go unseen before its press is canceled. Samples have to come more often.
+  grace: Duration = 200ms,
 }
 
 // Names a setting that's out of range.
@@ -20,6 +26,8 @@ pub BadSetting is Shown {
 pub fn Settings.check(self) fails BadSetting {
   check_that(is_length(@clearance), "clearance")
   check_that(is_length(@push_through), "push_through")
+  check_that(0.0 <= @min_confidence <= 1.0, "min_confidence")
+  check_that(@grace > 0s, "grace")
 }
 
 fn check_that(is_in_range: Bool, name: Str) fails BadSetting {

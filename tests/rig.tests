@@ -3,7 +3,7 @@
 import thinair { Button, Event, Hand, Panel, Pointer, Scene, Settings, Target, Vec3 }
 import vectors { vec2, vec3 }
 
-pub data Rig { pointer: Pointer, scene: Scene, events: List<Event> = [] }
+pub data Rig { pointer: Pointer, scene: Scene, now: Duration = 0s, events: List<Event> = [] }
 
 // A panel 40 cm square that faces +z. Two keys, each 10 cm square, meet at its center.
 pub fn keypad(id: Str = "pad", z: F64 = 0.0) -> Panel {
@@ -25,10 +25,32 @@ pub fn Rig.new(panels: [Panel] = [keypad()], settings: Settings = Settings {}) -
   Rig { pointer: Pointer.new(settings), scene }
 }
 
-pub fn Rig.show(edit self, hand: Hand) { @events.append(@pointer.update(hand, @scene)) }
+// Gives the pointer a sample. They come every 10 ms.
+pub fn Rig.show(edit self, hand: Hand?) {
+  @now += 10ms
+  @events.append(@pointer.update(@now, hand, @scene))
+}
+
+// Hides the hand for a while.
+pub fn Rig.hide(edit self, time: Duration) {
+  for _ in 0..time / 10ms { @show(none) }
+}
+
+// A hand with its fingertip at a point.
+pub fn hand_at(x: F64, y: F64, z: F64) -> Hand {
+  Hand { index_tip: vec3(x, y, z), confidence: 1.0 }
+}
 
 // Puts the fingertip at a point, in one sample.
-pub fn Rig.tip(edit self, x: F64, y: F64, z: F64) { @show(Hand { index_tip: vec3(x, y, z) }) }
+pub fn Rig.tip(edit self, x: F64, y: F64, z: F64) { @show(hand_at(x, y, z)) }
+
+// Returns a rig whose finger is 2 cm into the right key, and has pressed it.
+pub fn pressing_right(panels: [Panel] = [keypad()]) -> Rig {
+  var rig = Rig(panels)
+  rig.trace([(0.05, 0.0, 0.05), (0.05, 0.0, -0.02)])
+  if rig.drain() != [:pressed(right)] { panic("the key should be pressed") }
+  rig
+}
 
 // Moves the fingertip through some points, with `steps` samples from each to the next.
 pub fn Rig.trace(edit self, points: [(F64, F64, F64)], steps: Int = 20) {

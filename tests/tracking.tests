@@ -1,0 +1,95 @@
+import thinair { BadSetting, Hand, Pointer, Settings, View }
+import vectors { vec3 }
+import ./rig { Rig, hand_at, keypad, pressing_right, right }
+
+test "a press outlasts a brief loss, and stays as it was drawn" {
+  var rig = pressing_right()
+  before = rig.pointer.view
+  rig.hide(190ms)
+  expect rig.pointer.view == View { ..before, tracking: :interrupted }
+  rig.tip(0.05, 0.0, -0.02)
+  expect rig.pointer.view == before and rig.drain() == []
+  rig.tip(0.05, 0.0, 0.05)
+  expect rig.drain() == [:activated(right)]
+}
+
+test "a press is canceled just after the grace period, however the hand was lost" {
+  // Each of these would complete the press if it were believed.
+  withdrawn = hand_at(0.05, 0.0, 0.05)
+  unseen: List<Hand?> = [
+    none,
+    Hand { ..withdrawn, confidence: 0.49 },
+    Hand { ..withdrawn, confidence: 0.0 / 0.0 },
+    hand_at(0.0 / 0.0, 0.0, 0.05),
+    hand_at(0.05, 0.0, F64.infinity()),
+  ]
+
+  sample = unseen[each(0..unseen.size)]
+  var rig = pressing_right()
+  for _ in 0..20 { rig.show(sample) }
+  expect rig.drain() == []
+  rig.show(sample)
+  expect rig.drain() == [:canceled(right, :tracking_lost)]
+  expect rig.pointer.view == View {}
+  rig.trace([(0.05, 0.0, -0.02), (0.05, 0.0, 0.05)])
+  expect rig.drain() == []
+}
+
+test "a finger that left while it was unseen cancels its press" {
+  var rig = pressing_right()
+  rig.hide(each(10ms, 190ms))
+  rig.tip(0.05, 0.0, 0.05)
+  expect rig.drain() == [:canceled(right, :tracking_lost)]
+}
+
+test "a long wait between calls is a loss too" {
+  var rig = pressing_right()
+  rig.now += each(191ms, 1_000_000h)
+  rig.tip(0.05, 0.0, each(0.05, -0.02))
+  expect rig.drain() == [:canceled(right, :tracking_lost)]
+}
+
+test "a finger that went in while it was unseen presses nothing, there or behind" {
+  var rig = Rig([keypad(), keypad("behind", -0.05)])
+  rig.tip(0.05, 0.0, 0.02)
+  rig.hide(50ms)
+  rig.trace([(0.05, 0.0, -0.02), (0.05, 0.0, -0.1), (0.05, 0.0, 0.05)])
+  expect rig.drain() == []
+}
+
+test "an approach outlasts a brief loss" {
+  var rig = Rig()
+  rig.tip(0.05, 0.0, 0.02)
+  rig.hide(50ms)
+  rig.trace([(0.05, 0.0, 0.002), (0.05, 0.0, -0.02)])
+  expect rig.drain() == [:pressed(right)]
+}
+
+test "a hand with just enough confidence is tracked" {
+  var rig = Rig()
+  rig.show(Hand { ..hand_at(0.0, 0.0, 1.0), confidence: 0.5 })
+  expect rig.pointer.view.tracking == :tracked
+  expect rig.pointer.view.fingertip == vec3(0.0, 0.0, 1.0)
+}
+
+test "a reset cancels the press, and lets the clock start again" {
+  var rig = pressing_right()
+  expect rig.pointer.reset() == [:canceled(right, :reset)]
+  rig.now = 0s
+  rig.tip(0.05, 0.0, 0.05)
+  expect rig.drain() == []
+}
+
+test "a bad sample is refused, and changes nothing" {
+  var rig = pressing_right()
+  withdrawn = hand_at(0.05, 0.0, 0.05)
+  expect rig.pointer.update(rig.now - 1us, withdrawn, rig.scene) fails :time_went_back
+  unsure = Hand { ..withdrawn, confidence: each(-0.1, 1.1) }
+  expect rig.pointer.update(rig.now + 1h, unsure, rig.scene) fails :confidence_out_of_range
+  expect rig.pointer.update(rig.now, withdrawn, rig.scene) == [:activated(right)]
+}
+
+test "a tracking setting that's out of range is refused by name" {
+  expect Pointer.new(Settings { grace: 0s }) fails BadSetting { name: "grace" }
+  expect Pointer.new(Settings { min_confidence: 1.5 }) fails BadSetting { name: "min_confidence" }
+}
