@@ -1,13 +1,16 @@
 // Follows a fingertip toward the fronts of panels, and finds where it lands.
 
 import ./scene { Scene }
-import ./surface { Vec3 }
+import ./settings { Settings }
+import ./surface { Surface, Vec3 }
 
-// The panels that a fingertip could land on next, each with where the fingertip last was in its
-// coordinates. A panel gets here once the fingertip is well in front of it, and stays until the
-// fingertip reaches its plane. So a finger that comes through from behind can't press by trembling
-// at the surface.
-pub type Approaches { by_panel: Map<Text, Vec3> }
+// Where a panel was at the last sample, and where the fingertip was in that panel's coordinates.
+type Approach { surface: Surface, tip: Vec3 }
+
+// The panels that a fingertip could land on next. A panel gets here once the fingertip is well in
+// front of it, and stays until the fingertip reaches its plane. So a finger that comes through from
+// behind can't press by trembling at the surface.
+pub type Approaches { by_panel: Map<Text, Approach> }
 
 // `at` is in the panel's coordinates, and `fraction` is how much of the step came before it.
 pub data Landing { panel: Text, at: Vec3, fraction: F64 }
@@ -15,13 +18,14 @@ pub data Landing { panel: Text, at: Vec3, fraction: F64 }
 pub fn Approaches.new() -> Approaches { Approaches { by_panel: Map() } }
 
 // Moves the fingertip in a straight line to `tip`, and returns the first front that it crossed.
-pub fn Approaches.advance(edit self, scene: Scene, tip: Vec3, clearance: F64) -> Landing? {
-  var still_ahead = Map<Text, Vec3>(), first: Landing? = none
+// The line is straight as each panel sees it, so one that's worn or carried can be poked too.
+pub fn Approaches.advance(edit self, scene: Scene, tip: Vec3, settings: Settings) -> Landing? {
+  var still_ahead = Map<Text, Approach>(), first: Landing? = none
   for id, placed in scene.panels {
-    before = @by_panel.get(id)
+    before = @last_tip(id, placed.surface, settings)
     now = placed.surface.to_local(tip)
-    if now.z > clearance or (now.z > 0.0 and before is not none) {
-      still_ahead[id] = now
+    if now.z > settings.clearance or (now.z > 0.0 and before is not none) {
+      still_ahead[id] = Approach { surface: placed.surface, tip: now }
     } else if before is some(from) and now.z <= 0.0 {
       fraction = from.z / (from.z - now.z)
       at = from.mix(now, fraction)
@@ -34,4 +38,9 @@ pub fn Approaches.advance(edit self, scene: Scene, tip: Vec3, clearance: F64) ->
 
   @by_panel = still_ahead
   first
+}
+
+fn Approaches.last_tip(self, id: Str, surface: Surface, settings: Settings) -> Vec3? {
+  last = try @by_panel.get(id)
+  if surface.has_jumped_from(last.surface, settings.max_panel_step) { none } else { last.tip }
 }

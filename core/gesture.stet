@@ -11,6 +11,7 @@ pub type Event =
 
 pub type Reason =
   | pushed_through
+  | removed        // The button or its panel was removed, or the panel jumped.
   | tracking_lost  // The hand was lost for longer than the grace period, or let go while unseen.
   | reset
 

@@ -100,7 +100,7 @@ fn Pointer.follow(edit self, hand: Hand, scene: Scene, edit events: List<Event>)
   was_seen = @view.tracking is :tracked
 
   // This runs during a poke too, so that panels behind the first are passed without being touched.
-  landing = @approaches.advance(scene, hand.index_tip, @settings.clearance)
+  landing = @approaches.advance(scene, hand.index_tip, @settings)
   if @poke is none and landing is some(landed) {
     placed = scene.panels.get(landed.panel) else panic("a landing is on one of the scene's panels")
     var poke = Poke(placed, landed)
@@ -111,7 +111,7 @@ fn Pointer.follow(edit self, hand: Hand, scene: Scene, edit events: List<Event>)
   }
 
   if edit @poke is some(poke)
-      and not poke.follow(hand.index_tip, was_seen, @settings, edit events) {
+      and not poke.follow(hand.index_tip, was_seen, scene, @settings, edit events) {
     @poke = none
   }
 

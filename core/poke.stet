@@ -3,7 +3,7 @@
 import ./approach { Landing }
 import ./contact { Contact }
 import ./gesture { Event }
-import ./scene { Placed }
+import ./scene { Placed, Scene }
 import ./settings { Settings }
 import ./surface { Vec3 }
 
@@ -20,9 +20,11 @@ pub fn Poke.follow(
   edit self,
   tip: Vec3,
   was_seen: Bool,
+  scene: Scene,
   settings: Settings,
   edit events: List<Event>,
 ) -> Bool {
+  @contact.refresh(scene, settings, edit events)
   @tip = @contact.surface.to_local(tip)
   if @tip.z > settings.clearance {
     @contact.release(was_seen, edit events)
@@ -43,5 +45,6 @@ pub fn Poke.depth(self) -> F64 { (-@tip.z).clamp(0.0, @contact.travel) }
 
 // Where the fingertip would be if the panel and its button were solid.
 pub fn Poke.held_tip(self) -> Vec3 {
-  @contact.surface.to_world(@tip.xy(), max(@tip.z, -@contact.travel))
+  height = if @contact.is_detached { @tip.z } else { max(@tip.z, -@contact.travel) }
+  @contact.surface.to_world(@tip.xy(), height)
 }

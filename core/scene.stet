@@ -70,6 +70,10 @@ pub fn Placed.button_at(self, point: Vec2) -> read Button? {
   @panel.buttons.last_where(button => button.contains(point))
 }
 
+pub fn Placed.button(self, id: Str) -> read Button? {
+  @panel.buttons.first_where(button => button.id == id)
+}
+
 pub fn Button.contains(self, point: Vec2, margin: F64 = 0.0) -> Bool {
   is_within(@size, point - @center, margin)
 }

@@ -8,6 +8,9 @@ import vectors { vec3 }
 pub type Vec2 = vectors.Vec2<F64>
 pub type Vec3 = vectors.Vec3<F64>
 
+// Two directions that are this far apart, as unit vectors, differ by 30 degrees.
+const max_turn = 0.5176
+
 pub type Surface { center: Vec3, right: Vec3, up: Vec3, normal: Vec3, size: Vec2 }
 
 // Whether a point is finite, and small enough that arithmetic on it stays finite.
@@ -40,4 +43,11 @@ pub fn Surface.to_world(self, point: Vec2, height: F64 = 0.0) -> Vec3 {
 
 pub fn Surface.contains(self, point: Vec2, margin: F64 = 0.0) -> Bool {
   is_within(@size, point, margin)
+}
+
+// Whether the surface moved or turned too much, since the last sample, to have traveled there.
+pub fn Surface.has_jumped_from(self, before: Surface, max_step: F64) -> Bool {
+  (@center - before.center).length() > max_step
+    or (@normal - before.normal).length() > max_turn
+    or (@right - before.right).length() > max_turn
 }
