@@ -1,33 +1,39 @@
 // A hand's hold on one panel, from when it lands until it leaves.
 
 import ./gesture { Event, Gesture, Reason }
-import ./scene { Placed, Scene, Target }
+import ./scene { Button, Placed, Scene, Target }
 import ./settings { Settings }
+import ./stroke { Stroke }
 import ./surface { Surface, Vec2 }
 
 pub type Contact {
   pub readonly panel: Text,
   pub readonly surface: Surface,
   pub readonly gesture: Gesture,
-
-  // How far the button can sink, or 0 if the contact has no button.
-  pub readonly travel: F64,
+  button: Button?,  // The shape of the gesture's button, as the caller last gave it.
+  stroke: Stroke,
 
   // If the panel goes, the contact carries on against the place where it was. That keeps the rest
   // of the same poke from pressing whatever was behind it.
   pub readonly is_detached: Bool = false,
 }
 
-pub fn Contact.new(placed: Placed, point: Vec2) -> Contact {
+pub fn Contact.new(placed: Placed, stroke: Stroke) -> Contact {
   panel = placed.panel.id
-  var contact = Contact { panel, surface: placed.surface, gesture: :inert, travel: 0.0 }
-  if placed.button_at(point) is some(button) {
-    contact.gesture = :touching(Target { panel, button: button.id })
-    contact.travel = button.travel
+  button = placed.button_at(stroke.start)
+  gesture: Gesture = if button is some(found) {
+    :touching(Target { panel, button: found.id })
+  } else {
+    :inert
   }
 
-  contact
+  Contact { panel, surface: placed.surface, gesture, button, stroke }
 }
+
+// How far the button can sink, or 0 if the contact has no button.
+pub fn Contact.travel(self) -> F64 { @button?.travel else 0.0 }
+
+pub fn Contact.is_on_panel(self) -> Bool { @surface.contains(@stroke.point, @stroke.slop) }
 
 // Catches up with whatever the caller has done to the panel and its button.
 pub fn Contact.refresh(edit self, scene: Scene, settings: Settings, edit events: List<Event>) {
@@ -37,15 +43,29 @@ pub fn Contact.refresh(edit self, scene: Scene, settings: Settings, edit events:
       and not placed.surface.has_jumped_from(@surface, settings.max_panel_step) {
     @surface = placed.surface
     target = @gesture.target() else return
-    if placed.button(target.button) is some(button) {
-      @travel = button.travel
-    } else {
-      @cancel(:removed, edit events)
-    }
+    @button = placed.button(target.button)
+    if @button is none { @cancel(:removed, edit events) }
   } else {
     @cancel(:removed, edit events)
     @is_detached = true
   }
+}
+
+// Moves the hand over the panel. `level` is as a Stroke takes it.
+pub fn Contact.slide(edit self, at: Vec2, level: F64, edit events: List<Event>) {
+  @stroke.follow(at, level)
+  @judge_stroke(edit events)
+}
+
+// Says where a finger came out of the panel.
+pub fn Contact.exit(edit self, at: Vec2, edit events: List<Event>) {
+  @stroke.exit(at)
+  @judge_stroke(edit events)
+}
+
+fn Contact.judge_stroke(edit self, edit events: List<Event>) {
+  is_off_button = @button is some(button) and not button.contains(@stroke.point, @stroke.slop)
+  if is_off_button or not @is_on_panel() { @cancel(:slid_off, edit events) }
 }
 
 pub fn Contact.press(edit self, edit events: List<Event>) { @gesture.press(edit events) }
@@ -57,5 +77,5 @@ pub fn Contact.release(edit self, was_seen: Bool, edit events: List<Event>) {
 
 pub fn Contact.cancel(edit self, reason: Reason, edit events: List<Event>) {
   @gesture.cancel(reason, edit events)
-  @travel = 0.0
+  @button = none
 }

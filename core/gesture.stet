@@ -10,6 +10,7 @@ pub type Event =
   | canceled(Target, Reason)
 
 pub type Reason =
+  | slid_off
   | pushed_through
   | removed        // The button or its panel was removed, or the panel jumped.
   | tracking_lost  // The hand was lost for longer than the grace period, or let go while unseen.

@@ -103,7 +103,7 @@ fn Pointer.follow(edit self, hand: Hand, scene: Scene, edit events: List<Event>)
   landing = @approaches.advance(scene, hand.index_tip, @settings)
   if @poke is none and landing is some(landed) {
     placed = scene.panels.get(landed.panel) else panic("a landing is on one of the scene's panels")
-    var poke = Poke(placed, landed)
+    var poke = Poke(placed, landed, @settings.poke_slop)
 
     // An unseen finger may have gone around the panel. It's still held there, but can't press.
     if not was_seen { poke.contact.cancel(:tracking_lost, edit events) }

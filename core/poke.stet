@@ -5,13 +5,18 @@ import ./contact { Contact }
 import ./gesture { Event }
 import ./scene { Placed, Scene }
 import ./settings { Settings }
+import ./stroke { Stroke }
 import ./surface { Vec3 }
+
+// The sideways movement that each meter in or out excuses. It allows a poke to slant by 56 degrees.
+const max_slant = 1.5
 
 // `tip` is where the fingertip last was, in the panel's coordinates.
 pub type Poke { pub contact: Contact, tip: Vec3 }
 
-pub fn Poke.new(placed: Placed, landing: Landing) -> Poke {
-  Poke { contact: Contact(placed, landing.at.xy()), tip: landing.at }
+pub fn Poke.new(placed: Placed, landing: Landing, slop: F64) -> Poke {
+  point = landing.at.xy()
+  Poke { contact: Contact(placed, Stroke(point, point, 0.0, slop)), tip: landing.at }
 }
 
 // Moves the fingertip to a point in space, and returns whether the poke goes on. `was_seen` is
@@ -25,26 +30,37 @@ pub fn Poke.follow(
   edit events: List<Event>,
 ) -> Bool {
   @contact.refresh(scene, settings, edit events)
-  @tip = @contact.surface.to_local(tip)
-  if @tip.z > settings.clearance {
+  next = @contact.surface.to_local(tip)
+  has_left = next.z > settings.clearance
+
+  // What the finger did after it left isn't part of the poke.
+  @tip = if has_left {
+    @tip.mix(next, (settings.clearance - @tip.z) / (next.z - @tip.z))
+  } else {
+    next
+  }
+
+  @contact.slide(@tip.xy(), @tip.z * max_slant, edit events)
+  if has_left {
+    @contact.exit(@tip.xy(), edit events)
     @contact.release(was_seen, edit events)
     return false
   }
 
-  if -@tip.z >= @contact.travel { @contact.press(edit events) }
-  if -@tip.z > @contact.travel + settings.push_through {
+  if -@tip.z >= @contact.travel() { @contact.press(edit events) }
+  if -@tip.z > @contact.travel() + settings.push_through {
     @contact.cancel(:pushed_through, edit events)
     return false
   }
 
-  true
+  @contact.is_on_panel()
 }
 
 // How far the button has sunk.
-pub fn Poke.depth(self) -> F64 { (-@tip.z).clamp(0.0, @contact.travel) }
+pub fn Poke.depth(self) -> F64 { (-@tip.z).clamp(0.0, @contact.travel()) }
 
 // Where the fingertip would be if the panel and its button were solid.
 pub fn Poke.held_tip(self) -> Vec3 {
-  height = if @contact.is_detached { @tip.z } else { max(@tip.z, -@contact.travel) }
+  height = if @contact.is_detached { @tip.z } else { max(@tip.z, -@contact.travel()) }
   @contact.surface.to_world(@tip.xy(), height)
 }

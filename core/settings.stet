@@ -9,6 +9,9 @@ pub data Settings {
   // A poke that goes this far past the bottom of its button, or past a bare panel, is given up.
   push_through: F64 = 0.25,
 
+  // How far a poking finger can move sideways before that counts as sliding.
+  poke_slop: F64 = 0.012,
+
   // A panel that moves farther than this between two samples counts as removed and added again,
   // so that it can't press itself by jumping across a finger. So does one that turns 30 degrees.
   max_panel_step: F64 = 0.1,
@@ -30,6 +33,7 @@ pub BadSetting is Shown {
 pub fn Settings.check(self) fails BadSetting {
   check_that(is_length(@clearance), "clearance")
   check_that(is_length(@push_through), "push_through")
+  check_that(is_length(@poke_slop), "poke_slop")
   check_that(is_length(@max_panel_step), "max_panel_step")
   check_that(0.0 <= @min_confidence <= 1.0, "min_confidence")
   check_that(@grace > 0s, "grace")

@@ -93,5 +93,6 @@ test "a distance that's out of range is refused by name" {
   bad = each(0.0, -1.0, F64.infinity(), 0.0 / 0.0)
   expect Pointer.new(Settings { clearance: bad }) fails BadSetting { name: "clearance" }
   expect Pointer.new(Settings { push_through: bad }) fails BadSetting { name: "push_through" }
+  expect Pointer.new(Settings { poke_slop: bad }) fails BadSetting { name: "poke_slop" }
   expect Pointer.new(Settings { max_panel_step: bad }) fails BadSetting { name: "max_panel_step" }
 }

@@ -1,0 +1,37 @@
+// Tells sideways movement that's meant from the kind that comes with pressing.
+//
+// Nobody presses straight, so pressing excuses some sideways movement. Callers give a `level` with
+// each position, which says how far the press has gone, measured by the movement that it excuses.
+
+import ./surface { Vec2 }
+
+pub type Stroke {
+  pub readonly slop: F64,
+  pub readonly start: Vec2,
+  pub readonly point: Vec2,  // The start, plus all the movement that was meant.
+
+  // Movement is judged a stretch at a time, and this is where the current one began. Judging each
+  // sample alone would mostly judge the tracker's noise.
+  anchor: Vec2,
+  anchor_level: F64,
+}
+
+// Begins a stroke at `start`, with the hand now over `at`.
+pub fn Stroke.new(start: Vec2, at: Vec2, level: F64, slop: F64) -> Stroke {
+  Stroke { slop, start, point: start, anchor: at, anchor_level: level }
+}
+
+pub fn Stroke.follow(edit self, at: Vec2, level: F64) {
+  sideways = (at - @anchor).length()
+  excused = (level - @anchor_level).abs()
+  if max(sideways, excused) <= @slop { return }
+  if sideways > excused { @point += at - @anchor }
+  @anchor = at
+  @anchor_level = level
+}
+
+// Says where a finger came out. A poke comes out about where it went in, so one that comes out far
+// away was a swipe, however steeply it dipped.
+pub fn Stroke.exit(edit self, at: Vec2) {
+  if (at - @point).length() > 2.0 * @slop { @point = at }
+}

@@ -1,0 +1,55 @@
+import thinair { Panel }
+import vectors { vec2, vec3 }
+import ./rig { Rig, keypad, left, pressing_right, right }
+
+test "sliding to the next key cancels the first, and doesn't press the second" {
+  var rig = pressing_right()
+  rig.trace([(0.05, 0.0, -0.02), (-0.05, 0.0, -0.02), (-0.05, 0.0, 0.05)], each(1, 5, 100))
+  expect rig.drain() == [:canceled(right, :slid_off)]
+}
+
+test "sliding from the bare panel onto a key doesn't press it" {
+  var rig = Rig()
+  rig.trace([(0.05, 0.15, 0.05), (0.05, 0.15, -0.001), (0.05, 0.0, -0.001), (0.05, 0.0, -0.02)])
+  rig.tip(0.05, 0.0, 0.05)
+  expect rig.drain() == []
+}
+
+test "sliding within a key, or a little past its edge, keeps the press" {
+  var rig = pressing_right()
+  rig.trace([(0.05, 0.0, -0.02), (-0.01, 0.0, -0.02), (-0.01, 0.0, 0.05)], each(1, 5, 100))
+  expect rig.drain() == [:activated(right)]
+}
+
+test "a slanting poke keeps its key, though it ends up behind the next" {
+  var rig = Rig()
+  rig.trace([(-0.06, 0.0, 0.05), (0.07, 0.0, -0.08), (-0.06, 0.0, 0.05)], each(1, 5, 100))
+  expect rig.drain() == [:pressed(left), :activated(left)]
+}
+
+test "a swipe that dips steeply through a key doesn't activate it" {
+  var rig = Rig()
+  rig.trace([(-0.06, 0.0, 0.05), (0.04, 0.0, -0.05), (0.14, 0.0, 0.05)], each(1, 5, 100))
+  expect rig.drain() == [:pressed(left), :canceled(left, :slid_off)]
+}
+
+test "where a fast finger goes after it has left doesn't matter" {
+  var rig = pressing_right()
+  rig.tip(-0.15, 0.0, 0.3)
+  expect rig.drain() == [:activated(right)]
+}
+
+test "sliding off the panel frees the finger, even if the key overhangs it" {
+  var rig = pressing_right([Panel { ..keypad(), size: vec2(0.12, 0.4) }])
+  rig.trace([(0.05, 0.0, -0.02), (0.1, 0.0, -0.02)])
+  expect rig.drain() == [:canceled(right, :slid_off)]
+  expect rig.pointer.view.fingertip == vec3(0.1, 0.0, -0.02)
+}
+
+test "a key that's moved from under the finger cancels its press" {
+  var rig = pressing_right(), moved = keypad()
+  moved.buttons[1].center.y = 0.1
+  rig.scene.put(moved)
+  rig.tip(0.05, 0.0, 0.05)
+  expect rig.drain() == [:canceled(right, :slid_off)]
+}
