@@ -20,6 +20,7 @@ pub type Vec3 = surface.Vec3
 pub type Scene = scene.Scene
 pub type Panel = scene.Panel
 pub type Button = scene.Button
+pub type Scrolling = scene.Scrolling
 pub type Target = scene.Target
 pub type BadPanel = scene.BadPanel
 

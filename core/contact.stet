@@ -1,7 +1,7 @@
 // A hand's hold on one panel, from when it lands until it leaves.
 
 import ./gesture { Event, Gesture, Reason }
-import ./scene { Button, Placed, Scene, Target }
+import ./scene { Button, Placed, Scene, Scrolling, Target }
 import ./settings { Settings }
 import ./stroke { Stroke }
 import ./surface { Surface, Vec2 }
@@ -12,6 +12,8 @@ pub type Contact {
   pub readonly gesture: Gesture,
   button: Button?,  // The shape of the gesture's button, as the caller last gave it.
   stroke: Stroke,
+  scrolling: Scrolling,
+  scrolled_to: Vec2,  // How far along the stroke the caller has been told to scroll.
 
   // If the panel goes, the contact carries on against the place where it was. That keeps the rest
   // of the same poke from pressing whatever was behind it.
@@ -27,7 +29,15 @@ pub fn Contact.new(placed: Placed, stroke: Stroke) -> Contact {
     :inert
   }
 
-  Contact { panel, surface: placed.surface, gesture, button, stroke }
+  Contact {
+    panel,
+    surface: placed.surface,
+    gesture,
+    button,
+    stroke,
+    scrolling: placed.panel.scrolling,
+    scrolled_to: stroke.start,
+  }
 }
 
 // How far the button can sink, or 0 if the contact has no button.
@@ -42,30 +52,48 @@ pub fn Contact.refresh(edit self, scene: Scene, settings: Settings, edit events:
   if found is some(placed)
       and not placed.surface.has_jumped_from(@surface, settings.max_panel_step) {
     @surface = placed.surface
+    @scrolling = placed.panel.scrolling
     target = @gesture.target() else return
     @button = placed.button(target.button)
     if @button is none { @cancel(:removed, edit events) }
   } else {
     @cancel(:removed, edit events)
+    @scrolling = :off
     @is_detached = true
   }
 }
 
 // Moves the hand over the panel. `level` is as a Stroke takes it.
 pub fn Contact.slide(edit self, at: Vec2, level: F64, edit events: List<Event>) {
-  @stroke.follow(at, level)
+  if @gesture is :scrolling(_) { @stroke.drag(at) } else { @stroke.follow(at, level) }
   @judge_stroke(edit events)
 }
 
 // Says where a finger came out of the panel.
 pub fn Contact.exit(edit self, at: Vec2, edit events: List<Event>) {
+  if @gesture is :scrolling(_) { return }
   @stroke.exit(at)
   @judge_stroke(edit events)
 }
 
 fn Contact.judge_stroke(edit self, edit events: List<Event>) {
+  is_dragging = @scrolling.part_of(@stroke.point - @stroke.start).length() > @stroke.slop
+  if is_dragging and @gesture is not :scrolling(_) {
+    @gesture.start_scroll(@panel, edit events)
+    @button = none
+  }
+
+  if @gesture is :scrolling(_) { @report_scroll(edit events) }
   is_off_button = @button is some(button) and not button.contains(@stroke.point, @stroke.slop)
   if is_off_button or not @is_on_panel() { @cancel(:slid_off, edit events) }
+}
+
+// The first report makes up for the slop, and a hand that leaves the panel scrolls it to the edge.
+fn Contact.report_scroll(edit self, edit events: List<Event>) {
+  to = @surface.nearest(@stroke.point)
+  movement = @scrolling.part_of(to - @scrolled_to)
+  @scrolled_to = to
+  if movement != Vec2.zero() { events.push(:scrolled(@panel, movement)) }
 }
 
 pub fn Contact.press(edit self, edit events: List<Event>) { @gesture.press(edit events) }

@@ -2,14 +2,20 @@
 // which they can happen is all here.
 
 import ./scene { Target }
+import ./surface { Vec2 }
 
-// Each `pressed` is followed by exactly one `activated` or `canceled` for the same button.
+// Each `pressed` is followed by exactly one `activated` or `canceled` for the same button. Each
+// `scroll_started` is followed by exactly one `scroll_ended`. A Text is a panel's id.
 pub type Event =
   | pressed(Target)
   | activated(Target)  // The press was completed, so do what the button says.
   | canceled(Target, Reason)
+  | scroll_started(Text)
+  | scrolled(Text, Vec2)  // Move the panel's content this far to keep it under the hand.
+  | scroll_ended(Text)
 
 pub type Reason =
+  | became_scroll
   | slid_off
   | pushed_through
   | removed        // The button or its panel was removed, or the panel jumped.
@@ -17,13 +23,13 @@ pub type Reason =
   | reset
 
 // A gesture gets its button as it lands, and can lose it but never gain another.
-pub type Gesture = inert | touching(Target) | pressing(Target)
+pub type Gesture = inert | touching(Target) | pressing(Target) | scrolling(Text)
 
 // Returns the button that's being touched or pressed.
 pub fn Gesture.target(self) -> read Target? {
   match self {
     :touching(target) | :pressing(target) => target
-    :inert => none
+    :inert | :scrolling(_) => none
   }
 }
 
@@ -33,10 +39,17 @@ pub fn Gesture.press(edit self, edit events: List<Event>) {
   self = :pressing(target)
 }
 
+pub fn Gesture.start_scroll(edit self, panel: Str, edit events: List<Event>) {
+  @cancel(:became_scroll, edit events)
+  events.push(:scroll_started(panel))
+  self = :scrolling(panel)
+}
+
 // Ends the gesture because the hand was seen to let go.
 pub fn Gesture.complete(edit self, edit events: List<Event>) {
   match self {
     :pressing(target) => events.push(:activated(target))
+    :scrolling(panel) => events.push(:scroll_ended(panel))
     :inert | :touching(_) => {}
   }
 
@@ -47,6 +60,7 @@ pub fn Gesture.complete(edit self, edit events: List<Event>) {
 pub fn Gesture.cancel(edit self, reason: Reason, edit events: List<Event>) {
   match self {
     :pressing(target) => events.push(:canceled(target, reason))
+    :scrolling(panel) => events.push(:scroll_ended(panel))
     :inert | :touching(_) => {}
   }
 

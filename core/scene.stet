@@ -1,11 +1,24 @@
 // The panels that hands can reach. Each is checked as it comes in.
 
-import vectors { vec3 }
+import vectors { vec2, vec3 }
 import ./surface { Surface, Vec2, Vec3, is_position, is_within }
 
 // A rectangle on a panel. Its center is measured from the panel's, with x right and y up. Its face
 // rests level with the panel, and it's pressed once it has been pushed in by `travel`.
 pub data Button { id: Text, center: Vec2, size: Vec2, travel: F64 = 0.008 }
+
+// Which ways a panel's content can be dragged.
+pub type Scrolling = off | horizontal | vertical | both
+
+// Returns the part of a movement that scrolls.
+internal fn Scrolling.part_of(self, movement: Vec2) -> Vec2 {
+  match self {
+    :off => vec2(0.0, 0.0)
+    :horizontal => vec2(movement.x, 0.0)
+    :vertical => vec2(0.0, movement.y)
+    :both => movement
+  }
+}
 
 // A flat rectangle in space. `facing` points out of its front, toward the user, and `up` only has
 // to be roughly right. Where buttons overlap, the later one is on top.
@@ -16,6 +29,7 @@ pub data Panel {
   facing: Vec3 = vec3(0.0, 0.0, 1.0),
   up: Vec3 = vec3(0.0, 1.0, 0.0),
   buttons: List<Button> = [],
+  scrolling: Scrolling = :off,
 }
 
 // Names one button of one panel.

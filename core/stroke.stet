@@ -30,6 +30,12 @@ pub fn Stroke.follow(edit self, at: Vec2, level: F64) {
   @anchor_level = level
 }
 
+// Follows the hand and counts all of its movement, for when there's no doubt that it's dragging.
+pub fn Stroke.drag(edit self, at: Vec2) {
+  @point += at - @anchor
+  @anchor = at
+}
+
 // Says where a finger came out. A poke comes out about where it went in, so one that comes out far
 // away was a swipe, however steeply it dipped.
 pub fn Stroke.exit(edit self, at: Vec2) {

@@ -45,6 +45,9 @@ pub fn Surface.contains(self, point: Vec2, margin: F64 = 0.0) -> Bool {
   is_within(@size, point, margin)
 }
 
+// Returns the point of the rectangle that's nearest to one in its plane.
+pub fn Surface.nearest(self, point: Vec2) -> Vec2 { point.max(@size * -0.5).min(@size * 0.5) }
+
 // Whether the surface moved or turned too much, since the last sample, to have traveled there.
 pub fn Surface.has_jumped_from(self, before: Surface, max_step: F64) -> Bool {
   (@center - before.center).length() > max_step

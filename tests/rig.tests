@@ -1,6 +1,6 @@
 // A pointer and a scene for tests to move a hand through. It keeps the events that come out.
 
-import thinair { Button, Event, Hand, Panel, Pointer, Scene, Settings, Target, Vec3 }
+import thinair { Button, Event, Hand, Panel, Pointer, Scene, Settings, Target, Vec2, Vec3 }
 import vectors { vec2, vec3 }
 
 pub data Rig { pointer: Pointer, scene: Scene, now: Duration = 0s, events: List<Event> = [] }
@@ -69,5 +69,18 @@ pub fn Rig.trace(edit self, points: [(F64, F64, F64)], steps: Int = 20) {
 
 // Returns the events since the last call.
 pub fn Rig.drain(edit self) -> List<Event> { replace(edit @events, []) }
+
+// The keypad, as a list that scrolls up and down.
+pub fn list() -> Panel { Panel { ..keypad(), scrolling: :vertical } }
+
+// Adds up the scrolling in some events, and returns that with the other events.
+pub fn total_scroll(events: [Event]) -> (Vec2, List<Event>) {
+  var total = vec2(0.0, 0.0), others = List<Event>()
+  for event in events {
+    if event is :scrolled(_, movement) { total += movement } else { others.push(event) }
+  }
+
+  (total, others)
+}
 
 pub fn is_near(a: Vec3?, b: Vec3) -> Bool { a is some(point) and (point - b).length() < 1e-9 }
