@@ -9,6 +9,7 @@ must only panic explicitly
 import ./core/gesture
 import ./core/hand
 import ./core/pointer
+import ./core/ray
 import ./core/scene
 import ./core/settings
 import ./core/surface
@@ -34,4 +35,7 @@ pub type Event = gesture.Event
 pub type Reason = gesture.Reason
 pub type View = pointer.View
 pub type Tracking = pointer.Tracking
+pub type Mode = pointer.Mode
+pub type Ray = ray.Ray
+pub type Cursor = scene.Cursor
 pub type Push = pointer.Push

@@ -1,6 +1,6 @@
 // Follows a fingertip toward the fronts of panels, and finds where it lands.
 
-import ./scene { Scene }
+import ./scene { Cursor, Scene, cursor_on }
 import ./settings { Settings }
 import ./surface { Surface, Vec3 }
 
@@ -38,6 +38,19 @@ pub fn Approaches.advance(edit self, scene: Scene, tip: Vec3, settings: Settings
 
   @by_panel = still_ahead
   first
+}
+
+// Returns the spot under the fingertip on the nearest panel within `range` that it could land on.
+pub fn Approaches.cursor(self, range: F64) -> Cursor? {
+  var nearest: Cursor? = none
+  for id, approach in @by_panel {
+    tip = approach.tip
+    if tip.z <= (nearest?.distance else range) and approach.surface.contains(tip.xy()) {
+      nearest = cursor_on(id, approach.surface, tip.xy(), tip.z)
+    }
+  }
+
+  nearest
 }
 
 fn Approaches.last_tip(self, id: Str, surface: Surface, settings: Settings) -> Vec3? {

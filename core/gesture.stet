@@ -7,6 +7,8 @@ import ./surface { Vec2 }
 // Each `pressed` is followed by exactly one `activated` or `canceled` for the same button. Each
 // `scroll_started` is followed by exactly one `scroll_ended`. A Text is a panel's id.
 pub type Event =
+  | hover_started(Target)
+  | hover_ended(Target)
   | pressed(Target)
   | activated(Target)  // The press was completed, so do what the button says.
   | canceled(Target, Reason)

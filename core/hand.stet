@@ -1,14 +1,25 @@
 // What the caller's hand tracker reports.
 
+import ./ray { Ray }
 import ./surface { Vec3, is_position }
 
 // One sample of a hand.
 pub data Hand {
   index_tip: Vec3,
+
+  // The ray runs from the shoulder through the knuckle at the base of the index finger. Any steady
+  // point behind the hand will do for the shoulder. If the two are the same, there's no ray.
+  knuckle: Vec3,
+  shoulder: Vec3,
+
   confidence: F64,  // From 0 to 1.
 }
 
 // Trackers fill a hand that they can't see with NaNs, so those mean that it's lost.
 internal fn Hand.is_tracked(self, min_confidence: F64) -> Bool {
-  @confidence >= min_confidence and is_position(@index_tip)
+  @confidence >= min_confidence and [@index_tip, @knuckle, @shoulder].all(is_position)
+}
+
+internal fn Hand.ray(self) -> Ray? {
+  Ray { origin: @knuckle, direction: try (@knuckle - @shoulder).normalize() }
 }

@@ -4,9 +4,13 @@ import ./approach { Approaches }
 import ./gesture { Event, Reason }
 import ./hand { Hand }
 import ./poke { Poke }
-import ./scene { Scene, Target }
+import ./ray { Ray }
+import ./scene { Cursor, Scene, Target }
 import ./settings { BadSetting, Settings }
 import ./surface { Vec3 }
+
+// A near hand pokes, and a far one points.
+pub type Mode = near | far
 
 pub type Tracking =
   | tracked
@@ -19,7 +23,11 @@ pub data Push { target: Target, depth: F64 }
 // What to draw for a hand.
 pub data View {
   tracking: Tracking = :lost,
+  mode: Mode = :far,
   fingertip: Vec3? = none,  // During a poke, it's held at the surface.
+  ray: Ray? = none,         // Only a far hand has one.
+  cursor: Cursor? = none,
+  hovered: Target? = none,
   push: Push? = none,
 }
 
@@ -93,6 +101,7 @@ pub fn Pointer.depth_of(self, panel: Str, button: Str) -> F64 {
 
 fn Pointer.forget_hand(edit self, reason: Reason, edit events: List<Event>) {
   if edit @poke is some(poke) { poke.contact.cancel(reason, edit events) }
+  @hover(none, edit events)
   self = Pointer { settings: @settings, last_update: @last_update }
 }
 
@@ -107,6 +116,7 @@ fn Pointer.follow(edit self, hand: Hand, scene: Scene, edit events: List<Event>)
 
     // An unseen finger may have gone around the panel. It's still held there, but can't press.
     if not was_seen { poke.contact.cancel(:tracking_lost, edit events) }
+    @hover(poke.contact.gesture.target(), edit events)
     @poke = poke
   }
 
@@ -115,11 +125,46 @@ fn Pointer.follow(edit self, hand: Hand, scene: Scene, edit events: List<Event>)
     @poke = none
   }
 
-  @view = @view_of(hand)
+  view = if @poke is some(poke) { poke_view(poke) } else { @free_view(hand, scene) }
+  @hover(view.hovered, edit events)
+  @view = view
 }
 
-fn Pointer.view_of(self, hand: Hand) -> View {
-  poke = @poke else return View { tracking: :tracked, fingertip: hand.index_tip }
-  push = poke.contact.gesture.target().map(target => Push { target, depth: poke.depth() })
-  View { tracking: :tracked, fingertip: poke.held_tip(), push }
+fn Pointer.hover(edit self, target: Target?, edit events: List<Event>) {
+  if target == @view.hovered { return }
+  if @view.hovered is some(left) { events.push(:hover_ended(left)) }
+  if target is some(entered) { events.push(:hover_started(entered)) }
+  @view.hovered = target
+}
+
+// The view of a hand that isn't holding on to any panel.
+fn Pointer.free_view(self, hand: Hand, scene: Scene) -> View {
+  range = match @view.mode {
+    :near => @settings.far_distance
+    :far => @settings.near_distance
+  }
+
+  var view = View { tracking: :tracked, fingertip: hand.index_tip }
+  if scene.has_panel_within(range, hand.index_tip) {
+    view.mode = :near
+    view.cursor = @approaches.cursor(@settings.far_distance)
+  } else if hand.ray() is some(ray) {
+    view.ray = ray
+    view.cursor = ray.cast(scene)
+  }
+
+  if view.cursor is some(cursor) { view.hovered = scene.target_under(cursor) }
+  view
+}
+
+fn poke_view(poke: Poke) -> View {
+  hovered = poke.contact.gesture.target()
+  View {
+    tracking: :tracked,
+    mode: :near,
+    fingertip: poke.held_tip(),
+    cursor: poke.cursor(),
+    hovered,
+    push: hovered.map(target => Push { target, depth: poke.depth() }),
+  }
 }

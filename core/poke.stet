@@ -3,7 +3,7 @@
 import ./approach { Landing }
 import ./contact { Contact }
 import ./gesture { Event }
-import ./scene { Placed, Scene }
+import ./scene { Cursor, Placed, Scene, cursor_on }
 import ./settings { Settings }
 import ./stroke { Stroke }
 import ./surface { Vec3 }
@@ -63,4 +63,9 @@ pub fn Poke.depth(self) -> F64 { (-@tip.z).clamp(0.0, @contact.travel()) }
 pub fn Poke.held_tip(self) -> Vec3 {
   height = if @contact.is_detached { @tip.z } else { max(@tip.z, -@contact.travel()) }
   @contact.surface.to_world(@tip.xy(), height)
+}
+
+pub fn Poke.cursor(self) -> Cursor? {
+  if @contact.is_detached { return none }
+  cursor_on(@contact.panel, @contact.surface, @tip.xy(), max(@tip.z, 0.0))
 }

@@ -35,6 +35,14 @@ pub data Panel {
 // Names one button of one panel.
 pub data Target { panel: Text, button: Text }
 
+// The spot on a panel that a hand is over, pointing at or touching.
+pub data Cursor {
+  panel: Text,
+  point: Vec2,     // On the panel, measured as its buttons are.
+  position: Vec3,  // The same spot in space.
+  distance: F64,   // From the fingertip, which is 0 once it touches, or along the ray.
+}
+
 // Why a panel was refused. A Text is the id of the button at fault.
 pub type BadPanel = center | size | orientation | button(Text) | duplicate_button(Text)
 
@@ -77,6 +85,19 @@ pub fn Scene.remove(edit self, id: Str) -> Panel? {
 }
 
 pub fn Scene.get(self, id: Str) -> Panel? { @panels.get(id)?.panel }
+
+internal fn Scene.has_panel_within(self, distance: F64, point: Vec3) -> Bool {
+  @panels.any((_, placed) => placed.surface.distance_to(point) <= distance)
+}
+
+internal fn Scene.target_under(self, cursor: Cursor) -> Target? {
+  button = try (try @panels.get(cursor.panel)).button_at(cursor.point)
+  Target { panel: cursor.panel, button: button.id }
+}
+
+pub fn cursor_on(panel: Str, surface: Surface, point: Vec2, distance: F64) -> Cursor {
+  Cursor { panel, point, position: surface.to_world(point), distance }
+}
 
 // Returns the button on top at a point. Any part of one that's past the panel's edge is cut off.
 pub fn Placed.button_at(self, point: Vec2) -> read Button? {

@@ -3,6 +3,11 @@
 import ./scene { is_length }
 
 pub data Settings {
+  // A hand is near once its fingertip is within `near_distance` of a panel, and far again once it's
+  // more than `far_distance` from them all. The gap keeps it from flickering between the two.
+  near_distance: F64 = 0.1,
+  far_distance: F64 = 0.15,
+
   // How far in front of a panel a finger has to come to end one poke and be ready for the next.
   clearance: F64 = 0.005,
 
@@ -31,6 +36,8 @@ pub BadSetting is Shown {
 }
 
 pub fn Settings.check(self) fails BadSetting {
+  check_that(is_length(@near_distance), "near_distance")
+  check_that(is_length(@far_distance) and @far_distance >= @near_distance, "far_distance")
   check_that(is_length(@clearance), "clearance")
   check_that(is_length(@push_through), "push_through")
   check_that(is_length(@poke_slop), "poke_slop")

@@ -13,6 +13,9 @@ const max_turn = 0.5176
 
 pub type Surface { center: Vec3, right: Vec3, up: Vec3, normal: Vec3, size: Vec2 }
 
+// Where a ray meets a surface's plane, which may be past its edge.
+pub data Hit { point: Vec2, distance: F64, is_front: Bool }
+
 // Whether a point is finite, and small enough that arithmetic on it stays finite.
 pub fn is_position(point: Vec3) -> Bool { point.length_squared().is_finite() }
 
@@ -47,6 +50,20 @@ pub fn Surface.contains(self, point: Vec2, margin: F64 = 0.0) -> Bool {
 
 // Returns the point of the rectangle that's nearest to one in its plane.
 pub fn Surface.nearest(self, point: Vec2) -> Vec2 { point.max(@size * -0.5).min(@size * 0.5) }
+
+// Returns how far a point in space is from the rectangle.
+pub fn Surface.distance_to(self, point: Vec3) -> F64 {
+  (point - @to_world(@nearest(@to_local(point).xy()))).length()
+}
+
+// Returns none if the ray runs along the plane or away from it. `direction` has a length of 1.
+pub fn Surface.intersect(self, origin: Vec3, direction: Vec3) -> Hit? {
+  height = @to_local(origin).z
+  distance = -height / direction.dot(@normal)
+  meeting = origin + direction * distance
+  if not (distance > 0.0 and is_position(meeting)) { return none }
+  Hit { point: @to_local(meeting).xy(), distance, is_front: height > 0.0 }
+}
 
 // Whether the surface moved or turned too much, since the last sample, to have traveled there.
 pub fn Surface.has_jumped_from(self, before: Surface, max_step: F64) -> Bool {

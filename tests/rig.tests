@@ -36,9 +36,14 @@ pub fn Rig.hide(edit self, time: Duration) {
   for _ in 0..time / 10ms { @show(none) }
 }
 
-// A hand with its fingertip at a point.
+// A hand with its fingertip at a point, and its ray running through that along -z.
 pub fn hand_at(x: F64, y: F64, z: F64) -> Hand {
-  Hand { index_tip: vec3(x, y, z), confidence: 1.0 }
+  Hand {
+    index_tip: vec3(x, y, z),
+    knuckle: vec3(x, y, z + 0.08),
+    shoulder: vec3(x, y, z + 0.58),
+    confidence: 1.0,
+  }
 }
 
 // Puts the fingertip at a point, in one sample.
@@ -67,8 +72,13 @@ pub fn Rig.trace(edit self, points: [(F64, F64, F64)], steps: Int = 20) {
   }
 }
 
-// Returns the events since the last call.
-pub fn Rig.drain(edit self) -> List<Event> { replace(edit @events, []) }
+// Returns the events since they were last drained.
+pub fn Rig.drain_all(edit self) -> List<Event> { replace(edit @events, []) }
+
+// The same, without hovers.
+pub fn Rig.drain(edit self) -> List<Event> {
+  @drain_all().filter(event => event is not :hover_started(_) | :hover_ended(_))
+}
 
 // The keypad, as a list that scrolls up and down.
 pub fn list() -> Panel { Panel { ..keypad(), scrolling: :vertical } }

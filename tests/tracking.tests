@@ -22,6 +22,7 @@ test "a press is canceled just after the grace period, however the hand was lost
     Hand { ..withdrawn, confidence: 0.0 / 0.0 },
     hand_at(0.0 / 0.0, 0.0, 0.05),
     hand_at(0.05, 0.0, F64.infinity()),
+    Hand { ..withdrawn, shoulder: vec3(0.0 / 0.0, 0.0, 0.0) },
   ]
 
   sample = unseen[each(0..unseen.size)]
@@ -74,7 +75,7 @@ test "a hand with just enough confidence is tracked" {
 
 test "a reset cancels the press, and lets the clock start again" {
   var rig = pressing_right()
-  expect rig.pointer.reset() == [:canceled(right, :reset)]
+  expect rig.pointer.reset() == [:canceled(right, :reset), :hover_ended(right)]
   rig.now = 0s
   rig.tip(0.05, 0.0, 0.05)
   expect rig.drain() == []
