@@ -43,6 +43,9 @@ pub fn Contact.new(placed: Placed, stroke: Stroke) -> Contact {
 // How far the button can sink, or 0 if the contact has no button.
 pub fn Contact.travel(self) -> F64 { @button?.travel else 0.0 }
 
+// Where the hand means to be, which leaves out the movement that comes with pressing.
+pub fn Contact.point(self) -> Vec2 { @stroke.point }
+
 pub fn Contact.is_on_panel(self) -> Bool { @surface.contains(@stroke.point, @stroke.slop) }
 
 // Catches up with whatever the caller has done to the panel and its button.

@@ -6,6 +6,7 @@ import ./surface { Vec3, is_position }
 // One sample of a hand.
 pub data Hand {
   index_tip: Vec3,
+  thumb_tip: Vec3,
 
   // The ray runs from the shoulder through the knuckle at the base of the index finger. Any steady
   // point behind the hand will do for the shoulder. If the two are the same, there's no ray.
@@ -17,8 +18,10 @@ pub data Hand {
 
 // Trackers fill a hand that they can't see with NaNs, so those mean that it's lost.
 internal fn Hand.is_tracked(self, min_confidence: F64) -> Bool {
-  @confidence >= min_confidence and [@index_tip, @knuckle, @shoulder].all(is_position)
+  @confidence >= min_confidence and [@index_tip, @thumb_tip, @knuckle, @shoulder].all(is_position)
 }
+
+internal fn Hand.gap(self) -> F64 { (@index_tip - @thumb_tip).length() }
 
 internal fn Hand.ray(self) -> Ray? {
   Ray { origin: @knuckle, direction: try (@knuckle - @shoulder).normalize() }

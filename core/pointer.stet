@@ -1,8 +1,10 @@
 // Follows one hand from sample to sample.
 
-import ./approach { Approaches }
+import ./approach { Approaches, Landing }
 import ./gesture { Event, Reason }
+import ./grip { Grip }
 import ./hand { Hand }
+import ./pinch { Pinch }
 import ./poke { Poke }
 import ./ray { Ray }
 import ./scene { Cursor, Scene, Target }
@@ -43,12 +45,16 @@ pub BadSample is Shown {
   }
 }
 
+// A hand holds on to at most one panel, in one way.
+type Hold = free | poke(Poke) | pinch(Pinch)
+
 pub type Pointer {
   settings: Settings,
   last_update: Duration? = none,
   last_seen: Duration? = none,
   approaches: Approaches = Approaches.new(),
-  poke: Poke? = none,
+  grip: Grip = Grip.new(),
+  hold: Hold = :free,
   pub readonly view: View = View {},
 }
 
@@ -100,7 +106,12 @@ pub fn Pointer.depth_of(self, panel: Str, button: Str) -> F64 {
 }
 
 fn Pointer.forget_hand(edit self, reason: Reason, edit events: List<Event>) {
-  if edit @poke is some(poke) { poke.contact.cancel(reason, edit events) }
+  match edit @hold {
+    :poke(poke) => poke.contact.cancel(reason, edit events)
+    :pinch(pinch) => pinch.contact.cancel(reason, edit events)
+    :free => {}
+  }
+
   @hover(none, edit events)
   self = Pointer { settings: @settings, last_update: @last_update }
 }
@@ -108,26 +119,58 @@ fn Pointer.forget_hand(edit self, reason: Reason, edit events: List<Event>) {
 fn Pointer.follow(edit self, hand: Hand, scene: Scene, edit events: List<Event>) {
   was_seen = @view.tracking is :tracked
 
-  // This runs during a poke too, so that panels behind the first are passed without being touched.
+  // These run during a hold too, so that what they find then is passed over and not saved for
+  // later.
   landing = @approaches.advance(scene, hand.index_tip, @settings)
-  if @poke is none and landing is some(landed) {
-    placed = scene.panels.get(landed.panel) else panic("a landing is on one of the scene's panels")
-    var poke = Poke(placed, landed, @settings.poke_slop)
-
-    // An unseen finger may have gone around the panel. It's still held there, but can't press.
-    if not was_seen { poke.contact.cancel(:tracking_lost, edit events) }
-    @hover(poke.contact.gesture.target(), edit events)
-    @poke = poke
+  has_closed = @grip.advance(hand.gap(), @settings)
+  if @hold is :free {
+    if landing is some(landed) {
+      @start_poke(landed, was_seen, scene, edit events)
+    } else if has_closed and was_seen and not @is_near(hand, scene) {
+      @start_pinch(hand, scene, edit events)
+    }
   }
 
-  if edit @poke is some(poke)
-      and not poke.follow(hand.index_tip, was_seen, scene, @settings, edit events) {
-    @poke = none
+  goes_on = match edit @hold {
+    :poke(poke) => poke.follow(hand.index_tip, was_seen, scene, @settings, edit events)
+    :pinch(pinch) => pinch.follow(hand, @grip.is_open, was_seen, scene, @settings, edit events)
+    :free => false
   }
 
-  view = if @poke is some(poke) { poke_view(poke) } else { @free_view(hand, scene) }
+  if not goes_on { @hold = :free }
+  view = match @hold {
+    :poke(poke) => poke_view(poke)
+    :pinch(pinch) => pinch_view(pinch, hand)
+    :free => @free_view(hand, scene)
+  }
+
   @hover(view.hovered, edit events)
   @view = view
+}
+
+fn Pointer.start_poke(
+  edit self,
+  landing: Landing,
+  was_seen: Bool,
+  scene: Scene,
+  edit events: List<Event>,
+) {
+  placed = scene.panels.get(landing.panel) else panic("a landing is on one of the scene's panels")
+  var poke = Poke(placed, landing, @settings.poke_slop)
+
+  // An unseen finger may have gone around the panel. It's still held there, but can't press.
+  if not was_seen { poke.contact.cancel(:tracking_lost, edit events) }
+  @hover(poke.contact.gesture.target(), edit events)
+  @hold = :poke(poke)
+}
+
+fn Pointer.start_pinch(edit self, hand: Hand, scene: Scene, edit events: List<Event>) {
+  ray = hand.ray() else return
+  aimed = ray.cast(scene) else return
+  placed = scene.panels.get(aimed.panel) else panic("a ray meets one of the scene's panels")
+  pinch = Pinch.of(placed, aimed, hand, @settings) else return
+  @hover(pinch.contact.gesture.target(), edit events)
+  @hold = :pinch(pinch)
 }
 
 fn Pointer.hover(edit self, target: Target?, edit events: List<Event>) {
@@ -137,15 +180,18 @@ fn Pointer.hover(edit self, target: Target?, edit events: List<Event>) {
   @view.hovered = target
 }
 
-// The view of a hand that isn't holding on to any panel.
-fn Pointer.free_view(self, hand: Hand, scene: Scene) -> View {
+fn Pointer.is_near(self, hand: Hand, scene: Scene) -> Bool {
   range = match @view.mode {
     :near => @settings.far_distance
     :far => @settings.near_distance
   }
 
+  scene.has_panel_within(range, hand.index_tip)
+}
+
+fn Pointer.free_view(self, hand: Hand, scene: Scene) -> View {
   var view = View { tracking: :tracked, fingertip: hand.index_tip }
-  if scene.has_panel_within(range, hand.index_tip) {
+  if @is_near(hand, scene) {
     view.mode = :near
     view.cursor = @approaches.cursor(@settings.far_distance)
   } else if hand.ray() is some(ray) {
@@ -166,5 +212,19 @@ fn poke_view(poke: Poke) -> View {
     cursor: poke.cursor(),
     hovered,
     push: hovered.map(target => Push { target, depth: poke.depth() }),
+  }
+}
+
+fn pinch_view(pinch: Pinch, hand: Hand) -> View {
+  hovered = pinch.contact.gesture.target()
+  (cursor, ray) = pinch.aim(hand)
+  View {
+    tracking: :tracked,
+    mode: :far,
+    fingertip: hand.index_tip,
+    ray,
+    cursor,
+    hovered,
+    push: hovered.map(target => Push { target, depth: pinch.contact.travel() }),
   }
 }

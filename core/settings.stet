@@ -1,5 +1,6 @@
 // The distances and times that decide what a hand meant.
 
+import math { pi }
 import ./scene { is_length }
 
 pub data Settings {
@@ -16,6 +17,13 @@ pub data Settings {
 
   // How far a poking finger can move sideways before that counts as sliding.
   poke_slop: F64 = 0.012,
+
+  // A pinch closes at this gap between the thumb and the index finger, and opens at the wider one.
+  pinch_close: F64 = 0.015,
+  pinch_open: F64 = 0.03,
+
+  // How far the ray can turn during a pinch, in radians, before that counts as sliding.
+  pinch_slop: F64 = 0.026,
 
   // A panel that moves farther than this between two samples counts as removed and added again,
   // so that it can't press itself by jumping across a finger. So does one that turns 30 degrees.
@@ -41,6 +49,9 @@ pub fn Settings.check(self) fails BadSetting {
   check_that(is_length(@clearance), "clearance")
   check_that(is_length(@push_through), "push_through")
   check_that(is_length(@poke_slop), "poke_slop")
+  check_that(is_length(@pinch_close), "pinch_close")
+  check_that(is_length(@pinch_open) and @pinch_open > @pinch_close, "pinch_open")
+  check_that(0.0 < @pinch_slop <= pi, "pinch_slop")
   check_that(is_length(@max_panel_step), "max_panel_step")
   check_that(0.0 <= @min_confidence <= 1.0, "min_confidence")
   check_that(@grace > 0s, "grace")

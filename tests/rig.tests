@@ -40,6 +40,7 @@ pub fn Rig.hide(edit self, time: Duration) {
 pub fn hand_at(x: F64, y: F64, z: F64) -> Hand {
   Hand {
     index_tip: vec3(x, y, z),
+    thumb_tip: vec3(x, y - 0.06, z),
     knuckle: vec3(x, y, z + 0.08),
     shoulder: vec3(x, y, z + 0.58),
     confidence: 1.0,
@@ -48,6 +49,19 @@ pub fn hand_at(x: F64, y: F64, z: F64) -> Hand {
 
 // Puts the fingertip at a point, in one sample.
 pub fn Rig.tip(edit self, x: F64, y: F64, z: F64) { @show(hand_at(x, y, z)) }
+
+// A hand 1.5 m from the keypad that points at a spot on it, with its fingers `gap` apart.
+pub fn hand_aiming(x: F64, y: F64, gap: F64) -> Hand {
+  shoulder = vec3(0.0, 0.0, 2.0)
+  knuckle = shoulder.mix(vec3(x, y, 0.0), 0.25)
+  index_tip = knuckle + vec3(0.0, 0.0, -0.05)
+  Hand { index_tip, thumb_tip: index_tip - vec3(0.0, gap, 0.0), knuckle, shoulder, confidence: 1.0 }
+}
+
+// Moves that hand through some poses, each an x, a y and a gap, with `steps` samples between them.
+pub fn Rig.aim(edit self, poses: [(F64, F64, F64)], steps: Int = 20) {
+  for at in path_through(poses, steps) { @show(hand_aiming(at.x, at.y, at.z)) }
+}
 
 // Returns a rig whose finger is 2 cm into the right key, and has pressed it.
 pub fn pressing_right(panels: [Panel] = [keypad()]) -> Rig {
@@ -59,17 +73,21 @@ pub fn pressing_right(panels: [Panel] = [keypad()]) -> Rig {
 
 // Moves the fingertip through some points, with `steps` samples from each to the next.
 pub fn Rig.trace(edit self, points: [(F64, F64, F64)], steps: Int = 20) {
-  path = points.map(((x, y, z)) => vec3(x, y, z))
-  for i, to in path {
-    if i > 0 {
-      for step in 1..steps {
-        at = path[i - 1].mix(to, F64(step) / F64(steps))
-        @tip(at.x, at.y, at.z)
-      }
+  for at in path_through(points, steps) { @tip(at.x, at.y, at.z) }
+}
+
+fn path_through(points: [(F64, F64, F64)], steps: Int) -> List<Vec3> {
+  var path = List<Vec3>()
+  for (x, y, z) in points {
+    to = vec3(x, y, z)
+    if path.last() is some(from) {
+      for step in 1..steps { path.push(from.mix(to, F64(step) / F64(steps))) }
     }
 
-    @tip(to.x, to.y, to.z)
+    path.push(to)
   }
+
+  path
 }
 
 // Returns the events since they were last drained.

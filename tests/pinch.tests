@@ -1,0 +1,119 @@
+import thinair { BadSetting, Event, Hand, Pointer, Settings }
+import vectors { vec2, vec3 }
+import ./rig { Rig, hand_aiming, hand_at, is_near, keypad, list, right, total_scroll }
+
+const open = 0.06
+const closed = 0.01
+
+// Returns a rig that's pinching the right key of a list.
+fn pinching_right() -> Rig {
+  var rig = Rig([list()])
+  rig.aim([(0.05, 0.0, open), (0.05, 0.0, closed)])
+  if rig.drain() != [:pressed(right)] { panic("the key should be pressed") }
+  rig
+}
+
+test "a pinch presses as it closes, and activates as it opens" {
+  var rig = pinching_right()
+  expect rig.pointer.depth_of("pad", "right") == 0.008
+  rig.aim([(0.05, 0.0, closed), (0.05, 0.0, open)], each(1, 20))
+  expect rig.drain() == [:activated(right)] and rig.pointer.view.push is none
+}
+
+test "fingers that tremble in a pinch activate once, and the cursor holds still" {
+  var rig = pinching_right()
+  for _ in 0..10 { rig.aim([(0.04, 0.01, 0.028), (0.06, -0.01, 0.012)], 3) }
+  view = rig.pointer.view
+  expect is_near(view.cursor?.position, vec3(0.05, 0.0, 0.0))
+  expect is_near(
+    view.ray.map(ray => ray.origin + ray.direction * (view.cursor?.distance else 0.0)),
+    vec3(0.05, 0.0, 0.0),
+  )
+  rig.aim([(0.05, 0.0, open)])
+  expect rig.drain() == [:activated(right)]
+}
+
+test "a pinch that closed on nothing, or before the hand was found, presses nothing" {
+  var rig = Rig()
+  if each(true, false) { rig.aim([(1.0, 0.0, open)]) }
+  rig.aim([(1.0, 0.0, closed), (0.05, 0.0, closed), (0.05, 0.0, open)])
+  expect rig.drain() == []
+}
+
+test "a pinch that's dragged to the next key activates neither" {
+  var rig = pinching_right()
+  rig.aim([(0.05, 0.0, closed), (-0.09, 0.0, closed), (-0.09, 0.0, open)])
+  expect rig.drain() == [:canceled(right, :slid_off)]
+}
+
+test "a pinch that's dragged along a list scrolls it" {
+  var rig = pinching_right()
+  rig.aim([(0.05, 0.0, closed), (0.05, -0.15, closed), (0.05, -0.15, open)], each(1, 20))
+  (total, others) = total_scroll(rig.drain())
+  expect others == [:canceled(right, :became_scroll), :scroll_started("pad"), :scroll_ended("pad")]
+  expect (total - vec2(0.0, -0.15)).length() < 1e-9
+}
+
+test "turning right away from the panel cancels a pinch" {
+  var rig = pinching_right()
+  rig.show(Hand { ..hand_aiming(0.05, 0.0, open), shoulder: vec3(0.0, 0.0, 1.0) })
+  expect rig.drain() == [:canceled(right, :slid_off)]
+}
+
+test "a pinch doesn't move on to the panel behind one that goes" {
+  var rig = pinching_right()
+  rig.scene.put(keypad("behind", -0.05))
+  _ = rig.scene.remove("pad")
+  rig.aim([(0.05, 0.0, closed), (0.05, 0.0, open)])
+  expect rig.drain() == [:canceled(right, :removed)]
+}
+
+test "a near hand's pinch does nothing, even once it's far" {
+  var rig = Rig()
+  rig.tip(0.05, 0.0, 0.05)
+  for z in [0.05, 0.5, 0.5] { rig.show(pinched_at(z)) }
+  rig.tip(0.05, 0.0, 0.5)
+  expect rig.drain() == []
+}
+
+test "a pinching hand stays far, and pokes nothing" {
+  var rig = Rig()
+  rig.tip(0.05, 0.0, 0.5)
+  rig.show(pinched_at(0.5))
+  for z in [0.2, 0.05, -0.02] { rig.show(pinched_at(z)) }
+  expect rig.pointer.view.mode == :far
+  rig.tip(0.05, 0.0, -0.02)
+  rig.tip(0.05, 0.0, 0.05)
+  expect rig.drain() == [:pressed(right), :activated(right)]
+}
+
+fn pinched_at(z: F64) -> Hand {
+  Hand { ..hand_at(0.05, 0.0, z), thumb_tip: vec3(0.05, 0.0, z) }
+}
+
+test "a pinch outlasts a brief loss only if it's still closed" {
+  (unseen, gap, ending) = each(
+    (100ms, closed, Event.activated(right)),
+    (100ms, open, Event.canceled(right, :tracking_lost)),
+    (300ms, closed, Event.canceled(right, :tracking_lost)),
+  )
+
+  var rig = pinching_right()
+  rig.hide(unseen)
+  rig.aim([(0.05, 0.0, gap), (0.05, 0.0, open)])
+  expect rig.drain() == [ending]
+}
+
+test "a pinch that closed while it was unseen presses nothing" {
+  var rig = Rig()
+  rig.aim([(0.05, 0.0, open)])
+  rig.hide(50ms)
+  rig.aim([(0.05, 0.0, closed), (0.05, 0.0, open)])
+  expect rig.drain() == []
+}
+
+test "a pinch setting that's out of range is refused by name" {
+  expect Pointer.new(Settings { pinch_close: 0.0 }) fails BadSetting { name: "pinch_close" }
+  expect Pointer.new(Settings { pinch_open: 0.015 }) fails BadSetting { name: "pinch_open" }
+  expect Pointer.new(Settings { pinch_slop: 4.0 }) fails BadSetting { name: "pinch_slop" }
+}
