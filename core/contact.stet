@@ -72,6 +72,11 @@ pub fn Contact.slide(edit self, at: Vec2, level: F64, edit events: List<Event>) 
   @judge_stroke(edit events)
 }
 
+// Moves the hand over the panel, but leaves the content where it is if it's being scrolled.
+pub fn Contact.skip_scroll(edit self, at: Vec2) {
+  if @gesture is :scrolling(_) { @stroke.skip(at) }
+}
+
 // Says where a finger came out of the panel.
 pub fn Contact.exit(edit self, at: Vec2, edit events: List<Event>) {
   if @gesture is :scrolling(_) { return }

@@ -9,16 +9,25 @@ import ./settings { Settings }
 import ./stroke { Stroke }
 import ./surface { Surface, Vec2 }
 
-pub type Pinch { pub contact: Contact }
+// Closing or opening the fingers by this much excuses a turn of `max_aim_shift`.
+const full_squeeze = 0.03
+
+// `level_per_gap` converts the gap between the fingers to a Stroke's level.
+pub type Pinch { pub contact: Contact, level_per_gap: F64 }
+
+// What the fingers are doing. They're still pinching while they open, until they're `open`.
+pub type Fingers = closed | opening | open
 
 // Begins a pinch on the spot that was aimed at. Returns none if the hand has turned from the panel.
 pub fn Pinch.of(placed: Placed, aimed: Cursor, hand: Hand, settings: Settings) -> Pinch? {
   at = try pointed_at(placed.surface, hand)
 
   // This is how far the spot moves for each radian that the ray turns, which is farther at a slant.
-  height = placed.surface.to_local(hand.knuckle).z
-  reach = aimed.distance * aimed.distance / height
-  Pinch { contact: Contact(placed, Stroke(aimed.point, at, 0.0, settings.pinch_slop * reach)) }
+  reach =
+    (aimed.position - hand.shoulder).length_squared() / placed.surface.to_local(hand.shoulder).z
+  level_per_gap = settings.max_aim_shift * reach / full_squeeze
+  stroke = Stroke(aimed.point, at, hand.gap() * level_per_gap, settings.pinch_slop * reach)
+  Pinch { contact: Contact(placed, stroke), level_per_gap }
 }
 
 // Follows the hand, and returns whether the pinch goes on. `was_seen` is false if the hand was lost
@@ -26,7 +35,7 @@ pub fn Pinch.of(placed: Placed, aimed: Cursor, hand: Hand, settings: Settings) -
 pub fn Pinch.follow(
   edit self,
   hand: Hand,
-  is_open: Bool,
+  fingers: Fingers,
   was_seen: Bool,
   scene: Scene,
   settings: Settings,
@@ -38,8 +47,9 @@ pub fn Pinch.follow(
     return false
   }
 
-  @contact.slide(at, 0.0, edit events)
-  if is_open {
+  if fingers is not :closed { @contact.skip_scroll(at) }
+  @contact.slide(at, hand.gap() * @level_per_gap, edit events)
+  if fingers is :open {
     @contact.release(was_seen, edit events)
     return false
   }

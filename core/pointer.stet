@@ -1,10 +1,11 @@
 // Follows one hand from sample to sample.
 
+import ./aim { AimHistory }
 import ./approach { Approaches, Landing }
 import ./gesture { Event, Reason }
 import ./grip { Grip }
 import ./hand { Hand }
-import ./pinch { Pinch }
+import ./pinch { Fingers, Pinch }
 import ./poke { Poke }
 import ./ray { Ray }
 import ./scene { Cursor, Scene, Target }
@@ -54,13 +55,18 @@ pub type Pointer {
   last_seen: Duration? = none,
   approaches: Approaches = Approaches.new(),
   grip: Grip = Grip.new(),
+  aim: AimHistory,
   hold: Hold = :free,
   pub readonly view: View = View {},
 }
 
 pub fn Pointer.new(settings: Settings = Settings {}) -> Pointer fails BadSetting {
   settings.check()
-  Pointer { settings }
+  Pointer.without_hand(settings, none)
+}
+
+fn Pointer.without_hand(settings: Settings, last_update: Duration?) -> Pointer {
+  Pointer { settings, last_update, aim: AimHistory(settings.gap_noise) }
 }
 
 // Takes the next sample, and returns what happened since the last one, in order. `now` is the
@@ -81,7 +87,7 @@ pub fn Pointer.update(edit self, now: Duration, hand: Hand?, scene: Scene) -> Li
   }
 
   if hand is some(given) and given.is_tracked(@settings.min_confidence) {
-    @follow(given, scene, edit events)
+    @follow(now, given, scene, edit events)
     @last_seen = now
   } else if @view.tracking is :tracked {
     @view.tracking = :interrupted
@@ -113,10 +119,10 @@ fn Pointer.forget_hand(edit self, reason: Reason, edit events: List<Event>) {
   }
 
   @hover(none, edit events)
-  self = Pointer { settings: @settings, last_update: @last_update }
+  self = Pointer.without_hand(@settings, @last_update)
 }
 
-fn Pointer.follow(edit self, hand: Hand, scene: Scene, edit events: List<Event>) {
+fn Pointer.follow(edit self, now: Duration, hand: Hand, scene: Scene, edit events: List<Event>) {
   was_seen = @view.tracking is :tracked
 
   // These run during a hold too, so that what they find then is passed over and not saved for
@@ -131,9 +137,10 @@ fn Pointer.follow(edit self, hand: Hand, scene: Scene, edit events: List<Event>)
     }
   }
 
+  fingers = @fingers(now, hand)
   goes_on = match edit @hold {
     :poke(poke) => poke.follow(hand.index_tip, was_seen, scene, @settings, edit events)
-    :pinch(pinch) => pinch.follow(hand, @grip.is_open, was_seen, scene, @settings, edit events)
+    :pinch(pinch) => pinch.follow(hand, fingers, was_seen, scene, @settings, edit events)
     :free => false
   }
 
@@ -145,7 +152,12 @@ fn Pointer.follow(edit self, hand: Hand, scene: Scene, edit events: List<Event>)
   }
 
   @hover(view.hovered, edit events)
+  @aim.record(now, hand.gap(), view.ray, view.cursor)
   @view = view
+}
+
+fn Pointer.fingers(self, now: Duration, hand: Hand) -> Fingers {
+  if @grip.is_open { :open } else if @aim.is_opening(now, hand.gap()) { :opening } else { :closed }
 }
 
 fn Pointer.start_poke(
@@ -165,7 +177,7 @@ fn Pointer.start_poke(
 }
 
 fn Pointer.start_pinch(edit self, hand: Hand, scene: Scene, edit events: List<Event>) {
-  ray = hand.ray() else return
+  ray = @aim.intended_ray(hand, scene, @settings.max_aim_shift) else return
   aimed = ray.cast(scene) else return
   placed = scene.panels.get(aimed.panel) else panic("a ray meets one of the scene's panels")
   pinch = Pinch.of(placed, aimed, hand, @settings) else return

@@ -22,8 +22,14 @@ pub data Settings {
   pinch_close: F64 = 0.015,
   pinch_open: F64 = 0.03,
 
+  // A change in that gap of this much or less is put down to the tracker, and not to the fingers.
+  gap_noise: F64 = 0.002,
+
   // How far the ray can turn during a pinch, in radians, before that counts as sliding.
   pinch_slop: F64 = 0.026,
+
+  // The most that pinching is taken to turn the ray, in radians. With 0, no shift is undone.
+  max_aim_shift: F64 = 0.09,
 
   // A panel that moves farther than this between two samples counts as removed and added again,
   // so that it can't press itself by jumping across a finger. So does one that turns 30 degrees.
@@ -51,7 +57,9 @@ pub fn Settings.check(self) fails BadSetting {
   check_that(is_length(@poke_slop), "poke_slop")
   check_that(is_length(@pinch_close), "pinch_close")
   check_that(is_length(@pinch_open) and @pinch_open > @pinch_close, "pinch_open")
+  check_that(is_length(@gap_noise), "gap_noise")
   check_that(0.0 < @pinch_slop <= pi, "pinch_slop")
+  check_that(0.0 <= @max_aim_shift <= pi, "max_aim_shift")
   check_that(is_length(@max_panel_step), "max_panel_step")
   check_that(0.0 <= @min_confidence <= 1.0, "min_confidence")
   check_that(@grace > 0s, "grace")

@@ -36,6 +36,9 @@ pub fn Stroke.drag(edit self, at: Vec2) {
   @anchor = at
 }
 
+// Follows the hand and counts none of its movement.
+pub fn Stroke.skip(edit self, at: Vec2) { @anchor = at }
+
 // Says where a finger came out. A poke comes out about where it went in, so one that comes out far
 // away was a swipe, however steeply it dipped.
 pub fn Stroke.exit(edit self, at: Vec2) {

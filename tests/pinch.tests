@@ -116,4 +116,6 @@ test "a pinch setting that's out of range is refused by name" {
   expect Pointer.new(Settings { pinch_close: 0.0 }) fails BadSetting { name: "pinch_close" }
   expect Pointer.new(Settings { pinch_open: 0.015 }) fails BadSetting { name: "pinch_open" }
   expect Pointer.new(Settings { pinch_slop: 4.0 }) fails BadSetting { name: "pinch_slop" }
+  expect Pointer.new(Settings { gap_noise: 0.0 }) fails BadSetting { name: "gap_noise" }
+  expect Pointer.new(Settings { max_aim_shift: -0.1 }) fails BadSetting { name: "max_aim_shift" }
 }

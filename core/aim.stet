@@ -1,0 +1,66 @@
+// Undoes the shift in aim that comes from closing and opening the fingers.
+
+import ./hand { Hand }
+import ./ray { Ray }
+import ./scene { Cursor, Scene }
+import ./surface { Vec3 }
+
+// Fingers count as moving while their gap changes by more than `gap_noise` in each `pause`.
+const pause = 100ms
+
+// Fingers that take longer than this to close only have the end of their shift undone.
+const memory = 2s
+
+type Sample { time: Duration, gap: F64, direction: Vec3?, cursor: Cursor? }
+
+// Where a hand has been pointing lately, oldest first.
+pub type AimHistory { samples: Deque<Sample>, gap_noise: F64 }
+
+pub fn AimHistory.new(gap_noise: F64) -> AimHistory { AimHistory { samples: Deque(), gap_noise } }
+
+pub fn AimHistory.record(edit self, now: Duration, gap: F64, ray: Ray?, take cursor: Cursor?) {
+  while @samples.first() is some(oldest) and now - oldest.time > memory {
+    decreases @samples.size
+
+    _ = @samples.pop_front()
+  }
+
+  @samples.push_back(Sample { time: now, gap, direction: ray?.direction, cursor })
+}
+
+// Returns the ray that a hand would have if closing its fingers hadn't turned it. A hand that has
+// turned by more than `max_shift` was on its way somewhere else, and keeps the ray that it has.
+pub fn AimHistory.intended_ray(self, hand: Hand, scene: Scene, max_shift: F64) -> Ray? {
+  ray = try hand.ray()
+  before = @before_closing() else return ray
+  direction = before.direction_now(hand.shoulder, scene) else return ray
+  if direction.dot(ray.direction) < max_shift.cos() { return ray }
+  Ray { origin: hand.shoulder + direction * (hand.knuckle - hand.shoulder).length(), direction }
+}
+
+pub fn AimHistory.is_opening(self, now: Duration, gap: F64) -> Bool {
+  @samples.any(sample => now - sample.time <= pause and gap - sample.gap > @gap_noise)
+}
+
+// Goes back for as long as the gap keeps widening, to the sample from which the fingers set off.
+fn AimHistory.before_closing(self) -> read Sample? {
+  if @samples.is_empty() { return none }
+  var start = @samples.size - 1
+  for i in reverse 0..@samples.size {
+    if @samples[i].gap > @samples[start].gap + @gap_noise {
+      start = i
+    } else if @samples[start].time - @samples[i].time > pause {
+      break
+    }
+  }
+
+  @samples[start]
+}
+
+// Returns the direction to what the sample pointed at, though the user or the panel may have moved.
+fn Sample.direction_now(self, shoulder: Vec3, scene: Scene) -> Vec3? {
+  direction = try @direction
+  cursor = @cursor else return direction
+  placed = scene.panels.get(cursor.panel) else return direction
+  (placed.surface.to_world(cursor.point) - shoulder).normalize()
+}

@@ -1,0 +1,104 @@
+// In these, closing the fingers drags the ray down by up to 16 cm at the panel, or 4.6 degrees.
+
+import random
+import thinair { Hand, Panel, Settings }
+import vectors { vec2, vec3 }
+import ./rig { Rig, hand_aiming, is_near, keypad, left, list, right, total_scroll }
+
+const open = 0.06
+const shut = 0.003
+
+test "a pinch presses the key that was aimed at, though closing turns the ray off it" {
+  var rig = Rig([list()])
+  rig.aim([(0.05, 0.0, open), (0.05, 0.0, open)])
+  rig.aim([(0.05, 0.0, open), (0.05, -0.16, shut), (0.05, 0.0, open)], each(1, 3, 15, 60, 150))
+  expect rig.drain() == [:pressed(right), :activated(right)]
+}
+
+test "with the correction turned off, the same pinch misses" {
+  var rig = Rig([keypad()], Settings { max_aim_shift: 0.0 })
+  rig.aim([(0.05, 0.0, open), (0.05, -0.16, shut), (0.05, 0.0, open)])
+  expect rig.drain() == []
+}
+
+test "a shaky pinch lands within 2 cm of its aim, whichever way it turns the ray" (seed: u32) {
+  var rig = Rig([list()]), rng = random.new(seed)
+  shift = vec2(rng.float() - 0.5, rng.float() - 0.5) * 0.2
+  steps = 5 + rng.below(40)
+  for step in -2 * steps..=steps {
+    // The fingers rest, and then close and open smoothly.
+    phase = max(1.0 - F64(step.abs()) / F64(steps), 0.0)
+    done = phase * phase * (3.0 - 2.0 * phase)
+    shake = [rng.float(), rng.float(), rng.float()].map(x => x - 0.5)
+    at = vec2(0.05, 0.0) + shift * done + vec2(shake[0], shake[1]) * 0.005
+    rig.show(hand_aiming(at.x, at.y, open + (shut - open) * done + shake[2] * 0.001))
+    if rig.pointer.view.push is not none {
+      expect rig.pointer.view.cursor is some(cursor)
+        and (cursor.point - vec2(0.05, 0.0)).length() < 0.02
+    }
+  }
+
+  expect rig.drain() == [:pressed(right), :activated(right)]
+}
+
+test "the hover goes back to the key that's pressed" {
+  var rig = Rig()
+  rig.aim([(0.05, 0.0, open), (-0.05, 0.0, shut)])
+  expect rig.drain_all().last_items(3)
+    == [:hover_ended(left), :hover_started(right), :pressed(right)]
+}
+
+test "a pinch that was aimed at nothing doesn't drift onto a key" {
+  var rig = Rig([Panel { ..keypad(), size: vec2(0.2, 0.1) }])
+  rig.aim([(0.05, 0.1, open), (0.05, 0.0, shut), (0.05, 0.1, open)])
+  expect rig.drain() == []
+}
+
+test "fingers that pause half closed can be aimed again" {
+  var rig = Rig()
+  rig.aim([(-0.05, 0.0, open), (-0.05, 0.0, 0.025), (0.05, 0.0, 0.025), (0.05, -0.06, shut)])
+  expect rig.drain() == [:pressed(right)]
+}
+
+test "a second pinch, straight after the first, has its own aim" {
+  var rig = Rig()
+  rig.aim([(-0.05, 0.0, open), (-0.05, -0.1, shut), (-0.05, -0.05, 0.031)], 8)
+  rig.aim([(-0.05, -0.05, 0.031), (0.05, 0.0, open), (0.05, -0.1, shut)], 8)
+  expect rig.drain() == [:pressed(left), :activated(left), :pressed(right)]
+}
+
+test "a hand that sweeps a long way as it pinches presses where it gets to" {
+  var rig = Rig()
+  rig.aim([(-0.5, 0.0, open), (0.05, 0.0, 0.014)])
+  expect rig.drain() == [:pressed(right)]
+}
+
+test "the aim stays on its key while the user walks along with the panel" {
+  var rig = Rig()
+  for step in 0..=20 {
+    done = F64(step) / 20.0
+    walked = vec3(0.3 * done, 0.0, 0.0)
+    rig.scene.put(Panel { ..keypad(), center: walked })
+    hand = hand_aiming(0.05, -0.1 * done, open + (shut - open) * done)
+    rig.show(Hand { ..hand, knuckle: hand.knuckle + walked, shoulder: hand.shoulder + walked })
+  }
+
+  expect rig.drain() == [:pressed(right)]
+}
+
+test "a panel that has come up in front gets in the way of the earlier aim" {
+  var rig = Rig()
+  rig.aim([(0.05, 0.0, open), (0.05, 0.0, 0.02)])
+  rig.scene.put(Panel { ..keypad("cover", 0.5), buttons: [] })
+  rig.aim([(0.05, 0.0, shut)])
+  expect rig.drain() == [] and rig.pointer.view.cursor?.panel == "cover"
+}
+
+test "a drag starts from the aim, and letting go doesn't jog the list" {
+  var rig = Rig([list()])
+  rig.aim([(0.05, 0.0, open), (0.05, -0.1, shut)], 1)
+  expect is_near(rig.pointer.view.cursor?.position, vec3(0.05, 0.0, 0.0))
+  rig.aim([(0.05, -0.1, shut), (0.05, -0.25, shut), (0.05, -0.15, open)], each(5, 20, 100))
+  (total, others) = total_scroll(rig.drain())
+  expect others.last() == :scroll_ended("pad") and (total.y + 0.15).abs() < 0.005
+}
