@@ -17,14 +17,27 @@ pub data Landing { panel: Text, at: Vec3, fraction: F64 }
 
 pub fn Approaches.new() -> Approaches { Approaches { by_panel: Map() } }
 
+pub spec fn Approaches.is_approaching(self, panel: Text) -> Bool { @by_panel.has(panel) }
+
 // Moves the fingertip in a straight line to `tip`, and returns the first front that it crossed.
 // The line is straight as each panel sees it, so one that's worn or carried can be poked too.
 pub fn Approaches.advance(edit self, scene: Scene, tip: Vec3, settings: Settings) -> Landing? {
+  // Nothing is landed on without an approach from its front, which ends at or behind it.
+  claim if result is some(landing) {
+    (old self).is_approaching(landing.panel)
+      and scene.height_over(landing.panel, tip) is some(z)
+      and z <= 0.0
+  }
+
+  claim every id: Text {
+    if @is_approaching(id) { scene.height_over(id, tip) is some(z) and z > 0.0 }
+  }
+
   var still_ahead = Map<Text, Approach>(), first: Landing? = none
   for id, placed in scene.panels {
     before = @last_tip(id, placed.surface, settings)
     now = placed.surface.to_local(tip)
-    if now.z > settings.clearance or (now.z > 0.0 and before is not none) {
+    if now.z > 0.0 and (now.z > settings.clearance or before is not none) {
       still_ahead[id] = Approach { surface: placed.surface, tip: now }
     } else if before is some(from) and now.z <= 0.0 {
       fraction = from.z / (from.z - now.z)

@@ -68,3 +68,60 @@ pub fn Gesture.cancel(edit self, reason: Reason, edit events: List<Event>) {
 
   self = :inert
 }
+
+// The claims about events are written in these terms.
+
+pub spec fn presses(events: [Event], target: Target) -> Int {
+  events.count(event => event == :pressed(target))
+}
+
+pub spec fn activations(events: [Event], target: Target) -> Int {
+  events.count(event => event == :activated(target))
+}
+
+pub spec fn cancellations(events: [Event], target: Target) -> Int {
+  events.count(event => event is :canceled(canceled, _) and canceled == target)
+}
+
+// How many more presses of a button have begun than have ended.
+pub spec fn open_presses(events: [Event], target: Target) -> Int {
+  presses(events, target) - activations(events, target) - cancellations(events, target)
+}
+
+pub spec fn Gesture.open_presses(self, target: Target) -> Int {
+  if self == :pressing(target) { 1 } else { 0 }
+}
+
+// Whether a gesture may turn into `next` while the events grow from `before` to `after`. It gains
+// no button and presses no other, and the events tell of each press that begins or ends.
+pub spec fn Gesture.leads_to(self, next: Gesture, before: [Event], after: [Event]) -> Bool {
+  (next.target() is none or next.target() == @target()) and every target: Target {
+    (presses(after, target) == presses(before, target) or @target() == target)
+      and open_presses(after, target) - open_presses(before, target)
+        == next.open_presses(target) - @open_presses(target)
+  }
+}
+
+// The same, where nothing is pressed or activated.
+pub spec fn Gesture.drifts_to(self, next: Gesture, before: [Event], after: [Event]) -> Bool {
+  @leads_to(next, before, after)
+    and (next is not :pressing(_) or next == self)
+    and every target: Target {
+      presses(after, target) == presses(before, target)
+        and activations(after, target) == activations(before, target)
+    }
+}
+
+// Whether the only new activation, if there is one, is of the button that this gesture was
+// pressing, and `has_let_go` is true.
+pub spec fn Gesture.activates_only_if(
+  self,
+  has_let_go: Bool,
+  before: [Event],
+  after: [Event],
+) -> Bool {
+  every target: Target {
+    activations(after, target)
+      <= activations(before, target) + if has_let_go { @open_presses(target) } else { 0 }
+  }
+}

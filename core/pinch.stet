@@ -41,6 +41,10 @@ pub fn Pinch.follow(
   settings: Settings,
   edit events: List<Event>,
 ) -> Bool {
+  claim (old @contact.gesture).leads_to(@contact.gesture, old events, events)
+  claim (old @contact.gesture).activates_only_if(was_seen and not result, old events, events)
+  claim result or @contact.gesture is not :pressing(_)
+
   @contact.refresh(scene, settings, edit events)
   at = pointed_at(@contact.surface, hand) else {
     @contact.cancel(:slid_off, edit events)

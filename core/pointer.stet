@@ -2,7 +2,7 @@
 
 import ./aim { AimHistory }
 import ./approach { Approaches, Landing }
-import ./gesture { Event, Reason }
+import ./gesture { Event, Gesture, Reason, activations, open_presses, presses }
 import ./grip { Grip }
 import ./hand { Hand }
 import ./pinch { Fingers, Pinch }
@@ -73,6 +73,68 @@ fn Pointer.without_hand(settings: Settings, last_update: Duration?) -> Pointer {
 // sample's time on any steady clock, and `hand` is none if the tracker has no hand to report.
 pub fn Pointer.update(edit self, now: Duration, hand: Hand?, scene: Scene) -> List<Event>
     fails BadSample {
+  spec before = old self
+  spec is_late = before.last_seen is some(seen) and now - seen > before.settings.grace
+  spec is_trusted = hand is some(given) and given.is_tracked(before.settings.min_confidence)
+  spec is_watched = is_trusted and before.view.tracking is :tracked and not is_late
+
+  claim fails
+    == ((before.last_update is some(last) and now < last)
+      or (hand is some(given) and (given.confidence < 0.0 or given.confidence > 1.0)))
+  claim if fails { identical(self, before) }
+
+  // The events tell of each press that begins or ends, so no button sticks.
+  claim if succeeds {
+    every target: Target {
+      open_presses(result, target)
+        == @gesture().open_presses(target) - before.gesture().open_presses(target)
+    }
+  }
+
+  // A poke or a pinch never gains a button after it lands. It can only activate the one that it was
+  // pressing, and that ends it. Lost tracking never completes a press.
+  claim if succeeds and before.hold is not :free {
+    before.gesture().leads_to(@gesture(), [], result)
+  }
+
+  claim if succeeds {
+    before.gesture().activates_only_if(is_watched and @hold is :free, [], result)
+  }
+
+  // A free hand only comes to touch or press a button if it's seen to land on it or to pinch.
+  claim if succeeds and before.hold is :free {
+    every target: Target {
+      if presses(result, target) > 0 or @gesture().target() == target {
+        is_watched and hand is some(given) and before.lands_or_pinches(given, target.panel, scene)
+      }
+    }
+  }
+
+  // The panels that it can land on next are ones that it was in front of when it was last seen.
+  claim if succeeds {
+    every panel: Text {
+      if @approaches.is_approaching(panel) {
+        if is_trusted and hand is some(given) {
+          scene.height_over(panel, given.index_tip) is some(z) and z > 0.0
+        } else {
+          before.approaches.is_approaching(panel)
+        }
+      }
+    }
+  }
+
+  // A press outlasts a brief loss, and no longer one.
+  claim if succeeds and not is_trusted and not is_late {
+    result.is_empty() and identical(@hold, before.hold)
+  }
+
+  claim if succeeds and is_late { @gesture().target() is none }
+  claim if succeeds {
+    @last_seen == if is_trusted { some(now) } else if is_late { none } else { before.last_seen }
+  }
+
+  claim if succeeds { (@view.tracking is :tracked) == is_trusted }
+
   if @last_update is some(last) and now < last { fail :time_went_back }
   if hand is some(given) and (given.confidence < 0.0 or given.confidence > 1.0) {
     fail :confidence_out_of_range
@@ -99,6 +161,9 @@ pub fn Pointer.update(edit self, now: Duration, hand: Hand?, scene: Scene) -> Li
 // Cancels whatever the hand is doing, and forgets where it was and what time it is. Call this when
 // the hand jumps without moving, as when the user teleports, or when the app loses focus.
 pub fn Pointer.reset(edit self) -> List<Event> {
+  claim (old self).gesture().drifts_to(:inert, [], result)
+  claim identical(self, Pointer.without_hand(old @settings, none))
+
   var events = List<Event>()
   @forget_hand(:reset, edit events)
   @last_update = none
@@ -112,6 +177,9 @@ pub fn Pointer.depth_of(self, panel: Str, button: Str) -> F64 {
 }
 
 fn Pointer.forget_hand(edit self, reason: Reason, edit events: List<Event>) {
+  claim (old self).gesture().drifts_to(:inert, old events, events)
+  claim identical(self, Pointer.without_hand(old @settings, old @last_update))
+
   match edit @hold {
     :poke(poke) => poke.contact.cancel(reason, edit events)
     :pinch(pinch) => pinch.contact.cancel(reason, edit events)
@@ -123,6 +191,32 @@ fn Pointer.forget_hand(edit self, reason: Reason, edit events: List<Event>) {
 }
 
 fn Pointer.follow(edit self, now: Duration, hand: Hand, scene: Scene, edit events: List<Event>) {
+  spec before = old self
+  spec is_watched = before.view.tracking is :tracked
+
+  claim every target: Target {
+    open_presses(events, target) - open_presses(old events, target)
+      == @gesture().open_presses(target) - before.gesture().open_presses(target)
+  }
+
+  claim if before.hold is not :free { before.gesture().leads_to(@gesture(), old events, events) }
+  claim before.gesture().activates_only_if(is_watched and @hold is :free, old events, events)
+  claim if before.hold is :free {
+    every target: Target {
+      if presses(events, target) != presses(old events, target) or @gesture().target() == target {
+        is_watched and before.lands_or_pinches(hand, target.panel, scene)
+      }
+    }
+  }
+
+  claim every panel: Text {
+    if @approaches.is_approaching(panel) {
+      scene.height_over(panel, hand.index_tip) is some(z) and z > 0.0
+    }
+  }
+
+  claim @view.tracking is :tracked
+
   was_seen = @view.tracking is :tracked
 
   // These run during a hold too, so that what they find then is passed over and not saved for
@@ -167,6 +261,10 @@ fn Pointer.start_poke(
   scene: Scene,
   edit events: List<Event>,
 ) {
+  claim Gesture.inert.drifts_to(:inert, old events, events)
+  claim @gesture() is :inert
+    or (was_seen and @gesture() is :touching(target) and target.panel == landing.panel)
+
   placed = scene.panels.get(landing.panel) else panic("a landing is on one of the scene's panels")
   var poke = Poke(placed, landing, @settings.poke_slop)
 
@@ -177,6 +275,9 @@ fn Pointer.start_poke(
 }
 
 fn Pointer.start_pinch(edit self, hand: Hand, scene: Scene, edit events: List<Event>) {
+  claim Gesture.inert.drifts_to(:inert, old events, events)
+  claim identical(@hold, old @hold) or @gesture() is not :pressing(_)
+
   ray = @aim.intended_ray(hand, scene, @settings.max_aim_shift) else return
   aimed = ray.cast(scene) else return
   placed = scene.panels.get(aimed.panel) else panic("a ray meets one of the scene's panels")
@@ -186,6 +287,8 @@ fn Pointer.start_pinch(edit self, hand: Hand, scene: Scene, edit events: List<Ev
 }
 
 fn Pointer.hover(edit self, target: Target?, edit events: List<Event>) {
+  claim Gesture.inert.drifts_to(:inert, old events, events)
+
   if target == @view.hovered { return }
   if @view.hovered is some(left) { events.push(:hover_ended(left)) }
   if target is some(entered) { events.push(:hover_started(entered)) }
@@ -202,6 +305,8 @@ fn Pointer.is_near(self, hand: Hand, scene: Scene) -> Bool {
 }
 
 fn Pointer.free_view(self, hand: Hand, scene: Scene) -> View {
+  claim result.tracking is :tracked
+
   var view = View { tracking: :tracked, fingertip: hand.index_tip }
   if @is_near(hand, scene) {
     view.mode = :near
@@ -239,4 +344,23 @@ fn pinch_view(pinch: Pinch, hand: Hand) -> View {
     hovered,
     push: hovered.map(target => Push { target, depth: pinch.contact.travel() }),
   }
+}
+
+// The claims above are written in these terms.
+
+spec fn Pointer.gesture(self) -> Gesture {
+  match @hold {
+    :poke(poke) => poke.contact.gesture
+    :pinch(pinch) => pinch.contact.gesture
+    :free => :inert
+  }
+}
+
+// Whether a sample takes the fingertip from in front of a panel's plane to on or behind it, or
+// closes fingers that were open.
+spec fn Pointer.lands_or_pinches(self, hand: Hand, panel: Text, scene: Scene) -> Bool {
+  (@approaches.is_approaching(panel)
+      and scene.height_over(panel, hand.index_tip) is some(z)
+      and z <= 0.0)
+    or (@grip.is_open and hand.gap() <= @settings.pinch_close)
 }

@@ -29,6 +29,10 @@ pub fn Poke.follow(
   settings: Settings,
   edit events: List<Event>,
 ) -> Bool {
+  claim (old @contact.gesture).leads_to(@contact.gesture, old events, events)
+  claim (old @contact.gesture).activates_only_if(was_seen and not result, old events, events)
+  claim result or @contact.gesture is :inert
+
   @contact.refresh(scene, settings, edit events)
   next = @contact.surface.to_local(tip)
   has_left = next.z > settings.clearance

@@ -62,6 +62,7 @@ pub BadPanel is Shown {
 pub type Placed { pub readonly panel: Panel, pub readonly surface: Surface }
 
 pub type Scene { internal readonly panels: Map<Text, Placed> }
+  claim every id, placed in @panels { placed.panel.id == id }
 
 pub fn Scene.new() -> Scene { Scene { panels: Map() } }
 
@@ -126,4 +127,9 @@ fn check_buttons(buttons: [Button]) fails BadPanel {
     if seen.has(button.id) { fail :duplicate_button(button.id) }
     seen.add(button.id)
   }
+}
+
+// How far a point is in front of a panel's plane, or none if there's no such panel.
+internal spec fn Scene.height_over(self, panel: Text, point: Vec3) -> F64? {
+  (try @panels.get(panel)).surface.to_local(point).z
 }
