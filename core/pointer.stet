@@ -81,7 +81,8 @@ pub fn Pointer.update(edit self, now: Duration, hand: Hand?, scene: Scene) -> Li
   claim fails
     == ((before.last_update is some(last) and now < last)
       or (hand is some(given) and (given.confidence < 0.0 or given.confidence > 1.0)))
-  claim if fails { identical(self, before) }
+  claim if fails { identical(self, before) } else { @last_update == now }
+  claim identical(@settings, before.settings)
 
   // The events tell of each press that begins or ends, so no button sticks.
   claim if succeeds {
@@ -120,6 +121,16 @@ pub fn Pointer.update(edit self, now: Duration, hand: Hand?, scene: Scene) -> Li
           before.approaches.is_approaching(panel)
         }
       }
+    }
+  }
+
+  // Fingers only count as open once they've been seen apart, and until they're seen to close.
+  claim if succeeds and @grip.is_open {
+    if is_trusted and hand is some(given) {
+      given.gap() >= @settings.pinch_open
+        or (before.grip.is_open and not (given.gap() <= @settings.pinch_close))
+    } else {
+      before.grip.is_open
     }
   }
 
@@ -213,6 +224,11 @@ fn Pointer.follow(edit self, now: Duration, hand: Hand, scene: Scene, edit event
     if @approaches.is_approaching(panel) {
       scene.height_over(panel, hand.index_tip) is some(z) and z > 0.0
     }
+  }
+
+  claim if @grip.is_open {
+    hand.gap() >= @settings.pinch_open
+      or (before.grip.is_open and not (hand.gap() <= @settings.pinch_close))
   }
 
   claim @view.tracking is :tracked
