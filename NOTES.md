@@ -13,3 +13,28 @@
 5. No button sticks: every press ends exactly once, as activated or canceled.
 6. A pinch presses what I was pointing at before my fingers began to close.
 7. My fingertip is never drawn through the panel that it's touching, and a button never sinks past its travel.
+
+## Other rules
+The numbers are the default settings.
+
+**Poking**
+- A finger has to be more than 5 mm in front of a panel before it can poke it, and the poke lasts until it's that far out again.
+- A touch that doesn't reach the bottom of the button's travel sinks the button, but doesn't press it.
+- A poke that goes 25 cm past the bottom is canceled, and the finger is then free to poke something beyond.
+- A poke may slant by up to 56 degrees. Flatter movement of more than 12 mm is a slide, and so is coming out more than 24 mm from where the finger went in or slid to.
+- A slide along a way that the panel scrolls starts a scroll. Any other slide cancels the press once it's more than 12 mm off the button.
+- A scroll ends when the hand lets go or slides off the panel. There's no momentum.
+
+**Pointing and pinching**
+- A hand turns near within 10 cm of any panel, on either side, and far beyond 15 cm. It doesn't switch during a poke or a pinch. A far hand can still poke, but a near hand's pinch does nothing.
+- A pinch closes at a gap of 15 mm and opens at 30 mm. The fingers have to be seen open first. It slides as a poke does, once the ray has turned by 1.5 degrees.
+- A pinch lands where the ray pointed when the fingers began to close. If the ray has turned by more than about 5 degrees since then, the hand was moving on, and it lands where the ray is now.
+- Until a pinch slides, its cursor and ray stay on the spot where it landed. Opening the fingers doesn't scroll.
+- The back of a panel blocks a ray.
+
+**Panels and hands**
+- Where buttons overlap, the later one is on top. Of two panels in exactly the same place, it's the one added later. A button is cut off at its panel's edge.
+- Movement is measured against each panel, so one that's carried can be poked, and one that glides onto a still finger is pressed. A panel that moves 10 cm or turns 30 degrees between samples counts as removed and added again.
+- If a panel or a button goes, its press is canceled at the next tracked sample, and the rest of that poke presses nothing behind it.
+- A sample counts as lost if its confidence is under 0.5 or NaN, or if any of its positions isn't finite. More than 200 ms between tracked samples is a loss too, even with no updates between them.
+- Hands are independent. Two on one button each activate it, and two that drag one panel each report their own movement.

@@ -1,6 +1,8 @@
 // Turns tracked hands into hovers, presses and scrolls on panels that float in space.
 //
-// Lengths are in meters, and space is right-handed.
+// Put panels in a Scene, keep a Pointer for each hand, and call its `update` on every frame. Act on
+// the events that it returns, and draw its `view`. Lengths are in meters, and space is
+// right-handed.
 
 pub module
 
