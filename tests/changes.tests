@@ -2,7 +2,7 @@
 
 import thinair { Panel }
 import vectors { vec3 }
-import ./rig { Rig, keypad, pressing_right, right }
+import ./rig { Rig, keypad, list, pressing_right, right, total_scroll }
 
 test "a panel that goes cancels the press, and the rest of that poke presses nothing" {
   var rig = pressing_right([keypad(), keypad("behind", -0.05)])
@@ -55,4 +55,63 @@ test "a panel that's carried along can be poked" {
   }
 
   expect rig.drain() == [:pressed(right), :activated(right)]
+}
+
+test "a press follows a panel that turns by under 30 degrees, about any axis" {
+  (degrees, is_jump) = each((29.9, false), (30.1, true))
+  (sin, cos) = (degrees.to_radians().sin(), degrees.to_radians().cos())
+  (facing, up) = each(
+    (vec3(sin, 0.0, cos), vec3(0.0, 1.0, 0.0)),
+    (vec3(0.0, -sin, cos), vec3(0.0, cos, sin)),
+    (vec3(0.0, 0.0, 1.0), vec3(-sin, cos, 0.0)),
+  )
+
+  var rig = Rig()
+  rig.trace([(0.005, 0.0, 0.05), (0.005, 0.0, -0.01)])
+  expect rig.drain() == [:pressed(right)]
+  rig.scene.put(Panel { ..keypad(), facing, up })
+  rig.tip(0.005, 0.0, -0.01)
+  expect rig.drain() == if is_jump { [:canceled(right, :removed)] } else { [] }
+}
+
+test "a panel that glides onto a still finger is pressed" {
+  var rig = Rig()
+  rig.tip(0.05, 0.0, 0.05)
+  rig.scene.put(keypad(z: 0.099))
+  rig.tip(0.05, 0.0, 0.05)
+  expect rig.drain() == [:pressed(right)]
+}
+
+test "a change to a button's travel reaches the finger that's in it" {
+  var rig = pressing_right(), changed = keypad()
+  travel = each(0.002, 0.015)
+  changed.buttons[1].travel = travel
+  rig.scene.put(changed)
+  rig.tip(0.05, 0.0, -0.02)
+  expect rig.pointer.depth_of("pad", "right") == travel
+  expect rig.pointer.view.fingertip == vec3(0.05, 0.0, -travel)
+}
+
+test "a change to how a panel scrolls reaches the finger that's on it" {
+  (before, after) = each((keypad(), list()), (list(), keypad()))
+  var rig = pressing_right([before])
+  rig.scene.put(after)
+  rig.trace([(0.05, 0.0, -0.02), (0.05, 0.04, -0.02), (0.05, 0.04, 0.05)])
+  (_, others) = total_scroll(rig.drain())
+  expect others
+    == if after.scrolling == :off {
+      [:activated(right)]
+    } else {
+      [:canceled(right, :became_scroll), :scroll_started("pad"), :scroll_ended("pad")]
+    }
+}
+
+test "of panels in one place, the last added is on top, whatever is changed or removed" {
+  var rig = Rig([keypad("first"), keypad("second"), keypad()])
+  _ = rig.scene.remove("first")
+  rig.scene.put(keypad("second"))
+  rig.tip(0.05, 0.0, each(0.05, 2.0))
+  expect rig.pointer.view.hovered == right
+  rig.tip(0.05, 0.0, -0.02)
+  expect rig.drain() == [:pressed(right)]
 }

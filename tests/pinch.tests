@@ -1,4 +1,4 @@
-import thinair { BadSetting, Event, Hand, Pointer, Settings }
+import thinair { BadSetting, Event, Hand, Panel, Pointer, Settings }
 import vectors { vec2, vec3 }
 import ./rig { Rig, hand_aiming, hand_at, is_near, keypad, list, right, total_scroll }
 
@@ -58,6 +58,41 @@ test "turning right away from the panel cancels a pinch" {
   var rig = pinching_right()
   rig.show(Hand { ..hand_aiming(0.05, 0.0, open), shoulder: vec3(0.0, 0.0, 1.0) })
   expect rig.drain() == [:canceled(right, :slid_off)]
+}
+
+test "a pinch doesn't go on from behind its panel" {
+  var rig = pinching_right()
+
+  // The ray meets the same spot as before, from the other side.
+  hand = hand_aiming(0.05, 0.0, each(closed, open))
+  mirror = vec3(1.0, 1.0, -1.0)
+  rig.show(Hand { ..hand, knuckle: hand.knuckle * mirror, shoulder: hand.shoulder * mirror })
+  expect rig.drain() == [:canceled(right, :slid_off)]
+}
+
+test "a pinch slides once the ray has turned by 1.5 degrees, at any slant to the panel" {
+  slant = each(0.0, 45.0, 70.0).to_radians()
+  (degrees, is_slide) = each((1.35, false), (1.6, true))
+  facing = vec3(0.0, slant.sin(), slant.cos())
+  var rig = Rig([Panel { ..list(), facing, size: vec2(0.4, 1.0) }])
+  rig.aim([(0.05, 0.0, open), (0.05, 0.0, closed)])
+  expect rig.drain() == [:pressed(right)]
+  rig.aim([(0.05, 2.0 * degrees.to_radians().tan(), closed)])
+  expect rig.drain().has(:scroll_started("pad")) == is_slide
+}
+
+test "of two panels in the same place, the later is pinched" {
+  var rig = Rig([keypad("earlier"), keypad()])
+  rig.aim([(0.05, 0.0, open), (0.05, 0.0, closed)])
+  expect rig.drain() == [:pressed(right)]
+}
+
+test "a pinch sinks its button by that button's own travel" {
+  var panel = keypad()
+  panel.buttons[1].travel = 0.003
+  var rig = Rig([panel])
+  rig.aim([(0.05, 0.0, open), (0.05, 0.0, closed)])
+  expect rig.pointer.depth_of("pad", "right") == 0.003
 }
 
 test "a pinch doesn't move on to the panel behind one that goes" {

@@ -96,3 +96,28 @@ test "a distance that's out of range is refused by name" {
   expect Pointer.new(Settings { poke_slop: bad }) fails BadSetting { name: "poke_slop" }
   expect Pointer.new(Settings { max_panel_step: bad }) fails BadSetting { name: "max_panel_step" }
 }
+
+test "each button is pressed at its own travel, and sinks no farther" {
+  travel = each(0.002, 0.03)
+  var panel = keypad()
+  panel.buttons[1].travel = travel
+  var rig = Rig([panel])
+  rig.trace([(0.05, 0.0, 0.05), (0.05, 0.0, -0.99 * travel)])
+  expect rig.drain() == [] and rig.pointer.depth_of("pad", "right") == 0.99 * travel
+  for z in [-travel, -0.25 - 0.99 * travel] {
+    rig.tip(0.05, 0.0, z)
+    expect rig.pointer.depth_of("pad", "right") == travel
+    expect is_near(rig.pointer.view.fingertip, vec3(0.05, 0.0, -travel))
+    expect rig.drain() == if z == -travel { [:pressed(right)] } else { [] }
+  }
+
+  rig.tip(0.05, 0.0, -0.25 - 1.01 * travel)
+  expect rig.drain() == [:canceled(right, :pushed_through)]
+}
+
+test "a button with the same id on another panel doesn't sink" {
+  var rig = Rig([keypad(), keypad("behind", -0.03)])
+  rig.trace([(0.05, 0.0, 0.05), (0.05, 0.0, -0.05)])
+  expect rig.pointer.depth_of("pad", "right") == 0.008
+  expect rig.pointer.depth_of("behind", "right") == 0.0
+}

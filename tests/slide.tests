@@ -53,3 +53,11 @@ test "a key that's moved from under the finger cancels its press" {
   rig.tip(0.05, 0.0, 0.05)
   expect rig.drain() == [:canceled(right, :slid_off)]
 }
+
+test "a poke may slant by 56 degrees, and a flatter one slides" {
+  (degrees, is_poke) = each((56.0, true), (57.0, false))
+  across = degrees.to_radians().tan() * 0.06
+  var rig = Rig()
+  rig.trace([(0.05 + across, 0.0, 0.06), (0.05 - across, 0.0, -0.06)], each(1, 5, 100))
+  expect rig.pointer.view.push?.target == if is_poke { some(right) } else { none }
+}
