@@ -20,6 +20,7 @@ The numbers are the default settings.
 **Poking**
 - A finger has to be more than 5 mm in front of a panel before it can poke it, and the poke lasts until it's that far out again.
 - A touch that doesn't reach the bottom of the button's travel sinks the button, but doesn't press it.
+- The drawn fingertip only sinks with a button while it's over that button. Anywhere else it rests on the panel, even if the press goes on.
 - A poke that goes 25 cm past the bottom is canceled, and the finger is then free to poke something beyond.
 - A poke may slant by up to 56 degrees. Flatter movement of more than 12 mm is a slide, and so is coming out more than 24 mm from where the finger went in or slid to.
 - A slide along a way that the panel scrolls starts a scroll. Any other slide cancels the press once it's more than 12 mm off the button.

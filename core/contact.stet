@@ -44,6 +44,12 @@ pub fn Contact.new(placed: Placed, stroke: Stroke) -> Contact {
 // How far the button can sink, or 0 if the contact has no button.
 pub fn Contact.travel(self) -> F64 { @button?.travel else 0.0 }
 
+// How far the panel can give way at a point. Only the contact's own button does.
+pub fn Contact.travel_at(self, point: Vec2, scene: Scene) -> F64 {
+  placed = scene.panels.get(@panel) else return 0.0
+  if placed.button_at(point)?.id == @button?.id { @travel() } else { 0.0 }
+}
+
 // Where the hand means to be, which leaves out the movement that comes with pressing.
 pub fn Contact.point(self) -> Vec2 { @stroke.point }
 

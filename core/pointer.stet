@@ -256,7 +256,7 @@ fn Pointer.follow(edit self, now: Duration, hand: Hand, scene: Scene, edit event
 
   if not goes_on { @hold = :free }
   view = match @hold {
-    :poke(poke) => poke_view(poke)
+    :poke(poke) => poke_view(poke, scene)
     :pinch(pinch) => pinch_view(pinch, hand)
     :free => @free_view(hand, scene)
   }
@@ -336,12 +336,12 @@ fn Pointer.free_view(self, hand: Hand, scene: Scene) -> View {
   view
 }
 
-fn poke_view(poke: Poke) -> View {
+fn poke_view(poke: Poke, scene: Scene) -> View {
   hovered = poke.contact.gesture.target()
   View {
     tracking: :tracked,
     mode: :near,
-    fingertip: poke.held_tip(),
+    fingertip: poke.held_tip(scene),
     cursor: poke.cursor(),
     hovered,
     push: hovered.map(target => Push { target, depth: poke.depth() }),

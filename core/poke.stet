@@ -63,10 +63,12 @@ pub fn Poke.follow(
 // How far the button has sunk.
 pub fn Poke.depth(self) -> F64 { (-@tip.z).clamp(0.0, @contact.travel()) }
 
-// Where the fingertip would be if the panel and its button were solid.
-pub fn Poke.held_tip(self) -> Vec3 {
-  height = if @contact.is_detached { @tip.z } else { max(@tip.z, -@contact.travel()) }
-  @contact.surface.to_world(@tip.xy(), height)
+// Where the fingertip would be if the panel and its button were solid. A slanting poke can keep its
+// button after the fingertip has left it, and then the fingertip rests on the panel.
+pub fn Poke.held_tip(self, scene: Scene) -> Vec3 {
+  point = @tip.xy()
+  if @contact.is_detached { return @contact.surface.to_world(point, @tip.z) }
+  @contact.surface.to_world(point, max(@tip.z, -@contact.travel_at(point, scene)))
 }
 
 pub fn Poke.cursor(self) -> Cursor? {

@@ -1,6 +1,6 @@
 import thinair { Panel }
 import vectors { vec2, vec3 }
-import ./rig { Rig, keypad, left, pressing_right, right }
+import ./rig { Rig, is_near, keypad, left, pressing_right, right }
 
 test "sliding to the next key cancels the first, and doesn't press the second" {
   var rig = pressing_right()
@@ -60,4 +60,12 @@ test "a poke may slant by 56 degrees, and a flatter one slides" {
   var rig = Rig()
   rig.trace([(0.05 + across, 0.0, 0.06), (0.05 - across, 0.0, -0.06)], each(1, 5, 100))
   expect rig.pointer.view.push?.target == if is_poke { some(right) } else { none }
+}
+
+test "a fingertip that has left its key's outline is held on the panel, and not under it" {
+  (x, y, z) = each((-0.01, 0.0, -0.02), (0.05, 0.06, -0.02), (-0.04, 0.0, -0.1))
+  var rig = pressing_right()
+  rig.tip(x, y, z)
+  expect rig.drain() == [] and rig.pointer.depth_of("pad", "right") == 0.008
+  expect is_near(rig.pointer.view.fingertip, vec3(x, y, 0.0))
 }
