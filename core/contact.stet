@@ -75,6 +75,17 @@ pub fn Contact.refresh(edit self, scene: Scene, settings: Settings, edit events:
   }
 }
 
+// Follows the panel while the hand is unseen, so that its steps don't add up to a jump. Any other
+// change waits for `refresh`.
+pub fn Contact.ride_along(edit self, scene: Scene, settings: Settings) {
+  claim identical(self, Contact { ..old self, surface: @surface })
+
+  placed = scene.panels.get(@panel) else return
+  if not (@is_detached or placed.surface.has_jumped_from(@surface, settings.max_panel_step)) {
+    @surface = placed.surface
+  }
+}
+
 // Moves the hand over the panel. `level` is as a Stroke takes it.
 pub fn Contact.slide(edit self, at: Vec2, level: F64, edit events: List<Event>) {
   if @gesture is :scrolling(_) { @stroke.drag(at) } else { @stroke.follow(at, level) }

@@ -136,7 +136,9 @@ pub fn Pointer.update(edit self, now: Duration, hand: Hand?, scene: Scene) -> Li
 
   // A press outlasts a brief loss, and no longer one.
   claim if succeeds and not is_trusted and not is_late {
-    result.is_empty() and identical(@hold, before.hold)
+    result.is_empty()
+      and @gesture() == before.gesture()
+      and identical(@hold, before.hold.carried(scene, @settings))
   }
 
   claim if succeeds and is_late { @gesture().target() is none }
@@ -162,8 +164,9 @@ pub fn Pointer.update(edit self, now: Duration, hand: Hand?, scene: Scene) -> Li
   if hand is some(given) and given.is_tracked(@settings.min_confidence) {
     @follow(now, given, scene, edit events)
     @last_seen = now
-  } else if @view.tracking is :tracked {
-    @view.tracking = :interrupted
+  } else {
+    if @view.tracking is :tracked { @view.tracking = :interrupted }
+    @hold.ride_along(scene, @settings)
   }
 
   events
@@ -199,6 +202,14 @@ fn Pointer.forget_hand(edit self, reason: Reason, edit events: List<Event>) {
 
   @hover(none, edit events)
   self = Pointer.without_hand(@settings, @last_update)
+}
+
+fn Hold.ride_along(edit self, scene: Scene, settings: Settings) {
+  match edit self {
+    :poke(poke) => poke.contact.ride_along(scene, settings)
+    :pinch(pinch) => pinch.contact.ride_along(scene, settings)
+    :free => {}
+  }
 }
 
 fn Pointer.follow(edit self, now: Duration, hand: Hand, scene: Scene, edit events: List<Event>) {
@@ -370,6 +381,13 @@ spec fn Pointer.gesture(self) -> Gesture {
     :pinch(pinch) => pinch.contact.gesture
     :free => :inert
   }
+}
+
+// The same hold, on its panel's new place if that has moved without jumping.
+spec fn Hold.carried(self, scene: Scene, settings: Settings) -> Hold {
+  var hold = self
+  hold.ride_along(scene, settings)
+  hold
 }
 
 // Whether a sample takes the fingertip from in front of a panel's plane to on or behind it, or

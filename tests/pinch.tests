@@ -139,6 +139,17 @@ test "a pinch outlasts a brief loss only if it's still closed" {
   expect rig.drain() == [ending]
 }
 
+test "a pinch on a panel that's carried along outlasts a brief loss" {
+  var rig = pinching_right()
+  for step in 1..=10 {
+    rig.scene.put(keypad(z: F64(step) * -0.014))
+    rig.show(none)
+  }
+
+  rig.aim([(0.05, 0.0, closed), (0.05, 0.0, open)])
+  expect rig.drain() == [:activated(right)]
+}
+
 test "a pinch that closed while it was unseen presses nothing" {
   var rig = Rig()
   rig.aim([(0.05, 0.0, open)])

@@ -94,3 +94,25 @@ test "a tracking setting that's out of range is refused by name" {
   expect Pointer.new(Settings { grace: 0s }) fails BadSetting { name: "grace" }
   expect Pointer.new(Settings { min_confidence: 1.5 }) fails BadSetting { name: "min_confidence" }
 }
+
+test "a press on a panel that's carried along outlasts a brief loss" {
+  // The user walks at 1.4 m/s, so the panel goes 14 cm while the hand is unseen.
+  var rig = pressing_right()
+  for step in 1..=12 {
+    walked = F64(step) * -0.014
+    rig.scene.put(keypad(z: walked))
+    if step <= 10 { rig.show(none) } else { rig.tip(0.05, 0.0, walked - 0.02) }
+  }
+
+  rig.tip(0.05, 0.0, 0.0)
+  expect rig.drain() == [:activated(right)]
+}
+
+test "a panel that jumps or goes during a brief loss cancels its press when the hand is back" {
+  var rig = pressing_right()
+  if each(true, false) { rig.scene.put(keypad(z: 0.11)) } else { _ = rig.scene.remove("pad") }
+  rig.hide(50ms)
+  expect rig.drain() == []
+  rig.tip(0.05, 0.0, -0.02)
+  expect rig.drain() == [:canceled(right, :removed)]
+}
