@@ -1,0 +1,126 @@
+// Good gestures have to work: on any button, on a panel that faces any way and is being carried,
+// with any settings, and at any speed. Hands are given in the panel's coordinates.
+
+import random { Rng }
+import thinair { Button, Event, Hand, Scrolling, Settings, Target, Vec2, Vec3 }
+import vectors { vec2, vec3 }
+import ./rig { Rig, hand_at, is_near, total_scroll }
+import ./room { Board, between, jitter, leaning, random_board, random_settings, spot_in }
+
+const open = 0.065
+const shut = 0.005
+
+// `drift` and `spin` are how far the board moves and turns in each sample.
+type Walk { rig: Rig, settings: Settings, board: Board, drift: Vec3, spin: Vec3, rng: Rng }
+
+fn Walk.new(seed: u32) -> Walk {
+  var rng = random.new(seed)
+  settings = random_settings(edit rng)
+  board = random_board("pad", edit rng)
+  (drift, spin) = (jitter(0.02, edit rng), jitter(0.05, edit rng))
+  Walk { rig: Rig([], settings), settings, board, drift, spin, rng }
+}
+
+fn Walk.show(edit self, hand: Hand?) {
+  @board.center += @drift
+  @board.angles += @spin
+  @rig.scene.put(@board.panel())
+  @rig.show(hand.map(local => @board.place(local)))
+}
+
+fn Walk.move_tip(edit self, from: Vec3, to: Vec3) {
+  steps = [1, 2, 5, 30][@rng.below(4)]
+  for step in 0..=steps {
+    tip = from.mix(to, F64(step) / F64(steps))
+    @show(hand_at(tip.x, tip.y, tip.z))
+  }
+}
+
+// Moves the ray from one spot to another, while the gap between the fingers changes.
+fn Walk.move_ray(edit self, shoulder: Vec3, from: (Vec2, F64), to: (Vec2, F64)) {
+  steps = 1 + @rng.below(10)
+  for step in 0..=steps {
+    done = F64(step) / F64(steps)
+    knuckle = shoulder.mix(Vec3.of(from.0.mix(to.0, done), 0.0), 0.25)
+    thumb_tip = knuckle + vec3(from.1 + (to.1 - from.1) * done, 0.0, 0.0)
+    @show(Hand { index_tip: knuckle, thumb_tip, knuckle, shoulder, confidence: 1.0 })
+  }
+}
+
+// Hides the hand for as long as it can be and still be back within the grace period.
+fn Walk.blink(edit self) {
+  for _ in 1..@settings.grace / 10ms { @show(none) }
+}
+
+// Returns a spot on one of the board's buttons, and the button that's on top there.
+fn Walk.choose_button(edit self) -> (Vec2, Button) {
+  loop {
+    spot = spot_in(@board.size, edit @rng)
+    if @board.button_on_top(spot) is some(button) { return (spot, button) }
+  }
+}
+
+test "a poke at any slant up to 55 degrees activates the button that it lands on" (seed: u32) {
+  var walk = Walk(seed)
+  (spot, button) = walk.choose_button()
+  target = Target { panel: "pad", button: button.id }
+  lean = leaning(55.0.to_radians(), edit walk.rng)
+  depth = button.travel + between(0.0, walk.settings.push_through, edit walk.rng)
+  outside = Vec3.of(spot, 0.0) + lean * (between(0.011, 0.3, edit walk.rng) / lean.z)
+  inside = Vec3.of(spot, 0.0) - lean * (depth / lean.z)
+
+  walk.move_tip(outside, inside)
+  expect walk.rig.drain() == [:pressed(target)]
+  expect walk.rig.pointer.depth_of("pad", button.id) == button.travel
+  if each(false, true) { walk.blink() }
+  walk.move_tip(inside, outside)
+  expect walk.rig.drain() == [:activated(target)]
+}
+
+test "a pinch from any side activates what it was aimed at before it closed" (seed: u32) {
+  var walk = Walk(seed)
+  (spot, button) = walk.choose_button()
+  target = Target { panel: "pad", button: button.id }
+  distance = between(1.0, 4.0, edit walk.rng)
+  shoulder = Vec3.of(spot, 0.0) + leaning(65.0.to_radians(), edit walk.rng) * distance
+  shifted = spot + spot_in(vec2(1.0, 1.0), edit walk.rng) * (distance * walk.settings.max_aim_shift)
+
+  walk.move_ray(shoulder, (spot, open), (shifted, shut))
+  expect walk.rig.drain() == [:pressed(target)]
+  expect is_near(walk.rig.pointer.view.cursor?.position, walk.board.to_world(Vec3.of(spot, 0.0)))
+  expect walk.rig.pointer.depth_of("pad", button.id) == button.travel
+  if each(false, true) { walk.blink() }
+  walk.move_ray(shoulder, (shifted, shut), (spot, open))
+  expect walk.rig.drain() == [:activated(target)]
+}
+
+test "a drag, near or far, scrolls by as much as it moved and activates nothing" (seed: u32) {
+  var walk = Walk(seed)
+  (scrolling, ways) = each(
+    (Scrolling.horizontal, vec2(1.0, 0.0)),
+    (Scrolling.vertical, vec2(0.0, 1.0)),
+    (Scrolling.both, vec2(1.0, 1.0)),
+  )
+
+  (from, button) = walk.choose_button()
+  walk.board.scrolling = scrolling
+  walk.board.size = vec2(2.0, 2.0)
+  movement = vec2(each(-0.5, 0.5), between(0.4, 0.6, edit walk.rng))
+  to = from + movement
+  if each(true, false) {
+    walk.move_tip(Vec3.of(from, 0.05), Vec3.of(from, -0.04))
+    walk.move_tip(Vec3.of(from, -0.04), Vec3.of(to, -0.04))
+    walk.move_tip(Vec3.of(to, -0.04), Vec3.of(to, 0.05))
+  } else {
+    shoulder = Vec3.of(from, 0.0) + leaning(45.0.to_radians(), edit walk.rng) * 2.0
+    walk.move_ray(shoulder, (from, open), (from, shut))
+    walk.move_ray(shoulder, (from, shut), (to, shut))
+    walk.move_ray(shoulder, (to, shut), (to, open))
+  }
+
+  (total, others) = total_scroll(walk.rig.drain())
+  expect (total - movement * ways).length() < 1e-9
+  expect others.size == 4 and others[0] == :pressed(Target { panel: "pad", button: button.id })
+  expect others[1] is :canceled(_, :became_scroll | :slid_off)
+  expect others[2..] == [Event.scroll_started("pad"), :scroll_ended("pad")]
+}
