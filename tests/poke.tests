@@ -20,6 +20,12 @@ test "a light touch sinks the button but doesn't press it" {
   expect rig.drain() == [] and rig.pointer.view.push is none
 }
 
+test "a fingertip that's exactly on the surface has landed" {
+  var rig = Rig()
+  rig.trace([(0.05, 0.0, 0.05), (0.05, 0.0, 0.0)], 1)
+  expect rig.pointer.view.push?.target == right and rig.pointer.view.push?.depth == 0.0
+}
+
 test "the fingertip is held at the bottom of a button, or on a bare panel" {
   (y, held) = each((0.0, -0.008), (0.15, 0.0))
   var rig = Rig()

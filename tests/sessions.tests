@@ -1,27 +1,11 @@
 // Long random sessions, watched by a referee that knows the rules in NOTES.md and works out its own
-// geometry. Every panel here faces +z, which keeps that simple.
+// geometry. Every panel here faces +z, which keeps that simple. roaming.tests has ones that don't.
 
 import random
-import thinair { Event, Hand, Panel, Target, Vec3 }
+import thinair { Hand, Panel, Target, Vec3 }
 import vectors { vec2, vec3 }
+import ./ledger { Ledger }
 import ./rig { Rig, hand_at, keypad, list }
-
-// What the events so far say is going on.
-type Ledger { hovered: Target? = none, pressed: Target? = none, scrolling: Text? = none }
-
-// Takes an event, and returns whether it could come next.
-fn Ledger.accepts(edit self, event: Event) -> Bool {
-  is_idle = @pressed is none and @scrolling is none
-  match event {
-    :hover_started(target) => replace(edit @hovered, target) is none
-    :hover_ended(target) => @hovered.take() == target and @pressed is none
-    :pressed(target) => replace(edit @pressed, target) is none and is_idle and @hovered == target
-    :activated(target) | :canceled(target, _) => @pressed.take() == target
-    :scroll_started(panel) => replace(edit @scrolling, panel) is none and is_idle
-    :scrolled(panel, movement) => @scrolling == panel and movement.is_finite()
-    :scroll_ended(panel) => @scrolling.take() == panel
-  }
-}
 
 fn panels() -> List<Panel> { [list(), keypad("behind", -0.04), keypad("distant", -1.0)] }
 
