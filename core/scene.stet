@@ -60,6 +60,8 @@ pub BadPanel is Shown {
 
 // A panel that has been checked, with its place in space worked out.
 pub type Placed { pub readonly panel: Panel, pub readonly surface: Surface }
+  claim identical(Surface.of(@panel.center, @panel.size, @panel.facing, @panel.up), some(@surface))
+  claim are_distinct_and_can_sink(@panel.buttons)
 
 pub type Scene { internal readonly panels: Map<Text, Placed> }
   claim every id, placed in @panels { placed.panel.id == id }
@@ -68,6 +70,22 @@ pub fn Scene.new() -> Scene { Scene { panels: Map() } }
 
 // Adds a panel, or replaces the one with the same id. That's how to move it or change its buttons.
 pub fn Scene.put(edit self, take panel: Panel) fails BadPanel {
+  claim if fails {
+    identical(self, old self)
+  } else {
+    identical(@get((old panel).id), some(old panel))
+  }
+
+  claim every id: Text {
+    id == (old panel).id or identical(@get(id), (old self).get(id))
+  }
+
+  // A new panel goes last, and one that's replaced keeps its place. The order settles ties.
+  claim if succeeds {
+    @order()
+      == (old self).order() + if (old @panels).has((old panel).id) { [] } else { [(old panel).id] }
+  }
+
   if not is_position(panel.center) { fail :center }
   if not is_size(panel.size) { fail :size }
   surface = Surface.of(panel.center, panel.size, panel.facing, panel.up) else fail :orientation
@@ -78,6 +96,9 @@ pub fn Scene.put(edit self, take panel: Panel) fails BadPanel {
 
 // Removes a panel and returns it, or returns none if there's no such panel.
 pub fn Scene.remove(edit self, id: Str) -> Panel? {
+  claim identical(result, (old self).get(id)) and @get(id) is none
+  claim identical(@panels.entry_list(), (old @panels).entry_list().filter(entry => entry.key != id))
+
   removed = @get(id)
 
   // This keeps the others in order, which is what settles ties between them.
@@ -102,11 +123,27 @@ pub fn cursor_on(panel: Str, surface: Surface, point: Vec2, distance: F64) -> Cu
 
 // Returns the button on top at a point. Any part of one that's past the panel's edge is cut off.
 pub fn Placed.button_at(self, point: Vec2) -> read Button? {
+  spec buttons = @panel.buttons
+
+  claim (result is none)
+    == (not @surface.contains(point) or not buttons.any(each => each.contains(point)))
+  claim if result is some(top) {
+    top.contains(point) and any i in 0..buttons.size {
+      identical(buttons[i], top)
+        and every later in i + 1..buttons.size { not buttons[later].contains(point) }
+    }
+  }
+
+  claim if result is some(top) { identical(@button(top.id), result) }
+
   if not @surface.contains(point) { return none }
   @panel.buttons.last_where(button => button.contains(point))
 }
 
 pub fn Placed.button(self, id: Str) -> read Button? {
+  claim if result is some(found) { found.id == id and found.travel > 0.0 }
+  claim (result is none) == not @panel.buttons.any(each => each.id == id)
+
   @panel.buttons.first_where(button => button.id == id)
 }
 
@@ -120,14 +157,29 @@ pub fn is_length(x: F64) -> Bool { x > 0.0 and x.is_finite() }
 fn is_size(size: Vec2) -> Bool { is_length(size.x) and is_length(size.y) }
 
 fn check_buttons(buttons: [Button]) fails BadPanel {
+  claim if succeeds { are_distinct_and_can_sink(buttons) }
+
   var seen = Set<Text>()
-  for button in buttons {
+  for at, button in buttons {
+    invariant are_distinct_and_can_sink(buttons[..at])
+      and every i in 0..at { seen.has(buttons[i].id) }
+
     is_sound = button.center.is_finite() and is_size(button.size) and is_length(button.travel)
     if not is_sound { fail :button(button.id) }
     if seen.has(button.id) { fail :duplicate_button(button.id) }
     seen.add(button.id)
   }
 }
+
+// The claims are written in these terms.
+
+spec fn are_distinct_and_can_sink(buttons: [Button]) -> Bool {
+  every j in 0..buttons.size {
+    buttons[j].travel > 0.0 and every i in 0..j { buttons[i].id != buttons[j].id }
+  }
+}
+
+spec fn Scene.order(self) -> [Text] { @panels.entry_list().map(entry => entry.key) }
 
 // How far a point is in front of a panel's plane, or none if there's no such panel.
 internal spec fn Scene.height_over(self, panel: Text, point: Vec3) -> F64? {
