@@ -31,6 +31,12 @@ pub fn AimHistory.record(edit self, now: Duration, gap: F64, ray: Ray?, take cur
 // Returns the ray that a hand would have if closing its fingers hadn't turned it. A hand that has
 // turned by more than `max_shift` was on its way somewhere else, and keeps the ray that it has.
 pub fn AimHistory.intended_ray(self, hand: Hand, scene: Scene, max_shift: F64) -> Ray? {
+  // The correction never loses the ray, or turns it by more than `max_shift`.
+  claim identical(result, hand.ray())
+    or (result is some(meant)
+      and hand.ray() is some(actual)
+      and not (meant.direction.dot(actual.direction) < max_shift.cos()))
+
   ray = try hand.ray()
   before = @before_closing() else return ray
   direction = before.direction_now(hand.shoulder, scene) else return ray

@@ -17,8 +17,6 @@ pub data Landing { panel: Text, at: Vec3, fraction: F64 }
 
 pub fn Approaches.new() -> Approaches { Approaches { by_panel: Map() } }
 
-pub spec fn Approaches.is_approaching(self, panel: Text) -> Bool { @by_panel.has(panel) }
-
 // Moves the fingertip in a straight line to `tip`, and returns the first front that it crossed.
 // The line is straight as each panel sees it, so one that's worn or carried can be poked too.
 pub fn Approaches.advance(edit self, scene: Scene, tip: Vec3, settings: Settings) -> Landing? {
@@ -33,8 +31,35 @@ pub fn Approaches.advance(edit self, scene: Scene, tip: Vec3, settings: Settings
     if @is_approaching(id) { scene.height_over(id, tip) is some(z) and z > 0.0 }
   }
 
+  // It lands on the first front that it crossed, whenever it crossed any.
+  claim if result is some(landing) {
+    identical((old self).crossing(landing.panel, scene, tip, settings), result)
+      and (old self).is_first(landing, scene, tip, settings)
+  } else {
+    every id: Text { (old self).crossing(id, scene, tip, settings) is none }
+  }
+
+  claim @follows(old self, scene, tip, settings)
+
   var still_ahead = Map<Text, Approach>(), first: Landing? = none
   for id, placed in scene.panels {
+    invariant if first is some(landing) {
+      identical(@crossing(landing.panel, scene, tip, settings), first)
+    }
+
+    invariant every done: Text {
+      if not _rest.has(done) and @crossing(done, scene, tip, settings) is some(other) {
+        first is some(landing) and not (other.fraction < landing.fraction)
+      }
+    }
+
+    invariant every done: Text {
+      identical(
+        still_ahead.get(done),
+        if _rest.has(done) { none } else { @next(done, scene, tip, settings) },
+      )
+    }
+
     before = @last_tip(id, placed.surface, settings)
     now = placed.surface.to_local(tip)
     if now.z > 0.0 and (now.z > settings.clearance or before is not none) {
@@ -69,4 +94,77 @@ pub fn Approaches.cursor(self, range: F64) -> Cursor? {
 fn Approaches.last_tip(self, id: Str, surface: Surface, settings: Settings) -> Vec3? {
   last = try @by_panel.get(id)
   if surface.has_jumped_from(last.surface, settings.max_panel_step) { none } else { last.tip }
+}
+
+// The claims about landing are written in these terms.
+
+pub spec fn Approaches.is_approaching(self, panel: Text) -> Bool { @by_panel.has(panel) }
+
+// Where a straight step to `tip` goes in through a panel's front, between its edges.
+pub spec fn Approaches.crossing(
+  self,
+  panel: Text,
+  scene: Scene,
+  tip: Vec3,
+  settings: Settings,
+) -> Landing? {
+  last = try @by_panel.get(panel)
+  surface = try scene.surface_of(panel)
+  to = surface.to_local(tip)
+  fraction = last.tip.z / (last.tip.z - to.z)
+  at = last.tip.mix(to, fraction)
+  is_steady = not surface.has_jumped_from(last.surface, settings.max_panel_step)
+  if is_steady and to.z <= 0.0 and surface.contains(at.xy()) {
+    Landing { panel, at, fraction }
+  } else {
+    none
+  }
+}
+
+// Whether the step crosses no other front before this one.
+pub spec fn Approaches.is_first(
+  self,
+  landing: Landing,
+  scene: Scene,
+  tip: Vec3,
+  settings: Settings,
+) -> Bool {
+  every id: Text {
+    if @crossing(id, scene, tip, settings) is some(other) {
+      not (other.fraction < landing.fraction)
+    }
+  }
+}
+
+// Whether these are what's left of `before` once the fingertip has moved to `tip`.
+pub spec fn Approaches.follows(
+  self,
+  before: Approaches,
+  scene: Scene,
+  tip: Vec3,
+  settings: Settings,
+) -> Bool {
+  every id: Text {
+    identical(@by_panel.get(id), before.next(id, scene, tip, settings))
+  }
+}
+
+// An approach begins clear in front of a panel, and goes on anywhere in front of it until it jumps.
+spec fn Approaches.next(
+  self,
+  panel: Text,
+  scene: Scene,
+  tip: Vec3,
+  settings: Settings,
+) -> Approach? {
+  surface = try scene.surface_of(panel)
+  to = surface.to_local(tip)
+  goes_on = @by_panel.get(panel) is some(last)
+    and not surface.has_jumped_from(last.surface, settings.max_panel_step)
+
+  if to.z > 0.0 and (goes_on or to.z > settings.clearance) {
+    Approach { surface, tip: to }
+  } else {
+    none
+  }
 }

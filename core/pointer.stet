@@ -102,11 +102,11 @@ pub fn Pointer.update(edit self, now: Duration, hand: Hand?, scene: Scene) -> Li
     before.gesture().activates_only_if(is_watched and @hold is :free, [], result)
   }
 
-  // A free hand only comes to touch or press a button if it's seen to land on it or to pinch.
+  // A free hand only comes to touch or press a button if it's seen to land on it or to pinch it.
   claim if succeeds and before.hold is :free {
     every target: Target {
       if presses(result, target) > 0 or @gesture().target() == target {
-        is_watched and hand is some(given) and before.lands_or_pinches(given, target.panel, scene)
+        is_watched and hand is some(given) and before.lands_or_pinches(target, given, scene)
       }
     }
   }
@@ -122,6 +122,19 @@ pub fn Pointer.update(edit self, now: Duration, hand: Hand?, scene: Scene) -> Li
         }
       }
     }
+  }
+
+  // The next step is measured from this sample, or from the last one that was tracked.
+  claim if succeeds and not is_late {
+    if is_trusted and hand is some(given) {
+      @approaches.follows(before.approaches, scene, given.index_tip, @settings)
+    } else {
+      identical(@approaches, before.approaches)
+    }
+  }
+
+  claim if succeeds and is_late and is_trusted and hand is some(given) {
+    @approaches.follows(Approaches.new(), scene, given.index_tip, @settings)
   }
 
   // Fingers only count as open once they've been seen apart, and until they're seen to close.
@@ -226,7 +239,7 @@ fn Pointer.follow(edit self, now: Duration, hand: Hand, scene: Scene, edit event
   claim if before.hold is :free {
     every target: Target {
       if presses(events, target) != presses(old events, target) or @gesture().target() == target {
-        is_watched and before.lands_or_pinches(hand, target.panel, scene)
+        is_watched and before.lands_or_pinches(target, hand, scene)
       }
     }
   }
@@ -237,6 +250,7 @@ fn Pointer.follow(edit self, now: Duration, hand: Hand, scene: Scene, edit event
     }
   }
 
+  claim @approaches.follows(before.approaches, scene, hand.index_tip, @settings)
   claim if @grip.is_open {
     hand.gap() >= @settings.pinch_open
       or (before.grip.is_open and not (hand.gap() <= @settings.pinch_close))
@@ -290,7 +304,10 @@ fn Pointer.start_poke(
 ) {
   claim Gesture.inert.drifts_to(:inert, old events, events)
   claim @gesture() is :inert
-    or (was_seen and @gesture() is :touching(target) and target.panel == landing.panel)
+    or (was_seen
+      and @gesture() is :touching(target)
+      and target.panel == landing.panel
+      and scene.has_on_top(target, landing.at.xy()))
 
   placed = scene.panels.get(landing.panel) else panic("a landing is on one of the scene's panels")
   var poke = Poke(placed, landing, @settings.poke_slop)
@@ -303,7 +320,9 @@ fn Pointer.start_poke(
 
 fn Pointer.start_pinch(edit self, hand: Hand, scene: Scene, edit events: List<Event>) {
   claim Gesture.inert.drifts_to(:inert, old events, events)
-  claim identical(@hold, old @hold) or @gesture() is not :pressing(_)
+  claim identical(@hold, old @hold)
+    or @gesture() is :inert
+    or (@gesture() is :touching(target) and (old self).aims_at(target, hand, scene))
 
   ray = @aim.intended_ray(hand, scene, @settings.max_aim_shift) else return
   aimed = ray.cast(scene) else return
@@ -390,11 +409,30 @@ spec fn Hold.carried(self, scene: Scene, settings: Settings) -> Hold {
   hold
 }
 
-// Whether a sample takes the fingertip from in front of a panel's plane to on or behind it, or
-// closes fingers that were open.
-spec fn Pointer.lands_or_pinches(self, hand: Hand, panel: Text, scene: Scene) -> Bool {
-  (@approaches.is_approaching(panel)
-      and scene.height_over(panel, hand.index_tip) is some(z)
-      and z <= 0.0)
-    or (@grip.is_open and hand.gap() <= @settings.pinch_close)
+// Whether a sample gives a free hand a button, in either way.
+spec fn Pointer.lands_or_pinches(self, target: Target, hand: Hand, scene: Scene) -> Bool {
+  @lands_on(target, hand, scene) or @pinches(target, hand, scene)
+}
+
+// Whether the first front that the fingertip goes in through has this button on top at that spot.
+spec fn Pointer.lands_on(self, target: Target, hand: Hand, scene: Scene) -> Bool {
+  @approaches.crossing(target.panel, scene, hand.index_tip, @settings) is some(landing)
+    and @approaches.is_first(landing, scene, hand.index_tip, @settings)
+    and scene.has_on_top(target, landing.at.xy())
+}
+
+// Whether a far hand's open fingers close while it aims at this button.
+spec fn Pointer.pinches(self, target: Target, hand: Hand, scene: Scene) -> Bool {
+  @grip.is_open
+    and hand.gap() <= @settings.pinch_close
+    and not @is_near(hand, scene)
+    and @aims_at(target, hand, scene)
+}
+
+// Whether the first thing in the way of the intended ray is a front with this button on top there.
+spec fn Pointer.aims_at(self, target: Target, hand: Hand, scene: Scene) -> Bool {
+  @aim.intended_ray(hand, scene, @settings.max_aim_shift) is some(ray)
+    and ray.first_hit(target.panel, scene) is some(hit)
+    and hit.is_front
+    and scene.has_on_top(target, hit.point)
 }

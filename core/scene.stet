@@ -185,3 +185,12 @@ spec fn Scene.order(self) -> [Text] { @panels.entry_list().map(entry => entry.ke
 internal spec fn Scene.height_over(self, panel: Text, point: Vec3) -> F64? {
   (try @panels.get(panel)).surface.to_local(point).z
 }
+
+internal spec fn Scene.surface_of(self, panel: Text) -> Surface? { @panels.get(panel)?.surface }
+
+// Whether a button is the one on top at a point of its panel.
+internal spec fn Scene.has_on_top(self, target: Target, point: Vec2) -> Bool {
+  @panels.get(target.panel) is some(placed)
+    and placed.button_at(point) is some(top)
+    and top.id == target.button
+}
