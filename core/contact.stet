@@ -19,7 +19,7 @@ pub type Contact {
   // of the same poke from pressing whatever was behind it.
   pub readonly is_detached: Bool = false,
 }
-  claim not @is_detached or @gesture.target() is none
+  claim not @is_detached or (@gesture is :inert and @scrolling is :off)
 
 pub fn Contact.new(placed: Placed, stroke: Stroke) -> Contact {
   panel = placed.panel.id
@@ -58,6 +58,7 @@ pub fn Contact.is_on_panel(self) -> Bool { @surface.contains(@stroke.point, @str
 // Catches up with whatever the caller has done to the panel and its button.
 pub fn Contact.refresh(edit self, scene: Scene, settings: Settings, edit events: List<Event>) {
   claim (old @gesture).drifts_to(@gesture, old events, events)
+  claim (old @gesture).scrolls_safely_to(@gesture, old events, events)
 
   if @is_detached { return }
   found = scene.panels.get(@panel)
@@ -106,10 +107,11 @@ pub fn Contact.exit(edit self, at: Vec2, edit events: List<Event>) {
 
 fn Contact.judge_stroke(edit self, edit events: List<Event>) {
   claim (old @gesture).drifts_to(@gesture, old events, events)
+  claim (old @gesture).scrolls_safely_to(@gesture, old events, events)
   claim @is_on_panel() or @gesture is :inert
 
   is_dragging = @scrolling.part_of(@stroke.point - @stroke.start).length() > @stroke.slop
-  if is_dragging and @gesture is not :scrolling(_) {
+  if is_dragging and @scrolling is not :off and @gesture is not :scrolling(_) {
     @gesture.start_scroll(@panel, edit events)
     @button = none
   }
@@ -129,6 +131,7 @@ fn Contact.report_scroll(edit self, edit events: List<Event>) {
 
 pub fn Contact.press(edit self, edit events: List<Event>) {
   claim (old @gesture).leads_to(@gesture, old events, events)
+  claim (old @gesture).scrolls_safely_to(@gesture, old events, events)
   claim (old @gesture).activates_only_if(false, old events, events)
 
   @gesture.press(edit events)
@@ -137,6 +140,7 @@ pub fn Contact.press(edit self, edit events: List<Event>) {
 // Ends the contact because the hand has let go. That only completes a press if it was seen to.
 pub fn Contact.release(edit self, was_seen: Bool, edit events: List<Event>) {
   claim @gesture is :inert and (old @gesture).leads_to(@gesture, old events, events)
+  claim (old @gesture).scrolls_safely_to(@gesture, old events, events)
   claim (old @gesture).activates_only_if(was_seen, old events, events)
 
   if was_seen { @gesture.complete(edit events) } else { @cancel(:tracking_lost, edit events) }
@@ -144,6 +148,7 @@ pub fn Contact.release(edit self, was_seen: Bool, edit events: List<Event>) {
 
 pub fn Contact.cancel(edit self, reason: Reason, edit events: List<Event>) {
   claim @gesture is :inert and (old @gesture).drifts_to(@gesture, old events, events)
+  claim (old @gesture).scrolls_safely_to(@gesture, old events, events)
 
   @gesture.cancel(reason, edit events)
   @button = none

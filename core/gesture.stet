@@ -92,6 +92,36 @@ pub spec fn Gesture.open_presses(self, target: Target) -> Int {
   if self == :pressing(target) { 1 } else { 0 }
 }
 
+// How many more scrolls of a panel have begun than have ended.
+pub spec fn open_scrolls(events: [Event], panel: Text) -> Int {
+  events.count(event => event is :scroll_started(id) and id == panel)
+    - events.count(event => event is :scroll_ended(id) and id == panel)
+}
+
+pub spec fn Gesture.open_scrolls(self, panel: Text) -> Int {
+  if self == :scrolling(panel) { 1 } else { 0 }
+}
+
+spec fn scroll_events(events: [Event]) -> Int {
+  events.count(event => event is :scroll_started(_) | :scrolled(_, _) | :scroll_ended(_))
+}
+
+// Whether the new events tell of each scroll that begins or ends as a gesture turns into `next`. If
+// they tell of any scrolling, they activate nothing, and the gesture is left with no button.
+pub spec fn Gesture.scrolls_safely_to(
+  self,
+  next: Gesture,
+  before: [Event],
+  after: [Event],
+) -> Bool {
+  (every panel: Text {
+    open_scrolls(after, panel) - open_scrolls(before, panel)
+      == next.open_scrolls(panel) - @open_scrolls(panel)
+  })
+    and (scroll_events(after) == scroll_events(before)
+      or (next.target() is none and @activates_only_if(false, before, after)))
+}
+
 // Whether a gesture may turn into `next` while the events grow from `before` to `after`. It gains
 // no button and presses no other, and the events tell of each press that begins or ends.
 pub spec fn Gesture.leads_to(self, next: Gesture, before: [Event], after: [Event]) -> Bool {
@@ -124,4 +154,11 @@ pub spec fn Gesture.activates_only_if(
     activations(after, target)
       <= activations(before, target) + if has_let_go { @open_presses(target) } else { 0 }
   }
+}
+
+// Whether the new events say nothing of any press or scroll.
+pub spec fn are_hovers(before: [Event], after: [Event]) -> Bool {
+  Gesture.inert.drifts_to(:inert, before, after)
+    and Gesture.inert.scrolls_safely_to(:inert, before, after)
+    and scroll_events(after) == scroll_events(before)
 }

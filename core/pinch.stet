@@ -43,7 +43,8 @@ pub fn Pinch.follow(
 ) -> Bool {
   claim (old @contact.gesture).leads_to(@contact.gesture, old events, events)
   claim (old @contact.gesture).activates_only_if(was_seen and not result, old events, events)
-  claim result or @contact.gesture is not :pressing(_)
+  claim (old @contact.gesture).scrolls_safely_to(@contact.gesture, old events, events)
+  claim result or @contact.gesture is :inert
 
   @contact.refresh(scene, settings, edit events)
   at = pointed_at(@contact.surface, hand) else {

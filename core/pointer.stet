@@ -2,7 +2,7 @@
 
 import ./aim { AimHistory }
 import ./approach { Approaches, Landing }
-import ./gesture { Event, Gesture, Reason, activations, open_presses, presses }
+import ./gesture { Event, Gesture, Reason, activations, are_hovers, open_presses, presses }
 import ./grip { Grip }
 import ./hand { Hand }
 import ./pinch { Fingers, Pinch }
@@ -102,6 +102,9 @@ pub fn Pointer.update(edit self, now: Duration, hand: Hand?, scene: Scene) -> Li
     before.gesture().activates_only_if(is_watched and @hold is :free, [], result)
   }
 
+  // Scrolling activates nothing. It also takes the button away, for the rest of that poke or pinch.
+  claim if succeeds { before.gesture().scrolls_safely_to(@gesture(), [], result) }
+
   // A free hand only comes to touch or press a button if it's seen to land on it or to pinch it.
   claim if succeeds and before.hold is :free {
     every target: Target {
@@ -189,6 +192,7 @@ pub fn Pointer.update(edit self, now: Duration, hand: Hand?, scene: Scene) -> Li
 // the hand jumps without moving, as when the user teleports, or when the app loses focus.
 pub fn Pointer.reset(edit self) -> List<Event> {
   claim (old self).gesture().drifts_to(:inert, [], result)
+  claim (old self).gesture().scrolls_safely_to(:inert, [], result)
   claim identical(self, Pointer.without_hand(old @settings, none))
 
   var events = List<Event>()
@@ -205,6 +209,7 @@ pub fn Pointer.depth_of(self, panel: Str, button: Str) -> F64 {
 
 fn Pointer.forget_hand(edit self, reason: Reason, edit events: List<Event>) {
   claim (old self).gesture().drifts_to(:inert, old events, events)
+  claim (old self).gesture().scrolls_safely_to(:inert, old events, events)
   claim identical(self, Pointer.without_hand(old @settings, old @last_update))
 
   match edit @hold {
@@ -236,6 +241,7 @@ fn Pointer.follow(edit self, now: Duration, hand: Hand, scene: Scene, edit event
 
   claim if before.hold is not :free { before.gesture().leads_to(@gesture(), old events, events) }
   claim before.gesture().activates_only_if(is_watched and @hold is :free, old events, events)
+  claim before.gesture().scrolls_safely_to(@gesture(), old events, events)
   claim if before.hold is :free {
     every target: Target {
       if presses(events, target) != presses(old events, target) or @gesture().target() == target {
@@ -302,7 +308,7 @@ fn Pointer.start_poke(
   scene: Scene,
   edit events: List<Event>,
 ) {
-  claim Gesture.inert.drifts_to(:inert, old events, events)
+  claim are_hovers(old events, events)
   claim @gesture() is :inert
     or (was_seen
       and @gesture() is :touching(target)
@@ -319,7 +325,7 @@ fn Pointer.start_poke(
 }
 
 fn Pointer.start_pinch(edit self, hand: Hand, scene: Scene, edit events: List<Event>) {
-  claim Gesture.inert.drifts_to(:inert, old events, events)
+  claim are_hovers(old events, events)
   claim identical(@hold, old @hold)
     or @gesture() is :inert
     or (@gesture() is :touching(target) and (old self).aims_at(target, hand, scene))
@@ -333,7 +339,7 @@ fn Pointer.start_pinch(edit self, hand: Hand, scene: Scene, edit events: List<Ev
 }
 
 fn Pointer.hover(edit self, target: Target?, edit events: List<Event>) {
-  claim Gesture.inert.drifts_to(:inert, old events, events)
+  claim are_hovers(old events, events)
 
   if target == @view.hovered { return }
   if @view.hovered is some(left) { events.push(:hover_ended(left)) }

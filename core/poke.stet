@@ -31,6 +31,7 @@ pub fn Poke.follow(
 ) -> Bool {
   claim (old @contact.gesture).leads_to(@contact.gesture, old events, events)
   claim (old @contact.gesture).activates_only_if(was_seen and not result, old events, events)
+  claim (old @contact.gesture).scrolls_safely_to(@contact.gesture, old events, events)
   claim result or @contact.gesture is :inert
 
   @contact.refresh(scene, settings, edit events)
