@@ -20,6 +20,11 @@ pub type Contact {
   pub readonly is_detached: Bool = false,
 }
   claim not @is_detached or (@gesture is :inert and @scrolling is :off)
+  claim if @gesture.target() is some(target) {
+    target.panel == @panel and @button is some(button) and button.id == target.button
+  } else {
+    @button is none
+  }
 
 pub fn Contact.new(placed: Placed, stroke: Stroke) -> Contact {
   panel = placed.panel.id
@@ -59,6 +64,7 @@ pub fn Contact.is_on_panel(self) -> Bool { @surface.contains(@stroke.point, @str
 pub fn Contact.refresh(edit self, scene: Scene, settings: Settings, edit events: List<Event>) {
   claim (old @gesture).drifts_to(@gesture, old events, events)
   claim (old @gesture).scrolls_safely_to(@gesture, old events, events)
+  claim @is_up_to_date(scene)
 
   if @is_detached { return }
   found = scene.panels.get(@panel)
@@ -67,8 +73,8 @@ pub fn Contact.refresh(edit self, scene: Scene, settings: Settings, edit events:
     @surface = placed.surface
     @scrolling = placed.panel.scrolling
     target = @gesture.target() else return
-    @button = placed.button(target.button)
-    if @button is none { @cancel(:removed, edit events) }
+    button = placed.button(target.button)
+    if button is none { @cancel(:removed, edit events) } else { @button = button }
   } else {
     @cancel(:removed, edit events)
     @scrolling = :off
@@ -108,6 +114,7 @@ pub fn Contact.exit(edit self, at: Vec2, edit events: List<Event>) {
 fn Contact.judge_stroke(edit self, edit events: List<Event>) {
   claim (old @gesture).drifts_to(@gesture, old events, events)
   claim (old @gesture).scrolls_safely_to(@gesture, old events, events)
+  claim @keeps_shapes_of(old self)
   claim @is_on_panel() or @gesture is :inert
 
   is_dragging = @scrolling.part_of(@stroke.point - @stroke.start).length() > @stroke.slop
@@ -133,6 +140,7 @@ pub fn Contact.press(edit self, edit events: List<Event>) {
   claim (old @gesture).leads_to(@gesture, old events, events)
   claim (old @gesture).scrolls_safely_to(@gesture, old events, events)
   claim (old @gesture).activates_only_if(false, old events, events)
+  claim @keeps_shapes_of(old self)
 
   @gesture.press(edit events)
 }
@@ -144,6 +152,7 @@ pub fn Contact.release(edit self, was_seen: Bool, edit events: List<Event>) {
   claim (old @gesture).activates_only_if(was_seen, old events, events)
 
   if was_seen { @gesture.complete(edit events) } else { @cancel(:tracking_lost, edit events) }
+  @button = none
 }
 
 pub fn Contact.cancel(edit self, reason: Reason, edit events: List<Event>) {
@@ -152,4 +161,24 @@ pub fn Contact.cancel(edit self, reason: Reason, edit events: List<Event>) {
 
   @gesture.cancel(reason, edit events)
   @button = none
+}
+
+// The claims about contacts are written in these terms.
+
+// Whether the contact has its panel and its button as the scene does, unless the panel has gone.
+pub spec fn Contact.is_up_to_date(self, scene: Scene) -> Bool {
+  @is_detached
+    or (scene.panels.get(@panel) is some(placed)
+      and identical(@surface, placed.surface)
+      and @scrolling == placed.panel.scrolling
+      and if @gesture.target() is some(target) { identical(@button, scene.button_of(target)) })
+}
+
+// Whether the contact has the same panel as before, and the same button or none.
+spec fn Contact.keeps_shapes_of(self, before: Contact) -> Bool {
+  @panel == before.panel
+    and identical(@surface, before.surface)
+    and @scrolling == before.scrolling
+    and @is_detached == before.is_detached
+    and (@button is none or identical(@button, before.button))
 }

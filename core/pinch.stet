@@ -45,6 +45,7 @@ pub fn Pinch.follow(
   claim (old @contact.gesture).activates_only_if(was_seen and not result, old events, events)
   claim (old @contact.gesture).scrolls_safely_to(@contact.gesture, old events, events)
   claim result or @contact.gesture is :inert
+  claim if result { @contact.is_up_to_date(scene) }
 
   @contact.refresh(scene, settings, edit events)
   at = pointed_at(@contact.surface, hand) else {

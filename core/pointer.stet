@@ -164,6 +164,18 @@ pub fn Pointer.update(edit self, now: Duration, hand: Hand?, scene: Scene) -> Li
 
   claim if succeeds { (@view.tracking is :tracked) == is_trusted }
 
+  // No button sinks past its travel, and the fingertip isn't drawn through the panel that it's on.
+  claim if succeeds and is_trusted and hand is some(given) {
+    @sinks_within_travel(scene) and @holds_fingertip(given.index_tip, scene)
+  }
+
+  claim if succeeds and not is_trusted {
+    identical(
+      @view,
+      if is_late { View {} } else { View { ..before.view, tracking: @view.tracking } },
+    )
+  }
+
   if @last_update is some(last) and now < last { fail :time_went_back }
   if hand is some(given) and (given.confidence < 0.0 or given.confidence > 1.0) {
     fail :confidence_out_of_range
@@ -203,6 +215,14 @@ pub fn Pointer.reset(edit self) -> List<Event> {
 
 // How far this hand has pushed a button in, from 0 to the button's travel.
 pub fn Pointer.depth_of(self, panel: Str, button: Str) -> F64 {
+  claim if @view.push is some(push)
+      and push.target.panel == panel
+      and push.target.button == button {
+    identical(result, push.depth)
+  } else {
+    result == 0.0
+  }
+
   push = @view.push else return 0.0
   if push.target.panel == panel and push.target.button == button { push.depth } else { 0.0 }
 }
@@ -263,6 +283,7 @@ fn Pointer.follow(edit self, now: Duration, hand: Hand, scene: Scene, edit event
   }
 
   claim @view.tracking is :tracked
+  claim @sinks_within_travel(scene) and @holds_fingertip(hand.index_tip, scene)
 
   was_seen = @view.tracking is :tracked
 
@@ -441,4 +462,30 @@ spec fn Pointer.aims_at(self, target: Target, hand: Hand, scene: Scene) -> Bool 
     and ray.first_hit(target.panel, scene) is some(hit)
     and hit.is_front
     and scene.has_on_top(target, hit.point)
+}
+
+// Whether just the hand's own button is pushed in, and by no more than its travel.
+spec fn Pointer.sinks_within_travel(self, scene: Scene) -> Bool {
+  @view.push?.target == @gesture().target()
+    and if @view.push is some(push) {
+      scene.button_of(push.target) is some(button)
+        and not (push.depth < 0.0 or push.depth > button.travel)
+    }
+}
+
+// Whether a poking fingertip is drawn straight out from where it is, and no deeper than the panel's
+// face. Over the button that it's pushing, that's no deeper than the bottom of the button's travel,
+// and the button has sunk as far as the fingertip has.
+spec fn Pointer.holds_fingertip(self, tip: Vec3, scene: Scene) -> Bool {
+  :poke(poke) = @hold else return identical(@view.fingertip, some(tip))
+  if poke.contact.is_detached { return true }
+  surface = scene.surface_of(poke.contact.panel) else return false
+  local = surface.to_local(tip)
+  var give = 0.0
+  if @view.push is some(push) and scene.button_of(push.target) is some(button) {
+    if not identical(push.depth, (-local.z).clamp(0.0, button.travel)) { return false }
+    if scene.has_on_top(push.target, local.xy()) { give = button.travel }
+  }
+
+  identical(@view.fingertip, some(surface.to_world(local.xy(), max(local.z, -give))))
 }

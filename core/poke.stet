@@ -33,6 +33,7 @@ pub fn Poke.follow(
   claim (old @contact.gesture).activates_only_if(was_seen and not result, old events, events)
   claim (old @contact.gesture).scrolls_safely_to(@contact.gesture, old events, events)
   claim result or @contact.gesture is :inert
+  claim if result { @is_at(tip, scene) }
 
   @contact.refresh(scene, settings, edit events)
   next = @contact.surface.to_local(tip)
@@ -75,4 +76,9 @@ pub fn Poke.held_tip(self, scene: Scene) -> Vec3 {
 pub fn Poke.cursor(self) -> Cursor? {
   if @contact.is_detached { return none }
   cursor_on(@contact.panel, @contact.surface, @tip.xy(), max(@tip.z, 0.0))
+}
+
+// Whether the poke has caught up with a fingertip and a scene.
+pub spec fn Poke.is_at(self, tip: Vec3, scene: Scene) -> Bool {
+  @contact.is_up_to_date(scene) and identical(@tip, @contact.surface.to_local(tip))
 }

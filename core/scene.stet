@@ -194,3 +194,7 @@ internal spec fn Scene.has_on_top(self, target: Target, point: Vec2) -> Bool {
     and placed.button_at(point) is some(top)
     and top.id == target.button
 }
+
+internal spec fn Scene.button_of(self, target: Target) -> Button? {
+  (try @panels.get(target.panel)).button(target.button)
+}
