@@ -42,7 +42,11 @@ pub fn Pinch.follow(
   edit events: List<Event>,
 ) -> Bool {
   claim (old @contact.gesture).leads_to(@contact.gesture, old events, events)
-  claim (old @contact.gesture).activates_only_if(was_seen and not result, old events, events)
+  claim (old @contact.gesture).activates_only_if(
+    was_seen and not result and fingers is :open,
+    old events,
+    events,
+  )
   claim (old @contact.gesture).scrolls_safely_to(@contact.gesture, old events, events)
   claim result or @contact.gesture is :inert
   claim if result { @contact.is_up_to_date(scene) }

@@ -93,13 +93,26 @@ pub fn Pointer.update(edit self, now: Duration, hand: Hand?, scene: Scene) -> Li
   }
 
   // A poke or a pinch never gains a button after it lands. It can only activate the one that it was
-  // pressing, and that ends it. Lost tracking never completes a press.
+  // pressing, by letting go, and that ends it. Lost tracking never completes a press.
   claim if succeeds and before.hold is not :free {
     before.gesture().leads_to(@gesture(), [], result)
   }
 
   claim if succeeds {
-    before.gesture().activates_only_if(is_watched and @hold is :free, [], result)
+    before.gesture().activates_only_if(
+      is_watched and @hold is :free and hand is some(given) and before.lets_go(given, scene),
+      [],
+      result,
+    )
+  }
+
+  // A poke only presses its button at the bottom of that button's travel.
+  claim if succeeds {
+    every target: Target {
+      if presses(result, target) > 0 {
+        hand is some(given) and before.pushes_home(target, given, scene)
+      }
+    }
   }
 
   // Scrolling activates nothing. It also takes the button away, for the rest of that poke or pinch.
@@ -149,6 +162,8 @@ pub fn Pointer.update(edit self, now: Duration, hand: Hand?, scene: Scene) -> Li
       before.grip.is_open
     }
   }
+
+  claim if succeeds and is_trusted and @hold is :pinch(_) { not @grip.is_open }
 
   // A press outlasts a brief loss, and no longer one.
   claim if succeeds and not is_trusted and not is_late {
@@ -260,7 +275,17 @@ fn Pointer.follow(edit self, now: Duration, hand: Hand, scene: Scene, edit event
   }
 
   claim if before.hold is not :free { before.gesture().leads_to(@gesture(), old events, events) }
-  claim before.gesture().activates_only_if(is_watched and @hold is :free, old events, events)
+  claim before.gesture().activates_only_if(
+    is_watched and @hold is :free and before.lets_go(hand, scene),
+    old events,
+    events,
+  )
+  claim every target: Target {
+    presses(events, target) == presses(old events, target)
+      or before.pushes_home(target, hand, scene)
+  }
+
+  claim @hold is not :pinch(_) or not @grip.is_open
   claim before.gesture().scrolls_safely_to(@gesture(), old events, events)
   claim if before.hold is :free {
     every target: Target {
@@ -462,6 +487,22 @@ spec fn Pointer.aims_at(self, target: Target, hand: Hand, scene: Scene) -> Bool 
     and ray.first_hit(target.panel, scene) is some(hit)
     and hit.is_front
     and scene.has_on_top(target, hit.point)
+}
+
+// Whether a sample is a pinch, or has the fingertip at the bottom of the button.
+spec fn Pointer.pushes_home(self, target: Target, hand: Hand, scene: Scene) -> Bool {
+  @hold is :pinch(_)
+    or (@hold is :free and @pinches(target, hand, scene))
+    or scene.is_at_bottom(target, hand.index_tip)
+}
+
+// Whether a sample has a poking fingertip clear in front of its panel, or a pinch's fingers open.
+spec fn Pointer.lets_go(self, hand: Hand, scene: Scene) -> Bool {
+  match @hold {
+    :poke(poke) => poke.is_clear(hand.index_tip, scene, @settings)
+    :pinch(_) => @grip.is_open or hand.gap() >= @settings.pinch_open
+    :free => false
+  }
 }
 
 // Whether just the hand's own button is pushed in, and by no more than its travel.

@@ -2,8 +2,8 @@
 
 import ./approach { Landing }
 import ./contact { Contact }
-import ./gesture { Event }
-import ./scene { Cursor, Placed, Scene, cursor_on }
+import ./gesture { Event, presses }
+import ./scene { Cursor, Placed, Scene, Target, cursor_on }
 import ./settings { Settings }
 import ./stroke { Stroke }
 import ./surface { Vec3 }
@@ -30,7 +30,15 @@ pub fn Poke.follow(
   edit events: List<Event>,
 ) -> Bool {
   claim (old @contact.gesture).leads_to(@contact.gesture, old events, events)
-  claim (old @contact.gesture).activates_only_if(was_seen and not result, old events, events)
+  claim (old @contact.gesture).activates_only_if(
+    was_seen and not result and (old self).is_clear(tip, scene, settings),
+    old events,
+    events,
+  )
+  claim every target: Target {
+    presses(events, target) == presses(old events, target) or scene.is_at_bottom(target, tip)
+  }
+
   claim (old @contact.gesture).scrolls_safely_to(@contact.gesture, old events, events)
   claim result or @contact.gesture is :inert
   claim if result { @is_at(tip, scene) }
@@ -81,4 +89,9 @@ pub fn Poke.cursor(self) -> Cursor? {
 // Whether the poke has caught up with a fingertip and a scene.
 pub spec fn Poke.is_at(self, tip: Vec3, scene: Scene) -> Bool {
   @contact.is_up_to_date(scene) and identical(@tip, @contact.surface.to_local(tip))
+}
+
+// Whether a fingertip is far enough in front of the poke's panel to have let go.
+pub spec fn Poke.is_clear(self, tip: Vec3, scene: Scene, settings: Settings) -> Bool {
+  scene.height_over(@contact.panel, tip) is some(z) and z > settings.clearance
 }

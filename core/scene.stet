@@ -198,3 +198,10 @@ internal spec fn Scene.has_on_top(self, target: Target, point: Vec2) -> Bool {
 internal spec fn Scene.button_of(self, target: Target) -> Button? {
   (try @panels.get(target.panel)).button(target.button)
 }
+
+// Whether a point is at or past the bottom of a button's travel.
+internal spec fn Scene.is_at_bottom(self, target: Target, point: Vec3) -> Bool {
+  @button_of(target) is some(button)
+    and @height_over(target.panel, point) is some(z)
+    and -z >= button.travel
+}
