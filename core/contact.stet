@@ -11,7 +11,7 @@ pub type Contact {
   pub readonly surface: Surface,
   pub readonly gesture: Gesture,
   button: Button?,  // The shape of the gesture's button, as the caller last gave it.
-  stroke: Stroke,
+  pub readonly stroke: Stroke,
   scrolling: Scrolling,
   scrolled_to: Vec2,  // How far along the stroke the caller has been told to scroll.
 
@@ -64,7 +64,12 @@ pub fn Contact.is_on_panel(self) -> Bool { @surface.contains(@stroke.point, @str
 pub fn Contact.refresh(edit self, scene: Scene, settings: Settings, edit events: List<Event>) {
   claim (old @gesture).drifts_to(@gesture, old events, events)
   claim (old @gesture).scrolls_safely_to(@gesture, old events, events)
-  claim @is_up_to_date(scene)
+  claim @is_up_to_date(scene) and identical(@stroke, old @stroke)
+  claim every target: Target {
+    if (old self).rests_on(target, scene, settings) {
+      @is_settled() and @gesture == old @gesture and identical(events, old events)
+    }
+  }
 
   if @is_detached { return }
   found = scene.panels.get(@panel)
@@ -95,6 +100,16 @@ pub fn Contact.ride_along(edit self, scene: Scene, settings: Settings) {
 
 // Moves the hand over the panel. `level` is as a Stroke takes it.
 pub fn Contact.slide(edit self, at: Vec2, level: F64, edit events: List<Event>) {
+  claim (old @gesture).drifts_to(@gesture, old events, events)
+  claim (old @gesture).scrolls_safely_to(@gesture, old events, events)
+  claim @keeps_shapes_of(old self)
+  claim @is_on_panel() or @gesture is :inert
+  claim if (old self).is_settled() and (old @stroke).excuses(at, level) {
+    identical(self, Contact { ..old self, stroke: @stroke })
+      and @stroke.stays(old @stroke, at, level)
+      and identical(events, old events)
+  }
+
   if @gesture is :scrolling(_) { @stroke.drag(at) } else { @stroke.follow(at, level) }
   @judge_stroke(edit events)
 }
@@ -116,6 +131,8 @@ fn Contact.judge_stroke(edit self, edit events: List<Event>) {
   claim (old @gesture).scrolls_safely_to(@gesture, old events, events)
   claim @keeps_shapes_of(old self)
   claim @is_on_panel() or @gesture is :inert
+  claim identical(@stroke, old @stroke)
+  claim if (old self).is_settled() { identical(self, old self) and identical(events, old events) }
 
   is_dragging = @scrolling.part_of(@stroke.point - @stroke.start).length() > @stroke.slop
   if is_dragging and @scrolling is not :off and @gesture is not :scrolling(_) {
@@ -181,4 +198,26 @@ spec fn Contact.keeps_shapes_of(self, before: Contact) -> Bool {
     and @scrolling == before.scrolling
     and @is_detached == before.is_detached
     and (@button is none or identical(@button, before.button))
+}
+
+// Whether a button is still there to be pressed. Its panel hasn't gone or jumped, and the hand
+// hasn't slid off the button or along a way that the panel scrolls.
+pub spec fn Contact.rests_on(self, target: Target, scene: Scene, settings: Settings) -> Bool {
+  @gesture.target() == target
+    and @stroke.slop >= 0.0
+    and scene.panels.get(target.panel) is some(placed)
+    and not placed.surface.has_jumped_from(@surface, settings.max_panel_step)
+    and placed.surface.contains(@stroke.point, @stroke.slop)
+    and placed.button(target.button) is some(button)
+    and button.contains(@stroke.point, @stroke.slop)
+    and not (placed.panel.scrolling.part_of(@stroke.point - @stroke.start).length() > @stroke.slop)
+}
+
+// The same, by the contact's own copies of the panel and the button.
+pub spec fn Contact.is_settled(self) -> Bool {
+  @stroke.slop >= 0.0
+    and @is_on_panel()
+    and @button is some(button)
+    and button.contains(@stroke.point, @stroke.slop)
+    and not (@scrolling.part_of(@stroke.point - @stroke.start).length() > @stroke.slop)
 }

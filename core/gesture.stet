@@ -162,3 +162,26 @@ pub spec fn are_hovers(before: [Event], after: [Event]) -> Bool {
     and Gesture.inert.scrolls_safely_to(:inert, before, after)
     and scroll_events(after) == scroll_events(before)
 }
+
+// Whether a gesture on a button does just what the hand asks. Letting go activates the button if it
+// was pressed. Otherwise the gesture goes on, and presses the button once it's down.
+pub spec fn Gesture.obeys(
+  self,
+  next: Gesture,
+  target: Target,
+  effort: Effort,
+  before: [Event],
+  after: [Event],
+) -> Bool {
+  cancellations(after, target) == cancellations(before, target)
+    and activations(after, target) - activations(before, target)
+      == (if effort is :let_go { @open_presses(target) } else { 0 })
+    and next == match effort {
+      :part_way => self
+      :down => :pressing(target)
+      :let_go => :inert
+    }
+}
+
+// What a hand is doing with its button.
+pub spec type Effort = part_way | down | let_go

@@ -1,10 +1,10 @@
 // A pinch that has closed while pointing at a panel.
 
 import ./contact { Contact }
-import ./gesture { Event }
+import ./gesture { Effort, Event }
 import ./hand { Hand }
 import ./ray { Ray }
-import ./scene { Cursor, Placed, Scene, cursor_on }
+import ./scene { Cursor, Placed, Scene, Target, cursor_on }
 import ./settings { Settings }
 import ./stroke { Stroke }
 import ./surface { Surface, Vec2 }
@@ -50,8 +50,34 @@ pub fn Pinch.follow(
   claim (old @contact.gesture).scrolls_safely_to(@contact.gesture, old events, events)
   claim result or @contact.gesture is :inert
   claim if result { @contact.is_up_to_date(scene) }
+  claim every target: Target {
+    if (old self).is_steady(target, hand, scene, settings) and (was_seen or fingers is not :open) {
+      (old @contact.gesture).obeys(
+        @contact.gesture,
+        target,
+        if fingers is :open { Effort.let_go } else { :down },
+        old events,
+        events,
+      )
+    }
+  }
 
+  spec is_good = (old @contact.gesture).target() is some(held)
+    and (old self).is_steady(held, hand, scene, settings)
   @contact.refresh(scene, settings, edit events)
+  prove if is_good {
+    @contact.is_settled() and @contact.gesture == old @contact.gesture
+  }
+
+  prove if is_good {
+    identical(scene.surface_of(@contact.panel), some(@contact.surface))
+  }
+
+  prove if is_good {
+    pointed_at(@contact.surface, hand) is some(spot)
+      and @contact.stroke.excuses(spot, hand.gap() * @level_per_gap)
+  }
+
   at = pointed_at(@contact.surface, hand) else {
     @contact.cancel(:slid_off, edit events)
     return false
@@ -59,6 +85,10 @@ pub fn Pinch.follow(
 
   if fingers is not :closed { @contact.skip_scroll(at) }
   @contact.slide(at, hand.gap() * @level_per_gap, edit events)
+  prove if is_good {
+    @contact.gesture == old @contact.gesture and identical(events, old events)
+  }
+
   if fingers is :open {
     @contact.release(was_seen, edit events)
     return false
@@ -81,4 +111,21 @@ fn pointed_at(surface: Surface, hand: Hand) -> Vec2? {
   ray = try hand.ray()
   hit = try surface.intersect(ray.origin, ray.direction)
   if hit.is_front { hit.point } else { none }
+}
+
+// Whether a sample keeps a pinch on its button. The ray meets the front of the panel's plane, and
+// hasn't turned by enough to slide.
+pub spec fn Pinch.is_steady(
+  self,
+  target: Target,
+  hand: Hand,
+  scene: Scene,
+  settings: Settings,
+) -> Bool {
+  @contact.rests_on(target, scene, settings)
+    and scene.surface_of(target.panel) is some(surface)
+    and hand.ray() is some(ray)
+    and surface.intersect(ray.origin, ray.direction) is some(hit)
+    and hit.is_front
+    and @contact.stroke.excuses(hit.point, hand.gap() * @level_per_gap)
 }

@@ -2,7 +2,7 @@
 
 import ./aim { AimHistory }
 import ./approach { Approaches, Landing }
-import ./gesture { Event, Gesture, Reason, activations, are_hovers, open_presses, presses }
+import ./gesture { Effort, Event, Gesture, Reason, activations, are_hovers, open_presses, presses }
 import ./grip { Grip }
 import ./hand { Hand }
 import ./pinch { Fingers, Pinch }
@@ -59,13 +59,18 @@ pub type Pointer {
   hold: Hold = :free,
   pub readonly view: View = View {},
 }
+  claim @settings.is_sound()
 
 pub fn Pointer.new(settings: Settings = Settings {}) -> Pointer fails BadSetting {
+  claim succeeds == settings.is_sound()
+
   settings.check()
   Pointer.without_hand(settings, none)
 }
 
 fn Pointer.without_hand(settings: Settings, last_update: Duration?) -> Pointer {
+  proved require settings.is_sound()
+
   Pointer { settings, last_update, aim: AimHistory(settings.gap_noise) }
 }
 
@@ -113,6 +118,12 @@ pub fn Pointer.update(edit self, now: Duration, hand: Hand?, scene: Scene) -> Li
         hand is some(given) and before.pushes_home(target, given, scene)
       }
     }
+  }
+
+  // A good poke or pinch keeps its button, presses it and activates it. After a brief loss it does
+  // all but the last.
+  claim if succeeds and is_trusted and not is_late and hand is some(given) {
+    before.goes_on_to(self, given, scene, [], result)
   }
 
   // Scrolling activates nothing. It also takes the button away, for the rest of that poke or pinch.
@@ -285,6 +296,7 @@ fn Pointer.follow(edit self, now: Duration, hand: Hand, scene: Scene, edit event
       or before.pushes_home(target, hand, scene)
   }
 
+  claim before.goes_on_to(self, hand, scene, old events, events)
   claim @hold is not :pinch(_) or not @grip.is_open
   claim before.gesture().scrolls_safely_to(@gesture(), old events, events)
   claim if before.hold is :free {
@@ -502,6 +514,38 @@ spec fn Pointer.lets_go(self, hand: Hand, scene: Scene) -> Bool {
     :poke(poke) => poke.is_clear(hand.index_tip, scene, @settings)
     :pinch(_) => @grip.is_open or hand.gap() >= @settings.pinch_open
     :free => false
+  }
+}
+
+// What a sample does with the button that's held, if it's part of a good poke or pinch.
+spec fn Pointer.effort(self, target: Target, hand: Hand, scene: Scene) -> Effort? {
+  match @hold {
+    :poke(poke) => poke.effort(target, hand.index_tip, scene, @settings)
+    :pinch(pinch)
+      if not @grip.is_open and pinch.is_steady(target, hand, scene, @settings) => if hand.gap()
+          >= @settings.pinch_open {
+            :let_go
+          } else {
+            :down
+          }
+    else => none
+  }
+}
+
+// Whether a good poke or pinch that's under way does what a sample asks of it.
+spec fn Pointer.goes_on_to(
+  self,
+  next: Pointer,
+  hand: Hand,
+  scene: Scene,
+  before: [Event],
+  after: [Event],
+) -> Bool {
+  every target: Target {
+    if @effort(target, hand, scene) is some(effort)
+        and (@view.tracking is :tracked or effort is not :let_go) {
+      @gesture().obeys(next.gesture(), target, effort, before, after)
+    }
   }
 }
 

@@ -2,7 +2,7 @@
 
 import ./approach { Landing }
 import ./contact { Contact }
-import ./gesture { Event, presses }
+import ./gesture { Effort, Event, presses }
 import ./scene { Cursor, Placed, Scene, Target, cursor_on }
 import ./settings { Settings }
 import ./stroke { Stroke }
@@ -42,6 +42,12 @@ pub fn Poke.follow(
   claim (old @contact.gesture).scrolls_safely_to(@contact.gesture, old events, events)
   claim result or @contact.gesture is :inert
   claim if result { @is_at(tip, scene) }
+  claim every target: Target {
+    if (old self).effort(target, tip, scene, settings) is some(effort)
+        and (was_seen or effort is not :let_go) {
+      (old @contact.gesture).obeys(@contact.gesture, target, effort, old events, events)
+    }
+  }
 
   @contact.refresh(scene, settings, edit events)
   next = @contact.surface.to_local(tip)
@@ -94,4 +100,31 @@ pub spec fn Poke.is_at(self, tip: Vec3, scene: Scene) -> Bool {
 // Whether a fingertip is far enough in front of the poke's panel to have let go.
 pub spec fn Poke.is_clear(self, tip: Vec3, scene: Scene, settings: Settings) -> Bool {
   scene.height_over(@contact.panel, tip) is some(z) and z > settings.clearance
+}
+
+// What a step to `tip` does with a button, if it's a good poke: one that stays on the button, isn't
+// a slide, and doesn't go right through. Sideways movement may be 1.5 times that in or out.
+pub spec fn Poke.effort(
+  self,
+  target: Target,
+  tip: Vec3,
+  scene: Scene,
+  settings: Settings,
+) -> Effort? {
+  if not @contact.rests_on(target, scene, settings) { return none }
+  travel = (try scene.button_of(target)).travel
+  to = (try scene.surface_of(target.panel)).to_local(tip)
+  stroke = @contact.stroke
+  if to.z > settings.clearance {
+    exit = @tip.mix(to, (settings.clearance - @tip.z) / (to.z - @tip.z))
+    if stroke.excuses(exit.xy(), exit.z * 1.5) and stroke.ends_near(exit.xy()) {
+      :let_go
+    } else {
+      none
+    }
+  } else if stroke.excuses(to.xy(), to.z * 1.5) and -to.z <= travel + settings.push_through {
+    if -to.z >= travel { :down } else { :part_way }
+  } else {
+    none
+  }
 }

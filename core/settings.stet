@@ -50,6 +50,8 @@ pub BadSetting is Shown {
 }
 
 pub fn Settings.check(self) fails BadSetting {
+  claim succeeds == @is_sound()
+
   check_that(is_length(@near_distance), "near_distance")
   check_that(is_length(@far_distance) and @far_distance >= @near_distance, "far_distance")
   check_that(is_length(@clearance), "clearance")
@@ -67,4 +69,19 @@ pub fn Settings.check(self) fails BadSetting {
 
 fn check_that(is_in_range: Bool, name: Str) fails BadSetting {
   if not is_in_range { fail BadSetting { name } }
+}
+
+pub spec fn Settings.is_sound(self) -> Bool {
+  infinity = F64.infinity()
+  0.0 < @near_distance <= @far_distance < infinity
+    and 0.0 < @clearance < infinity
+    and 0.0 < @push_through < infinity
+    and 0.0 < @poke_slop < infinity
+    and 0.0 < @pinch_close < @pinch_open < infinity
+    and 0.0 < @gap_noise < infinity
+    and 0.0 < @pinch_slop <= pi
+    and 0.0 <= @max_aim_shift <= pi
+    and 0.0 < @max_panel_step < infinity
+    and 0.0 <= @min_confidence <= 1.0
+    and @grace > 0s
 }

@@ -44,3 +44,19 @@ pub fn Stroke.skip(edit self, at: Vec2) { @anchor = at }
 pub fn Stroke.exit(edit self, at: Vec2) {
   if (at - @point).length() > 2.0 * @slop { @point = at }
 }
+
+// The claims about good gestures are written in these terms.
+
+// Whether a move is too short to be a slide, or is excused by the pressing that came with it.
+pub spec fn Stroke.excuses(self, at: Vec2, level: F64) -> Bool {
+  sideways = (at - @anchor).length()
+  not (sideways > @slop and sideways > (level - @anchor_level).abs())
+}
+
+// Whether a finger comes out about where it went in or slid to.
+pub spec fn Stroke.ends_near(self, at: Vec2) -> Bool { (at - @point).length() <= 2.0 * @slop }
+
+// Whether the stroke is where it was before, though a new stretch may have begun at `at`.
+pub spec fn Stroke.stays(self, before: Stroke, at: Vec2, level: F64) -> Bool {
+  identical(self, before) or identical(self, Stroke { ..before, anchor: at, anchor_level: level })
+}
