@@ -136,6 +136,21 @@ pub spec fn Approaches.is_first(
   }
 }
 
+// Whether the step crosses every other front later, so that there's no tie to settle.
+pub spec fn Approaches.is_plainly_first(
+  self,
+  landing: Landing,
+  scene: Scene,
+  tip: Vec3,
+  settings: Settings,
+) -> Bool {
+  every id: Text {
+    if id != landing.panel and @crossing(id, scene, tip, settings) is some(other) {
+      landing.fraction < other.fraction
+    }
+  }
+}
+
 // Whether these are what's left of `before` once the fingertip has moved to `tip`.
 pub spec fn Approaches.follows(
   self,

@@ -1,5 +1,6 @@
 // A hand's hold on one panel, from when it lands until it leaves.
 
+import ./floats
 import ./gesture { Event, Gesture, Reason }
 import ./scene { Button, Placed, Scene, Scrolling, Target }
 import ./settings { Settings }
@@ -27,6 +28,15 @@ pub type Contact {
   }
 
 pub fn Contact.new(placed: Placed, stroke: Stroke) -> Contact {
+  claim identical(result.stroke, stroke)
+    and identical(result.surface, placed.surface)
+    and not result.is_detached
+  claim if placed.button_at(stroke.start) is some(top) {
+    result.gesture == :touching(Target { panel: placed.panel.id, button: top.id })
+  } else {
+    result.gesture is :inert
+  }
+
   panel = placed.panel.id
   button = placed.button_at(stroke.start)
   gesture: Gesture = if button is some(found) {
@@ -220,4 +230,25 @@ pub spec fn Contact.is_settled(self) -> Bool {
     and @button is some(button)
     and button.contains(@stroke.point, @stroke.slop)
     and not (@scrolling.part_of(@stroke.point - @stroke.start).length() > @stroke.slop)
+}
+
+// A hand that has just landed on a button rests on it.
+pub proof fn rests_where_it_lands(
+  placed: Placed,
+  stroke: Stroke,
+  target: Target,
+  scene: Scene,
+  settings: Settings,
+) {
+  require settings.is_sound(), stroke.slop >= 0.0, identical(stroke.point, stroke.start)
+  require identical(scene.panels.get(target.panel), some(placed)),
+    scene.has_on_top(target, stroke.start)
+
+  claim Contact.new(placed, stroke).rests_on(target, scene, settings)
+
+  floats.has_not_moved(stroke.start, stroke.slop)
+  floats.margin_keeps_within(placed.surface.size, stroke.start, stroke.slop)
+  if placed.button_at(stroke.start) is some(top) {
+    floats.margin_keeps_within(top.size, stroke.start - top.center, stroke.slop)
+  }
 }

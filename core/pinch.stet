@@ -1,6 +1,7 @@
 // A pinch that has closed while pointing at a panel.
 
 import ./contact { Contact }
+import ./floats
 import ./gesture { Effort, Event }
 import ./hand { Hand }
 import ./ray { Ray }
@@ -20,6 +21,15 @@ pub type Fingers = closed | opening | open
 
 // Begins a pinch on the spot that was aimed at. Returns none if the hand has turned from the panel.
 pub fn Pinch.of(placed: Placed, aimed: Cursor, hand: Hand, settings: Settings) -> Pinch? {
+  claim if settings.is_sound()
+      and identical(aimed.position, placed.surface.to_world(aimed.point))
+      and can_pinch(placed.surface, aimed.point, hand) {
+    result is some(pinch)
+      and pinch.contact.stroke.slop >= 0.0
+      and pointed_at(placed.surface, hand) is some(spot)
+      and pinch.contact.stroke.excuses(spot, hand.gap() * pinch.level_per_gap)
+  }
+
   at = try pointed_at(placed.surface, hand)
 
   // This is how far the spot moves for each radian that the ray turns, which is farther at a slant.
@@ -27,6 +37,11 @@ pub fn Pinch.of(placed: Placed, aimed: Cursor, hand: Hand, settings: Settings) -
     (aimed.position - hand.shoulder).length_squared() / placed.surface.to_local(hand.shoulder).z
   level_per_gap = settings.max_aim_shift * reach / full_squeeze
   stroke = Stroke(aimed.point, at, hand.gap() * level_per_gap, settings.pinch_slop * reach)
+  proof if settings.is_sound() and reach >= 0.0 {
+    floats.scaling_keeps_sign(settings.pinch_slop, reach)
+    floats.has_not_moved(at, stroke.slop)
+  }
+
   Pinch { contact: Contact(placed, stroke), level_per_gap }
 }
 
@@ -128,4 +143,15 @@ pub spec fn Pinch.is_steady(
     and surface.intersect(ray.origin, ray.direction) is some(hit)
     and hit.is_front
     and @contact.stroke.excuses(hit.point, hand.gap() * @level_per_gap)
+}
+
+// Whether a hand's ray meets the front of a surface's plane, with its shoulder in front of that
+// too.
+pub spec fn can_pinch(surface: Surface, aimed: Vec2, hand: Hand) -> Bool {
+  hand.ray() is some(ray)
+    and surface.intersect(ray.origin, ray.direction) is some(hit)
+    and hit.is_front
+    and (surface.to_world(aimed) - hand.shoulder).length_squared()
+        / surface.to_local(hand.shoulder).z
+      >= 0.0
 }

@@ -2,14 +2,16 @@
 
 import ./aim { AimHistory }
 import ./approach { Approaches, Landing }
+import ./contact { rests_where_it_lands }
 import ./gesture { Effort, Event, Gesture, Reason, activations, are_hovers, open_presses, presses }
 import ./grip { Grip }
 import ./hand { Hand }
-import ./pinch { Fingers, Pinch }
+import ./pinch { Fingers, Pinch, can_pinch }
 import ./poke { Poke }
 import ./ray { Ray }
 import ./scene { Cursor, Scene, Target }
 import ./settings { BadSetting, Settings }
+import ./stroke { Stroke }
 import ./surface { Vec3 }
 
 // A near hand pokes, and a far one points.
@@ -118,6 +120,11 @@ pub fn Pointer.update(edit self, now: Duration, hand: Hand?, scene: Scene) -> Li
         hand is some(given) and before.pushes_home(target, given, scene)
       }
     }
+  }
+
+  // A good poke or pinch takes the button that it lands on, and presses it if it's down.
+  claim if succeeds and is_watched and before.hold is :free and hand is some(given) {
+    before.starts_to(self, given, scene, [], result)
   }
 
   // A good poke or pinch keeps its button, presses it and activates it. After a brief loss it does
@@ -297,6 +304,10 @@ fn Pointer.follow(edit self, now: Duration, hand: Hand, scene: Scene, edit event
   }
 
   claim before.goes_on_to(self, hand, scene, old events, events)
+  claim if is_watched and before.hold is :free {
+    before.starts_to(self, hand, scene, old events, events)
+  }
+
   claim @hold is not :pinch(_) or not @grip.is_open
   claim before.gesture().scrolls_safely_to(@gesture(), old events, events)
   claim if before.hold is :free {
@@ -372,9 +383,22 @@ fn Pointer.start_poke(
       and @gesture() is :touching(target)
       and target.panel == landing.panel
       and scene.has_on_top(target, landing.at.xy()))
+  claim every target: Target {
+    if was_seen and target.panel == landing.panel and scene.has_on_top(target, landing.at.xy()) {
+      @hold is :poke(poke) and poke.has_just_landed(target, landing, scene, @settings)
+    }
+  }
 
   placed = scene.panels.get(landing.panel) else panic("a landing is on one of the scene's panels")
   var poke = Poke(placed, landing, @settings.poke_slop)
+
+  prove every target: Target {
+    if target.panel == landing.panel and scene.has_on_top(target, landing.at.xy()) {
+      poke.contact.rests_on(target, scene, @settings)
+    }
+  } by {
+    rests_where_it_lands(placed, poke.contact.stroke, target, scene, @settings)
+  }
 
   // An unseen finger may have gone around the panel. It's still held there, but can't press.
   if not was_seen { poke.contact.cancel(:tracking_lost, edit events) }
@@ -387,11 +411,24 @@ fn Pointer.start_pinch(edit self, hand: Hand, scene: Scene, edit events: List<Ev
   claim identical(@hold, old @hold)
     or @gesture() is :inert
     or (@gesture() is :touching(target) and (old self).aims_at(target, hand, scene))
+  claim every target: Target {
+    if (old self).aims_plainly_at(target, hand, scene) {
+      @hold is :pinch(pinch)
+        and pinch.contact.gesture == :touching(target)
+        and pinch.is_steady(target, hand, scene, @settings)
+    }
+  }
 
   ray = @aim.intended_ray(hand, scene, @settings.max_aim_shift) else return
   aimed = ray.cast(scene) else return
   placed = scene.panels.get(aimed.panel) else panic("a ray meets one of the scene's panels")
   pinch = Pinch.of(placed, aimed, hand, @settings) else return
+  prove every target: Target {
+    if @aims_plainly_at(target, hand, scene) { pinch.contact.rests_on(target, scene, @settings) }
+  } by {
+    rests_where_it_lands(placed, pinch.contact.stroke, target, scene, @settings)
+  }
+
   @hover(pinch.contact.gesture.target(), edit events)
   @hold = :pinch(pinch)
 }
@@ -517,18 +554,66 @@ spec fn Pointer.lets_go(self, hand: Hand, scene: Scene) -> Bool {
   }
 }
 
+// Whether a hand aims at this button with no tie between panels, and its real ray still meets the
+// front of that panel's plane.
+spec fn Pointer.aims_plainly_at(self, target: Target, hand: Hand, scene: Scene) -> Bool {
+  @aim.intended_ray(hand, scene, @settings.max_aim_shift) is some(ray)
+    and ray.plain_hit(target.panel, scene) is some(hit)
+    and hit.is_front
+    and scene.has_on_top(target, hit.point)
+    and scene.surface_of(target.panel) is some(surface)
+    and can_pinch(surface, hit.point, hand)
+}
+
+// What a free hand's sample does with a button, if it's the start of a good poke or pinch.
+spec fn Pointer.first_effort(self, target: Target, hand: Hand, scene: Scene) -> Effort? {
+  tip = hand.index_tip
+  if @approaches.crossing(target.panel, scene, tip, @settings) is some(landing) {
+    travel = (try scene.button_of(target)).travel
+    to = (try scene.surface_of(target.panel)).to_local(tip)
+    is_good = @approaches.is_plainly_first(landing, scene, tip, @settings)
+      and scene.has_on_top(target, landing.at.xy())
+      and Stroke.new(landing.at.xy(), landing.at.xy(), 0.0, @settings.poke_slop)
+        .excuses(to.xy(), to.z * 1.5)
+      and -to.z <= travel + @settings.push_through
+
+    return if not is_good { none } else if -to.z >= travel { :down } else { :part_way }
+  }
+
+  is_good = (every id: Text { @approaches.crossing(id, scene, tip, @settings) is none })
+    and @grip.is_open
+    and hand.gap() <= @settings.pinch_close
+    and not @is_near(hand, scene)
+    and @aims_plainly_at(target, hand, scene)
+
+  if is_good { :down } else { none }
+}
+
+// Whether a good poke or pinch that begins with a sample does what that asks of it.
+spec fn Pointer.starts_to(
+  self,
+  next: Pointer,
+  hand: Hand,
+  scene: Scene,
+  before: [Event],
+  after: [Event],
+) -> Bool {
+  every target: Target {
+    if @first_effort(target, hand, scene) is some(effort) {
+      Gesture.touching(target).obeys(next.gesture(), target, effort, before, after)
+    }
+  }
+}
+
 // What a sample does with the button that's held, if it's part of a good poke or pinch.
 spec fn Pointer.effort(self, target: Target, hand: Hand, scene: Scene) -> Effort? {
   match @hold {
     :poke(poke) => poke.effort(target, hand.index_tip, scene, @settings)
-    :pinch(pinch)
-      if not @grip.is_open and pinch.is_steady(target, hand, scene, @settings) => if hand.gap()
-          >= @settings.pinch_open {
-            :let_go
-          } else {
-            :down
-          }
-    else => none
+    :pinch(pinch) => {
+      if @grip.is_open or not pinch.is_steady(target, hand, scene, @settings) { return none }
+      if hand.gap() >= @settings.pinch_open { :let_go } else { :down }
+    }
+    :free => none
   }
 }
 

@@ -128,3 +128,19 @@ pub spec fn Poke.effort(
     none
   }
 }
+
+// Whether the poke is touching a button, and hasn't yet moved from where it landed.
+pub spec fn Poke.has_just_landed(
+  self,
+  target: Target,
+  landing: Landing,
+  scene: Scene,
+  settings: Settings,
+) -> Bool {
+  @contact.gesture == :touching(target)
+    and @contact.rests_on(target, scene, settings)
+    and identical(
+      @contact.stroke,
+      Stroke.new(landing.at.xy(), landing.at.xy(), 0.0, settings.poke_slop),
+    )
+}

@@ -18,6 +18,13 @@ internal fn Ray.cast(self, scene: Scene) -> Cursor? {
       or any id: Text { @first_hit(id, scene) is some(hit) and not hit.is_front }
   }
 
+  claim every id: Text {
+    if @plain_hit(id, scene) is some(hit) and hit.is_front {
+      scene.surface_of(id) is some(surface)
+        and identical(result, some(cursor_on(id, surface, hit.point, hit.distance)))
+    }
+  }
+
   var first: Cursor? = none, nearest = F64.infinity()
   spec var nearest_id: Text? = none
   for id, placed in scene.panels {
@@ -29,9 +36,11 @@ internal fn Ray.cast(self, scene: Scene) -> Cursor? {
 
     invariant if nearest_id is some(best) {
       @hit(best, scene) is some(met)
-        and met.distance == nearest
+        and identical(met.distance, nearest)
         and if first is some(cursor) {
-          met.is_front and cursor.panel == best and identical(cursor.point, met.point)
+          met.is_front
+            and scene.surface_of(best) is some(surface)
+            and identical(cursor, cursor_on(best, surface, met.point, met.distance))
         } else {
           not met.is_front
         }
@@ -69,6 +78,16 @@ internal spec fn Ray.first_hit(self, panel: Text, scene: Scene) -> Hit? {
   hit = try @hit(panel, scene)
   is_first = every id: Text {
     if @hit(id, scene) is some(other) { hit.distance <= other.distance }
+  }
+
+  if is_first { hit } else { none }
+}
+
+// The same, unless there's a tie to settle.
+internal spec fn Ray.plain_hit(self, panel: Text, scene: Scene) -> Hit? {
+  hit = try @hit(panel, scene)
+  is_first = every id: Text {
+    if id != panel and @hit(id, scene) is some(other) { hit.distance < other.distance }
   }
 
   if is_first { hit } else { none }

@@ -11,7 +11,7 @@ pub type Vec3 = vectors.Vec3<F64>
 // Two directions that are this far apart, as unit vectors, differ by 30 degrees.
 const max_turn = 0.5176
 
-pub type Surface { center: Vec3, right: Vec3, up: Vec3, normal: Vec3, size: Vec2 }
+pub type Surface { center: Vec3, right: Vec3, up: Vec3, normal: Vec3, pub readonly size: Vec2 }
 
 // Where a ray meets a surface's plane, which may be past its edge.
 pub data Hit { point: Vec2, distance: F64, is_front: Bool }

@@ -1,0 +1,35 @@
+// Facts about floats that the proofs use. They hold through rounding, infinities and NaNs.
+
+import vectors { vec2 }
+import ./surface { Vec2, is_within }
+
+pub proof fn margin_keeps_within(size: Vec2, point: Vec2, margin: F64) {
+  require margin >= 0.0, is_within(size, point, 0.0)
+
+  claim is_within(size, point, margin)
+
+  margin_keeps_below(point.x.abs(), size.x / 2.0, margin)
+  margin_keeps_below(point.y.abs(), size.y / 2.0, margin)
+}
+
+proof fn margin_keeps_below(x: F64, limit: F64, margin: F64) {
+  require margin >= 0.0, 0.0 <= x <= limit + 0.0
+
+  claim x <= limit + margin
+}
+
+// A point is no distance from itself, along either axis or both.
+pub proof fn has_not_moved(point: Vec2, limit: F64) {
+  require limit >= 0.0
+
+  claim not ((point - point).length() > limit)
+  claim not (vec2(point.x - point.x, 0.0).length() > limit)
+  claim not (vec2(0.0, point.y - point.y).length() > limit)
+  claim not (vec2(0.0, 0.0).length() > limit)
+}
+
+pub proof fn scaling_keeps_sign(factor: F64, x: F64) {
+  require 0.0 < factor < F64.infinity(), x >= 0.0
+
+  claim factor * x >= 0.0
+}
