@@ -1,4 +1,6 @@
-// Follows one hand from sample to sample.
+// Follows one hand from sample to sample. The terms in its claims are defined in rules.stet.
+
+part rules
 
 import ./aim { AimHistory }
 import ./approach { Approaches, Landing }
@@ -491,171 +493,4 @@ fn pinch_view(pinch: Pinch, hand: Hand) -> View {
     hovered,
     push: hovered.map(target => Push { target, depth: pinch.contact.travel() }),
   }
-}
-
-// The claims above are written in these terms.
-
-spec fn Pointer.gesture(self) -> Gesture {
-  match @hold {
-    :poke(poke) => poke.contact.gesture
-    :pinch(pinch) => pinch.contact.gesture
-    :free => :inert
-  }
-}
-
-// The same hold, on its panel's new place if that has moved without jumping.
-spec fn Hold.carried(self, scene: Scene, settings: Settings) -> Hold {
-  var hold = self
-  hold.ride_along(scene, settings)
-  hold
-}
-
-// Whether a sample gives a free hand a button, in either way.
-spec fn Pointer.lands_or_pinches(self, target: Target, hand: Hand, scene: Scene) -> Bool {
-  @lands_on(target, hand, scene) or @pinches(target, hand, scene)
-}
-
-// Whether the first front that the fingertip goes in through has this button on top at that spot.
-spec fn Pointer.lands_on(self, target: Target, hand: Hand, scene: Scene) -> Bool {
-  @approaches.crossing(target.panel, scene, hand.index_tip, @settings) is some(landing)
-    and @approaches.is_first(landing, scene, hand.index_tip, @settings)
-    and scene.has_on_top(target, landing.at.xy())
-}
-
-// Whether a far hand's open fingers close while it aims at this button.
-spec fn Pointer.pinches(self, target: Target, hand: Hand, scene: Scene) -> Bool {
-  @grip.is_open
-    and hand.gap() <= @settings.pinch_close
-    and not @is_near(hand, scene)
-    and @aims_at(target, hand, scene)
-}
-
-// Whether the first thing in the way of the intended ray is a front with this button on top there.
-spec fn Pointer.aims_at(self, target: Target, hand: Hand, scene: Scene) -> Bool {
-  @aim.intended_ray(hand, scene, @settings.max_aim_shift) is some(ray)
-    and ray.first_hit(target.panel, scene) is some(hit)
-    and hit.is_front
-    and scene.has_on_top(target, hit.point)
-}
-
-// Whether a sample is a pinch, or has the fingertip at the bottom of the button.
-spec fn Pointer.pushes_home(self, target: Target, hand: Hand, scene: Scene) -> Bool {
-  @hold is :pinch(_)
-    or (@hold is :free and @pinches(target, hand, scene))
-    or scene.is_at_bottom(target, hand.index_tip)
-}
-
-// Whether a sample has a poking fingertip clear in front of its panel, or a pinch's fingers open.
-spec fn Pointer.lets_go(self, hand: Hand, scene: Scene) -> Bool {
-  match @hold {
-    :poke(poke) => poke.is_clear(hand.index_tip, scene, @settings)
-    :pinch(_) => @grip.is_open or hand.gap() >= @settings.pinch_open
-    :free => false
-  }
-}
-
-// Whether a hand aims at this button with no tie between panels, and its real ray still meets the
-// front of that panel's plane.
-spec fn Pointer.aims_plainly_at(self, target: Target, hand: Hand, scene: Scene) -> Bool {
-  @aim.intended_ray(hand, scene, @settings.max_aim_shift) is some(ray)
-    and ray.plain_hit(target.panel, scene) is some(hit)
-    and hit.is_front
-    and scene.has_on_top(target, hit.point)
-    and scene.surface_of(target.panel) is some(surface)
-    and can_pinch(surface, hit.point, hand)
-}
-
-// What a free hand's sample does with a button, if it's the start of a good poke or pinch.
-spec fn Pointer.first_effort(self, target: Target, hand: Hand, scene: Scene) -> Effort? {
-  tip = hand.index_tip
-  if @approaches.crossing(target.panel, scene, tip, @settings) is some(landing) {
-    travel = (try scene.button_of(target)).travel
-    to = (try scene.surface_of(target.panel)).to_local(tip)
-    is_good = @approaches.is_plainly_first(landing, scene, tip, @settings)
-      and scene.has_on_top(target, landing.at.xy())
-      and Stroke.new(landing.at.xy(), landing.at.xy(), 0.0, @settings.poke_slop)
-        .excuses(to.xy(), to.z * 1.5)
-      and -to.z <= travel + @settings.push_through
-
-    return if not is_good { none } else if -to.z >= travel { :down } else { :part_way }
-  }
-
-  is_good = (every id: Text { @approaches.crossing(id, scene, tip, @settings) is none })
-    and @grip.is_open
-    and hand.gap() <= @settings.pinch_close
-    and not @is_near(hand, scene)
-    and @aims_plainly_at(target, hand, scene)
-
-  if is_good { :down } else { none }
-}
-
-// Whether a good poke or pinch that begins with a sample does what that asks of it.
-spec fn Pointer.starts_to(
-  self,
-  next: Pointer,
-  hand: Hand,
-  scene: Scene,
-  before: [Event],
-  after: [Event],
-) -> Bool {
-  every target: Target {
-    if @first_effort(target, hand, scene) is some(effort) {
-      Gesture.touching(target).obeys(next.gesture(), target, effort, before, after)
-    }
-  }
-}
-
-// What a sample does with the button that's held, if it's part of a good poke or pinch.
-spec fn Pointer.effort(self, target: Target, hand: Hand, scene: Scene) -> Effort? {
-  match @hold {
-    :poke(poke) => poke.effort(target, hand.index_tip, scene, @settings)
-    :pinch(pinch) => {
-      if @grip.is_open or not pinch.is_steady(target, hand, scene, @settings) { return none }
-      if hand.gap() >= @settings.pinch_open { :let_go } else { :down }
-    }
-    :free => none
-  }
-}
-
-// Whether a good poke or pinch that's under way does what a sample asks of it.
-spec fn Pointer.goes_on_to(
-  self,
-  next: Pointer,
-  hand: Hand,
-  scene: Scene,
-  before: [Event],
-  after: [Event],
-) -> Bool {
-  every target: Target {
-    if @effort(target, hand, scene) is some(effort)
-        and (@view.tracking is :tracked or effort is not :let_go) {
-      @gesture().obeys(next.gesture(), target, effort, before, after)
-    }
-  }
-}
-
-// Whether just the hand's own button is pushed in, and by no more than its travel.
-spec fn Pointer.sinks_within_travel(self, scene: Scene) -> Bool {
-  @view.push?.target == @gesture().target()
-    and if @view.push is some(push) {
-      scene.button_of(push.target) is some(button)
-        and not (push.depth < 0.0 or push.depth > button.travel)
-    }
-}
-
-// Whether a poking fingertip is drawn straight out from where it is, and no deeper than the panel's
-// face. Over the button that it's pushing, that's no deeper than the bottom of the button's travel,
-// and the button has sunk as far as the fingertip has.
-spec fn Pointer.holds_fingertip(self, tip: Vec3, scene: Scene) -> Bool {
-  :poke(poke) = @hold else return identical(@view.fingertip, some(tip))
-  if poke.contact.is_detached { return true }
-  surface = scene.surface_of(poke.contact.panel) else return false
-  local = surface.to_local(tip)
-  var give = 0.0
-  if @view.push is some(push) and scene.button_of(push.target) is some(button) {
-    if not identical(push.depth, (-local.z).clamp(0.0, button.travel)) { return false }
-    if scene.has_on_top(push.target, local.xy()) { give = button.travel }
-  }
-
-  identical(@view.fingertip, some(surface.to_world(local.xy(), max(local.z, -give))))
 }
