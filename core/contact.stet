@@ -5,7 +5,7 @@ import ./gesture { Event, Gesture, Reason }
 import ./scene { Button, Placed, Scene, Scrolling, Target }
 import ./settings { Settings }
 import ./stroke { Stroke }
-import ./surface { Surface, Vec2 }
+import ./surface { Surface, Vec2, never_jumps_from_itself }
 
 pub type Contact {
   pub readonly panel: Text,
@@ -116,6 +116,7 @@ pub fn Contact.slide(edit self, at: Vec2, level: F64, edit events: List<Event>) 
   claim @is_on_panel() or @gesture is :inert
   claim if (old self).is_settled() and (old @stroke).excuses(at, level) {
     identical(self, Contact { ..old self, stroke: @stroke })
+      and @is_settled()
       and @stroke.stays(old @stroke, at, level)
       and identical(events, old events)
   }
@@ -131,6 +132,12 @@ pub fn Contact.skip_scroll(edit self, at: Vec2) {
 
 // Says where a finger came out of the panel.
 pub fn Contact.exit(edit self, at: Vec2, edit events: List<Event>) {
+  claim (old @gesture).drifts_to(@gesture, old events, events)
+  claim (old @gesture).scrolls_safely_to(@gesture, old events, events)
+  claim if (old self).is_settled() and (old @stroke).ends_near(at) {
+    identical(self, old self) and identical(events, old events)
+  }
+
   if @gesture is :scrolling(_) { return }
   @stroke.exit(at)
   @judge_stroke(edit events)
@@ -168,6 +175,9 @@ pub fn Contact.press(edit self, edit events: List<Event>) {
   claim (old @gesture).scrolls_safely_to(@gesture, old events, events)
   claim (old @gesture).activates_only_if(false, old events, events)
   claim @keeps_shapes_of(old self)
+  claim if (old @gesture).target() is some(target) {
+    (old @gesture).obeys(@gesture, target, :down, old events, events)
+  }
 
   @gesture.press(edit events)
 }
@@ -250,5 +260,19 @@ pub proof fn rests_where_it_lands(
   floats.margin_keeps_within(placed.surface.size, stroke.start, stroke.slop)
   if placed.button_at(stroke.start) is some(top) {
     floats.margin_keeps_within(top.size, stroke.start - top.center, stroke.slop)
+  }
+}
+
+// A contact that's settled, and up to date with a scene, rests on its button there.
+pub proof fn rests_if_settled(contact: Contact, scene: Scene, settings: Settings) {
+  claim if settings.is_sound()
+      and contact.is_settled()
+      and contact.is_up_to_date(scene)
+      and contact.gesture.target() is some(target) {
+    contact.rests_on(target, scene, settings)
+  }
+
+  if settings.is_sound() {
+    never_jumps_from_itself(contact.surface, settings.max_panel_step)
   }
 }

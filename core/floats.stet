@@ -1,7 +1,7 @@
 // Facts about floats that the proofs use. They hold through rounding, infinities and NaNs.
 
 import vectors { vec2 }
-import ./surface { Vec2, is_within }
+import ./surface { Vec2, Vec3, is_within }
 
 pub proof fn margin_keeps_within(size: Vec2, point: Vec2, margin: F64) {
   require margin >= 0.0, is_within(size, point, 0.0)
@@ -28,8 +28,20 @@ pub proof fn has_not_moved(point: Vec2, limit: F64) {
   claim not (vec2(0.0, 0.0).length() > limit)
 }
 
+pub proof fn has_not_moved_in_space(point: Vec3, limit: F64) {
+  require limit >= 0.0
+
+  claim not ((point - point).length() > limit)
+}
+
 pub proof fn scaling_keeps_sign(factor: F64, x: F64) {
   require 0.0 < factor < F64.infinity(), x >= 0.0
 
   claim factor * x >= 0.0
+}
+
+pub proof fn doubling_keeps_below(x: F64) {
+  require x >= 0.0
+
+  claim x <= 2.0 * x
 }

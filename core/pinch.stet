@@ -1,6 +1,6 @@
 // A pinch that has closed while pointing at a panel.
 
-import ./contact { Contact }
+import ./contact { Contact, rests_if_settled }
 import ./floats
 import ./gesture { Effort, Event }
 import ./hand { Hand }
@@ -77,6 +77,14 @@ pub fn Pinch.follow(
     }
   }
 
+  claim every target: Target {
+    if settings.is_sound()
+        and (old self).is_steady(target, hand, scene, settings)
+        and fingers is not :open {
+      result and @has_stayed(old self, target, hand, scene, settings)
+    }
+  }
+
   spec is_good = (old @contact.gesture).target() is some(held)
     and (old self).is_steady(held, hand, scene, settings)
   @contact.refresh(scene, settings, edit events)
@@ -110,6 +118,8 @@ pub fn Pinch.follow(
   }
 
   @contact.press(edit events)
+  prove if is_good { @contact.is_settled() }
+  proof rests_if_settled(@contact, scene, settings)
   @contact.is_on_panel() and not @contact.is_detached
 }
 
@@ -145,8 +155,8 @@ pub spec fn Pinch.is_steady(
     and @contact.stroke.excuses(hit.point, hand.gap() * @level_per_gap)
 }
 
-// Whether a hand's ray meets the front of a surface's plane, with its shoulder in front of that
-// too.
+// Whether a hand's ray meets the front of a surface's plane. The last part says that its shoulder
+// is in front of the plane too, which only rounding or overflow could make false.
 pub spec fn can_pinch(surface: Surface, aimed: Vec2, hand: Hand) -> Bool {
   hand.ray() is some(ray)
     and surface.intersect(ray.origin, ray.direction) is some(hit)
@@ -154,4 +164,19 @@ pub spec fn can_pinch(surface: Surface, aimed: Vec2, hand: Hand) -> Bool {
     and (surface.to_world(aimed) - hand.shoulder).length_squared()
         / surface.to_local(hand.shoulder).z
       >= 0.0
+}
+
+// Whether the pinch still holds the spot that it held before a sample.
+pub spec fn Pinch.has_stayed(
+  self,
+  before: Pinch,
+  target: Target,
+  hand: Hand,
+  scene: Scene,
+  settings: Settings,
+) -> Bool {
+  @contact.rests_on(target, scene, settings)
+    and identical(@level_per_gap, before.level_per_gap)
+    and pointed_at(@contact.surface, hand) is some(at)
+    and @contact.stroke.stays(before.contact.stroke, at, hand.gap() * @level_per_gap)
 }

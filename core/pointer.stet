@@ -1,10 +1,11 @@
 // Follows one hand from sample to sample. The terms in its claims are defined in rules.stet.
 
-part rules
+part rules, wholes
 
 import ./aim { AimHistory }
 import ./approach { Approaches, Landing }
 import ./contact { rests_where_it_lands }
+import ./floats
 import ./gesture { Effort, Event, Gesture, Reason, activations, are_hovers, open_presses, presses }
 import ./grip { Grip }
 import ./hand { Hand }
@@ -14,7 +15,7 @@ import ./ray { Ray }
 import ./scene { Cursor, Scene, Target }
 import ./settings { BadSetting, Settings }
 import ./stroke { Stroke }
-import ./surface { Vec3 }
+import ./surface { Surface, Vec2, Vec3, never_jumps_from_itself }
 
 // A near hand pokes, and a far one points.
 pub type Mode = near | far
@@ -183,6 +184,10 @@ pub fn Pointer.update(edit self, now: Duration, hand: Hand?, scene: Scene) -> Li
     }
   }
 
+  claim if succeeds and is_trusted and hand is some(given) and given.gap() >= @settings.pinch_open {
+    @grip.is_open
+  }
+
   claim if succeeds and is_trusted and @hold is :pinch(_) { not @grip.is_open }
 
   // A press outlasts a brief loss, and no longer one.
@@ -310,6 +315,7 @@ fn Pointer.follow(edit self, now: Duration, hand: Hand, scene: Scene, edit event
     before.starts_to(self, hand, scene, old events, events)
   }
 
+  claim if hand.gap() >= @settings.pinch_open { @grip.is_open }
   claim @hold is not :pinch(_) or not @grip.is_open
   claim before.gesture().scrolls_safely_to(@gesture(), old events, events)
   claim if before.hold is :free {

@@ -1,7 +1,7 @@
 // A fingertip that has gone into a panel from the front.
 
 import ./approach { Landing }
-import ./contact { Contact }
+import ./contact { Contact, rests_if_settled }
 import ./gesture { Effort, Event, presses }
 import ./scene { Cursor, Placed, Scene, Target, cursor_on }
 import ./settings { Settings }
@@ -49,7 +49,24 @@ pub fn Poke.follow(
     }
   }
 
+  claim every target: Target {
+    if settings.is_sound()
+        and (old self).effort(target, tip, scene, settings) is some(:part_way | :down) {
+      result and @has_stayed(old @contact.stroke, target, scene, settings)
+    }
+  }
+
+  spec is_good = (old @contact.gesture).target() is some(held)
+    and (old self).effort(held, tip, scene, settings) is not none
   @contact.refresh(scene, settings, edit events)
+  prove if is_good {
+    @contact.is_settled() and @contact.gesture == old @contact.gesture
+  }
+
+  prove if is_good {
+    identical(scene.surface_of(@contact.panel), some(@contact.surface))
+  }
+
   next = @contact.surface.to_local(tip)
   has_left = next.z > settings.clearance
 
@@ -60,11 +77,28 @@ pub fn Poke.follow(
     next
   }
 
+  prove if is_good { @contact.stroke.excuses(@tip.xy(), @tip.z * max_slant) }
   @contact.slide(@tip.xy(), @tip.z * max_slant, edit events)
+  prove if is_good {
+    @contact.is_settled()
+      and @contact.gesture == old @contact.gesture
+      and identical(events, old events)
+  }
+
+  prove if is_good and has_left { @contact.stroke.ends_near(@tip.xy()) }
   if has_left {
     @contact.exit(@tip.xy(), edit events)
     @contact.release(was_seen, edit events)
     return false
+  }
+
+  prove if is_good and @contact.gesture.target() is some(target) {
+    scene.button_of(target) is some(button)
+      and identical(@contact.travel(), button.travel)
+      and -@tip.z <= button.travel + settings.push_through
+      and (old self).effort(target, tip, scene, settings) is some(effort)
+      and (effort is :down) == (-@tip.z >= button.travel)
+      and effort is not :let_go
   }
 
   if -@tip.z >= @contact.travel() { @contact.press(edit events) }
@@ -73,6 +107,8 @@ pub fn Poke.follow(
     return false
   }
 
+  prove if is_good { @contact.is_settled() }
+  proof rests_if_settled(@contact, scene, settings)
   @contact.is_on_panel()
 }
 
@@ -143,4 +179,16 @@ pub spec fn Poke.has_just_landed(
       @contact.stroke,
       Stroke.new(landing.at.xy(), landing.at.xy(), 0.0, settings.poke_slop),
     )
+}
+
+// Whether the poke still rests on its button, at the spot where the stroke `before` was.
+pub spec fn Poke.has_stayed(
+  self,
+  before: Stroke,
+  target: Target,
+  scene: Scene,
+  settings: Settings,
+) -> Bool {
+  @contact.rests_on(target, scene, settings)
+    and @contact.stroke.stays(before, @tip.xy(), @tip.z * 1.5)
 }

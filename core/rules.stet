@@ -108,6 +108,19 @@ spec fn Pointer.starts_to(
   every target: Target {
     if @first_effort(target, hand, scene) is some(effort) {
       Gesture.touching(target).obeys(next.gesture(), target, effort, before, after)
+        and if @approaches.crossing(target.panel, scene, hand.index_tip, @settings)
+            is some(landing) {
+              next.hold is :poke(poke)
+                and poke.is_at(hand.index_tip, scene)
+                and poke.has_stayed(
+                  Stroke.new(landing.at.xy(), landing.at.xy(), 0.0, @settings.poke_slop),
+                  target,
+                  scene,
+                  @settings,
+                )
+            } else {
+              next.hold is :pinch(pinch) and pinch.contact.rests_on(target, scene, @settings)
+            }
     }
   }
 }
@@ -137,6 +150,12 @@ spec fn Pointer.goes_on_to(
     if @effort(target, hand, scene) is some(effort)
         and (@view.tracking is :tracked or effort is not :let_go) {
       @gesture().obeys(next.gesture(), target, effort, before, after)
+        and (effort is :let_go or match (@hold, next.hold) {
+          (:poke(was), :poke(poke)) => poke.is_at(hand.index_tip, scene)
+            and poke.has_stayed(was.contact.stroke, target, scene, @settings)
+          (:pinch(was), :pinch(pinch)) => pinch.has_stayed(was, target, hand, scene, @settings)
+          else => false
+        })
     }
   }
 }

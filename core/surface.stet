@@ -4,6 +4,7 @@
 // and z is the height in front of it, so a point behind it has a negative z.
 
 import vectors { vec3 }
+import ./floats
 
 pub type Vec2 = vectors.Vec2<F64>
 pub type Vec3 = vectors.Vec3<F64>
@@ -70,4 +71,14 @@ pub fn Surface.has_jumped_from(self, before: Surface, max_step: F64) -> Bool {
   (@center - before.center).length() > max_step
     or (@normal - before.normal).length() > max_turn
     or (@right - before.right).length() > max_turn
+}
+
+pub proof fn never_jumps_from_itself(surface: Surface, max_step: F64) {
+  require max_step >= 0.0
+
+  claim not surface.has_jumped_from(surface, max_step)
+
+  floats.has_not_moved_in_space(surface.center, max_step)
+  floats.has_not_moved_in_space(surface.normal, max_turn)
+  floats.has_not_moved_in_space(surface.right, max_turn)
 }
