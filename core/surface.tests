@@ -10,3 +10,8 @@ test "a surface's coordinates are as its user sees them" {
   expect wall.contains(vec2(0.5, -0.5)) and not wall.contains(vec2(0.51, 0.0))
   expect wall.contains(vec2(0.51, 0.0), margin: 0.02)
 }
+
+test "an up that's all but parallel to the facing is refused" {
+  expect Surface.of(vec3(0.0, 0.0, 0.0), vec2(1.0, 1.0), vec3(0.0, 0.0, 1.0), vec3(0.0, 1e-12, 1.0))
+    is none
+}

@@ -102,3 +102,51 @@ test "a drag starts from the aim, and letting go doesn't jog the list" {
   (total, others) = total_scroll(rig.drain())
   expect others.last() == :scroll_ended("pad") and (total.y + 0.15).abs() < 0.005
 }
+
+test "a shift of up to about 5 degrees is undone, and a larger one isn't" {
+  (degrees, is_undone) = each((5.1, true), (5.2, false))
+  shifted = -2.0 * degrees.to_radians().tan()
+  var rig = Rig()
+  rig.aim([(0.0, 0.0, open), (0.0, shifted, shut)], 1)
+  expect is_near(
+    rig.pointer.view.cursor?.position,
+    vec3(0.0, if is_undone { 0.0 } else { shifted }, 0.0),
+  )
+}
+
+test "fingers have to rest for over 100 ms before their aim counts again" {
+  (rest, pressed) = each((100ms, left), (110ms, right))
+  var rig = Rig()
+  rig.aim([(-0.05, 0.0, open)])
+  for _ in 0..=rest / 10ms { rig.aim([(0.05, 0.0, 0.025)]) }
+  rig.aim([(0.05, 0.0, shut)])
+  expect rig.drain() == [:pressed(pressed)]
+}
+
+test "fingers that take over 2 s to close only have the end of their shift undone" {
+  var rig = Rig()
+  for step in 0..=300 {
+    rig.show(hand_aiming(if step < 90 { -0.05 } else { 0.05 }, 0.0, 0.105 - F64(step) * 0.000301))
+  }
+
+  expect rig.drain() == [:pressed(right)]
+}
+
+test "a panel that's behind the hand doesn't get in the way of the earlier aim" {
+  var rig = Rig([keypad(), keypad("passed", each(1.7, 2.2))])
+  rig.aim([(0.05, 0.0, open), (0.05, -0.1, shut)])
+  expect rig.drain() == [:pressed(right)]
+}
+
+test "opening the fingers by 3 cm excuses a turn of about 5 degrees" {
+  (shifted, is_excused) = each((-0.17, true), (-0.19, false))
+  var rig = Rig([list()])
+  rig.aim([(0.05, 0.0, open), (0.05, 0.0, shut), (0.05, shifted, shut + 0.03)], 1)
+  expect rig.drain().has(:activated(right)) == is_excused
+}
+
+test "a ray that turns straight after the pinch closes is a drag" {
+  var rig = Rig([list()])
+  rig.aim([(0.05, 0.0, open), (0.05, 0.0, 0.014), (0.05, 0.06, 0.014)], 1)
+  expect rig.drain().has(:scroll_started("pad"))
+}

@@ -115,3 +115,12 @@ test "of panels in one place, the last added is on top, whatever is changed or r
   rig.tip(0.05, 0.0, -0.02)
   expect rig.drain() == [:pressed(right)]
 }
+
+test "a poke whose panel went has no cursor, and doesn't scroll the panel if it comes back" {
+  var rig = pressing_right([list()])
+  _ = rig.scene.remove("pad")
+  rig.tip(0.05, 0.0, -0.02)
+  rig.scene.put(list())
+  rig.trace([(0.05, 0.0, -0.02), (0.05, 0.1, -0.02)])
+  expect rig.drain() == [:canceled(right, :removed)] and rig.pointer.view.cursor is none
+}

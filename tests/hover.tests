@@ -32,8 +32,11 @@ test "a hand turns near at 10 cm, and far again at 15" {
 
 test "a hand that's level with a panel but well off to its side is far" {
   var rig = Rig()
-  rig.tip(0.31, 0.0, 0.01)
+  way = each(1.0, -1.0)
+  rig.tip(0.31 * way, 0.0, 0.01)
   expect rig.pointer.view.mode == :far
+  rig.tip(0.29 * way, 0.0, 0.01)
+  expect rig.pointer.view.mode == :near
 }
 
 test "a far hand points from its shoulder through its knuckle" {

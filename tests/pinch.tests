@@ -165,3 +165,27 @@ test "a pinch setting that's out of range is refused by name" {
   expect Pointer.new(Settings { gap_noise: 0.0 }) fails BadSetting { name: "gap_noise" }
   expect Pointer.new(Settings { max_aim_shift: -0.1 }) fails BadSetting { name: "max_aim_shift" }
 }
+
+test "a pinch closes at exactly 15 mm, and opens at exactly 30" {
+  var rig = Rig()
+  for (gap, expected) in [
+    (0.0299, none),
+    (0.0, none),
+    (0.03, none),
+    (0.0151, none),
+    (0.015, some(Event.pressed(right))),
+    (0.0299, none),
+    (0.03, some(Event.activated(right))),
+  ] {
+    rig.aim([(0.05, 0.0, gap)])
+    expect rig.drain().first() == expected
+  }
+}
+
+test "a pinch that's dragged off its panel, or whose panel goes, gets its ray back" {
+  var rig = pinching_right()
+  rig.scene.put(Panel { ..keypad("wall", -1.0), size: vec2(9.0, 9.0) })
+  if each(true, false) { rig.aim([(0.5, 0.0, closed)]) } else { _ = rig.scene.remove("pad") }
+  rig.aim([(0.5, 0.0, closed)])
+  expect rig.pointer.view.cursor?.panel == "wall"
+}

@@ -127,3 +127,13 @@ test "a button with the same id on another panel doesn't sink" {
   expect rig.pointer.depth_of("pad", "right") == 0.008
   expect rig.pointer.depth_of("behind", "right") == 0.0
 }
+
+test "a finger has to be over 5 mm out to begin a poke, and to end one" {
+  var rig = Rig()
+  rig.trace([(0.05, 0.0, 0.005), (0.05, 0.0, -0.02)], 1)
+  expect rig.drain() == []
+  rig.trace([(0.05, 0.0, 0.0051), (0.05, 0.0, -0.02), (0.05, 0.0, 0.005)], 1)
+  expect rig.drain() == [:pressed(right)]
+  rig.tip(0.05, 0.0, 0.0051)
+  expect rig.drain() == [:activated(right)]
+}

@@ -62,10 +62,11 @@ test "a curved flick scrolls and activates nothing, however deep or fast" {
 }
 
 test "a finger that leaves by the edge scrolls as far as the edge" {
+  way = each(1.0, -1.0)
   var rig = pressing_right([list()])
-  rig.trace([(0.05, 0.0, -0.02), (0.05, 0.5, -0.02)], each(1, 100))
+  rig.trace([(0.05, 0.0, -0.02), (0.05, 0.5 * way, -0.02)], each(1, 100))
   (total, others) = total_scroll(rig.drain())
-  expect others.last_items(2) == one_scroll and (total.y - 0.2).abs() < 1e-9
+  expect others.last_items(2) == one_scroll and (total.y - 0.2 * way).abs() < 1e-9
 }
 
 test "a scroll outlasts a brief loss, and ends with a long one or with its panel" {

@@ -1,6 +1,6 @@
 import thinair { Panel }
 import vectors { vec2, vec3 }
-import ./rig { Rig, is_near, keypad, left, pressing_right, right }
+import ./rig { Rig, is_near, keypad, left, list, pressing_right, right }
 
 test "sliding to the next key cancels the first, and doesn't press the second" {
   var rig = pressing_right()
@@ -68,4 +68,11 @@ test "a fingertip that has left its key's outline is held on the panel, and not 
   rig.tip(x, y, z)
   expect rig.drain() == [] and rig.pointer.depth_of("pad", "right") == 0.008
   expect is_near(rig.pointer.view.fingertip, vec3(x, y, 0.0))
+}
+
+test "a finger that comes out over 24 mm from where it went in has slid" {
+  (y, is_poke) = each((0.023, true), (0.025, false))
+  var rig = pressing_right([list()])
+  rig.tip(0.05, y, 0.0051)
+  expect rig.drain().has(:activated(right)) == is_poke
 }

@@ -19,6 +19,7 @@ test "a press is canceled just after the grace period, however the hand was lost
   unseen: List<Hand?> = [
     none,
     Hand { ..withdrawn, confidence: 0.49 },
+    Hand { ..withdrawn, confidence: 0.0 },
     Hand { ..withdrawn, confidence: 0.0 / 0.0 },
     hand_at(0.0 / 0.0, 0.0, 0.05),
     hand_at(0.05, 0.0, F64.infinity()),
