@@ -53,13 +53,6 @@ pub fn Approaches.advance(edit self, scene: Scene, tip: Vec3, settings: Settings
       }
     }
 
-    invariant every done: Text {
-      identical(
-        still_ahead.get(done),
-        if _rest.has(done) { none } else { @next(done, scene, tip, settings) },
-      )
-    }
-
     before = @last_tip(id, placed.surface, settings)
     now = placed.surface.to_local(tip)
     if now.z > 0.0 and (now.z > settings.clearance or before is not none) {

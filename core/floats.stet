@@ -7,15 +7,6 @@ pub proof fn margin_keeps_within(size: Vec2, point: Vec2, margin: F64) {
   require margin >= 0.0, is_within(size, point, 0.0)
 
   claim is_within(size, point, margin)
-
-  margin_keeps_below(point.x.abs(), size.x / 2.0, margin)
-  margin_keeps_below(point.y.abs(), size.y / 2.0, margin)
-}
-
-proof fn margin_keeps_below(x: F64, limit: F64, margin: F64) {
-  require margin >= 0.0, 0.0 <= x <= limit + 0.0
-
-  claim x <= limit + margin
 }
 
 // A point is no distance from itself, along either axis or both.

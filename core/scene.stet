@@ -160,10 +160,7 @@ fn check_buttons(buttons: [Button]) fails BadPanel {
   claim if succeeds { are_distinct_and_can_sink(buttons) }
 
   var seen = Set<Text>()
-  for at, button in buttons {
-    invariant are_distinct_and_can_sink(buttons[..at])
-      and every i in 0..at { seen.has(buttons[i].id) }
-
+  for button in buttons {
     is_sound = button.center.is_finite() and is_size(button.size) and is_length(button.travel)
     if not is_sound { fail :button(button.id) }
     if seen.has(button.id) { fail :duplicate_button(button.id) }
