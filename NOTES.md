@@ -4,6 +4,7 @@
 - **Does a release count if it happened during a brief loss of tracking?** The spec says that lost tracking "never completes" a press, so here it doesn't. A press survives a brief loss only if the hand is still pressing when it's seen again. The cost is that one dropped sample, just as the finger leaves, loses that click.
 - **Does a press start if the finger crossed the panel, or the pinch closed, during a brief loss?** Here it doesn't, since nobody saw whether the finger came from the front.
 - **When is a press complete?** The spec lets a press be canceled, so here a button is activated when it's let go, and not when it reaches the bottom.
+- **Should a two-sided sign work from both sides?** The later of two panels in one place is on top, and a panel's back blocks a ray. So if two are exactly back to back, only the later can be pointed at. Setting them a millimeter apart avoids it.
 
 ## Rules that must always hold
 1. My finger only presses a button if it came from the front, however fast it went through.
@@ -28,14 +29,16 @@ The numbers are the default settings.
 
 **Pointing and pinching**
 - A hand turns near within 10 cm of any panel, on either side, and far beyond 15 cm. It doesn't switch during a poke or a pinch. A far hand can still poke, but a near hand's pinch does nothing.
-- A pinch closes at a gap of 15 mm and opens at 30 mm. The fingers have to be seen open first. It slides as a poke does, once the ray has turned by 1.5 degrees.
+- A pinch closes at a gap of 15 mm and opens at 30 mm. The fingers have to be seen open first. It slides as a poke does, once the ray has turned by 1.5 degrees. On a panel that's seen at a slant, that's measured up or down the slope, and it takes more across it. Opening or closing the fingers by 3 cm excuses a turn of about 5 degrees.
 - A pinch lands where the ray pointed when the fingers began to close. If the ray has turned by more than about 5 degrees since then, the hand was moving on, and it lands where the ray is now.
+- Fingers that rest for over 100 ms as they close take a new aim. If they take over 2 s to close, only the last 2 s of shift is undone.
 - Until a pinch slides, its cursor and ray stay on the spot where it landed. Opening the fingers doesn't scroll.
 - The back of a panel blocks a ray.
 
 **Panels and hands**
-- Where buttons overlap, the later one is on top. Of two panels in exactly the same place, it's the one added later. A button is cut off at its panel's edge.
+- Where buttons overlap, the later one is on top. Of two panels in exactly the same place, it's the one added later, and replacing or moving a panel doesn't change that order. A button is cut off at its panel's edge.
 - Movement is measured against each panel, so one that's carried can be poked, and one that glides onto a still finger is pressed. A panel that moves 10 cm or turns 30 degrees between updates counts as removed and added again. One that's held is followed through a brief loss too, so its steps don't add up to a jump.
+- A change to a button's travel or to a panel's scrolling applies from the next tracked sample, even in the middle of a press. If scrolling is turned off during a scroll, the content stays put until the hand lets go.
 - If a panel or a button goes, its press is canceled at the next tracked sample, and the rest of that poke presses nothing behind it.
 - A sample counts as lost if its confidence is under 0.5 or NaN, or if any of its positions isn't finite. More than 200 ms between tracked samples is a loss too, even with no updates between them.
 - Hands are independent. Two on one button each activate it, and two that drag one panel each report their own movement.

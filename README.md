@@ -55,15 +55,35 @@ That prints `play!`. demo/main.stet is a longer program, which also scrolls, pin
 An update takes time in proportion to the number of panels: about 5 µs for 100 panels of 100 buttons each, on one desktop core.
 
 ## What's proved
-These hold for every call of `update` that returns, with any hand, scene and settings.
-- A hand only gets hold of a button on the second of two tracked samples in a row. Either the fingertip went from in front of that panel's plane to on or behind it, or open fingers closed into a pinch.
-- A poke or a pinch never moves on to another button. It can only activate the one that it was pressing, and that ends it.
-- Nothing is activated unless both this sample and the last were tracked, within the grace period of each other.
-- Within the grace period, an untracked sample causes no events and keeps the press. The first update after the grace period cancels it.
-- For each button, `pressed` events equal `activated` and `canceled` ones together, apart from a press that's still held. That goes for `reset` too.
+These hold for every call of `update` that returns, with any hand, scene and settings. The numbers are the rules in NOTES.md. The claims are on `update` in core/pointer.stet, and their terms are in core/rules.stet.
+
+**What can't happen**
+- (1, 2) A hand only gets hold of a button on the second of two tracked samples in a row. For a poke, the straight step between them went in through that panel's front, before that of any other that it was approaching, and the button is the one on top at that spot. For a pinch, a far hand's open fingers closed, the first panel that its corrected ray meets is facing it, and the button is the one on top there.
+- (2) A poke or a pinch never moves on to another button. It can only activate the one that it was pressing, and that ends it. A poke only presses at the bottom of the button's own travel, and only activates once the fingertip is clear in front. A pinch only activates once the fingers are open.
+- (3) Nothing is activated unless both this sample and the last were tracked, within the grace period of each other. Within the grace period, an untracked sample causes no events and keeps the press. The first update after the grace period cancels it.
+- (4) Once a poke or a pinch has reported any scrolling, it activates nothing, in that update or later.
+- (5) For each button, `pressed` events equal `activated` and `canceled` ones together, apart from a press that's still held. Scrolls start and end in pairs in the same way. That goes for `reset` too.
+- (7) After a tracked sample, only the hand's own button is sunk, and by no more than its travel in that scene. While a poke lasts and its panel is there, the fingertip is drawn no deeper than the panel's face, or than the bottom of the button if it's over the one that it's pushing. During a brief loss the view stays as it was, even if the scene changes.
 - A sample is refused only for the two reasons above, and then changes nothing.
 
-## What's only tested
-The proofs say what can't happen. That a good poke or pinch does press and activate is tested, and so is all the geometry: which side of a panel a point is on, which button a crossing or a ray meets, and when a hand has let go. So are which samples count as tracked, telling pokes from scrolls, that a scroll activates nothing, scroll distances, hovers, the order of events, switching between near and far, undoing the aim shift, button depths and the held fingertip.
+**What does happen**
+- A free, tracked fingertip that has been clear in front of a button and goes in through it takes that button, and presses it on reaching the bottom. A far hand's pinch presses the button that its corrected ray is on. This leaves out exact ties between panels, a poke that slides or goes right through, and a pinch whose real ray no longer meets the front of the panel's plane.
+- While the button is there and the hand doesn't slide or go right through, the press is kept, and letting go in view activates it.
+- Those two are about one sample at a time. core/wholes.stet joins them up for a new pointer and a poke of three samples: in front, at the bottom, and out again. Longer pokes and whole pinches are only tested.
 
-The tests use scripted hands, and random sessions that a referee checks against the rules. The default settings haven't been tried with a real headset.
+**Scenes and settings**
+- A `put` that succeeds stores that panel, and one that fails changes nothing. `put` and `remove` leave the other panels alone, and in order.
+- `Pointer.new` accepts exactly the settings that are in range.
+
+## What's only tested
+The claims share some helpers with the code, so a slip in one of these would be in both:
+- The basic geometry: a point's coordinates on a panel, whether a rectangle holds it, where a ray meets a plane, and whether a panel has jumped.
+- Which samples count as tracked, and whether a hand is near or far.
+- (6) The corrected ray. It's proved to be within `max_aim_shift` of the real one, but that it points where you did before your fingers closed is tested.
+- How far a pinch's ray can turn before it slides, which part of a slide counts toward a scroll, and how a held panel is followed through a brief loss.
+
+No claim covers these at all: that a slide does start a scroll or cancel a press, scroll distances, ties between panels, hovers and cursors, the order of events, that a touch on a bare panel holds the fingertip, and which panels `put` refuses.
+
+The tests use scripted hands, and try most of the numbers in NOTES.md from both sides. They also play good pokes, pinches and drags on random panels that face any way and are being carried, and have a referee with geometry of its own watch random sessions among panels that move, change and go. Both of those use random settings. The default settings haven't been tried with a real headset.
+
+Two lookups of a panel that was just found are checked at run time, and would panic if it weren't there.

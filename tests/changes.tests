@@ -124,3 +124,12 @@ test "a poke whose panel went has no cursor, and doesn't scroll the panel if it 
   rig.trace([(0.05, 0.0, -0.02), (0.05, 0.1, -0.02)])
   expect rig.drain() == [:canceled(right, :removed)] and rig.pointer.view.cursor is none
 }
+
+test "a scroll stands still once its panel stops scrolling, and still activates nothing" {
+  var rig = pressing_right([list()])
+  rig.tip(0.05, 0.03, -0.02)
+  expect rig.drain().has(:scroll_started("pad"))
+  rig.scene.put(keypad())
+  rig.trace([(0.05, 0.03, -0.02), (0.05, 0.0, -0.02), (0.05, 0.0, 0.05)])
+  expect rig.drain() == [:scroll_ended("pad")]
+}

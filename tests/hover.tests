@@ -92,3 +92,11 @@ test "the far distance can't be less than the near one" {
   expect Pointer.new(Settings { far_distance: 0.09 }) fails BadSetting { name: "far_distance" }
   expect Pointer.new(Settings { near_distance: 0.0 }) fails BadSetting { name: "near_distance" }
 }
+
+test "of two panels that are back to back in one place, only the later can be pointed at" {
+  back = Panel { ..keypad("back"), facing: vec3(0.0, 0.0, -1.0) }
+  is_later = each(true, false)
+  var rig = Rig(if is_later { [back, keypad()] } else { [keypad(), back] })
+  rig.tip(0.05, 0.0, 2.0)
+  expect rig.pointer.view.hovered == if is_later { some(right) } else { none }
+}
