@@ -49,6 +49,12 @@ test "a finger from behind presses nothing, even if it trembles at the surface" 
   expect rig.drain() == []
 }
 
+test "someone who pokes a panel's back presses nothing as they pull their finger out" {
+  var rig = Rig([Panel { ..keypad(), facing: vec3(0.0, 0.0, -1.0) }])
+  rig.trace([(0.05, 0.0, 0.1), (0.05, 0.0, -0.02), (0.05, 0.0, 0.1), (0.05, 0.0, -0.02)])
+  expect rig.drain() == []
+}
+
 test "a finger that goes around the edge presses nothing, and isn't held" {
   var rig = Rig()
   rig.trace([(0.3, 0.0, 0.1), (0.3, 0.0, -0.02), (0.05, 0.0, -0.02)], each(1, 20))
