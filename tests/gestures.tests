@@ -77,6 +77,46 @@ test "a poke at any slant up to 55 degrees activates the button that it lands on
   expect walk.rig.drain() == [:activated(target)]
 }
 
+// Moves the fingertip, with the knuckle and the shoulder at these offsets from it.
+fn Walk.move_arm(edit self, from: Vec3, to: Vec3, to_knuckle: Vec3, to_shoulder: Vec3) {
+  steps = [1, 2, 5, 30][@rng.below(4)]
+  for step in 0..=steps {
+    tip = from.mix(to, F64(step) / F64(steps))
+    @show(Hand {
+      ..hand_at(tip.x, tip.y, tip.z),
+      knuckle: tip + to_knuckle,
+      shoulder: tip + to_shoulder,
+    })
+  }
+}
+
+test "pokes at a panel's back do nothing, however far through they go" (seed: u32) {
+  var walk = Walk(seed)
+  (spot, _) = walk.choose_button()
+  lean = leaning(55.0.to_radians(), edit walk.rng)
+  for _ in 0..3 {
+    behind = Vec3.of(spot, 0.0) - lean * between(0.0, 0.3, edit walk.rng)
+    through = Vec3.of(spot, 0.0) + lean * between(0.0, 0.4, edit walk.rng)
+    walk.move_arm(behind, through, lean * -0.08, lean * -0.6)
+    walk.move_arm(through, behind, lean * -0.08, lean * -0.6)
+    expect walk.rig.drain_all() == []
+    expect is_near(walk.rig.pointer.view.fingertip, walk.board.to_world(behind))
+  }
+}
+
+test "a poke works from someone who reaches around, or whose finger points away" (seed: u32) {
+  var walk = Walk(seed)
+  (spot, button) = walk.choose_button()
+  target = Target { panel: "pad", button: button.id }
+  way = each(1.0, -1.0)
+  to_knuckle = leaning(85.0.to_radians(), edit walk.rng) * (0.08 * way)
+  to_shoulder = leaning(60.0.to_radians(), edit walk.rng) * (-0.6 * way)
+  (outside, inside) = (Vec3.of(spot, 0.05), Vec3.of(spot, -0.04))
+  walk.move_arm(outside, inside, to_knuckle, to_shoulder)
+  walk.move_arm(inside, outside, to_knuckle, to_shoulder)
+  expect walk.rig.drain() == [:pressed(target), :activated(target)]
+}
+
 test "a pinch from any side activates what it was aimed at before it closed" (seed: u32) {
   var walk = Walk(seed)
   (spot, button) = walk.choose_button()
