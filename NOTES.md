@@ -20,6 +20,7 @@ The numbers are the default settings.
 
 **Poking**
 - A finger has to be more than 5 mm in front of a panel before it can poke it, and the poke lasts until it's that far out again.
+- If my shoulder is behind a panel and my finger points out through its front, I can't hover over it or poke it, however far through I've gone. Reaching around it to poke its front works.
 - A touch that doesn't reach the bottom of the button's travel sinks the button, but doesn't press it.
 - The drawn fingertip only sinks with a button while it's over that button. Anywhere else it rests on the panel, even if the press goes on.
 - A poke that goes 25 cm past the bottom is canceled, and the finger is then free to poke something beyond.

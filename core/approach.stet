@@ -1,5 +1,6 @@
 // Follows a fingertip toward the fronts of panels, and finds where it lands.
 
+import ./hand { Hand }
 import ./scene { Cursor, Scene, cursor_on }
 import ./settings { Settings }
 import ./surface { Surface, Vec3 }
@@ -9,7 +10,8 @@ type Approach { surface: Surface, tip: Vec3 }
 
 // The panels that a fingertip could land on next. A panel gets here once the fingertip is well in
 // front of it, and stays until the fingertip reaches its plane. So a finger that comes through from
-// behind can't press by trembling at the surface.
+// behind can't press by trembling at the surface. A hand that reaches from behind doesn't get here
+// at all, or it would press as it was pulled out again.
 pub type Approaches { by_panel: Map<Text, Approach> }
 
 // `at` is in the panel's coordinates, and `fraction` is how much of the step came before it.
@@ -17,9 +19,11 @@ pub data Landing { panel: Text, at: Vec3, fraction: F64 }
 
 pub fn Approaches.new() -> Approaches { Approaches { by_panel: Map() } }
 
-// Moves the fingertip in a straight line to `tip`, and returns the first front that it crossed.
-// The line is straight as each panel sees it, so one that's worn or carried can be poked too.
-pub fn Approaches.advance(edit self, scene: Scene, tip: Vec3, settings: Settings) -> Landing? {
+// Moves the fingertip in a straight line to where it is now, and returns the first front that it
+// crossed. The line is straight as each panel sees it, so one that's carried can be poked too.
+pub fn Approaches.advance(edit self, scene: Scene, hand: Hand, settings: Settings) -> Landing? {
+  spec tip = hand.index_tip
+
   // Nothing is landed on without an approach from its front, which ends at or behind it.
   claim if result is some(landing) {
     (old self).is_approaching(landing.panel)
@@ -28,7 +32,7 @@ pub fn Approaches.advance(edit self, scene: Scene, tip: Vec3, settings: Settings
   }
 
   claim every id: Text {
-    if @is_approaching(id) { scene.height_over(id, tip) is some(z) and z > 0.0 }
+    if @is_approaching(id) { is_in_front(hand, id, scene) }
   }
 
   // It lands on the first front that it crossed, whenever it crossed any.
@@ -39,7 +43,7 @@ pub fn Approaches.advance(edit self, scene: Scene, tip: Vec3, settings: Settings
     every id: Text { (old self).crossing(id, scene, tip, settings) is none }
   }
 
-  claim @follows(old self, scene, tip, settings)
+  claim @follows(old self, scene, hand, settings)
 
   var still_ahead = Map<Text, Approach>(), first: Landing? = none
   for id, placed in scene.panels {
@@ -54,9 +58,11 @@ pub fn Approaches.advance(edit self, scene: Scene, tip: Vec3, settings: Settings
     }
 
     before = @last_tip(id, placed.surface, settings)
-    now = placed.surface.to_local(tip)
+    now = placed.surface.to_local(hand.index_tip)
     if now.z > 0.0 and (now.z > settings.clearance or before is not none) {
-      still_ahead[id] = Approach { surface: placed.surface, tip: now }
+      if not hand.reaches_from_behind(placed.surface) {
+        still_ahead[id] = Approach { surface: placed.surface, tip: now }
+      }
     } else if before is some(from) and now.z <= 0.0 {
       fraction = from.z / (from.z - now.z)
       at = from.mix(now, fraction)
@@ -92,6 +98,15 @@ fn Approaches.last_tip(self, id: Str, surface: Surface, settings: Settings) -> V
 // The claims about landing are written in these terms.
 
 pub spec fn Approaches.is_approaching(self, panel: Text) -> Bool { @by_panel.has(panel) }
+
+// Whether a fingertip is in front of a panel, and not just poking out through it from behind.
+pub spec fn is_in_front(hand: Hand, panel: Text, scene: Scene) -> Bool {
+  scene.height_over(panel, hand.index_tip) is some(tip)
+    and scene.height_over(panel, hand.knuckle) is some(knuckle)
+    and scene.height_over(panel, hand.shoulder) is some(shoulder)
+    and tip > 0.0
+    and not (shoulder < 0.0 and knuckle < tip)
+}
 
 // Where a straight step to `tip` goes in through a panel's front, between its edges.
 pub spec fn Approaches.crossing(
@@ -144,16 +159,16 @@ pub spec fn Approaches.is_plainly_first(
   }
 }
 
-// Whether these are what's left of `before` once the fingertip has moved to `tip`.
+// Whether these are what's left of `before` once the hand has moved.
 pub spec fn Approaches.follows(
   self,
   before: Approaches,
   scene: Scene,
-  tip: Vec3,
+  hand: Hand,
   settings: Settings,
 ) -> Bool {
   every id: Text {
-    identical(@by_panel.get(id), before.next(id, scene, tip, settings))
+    identical(@by_panel.get(id), before.next(id, scene, hand, settings))
   }
 }
 
@@ -162,15 +177,15 @@ spec fn Approaches.next(
   self,
   panel: Text,
   scene: Scene,
-  tip: Vec3,
+  hand: Hand,
   settings: Settings,
 ) -> Approach? {
   surface = try scene.surface_of(panel)
-  to = surface.to_local(tip)
+  to = surface.to_local(hand.index_tip)
   goes_on = @by_panel.get(panel) is some(last)
     and not surface.has_jumped_from(last.surface, settings.max_panel_step)
 
-  if to.z > 0.0 and (goes_on or to.z > settings.clearance) {
+  if is_in_front(hand, panel, scene) and (goes_on or to.z > settings.clearance) {
     Approach { surface, tip: to }
   } else {
     none

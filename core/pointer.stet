@@ -3,7 +3,7 @@
 part rules, wholes
 
 import ./aim { AimHistory }
-import ./approach { Approaches, Landing }
+import ./approach { Approaches, Landing, is_in_front }
 import ./contact { rests_where_it_lands }
 import ./floats
 import ./gesture { Effort, Event, Gesture, Reason, activations, are_hovers, open_presses, presses }
@@ -153,7 +153,7 @@ pub fn Pointer.update(edit self, now: Duration, hand: Hand?, scene: Scene) -> Li
     every panel: Text {
       if @approaches.is_approaching(panel) {
         if is_trusted and hand is some(given) {
-          scene.height_over(panel, given.index_tip) is some(z) and z > 0.0
+          is_in_front(given, panel, scene)
         } else {
           before.approaches.is_approaching(panel)
         }
@@ -164,14 +164,14 @@ pub fn Pointer.update(edit self, now: Duration, hand: Hand?, scene: Scene) -> Li
   // The next step is measured from this sample, or from the last one that was tracked.
   claim if succeeds and not is_late {
     if is_trusted and hand is some(given) {
-      @approaches.follows(before.approaches, scene, given.index_tip, @settings)
+      @approaches.follows(before.approaches, scene, given, @settings)
     } else {
       identical(@approaches, before.approaches)
     }
   }
 
   claim if succeeds and is_late and is_trusted and hand is some(given) {
-    @approaches.follows(Approaches.new(), scene, given.index_tip, @settings)
+    @approaches.follows(Approaches.new(), scene, given, @settings)
   }
 
   // Fingers only count as open once they've been seen apart, and until they're seen to close.
@@ -327,12 +327,10 @@ fn Pointer.follow(edit self, now: Duration, hand: Hand, scene: Scene, edit event
   }
 
   claim every panel: Text {
-    if @approaches.is_approaching(panel) {
-      scene.height_over(panel, hand.index_tip) is some(z) and z > 0.0
-    }
+    if @approaches.is_approaching(panel) { is_in_front(hand, panel, scene) }
   }
 
-  claim @approaches.follows(before.approaches, scene, hand.index_tip, @settings)
+  claim @approaches.follows(before.approaches, scene, hand, @settings)
   claim if @grip.is_open {
     hand.gap() >= @settings.pinch_open
       or (before.grip.is_open and not (hand.gap() <= @settings.pinch_close))
@@ -345,7 +343,7 @@ fn Pointer.follow(edit self, now: Duration, hand: Hand, scene: Scene, edit event
 
   // These run during a hold too, so that what they find then is passed over and not saved for
   // later.
-  landing = @approaches.advance(scene, hand.index_tip, @settings)
+  landing = @approaches.advance(scene, hand, @settings)
   has_closed = @grip.advance(hand.gap(), @settings)
   if @hold is :free {
     if landing is some(landed) {

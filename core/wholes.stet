@@ -46,6 +46,7 @@ spec fn QuickPoke.is_good_on(self, target: Target) -> Bool {
     and @is_tracked(@ahead)
     and @is_tracked(@inside)
     and @is_tracked(@out)
+    and is_in_front(@ahead, target.panel, @scene)
     and surface.to_local(@ahead.index_tip).z > @settings.clearance
     and surface.to_local(@out.index_tip).z > @settings.clearance
     and button.travel <= -bottom.z <= button.travel + @settings.push_through
@@ -84,12 +85,7 @@ spec fn QuickPoke.crosses_plane_of(self, panel: Text) -> Bool {
 
 proof fn lands_well(poke: QuickPoke, target: Target, pointer: Pointer) {
   require poke.is_good_on(target), identical(pointer.settings, poke.settings)
-  require pointer.approaches.follows(
-    Approaches.new(),
-    poke.scene,
-    poke.ahead.index_tip,
-    poke.settings,
-  )
+  require pointer.approaches.follows(Approaches.new(), poke.scene, poke.ahead, poke.settings)
 
   claim pointer.approaches.crossing(target.panel, poke.scene, poke.inside.index_tip, poke.settings)
       is some(landing)

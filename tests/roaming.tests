@@ -121,14 +121,15 @@ type Referee {
 }
 
 // Moves the fingertip, and returns the first front that it crossed.
-fn Referee.cross(edit self, room: Room, tip: Vec3) -> Spot? {
+fn Referee.cross(edit self, room: Room, hand: Hand) -> Spot? {
   before = replace(edit @ahead, Map())
   var crossings = List<(F64, Spot)>()
   for board in room.present() {
-    to = board.to_local(tip)
+    to = board.to_local(hand.index_tip)
+    is_from_behind = board.to_local(hand.shoulder).z < 0.0 and board.to_local(hand.knuckle).z < to.z
     last = if room.jumped.has(board.id) { none } else { before.get(board.id) }
     if to.z > if last is none { @settings.clearance } else { 0.0 } {
-      @ahead[board.id] = to
+      if not is_from_behind { @ahead[board.id] = to }
     } else if last is some(from) {
       along = from.z / (from.z - to.z)
       point = from.mix(to, along).xy()
@@ -174,7 +175,7 @@ fn Referee.watch_hold(
   events: [Event],
   view: View,
 ) {
-  landing = @cross(room, hand.index_tip)
+  landing = @cross(room, hand)
   gap = (hand.thumb_tip - hand.index_tip).length()
   has_closed = @is_open and gap <= @settings.pinch_close
   @is_open = gap >= @settings.pinch_open or (@is_open and not has_closed)
