@@ -1,6 +1,6 @@
-import thinair { BadSetting, Hand, Pointer, Settings, View }
+import thinair { BadSetting, Hand, Panel, Pointer, Settings, View }
 import vectors { vec3 }
-import ./rig { Rig, hand_at, keypad, pressing_right, right }
+import ./rig { Rig, hand_at, is_near, keypad, pressing_right, right }
 
 test "a press outlasts a brief loss, and stays as it was drawn" {
   var rig = pressing_right()
@@ -115,5 +115,37 @@ test "a panel that jumps or goes during a brief loss cancels its press when the 
   rig.hide(50ms)
   expect rig.drain() == []
   rig.tip(0.05, 0.0, -0.02)
+  expect rig.drain() == [:canceled(right, :removed)]
+}
+
+test "a finger that went into a carried panel while it was unseen presses nothing behind it" {
+  var rig = Rig([keypad(), keypad("behind", -0.05)])
+  rig.tip(0.05, 0.0, 0.02)
+  for step in 1..=10 {
+    walked = F64(step) * -0.014
+    rig.scene.put(keypad(z: walked))
+    rig.scene.put(keypad("behind", walked - 0.05))
+    rig.show(none)
+  }
+
+  rig.trace([(0.05, 0.0, -0.16), (0.05, 0.0, -0.24)])
+  expect is_near(rig.pointer.view.fingertip, vec3(0.05, 0.0, -0.14))
+  rig.tip(0.05, 0.0, 0.05)
+  expect rig.drain() == []
+}
+
+test "a press isn't completed on a panel or a button that went and came back during a brief loss" {
+  var rig = pressing_right()
+  match each(0..3) {
+    0 => _ = rig.scene.remove("pad")
+    1 => rig.scene.put(keypad(z: 0.11))
+    else => rig.scene.put(Panel { ..keypad(), buttons: [] })
+  }
+
+  rig.hide(50ms)
+  rig.scene.put(keypad())
+  rig.hide(each(0ms, 50ms))
+  expect rig.drain() == []
+  rig.trace([(0.05, 0.0, -0.02), (0.05, 0.0, 0.05)])
   expect rig.drain() == [:canceled(right, :removed)]
 }
