@@ -5,7 +5,7 @@ import ./scene { Cursor, Scene, cursor_on }
 import ./settings { Settings }
 import ./surface { Surface, Vec3 }
 
-// Where a panel was at the last sample, and where the fingertip was in that panel's coordinates.
+// Where a panel was at the last update, and where the fingertip was last seen in its coordinates.
 type Approach { surface: Surface, tip: Vec3 }
 
 // The panels that a fingertip could land on next. A panel gets here once the fingertip is well in
@@ -75,6 +75,20 @@ pub fn Approaches.advance(edit self, scene: Scene, hand: Hand, settings: Setting
 
   @by_panel = still_ahead
   first
+}
+
+// Follows the panels while the hand is unseen, so that their steps don't add up to a jump. One that
+// does jump, or goes, is no longer being approached.
+pub fn Approaches.ride_along(edit self, scene: Scene, settings: Settings) {
+  claim @is_carried_from(old self, scene, settings)
+
+  var still_ahead = Map<Text, Approach>()
+  for id, placed in scene.panels {
+    tip = @last_tip(id, placed.surface, settings) else continue
+    still_ahead[id] = Approach { surface: placed.surface, tip }
+  }
+
+  @by_panel = still_ahead
 }
 
 // Returns the spot under the fingertip on the nearest panel within `range` that it could land on.
@@ -169,6 +183,25 @@ pub spec fn Approaches.follows(
 ) -> Bool {
   every id: Text {
     identical(@by_panel.get(id), before.next(id, scene, hand, settings))
+  }
+}
+
+// Whether these are the approaches of `before` whose panels haven't gone or jumped, each with the
+// fingertip where it was last seen over that panel.
+pub spec fn Approaches.is_carried_from(
+  self,
+  before: Approaches,
+  scene: Scene,
+  settings: Settings,
+) -> Bool {
+  every id: Text {
+    if before.by_panel.get(id) is some(last)
+        and scene.surface_of(id) is some(surface)
+        and not surface.has_jumped_from(last.surface, settings.max_panel_step) {
+      identical(@by_panel.get(id), some(Approach { surface, tip: last.tip }))
+    } else {
+      not @is_approaching(id)
+    }
   }
 }
 

@@ -166,7 +166,7 @@ pub fn Pointer.update(edit self, now: Duration, hand: Hand?, scene: Scene) -> Li
     if is_trusted and hand is some(given) {
       @approaches.follows(before.approaches, scene, given, @settings)
     } else {
-      identical(@approaches, before.approaches)
+      @approaches.is_carried_from(before.approaches, scene, @settings)
     }
   }
 
@@ -234,6 +234,7 @@ pub fn Pointer.update(edit self, now: Duration, hand: Hand?, scene: Scene) -> Li
     @last_seen = now
   } else {
     if @view.tracking is :tracked { @view.tracking = :interrupted }
+    @approaches.ride_along(scene, @settings)
     @hold.ride_along(scene, @settings)
   }
 

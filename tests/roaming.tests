@@ -158,6 +158,7 @@ fn Referee.watch(edit self, room: Room, hand: Hand, now: Duration, events: [Even
   if is_late { expect @ledger.pressed is none and view.push is none }
   if room.is_hidden {
     expect if is_late { @ledger == Ledger {} } else { events.is_empty() }
+    @ahead.retain((id, _) => not room.missing.has(id))
   } else {
     @watch_hold(room, hand, is_watched, events, view)
     @last_seen = now
