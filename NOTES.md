@@ -40,6 +40,6 @@ The numbers are the default settings.
 - Where buttons overlap, the later one is on top. Of two panels in exactly the same place, it's the one added later, and replacing or moving a panel doesn't change that order. A button is cut off at its panel's edge.
 - Movement is measured against each panel, so one that's carried can be poked, and one that glides onto a still finger is pressed. A panel that moves 10 cm or turns 30 degrees between updates counts as removed and added again. Panels are followed through a brief loss too, as long as updates keep coming, so their steps don't add up to a jump.
 - A change to a button's travel or to a panel's scrolling applies from the next tracked sample, even in the middle of a press. If scrolling is turned off during a scroll, the content stays put until the hand lets go.
-- If a panel or a button goes, its press is canceled at the next tracked sample, and the rest of that poke presses nothing behind it.
+- If a panel or a button goes, its press is canceled at the next tracked sample, even if it's back by then, and the rest of that poke presses nothing behind it.
 - A sample counts as lost if its confidence is under 0.5 or NaN, or if any of its positions isn't finite. More than 200 ms between tracked samples is a loss too, even with no updates between them.
 - Hands are independent. Two on one button each activate it, and two that drag one panel each report their own movement.

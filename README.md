@@ -61,6 +61,7 @@ These hold for every call of `update` that returns, with any hand, scene and set
 - (1, 2) A hand only gets hold of a button on the second of two tracked samples in a row. For a poke, the straight step between them went in through that panel's front, before that of any other that it was approaching, and the button is the one on top at that spot. The first sample didn't have the shoulder behind that panel and the finger pointing out through its front. For a pinch, a far hand's open fingers closed, the first panel that its corrected ray meets is facing it, and the button is the one on top there.
 - (2) A poke or a pinch never moves on to another button. It can only activate the one that it was pressing, and that ends it. A poke only presses at the bottom of the button's own travel, and only activates once the fingertip is clear in front. A pinch only activates once the fingers are open.
 - (3) Nothing is activated unless both this sample and the last were tracked, within the grace period of each other. Within the grace period, an untracked sample causes no events and keeps the press. The first update after the grace period cancels it.
+- A press isn't activated once any update's scene has lacked its button, or had its panel jump, whether or not the hand was tracked then.
 - (4) Once a poke or a pinch has reported any scrolling, it activates nothing, in that update or later.
 - (5) For each button, `pressed` events equal `activated` and `canceled` ones together, apart from a press that's still held. Scrolls start and end in pairs in the same way. That goes for `reset` too.
 - (7) After a tracked sample, only the hand's own button is sunk, and by no more than its travel in that scene. While a poke lasts and its panel is there, the fingertip is drawn no deeper than the panel's face, or than the bottom of the button if it's over the one that it's pushing. During a brief loss the view stays as it was, even if the scene changes.

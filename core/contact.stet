@@ -7,6 +7,9 @@ import ./settings { Settings }
 import ./stroke { Stroke }
 import ./surface { Surface, Vec2, never_jumps_from_itself }
 
+// What went while the hand was unseen. It counts as gone even if it's back before the hand is.
+type Missed = nothing | button | panel
+
 pub type Contact {
   pub readonly panel: Text,
   pub readonly surface: Surface,
@@ -15,6 +18,7 @@ pub type Contact {
   pub readonly stroke: Stroke,
   scrolling: Scrolling,
   scrolled_to: Vec2,  // How far along the stroke the caller has been told to scroll.
+  missed: Missed = :nothing,
 
   // If the panel goes, the contact carries on against the place where it was. That keeps the rest
   // of the same poke from pressing whatever was behind it.
@@ -81,15 +85,23 @@ pub fn Contact.refresh(edit self, scene: Scene, settings: Settings, edit events:
     }
   }
 
+  claim if (old self).has_lost_button(scene, settings) { @gesture is :inert }
+
+  missed = replace(edit @missed, :nothing)
   if @is_detached { return }
   found = scene.panels.get(@panel)
-  if found is some(placed)
+  if missed is not :panel
+      and found is some(placed)
       and not placed.surface.has_jumped_from(@surface, settings.max_panel_step) {
     @surface = placed.surface
     @scrolling = placed.panel.scrolling
     target = @gesture.target() else return
     button = placed.button(target.button)
-    if button is none { @cancel(:removed, edit events) } else { @button = button }
+    if button is none or missed is :button {
+      @cancel(:removed, edit events)
+    } else {
+      @button = button
+    }
   } else {
     @cancel(:removed, edit events)
     @scrolling = :off
@@ -97,14 +109,20 @@ pub fn Contact.refresh(edit self, scene: Scene, settings: Settings, edit events:
   }
 }
 
-// Follows the panel while the hand is unseen, so that its steps don't add up to a jump. Any other
-// change waits for `refresh`.
+// Follows the panel while the hand is unseen, so that its steps don't add up to a jump. If it or
+// the button goes, that's noted for `refresh`, and any other change waits for that.
 pub fn Contact.ride_along(edit self, scene: Scene, settings: Settings) {
-  claim identical(self, Contact { ..old self, surface: @surface })
+  claim identical(self, Contact { ..old self, surface: @surface, missed: @missed })
+  claim @is_carried_from(old self, scene, settings)
 
-  placed = scene.panels.get(@panel) else return
-  if not (@is_detached or placed.surface.has_jumped_from(@surface, settings.max_panel_step)) {
+  if @is_detached or @missed is :panel { return }
+  if scene.panels.get(@panel) is some(placed)
+      and not placed.surface.has_jumped_from(@surface, settings.max_panel_step) {
     @surface = placed.surface
+    target = @gesture.target() else return
+    if placed.button(target.button) is none { @missed = :button }
+  } else {
+    @missed = :panel
   }
 }
 
@@ -206,6 +224,7 @@ pub fn Contact.cancel(edit self, reason: Reason, edit events: List<Event>) {
 pub spec fn Contact.is_up_to_date(self, scene: Scene) -> Bool {
   @is_detached
     or (scene.panels.get(@panel) is some(placed)
+      and @missed is :nothing
       and identical(@surface, placed.surface)
       and @scrolling == placed.panel.scrolling
       and if @gesture.target() is some(target) { identical(@button, scene.button_of(target)) })
@@ -217,13 +236,42 @@ spec fn Contact.keeps_shapes_of(self, before: Contact) -> Bool {
     and identical(@surface, before.surface)
     and @scrolling == before.scrolling
     and @is_detached == before.is_detached
+    and @missed == before.missed
     and (@button is none or identical(@button, before.button))
+}
+
+// Whether the contact's button or its panel went while the hand was unseen.
+pub spec fn Contact.has_missed_removal(self) -> Bool {
+  @gesture.target() is not none and @missed is not :nothing
+}
+
+// The same, or it's gone from this scene. A panel that has jumped counts as gone.
+pub spec fn Contact.has_lost_button(self, scene: Scene, settings: Settings) -> Bool {
+  target = @gesture.target() else return false
+  surface = scene.surface_of(target.panel) else return true
+  @has_missed_removal()
+    or scene.button_of(target) is none
+    or surface.has_jumped_from(@surface, settings.max_panel_step)
+}
+
+// Whether a contact has followed its panel, and noted a removal just if it has lost its button.
+pub spec fn Contact.is_carried_from(
+  self,
+  before: Contact,
+  scene: Scene,
+  settings: Settings,
+) -> Bool {
+  @has_missed_removal() == before.has_lost_button(scene, settings)
+    and if @gesture.target() is some(target) and not @has_missed_removal() {
+      identical(scene.surface_of(target.panel), some(@surface))
+    }
 }
 
 // Whether a button is still there to be pressed. Its panel hasn't gone or jumped, and the hand
 // hasn't slid off the button or along a way that the panel scrolls.
 pub spec fn Contact.rests_on(self, target: Target, scene: Scene, settings: Settings) -> Bool {
   @gesture.target() == target
+    and not @has_missed_removal()
     and @stroke.slop >= 0.0
     and scene.panels.get(target.panel) is some(placed)
     and not placed.surface.has_jumped_from(@surface, settings.max_panel_step)

@@ -156,6 +156,11 @@ pub spec fn Gesture.activates_only_if(
   }
 }
 
+// Whether a gesture is left with no button, and the new events activate nothing.
+pub spec fn Gesture.is_dropped(self, next: Gesture, before: [Event], after: [Event]) -> Bool {
+  next.target() is none and @activates_only_if(false, before, after)
+}
+
 // Whether the new events say nothing of any press or scroll.
 pub spec fn are_hovers(before: [Event], after: [Event]) -> Bool {
   Gesture.inert.drifts_to(:inert, before, after)

@@ -63,6 +63,10 @@ pub fn Pinch.follow(
     events,
   )
   claim (old @contact.gesture).scrolls_safely_to(@contact.gesture, old events, events)
+  claim if (old @contact).has_lost_button(scene, settings) {
+    (old @contact.gesture).is_dropped(@contact.gesture, old events, events)
+  }
+
   claim result or @contact.gesture is :inert
   claim if result { @contact.is_up_to_date(scene) }
   claim every target: Target {

@@ -4,7 +4,7 @@ part rules, wholes
 
 import ./aim { AimHistory }
 import ./approach { Approaches, Landing, is_in_front }
-import ./contact { rests_where_it_lands }
+import ./contact { Contact, rests_where_it_lands }
 import ./floats
 import ./gesture { Effort, Event, Gesture, Reason, activations, are_hovers, open_presses, presses }
 import ./grip { Grip }
@@ -204,6 +204,17 @@ pub fn Pointer.update(edit self, now: Duration, hand: Hand?, scene: Scene) -> Li
 
   claim if succeeds { (@view.tracking is :tracked) == is_trusted }
 
+  // A press doesn't outlast its button, even if that goes while the hand is unseen and comes back.
+  claim if succeeds and before.contact() is some(held) {
+    if is_trusted or is_late {
+      if held.has_lost_button(scene, @settings) {
+        before.gesture().is_dropped(@gesture(), [], result)
+      }
+    } else {
+      @contact() is some(kept) and kept.is_carried_from(held, scene, @settings)
+    }
+  }
+
   // No button sinks past its travel, and the fingertip isn't drawn through the panel that it's on.
   claim if succeeds and is_trusted and hand is some(given) {
     @sinks_within_travel(scene) and @holds_fingertip(given.index_tip, scene)
@@ -309,6 +320,10 @@ fn Pointer.follow(edit self, now: Duration, hand: Hand, scene: Scene, edit event
   claim every target: Target {
     presses(events, target) == presses(old events, target)
       or before.pushes_home(target, hand, scene)
+  }
+
+  claim if before.contact() is some(held) and held.has_lost_button(scene, @settings) {
+    before.gesture().is_dropped(@gesture(), old events, events)
   }
 
   claim before.goes_on_to(self, hand, scene, old events, events)

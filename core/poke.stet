@@ -40,6 +40,10 @@ pub fn Poke.follow(
   }
 
   claim (old @contact.gesture).scrolls_safely_to(@contact.gesture, old events, events)
+  claim if (old @contact).has_lost_button(scene, settings) {
+    (old @contact.gesture).is_dropped(@contact.gesture, old events, events)
+  }
+
   claim result or @contact.gesture is :inert
   claim if result { @is_at(tip, scene) }
   claim every target: Target {

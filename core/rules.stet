@@ -10,6 +10,14 @@ spec fn Pointer.gesture(self) -> Gesture {
   }
 }
 
+spec fn Pointer.contact(self) -> Contact? {
+  match @hold {
+    :poke(poke) => poke.contact
+    :pinch(pinch) => pinch.contact
+    :free => none
+  }
+}
+
 // The same hold, on its panel's new place if that has moved without jumping.
 spec fn Hold.carried(self, scene: Scene, settings: Settings) -> Hold {
   var hold = self
