@@ -150,3 +150,17 @@ test "a ray that turns straight after the pinch closes is a drag" {
   rig.aim([(0.05, 0.0, open), (0.05, 0.0, 0.014), (0.05, 0.06, 0.014)], 1)
   expect rig.drain().has(:scroll_started("pad"))
 }
+
+test "the shift is undone if closing the fingers takes the hand from near to far" {
+  // The fingertip curls back from 9 cm off a watch face to 16.
+  watch = Panel { id: "watch", center: vec3(0.05, 0.0, 1.35), size: vec2(0.02, 0.02) }
+  var rig = Rig([keypad(), watch])
+  for step in 0..=20 {
+    done = F64(step) / 20.0
+    index_tip = vec3(0.05, 0.0, 1.44 + 0.07 * done)
+    thumb_tip = index_tip + vec3(0.0, open - 0.046 * done, 0.0)
+    rig.show(Hand { ..hand_aiming(0.05 - 0.1 * done, 0.0, open), index_tip, thumb_tip })
+  }
+
+  expect rig.drain() == [:pressed(right)]
+}
