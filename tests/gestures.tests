@@ -134,6 +134,27 @@ test "a pinch from any side activates what it was aimed at before it closed" (se
   expect walk.rig.drain() == [:activated(target)]
 }
 
+test "a pinch lands on its aim, wherever the fingertip was as it began to close" (seed: u32) {
+  var walk = Walk(seed)
+  (spot, button) = walk.choose_button()
+  shoulder = Vec3.of(spot, 0.0) + leaning(45.0.to_radians(), edit walk.rng) * 1.0
+  shifted = spot + spot_in(vec2(1.0, 1.0), edit walk.rng) * walk.settings.max_aim_shift
+  steps = 1 + walk.rng.below(10)
+  for step in 0..=steps {
+    // The hand may turn near or far at any sample, and is far as the pinch closes.
+    done = F64(step) / F64(steps)
+    height = if step == steps { 0.25 } else { between(0.02, 0.25, edit walk.rng) }
+    gap = if step == steps { shut } else { open - 0.045 * done }
+    index_tip = Vec3.of(spot, height)
+    knuckle = shoulder.mix(Vec3.of(spot.mix(shifted, done), 0.0), 0.5)
+    thumb_tip = index_tip + vec3(gap, 0.0, 0.0)
+    walk.show(Hand { index_tip, thumb_tip, knuckle, shoulder, confidence: 1.0 })
+  }
+
+  expect walk.rig.drain() == [:pressed(Target { panel: "pad", button: button.id })]
+  expect is_near(walk.rig.pointer.view.cursor?.position, walk.board.to_world(Vec3.of(spot, 0.0)))
+}
+
 test "a drag, near or far, scrolls by as much as it moved and activates nothing" (seed: u32) {
   var walk = Walk(seed)
   (scrolling, ways) = each(
