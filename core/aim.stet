@@ -18,14 +18,18 @@ pub type AimHistory { samples: Deque<Sample>, gap_noise: F64 }
 
 pub fn AimHistory.new(gap_noise: F64) -> AimHistory { AimHistory { samples: Deque(), gap_noise } }
 
-pub fn AimHistory.record(edit self, now: Duration, gap: F64, ray: Ray?, take cursor: Cursor?) {
+// Records where a hand points, even if it's near and no ray is drawn. Closing its fingers may be
+// what makes it far.
+pub fn AimHistory.record(edit self, now: Duration, hand: Hand, scene: Scene) {
   while @samples.first() is some(oldest) and now - oldest.time > memory {
     decreases @samples.size
 
     _ = @samples.pop_front()
   }
 
-  @samples.push_back(Sample { time: now, gap, direction: ray?.direction, cursor })
+  ray = hand.ray()
+  cursor = ray?.cast(scene)
+  @samples.push_back(Sample { time: now, gap: hand.gap(), direction: ray?.direction, cursor })
 }
 
 // Returns the ray that a hand would have if closing its fingers hadn't turned it. A hand that has

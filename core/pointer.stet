@@ -384,7 +384,7 @@ fn Pointer.follow(edit self, now: Duration, hand: Hand, scene: Scene, edit event
   }
 
   @hover(view.hovered, edit events)
-  @aim.record(now, hand.gap(), view.ray, view.cursor)
+  @aim.record(now, hand, scene)
   @view = view
 }
 
