@@ -164,3 +164,12 @@ test "the shift is undone if closing the fingers takes the hand from near to far
 
   expect rig.drain() == [:pressed(right)]
 }
+
+test "fingers that begin to open during a brief loss don't jog the list" {
+  var rig = Rig([list()])
+  rig.aim([(0.05, 0.0, open), (0.05, 0.0, shut), (0.05, -0.15, shut)])
+  expect rig.drain().has(:scroll_started("pad"))
+  rig.hide(each(50ms, 110ms, 190ms))
+  rig.aim([(0.05, -0.07, 0.025)])
+  expect rig.drain() == []
+}
