@@ -36,14 +36,18 @@ fn Walk.move_tip(edit self, from: Vec3, to: Vec3) {
   }
 }
 
+fn Walk.point(edit self, shoulder: Vec3, spot: Vec2, gap: F64) {
+  knuckle = shoulder.mix(Vec3.of(spot, 0.0), 0.25)
+  thumb_tip = knuckle + vec3(gap, 0.0, 0.0)
+  @show(Hand { index_tip: knuckle, thumb_tip, knuckle, shoulder, confidence: 1.0 })
+}
+
 // Moves the ray from one spot to another, while the gap between the fingers changes.
 fn Walk.move_ray(edit self, shoulder: Vec3, from: (Vec2, F64), to: (Vec2, F64)) {
   steps = 1 + @rng.below(10)
   for step in 0..=steps {
     done = F64(step) / F64(steps)
-    knuckle = shoulder.mix(Vec3.of(from.0.mix(to.0, done), 0.0), 0.25)
-    thumb_tip = knuckle + vec3(from.1 + (to.1 - from.1) * done, 0.0, 0.0)
-    @show(Hand { index_tip: knuckle, thumb_tip, knuckle, shoulder, confidence: 1.0 })
+    @point(shoulder, from.0.mix(to.0, done), from.1 + (to.1 - from.1) * done)
   }
 }
 
@@ -184,4 +188,24 @@ test "a drag, near or far, scrolls by as much as it moved and activates nothing"
   expect others.size == 4 and others[0] == :pressed(Target { panel: "pad", button: button.id })
   expect others[1] is :canceled(_, :became_scroll | :slid_off)
   expect others[2..] == [Event.scroll_started("pad"), :scroll_ended("pad")]
+}
+
+test "opening a pinch scrolls nothing, however far apart its samples are" (seed: u32) {
+  var walk = Walk(seed)
+  walk.board.scrolling = :both
+  walk.board.size = vec2(2.0, 2.0)
+  shoulder = leaning(45.0.to_radians(), edit walk.rng) * 2.0
+  (from, to) = (vec2(0.0, 0.0), vec2(0.0, 0.5))
+  walk.move_ray(shoulder, (from, open), (from, shut))
+  walk.move_ray(shoulder, (from, shut), (to, shut))
+  expect walk.rig.drain().has(:scroll_started("pad"))
+
+  var gap = shut
+  while gap < open {
+    gap += between(0.005, 0.02, edit walk.rng)
+    for _ in 0..walk.rng.below(walk.settings.grace / 10ms) { walk.show(none) }
+    walk.point(shoulder, to + spot_in(vec2(0.2, 0.2), edit walk.rng), gap)
+  }
+
+  expect walk.rig.drain() == [:scroll_ended("pad")]
 }
