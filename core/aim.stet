@@ -48,8 +48,11 @@ pub fn AimHistory.intended_ray(self, hand: Hand, scene: Scene, max_shift: F64) -
   Ray { origin: hand.shoulder + direction * (hand.knuckle - hand.shoulder).length(), direction }
 }
 
+// The last sample counts however old it is, since after a brief loss there may be no recent one.
 pub fn AimHistory.is_opening(self, now: Duration, gap: F64) -> Bool {
-  @samples.any(sample => now - sample.time <= pause and gap - sample.gap > @gap_noise)
+  last = @samples.last() else return false
+  since = min(now - pause, last.time)
+  @samples.any(sample => sample.time >= since and gap - sample.gap > @gap_noise)
 }
 
 // Goes back for as long as the gap keeps widening, to the sample from which the fingers set off.
