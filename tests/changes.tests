@@ -74,6 +74,18 @@ test "a press follows a panel that turns by under 30 degrees, about any axis" {
   expect rig.drain() == if is_jump { [:canceled(right, :removed)] } else { [] }
 }
 
+test "a panel that turns by 40 degrees about a slanting axis has jumped" {
+  var rig = Rig()
+  rig.trace([(0.005, 0.0, 0.05), (0.005, 0.0, -0.01)])
+  expect rig.drain() == [:pressed(right)]
+
+  // The axis is halfway between x and z.
+  (facing, up) = (vec3(0.117, -0.455, 0.883), vec3(-0.455, 0.766, 0.455))
+  rig.scene.put(Panel { ..keypad(), facing, up })
+  rig.tip(0.005, 0.0, -0.01)
+  expect rig.drain() == [:canceled(right, :removed)]
+}
+
 test "a panel that glides onto a still finger is pressed" {
   var rig = Rig()
   rig.tip(0.05, 0.0, 0.05)
