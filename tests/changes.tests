@@ -1,8 +1,11 @@
 // Panels that move, appear and go while a hand is at them.
 
-import thinair { Panel }
+import math { pi }
+import random
+import thinair { Panel, Vec3 }
 import vectors { vec3 }
 import ./rig { Rig, keypad, list, pressing_right, right, total_scroll }
+import ./room { leaning }
 
 test "a panel that goes cancels the press, and the rest of that poke presses nothing" {
   var rig = pressing_right([keypad(), keypad("behind", -0.05)])
@@ -57,7 +60,7 @@ test "a panel that's carried along can be poked" {
   expect rig.drain() == [:pressed(right), :activated(right)]
 }
 
-test "a press follows a panel that turns by under 30 degrees, about any axis" {
+test "a press follows a panel that turns by under 30 degrees, about x, y or z" {
   (degrees, is_jump) = each((29.9, false), (30.1, true))
   (sin, cos) = (degrees.to_radians().sin(), degrees.to_radians().cos())
   (facing, up) = each(
@@ -72,6 +75,29 @@ test "a press follows a panel that turns by under 30 degrees, about any axis" {
   rig.scene.put(Panel { ..keypad(), facing, up })
   rig.tip(0.005, 0.0, -0.01)
   expect rig.drain() == if is_jump { [:canceled(right, :removed)] } else { [] }
+}
+
+test "a turn is a jump from 30 degrees on, whichever way its axis points" (seed: u32) {
+  var rng = random.new(seed)
+  (degrees, is_jump) = each((29.9, false), (30.1, true), (180.0, true))
+  axis = leaning(pi, edit rng)
+  var rig = Rig()
+  rig.trace([(0.005, 0.0, 0.05), (0.005, 0.0, -0.01)])
+  expect rig.drain() == [:pressed(right)]
+  rig.scene.put(Panel {
+    ..keypad(),
+    facing: turned(keypad().facing, axis, degrees),
+    up: turned(keypad().up, axis, degrees),
+  })
+
+  rig.tip(0.005, 0.0, -0.01)
+  expect rig.drain() == if is_jump { [:canceled(right, :removed)] } else { [] }
+}
+
+// This is Rodrigues' formula.
+fn turned(direction: Vec3, axis: Vec3, degrees: F64) -> Vec3 {
+  (sin, cos) = (degrees.to_radians().sin(), degrees.to_radians().cos())
+  direction * cos + axis.cross(direction) * sin + axis * (axis.dot(direction) * (1.0 - cos))
 }
 
 test "a panel that turns by 40 degrees about a slanting axis has jumped" {
