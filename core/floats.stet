@@ -25,6 +25,12 @@ pub proof fn has_not_moved_in_space(point: Vec3, limit: F64) {
   claim not ((point - point).length() > limit)
 }
 
+pub proof fn has_not_turned(a: Vec3, b: Vec3, c: Vec3, limit: F64) {
+  require limit >= 0.0
+
+  claim not ((a - a).length_squared() + (b - b).length_squared() + (c - c).length_squared() > limit)
+}
+
 pub proof fn scaling_keeps_sign(factor: F64, x: F64) {
   require 0.0 < factor < F64.infinity(), x >= 0.0
 

@@ -9,8 +9,9 @@ import ./floats
 pub type Vec2 = vectors.Vec2<F64>
 pub type Vec3 = vectors.Vec3<F64>
 
-// Two directions that are this far apart, as unit vectors, differ by 30 degrees.
-const max_turn = 0.5176
+// A turn about any axis moves the tips of three unit vectors at right angles by distances whose
+// squares add up to 4 (1 - cos angle). This is that sum for 30 degrees.
+const max_turn = 0.5359
 
 pub type Surface { center: Vec3, right: Vec3, up: Vec3, normal: Vec3, pub readonly size: Vec2 }
 
@@ -68,9 +69,11 @@ pub fn Surface.intersect(self, origin: Vec3, direction: Vec3) -> Hit? {
 
 // Whether the surface moved or turned too much, since the last sample, to have traveled there.
 pub fn Surface.has_jumped_from(self, before: Surface, max_step: F64) -> Bool {
-  (@center - before.center).length() > max_step
-    or (@normal - before.normal).length() > max_turn
-    or (@right - before.right).length() > max_turn
+  turn = (@right - before.right).length_squared()
+    + (@up - before.up).length_squared()
+    + (@normal - before.normal).length_squared()
+
+  (@center - before.center).length() > max_step or turn > max_turn
 }
 
 pub proof fn never_jumps_from_itself(surface: Surface, max_step: F64) {
@@ -79,6 +82,5 @@ pub proof fn never_jumps_from_itself(surface: Surface, max_step: F64) {
   claim not surface.has_jumped_from(surface, max_step)
 
   floats.has_not_moved_in_space(surface.center, max_step)
-  floats.has_not_moved_in_space(surface.normal, max_turn)
-  floats.has_not_moved_in_space(surface.right, max_turn)
+  floats.has_not_turned(surface.right, surface.up, surface.normal, max_turn)
 }
