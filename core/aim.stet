@@ -11,10 +11,14 @@ const pause = 100ms
 // Fingers that take longer than this to close only have the end of their shift undone.
 const memory = 2s
 
+// That's `memory` at 2,000 samples a second. It's there for a clock that stands still.
+const max_samples = 4000
+
 type Sample { time: Duration, gap: F64, direction: Vec3?, cursor: Cursor? }
 
 // Where a hand has been pointing lately, oldest first.
 pub type AimHistory { samples: Deque<Sample>, gap_noise: F64 }
+  claim @samples.size <= max_samples
 
 pub fn AimHistory.new(gap_noise: F64) -> AimHistory { AimHistory { samples: Deque(), gap_noise } }
 
