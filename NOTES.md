@@ -32,7 +32,7 @@ The numbers are the default settings.
 - A hand turns near within 10 cm of any panel, on either side, and far beyond 15 cm. It doesn't switch during a poke or a pinch. A far hand can still poke, but a near hand's pinch does nothing. What counts is where the fingertip is as the pinch closes.
 - A pinch closes at a gap of 15 mm and opens at 30 mm. The fingers have to be seen open first. It slides as a poke does, once the ray has turned by 1.5 degrees. On a panel that's seen at a slant, that's measured up or down the slope, and it takes more across it. Opening or closing the fingers by 3 cm excuses a turn of about 5 degrees.
 - A pinch lands where the ray pointed when the fingers began to close. If the ray has turned by more than about 5 degrees since then, the hand was moving on, and it lands where the ray is now.
-- Fingers that rest for over 100 ms as they close take a new aim. If they take over 2 s to close, only the last 2 s of shift is undone.
+- Fingers that rest for over 100 ms as they close take a new aim. If they take over 2 s to close, only the last 2 s of shift is undone, and at most the last 4,000 samples.
 - Until a pinch slides, its cursor and ray stay on the spot where it landed. Opening the fingers doesn't scroll, once they've parted by more than 2 mm in 100 ms or since the last sample.
 - The back of a panel blocks a ray.
 

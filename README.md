@@ -50,7 +50,7 @@ That prints `play!`. demo/main.stet is a longer program, which also scrolls, pin
 | `canceled` | The press ended some other way, and the event says why. |
 | `scroll_started`, `scrolled`, `scroll_ended` | The hand is dragging a panel's content. Add each movement to its buttons' centers, within your own limits. |
 
-`put` and `new` fail on numbers that are out of range. `update` fails if time goes back, or if a confidence is below 0 or above 1. NOTES.md has the finer rules.
+`put` and `new` fail on numbers that are out of range. `update` fails if time goes back, or if a confidence is below 0 or above 1. Give it a clock that keeps running while your app is paused, since the grace period and a pinch's aim are both timed by it. NOTES.md has the finer rules.
 
 An update takes time in proportion to the number of panels: about 5 µs for 100 panels of 100 buttons each, on one desktop core.
 
@@ -65,6 +65,7 @@ These hold for every call of `update` that returns, with any hand, scene and set
 - (4) Once a poke or a pinch has reported any scrolling, it activates nothing, in that update or later.
 - (5) For each button, `pressed` events equal `activated` and `canceled` ones together, apart from a press that's still held. Scrolls start and end in pairs in the same way. That goes for `reset` too.
 - (7) After a tracked sample, only the hand's own button is sunk, and by no more than its travel in that scene. While a poke lasts and its panel is there, the fingertip is drawn no deeper than the panel's face, or than the bottom of the button if it's over the one that it's pushing. During a brief loss the view stays as it was, even if the scene changes.
+- A pointer remembers at most 4,000 samples of its aim.
 - A sample is refused only for the two reasons above, and then changes nothing.
 
 **What does happen**

@@ -31,6 +31,7 @@ pub fn AimHistory.record(edit self, now: Duration, hand: Hand, scene: Scene) {
     _ = @samples.pop_front()
   }
 
+  if @samples.size == max_samples { _ = @samples.pop_front() }
   ray = hand.ray()
   cursor = ray?.cast(scene)
   @samples.push_back(Sample { time: now, gap: hand.gap(), direction: ray?.direction, cursor })
