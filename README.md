@@ -74,8 +74,8 @@ These hold for every call of `update` that returns, with any hand, scene and set
 - Those two are about one sample at a time. core/wholes.stet joins them up for a new pointer and a poke of three samples: in front, at the bottom, and out again. Longer pokes and whole pinches are only tested.
 
 **Scenes and settings**
-- A `put` that succeeds stores that panel, and one that fails changes nothing. `put` and `remove` leave the other panels alone, and in order.
-- `Pointer.new` accepts exactly the settings that are in range.
+- `put` accepts exactly the panels whose numbers are in range, whose directions settle which way they're turned, and whose buttons have distinct ids. It stores that panel, or else changes nothing. `put` and `remove` leave the other panels alone, and in order.
+- `Pointer.new` accepts exactly the settings that are in range, and keeps them. A pointer that's new, reset or has lost its hand holds nothing, and has no approach or open fingers to press with.
 
 ## What's only tested
 The claims share some helpers with the code, so a slip in one of these would be in both:
@@ -84,7 +84,7 @@ The claims share some helpers with the code, so a slip in one of these would be 
 - (6) The corrected ray. It's proved to be within `max_aim_shift` of the real one, but that it points where you did before your fingers closed is tested.
 - How far a pinch's ray can turn before it slides, which part of a slide counts toward a scroll, and how a held panel is followed through a brief loss.
 
-No claim covers these at all: that a slide does start a scroll or cancel a press, scroll distances, ties between panels, hovers and cursors, the order of events, that a touch on a bare panel holds the fingertip, and which panels `put` refuses.
+No claim covers these at all: that a slide does start a scroll or cancel a press, scroll distances, ties between panels, hovers and cursors, the order of events, and that a touch on a bare panel holds the fingertip.
 
 The tests use scripted hands, and try most of the numbers in NOTES.md from both sides. They also play good pokes, pinches and drags on random panels that face any way and are being carried, and have a referee with geometry of its own watch random sessions among panels that move, change and go. Both of those use random settings. The default settings haven't been tried with a real headset.
 

@@ -68,6 +68,9 @@ pub type Pointer {
 
 pub fn Pointer.new(settings: Settings = Settings {}) -> Pointer fails BadSetting {
   claim succeeds == settings.is_sound()
+  claim if succeeds {
+    identical(result.settings, settings) and result.knows_no_hand()
+  }
 
   settings.check()
   Pointer.without_hand(settings, none)
@@ -198,6 +201,7 @@ pub fn Pointer.update(edit self, now: Duration, hand: Hand?, scene: Scene) -> Li
   }
 
   claim if succeeds and is_late { @gesture().target() is none }
+  claim if succeeds and is_late and not is_trusted { @knows_no_hand() }
   claim if succeeds {
     @last_seen == if is_trusted { some(now) } else if is_late { none } else { before.last_seen }
   }
@@ -257,7 +261,7 @@ pub fn Pointer.update(edit self, now: Duration, hand: Hand?, scene: Scene) -> Li
 pub fn Pointer.reset(edit self) -> List<Event> {
   claim (old self).gesture().drifts_to(:inert, [], result)
   claim (old self).gesture().scrolls_safely_to(:inert, [], result)
-  claim identical(self, Pointer.without_hand(old @settings, none))
+  claim identical(self, Pointer.without_hand(old @settings, none)) and @knows_no_hand()
 
   var events = List<Event>()
   @forget_hand(:reset, edit events)

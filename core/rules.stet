@@ -18,7 +18,16 @@ spec fn Pointer.contact(self) -> Contact? {
   }
 }
 
-// The same hold, on its panel's new place if that has moved without jumping.
+// Whether nothing is held, and a hand would have to be seen in front or open before it could press.
+spec fn Pointer.knows_no_hand(self) -> Bool {
+  @hold is :free
+    and @last_seen is none
+    and @view.tracking is :lost
+    and not @grip.is_open
+    and every panel: Text { not @approaches.is_approaching(panel) }
+}
+
+// The same hold, once it has followed its panel through an untracked sample.
 spec fn Hold.carried(self, scene: Scene, settings: Settings) -> Hold {
   var hold = self
   hold.ride_along(scene, settings)

@@ -70,6 +70,7 @@ pub fn Scene.new() -> Scene { Scene { panels: Map() } }
 
 // Adds a panel, or replaces the one with the same id. That's how to move it or change its buttons.
 pub fn Scene.put(edit self, take panel: Panel) fails BadPanel {
+  claim succeeds == (old panel).is_sound()
   claim if fails {
     identical(self, old self)
   } else {
@@ -157,11 +158,16 @@ pub fn is_length(x: F64) -> Bool { x > 0.0 and x.is_finite() }
 fn is_size(size: Vec2) -> Bool { is_length(size.x) and is_length(size.y) }
 
 fn check_buttons(buttons: [Button]) fails BadPanel {
-  claim if succeeds { are_distinct_and_can_sink(buttons) }
+  claim succeeds == (are_distinct_and_can_sink(buttons) and are_sound(buttons))
 
   var seen = Set<Text>()
-  for button in buttons {
+  for at, button in buttons {
+    invariant every id: Text {
+      seen.has(id) == any i in 0..at { buttons[i].id == id }
+    }
+
     is_sound = button.center.is_finite() and is_size(button.size) and is_length(button.travel)
+    prove is_sound == buttons[at].is_sound()
     if not is_sound { fail :button(button.id) }
     if seen.has(button.id) { fail :duplicate_button(button.id) }
     seen.add(button.id)
@@ -174,6 +180,26 @@ spec fn are_distinct_and_can_sink(buttons: [Button]) -> Bool {
   every j in 0..buttons.size {
     buttons[j].travel > 0.0 and every i in 0..j { buttons[i].id != buttons[j].id }
   }
+}
+
+spec fn Panel.is_sound(self) -> Bool {
+  is_position(@center)
+    and 0.0 < @size.x < F64.infinity()
+    and 0.0 < @size.y < F64.infinity()
+    and Surface.of(@center, @size, @facing, @up) is not none
+    and are_distinct_and_can_sink(@buttons)
+    and are_sound(@buttons)
+}
+
+spec fn are_sound(buttons: [Button]) -> Bool {
+  every i in 0..buttons.size { buttons[i].is_sound() }
+}
+
+spec fn Button.is_sound(self) -> Bool {
+  @center.is_finite()
+    and 0.0 < @size.x < F64.infinity()
+    and 0.0 < @size.y < F64.infinity()
+    and 0.0 < @travel < F64.infinity()
 }
 
 spec fn Scene.order(self) -> [Text] { @panels.entry_list().map(entry => entry.key) }
