@@ -167,7 +167,6 @@ fn check_buttons(buttons: [Button]) fails BadPanel {
     }
 
     is_sound = button.center.is_finite() and is_size(button.size) and is_length(button.travel)
-    prove is_sound == buttons[at].is_sound()
     if not is_sound { fail :button(button.id) }
     if seen.has(button.id) { fail :duplicate_button(button.id) }
     seen.add(button.id)

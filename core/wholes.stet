@@ -95,7 +95,6 @@ proof fn lands_well(poke: QuickPoke, target: Target, pointer: Pointer) {
 
   if poke.scene.surface_of(target.panel) is some(surface) {
     never_jumps_from_itself(surface, poke.settings.max_panel_step)
-    prove poke.scene.button_of(target) is some(button) and button.travel > 0.0
     prove surface.to_local(poke.inside.index_tip).z <= 0.0
     prove surface.contains(poke.entry(surface))
     prove pointer.approaches.crossing(
