@@ -4,7 +4,11 @@
 - **Does a release count if it happened during a brief loss of tracking?** The spec says that lost tracking "never completes" a press, so here it doesn't. A press survives a brief loss only if the hand is still pressing when it's seen again. The cost is that one dropped sample, just as the finger leaves, loses that click.
 - **Does a press start if the finger crossed the panel, or the pinch closed, during a brief loss?** Here it doesn't, since nobody saw whether the finger came from the front.
 - **When is a press complete?** The spec lets a press be canceled, so here a button is activated when it's let go, and not when it reaches the bottom.
-- **Should a two-sided sign work from both sides?** The later of two panels in one place is on top, and a panel's back blocks a ray. So if two are exactly back to back, only the later can be pointed at. Setting them a millimeter apart avoids it.
+- **What's an approach from the front, for a finger that came through from behind?** Here it isn't one while the shoulder is behind the panel and the finger points out through its front. Any other fingertip that gets 5 mm in front can press, such as one that I raise through a desk panel and lower again. The stricter rule would be to wait until it's far, at the cost of ignoring a quick second try.
+- **Should a pinch press a button that took the place of my aim as my fingers closed?** Here it does: if a panel goes, or one comes up in front, the pinch presses what's now on my earlier line. Rule 6 could be read to say that it should press nothing, at the cost of a lost click on moving content.
+- **Should panels in one plane have a fixed order?** Here only an exact tie goes to the later one. If they're turned, and overlap or are back to back, rounding usually picks a different one from sample to sample. And of two that are exactly back to back, only the later can be pointed at, though both can be poked. Setting them a millimeter apart avoids both. The alternative is a tolerance, within which a front beats a back and then the later wins.
+- **Should a pinch's slide be measured as an angle?** Here it's measured on the panel, so it varies with the slant. At 70 degrees, a drag across takes 4.3 degrees and not 1.5, and opening the fingers by 3 cm excuses only 3.7 up the slope and not 5. At 80 those are 8.5 and 2.9.
+- **Should a wide panel's edge count toward a jump?** Here only its center and its angle do. So a panel 2 m wide that snaps round by 27 degrees can press a button across a finger 30 cm away. Counting the edge would make large panels that follow the head jump more often.
 
 ## Rules that must always hold
 1. My finger only presses a button if it came from the front, however fast it went through.
@@ -25,13 +29,13 @@ The numbers are the default settings.
 - The drawn fingertip only sinks with a button while it's over that button. Anywhere else it rests on the panel, even if the press goes on.
 - A poke that goes 25 cm past the bottom is canceled, and the finger is then free to poke something beyond.
 - A poke may slant by up to 56 degrees. Flatter movement of more than 12 mm is a slide, and so is coming out more than 24 mm from where the finger went in or slid to.
-- A slide along a way that the panel scrolls starts a scroll. Any other slide cancels the press once it's more than 12 mm off the button.
+- A slide along a way that the panel scrolls starts a scroll. Any other slide cancels the press once it's more than 12 mm off the button. Slides are noticed 12 mm at a time, so a slow one can get up to 12 mm farther first.
 - A scroll ends when the hand lets go or slides off the panel. There's no momentum.
 
 **Pointing and pinching**
 - A hand turns near within 10 cm of any panel, on either side, and far beyond 15 cm. It doesn't switch during a poke or a pinch. A far hand can still poke, but a near hand's pinch does nothing. What counts is where the fingertip is as the pinch closes.
-- A pinch closes at a gap of 15 mm and opens at 30 mm. The fingers have to be seen open first. It slides as a poke does, once the ray has turned by 1.5 degrees. On a panel that's seen at a slant, that's measured up or down the slope, and it takes more across it. Opening or closing the fingers by 3 cm excuses a turn of about 5 degrees.
-- A pinch lands where the ray pointed when the fingers began to close. If the ray has turned by more than about 5 degrees since then, the hand was moving on, and it lands where the ray is now.
+- A pinch closes at a gap of 15 mm and opens at 30 mm. The fingers have to be seen open first. It slides as a poke does, once the ray has turned by 1.5 degrees. On a panel that's seen at a slant, that's measured up or down the slope, and it takes more across it. Opening or closing the fingers by 3 cm excuses a turn of about 5 degrees, or less up a steep slope.
+- A pinch lands where the ray pointed when the fingers began to close. If the ray has turned by more than about 5 degrees since then, the hand was moving on, and it lands where the ray is now. Either way it presses whatever is there as it closes.
 - Fingers that rest for over 100 ms as they close take a new aim. If they take over 2 s to close, only the last 2 s of shift is undone, and at most the last 4,000 samples.
 - Until a pinch slides, its cursor and ray stay on the spot where it landed. Opening the fingers doesn't scroll, once they've parted by more than 2 mm in 100 ms or since the last sample.
 - The back of a panel blocks a ray.

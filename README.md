@@ -64,13 +64,13 @@ These hold for every call of `update` that returns, with any hand, scene and set
 - A press isn't activated once any update's scene has lacked its button, or had its panel jump, whether or not the hand was tracked then.
 - (4) Once a poke or a pinch has reported any scrolling, it activates nothing, in that update or later.
 - (5) For each button, `pressed` events equal `activated` and `canceled` ones together, apart from a press that's still held. Scrolls start and end in pairs in the same way. That goes for `reset` too.
-- (7) After a tracked sample, only the hand's own button is sunk, and by no more than its travel in that scene. While a poke lasts and its panel is there, the fingertip is drawn no deeper than the panel's face, or than the bottom of the button if it's over the one that it's pushing. During a brief loss the view stays as it was, even if the scene changes.
+- (7) After a tracked sample, only the hand's own button is sunk, and by no more than its travel in that scene. While a poke lasts and its panel hasn't gone or jumped, the fingertip is drawn no deeper than the panel's face, or than the bottom of the button if it's over the one that it's pushing. During a brief loss the view stays as it was, even if the scene changes.
 - A pointer remembers at most 4,000 samples of its aim.
 - A sample is refused only for the two reasons above, and then changes nothing.
 
 **What does happen**
 - A free, tracked fingertip that has been clear in front of a button and goes in through it takes that button, and presses it on reaching the bottom. A far hand's pinch presses the button that its corrected ray is on. This leaves out a hand that reaches from behind, exact ties between panels, a poke that slides or goes right through, and a pinch whose real ray no longer meets the front of the panel's plane.
-- While the button is there and the hand doesn't slide or go right through, the press is kept, and letting go in view activates it.
+- While the button stays, its panel doesn't jump and the hand doesn't slide or go right through, the press is kept, and letting go in view activates it.
 - Those two are about one sample at a time. core/wholes.stet joins them up for a new pointer and a poke of three samples: in front, at the bottom, and out again. Longer pokes and whole pinches are only tested.
 
 **Scenes and settings**
@@ -79,12 +79,12 @@ These hold for every call of `update` that returns, with any hand, scene and set
 
 ## What's only tested
 The claims share some helpers with the code, so a slip in one of these would be in both:
-- The basic geometry: a point's coordinates on a panel, whether a rectangle holds it, where a ray meets a plane, and whether a panel has jumped.
-- Which samples count as tracked, and whether a hand is near or far.
+- The basic geometry: which directions settle how a panel is turned, a point's coordinates on it, whether a rectangle holds it, where a ray meets a plane, and whether a panel has jumped.
+- Which samples count as tracked, the gap between the fingers, the hand's real ray, and whether a hand is near or far.
 - (6) The corrected ray. It's proved to be within `max_aim_shift` of the real one, but that it points where you did before your fingers closed is tested.
-- How far a pinch's ray can turn before it slides, which part of a slide counts toward a scroll, and how a held panel is followed through a brief loss.
+- How far a pinch's ray can turn before it slides, and which part of a slide counts toward a scroll.
 
-No claim covers these at all: that a slide does start a scroll or cancel a press, scroll distances, ties between panels, hovers and cursors, the order of events, and that a touch on a bare panel holds the fingertip.
+No claim covers these at all: that a slide does start a scroll or cancel a press, scroll distances, ties between panels, hovers and cursors, the order of events, and that a touch on a bare panel holds the fingertip. Nor does any say how long a poke lasts once it has no button. So it's only tested that a finger whose press was canceled or became a scroll stays held on that panel, and doesn't go on to press one behind it.
 
 The tests use scripted hands, and try most of the numbers in NOTES.md from both sides. They also play good pokes, pinches and drags on random panels that face any way and are being carried, and have a referee with geometry of its own watch random sessions among panels that move, change and go. Both of those use random settings. The default settings haven't been tried with a real headset.
 
