@@ -173,3 +173,13 @@ test "fingers that begin to open during a brief loss don't jog the list" {
   rig.aim([(0.05, -0.07, 0.025)])
   expect rig.drain() == []
 }
+
+test "a drag goes on once fingers that loosened have rested for 100 ms" {
+  var rig = Rig([list()])
+  rig.aim([(0.05, 0.0, open), (0.05, 0.0, shut), (0.05, -0.1, shut)])
+  for _ in 0..10 { rig.aim([(0.05, -0.1, 0.02)]) }
+  _ = rig.drain()
+  rig.aim([(0.05, -0.15, 0.02)])
+  (total, _) = total_scroll(rig.drain())
+  expect (total.y + 0.05).abs() < 1e-9
+}

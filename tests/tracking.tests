@@ -149,3 +149,15 @@ test "a press isn't completed on a panel or a button that went and came back dur
   rig.trace([(0.05, 0.0, -0.02), (0.05, 0.0, 0.05)])
   expect rig.drain() == [:canceled(right, :removed)]
 }
+
+test "a finger still rests on a panel that only lost its button unseen, but not on one that went" {
+  has_gone = each(true, false)
+  var rig = pressing_right()
+  if has_gone { _ = rig.scene.remove("pad") }
+  rig.hide(20ms)
+  rig.scene.put(Panel { ..keypad(), buttons: [] })
+  rig.hide(20ms)
+  rig.tip(0.05, 0.0, -0.02)
+  expect rig.drain() == [:canceled(right, :removed)]
+  expect is_near(rig.pointer.view.fingertip, vec3(0.05, 0.0, if has_gone { -0.02 } else { 0.0 }))
+}
