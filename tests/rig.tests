@@ -101,6 +101,27 @@ pub fn Rig.drain(edit self) -> List<Event> {
 // The keypad, as a list that scrolls up and down.
 pub fn list() -> Panel { Panel { ..keypad(), scrolling: :vertical } }
 
+// A panel 1 m square, straight ahead of a shoulder at the origin, with one button at its center.
+pub fn page(id: Str = "page", button: Str = "next", z: F64 = -2.0) -> Panel {
+  only = Button { id: button, center: vec2(0.0, 0.0), size: vec2(0.3, 0.2) }
+  Panel { id, center: vec3(0.0, 0.0, z), size: vec2(1.0, 1.0), buttons: [only] }
+}
+
+pub const next = Target { panel: "page", button: "next" }
+
+// Points at a spot on the page from the origin, for one sample with each gap. The gaps are in mm.
+pub fn Rig.point(edit self, x: F64, y: F64, gaps: [F64]) {
+  for gap in gaps {
+    @show(hand_toward(vec3(0.0, 0.0, 0.0), vec3(x, y, -2.0), gap / 1000.0))
+  }
+}
+
+pub fn hand_toward(shoulder: Vec3, spot: Vec3, gap: F64) -> Hand {
+  knuckle = shoulder.mix(spot, 0.25)
+  thumb_tip = knuckle + vec3(gap, 0.0, 0.0)
+  Hand { index_tip: knuckle, thumb_tip, knuckle, shoulder, confidence: 1.0 }
+}
+
 // Adds up the scrolling in some events, and returns that with the other events.
 pub fn total_scroll(events: [Event]) -> (Vec2, List<Event>) {
   var total = vec2(0.0, 0.0), others = List<Event>()
