@@ -1,8 +1,10 @@
 // The scene changes under a hand that's about to pinch.
 
-import thinair { Panel, Target }
-import vectors { vec3 }
-import ./rig { Rig, next, page, total_scroll }
+import random { Rng }
+import thinair { Event, Panel, Target, Vec3 }
+import vectors { vec2, vec3 }
+import ./rig { Rig, hand_toward, next, page, total_scroll }
+import ./room { Board, jitter, leaning, random_board, random_settings, spot_in }
 
 fn dialog() -> Panel { page("dialog", "delete", -1.8) }
 
@@ -71,4 +73,46 @@ test "a hand that turns a long way as it closes presses a dialog that has just c
   rig.scene.put(dialog())
   rig.close_and_open()
   expect rig.drain() == [:pressed(delete), :activated(delete)]
+}
+
+// Puts a panel near a board, or moves it, or changes its buttons, or takes it away.
+fn Rig.shuffle(edit self, near: Board, edit rng: Rng) {
+  other = random_board(["one", "two"][rng.below(2)], edit rng)
+  center = near.center + jitter([0.0, 0.05, 0.5][rng.below(3)], edit rng)
+  if rng.below(4) == 0 {
+    _ = @scene.remove(other.id)
+  } else {
+    @scene.put(Board { ..other, center, angles: near.angles }.panel())
+  }
+}
+
+test "whatever changes as a still hand closes, it activates what it was over, or nothing" (
+  seed: u32,
+) {
+  var rng = random.new(seed)
+  var rig = Rig([], random_settings(edit rng))
+  board = random_board("one", edit rng)
+  shoulder = board.to_world(leaning(0.7, edit rng) * 3.0)
+  spot = board.to_world(Vec3.of(spot_in(vec2(0.2, 0.2), edit rng), 0.0))
+  for _ in 0..20 {
+    rig.shuffle(board, edit rng)
+    rig.show(hand_toward(shoulder, spot, 0.06))
+    aimed = rig.pointer.view.hovered
+    before = rig.scene
+    for gap in [0.05, 0.04, 0.03, 0.021, 0.005] {
+      if rng.below(4) == 0 { rig.shuffle(board, edit rng) }
+      rig.show(hand_toward(shoulder, spot, gap))
+    }
+
+    rig.show(hand_toward(shoulder, spot, 0.06))
+    events = rig.drain()
+    click: List<Event> = if aimed is some(target) {
+      [:pressed(target), :activated(target)]
+    } else {
+      []
+    }
+
+    is_changed = ["one", "two"].any(id => rig.scene.get(id) != before.get(id))
+    expect events == click or (is_changed and events == [])
+  }
 }
