@@ -5,7 +5,6 @@
 - **Does a press start if the finger crossed the panel, or the pinch closed, during a brief loss?** Here it doesn't, since nobody saw whether the finger came from the front.
 - **When is a press complete?** The spec lets a press be canceled, so here a button is activated when it's let go, and not when it reaches the bottom.
 - **What's an approach from the front, for a finger that came through from behind?** Here it isn't one while the shoulder is behind the panel and the finger points out through its front. Any other fingertip that gets 5 mm in front can press, such as one that I raise through a desk panel and lower again. The stricter rule would be to wait until it's far, at the cost of ignoring a quick second try.
-- **Should a pinch press a button that took the place of my aim as my fingers closed?** Here it does: if a panel goes, or one comes up in front, the pinch presses what's now on my earlier line. Rule 6 could be read to say that it should press nothing, at the cost of a lost click on moving content.
 - **Should panels in one plane have a fixed order?** Here only an exact tie goes to the later one. If they're turned, and overlap or are back to back, rounding usually picks a different one from sample to sample. And of two that are exactly back to back, only the later can be pointed at, though both can be poked. Setting them a millimeter apart avoids both. The alternative is a tolerance, within which a front beats a back and then the later wins.
 - **Should a pinch's slide be measured as an angle?** Here it's measured on the panel, so it varies with the slant. At 70 degrees, a drag across takes 4.3 degrees and not 1.5, and opening the fingers by 3 cm excuses only 3.7 up the slope and not 5. At 80 those are 8.5 and 2.9.
 - **Should a wide panel's edge count toward a jump?** Here only its center and its angle do. So a panel 2 m wide that snaps round by 27 degrees can press a button across a finger 30 cm away. Counting the edge would make large panels that follow the head jump more often.
@@ -16,7 +15,7 @@
 3. Losing my hand never activates anything. A press outlasts a brief loss, and is canceled after the grace period.
 4. Scrolling never activates a button.
 5. No button sticks: every press ends exactly once, as activated or canceled.
-6. A pinch presses what I was pointing at before my fingers began to close.
+6. A corrected pinch activates the button that I was pointing at as my fingers began to close, or nothing.
 7. My fingertip is never drawn through the panel that it's touching, and a button never sinks past its travel.
 
 ## Other rules
@@ -35,7 +34,8 @@ The numbers are the default settings.
 **Pointing and pinching**
 - A hand turns near within 10 cm of any panel, on either side, and far beyond 15 cm. It doesn't switch during a poke or a pinch. A far hand can still poke, but a near hand's pinch does nothing. What counts is where the fingertip is as the pinch closes.
 - A pinch closes at a gap of 15 mm and opens at 30 mm. The fingers have to be seen open first. It slides as a poke does, once the ray has turned by 1.5 degrees. On a panel that's seen at a slant, that's measured up or down the slope, and it takes more across it. Opening or closing the fingers by 3 cm excuses a turn of about 5 degrees, or less up a steep slope.
-- A pinch lands where the ray pointed when the fingers began to close. If the ray has turned by more than about 5 degrees since then, the hand was moving on, and it lands where the ray is now. Either way it presses whatever is there as it closes.
+- A pinch lands where the ray pointed when the fingers began to close. If the ray has turned by more than about 5 degrees since then, the hand was moving on, and it lands where the ray is now.
+- Unless the hand was moving on, a pinch presses nothing if the button where it lands isn't the one that I was pointing at, or I was pointing at none. It can still scroll. A panel that moves away from my ray doesn't count as my hand moving on.
 - Fingers that rest for over 100 ms as they close take a new aim. If they take over 2 s to close, only the last 2 s of shift is undone, and at most the last 4,000 samples.
 - Until a pinch slides, its cursor and ray stay on the spot where it landed. Opening the fingers doesn't scroll, once they've parted by more than 2 mm in 100 ms or since the last sample.
 - The back of a panel blocks a ray.

@@ -2,7 +2,7 @@
 
 import ./hand { Hand }
 import ./ray { Ray }
-import ./scene { Cursor, Scene }
+import ./scene { Cursor, Scene, Target }
 import ./surface { Vec3 }
 
 // Fingers count as moving while their gap changes by more than `gap_noise` in each `pause`.
@@ -14,7 +14,7 @@ const memory = 2s
 // That's `memory` at 2,000 samples a second. It's there for a clock that stands still.
 const max_samples = 4000
 
-type Sample { time: Duration, gap: F64, direction: Vec3?, cursor: Cursor? }
+type Sample { time: Duration, gap: F64, direction: Vec3?, cursor: Cursor?, target: Target? }
 
 // Where a hand has been pointing lately, oldest first.
 pub type AimHistory { samples: Deque<Sample>, gap_noise: F64 }
@@ -34,7 +34,14 @@ pub fn AimHistory.record(edit self, now: Duration, hand: Hand, scene: Scene) {
   if @samples.size == max_samples { _ = @samples.pop_front() }
   ray = hand.ray()
   cursor = ray?.cast(scene)
-  @samples.push_back(Sample { time: now, gap: hand.gap(), direction: ray?.direction, cursor })
+  target = if cursor is some(spot) { scene.target_under(spot) } else { none }
+  @samples.push_back(Sample {
+    time: now,
+    gap: hand.gap(),
+    direction: ray?.direction,
+    cursor,
+    target,
+  })
 }
 
 // Returns the ray that a hand would have if closing its fingers hadn't turned it. A hand that has
@@ -51,6 +58,20 @@ pub fn AimHistory.intended_ray(self, hand: Hand, scene: Scene, max_shift: F64) -
   direction = before.direction_now(hand.shoulder, scene) else return ray
   if direction.dot(ray.direction) < max_shift.cos() { return ray }
   Ray { origin: hand.shoulder + direction * (hand.knuckle - hand.shoulder).length(), direction }
+}
+
+// Whether a pinch that closes now may press a button that its intended ray is on. That has to be
+// the one that the hand pointed at as its fingers began to close, unless it has moved on since.
+pub fn AimHistory.allows(self, target: Target, hand: Hand, scene: Scene, max_shift: F64) -> Bool {
+  claim if @earlier_target() == target { result }
+
+  // A corrected pinch presses no other button.
+  claim if result and not identical(@intended_ray(hand, scene, max_shift), hand.ray()) {
+    @earlier_target() == target
+  }
+
+  before = @before_closing() else return false
+  before.target == target or before.is_abandoned(hand, scene, max_shift)
 }
 
 // The last sample counts however old it is, since after a brief loss there may be no recent one.
@@ -82,3 +103,14 @@ fn Sample.direction_now(self, shoulder: Vec3, scene: Scene) -> Vec3? {
   placed = scene.panels.get(cursor.panel) else return direction
   (placed.surface.to_world(cursor.point) - shoulder).normalize()
 }
+
+// Whether the hand has turned from what the sample pointed at. That's from where the spot was as
+// well as from where it is, since a panel that's whisked away from a still hand is no turn.
+fn Sample.is_abandoned(self, hand: Hand, scene: Scene, max_shift: F64) -> Bool {
+  ray = hand.ray() else return false
+  to_spot = @direction_now(hand.shoulder, scene) else return false
+  to_old_spot = @cursor.map(cursor => cursor.position - hand.shoulder)?.normalize() else to_spot
+  to_spot.dot(ray.direction) < max_shift.cos() and to_old_spot.dot(ray.direction) < max_shift.cos()
+}
+
+spec fn AimHistory.earlier_target(self) -> Target? { @before_closing()?.target }

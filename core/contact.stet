@@ -218,6 +218,12 @@ pub fn Contact.cancel(edit self, reason: Reason, edit events: List<Event>) {
   @button = none
 }
 
+// Gives up a button that has only been touched. The hand stays on the panel, and can scroll it.
+pub fn Contact.drop_button(edit self) {
+  if @gesture is not :touching(_) { return }
+  (@gesture, @button) = (:inert, none)
+}
+
 // The claims about contacts are written in these terms.
 
 // Whether the contact has its panel and its button as the scene does, unless the panel has gone.

@@ -448,11 +448,17 @@ fn Pointer.start_pinch(edit self, hand: Hand, scene: Scene, edit events: List<Ev
   ray = @aim.intended_ray(hand, scene, @settings.max_aim_shift) else return
   aimed = ray.cast(scene) else return
   placed = scene.panels.get(aimed.panel) else panic("a ray meets one of the scene's panels")
-  pinch = Pinch.of(placed, aimed, hand, @settings) else return
+  var pinch = Pinch.of(placed, aimed, hand, @settings) else return
   prove every target: Target {
     if @aims_plainly_at(target, hand, scene) { pinch.contact.rests_on(target, scene, @settings) }
   } by {
     rests_where_it_lands(placed, pinch.contact.stroke, target, scene, @settings)
+  }
+
+  // A button that the user never pointed at isn't pressed, though its panel can still be scrolled.
+  if pinch.contact.gesture.target() is some(target)
+      and not @aim.allows(target, hand, scene, @settings.max_aim_shift) {
+    pinch.contact.drop_button()
   }
 
   @hover(pinch.contact.gesture.target(), edit events)

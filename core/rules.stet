@@ -54,12 +54,14 @@ spec fn Pointer.pinches(self, target: Target, hand: Hand, scene: Scene) -> Bool 
     and @aims_at(target, hand, scene)
 }
 
-// Whether the first thing in the way of the intended ray is a front with this button on top there.
+// Whether the first thing in the way of the intended ray is a front with this button on top there,
+// and the hand pointed at that button before it closed or has moved on since.
 spec fn Pointer.aims_at(self, target: Target, hand: Hand, scene: Scene) -> Bool {
   @aim.intended_ray(hand, scene, @settings.max_aim_shift) is some(ray)
     and ray.first_hit(target.panel, scene) is some(hit)
     and hit.is_front
     and scene.has_on_top(target, hit.point)
+    and @aim.allows(target, hand, scene, @settings.max_aim_shift)
 }
 
 // Whether a sample is a pinch, or has the fingertip at the bottom of the button.
@@ -85,6 +87,7 @@ spec fn Pointer.aims_plainly_at(self, target: Target, hand: Hand, scene: Scene) 
     and ray.plain_hit(target.panel, scene) is some(hit)
     and hit.is_front
     and scene.has_on_top(target, hit.point)
+    and @aim.allows(target, hand, scene, @settings.max_aim_shift)
     and scene.surface_of(target.panel) is some(surface)
     and can_pinch(surface, hit.point, hand)
 }
