@@ -1,7 +1,10 @@
 // The gap between the fingers wobbles while a pinch drags a list. Gaps here are in mm.
 
+import math { tau }
+import random { Rng }
 import thinair { Panel }
 import ./rig { Rig, page, total_scroll }
+import ./room { between }
 
 // Returns a rig that has closed a pinch low on a list, in `steps` samples, and held it for 200 ms.
 fn pinching(gap: F64, steps: Int) -> Rig {
@@ -32,4 +35,54 @@ test "a drag keeps up, and scrolls all the way, while the gap wobbles" {
   rig.point(0.0, 0.2, List.filled(20, 5.0) + [20.0, 40.0])
   expect (rig.scrolled() - 0.4).abs() < 1e-9
   expect lags[13..].all(lag => lag <= 0.05)
+}
+
+// Returns gaps from `low` to `high` that jitter, swing or switch, at any pace.
+fn wobble(low: F64, high: F64, count: Size, edit rng: Rng) -> List<F64> {
+  (shape, period, start) = (rng.below(3), between(2.0, 60.0, edit rng), rng.float())
+  var gaps = List<F64>()
+  for i in 0..count {
+    swing = (tau * (start + F64(i) / period)).sin()
+    part = [rng.float(), (swing + 1.0) / 2.0, if swing > 0.0 { 1.0 } else { 0.0 }][shape]
+    gaps.push(low + (high - low) * part)
+  }
+
+  gaps
+}
+
+test "any wobble of up to 8 mm scrolls as far as steady fingers, at any speed" (seed: u32) {
+  var rng = random.new(seed)
+  low = between(0.0, 7.0, edit rng)
+  high = low + between(0.0, 8.0, edit rng)
+  var rig = pinching(between(low, high, edit rng), 1 + rng.below(40))
+  _ = rig.drag(wobble(low, high, 20 + rng.below(400), edit rng))
+  rig.point(0.0, 0.2, [low, 40.0])
+  expect (rig.scrolled() - 0.4).abs() < 1e-9
+}
+
+test "a quick wobble of any size keeps up, wherever the gap is" (seed: u32) {
+  var rng = random.new(seed)
+  (low, high) = (between(0.0, 29.0, edit rng), between(0.0, 29.0, edit rng))
+  var rig = pinching(0.0, 1)
+  rig.point(0.0, -0.2, List.filled(20, min(low, high)))
+  lags =
+    rig.drag(List.filled_by(100, i => if i % 2 == 0 { max(low, high) } else { min(low, high) }))
+  expect lags[13..].all(lag => lag <= 0.004 + 1e-9) and lags[99].abs() < 1e-9
+}
+
+test "letting go after a wobble doesn't jog the list, even with rests on the way" (seed: u32) {
+  var rng = random.new(seed), rig = pinching(5.0, 1)
+  _ = rig.drag(wobble(4.0, 7.0, 100, edit rng))
+  rig.point(0.0, 0.2, List.filled(20, 4.0))
+  before = rig.scrolled()
+
+  // Opening turns the ray by up to the 6 mm for each mm that's excused.
+  shift = between(-0.006, 0.006, edit rng)
+  var gap = 4.0
+  while gap < 30.0 {
+    gap += between(2.1, 12.0, edit rng)
+    rig.point(0.0, 0.2 + shift * (gap - 4.0), List.filled([1, 2, 30][rng.below(3)], gap))
+  }
+
+  expect rig.scrolled() == before and rig.drain().has(:scroll_ended("page"))
 }
