@@ -37,7 +37,8 @@ The numbers are the default settings.
 - A pinch lands where the ray pointed when the fingers began to close. If the ray has turned by more than about 5 degrees since then, the hand was moving on, and it lands where the ray is now.
 - Unless the hand was moving on, a pinch presses nothing if the button where it lands isn't the one that I was pointing at, or I was pointing at none. It can still scroll. A panel that moves away from my ray doesn't count as my hand moving on.
 - Fingers that rest for over 100 ms as they close take a new aim. If they take over 2 s to close, only the last 2 s of shift is undone, and at most the last 4,000 samples.
-- Until a pinch slides, its cursor and ray stay on the spot where it landed. Opening the fingers doesn't scroll, once they've parted by more than 2 mm in 100 ms or since the last sample.
+- Until a pinch slides, its cursor and ray stay on the spot where it landed.
+- My fingers are parting while their gap is over 2 mm wider than at its narrowest in the last 100 ms, or than at the last sample. README.md says what a drag does meanwhile. A turn of the ray that's excused as they finish closing isn't part of a drag.
 - The back of a panel blocks a ray.
 
 **Panels and hands**

@@ -52,6 +52,11 @@ That prints `play!`. demo/main.stet is a longer program, which also scrolls, pin
 
 `put` and `new` fail on numbers that are out of range. `update` fails if time goes back, or if a confidence is below 0 or above 1. Give it a clock that keeps running while your app is paused, since the grace period and a pinch's aim are both timed by it. NOTES.md has the finer rules.
 
+**A wobbling pinch.** Fingers that part during a drag may be wobbling or letting go, so the content waits for them. It catches up once they've stopped parting, and have either come back or moved the ray by more than their parting excuses. If they open instead, it stays put. So a gap that goes back and forth within a band of 8 mm loses no distance. The limits:
+- The content lags for as long as the gap keeps widening, and for 100 ms or so more if it stays wide.
+- Fingers that stop more than 8 mm wider have loosened, and the movement that this excuses is never scrolled.
+- A release can scroll until the gap has widened by 2 mm, and all along if it widens by less than that in 100 ms.
+
 An update takes time in proportion to the number of panels: about 5 µs for 100 panels of 100 buttons each, on one desktop core.
 
 ## What's proved

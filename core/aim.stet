@@ -74,11 +74,19 @@ pub fn AimHistory.allows(self, target: Target, hand: Hand, scene: Scene, max_shi
   before.target == target or before.is_abandoned(hand, scene, max_shift)
 }
 
-// The last sample counts however old it is, since after a brief loss there may be no recent one.
 pub fn AimHistory.is_opening(self, now: Duration, gap: F64) -> Bool {
+  @has_recent(now, sample => gap - sample.gap > @gap_noise)
+}
+
+pub fn AimHistory.is_closing(self, now: Duration, gap: F64) -> Bool {
+  @has_recent(now, sample => sample.gap - gap > @gap_noise)
+}
+
+// The last sample counts however old it is, since after a brief loss there may be no recent one.
+fn AimHistory.has_recent(self, now: Duration, matches: fn(Sample) -> Bool) -> Bool {
   last = @samples.last() else return false
   since = min(now - pause, last.time)
-  @samples.any(sample => sample.time >= since and gap - sample.gap > @gap_noise)
+  @samples.any(sample => sample.time >= since and matches(sample))
 }
 
 // Goes back for as long as the gap keeps widening, to the sample from which the fingers set off.

@@ -4,7 +4,7 @@ import ./floats
 import ./gesture { Event, Gesture, Reason }
 import ./scene { Button, Placed, Scene, Scrolling, Target }
 import ./settings { Settings }
-import ./stroke { Stroke }
+import ./stroke { Stroke, Treatment }
 import ./surface { Surface, Vec2, never_jumps_from_itself }
 
 // What went while the hand was unseen. It counts as gone even if it's back before the hand is.
@@ -127,7 +127,13 @@ pub fn Contact.ride_along(edit self, scene: Scene, settings: Settings) {
 }
 
 // Moves the hand over the panel. `level` is as a Stroke takes it.
-pub fn Contact.slide(edit self, at: Vec2, level: F64, edit events: List<Event>) {
+pub fn Contact.slide(
+  edit self,
+  at: Vec2,
+  level: F64,
+  treatment: Treatment,
+  edit events: List<Event>,
+) {
   claim (old @gesture).drifts_to(@gesture, old events, events)
   claim (old @gesture).scrolls_safely_to(@gesture, old events, events)
   claim @keeps_shapes_of(old self)
@@ -139,13 +145,19 @@ pub fn Contact.slide(edit self, at: Vec2, level: F64, edit events: List<Event>) 
       and identical(events, old events)
   }
 
-  if @gesture is :scrolling(_) { @stroke.drag(at) } else { @stroke.follow(at, level) }
+  match treatment {
+    :follow if @gesture is :scrolling(_) => @stroke.drag(at, level)
+    :follow => @stroke.follow(at, level)
+    :hold_back => {}
+    :skip => @stroke.skip(at, level)
+  }
+
   @judge_stroke(edit events)
 }
 
 // Moves the hand over the panel, but leaves the content where it is if it's being scrolled.
-pub fn Contact.skip_scroll(edit self, at: Vec2) {
-  if @gesture is :scrolling(_) { @stroke.skip(at) }
+pub fn Contact.skip_scroll(edit self, at: Vec2, level: F64) {
+  if @gesture is :scrolling(_) { @stroke.skip(at, level) }
 }
 
 // Says where a finger came out of the panel.

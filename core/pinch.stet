@@ -7,17 +7,21 @@ import ./hand { Hand }
 import ./ray { Ray }
 import ./scene { Cursor, Placed, Scene, Target, cursor_on }
 import ./settings { Settings }
-import ./stroke { Stroke }
+import ./stroke { Stroke, Treatment }
 import ./surface { Surface, Vec2 }
 
 // Closing or opening the fingers by this much excuses a turn of `max_aim_shift`.
 const full_squeeze = 0.03
 
-// `level_per_gap` converts the gap between the fingers to a Stroke's level.
-pub type Pinch { pub contact: Contact, level_per_gap: F64 }
+pub type Pinch {
+  pub contact: Contact,
+  level_per_gap: F64,  // Converts the gap between the fingers to a Stroke's level.
+  last_spot: Vec2,     // Where the real ray met the panel's plane at the last sample.
+  is_still_closing: Bool = true,
+}
 
 // What the fingers are doing. They're still pinching while they open, until they're `open`.
-pub type Fingers = closed | opening | open
+pub type Fingers = closing | resting | opening | open
 
 // Begins a pinch on the spot that was aimed at. Returns none if the hand has turned from the panel.
 pub fn Pinch.of(placed: Placed, aimed: Cursor, hand: Hand, settings: Settings) -> Pinch? {
@@ -42,7 +46,7 @@ pub fn Pinch.of(placed: Placed, aimed: Cursor, hand: Hand, settings: Settings) -
     floats.has_not_moved(at, stroke.slop)
   }
 
-  Pinch { contact: Contact(placed, stroke), level_per_gap }
+  Pinch { contact: Contact(placed, stroke), level_per_gap, last_spot: at }
 }
 
 // Follows the hand, and returns whether the pinch goes on. `was_seen` is false if the hand was lost
@@ -110,8 +114,11 @@ pub fn Pinch.follow(
     return false
   }
 
-  if fingers is not :closed { @contact.skip_scroll(at) }
-  @contact.slide(at, hand.gap() * @level_per_gap, edit events)
+  if fingers is not :closing { @is_still_closing = false }
+  level = hand.gap() * @level_per_gap
+  if @has_loosened(level, fingers) { @contact.skip_scroll(@last_spot, level) }
+  @contact.slide(at, level, @treatment(at, level, fingers, settings), edit events)
+  @last_spot = at
   prove if is_good {
     @contact.gesture == old @contact.gesture and identical(events, old events)
   }
@@ -125,6 +132,26 @@ pub fn Pinch.follow(
   prove if is_good { @contact.is_settled() }
   proof rests_if_settled(@contact, scene, settings)
   @contact.is_on_panel() and not @contact.is_detached
+}
+
+// Fingers that part may be letting go or only wobbling, and that isn't known until they stop. So
+// the ray's movement is held back meanwhile, to be counted if it turns out to have been a drag.
+fn Pinch.treatment(self, at: Vec2, level: F64, fingers: Fingers, settings: Settings) -> Treatment {
+  (moved, parted) = @contact.stroke.stretch_to(at, level)
+  if @contact.gesture is :scrolling(_) {
+    is_excused = parted > settings.gap_noise * @level_per_gap and moved <= parted
+    return if is_excused or fingers is :opening | :open { :hold_back } else { :follow }
+  }
+
+  // Closing's excuse is used up at once. Else a wobble could top it up, and excuse part of a drag.
+  if @is_still_closing and moved <= -parted { return :skip }
+  if fingers is :opening and moved <= parted { :hold_back } else { :follow }
+}
+
+// Whether the fingers have stopped too wide to have wobbled, and that excuses what's held back.
+fn Pinch.has_loosened(self, level: F64, fingers: Fingers) -> Bool {
+  (moved, parted) = @contact.stroke.stretch_to(@last_spot, level)
+  fingers is :closing | :resting and parted > @contact.stroke.slop and moved <= parted
 }
 
 // Returns the spot that the pinch holds, and a ray from the hand to that.

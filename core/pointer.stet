@@ -393,7 +393,9 @@ fn Pointer.follow(edit self, now: Duration, hand: Hand, scene: Scene, edit event
 }
 
 fn Pointer.fingers(self, now: Duration, hand: Hand) -> Fingers {
-  if @grip.is_open { :open } else if @aim.is_opening(now, hand.gap()) { :opening } else { :closed }
+  if @grip.is_open { return :open }
+  if @aim.is_opening(now, hand.gap()) { return :opening }
+  if @aim.is_closing(now, hand.gap()) { :closing } else { :resting }
 }
 
 fn Pointer.start_poke(

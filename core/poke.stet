@@ -82,7 +82,7 @@ pub fn Poke.follow(
   }
 
   prove if is_good { @contact.stroke.excuses(@tip.xy(), @tip.z * max_slant) }
-  @contact.slide(@tip.xy(), @tip.z * max_slant, edit events)
+  @contact.slide(@tip.xy(), @tip.z * max_slant, :follow, edit events)
   prove if is_good {
     @contact.is_settled()
       and @contact.gesture == old @contact.gesture

@@ -5,6 +5,9 @@
 
 import ./surface { Vec2 }
 
+// What to do with the movement since a stretch began.
+pub type Treatment = follow | hold_back | skip
+
 pub type Stroke {
   pub readonly slop: F64,
   pub readonly start: Vec2,
@@ -31,13 +34,21 @@ pub fn Stroke.follow(edit self, at: Vec2, level: F64) {
 }
 
 // Follows the hand and counts all of its movement, for when there's no doubt that it's dragging.
-pub fn Stroke.drag(edit self, at: Vec2) {
+pub fn Stroke.drag(edit self, at: Vec2, level: F64) {
   @point += at - @anchor
-  @anchor = at
+  @skip(at, level)
 }
 
 // Follows the hand and counts none of its movement.
-pub fn Stroke.skip(edit self, at: Vec2) { @anchor = at }
+pub fn Stroke.skip(edit self, at: Vec2, level: F64) {
+  @anchor = at
+  @anchor_level = level
+}
+
+// Returns how far the hand has moved in the current stretch, and how far the level has risen.
+pub fn Stroke.stretch_to(self, at: Vec2, level: F64) -> (F64, F64) {
+  ((at - @anchor).length(), level - @anchor_level)
+}
 
 // Says where a finger came out. A poke comes out about where it went in, so one that comes out far
 // away was a swipe, however steeply it dipped.

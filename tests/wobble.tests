@@ -62,11 +62,13 @@ test "any wobble of up to 8 mm scrolls as far as steady fingers, at any speed" (
 
 test "a quick wobble of any size keeps up, wherever the gap is" (seed: u32) {
   var rng = random.new(seed)
-  (low, high) = (between(0.0, 29.0, edit rng), between(0.0, 29.0, edit rng))
-  var rig = pinching(0.0, 1)
-  rig.point(0.0, -0.2, List.filled(20, min(low, high)))
-  lags =
-    rig.drag(List.filled_by(100, i => if i % 2 == 0 { max(low, high) } else { min(low, high) }))
+  low = between(0.0, 29.0, edit rng)
+  high = between(low, 29.9, edit rng)
+
+  // A pinch that's too wide to close has to begin tight.
+  var rig = pinching(if low < 15.0 { low } else { 0.0 }, 1)
+  rig.point(0.0, -0.2, List.filled(20, low))
+  lags = rig.drag(List.filled_by(100, i => if i % 2 == 0 { high } else { low }))
   expect lags[13..].all(lag => lag <= 0.004 + 1e-9) and lags[99].abs() < 1e-9
 }
 
@@ -85,4 +87,26 @@ test "letting go after a wobble doesn't jog the list, even with rests on the way
   }
 
   expect rig.scrolled() == before and rig.drain().has(:scroll_ended("page"))
+}
+
+test "fingers that stay over 8 mm wider have loosened, and what that excuses isn't scrolled" {
+  (wider, moved, scrolled) = each((8.0, 0.04, 0.04), (9.0, 0.04, 0.0), (9.0, 0.06, 0.06))
+  var rig = pinching(5.0, 1)
+  rig.point(0.0, 0.0, [5.0])
+  rig.point(0.0, moved, List.filled(20, 5.0 + wider))
+  rig.point(0.0, moved + 0.1, [5.0 + wider])
+  expect (rig.scrolled() - 0.3 - scrolled).abs() < 1e-9
+}
+
+test "fingers that loosen by over 8 mm as a drag begins excuse its start, even in two steps" {
+  var rig = pinching(0.0, 1)
+  rig.point(0.0, -0.2, List.filled(20, 7.5))
+  _ = rig.drag(List.filled_by(100, i => if i < 4 { 7.5 } else { 9.0 }))
+  expect (rig.scrolled() - 0.38).abs() < 1e-9
+}
+
+test "a gap that changes by no more than the tracker's noise holds nothing back" {
+  var rig = pinching(5.0, 1)
+  lags = rig.drag(List.filled_by(400, i => if i % 2 == 0 { 6.9 } else { 5.0 }))
+  expect lags[60..].all(lag => lag.abs() < 1e-9)
 }
