@@ -26,7 +26,7 @@ pub data Settings {
   gap_noise: F64 = 0.002,
 
   // How far the ray can turn during a pinch, in radians, before that counts as sliding.
-  pinch_slop: F64 = 0.026,
+  pinch_slop: F64 = 0.0257,
 
   // The most that pinching is taken to turn the ray, in radians. With 0, no shift is undone.
   max_aim_shift: F64 = 0.09,

@@ -34,7 +34,7 @@ test "a drag keeps up, and scrolls all the way, while the gap wobbles" {
   lags = rig.drag(List.filled_by(100, i => if i % period == first { 4.0 } else { 7.0 }))
   rig.point(0.0, 0.2, List.filled(20, 5.0) + [20.0, 40.0])
   expect (rig.scrolled() - 0.4).abs() < 1e-9
-  expect lags[13..].all(lag => lag <= 0.05)
+  expect lags[9..].all(lag => lag <= 0.05)
 }
 
 // Returns gaps from `low` to `high` that jitter, swing or switch, at any pace.
