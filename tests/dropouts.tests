@@ -1,0 +1,61 @@
+// The tracker drops a few samples just as a click begins or ends. Heights and gaps here are in mm.
+
+import thinair { Button, Event, Panel, Settings, Target }
+import vectors { vec2, vec3 }
+import ./rig { Rig, next, page }
+
+fn menu() -> Panel {
+  button = Button { id: "ok", center: vec2(0.0, 0.0), size: vec2(0.04, 0.04) }
+  Panel { id: "menu", center: vec3(0.0, 0.0, -0.5), size: vec2(0.3, 0.2), buttons: [button] }
+}
+
+const ok = Target { panel: "menu", button: "ok" }
+
+fn Rig.poke_ok(edit self, heights: [F64]) {
+  for height in heights { @tip(0.0, 0.0, height / 1000.0 - 0.5) }
+}
+
+fn click(target: Target) -> List<Event> { [:pressed(target), :activated(target)] }
+
+test "one dropped sample doesn't swallow a poke" {
+  var rig = Rig([menu()])
+  rig.poke_ok([30.0, 10.0])
+  rig.show(none)
+  rig.poke_ok([-4.0, -20.0, 30.0])
+  expect rig.drain() == click(ok)
+}
+
+test "a poke starts between samples that are 50 ms apart, and no more" {
+  (lost, expected) = each((40ms, click(ok)), (50ms, List<Event>()))
+  var rig = Rig([menu()])
+  rig.poke_ok([30.0, 10.0])
+  rig.hide(lost)
+  rig.poke_ok([-20.0, 30.0])
+  expect rig.drain() == expected
+}
+
+test "a dropped sample doesn't swallow a pinch, but a longer loss does" {
+  (lost, expected) = each((10ms, click(next)), (40ms, click(next)), (50ms, List<Event>()))
+  var rig = Rig([page()])
+  rig.point(0.0, 0.0, List.filled(20, 60.0) + [40.0, 20.0])
+  rig.hide(lost)
+  rig.point(0.0, 0.0, [10.0, 5.0, 5.0, 40.0])
+  expect rig.drain() == expected
+}
+
+test "letting go during one dropped sample still cancels" {
+  var rig = Rig([menu()])
+  rig.poke_ok([30.0, -20.0, 2.0])
+  rig.show(none)
+  rig.poke_ok([20.0])
+  expect rig.drain() == [:pressed(ok), :canceled(ok, :tracking_lost)]
+}
+
+test "a dropout doesn't extend the grace period" {
+  (lost, expected) = each((20ms, click(ok)), (30ms, List<Event>()))
+  var rig = Rig([menu()], Settings { grace: 30ms })
+  rig.poke_ok([30.0, 10.0])
+  rig.hide(lost)
+  rig.poke_ok([-20.0, 30.0])
+  expect rig.drain() == expected
+}
