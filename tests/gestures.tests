@@ -81,6 +81,33 @@ test "a poke at any slant up to 55 degrees activates the button that it lands on
   expect walk.rig.drain() == [:activated(target)]
 }
 
+// Drops any number of samples that leaves the ones on either side at most 50 ms apart, and within
+// the grace period.
+fn Walk.drop_samples(edit self) {
+  for _ in 0..@rng.below(min(50ms, @settings.grace) / 10ms) { @show(none) }
+}
+
+test "dropouts anywhere on the way in change nothing about a poke or a pinch" (seed: u32) {
+  var walk = Walk(seed)
+  (spot, button) = walk.choose_button()
+  target = Target { panel: "pad", button: button.id }
+  shoulder = Vec3.of(spot, 0.0) + leaning(45.0.to_radians(), edit walk.rng) * 2.0
+  shift = spot_in(vec2(1.0, 1.0), edit walk.rng) * walk.settings.max_aim_shift
+  is_poke = each(true, false)
+  steps = 1 + walk.rng.below(8)
+  for step in List.filled_by(steps + 1, i => i) + [0] {
+    if step > 0 { walk.drop_samples() }
+    done = F64(step) / F64(steps)
+    if is_poke {
+      walk.show(hand_at(spot.x, spot.y, 0.051 - 0.09 * done))
+    } else {
+      walk.point(shoulder, spot + shift * done, open + (shut - open) * done)
+    }
+  }
+
+  expect walk.rig.drain() == [:pressed(target), :activated(target)]
+}
+
 // Moves the fingertip, with the knuckle and the shoulder at these offsets from it.
 fn Walk.move_arm(edit self, from: Vec3, to: Vec3, to_knuckle: Vec3, to_shoulder: Vec3) {
   steps = [1, 2, 5, 30][@rng.below(4)]
