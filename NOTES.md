@@ -1,8 +1,6 @@
 # Notes
 
 ## Open questions
-- **Does a release count if it happened during a brief loss of tracking?** The spec says that lost tracking "never completes" a press, so here it doesn't. A press survives a brief loss only if the hand is still pressing when it's seen again. The cost is that one dropped sample, just as the finger leaves, loses that click.
-- **Does a press start if the finger crossed the panel, or the pinch closed, during a brief loss?** Here it doesn't, since nobody saw whether the finger came from the front.
 - **When is a press complete?** The spec lets a press be canceled, so here a button is activated when it's let go, and not when it reaches the bottom.
 - **What's an approach from the front, for a finger that came through from behind?** Here it isn't one while the shoulder is behind the panel and the finger points out through its front. Any other fingertip that gets 5 mm in front can press, such as one that I raise through a desk panel and lower again. The stricter rule would be to wait until it's far, at the cost of ignoring a quick second try.
 - **Should panels in one plane have a fixed order?** Here only an exact tie goes to the later one. If they're turned, and overlap or are back to back, rounding usually picks a different one from sample to sample. And of two that are exactly back to back, only the later can be pointed at, though both can be poked. Setting them a millimeter apart avoids both. The alternative is a tolerance, within which a front beats a back and then the later wins.
@@ -12,7 +10,7 @@
 ## Rules that must always hold
 1. My finger only presses a button if it came from the front, however fast it went through.
 2. One poke or pinch activates at most one button, and that's the one that it landed on.
-3. Losing my hand never activates anything. A press outlasts a brief loss, and is canceled after the grace period.
+3. Losing my hand never completes a press, however short the loss. A press outlasts a brief loss, and is canceled after the grace period.
 4. Scrolling never activates a button.
 5. No button sticks: every press ends exactly once, as activated or canceled.
 6. A corrected pinch activates the button that I was pointing at as my fingers began to close, or nothing.
@@ -47,4 +45,5 @@ The numbers are the default settings.
 - A change to a button's travel or to a panel's scrolling applies from the next tracked sample, even in the middle of a press. If scrolling is turned off during a scroll, the content stays put until the hand lets go.
 - If a panel or a button goes, its press is canceled at the next tracked sample, even if it's back by then, and the rest of that poke presses nothing behind it.
 - A sample counts as lost if its confidence is under 0.5 or NaN, or if any of its positions isn't finite. More than 200 ms between tracked samples is a loss too, even with no updates between them.
+- A poke or a pinch that begins during a loss starts a press if the tracked samples on either side are at most 50 ms apart, and within the grace period. After a longer loss it presses nothing. Letting go during any loss cancels.
 - Hands are independent. Two on one button each activate it, and two that drag one panel each report their own movement.

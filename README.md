@@ -63,7 +63,7 @@ An update takes time in proportion to the number of panels: about 5 µs for 100 
 These hold for every call of `update` that returns, with any hand, scene and settings. The numbers are the rules in NOTES.md. The claims are on `update` in core/pointer.stet, and their terms are in core/rules.stet.
 
 **What can't happen**
-- (1, 2) A hand only gets hold of a button on the second of two tracked samples in a row. For a poke, the straight step between them went in through that panel's front, before that of any other that it was approaching, and the button is the one on top at that spot. The first sample didn't have the shoulder behind that panel and the finger pointing out through its front. For a pinch, a far hand's open fingers closed, the first panel that its corrected ray meets is facing it, and the button is the one on top there.
+- (1, 2) A hand only gets hold of a button on the second of two tracked samples that came in a row or within `max_dropout`, and within the grace period. For a poke, the straight step between them went in through that panel's front, before that of any other that it was approaching, and the button is the one on top at that spot. The first sample didn't have the shoulder behind that panel and the finger pointing out through its front. For a pinch, a far hand's open fingers closed, the first panel that its corrected ray meets is facing it, and the button is the one on top there.
 - (6) A corrected pinch only takes the button that was recorded for the sample from which the fingers set off.
 - (2) A poke or a pinch never moves on to another button. It can only activate the one that it was pressing, and that ends it. A poke only presses at the bottom of the button's own travel, and only activates once the fingertip is clear in front. A pinch only activates once the fingers are open.
 - (3) Nothing is activated unless both this sample and the last were tracked, within the grace period of each other. Within the grace period, an untracked sample causes no events and keeps the press. The first update after the grace period cancels it.
@@ -75,7 +75,7 @@ These hold for every call of `update` that returns, with any hand, scene and set
 - A sample is refused only for the two reasons above, and then changes nothing.
 
 **What does happen**
-- A free, tracked fingertip that has been clear in front of a button and goes in through it takes that button, and presses it on reaching the bottom. A far hand's pinch presses the button that its corrected ray is on, if that's the recorded one. This leaves out a hand that reaches from behind, exact ties between panels, a poke that slides or goes right through, and a pinch whose real ray no longer meets the front of the panel's plane.
+- A free, tracked fingertip that has been clear in front of a button and goes in through it takes that button, and presses it on reaching the bottom. A far hand's pinch presses the button that its corrected ray is on, if that's the recorded one. Both hold across a dropout too. This leaves out a hand that reaches from behind, exact ties between panels, a poke that slides or goes right through, and a pinch whose real ray no longer meets the front of the panel's plane.
 - While the button stays, its panel doesn't jump and the hand doesn't slide or go right through, the press is kept, and letting go in view activates it.
 - Those two are about one sample at a time. core/wholes.stet joins them up for a new pointer and a poke of three samples: in front, at the bottom, and out again. Longer pokes and whole pinches are only tested.
 

@@ -90,6 +90,8 @@ pub fn Pointer.update(edit self, now: Duration, hand: Hand?, scene: Scene) -> Li
   spec is_late = before.last_seen is some(seen) and now - seen > before.settings.grace
   spec is_trusted = hand is some(given) and given.is_tracked(before.settings.min_confidence)
   spec is_watched = is_trusted and before.view.tracking is :tracked and not is_late
+  spec is_dropout = before.last_seen is some(seen) and now - seen <= before.settings.max_dropout
+  spec can_start = is_watched or (is_trusted and is_dropout and not is_late)
 
   claim fails
     == ((before.last_update is some(last) and now < last)
@@ -129,7 +131,7 @@ pub fn Pointer.update(edit self, now: Duration, hand: Hand?, scene: Scene) -> Li
   }
 
   // A good poke or pinch takes the button that it lands on, and presses it if it's down.
-  claim if succeeds and is_watched and before.hold is :free and hand is some(given) {
+  claim if succeeds and can_start and before.hold is :free and hand is some(given) {
     before.starts_to(self, given, scene, [], result)
   }
 
@@ -142,11 +144,12 @@ pub fn Pointer.update(edit self, now: Duration, hand: Hand?, scene: Scene) -> Li
   // Scrolling activates nothing. It also takes the button away, for the rest of that poke or pinch.
   claim if succeeds { before.gesture().scrolls_safely_to(@gesture(), [], result) }
 
-  // A free hand only comes to touch or press a button if it's seen to land on it or to pinch it.
+  // A free hand only comes to touch or press a button if it lands on it or pinches it, with no more
+  // than a dropout since it was last seen.
   claim if succeeds and before.hold is :free {
     every target: Target {
       if presses(result, target) > 0 or @gesture().target() == target {
-        is_watched and hand is some(given) and before.lands_or_pinches(target, given, scene)
+        can_start and hand is some(given) and before.lands_or_pinches(target, given, scene)
       }
     }
   }
@@ -331,7 +334,7 @@ fn Pointer.follow(edit self, now: Duration, hand: Hand, scene: Scene, edit event
   }
 
   claim before.goes_on_to(self, hand, scene, old events, events)
-  claim if is_watched and before.hold is :free {
+  claim if before.can_start(now) and before.hold is :free {
     before.starts_to(self, hand, scene, old events, events)
   }
 
@@ -341,7 +344,7 @@ fn Pointer.follow(edit self, now: Duration, hand: Hand, scene: Scene, edit event
   claim if before.hold is :free {
     every target: Target {
       if presses(events, target) != presses(old events, target) or @gesture().target() == target {
-        is_watched and before.lands_or_pinches(target, hand, scene)
+        before.can_start(now) and before.lands_or_pinches(target, hand, scene)
       }
     }
   }
@@ -360,6 +363,7 @@ fn Pointer.follow(edit self, now: Duration, hand: Hand, scene: Scene, edit event
   claim @sinks_within_travel(scene) and @holds_fingertip(hand.index_tip, scene)
 
   was_seen = @view.tracking is :tracked
+  can_start = @can_start(now)
 
   // These run during a hold too, so that what they find then is passed over and not saved for
   // later.
@@ -367,8 +371,8 @@ fn Pointer.follow(edit self, now: Duration, hand: Hand, scene: Scene, edit event
   has_closed = @grip.advance(hand.gap(), @settings)
   if @hold is :free {
     if landing is some(landed) {
-      @start_poke(landed, was_seen, scene, edit events)
-    } else if has_closed and was_seen and not @is_near(hand, scene) {
+      @start_poke(landed, can_start, scene, edit events)
+    } else if has_closed and can_start and not @is_near(hand, scene) {
       @start_pinch(hand, scene, edit events)
     }
   }
@@ -392,6 +396,12 @@ fn Pointer.follow(edit self, now: Duration, hand: Hand, scene: Scene, edit event
   @view = view
 }
 
+// Whether the hand was seen lately enough for its step since then to start a press. Ending one
+// takes more, since even the shortest loss mustn't complete it.
+fn Pointer.can_start(self, now: Duration) -> Bool {
+  @view.tracking is :tracked or (@last_seen is some(seen) and now - seen <= @settings.max_dropout)
+}
+
 fn Pointer.fingers(self, now: Duration, hand: Hand) -> Fingers {
   if @grip.is_open { return :open }
   if @aim.is_opening(now, hand.gap()) { return :opening }
@@ -401,18 +411,18 @@ fn Pointer.fingers(self, now: Duration, hand: Hand) -> Fingers {
 fn Pointer.start_poke(
   edit self,
   landing: Landing,
-  was_seen: Bool,
+  can_press: Bool,
   scene: Scene,
   edit events: List<Event>,
 ) {
   claim are_hovers(old events, events)
   claim @gesture() is :inert
-    or (was_seen
+    or (can_press
       and @gesture() is :touching(target)
       and target.panel == landing.panel
       and scene.has_on_top(target, landing.at.xy()))
   claim every target: Target {
-    if was_seen and target.panel == landing.panel and scene.has_on_top(target, landing.at.xy()) {
+    if can_press and target.panel == landing.panel and scene.has_on_top(target, landing.at.xy()) {
       @hold is :poke(poke) and poke.has_just_landed(target, landing, scene, @settings)
     }
   }
@@ -428,8 +438,8 @@ fn Pointer.start_poke(
     rests_where_it_lands(placed, poke.contact.stroke, target, scene, @settings)
   }
 
-  // An unseen finger may have gone around the panel. It's still held there, but can't press.
-  if not was_seen { poke.contact.cancel(:tracking_lost, edit events) }
+  // A finger that was unseen for long may have gone around the panel. It's still held there.
+  if not can_press { poke.contact.drop_button() }
   @hover(poke.contact.gesture.target(), edit events)
   @hold = :poke(poke)
 }

@@ -40,6 +40,10 @@ pub data Settings {
 
   // How long a hand can go unseen before its press is canceled. Samples have to come more often.
   grace: Duration = 200ms,
+
+  // A poke or a pinch can begin during a loss, if the tracked samples on either side are at most
+  // this far apart. It never extends `grace`.
+  max_dropout: Duration = 50ms,
 }
 
 // Names a setting that's out of range.
@@ -65,6 +69,7 @@ pub fn Settings.check(self) fails BadSetting {
   check_that(is_length(@max_panel_step), "max_panel_step")
   check_that(0.0 <= @min_confidence <= 1.0, "min_confidence")
   check_that(@grace > 0s, "grace")
+  check_that(@max_dropout >= 0s, "max_dropout")
 }
 
 fn check_that(is_in_range: Bool, name: Str) fails BadSetting {
@@ -84,4 +89,5 @@ pub spec fn Settings.is_sound(self) -> Bool {
     and 0.0 < @max_panel_step < infinity
     and 0.0 <= @min_confidence <= 1.0
     and @grace > 0s
+    and @max_dropout >= 0s
 }

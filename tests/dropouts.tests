@@ -1,6 +1,6 @@
 // The tracker drops a few samples just as a click begins or ends. Heights and gaps here are in mm.
 
-import thinair { Button, Event, Panel, Settings, Target }
+import thinair { BadSetting, Button, Event, Panel, Pointer, Settings, Target }
 import vectors { vec2, vec3 }
 import ./rig { Rig, next, page }
 
@@ -58,4 +58,15 @@ test "a dropout doesn't extend the grace period" {
   rig.hide(lost)
   rig.poke_ok([-20.0, 30.0])
   expect rig.drain() == expected
+}
+
+test "the length of a dropout is a setting, which can be 0 but no less" {
+  (max_dropout, lost) = each((0ms, 0ms), (100ms, 90ms))
+  (extra, expected) = each((0ms, click(ok)), (10ms, List<Event>()))
+  var rig = Rig([menu()], Settings { max_dropout })
+  rig.poke_ok([30.0, 10.0])
+  rig.hide(lost + extra)
+  rig.poke_ok([-20.0, 30.0])
+  expect rig.drain() == expected
+  expect Pointer.new(Settings { max_dropout: -1us }) fails BadSetting { name: "max_dropout" }
 }

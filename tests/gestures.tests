@@ -81,10 +81,10 @@ test "a poke at any slant up to 55 degrees activates the button that it lands on
   expect walk.rig.drain() == [:activated(target)]
 }
 
-// Drops any number of samples that leaves the ones on either side at most 50 ms apart, and within
+// Drops any number of samples that leaves the ones on either side within `max_dropout`, and within
 // the grace period.
 fn Walk.drop_samples(edit self) {
-  for _ in 0..@rng.below(min(50ms, @settings.grace) / 10ms) { @show(none) }
+  for _ in 0..@rng.below(min(@settings.max_dropout, @settings.grace) / 10ms) { @show(none) }
 }
 
 test "dropouts anywhere on the way in change nothing about a poke or a pinch" (seed: u32) {

@@ -160,7 +160,8 @@ fn Referee.watch(edit self, room: Room, hand: Hand, now: Duration, events: [Even
     expect if is_late { @ledger == Ledger {} } else { events.is_empty() }
     @ahead.retain((id, _) => not room.missing.has(id))
   } else {
-    @watch_hold(room, hand, is_watched, events, view)
+    is_dropout = not is_late and now - @last_seen <= @settings.max_dropout
+    @watch_hold(room, hand, is_watched or is_dropout, events, view)
     @last_seen = now
   }
 
@@ -172,7 +173,7 @@ fn Referee.watch_hold(
   edit self,
   room: Room,
   hand: Hand,
-  is_watched: Bool,
+  can_start: Bool,
   events: [Event],
   view: View,
 ) {
@@ -185,7 +186,7 @@ fn Referee.watch_hold(
   pressed = events.filter_map(event => if event is :pressed(target) { some(target) } else { none })
   taken = pressed.first() else view.push?.target
   if taken is some(target) and @held != target {
-    expect is_watched and @held is none
+    expect can_start and @held is none
     @is_pinch = landing is none
     if landing is some(spot) {
       expect spot.target() == target

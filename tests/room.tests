@@ -42,6 +42,7 @@ pub fn random_settings(edit rng: Rng) -> Settings {
     max_panel_step: between(0.04, 0.2, edit rng),
     min_confidence: between(0.1, 0.9, edit rng),
     grace: 10ms * (3 + rng.below(30)),
+    max_dropout: 10ms * (1 + rng.below(10)),
   }
 }
 

@@ -37,9 +37,10 @@ fn referee_session(seed: u32) -> (Int, Int) {
   var tip = vec3(0.05, 0.0, 0.2), gap = 0.06, unseen_samples = 0, pokes = 0, pinches = 0
 
   // The keys whose fronts the finger was seen to enter, and hasn't yet come clear of or pressed.
-  var entered = Set<Target>(), is_pinch = false, is_hidden = false
+  var entered = Set<Target>(), is_pinch = false, is_hidden = false, last_tip = tip, last_gap = gap
   for sample in 0..1500 {
-    (last_tip, last_gap, was_seen) = (tip, gap, unseen_samples == 0)
+    (was_seen, was_seen_lately) = (unseen_samples == 0, unseen_samples <= 4)
+    if was_seen { (last_tip, last_gap) = (tip, gap) }
     tip = wander(tip, if sample % 300 < 200 { 0.0 } else { 1.0 }, edit rng)
     if rng.below(3) == 0 { gap = [0.005, 0.02, 0.06][rng.below(3)] }
     if rng.below(if is_hidden { 10 } else { 60 }) == 0 { is_hidden = not is_hidden }
@@ -51,12 +52,12 @@ fn referee_session(seed: u32) -> (Int, Int) {
     hand = Hand { ..hand_at(tip.x, tip.y, tip.z), thumb_tip: tip - vec3(0.0, gap, 0.0) }
     rig.show(Hand { ..hand, confidence: if is_hidden { 0.2 } else { 0.9 } })
     unseen_samples = if is_hidden { unseen_samples + 1 } else { 0 }
-    is_watched = was_seen and not is_hidden
+    (is_watched, can_start) = (was_seen and not is_hidden, was_seen_lately and not is_hidden)
     for panel in panels() {
       for button in panel.buttons {
         center = panel.center + Vec3.of(button.center, 0.0)
         target = Target { panel: panel.id, button: button.id }
-        if is_watched and enters(last_tip, tip, center) { entered.add(target) }
+        if can_start and enters(last_tip, tip, center) { entered.add(target) }
         if not is_hidden and tip.z > center.z + 0.005 { _ = entered.swap_remove(target) }
       }
     }
@@ -67,7 +68,7 @@ fn referee_session(seed: u32) -> (Int, Int) {
         is_pinch =
           gap == 0.005 and rig.pointer.view.mode == :far and tip.z > rig.button_center(target).z
         if is_pinch {
-          expect is_watched and last_gap > gap
+          expect can_start and last_gap > gap
         } else {
           expect entered.has(target) and tip.z <= rig.button_center(target).z - 0.008 + 1e-9
           _ = entered.swap_remove(target)
