@@ -1,0 +1,69 @@
+// Panels that lie in one plane, or hide each other.
+
+import thinair { Button, Event, Hand, Panel, Target, Vec2, Vec3 }
+import vectors { vec2, vec3 }
+import ./rig { Rig, hand_at, hand_toward }
+import ./room { Board }
+
+// A square board that's covered by one button.
+fn tile(id: Str, center: Vec3, angles: Vec3, width: F64) -> Board {
+  size = vec2(width, width)
+  buttons: List<Button> = [Button { id: "all", center: vec2(0.0, 0.0), size }]
+  Board { id, center, angles, size, buttons, scrolling: :off }
+}
+
+// It faces (0.3, 0.1, 1).
+fn wall() -> Board {
+  tile("wall", vec3(0.0, 0.0, -2.0), vec3(-(0.1 / 1.09.sqrt()).atan(), 0.3.atan(), 0.0), 1.0)
+}
+
+fn Board.popup(self, lift: F64) -> Board {
+  tile("popup", @to_world(vec3(0.1, 0.05, lift)), @angles, 0.4)
+}
+
+// The same place, seen from the other side.
+fn Board.reverse(self, id: Str) -> Board {
+  angles = vec3(-@angles.x, @angles.y + 180.0.to_radians(), -@angles.z)
+  Board { ..self, id, angles }
+}
+
+type Use = poke | pinch
+
+// Hovers over a spot on a board and clicks it, and then takes the hand away. One of the poke's
+// samples is right on the surface, where rounding can put it on either side.
+fn Rig.click(edit self, board: Board, spot: Vec2, use: Use) -> List<Event> {
+  if use == :poke {
+    for z in [0.05, 0.03, 0.01, 0.0, -0.01, -0.02, 0.02] {
+      @show(board.place(hand_at(spot.x, spot.y, z)))
+    }
+  } else {
+    for gap in [0.06, 0.06, 0.04, 0.01, 0.06] {
+      @show(board.place(hand_toward(vec3(0.3, -0.2, 2.0), Vec3.of(spot, 0.0), gap)))
+    }
+  }
+
+  @drain_all() + @pointer.reset()
+}
+
+fn clicked(panel: Str, button: Str = "all") -> List<Event> {
+  target = Target { panel, button }
+  [:hover_started(target), :pressed(target), :activated(target), :hover_ended(target)]
+}
+
+fn spots() -> List<Vec2> {
+  List.filled_by(25, i => vec2(0.1, 0.05) + vec2(F64(i % 5 - 2), F64(i / 5 - 2)) * 0.097)
+}
+
+test "a popup that's laid flat on a turned panel is on top, unless it's 1 mm behind" {
+  (lift, top) = each((0.0, "popup"), (-0.001, "wall"))
+  use = each(Use.all)
+  var rig = Rig([wall().panel(), wall().popup(lift).panel()])
+  for spot in spots() { expect rig.click(wall(), spot, use) == clicked(top) }
+}
+
+test "each side of a two-sided sign works, whichever was added first" {
+  sides = [wall(), wall().reverse("back")]
+  (side, use) = (sides[each(0, 1)], each(Use.all))
+  var rig = Rig(each(sides, [sides[1], sides[0]]).map(board => board.panel()))
+  for spot in spots() { expect rig.click(side, spot, use) == clicked(side.id) }
+}
