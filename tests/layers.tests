@@ -1,9 +1,11 @@
 // Panels that lie in one plane, or hide each other.
 
+import math { pi }
+import random
 import thinair { Button, Event, Hand, Panel, Target, Vec2, Vec3 }
 import vectors { vec2, vec3 }
 import ./rig { Rig, hand_at, hand_toward }
-import ./room { Board }
+import ./room { Board, between, jitter, spot_in }
 
 // A square board that's covered by one button.
 fn tile(id: Str, center: Vec3, angles: Vec3, width: F64) -> Board {
@@ -66,4 +68,25 @@ test "each side of a two-sided sign works, whichever was added first" {
   (side, use) = (sides[each(0, 1)], each(Use.all))
   var rig = Rig(each(sides, [sides[1], sides[0]]).map(board => board.panel()))
   for spot in spots() { expect rig.click(side, spot, use) == clicked(side.id) }
+}
+
+test "of any panels in one plane, the last one added that faces me is on top" (seed: u32) {
+  var rng = random.new(seed), rig = Rig([]), fronts = List<Board>()
+  plane = tile("plane", jitter(30.0, edit rng), jitter(pi, edit rng), 1.0)
+  for id in ["a", "b", "c", "d", "e"] {
+    center = plane.to_world(Vec3.of(spot_in(vec2(0.4, 0.4), edit rng), 0.0))
+    angles = Vec3.of(plane.angles.xy(), between(-pi, pi, edit rng))
+    board = tile(id, center, angles, between(0.2, 0.8, edit rng))
+    is_front = rng.below(3) > 0
+    rig.scene.put(if is_front { board.panel() } else { board.reverse(id).panel() })
+    if is_front { fronts.push(board) }
+  }
+
+  for _ in 0..10 {
+    spot = spot_in(vec2(0.6, 0.6), edit rng)
+    position = plane.to_world(Vec3.of(spot, 0.0))
+    top = fronts.last_where(board => board.covers(board.to_local(position).xy()))
+    expected: List<Event> = if top is some(board) { clicked(board.id) } else { [] }
+    for use in Use.all { expect rig.click(plane, spot, use) == expected }
+  }
 }
