@@ -3,7 +3,6 @@
 ## Open questions
 - **When is a press complete?** The spec lets a press be canceled, so here a button is activated when it's let go, and not when it reaches the bottom.
 - **What's an approach from the front, for a finger that came through from behind?** Here it isn't one while the shoulder is behind the panel and the finger points out through its front. Any other fingertip that gets 5 mm in front can press, such as one that I raise through a desk panel and lower again. The stricter rule would be to wait until it's far, at the cost of ignoring a quick second try.
-- **Should panels in one plane have a fixed order?** Here only an exact tie goes to the later one. If they're turned, and overlap or are back to back, rounding usually picks a different one from sample to sample. And of two that are exactly back to back, only the later can be pointed at, though both can be poked. Setting them a millimeter apart avoids both. The alternative is a tolerance, within which a front beats a back and then the later wins.
 - **Should a pinch's slide be measured as an angle?** Here it's measured on the panel, so it varies with the slant. At 70 degrees, a drag across takes 4.3 degrees and not 1.5, and opening the fingers by 3 cm excuses only 3.7 up the slope and not 5. At 80 those are 8.5 and 2.9.
 - **Should a wide panel's edge count toward a jump?** Here only its center and its angle do. So a panel 2 m wide that snaps round by 27 degrees can press a button across a finger 30 cm away. Counting the edge would make large panels that follow the head jump more often.
 
@@ -37,10 +36,10 @@ The numbers are the default settings.
 - Fingers that rest for over 100 ms as they close take a new aim. If they take over 2 s to close, only the last 2 s of shift is undone, and at most the last 4,000 samples.
 - Until a pinch slides, its cursor and ray stay on the spot where it landed.
 - My fingers are parting while their gap is over 2 mm wider than at its narrowest in the last 100 ms, or than at the last sample. README.md says what a drag does meanwhile. A turn of the ray that's excused as they finish closing isn't part of a drag.
-- The back of a panel blocks a ray.
+- The back of a panel blocks a ray, unless there's a front in its plane at that spot.
 
 **Panels and hands**
-- Where buttons overlap, the later one is on top. Of two panels in exactly the same place, it's the one added later, and replacing or moving a panel doesn't change that order. A button is cut off at its panel's edge.
+- Where buttons overlap, the later one is on top. Replacing or moving a panel doesn't change its order among panels in one plane, which README.md gives. A button is cut off at its panel's edge.
 - Movement is measured against each panel, so one that's carried can be poked, and one that glides onto a still finger is pressed. A panel that moves 10 cm or turns 30 degrees between updates counts as removed and added again. Panels are followed through a brief loss too, as long as updates keep coming, so their steps don't add up to a jump.
 - A change to a button's travel or to a panel's scrolling applies from the next tracked sample, even in the middle of a press. If scrolling is turned off during a scroll, the content stays put until the hand lets go.
 - If a panel or a button goes, its press is canceled at the next tracked sample, even if it's back by then, and the rest of that poke presses nothing behind it.

@@ -3,7 +3,7 @@
 import ./hand { Hand }
 import ./scene { Cursor, Scene, cursor_on }
 import ./settings { Settings }
-import ./surface { Surface, Vec3 }
+import ./surface { Surface, Vec2, Vec3 }
 
 // Where a panel was at the last update, and where the fingertip was last seen in its coordinates.
 type Approach { surface: Surface, tip: Vec3 }
@@ -67,7 +67,9 @@ pub fn Approaches.advance(edit self, scene: Scene, hand: Hand, settings: Setting
       fraction = from.z / (from.z - now.z)
       at = from.mix(now, fraction)
       is_first = first is not some(other) or fraction <= other.fraction
-      if is_first and placed.surface.contains(at.xy()) {
+      if is_first
+          and placed.surface.contains(at.xy())
+          and not @gives_way(id, at.xy(), scene, settings) {
         first = Landing { panel: id, at, fraction }
       }
     }
@@ -92,7 +94,7 @@ pub fn Approaches.ride_along(edit self, scene: Scene, settings: Settings) {
 }
 
 // Returns the spot under the fingertip on the nearest panel within `range` that it could land on.
-pub fn Approaches.cursor(self, range: F64) -> Cursor? {
+pub fn Approaches.cursor(self, scene: Scene, range: F64) -> Cursor? {
   var nearest: Cursor? = none
   for id, approach in @by_panel {
     tip = approach.tip
@@ -101,7 +103,19 @@ pub fn Approaches.cursor(self, range: F64) -> Cursor? {
     }
   }
 
-  nearest
+  found = try nearest
+  id = scene.top_at(found.panel, found.point)
+  top = try @by_panel.get(id)
+  cursor_on(id, top.surface, top.tip.xy(), top.tip.z)
+}
+
+// Whether a point of a panel is under another in its plane, which the fingertip will land on
+// instead. Rounding may leave that one to be crossed in the next step.
+fn Approaches.gives_way(self, panel: Str, point: Vec2, scene: Scene, settings: Settings) -> Bool {
+  top = scene.top_at(panel, point)
+  top != panel
+    and scene.panels.get(top) is some(placed)
+    and @last_tip(top, placed.surface, settings) is not none
 }
 
 fn Approaches.last_tip(self, id: Str, surface: Surface, settings: Settings) -> Vec3? {
@@ -122,7 +136,8 @@ pub spec fn is_in_front(hand: Hand, panel: Text, scene: Scene) -> Bool {
     and not (shoulder < 0.0 and knuckle < tip)
 }
 
-// Where a straight step to `tip` goes in through a panel's front, between its edges.
+// Where a straight step to `tip` goes in through a panel's front, between its edges, and doesn't
+// give way to one that lies on top.
 pub spec fn Approaches.crossing(
   self,
   panel: Text,
@@ -136,7 +151,8 @@ pub spec fn Approaches.crossing(
   fraction = last.tip.z / (last.tip.z - to.z)
   at = last.tip.mix(to, fraction)
   is_steady = not surface.has_jumped_from(last.surface, settings.max_panel_step)
-  if is_steady and to.z <= 0.0 and surface.contains(at.xy()) {
+  is_on_top = not @gives_way(panel, at.xy(), scene, settings)
+  if is_steady and to.z <= 0.0 and surface.contains(at.xy()) and is_on_top {
     Landing { panel, at, fraction }
   } else {
     none

@@ -501,7 +501,7 @@ fn Pointer.free_view(self, hand: Hand, scene: Scene) -> View {
   var view = View { tracking: :tracked, fingertip: hand.index_tip }
   if @is_near(hand, scene) {
     view.mode = :near
-    view.cursor = @approaches.cursor(@settings.far_distance)
+    view.cursor = @approaches.cursor(scene, @settings.far_distance)
   } else if hand.ray() is some(ray) {
     view.ray = ray
     view.cursor = ray.cast(scene)

@@ -113,6 +113,17 @@ internal fn Scene.has_panel_within(self, distance: F64, point: Vec3) -> Bool {
   @panels.any((_, placed) => placed.surface.distance_to(point) <= distance)
 }
 
+// Returns the panel that's on top at a point of this one. Of fronts in one plane, that's the last.
+internal fn Scene.top_at(self, panel: Str, point: Vec2) -> Str {
+  under = @panels.get(panel) else return panel
+  var top = panel
+  for id, placed in @panels {
+    if placed.surface.overlaps_at(under.surface, point) or id == panel { top = id }
+  }
+
+  top
+}
+
 internal fn Scene.target_under(self, cursor: Cursor) -> Target? {
   button = try (try @panels.get(cursor.panel)).button_at(cursor.point)
   Target { panel: cursor.panel, button: button.id }
@@ -206,6 +217,13 @@ spec fn Scene.order(self) -> [Text] { @panels.entry_list().map(entry => entry.ke
 // How far a point is in front of a panel's plane, or none if there's no such panel.
 internal spec fn Scene.height_over(self, panel: Text, point: Vec3) -> F64? {
   (try @panels.get(panel)).surface.to_local(point).z
+}
+
+internal spec fn Scene.are_in_one_plane(self, a: Text, b: Text) -> Bool {
+  a == b
+    or (@surface_of(a) is some(one)
+      and @surface_of(b) is some(other)
+      and one.shares_plane_with(other))
 }
 
 internal spec fn Scene.surface_of(self, panel: Text) -> Surface? { @panels.get(panel)?.surface }

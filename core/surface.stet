@@ -13,6 +13,9 @@ pub type Vec3 = vectors.Vec3<F64>
 // squares add up to 4 (1 - cos angle). This is that sum for 30 degrees.
 const max_turn = 0.5359
 
+// A surface lies in a plane if none of it is farther from that than this.
+const plane_tolerance = 0.00005
+
 pub type Surface { center: Vec3, right: Vec3, up: Vec3, normal: Vec3, pub readonly size: Vec2 }
 
 // Where a ray meets a surface's plane, which may be past its edge.
@@ -65,6 +68,23 @@ pub fn Surface.intersect(self, origin: Vec3, direction: Vec3) -> Hit? {
   meeting = origin + direction * distance
   if not (distance > 0.0 and is_position(meeting)) { return none }
   Hit { point: @to_local(meeting).xy(), distance, is_front: height > 0.0 }
+}
+
+// Whether two surfaces are in one plane but for rounding, whichever ways they face.
+pub fn Surface.shares_plane_with(self, other: Surface) -> Bool {
+  @lies_in_plane_of(other) or other.lies_in_plane_of(self)
+}
+
+fn Surface.lies_in_plane_of(self, other: Surface) -> Bool {
+  rise = @right.dot(other.normal).abs() * @size.x + @up.dot(other.normal).abs() * @size.y
+  other.to_local(@center).z.abs() + rise / 2.0 <= plane_tolerance
+}
+
+// Whether the surface is in another's plane, faces the same way, and holds a point of that one.
+pub fn Surface.overlaps_at(self, other: Surface, point: Vec2) -> Bool {
+  @contains(@to_local(other.to_world(point)).xy())
+    and @normal.dot(other.normal) > 0.0
+    and @shares_plane_with(other)
 }
 
 // Whether the surface moved or turned too much, since the last sample, to have traveled there.

@@ -93,10 +93,9 @@ test "the far distance can't be less than the near one" {
   expect Pointer.new(Settings { near_distance: 0.0 }) fails BadSetting { name: "near_distance" }
 }
 
-test "of two panels that are back to back in one place, only the later can be pointed at" {
+test "of two panels that are back to back in one place, the front is pointed at" {
   back = Panel { ..keypad("back"), facing: vec3(0.0, 0.0, -1.0) }
-  is_later = each(true, false)
-  var rig = Rig(if is_later { [back, keypad()] } else { [keypad(), back] })
+  var rig = Rig(each([back, keypad()], [keypad(), back]))
   rig.tip(0.05, 0.0, 2.0)
-  expect rig.pointer.view.hovered == if is_later { some(right) } else { none }
+  expect rig.pointer.view.hovered == right
 }

@@ -56,8 +56,8 @@ fn spots() -> List<Vec2> {
   List.filled_by(25, i => vec2(0.1, 0.05) + vec2(F64(i % 5 - 2), F64(i / 5 - 2)) * 0.097)
 }
 
-test "a popup that's laid flat on a turned panel is on top, unless it's 1 mm behind" {
-  (lift, top) = each((0.0, "popup"), (-0.001, "wall"))
+test "a popup that's laid flat on a turned panel is on top, unless it's over 0.05 mm behind" {
+  (lift, top) = each((0.0, "popup"), (-0.000049, "popup"), (-0.000051, "wall"), (-0.001, "wall"))
   use = each(Use.all)
   var rig = Rig([wall().panel(), wall().popup(lift).panel()])
   for spot in spots() { expect rig.click(wall(), spot, use) == clicked(top) }
@@ -89,4 +89,12 @@ test "of any panels in one plane, the last one added that faces me is on top" (s
     expected: List<Event> = if top is some(board) { clicked(board.id) } else { [] }
     for use in Use.all { expect rig.click(plane, spot, use) == expected }
   }
+}
+
+test "a popup that leans out of a panel's plane is only on top where it's in front" {
+  var popup = wall().popup(0.0)
+  popup.angles.y += 0.001
+  (x, top) = each((0.09, "popup"), (0.11, "wall"))
+  var rig = Rig([wall().panel(), popup.panel()])
+  expect rig.click(wall(), vec2(x, 0.05), each(Use.all)) == clicked(top)
 }
