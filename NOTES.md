@@ -4,7 +4,6 @@
 - **When is a press complete?** The spec lets a press be canceled, so here a button is activated when it's let go, and not when it reaches the bottom.
 - **What's an approach from the front, for a finger that came through from behind?** Here it isn't one while the shoulder is behind the panel and the finger points out through its front. Any other fingertip that gets 5 mm in front can press, such as one that I raise through a desk panel and lower again. The stricter rule would be to wait until it's far, at the cost of ignoring a quick second try.
 - **Should a pinch's slide be measured as an angle?** Here it's measured on the panel, so it varies with the slant. At 70 degrees, a drag across takes 4.3 degrees and not 1.5, and opening the fingers by 3 cm excuses only 3.7 up the slope and not 5. At 80 those are 8.5 and 2.9.
-- **Should a wide panel's edge count toward a jump?** Here only its center and its angle do. So a panel 2 m wide that snaps round by 27 degrees can press a button across a finger 30 cm away. Counting the edge would make large panels that follow the head jump more often.
 
 ## Rules that must always hold
 1. My finger only presses a button if it came from the front, however fast it went through.
@@ -40,7 +39,7 @@ The numbers are the default settings.
 
 **Panels and hands**
 - Where buttons overlap, the later one is on top. Replacing or moving a panel doesn't change its order among panels in one plane, which README.md gives. A button is cut off at its panel's edge.
-- Movement is measured against each panel, so one that's carried can be poked, and one that glides onto a still finger is pressed. A panel that moves 10 cm or turns 30 degrees between updates counts as removed and added again. Panels are followed through a brief loss too, as long as updates keep coming, so their steps don't add up to a jump.
+- Movement is measured against each panel, so one that's carried can be poked, and one that glides onto a still finger is pressed. A panel that moves 10 cm or turns 30 degrees between updates counts as removed and added again. For a finger that's approaching or poking, so does one whose spot under the fingertip moves 10 cm. That's the nearest spot if the fingertip is past the edge, and the last one that it was seen over during a loss. Panels are followed through a brief loss too, as long as updates keep coming, so their steps don't add up to a jump.
 - A change to a button's travel or to a panel's scrolling applies from the next tracked sample, even in the middle of a press. If scrolling is turned off during a scroll, the content stays put until the hand lets go.
 - If a panel or a button goes, its press is canceled at the next tracked sample, even if it's back by then, and the rest of that poke presses nothing behind it.
 - A sample counts as lost if its confidence is under 0.5 or NaN, or if any of its positions isn't finite. More than 200 ms between tracked samples is a loss too, even with no updates between them.

@@ -69,7 +69,7 @@ These hold for every call of `update` that returns, with any hand, scene and set
 - (6) A corrected pinch only takes the button that was recorded for the sample from which the fingers set off.
 - (2) A poke or a pinch never moves on to another button. It can only activate the one that it was pressing, and that ends it. A poke only presses at the bottom of the button's own travel, and only activates once the fingertip is clear in front. A pinch only activates once the fingers are open.
 - (3) Nothing is activated unless both this sample and the last were tracked, within the grace period of each other. Within the grace period, an untracked sample causes no events and keeps the press. The first update after the grace period cancels it.
-- A press isn't activated once any update's scene has lacked its button, or had its panel jump, whether or not the hand was tracked then.
+- A press isn't activated once any update's scene has lacked its button, or had its panel jump, whether or not the hand was tracked then. For a poke, a jump is measured at the spot that the fingertip was last seen over, too.
 - (4) Once a poke or a pinch has reported any scrolling, it activates nothing, in that update or later.
 - (5) For each button, `pressed` events equal `activated` and `canceled` ones together, apart from a press that's still held. Scrolls start and end in pairs in the same way. That goes for `reset` too.
 - (7) After a tracked sample, only the hand's own button is sunk, and by no more than its travel in that scene. While a poke lasts and its panel hasn't gone or jumped, the fingertip is drawn no deeper than the panel's face, or than the bottom of the button if it's over the one that it's pushing. During a brief loss the view stays as it was, even if the scene changes.

@@ -68,7 +68,7 @@ pub fn Approaches.advance(edit self, scene: Scene, hand: Hand, settings: Setting
       at = from.mix(now, fraction)
       is_first = first is not some(other) or fraction <= other.fraction
       if is_first
-          and placed.surface.contains(at.xy())
+          and @can_land(id, placed.surface, at.xy(), settings)
           and not @gives_way(id, at.xy(), scene, settings) {
         first = Landing { panel: id, at, fraction }
       }
@@ -109,6 +109,14 @@ pub fn Approaches.cursor(self, scene: Scene, range: F64) -> Cursor? {
   cursor_on(id, top.surface, top.tip.xy(), top.tip.z)
 }
 
+// The fingertip may have come from over another spot, so the one where it lands mustn't have jumped
+// either.
+fn Approaches.can_land(self, id: Str, surface: Surface, point: Vec2, settings: Settings) -> Bool {
+  surface.contains(point)
+    and @by_panel.get(id) is some(last)
+    and not surface.has_jumped_from(last.surface, point, settings.max_panel_step)
+}
+
 // Whether a point of a panel is under another in its plane, which the fingertip will land on
 // instead. Rounding may leave that one to be crossed in the next step.
 fn Approaches.gives_way(self, panel: Str, point: Vec2, scene: Scene, settings: Settings) -> Bool {
@@ -120,7 +128,11 @@ fn Approaches.gives_way(self, panel: Str, point: Vec2, scene: Scene, settings: S
 
 fn Approaches.last_tip(self, id: Str, surface: Surface, settings: Settings) -> Vec3? {
   last = try @by_panel.get(id)
-  if surface.has_jumped_from(last.surface, settings.max_panel_step) { none } else { last.tip }
+  if surface.has_jumped_from(last.surface, last.tip.xy(), settings.max_panel_step) {
+    none
+  } else {
+    last.tip
+  }
 }
 
 // The claims about landing are written in these terms.
@@ -150,7 +162,8 @@ pub spec fn Approaches.crossing(
   to = surface.to_local(tip)
   fraction = last.tip.z / (last.tip.z - to.z)
   at = last.tip.mix(to, fraction)
-  is_steady = not surface.has_jumped_from(last.surface, settings.max_panel_step)
+  is_steady = not surface.has_jumped_from(last.surface, last.tip.xy(), settings.max_panel_step)
+    and not surface.has_jumped_from(last.surface, at.xy(), settings.max_panel_step)
   is_on_top = not @gives_way(panel, at.xy(), scene, settings)
   if is_steady and to.z <= 0.0 and surface.contains(at.xy()) and is_on_top {
     Landing { panel, at, fraction }
@@ -213,7 +226,7 @@ pub spec fn Approaches.is_carried_from(
   every id: Text {
     if before.by_panel.get(id) is some(last)
         and scene.surface_of(id) is some(surface)
-        and not surface.has_jumped_from(last.surface, settings.max_panel_step) {
+        and not surface.has_jumped_from(last.surface, last.tip.xy(), settings.max_panel_step) {
       identical(@by_panel.get(id), some(Approach { surface, tip: last.tip }))
     } else {
       not @is_approaching(id)
@@ -232,7 +245,7 @@ spec fn Approaches.next(
   surface = try scene.surface_of(panel)
   to = surface.to_local(hand.index_tip)
   goes_on = @by_panel.get(panel) is some(last)
-    and not surface.has_jumped_from(last.surface, settings.max_panel_step)
+    and not surface.has_jumped_from(last.surface, last.tip.xy(), settings.max_panel_step)
 
   if is_in_front(hand, panel, scene) and (goes_on or to.z > settings.clearance) {
     Approach { surface, tip: to }

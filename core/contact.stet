@@ -20,6 +20,10 @@ pub type Contact {
   scrolled_to: Vec2,  // How far along the stroke the caller has been told to scroll.
   missed: Missed = :nothing,
 
+  // The spot that a poking fingertip was last seen over, where a jump of the panel is measured. A
+  // pinch leaves it at the center.
+  pub spot: Vec2 = Vec2.zero(),
+
   // If the panel goes, the contact carries on against the place where it was. That keeps the rest
   // of the same poke from pressing whatever was behind it.
   pub readonly is_detached: Bool = false,
@@ -92,7 +96,7 @@ pub fn Contact.refresh(edit self, scene: Scene, settings: Settings, edit events:
   found = scene.panels.get(@panel)
   if missed is not :panel
       and found is some(placed)
-      and not placed.surface.has_jumped_from(@surface, settings.max_panel_step) {
+      and not placed.surface.has_jumped_from(@surface, @spot, settings.max_panel_step) {
     @surface = placed.surface
     @scrolling = placed.panel.scrolling
     target = @gesture.target() else return
@@ -117,7 +121,7 @@ pub fn Contact.ride_along(edit self, scene: Scene, settings: Settings) {
 
   if @is_detached or @missed is :panel { return }
   if scene.panels.get(@panel) is some(placed)
-      and not placed.surface.has_jumped_from(@surface, settings.max_panel_step) {
+      and not placed.surface.has_jumped_from(@surface, @spot, settings.max_panel_step) {
     @surface = placed.surface
     target = @gesture.target() else return
     if placed.button(target.button) is none { @missed = :button }
@@ -255,6 +259,7 @@ spec fn Contact.keeps_shapes_of(self, before: Contact) -> Bool {
     and @scrolling == before.scrolling
     and @is_detached == before.is_detached
     and @missed == before.missed
+    and identical(@spot, before.spot)
     and (@button is none or identical(@button, before.button))
 }
 
@@ -269,7 +274,7 @@ pub spec fn Contact.has_lost_button(self, scene: Scene, settings: Settings) -> B
   surface = scene.surface_of(target.panel) else return true
   @has_missed_removal()
     or scene.button_of(target) is none
-    or surface.has_jumped_from(@surface, settings.max_panel_step)
+    or surface.has_jumped_from(@surface, @spot, settings.max_panel_step)
 }
 
 // Whether a contact has followed its panel, and noted a removal just if it has lost its button.
@@ -292,7 +297,7 @@ pub spec fn Contact.rests_on(self, target: Target, scene: Scene, settings: Setti
     and not @has_missed_removal()
     and @stroke.slop >= 0.0
     and scene.panels.get(target.panel) is some(placed)
-    and not placed.surface.has_jumped_from(@surface, settings.max_panel_step)
+    and not placed.surface.has_jumped_from(@surface, @spot, settings.max_panel_step)
     and placed.surface.contains(@stroke.point, @stroke.slop)
     and placed.button(target.button) is some(button)
     and button.contains(@stroke.point, @stroke.slop)
@@ -322,6 +327,7 @@ pub proof fn rests_where_it_lands(
 
   claim Contact.new(placed, stroke).rests_on(target, scene, settings)
 
+  never_jumps_from_itself(placed.surface, Vec2.zero(), settings.max_panel_step)
   floats.has_not_moved(stroke.start, stroke.slop)
   floats.margin_keeps_within(placed.surface.size, stroke.start, stroke.slop)
   if placed.button_at(stroke.start) is some(top) {
@@ -339,6 +345,6 @@ pub proof fn rests_if_settled(contact: Contact, scene: Scene, settings: Settings
   }
 
   if settings.is_sound() {
-    never_jumps_from_itself(contact.surface, settings.max_panel_step)
+    never_jumps_from_itself(contact.surface, contact.spot, settings.max_panel_step)
   }
 }

@@ -222,6 +222,11 @@ pub fn Pointer.update(edit self, now: Duration, hand: Hand?, scene: Scene) -> Li
     }
   }
 
+  // For a poke, the next jump is measured at the spot that the fingertip is over.
+  claim if succeeds and is_trusted and hand is some(given) and @hold is :poke(poke) {
+    poke.is_at(given.index_tip, scene)
+  }
+
   // No button sinks past its travel, and the fingertip isn't drawn through the panel that it's on.
   claim if succeeds and is_trusted and hand is some(given) {
     @sinks_within_travel(scene) and @holds_fingertip(given.index_tip, scene)
@@ -359,6 +364,7 @@ fn Pointer.follow(edit self, now: Duration, hand: Hand, scene: Scene, edit event
       or (before.grip.is_open and not (hand.gap() <= @settings.pinch_close))
   }
 
+  claim if @hold is :poke(poke) { poke.is_at(hand.index_tip, scene) }
   claim @view.tracking is :tracked
   claim @sinks_within_travel(scene) and @holds_fingertip(hand.index_tip, scene)
 

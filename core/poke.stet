@@ -81,6 +81,7 @@ pub fn Poke.follow(
     next
   }
 
+  @contact.spot = @tip.xy()
   prove if is_good { @contact.stroke.excuses(@tip.xy(), @tip.z * max_slant) }
   @contact.slide(@tip.xy(), @tip.z * max_slant, :follow, edit events)
   prove if is_good {
@@ -134,7 +135,9 @@ pub fn Poke.cursor(self) -> Cursor? {
 
 // Whether the poke has caught up with a fingertip and a scene.
 pub spec fn Poke.is_at(self, tip: Vec3, scene: Scene) -> Bool {
-  @contact.is_up_to_date(scene) and identical(@tip, @contact.surface.to_local(tip))
+  @contact.is_up_to_date(scene)
+    and identical(@tip, @contact.surface.to_local(tip))
+    and identical(@contact.spot, @tip.xy())
 }
 
 // Whether a fingertip is far enough in front of the poke's panel to have let go.

@@ -33,6 +33,7 @@ pub data Settings {
 
   // A panel that moves farther than this between two samples counts as removed and added again,
   // so that it can't press itself by jumping across a finger. So does one that turns 30 degrees.
+  // It's measured at the center, and for a poke also at the spot that the fingertip is over.
   max_panel_step: F64 = 0.1,
 
   // A sample with less confidence than this counts as a lost hand.

@@ -87,20 +87,25 @@ pub fn Surface.overlaps_at(self, other: Surface, point: Vec2) -> Bool {
     and @shares_plane_with(other)
 }
 
-// Whether the surface moved or turned too much, since the last sample, to have traveled there.
-pub fn Surface.has_jumped_from(self, before: Surface, max_step: F64) -> Bool {
+// Whether the surface moved or turned too much, since the last update, to have traveled there. A
+// turn can move the spot under a fingertip much farther than the center, so that counts too.
+pub fn Surface.has_jumped_from(self, before: Surface, spot: Vec2, max_step: F64) -> Bool {
   turn = (@right - before.right).length_squared()
     + (@up - before.up).length_squared()
     + (@normal - before.normal).length_squared()
 
-  (@center - before.center).length() > max_step or turn > max_turn
+  point = @nearest(spot)
+  (@center - before.center).length() > max_step
+    or turn > max_turn
+    or (@to_world(point) - before.to_world(point)).length() > max_step
 }
 
-pub proof fn never_jumps_from_itself(surface: Surface, max_step: F64) {
+pub proof fn never_jumps_from_itself(surface: Surface, spot: Vec2, max_step: F64) {
   require max_step >= 0.0
 
-  claim not surface.has_jumped_from(surface, max_step)
+  claim not surface.has_jumped_from(surface, spot, max_step)
 
   floats.has_not_moved_in_space(surface.center, max_step)
+  floats.has_not_moved_in_space(surface.to_world(surface.nearest(spot)), max_step)
   floats.has_not_turned(surface.right, surface.up, surface.normal, max_turn)
 }

@@ -95,7 +95,9 @@ proof fn lands_well(poke: QuickPoke, target: Target, pointer: Pointer) {
   claim pointer.first_effort(target, poke.inside, poke.scene) is some(:down)
 
   if poke.scene.surface_of(target.panel) is some(surface) {
-    never_jumps_from_itself(surface, poke.settings.max_panel_step)
+    max_step = poke.settings.max_panel_step
+    never_jumps_from_itself(surface, surface.to_local(poke.ahead.index_tip).xy(), max_step)
+    never_jumps_from_itself(surface, poke.entry(surface), max_step)
     prove surface.to_local(poke.inside.index_tip).z <= 0.0
     prove surface.contains(poke.entry(surface))
     prove pointer.approaches.crossing(

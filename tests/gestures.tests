@@ -22,8 +22,10 @@ fn Walk.new(seed: u32) -> Walk {
 }
 
 fn Walk.show(edit self, hand: Hand?) {
+  // The turn is slowed if it could move any spot of the board far enough to be a jump.
+  sweep = (@spin.x.abs() + @spin.y.abs() + @spin.z.abs()) * @board.size.length() / 2.0
   @board.center += @drift
-  @board.angles += @spin
+  @board.angles += @spin * min((@settings.max_panel_step - @drift.length()) / sweep, 1.0)
   @rig.scene.put(@board.panel())
   @rig.show(hand.map(local => @board.place(local)))
 }
