@@ -1,8 +1,10 @@
 // A panel hides a button, but isn't one that the finger can land on.
 
-import thinair { Panel }
+import random
+import thinair { Event, Hand, Panel, Target }
 import vectors { vec2, vec3 }
-import ./rig { Rig, is_near, keypad, right }
+import ./rig { Rig, hand_at, is_near, keypad, right }
+import ./room { Board, between, random_board }
 
 fn cover(z: F64) -> Panel { Panel { ..keypad("cover", z), buttons: [] } }
 
@@ -37,4 +39,49 @@ test "a press that has begun outlasts a popup" {
   rig.scene.put(cover(0.0))
   rig.trace([(0.05, 0.0, -0.02), (0.05, 0.0, 0.05)])
   expect rig.drain() == [:pressed(right), :activated(right)]
+}
+
+test "a covered button is never pressed, whenever its cover came and whichever way that faces" (
+  seed: u32,
+) {
+  var rng = random.new(seed)
+  var board = random_board("pad", edit rng)
+  board.buttons.truncate(1)
+  board.buttons[0].center = vec2(0.0, 0.0)
+  target = Target { panel: "pad", button: "a" }
+  var rig = Rig([board.panel()])
+
+  // The same panel is no cover if it's off to one side.
+  is_aside = each(false, true)
+  height = [0.0, 0.001, between(0.0, 0.24, edit rng)][rng.below(3)]
+  center = board.to_world(vec3(if is_aside { 0.7 } else { 0.0 }, 0.0, height))
+  var lid = Board { ..board, id: "lid", center, buttons: [] }
+  if height > 0.0 and rng.below(2) == 0 { lid.angles.x += 180.0.to_radians() }
+
+  heights = [0.3, 0.1, 0.02, 0.004, -0.0005, -0.04, 0.3]
+  arrival = rng.below(6)
+  for step, z in heights {
+    if step == arrival { rig.scene.put(lid.panel()) }
+    if step < 6 and rng.below(3) == 0 { rig.show(none) }
+    rig.show(board.place(hand_at(0.0, 0.0, z)))
+  }
+
+  expected: List<Event> = if is_aside { [:pressed(target), :activated(target)] } else { [] }
+  expect rig.drain() == expected
+}
+
+test "a panel hides nothing unless it's both over the button and in my way" {
+  (center, shoulder) =
+    each((vec3(0.05, 0.0, 0.1), vec3(0.6, 0.0, 0.2)), (vec3(0.35, 0.0, 0.1), vec3(0.65, 0.0, 0.2)))
+
+  var rig = Rig([keypad(), Panel { ..cover(0.0), center, size: vec2(0.1, 0.1) }])
+  for z in [0.05, -0.02, 0.05] { rig.show(Hand { ..hand_at(0.05, 0.0, z), shoulder }) }
+  expect rig.drain() == [:pressed(right), :activated(right)]
+}
+
+test "a panel that's far enough out to be reached right through hides nothing" {
+  (height, is_pressed) = each((0.249, false), (0.251, true))
+  var rig = Rig([keypad(), cover(height)])
+  rig.trace([(0.05, 0.0, 0.05), (0.05, 0.0, -0.02)])
+  expect rig.drain().has(:pressed(right)) == is_pressed
 }
