@@ -6,7 +6,7 @@
 - **Should a pinch's slide be measured as an angle?** Here it's measured on the panel, so it varies with the slant. At 70 degrees, a drag across takes 4.3 degrees and not 1.5, and opening the fingers by 3 cm excuses only 3.7 up the slope and not 5. At 80 those are 8.5 and 2.9.
 
 ## Rules that must always hold
-1. My finger only presses a button if it came from the front, however fast it went through.
+1. My finger only presses a button that it reached from the front, however fast it went through, and never one that's hidden behind another panel.
 2. One poke or pinch activates at most one button, and that's the one that it landed on.
 3. Losing my hand never completes a press, however short the loss. A press outlasts a brief loss, and is canceled after the grace period.
 4. Scrolling never activates a button.
@@ -20,6 +20,7 @@ The numbers are the default settings.
 **Poking**
 - A finger has to be more than 5 mm in front of a panel before it can poke it, and the poke lasts until it's that far out again.
 - If my shoulder is behind a panel and my finger points out through its front, I can't hover over it or poke it, however far through I've gone. Reaching around it to poke its front works.
+- A spot is hidden from my finger if another panel lies on top of it in its plane, or is both straight over it within 25 cm and between it and my shoulder, whichever way that panel faces. A near hand doesn't hover there, and a poke there is held but presses nothing. A press that has already begun goes on.
 - A touch that doesn't reach the bottom of the button's travel sinks the button, but doesn't press it.
 - The drawn fingertip only sinks with a button while it's over that button. Anywhere else it rests on the panel, even if the press goes on.
 - A poke that goes 25 cm past the bottom is canceled, and the finger is then free to poke something beyond.

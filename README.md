@@ -67,7 +67,7 @@ These hold for every call of `update` that returns, with any hand, scene and set
 **What can't happen**
 - (1, 2) A hand only gets hold of a button on the second of two tracked samples that came in a row or within `max_dropout`, and within the grace period. For a poke, the straight step between them went in through that panel's front, before that of any other that it was approaching, unless that one was under another in its plane, and the button is the one on top at that spot. The first sample didn't have the shoulder behind that panel and the finger pointing out through its front. For a pinch, a far hand's open fingers closed, the panel is the first that its corrected ray meets or is in one plane with that, it faces the hand, and the button is the one on top there.
 - (6) A corrected pinch only takes the button that was recorded for the sample from which the fingers set off.
-- (2) A poke or a pinch never moves on to another button. It can only activate the one that it was pressing, and that ends it. A poke only presses at the bottom of the button's own travel, and only activates once the fingertip is clear in front. A pinch only activates once the fingers are open.
+- (2) A poke or a pinch never moves on to another button. It can only activate the one that it was pressing, and that ends it. A poke only presses at the bottom of the button's own travel, where no other panel hides it, and only activates once the fingertip is clear in front. A pinch only activates once the fingers are open.
 - (3) Nothing is activated unless both this sample and the last were tracked, within the grace period of each other. Within the grace period, an untracked sample causes no events and keeps the press. The first update after the grace period cancels it.
 - A press isn't activated once any update's scene has lacked its button, or had its panel jump, whether or not the hand was tracked then. For a poke, a jump is measured at the spot that the fingertip was last seen over, too.
 - (4) Once a poke or a pinch has reported any scrolling, it activates nothing, in that update or later.
@@ -77,8 +77,8 @@ These hold for every call of `update` that returns, with any hand, scene and set
 - A sample is refused only for the two reasons above, and then changes nothing.
 
 **What does happen**
-- A free, tracked fingertip that has been clear in front of a button and goes in through it takes that button, and presses it on reaching the bottom. A far hand's pinch presses the button that its corrected ray is on, if that's the recorded one. Both hold across a dropout too. This leaves out a hand that reaches from behind, ties between panels, a ray that meets two in one plane, a poke that slides or goes right through, and a pinch whose real ray no longer meets the front of the panel's plane.
-- While the button stays, its panel doesn't jump and the hand doesn't slide or go right through, the press is kept, and letting go in view activates it.
+- A free, tracked fingertip that has been clear in front of a button and goes in through it takes that button, and presses it on reaching the bottom. A far hand's pinch presses the button that its corrected ray is on, if that's the recorded one. Both hold across a dropout too. This leaves out a hand that reaches from behind, a poke at a hidden spot, ties between panels, a ray that meets two in one plane, a poke that slides or goes right through, and a pinch whose real ray no longer meets the front of the panel's plane.
+- While the button stays and isn't hidden before it's pressed, its panel doesn't jump and the hand doesn't slide or go right through, the press is kept, and letting go in view activates it.
 - Those two are about one sample at a time. core/wholes.stet joins them up for a new pointer and a poke of three samples: in front, at the bottom, and out again. Longer pokes and whole pinches are only tested.
 
 **Scenes and settings**
@@ -87,7 +87,7 @@ These hold for every call of `update` that returns, with any hand, scene and set
 
 ## What's only tested
 The claims share some helpers with the code, so a slip in one of these would be in both:
-- The basic geometry: which directions settle how a panel is turned, a point's coordinates on it, whether a rectangle holds it, where a ray meets a plane, whether two panels are in one plane and which is on top, and whether a panel has jumped.
+- The basic geometry: which directions settle how a panel is turned, a point's coordinates on it, whether a rectangle holds it, where a ray meets a plane, whether two panels are in one plane and which is on top, whether one hides a spot of another, and whether a panel has jumped.
 - Which samples count as tracked, the gap between the fingers, the hand's real ray, and whether a hand is near or far.
 - (6) The corrected ray. It's proved to be within `max_aim_shift` of the real one, but that it points where you did before your fingers closed is tested. So are finding that sample, recording its button, and telling that a hand has moved on.
 - How far a pinch's ray can turn before it slides, and which part of a slide counts toward a scroll.

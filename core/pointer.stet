@@ -121,7 +121,7 @@ pub fn Pointer.update(edit self, now: Duration, hand: Hand?, scene: Scene) -> Li
     )
   }
 
-  // A poke only presses its button at the bottom of that button's travel.
+  // A poke only presses its button at the bottom of that button's travel, and not if it's hidden.
   claim if succeeds {
     every target: Target {
       if presses(result, target) > 0 {
@@ -377,7 +377,8 @@ fn Pointer.follow(edit self, now: Duration, hand: Hand, scene: Scene, edit event
   has_closed = @grip.advance(hand.gap(), @settings)
   if @hold is :free {
     if landing is some(landed) {
-      @start_poke(landed, can_start, scene, edit events)
+      is_hidden = @is_hidden(landed.panel, landed.at.xy(), hand, scene)
+      @start_poke(landed, can_start and not is_hidden, scene, edit events)
     } else if has_closed and can_start and not @is_near(hand, scene) {
       @start_pinch(hand, scene, edit events)
     }
@@ -385,7 +386,7 @@ fn Pointer.follow(edit self, now: Duration, hand: Hand, scene: Scene, edit event
 
   fingers = @fingers(now, hand)
   goes_on = match edit @hold {
-    :poke(poke) => poke.follow(hand.index_tip, was_seen, scene, @settings, edit events)
+    :poke(poke) => poke.follow(hand, was_seen, scene, @settings, edit events)
     :pinch(pinch) => pinch.follow(hand, fingers, was_seen, scene, @settings, edit events)
     :free => false
   }
@@ -444,7 +445,7 @@ fn Pointer.start_poke(
     rests_where_it_lands(placed, poke.contact.stroke, target, scene, @settings)
   }
 
-  // A finger that was unseen for long may have gone around the panel. It's still held there.
+  // A finger that can't press is still held on the panel.
   if not can_press { poke.contact.drop_button() }
   @hover(poke.contact.gesture.target(), edit events)
   @hold = :poke(poke)
@@ -501,13 +502,20 @@ fn Pointer.is_near(self, hand: Hand, scene: Scene) -> Bool {
   scene.has_panel_within(range, hand.index_tip)
 }
 
+fn Pointer.is_hidden(self, panel: Str, point: Vec2, hand: Hand, scene: Scene) -> Bool {
+  scene.hides(panel, point, hand.shoulder, @settings.push_through)
+}
+
 fn Pointer.free_view(self, hand: Hand, scene: Scene) -> View {
   claim result.tracking is :tracked
 
   var view = View { tracking: :tracked, fingertip: hand.index_tip }
   if @is_near(hand, scene) {
     view.mode = :near
-    view.cursor = @approaches.cursor(scene, @settings.far_distance)
+    if @approaches.cursor(scene, @settings.far_distance) is some(cursor)
+        and not @is_hidden(cursor.panel, cursor.point, hand, scene) {
+      view.cursor = cursor
+    }
   } else if hand.ray() is some(ray) {
     view.ray = ray
     view.cursor = ray.cast(scene)

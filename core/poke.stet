@@ -3,6 +3,7 @@
 import ./approach { Landing }
 import ./contact { Contact, rests_if_settled }
 import ./gesture { Effort, Event, presses }
+import ./hand { Hand }
 import ./scene { Cursor, Placed, Scene, Target, cursor_on }
 import ./settings { Settings }
 import ./stroke { Stroke }
@@ -19,16 +20,18 @@ pub fn Poke.new(placed: Placed, landing: Landing, slop: F64) -> Poke {
   Poke { contact: Contact(placed, Stroke(point, point, 0.0, slop)), tip: landing.at }
 }
 
-// Moves the fingertip to a point in space, and returns whether the poke goes on. `was_seen` is
-// false if the hand was lost on its way there.
+// Follows the fingertip, and returns whether the poke goes on. `was_seen` is false if the hand was
+// lost on its way there.
 pub fn Poke.follow(
   edit self,
-  tip: Vec3,
+  hand: Hand,
   was_seen: Bool,
   scene: Scene,
   settings: Settings,
   edit events: List<Event>,
 ) -> Bool {
+  spec tip = hand.index_tip
+
   claim (old @contact.gesture).leads_to(@contact.gesture, old events, events)
   claim (old @contact.gesture).activates_only_if(
     was_seen and not result and (old self).is_clear(tip, scene, settings),
@@ -36,7 +39,8 @@ pub fn Poke.follow(
     events,
   )
   claim every target: Target {
-    presses(events, target) == presses(old events, target) or scene.is_at_bottom(target, tip)
+    presses(events, target) == presses(old events, target)
+      or (scene.is_at_bottom(target, tip) and not (old self).is_hidden(hand, scene, settings))
   }
 
   claim (old @contact.gesture).scrolls_safely_to(@contact.gesture, old events, events)
@@ -47,7 +51,7 @@ pub fn Poke.follow(
   claim result or @contact.gesture is :inert
   claim if result { @is_at(tip, scene) }
   claim every target: Target {
-    if (old self).effort(target, tip, scene, settings) is some(effort)
+    if (old self).effort(target, hand, scene, settings) is some(effort)
         and (was_seen or effort is not :let_go) {
       (old @contact.gesture).obeys(@contact.gesture, target, effort, old events, events)
     }
@@ -55,13 +59,20 @@ pub fn Poke.follow(
 
   claim every target: Target {
     if settings.is_sound()
-        and (old self).effort(target, tip, scene, settings) is some(:part_way | :down) {
+        and (old self).effort(target, hand, scene, settings) is some(:part_way | :down) {
       result and @has_stayed(old @contact.stroke, target, scene, settings)
     }
   }
 
   spec is_good = (old @contact.gesture).target() is some(held)
-    and (old self).effort(held, tip, scene, settings) is not none
+    and (old self).effort(held, hand, scene, settings) is not none
+  if @contact.gesture is :touching(_) and @is_hidden(hand, scene, settings) {
+    @contact.drop_button()
+  }
+
+  prove (old @contact.gesture).drifts_to(@contact.gesture, events, events)
+  prove (old @contact.gesture).scrolls_safely_to(@contact.gesture, events, events)
+  prove if is_good { identical(self, old self) }
   @contact.refresh(scene, settings, edit events)
   prove if is_good {
     @contact.is_settled() and @contact.gesture == old @contact.gesture
@@ -71,7 +82,7 @@ pub fn Poke.follow(
     identical(scene.surface_of(@contact.panel), some(@contact.surface))
   }
 
-  next = @contact.surface.to_local(tip)
+  next = @contact.surface.to_local(hand.index_tip)
   has_left = next.z > settings.clearance
 
   // What the finger did after it left isn't part of the poke.
@@ -101,7 +112,7 @@ pub fn Poke.follow(
     scene.button_of(target) is some(button)
       and identical(@contact.travel(), button.travel)
       and -@tip.z <= button.travel + settings.push_through
-      and (old self).effort(target, tip, scene, settings) is some(effort)
+      and (old self).effort(target, hand, scene, settings) is some(effort)
       and (effort is :down) == (-@tip.z >= button.travel)
       and effort is not :let_go
   }
@@ -115,6 +126,12 @@ pub fn Poke.follow(
   prove if is_good { @contact.is_settled() }
   proof rests_if_settled(@contact, scene, settings)
   @contact.is_on_panel()
+}
+
+// Whether another panel hides the spot. One that's farther out than `push_through` doesn't, since a
+// finger that has gone right through it is free again.
+pub fn Poke.is_hidden(self, hand: Hand, scene: Scene, settings: Settings) -> Bool {
+  scene.hides(@contact.panel, @contact.point(), hand.shoulder, settings.push_through)
 }
 
 // How far the button has sunk.
@@ -145,18 +162,20 @@ pub spec fn Poke.is_clear(self, tip: Vec3, scene: Scene, settings: Settings) -> 
   scene.height_over(@contact.panel, tip) is some(z) and z > settings.clearance
 }
 
-// What a step to `tip` does with a button, if it's a good poke: one that stays on the button, isn't
-// a slide, and doesn't go right through. Sideways movement may be 1.5 times that in or out.
+// What a sample does with a button, if it's a good poke: one that stays on the button, isn't a
+// slide, doesn't go right through, and isn't hidden before it has pressed. Sideways movement may be
+// 1.5 times that in or out.
 pub spec fn Poke.effort(
   self,
   target: Target,
-  tip: Vec3,
+  hand: Hand,
   scene: Scene,
   settings: Settings,
 ) -> Effort? {
   if not @contact.rests_on(target, scene, settings) { return none }
+  if @contact.gesture is :touching(_) and @is_hidden(hand, scene, settings) { return none }
   travel = (try scene.button_of(target)).travel
-  to = (try scene.surface_of(target.panel)).to_local(tip)
+  to = (try scene.surface_of(target.panel)).to_local(hand.index_tip)
   stroke = @contact.stroke
   if to.z > settings.clearance {
     exit = @tip.mix(to, (settings.clearance - @tip.z) / (to.z - @tip.z))

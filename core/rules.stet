@@ -39,11 +39,13 @@ spec fn Pointer.lands_or_pinches(self, target: Target, hand: Hand, scene: Scene)
   @lands_on(target, hand, scene) or @pinches(target, hand, scene)
 }
 
-// Whether the first front that the fingertip goes in through has this button on top at that spot.
+// Whether the first front that the fingertip goes in through has this button on top at that spot,
+// and no other panel hides it.
 spec fn Pointer.lands_on(self, target: Target, hand: Hand, scene: Scene) -> Bool {
   @approaches.crossing(target.panel, scene, hand.index_tip, @settings) is some(landing)
     and @approaches.is_first(landing, scene, hand.index_tip, @settings)
     and scene.has_on_top(target, landing.at.xy())
+    and not @is_hidden(target.panel, landing.at.xy(), hand, scene)
 }
 
 // Whether a far hand's open fingers close while it aims at this button.
@@ -64,11 +66,12 @@ spec fn Pointer.aims_at(self, target: Target, hand: Hand, scene: Scene) -> Bool 
     and @aim.allows(target, hand, scene, @settings.max_aim_shift)
 }
 
-// Whether a sample is a pinch, or has the fingertip at the bottom of the button.
+// Whether a sample is a pinch, or has the fingertip at the bottom of a button that isn't hidden.
 spec fn Pointer.pushes_home(self, target: Target, hand: Hand, scene: Scene) -> Bool {
   @hold is :pinch(_)
     or (@hold is :free and @pinches(target, hand, scene))
-    or scene.is_at_bottom(target, hand.index_tip)
+    or (scene.is_at_bottom(target, hand.index_tip)
+      and not (@hold is :poke(poke) and poke.is_hidden(hand, scene, @settings)))
 }
 
 // Whether a sample has a poking fingertip clear in front of its panel, or a pinch's fingers open.
@@ -100,6 +103,7 @@ spec fn Pointer.first_effort(self, target: Target, hand: Hand, scene: Scene) -> 
     to = (try scene.surface_of(target.panel)).to_local(tip)
     is_good = @approaches.is_plainly_first(landing, scene, tip, @settings)
       and scene.has_on_top(target, landing.at.xy())
+      and not @is_hidden(target.panel, landing.at.xy(), hand, scene)
       and Stroke.new(landing.at.xy(), landing.at.xy(), 0.0, @settings.poke_slop)
         .excuses(to.xy(), to.z * 1.5)
       and -to.z <= travel + @settings.push_through
@@ -148,7 +152,7 @@ spec fn Pointer.starts_to(
 // What a sample does with the button that's held, if it's part of a good poke or pinch.
 spec fn Pointer.effort(self, target: Target, hand: Hand, scene: Scene) -> Effort? {
   match @hold {
-    :poke(poke) => poke.effort(target, hand.index_tip, scene, @settings)
+    :poke(poke) => poke.effort(target, hand, scene, @settings)
     :pinch(pinch) => {
       if @grip.is_open or not pinch.is_steady(target, hand, scene, @settings) { return none }
       if hand.gap() >= @settings.pinch_open { :let_go } else { :down }

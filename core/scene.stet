@@ -124,6 +124,18 @@ internal fn Scene.top_at(self, panel: Str, point: Vec2) -> Str {
   top
 }
 
+// Whether a point of a panel has another lying on it, or one over it that's within `range` and in
+// the way of the shoulder. Being over it isn't enough, since a screen is over a sloping keyboard.
+internal fn Scene.hides(self, panel: Str, point: Vec2, shoulder: Vec3, range: F64) -> Bool {
+  under = @panels.get(panel) else return false
+  (spot, above) = (under.surface.to_world(point), under.surface.to_world(point, range))
+  @top_at(panel, point) != panel or @panels.any((id, other) => {
+    other.surface.is_between(spot, above)
+      and other.surface.is_between(spot, shoulder)
+      and not (id == panel or other.surface.shares_plane_with(under.surface))
+  })
+}
+
 internal fn Scene.target_under(self, cursor: Cursor) -> Target? {
   button = try (try @panels.get(cursor.panel)).button_at(cursor.point)
   Target { panel: cursor.panel, button: button.id }

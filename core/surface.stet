@@ -70,6 +70,12 @@ pub fn Surface.intersect(self, origin: Vec3, direction: Vec3) -> Hit? {
   Hit { point: @to_local(meeting).xy(), distance, is_front: height > 0.0 }
 }
 
+// Whether the straight line from one point to another goes through the rectangle, from either side.
+pub fn Surface.is_between(self, a: Vec3, b: Vec3) -> Bool {
+  (from, to) = (@to_local(a), @to_local(b))
+  (from.z > 0.0) != (to.z > 0.0) and @contains(from.mix(to, from.z / (from.z - to.z)).xy())
+}
+
 // Whether two surfaces are in one plane but for rounding, whichever ways they face.
 pub fn Surface.shares_plane_with(self, other: Surface) -> Bool {
   @lies_in_plane_of(other) or other.lies_in_plane_of(self)

@@ -35,7 +35,7 @@ pub fn QuickPoke.play(self, target: Target) -> (List<Event>, List<Event>)
 
 // Whether the fingertip starts clear in front of a panel, goes in through a button to the bottom of
 // its travel, and comes clear again near where it went in. It doesn't slide, or cross another
-// panel's plane on its way in, and no other panel lies on top.
+// panel's plane on its way in, and no other panel hides the spot.
 spec fn QuickPoke.is_good_on(self, target: Target) -> Bool {
   surface = @scene.surface_of(target.panel) else return false
   button = @scene.button_of(target) else return false
@@ -51,7 +51,7 @@ spec fn QuickPoke.is_good_on(self, target: Target) -> Bool {
     and surface.to_local(@out.index_tip).z > @settings.clearance
     and button.travel <= -bottom.z <= button.travel + @settings.push_through
     and @scene.has_on_top(target, entry)
-    and @scene.top_at(target.panel, entry) == target.panel
+    and not @scene.hides(target.panel, entry, @inside.shoulder, @settings.push_through)
     and @is_steep(entry, 0.0, bottom)
     and @is_steep(bottom.xy(), bottom.z * 1.5, exit)
     and (exit.xy() - entry).length() <= @settings.poke_slop
@@ -115,6 +115,7 @@ proof fn lands_well(poke: QuickPoke, target: Target, pointer: Pointer) {
 
 proof fn leaves_well(poke: QuickPoke, target: Target, pointer: Pointer) {
   require poke.is_good_on(target), identical(pointer.settings, poke.settings)
+  require pointer.gesture() == :pressing(target)
   require poke.scene.surface_of(target.panel) is some(surface)
     and pointer.hold is :poke(held)
     and held.is_at(poke.inside.index_tip, poke.scene)
