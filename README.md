@@ -59,7 +59,7 @@ That prints `play!`. demo/main.stet is a longer program, which also scrolls, pin
 - Fingers that stop more than 8 mm wider have loosened, and the movement that this excuses is never scrolled.
 - A release can scroll until the gap has widened by 2 mm, and all along if it widens by less than that in 100 ms.
 
-An update takes time in proportion to the number of panels: about 5 µs for 100 panels of 100 buttons each, on one desktop core.
+An update takes time in proportion to the number of panels: about 7 µs for 100 panels of 100 buttons each, on one desktop core.
 
 ## What's proved
 These hold for every call of `update` that returns, with any hand, scene and settings. The numbers are the rules in NOTES.md. The claims are on `update` in core/pointer.stet, and their terms are in core/rules.stet.

@@ -25,6 +25,8 @@ pub fn AimHistory.new(gap_noise: F64) -> AimHistory { AimHistory { samples: Dequ
 // Records where a hand points, even if it's near and no ray is drawn. Closing its fingers may be
 // what makes it far.
 pub fn AimHistory.record(edit self, now: Duration, hand: Hand, scene: Scene) {
+  claim identical(@cursor(), hand.ray()?.cast(scene))
+
   while @samples.first() is some(oldest) and now - oldest.time > memory {
     decreases @samples.size
 
@@ -43,6 +45,9 @@ pub fn AimHistory.record(edit self, now: Duration, hand: Hand, scene: Scene) {
     target,
   })
 }
+
+// Returns where the hand pointed at the newest sample.
+pub fn AimHistory.cursor(self) -> Cursor? { @samples.last()?.cursor }
 
 // Returns the ray that a hand would have if closing its fingers hadn't turned it. A hand that has
 // turned by more than `max_shift` was on its way somewhere else, and keeps the ray that it has.

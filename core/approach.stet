@@ -46,6 +46,7 @@ pub fn Approaches.advance(edit self, scene: Scene, hand: Hand, settings: Setting
   claim @follows(old self, scene, hand, settings)
 
   var still_ahead = Map<Text, Approach>(), first: Landing? = none
+  still_ahead.reserve(@by_panel.size)
   for id, placed in scene.panels {
     invariant if first is some(landing) {
       identical(@crossing(landing.panel, scene, tip, settings), first)

@@ -392,6 +392,18 @@ fn Pointer.follow(edit self, now: Duration, hand: Hand, scene: Scene, edit event
   }
 
   if not goes_on { @hold = :free }
+  @draw(now, hand, scene, edit events)
+}
+
+// Works out what to show for a tracked sample, and reports any change in the hover.
+fn Pointer.draw(edit self, now: Duration, hand: Hand, scene: Scene, edit events: List<Event>) {
+  claim identical(self, Pointer { ..old self, aim: @aim, view: @view })
+  claim are_hovers(old events, events) and @view.tracking is :tracked
+  claim if @hold is not :poke(poke) or poke.is_at(hand.index_tip, scene) {
+    @holds_fingertip(hand.index_tip, scene)
+  }
+
+  @aim.record(now, hand, scene)
   view = match @hold {
     :poke(poke) => poke_view(poke, scene)
     :pinch(pinch) => pinch_view(pinch, hand)
@@ -399,7 +411,6 @@ fn Pointer.follow(edit self, now: Duration, hand: Hand, scene: Scene, edit event
   }
 
   @hover(view.hovered, edit events)
-  @aim.record(now, hand, scene)
   @view = view
 }
 
@@ -518,7 +529,7 @@ fn Pointer.free_view(self, hand: Hand, scene: Scene) -> View {
     }
   } else if hand.ray() is some(ray) {
     view.ray = ray
-    view.cursor = ray.cast(scene)
+    view.cursor = @aim.cursor()
   }
 
   if view.cursor is some(cursor) { view.hovered = scene.target_under(cursor) }
