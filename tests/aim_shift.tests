@@ -1,9 +1,9 @@
 // In these, closing the fingers drags the ray down by up to 16 cm at the panel, or 4.6 degrees.
 
 import random
-import thinair { Hand, Panel, Settings }
+import thinair { Button, Hand, Panel, Settings, Target }
 import vectors { vec2, vec3 }
-import ./rig { Rig, hand_aiming, is_near, keypad, left, list, right, total_scroll }
+import ./rig { Rig, hand_aiming, is_near, keypad, left, list, page, right, total_scroll }
 
 const open = 0.06
 const shut = 0.003
@@ -130,6 +130,38 @@ test "fingers that take over 2 s to close only have the end of their shift undon
   }
 
   expect rig.drain() == [:pressed(right)]
+}
+
+test "a pinch that takes 1.8 s to close lands on the key that it was aimed at" {
+  keys = List.filled_by(9, i => {
+    Button { id: "{i - 4}", center: vec2(0.08 * F64(i - 4), 0.0), size: vec2(0.08, 0.08) }
+  })
+
+  var rig = Rig([Panel { ..page(), buttons: keys }])
+  rig.point(0.0, 0.0, List.filled(20, 80.0))
+  for step in 1..=180 {
+    done = F64(step) / 180.0
+    rig.point(0.14 * done, 0.0, [80.0 - 70.0 * done])
+  }
+
+  rig.point(0.14, 0.0, [40.0])
+  center = Target { panel: "page", button: "0" }
+  expect rig.drain() == [:pressed(center), :activated(center)]
+}
+
+test "an aim is remembered for 2 s before the last sample, and no longer" {
+  (age, pressed) = each((2s, left), (2010ms, right))
+  var rig = Rig()
+
+  // Each sample is narrower than the last by more than the noise, so any of them can be the aim.
+  steps = age / 10ms
+  for step in 0..=steps {
+    gap = 0.02 + 0.0021 * F64(steps - step)
+    rig.show(hand_aiming(if step == 0 { -0.05 } else { 0.05 }, 0.0, gap))
+  }
+
+  rig.show(hand_aiming(0.05, 0.0, shut))
+  expect rig.drain() == [:pressed(pressed)]
 }
 
 test "a panel that's behind the hand doesn't get in the way of the earlier aim" {
