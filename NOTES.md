@@ -1,10 +1,5 @@
 # Notes
 
-## Open questions
-- **When is a press complete?** The spec lets a press be canceled, so here a button is activated when it's let go, and not when it reaches the bottom.
-- **What's an approach from the front, for a finger that came through from behind?** Here it isn't one while the shoulder is behind the panel and the finger points out through its front. Any other fingertip that gets 5 mm in front can press, such as one that I raise through a desk panel and lower again. The stricter rule would be to wait until it's far, at the cost of ignoring a quick second try.
-- **Should a pinch's slide be measured as an angle?** Here it's measured on the panel, so it varies with the slant. At 70 degrees, a drag across takes 4.3 degrees and not 1.5, and opening the fingers by 3 cm excuses only 3.7 up the slope and not 5. At 80 those are 8.5 and 2.9.
-
 ## Rules that must always hold
 1. My finger only presses a button that it reached from the front, however fast it went through, and never one that's hidden behind another panel.
 2. One poke or pinch activates at most one button, and that's the one that it landed on.
@@ -17,9 +12,11 @@
 ## Other rules
 The numbers are the default settings.
 
+A button is activated when it's let go, and not when it reaches the bottom or the pinch closes.
+
 **Poking**
 - A finger has to be more than 5 mm in front of a panel before it can poke it, and the poke lasts until it's that far out again.
-- If my shoulder is behind a panel and my finger points out through its front, I can't hover over it or poke it, however far through I've gone. Reaching around it to poke its front works.
+- If my shoulder is behind a panel and my finger points out through its front, I can't hover over it or poke it, however far through I've gone. Reaching around it to poke its front works. Any other fingertip that gets over 5 mm in front can press, such as one that I raise through a desk panel and lower again.
 - A spot is hidden from my finger if another panel lies on top of it in its plane, or is both straight over it within 25 cm and between it and my shoulder, whichever way that panel faces. A near hand doesn't hover there, and a poke there is held but presses nothing. A press that has already begun goes on.
 - A touch that doesn't reach the bottom of the button's travel sinks the button, but doesn't press it.
 - The drawn fingertip only sinks with a button while it's over that button. Anywhere else it rests on the panel, even if the press goes on.
@@ -30,7 +27,8 @@ The numbers are the default settings.
 
 **Pointing and pinching**
 - A hand turns near within 10 cm of any panel, on either side, and far beyond 15 cm. It doesn't switch during a poke or a pinch. A far hand can still poke, but a near hand's pinch does nothing. What counts is where the fingertip is as the pinch closes.
-- A pinch closes at a gap of 15 mm and opens at 30 mm. The fingers have to be seen open first. It slides as a poke does, once the ray has turned by 1.5 degrees. On a panel that's seen at a slant, that's measured up or down the slope, and it takes more across it. Opening or closing the fingers by 3 cm excuses a turn of about 5 degrees, or less up a steep slope.
+- A pinch closes at a gap of 15 mm and opens at 30 mm. The fingers have to be seen open first. It slides as a poke does, once the ray has turned by 1.5 degrees. Opening or closing the fingers by 3 cm excuses a turn of about 5 degrees.
+- A pinch's slide is measured on the panel, so it varies with the slant. At 70 degrees, a drag up or down the slope still takes 1.5 degrees, but one across takes about 4.3, and opening the fingers by 3 cm excuses only 3.7 up the slope.
 - A pinch lands where the ray pointed when the fingers began to close. If the ray has turned by more than about 5 degrees since then, the hand was moving on, and it lands where the ray is now.
 - Unless the hand was moving on, a pinch presses nothing if the button where it lands isn't the one that I was pointing at, or I was pointing at none. It can still scroll. A panel that moves away from my ray doesn't count as my hand moving on.
 - Fingers that rest for over 100 ms as they close take a new aim. If they take over 2 s to close, only the last 2 s of shift is undone, and at most the last 4,000 samples.
