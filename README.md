@@ -54,12 +54,12 @@ That prints `play!`. demo/main.stet is a longer program, which also scrolls, pin
 
 **Panels in one plane.** Two panels are in one plane if all of one is within 0.05 mm of the other's plane. Where they overlap, a front beats a back, and then the one added later wins. That goes for hovers, pokes and pinches, so you can lay a popup flat on a panel, or make a two-sided sign.
 
-**A wobbling pinch.** Fingers that part during a drag may be wobbling or letting go, so the content waits for them. It catches up once they've stopped parting, and have either come back or moved the ray by more than their parting excuses. If they open instead, it stays put. So a gap that goes back and forth within a band of 8 mm loses no distance. The limits:
+**A wobbling pinch.** Fingers that part during a drag may be wobbling or letting go, so the content waits for them. It catches up once they've stopped parting, and have either come back or moved the ray by more than their parting excuses. If they open instead, it stays put. So a gap that goes back and forth within a band of 8 mm loses no distance. With the default settings, the limits are these:
 - The content lags for as long as the gap keeps widening, and for 100 ms or so more if it stays wide.
-- Fingers that stop more than 8 mm wider have loosened, and the movement that this excuses is never scrolled.
+- Fingers that stop more than about 8.5 mm wider have loosened, and the movement that this excuses is never scrolled. Before the scroll has started, that's measured from their tightest.
 - A release can scroll until the gap has widened by 2 mm, and all along if it widens by less than that in 100 ms.
 
-An update takes time in proportion to the number of panels: about 7 µs for 100 panels of 100 buttons each, on one desktop core.
+An update takes time in proportion to the number of panels: about 7 µs for 100 panels of 100 buttons each, on one desktop core. The sample in which a poke lands takes another pass over the panels for each one that it crosses.
 
 ## What's proved
 These hold for every call of `update` that returns, with any hand, scene and settings. The numbers are the rules in NOTES.md. The claims are on `update` in core/pointer.stet, and their terms are in core/rules.stet.
