@@ -51,12 +51,13 @@ test "a covered button is never pressed, whenever its cover came and whichever w
   target = Target { panel: "pad", button: "a" }
   var rig = Rig([board.panel()])
 
-  // The same panel is no cover if it's off to one side.
+  // The same panel is no cover if it's off to one side, or is a back in the button's own plane.
   is_aside = each(false, true)
-  height = [0.0, 0.001, between(0.0, 0.24, edit rng)][rng.below(3)]
+  height = [0.0, 0.000016, 0.001, between(0.0, 0.24, edit rng)][rng.below(4)]
   center = board.to_world(vec3(if is_aside { 0.7 } else { 0.0 }, 0.0, height))
   var lid = Board { ..board, id: "lid", center, buttons: [] }
-  if height > 0.0 and rng.below(2) == 0 { lid.angles.x += 180.0.to_radians() }
+  is_reversed = rng.below(2) == 0
+  if is_reversed { lid.angles.x += 180.0.to_radians() }
 
   heights = [0.3, 0.1, 0.02, 0.004, -0.0005, -0.04, 0.3]
   arrival = rng.below(6)
@@ -66,7 +67,8 @@ test "a covered button is never pressed, whenever its cover came and whichever w
     rig.show(board.place(hand_at(0.0, 0.0, z)))
   }
 
-  expected: List<Event> = if is_aside { [:pressed(target), :activated(target)] } else { [] }
+  is_clear = is_aside or (is_reversed and height <= 0.00005)
+  expected: List<Event> = if is_clear { [:pressed(target), :activated(target)] } else { [] }
   expect rig.drain() == expected
 }
 
