@@ -8,6 +8,8 @@
 5. No button sticks: every press ends exactly once, as activated or canceled.
 6. A corrected pinch activates the button that I was pointing at as my fingers began to close, or nothing.
 7. My fingertip is never drawn through the panel that it's touching, and a button never sinks past its travel.
+8. A content button is only activated if I landed on it inside the window, and the content stood still from then until I let go. Catching a list never activates anything.
+9. A panel's offset is always within its limits.
 
 ## Other rules
 The numbers are the default settings.
@@ -23,7 +25,7 @@ A button is activated when it's let go, and not when it reaches the bottom or th
 - A poke that goes 25 cm past the bottom is canceled, and the finger is then free to poke something beyond.
 - A poke may slant by up to 56 degrees. Flatter movement of more than 12 mm is a slide, and so is coming out more than 24 mm from where the finger went in or slid to.
 - A slide along a way that the panel scrolls starts a scroll. Any other slide cancels the press once it's more than 12 mm off the button. Slides are noticed 12 mm at a time, so a slow one can get up to 12 mm farther first.
-- A scroll ends when the hand lets go or slides off the panel. There's no momentum.
+- A scroll ends when the hand lets go or slides off the panel. Only a panel's content coasts.
 
 **Pointing and pinching**
 - A hand turns near within 10 cm of any panel, on either side, and far beyond 15 cm. It doesn't switch during a poke or a pinch. A far hand can still poke, but a near hand's pinch does nothing. What counts is where the fingertip is as the pinch closes.
@@ -44,3 +46,24 @@ A button is activated when it's let go, and not when it reaches the bottom or th
 - A sample counts as lost if its confidence is under 0.5 or NaN, or if any of its positions isn't finite. More than 200 ms between tracked samples is a loss too, even with no updates between them.
 - A poke or a pinch that begins during a loss starts a press if the tracked samples on either side are at most 50 ms apart, and within the grace period. After a longer loss it presses nothing. Letting go during any loss cancels.
 - Hands are independent. Two on one button each activate it, and two that drag one panel each report their own movement.
+
+**Content**
+- A content button is cut off at the window's edge, so a slide that gets more than 12 mm past that edge cancels its press. Ordinary buttons lie on top.
+- Putting a panel again keeps its offset, within the new limits. Removing it or its content forgets the offset and any coasting, and cancels a press on a content button as `removed`, even if it's put back at once. So does moving a button into or out of the content.
+- Setting the offset brings it within the limits and stops any coasting, and a drag carries on from there. It works along both axes, whichever ways the panel scrolls. An infinite offset is refused, as NaN is.
+- A hand loses its content button whenever the offset changes, even if it changes back before the next sample. A press is canceled as `became_scroll` at that hand's next tracked sample, and the hand can still drag.
+
+**Dragging content**
+- On a panel with content, only a poke or a pinch that lands in the window, and not on an ordinary button, can scroll. That's settled as it lands, and the drag may then leave the window.
+- The offset follows the scroll events, and movement past a limit is dropped.
+- Of the hands that drag, the one whose scroll started first moves the content, even through a brief loss. In a tie, that's the one that was updated first. When it ends, the next carries on with no jump or coasting.
+- A drag whose pointer is reset gives way at that pointer's next update, or after the grace period if there's none.
+
+**Coasting**
+- Content coasts when the last hand that's dragging it lets go in view or slides off the panel, and after no other ending.
+- It sets off at the hand's average speed over the last 100 ms, or since it landed if that's less. Those end as a finger gets 5 mm in front, or as a pinch's fingers begin to part.
+- That movement has to be a slide by the rules above, in any direction, and the content takes the part of it that scrolls. So a finger that comes out steeply only flings if it has moved more than 24 mm.
+- It slows evenly to a stop in the content's `coast_time`, and each axis stops dead at its limit, even if the content then grows.
+- Putting the panel again keeps its coasting, along the ways that it still scrolls. A new `coast_time` applies to the next flick.
+- A time that's earlier than the last one doesn't move it back. A clock that starts again, more than `coast_time` before the flick, takes it to its end.
+- A poke or a pinch that lands on coasting content stops it and presses nothing, as does a second hand that lands at the same time. A hand that was already resting there only stops it by dragging.
