@@ -23,9 +23,12 @@ pub type Vec3 = surface.Vec3
 pub type Scene = scene.Scene
 pub type Panel = scene.Panel
 pub type Button = scene.Button
+pub type Content = scene.Content
+pub type Window = scene.Window
 pub type Scrolling = scene.Scrolling
 pub type Target = scene.Target
 pub type BadPanel = scene.BadPanel
+pub type BadOffset = scene.BadOffset
 
 pub type Pointer = pointer.Pointer
 pub type Settings = settings.Settings

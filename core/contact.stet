@@ -2,7 +2,7 @@
 
 import ./floats
 import ./gesture { Event, Gesture, Reason }
-import ./scene { Button, Placed, Scene, Scrolling, Target }
+import ./scene { Button, Pane, Placed, Scene, Scrolling, Target }
 import ./settings { Settings }
 import ./stroke { Stroke, Treatment }
 import ./surface { Surface, Vec2, never_jumps_from_itself }
@@ -15,6 +15,7 @@ pub type Contact {
   pub readonly surface: Surface,
   pub readonly gesture: Gesture,
   button: Button?,  // The shape of the gesture's button, as the caller last gave it.
+  pane: Pane?,      // Only a hand that landed on content has one. Its button is behind that.
   pub readonly stroke: Stroke,
   scrolling: Scrolling,
   scrolled_to: Vec2,  // How far along the stroke the caller has been told to scroll.
@@ -58,6 +59,7 @@ pub fn Contact.new(placed: Placed, stroke: Stroke) -> Contact {
     surface: placed.surface,
     gesture,
     button,
+    pane: placed.pane_at(stroke.start),
     stroke,
     scrolling: placed.panel.scrolling,
     scrolled_to: stroke.start,
@@ -192,7 +194,8 @@ fn Contact.judge_stroke(edit self, edit events: List<Event>) {
   }
 
   if @gesture is :scrolling(_) { @report_scroll(edit events) }
-  is_off_button = @button is some(button) and not button.contains(@stroke.point, @stroke.slop)
+  is_off_button =
+    @button is some(button) and not button.shows_at(@stroke.point, @pane, @stroke.slop)
   if is_off_button or not @is_on_panel() { @cancel(:slid_off, edit events) }
 }
 

@@ -1,6 +1,7 @@
 // The panels that hands can reach. Each is checked as it comes in.
 
 import vectors { vec2, vec3 }
+import ./scroll { Scroll }
 import ./surface { Surface, Vec2, Vec3, is_position, is_within }
 
 // A rectangle on a panel. Its center is measured from the panel's, with x right and y up. Its face
@@ -20,6 +21,20 @@ internal fn Scrolling.part_of(self, movement: Vec2) -> Vec2 {
   }
 }
 
+// The rectangle on a panel that its content shows through, measured as its buttons are.
+pub data Window { center: Vec2, size: Vec2 }
+
+internal fn Window.contains(self, point: Vec2, margin: F64 = 0.0) -> Bool {
+  is_within(@size, point - @center, margin)
+}
+
+// What scrolls behind a panel's window. Its buttons are given where they are at an offset of zero,
+// when its top left corner is at the window's. The panel's ordinary buttons lie on top of them.
+pub data Content { window: Window, size: Vec2, buttons: List<Button> = [] }
+
+// How much wider and taller than its window the content is.
+internal fn Content.extra(self) -> Vec2 { (@size - @window.size).max(Vec2.zero()) }
+
 // A flat rectangle in space. `facing` points out of its front, toward the user, and `up` only has
 // to be roughly right. Where buttons overlap, the later one is on top.
 pub data Panel {
@@ -30,6 +45,11 @@ pub data Panel {
   up: Vec3 = vec3(0.0, 1.0, 0.0),
   buttons: List<Button> = [],
   scrolling: Scrolling = :off,
+  content: Content? = none,
+}
+
+fn Panel.content_buttons(self) -> [Button] {
+  if @content is some(content) { content.buttons } else { [] }
 }
 
 // Names one button of one panel.
@@ -43,7 +63,8 @@ pub data Cursor {
   distance: F64,   // From the fingertip, which is 0 once it touches, or along the ray.
 }
 
-// Why a panel was refused. A Text is the id of the button at fault.
+// Why a panel was refused. A Text is the id of the button at fault. `center` and `size` cover its
+// window and its content too, since a new case would break callers that match on them all.
 pub type BadPanel = center | size | orientation | button(Text) | duplicate_button(Text)
 
 pub BadPanel is Shown {
@@ -58,10 +79,26 @@ pub BadPanel is Shown {
   }
 }
 
+// Why an offset was refused. There's `no_content` if there's no such panel, too.
+pub type BadOffset = not_finite | no_content
+
+pub BadOffset is Shown {
+  fn text(self) -> Text {
+    match self {
+      :not_finite => "an offset has to be finite"
+      :no_content => "only a panel with content has an offset"
+    }
+  }
+}
+
 // A panel that has been checked, with its place in space worked out.
-pub type Placed { pub readonly panel: Panel, pub readonly surface: Surface }
+pub type Placed {
+  pub readonly panel: Panel,
+  pub readonly surface: Surface,
+  pub readonly scroll: Scroll?,
+}
   claim identical(Surface.of(@panel.center, @panel.size, @panel.facing, @panel.up), some(@surface))
-  claim are_distinct_and_can_sink(@panel.buttons)
+  claim are_distinct_and_can_sink(@panel.all_buttons())
 
 pub type Scene { internal readonly panels: Map<Text, Placed> }
   claim every id, placed in @panels { placed.panel.id == id }
@@ -69,6 +106,7 @@ pub type Scene { internal readonly panels: Map<Text, Placed> }
 pub fn Scene.new() -> Scene { Scene { panels: Map() } }
 
 // Adds a panel, or replaces the one with the same id. That's how to move it or change its buttons.
+// Its content keeps its offset, within the new limits.
 pub fn Scene.put(edit self, take panel: Panel) fails BadPanel {
   claim succeeds == (old panel).is_sound()
   claim if fails {
@@ -90,9 +128,20 @@ pub fn Scene.put(edit self, take panel: Panel) fails BadPanel {
   if not is_position(panel.center) { fail :center }
   if not is_size(panel.size) { fail :size }
   surface = Surface.of(panel.center, panel.size, panel.facing, panel.up) else fail :orientation
-  check_buttons(panel.buttons)
+  var ids = Set<Text>()
+  check_buttons(panel.buttons, edit ids)
+  check_buttons(panel.content_buttons(), edit ids)
+  var scroll: Scroll? = none
+  if panel.content is some(content) {
+    if not content.window.center.is_finite() { fail :center }
+    if not (is_size(content.window.size) and is_size(content.size)) { fail :size }
+    var kept = @panels.get(panel.id)?.scroll else Scroll.new()
+    kept.fit(content)
+    scroll = kept
+  }
+
   id = panel.id
-  @panels[id] = Placed { panel, surface }
+  @panels[id] = Placed { panel, surface, scroll }
 }
 
 // Removes a panel and returns it, or returns none if there's no such panel.
@@ -108,6 +157,17 @@ pub fn Scene.remove(edit self, id: Str) -> Panel? {
 }
 
 pub fn Scene.get(self, id: Str) -> Panel? { @panels.get(id)?.panel }
+
+// Returns what to add to the centers of a panel's content buttons, or none if it has no content.
+pub fn Scene.offset_of(self, panel: Str) -> Vec2? { @panels.get(panel)?.scroll?.offset }
+
+// Moves a panel's content, as far as its limits allow.
+pub fn Scene.set_offset(edit self, panel: Str, offset: Vec2) fails BadOffset {
+  if not offset.is_finite() { fail :not_finite }
+  edit placed = @panels.get(panel) else fail :no_content
+  edit scroll = placed.scroll else fail :no_content
+  scroll.set(offset)
+}
 
 internal fn Scene.has_panel_within(self, distance: F64, point: Vec3) -> Bool {
   @panels.any((_, placed) => placed.surface.distance_to(point) <= distance)
@@ -145,7 +205,8 @@ pub fn cursor_on(panel: Str, surface: Surface, point: Vec2, distance: F64) -> Cu
   Cursor { panel, point, position: surface.to_world(point), distance }
 }
 
-// Returns the button on top at a point. Any part of one that's past the panel's edge is cut off.
+// Returns the button on top at a point. Any part of one that's past the panel's edge is cut off, as
+// is any part of a content button that's past the window's.
 pub fn Placed.button_at(self, point: Vec2) -> read Button? {
   spec buttons = @panel.buttons
 
@@ -161,14 +222,44 @@ pub fn Placed.button_at(self, point: Vec2) -> read Button? {
   claim if result is some(top) { identical(@button(top.id), result) }
 
   if not @surface.contains(point) { return none }
-  @panel.buttons.last_where(button => button.contains(point))
+  if @panel.buttons.last_where(button => button.contains(point)) is some(top) { return top }
+  pane = try @pane()
+  if not pane.window.contains(point) { return none }
+  @panel.content_buttons().last_where(button => button.contains(point - pane.offset))
 }
 
 pub fn Placed.button(self, id: Str) -> read Button? {
   claim if result is some(found) { found.id == id and found.travel > 0.0 }
-  claim (result is none) == not @panel.buttons.any(each => each.id == id)
+  claim (result is none) == not @panel.all_buttons().any(each => each.id == id)
 
-  @panel.buttons.first_where(button => button.id == id)
+  if @panel.buttons.first_where(button => button.id == id) is some(found) { return found }
+  @panel.content_buttons().first_where(button => button.id == id)
+}
+
+// A window, and where its content stands behind it.
+pub data Pane { window: Window, offset: Vec2 }
+
+pub fn Placed.pane(self) -> Pane? {
+  Pane { window: try @panel.content?.window, offset: try @scroll?.offset }
+}
+
+// Returns the pane if a point is in the window, and not on an ordinary button.
+pub fn Placed.pane_at(self, point: Vec2) -> Pane? {
+  pane = try @pane()
+  is_covered = @panel.buttons.any(button => button.contains(point))
+  if pane.window.contains(point) and not is_covered { pane } else { none }
+}
+
+// Returns the pane that a button is behind, or none for an ordinary button.
+pub fn Placed.pane_of(self, button: Str) -> Pane? {
+  pane = try @pane()
+  if @panel.buttons.any(each => each.id == button) { none } else { pane }
+}
+
+// Whether a point is within `margin` of what shows of a button. A content button has a `pane`.
+internal fn Button.shows_at(self, point: Vec2, pane: Pane?, margin: F64 = 0.0) -> Bool {
+  front = pane else return @contains(point, margin)
+  front.window.contains(point, margin) and @contains(point - front.offset, margin)
 }
 
 pub fn Button.contains(self, point: Vec2, margin: F64 = 0.0) -> Bool {
@@ -180,10 +271,9 @@ pub fn is_length(x: F64) -> Bool { x > 0.0 and x.is_finite() }
 
 fn is_size(size: Vec2) -> Bool { is_length(size.x) and is_length(size.y) }
 
-fn check_buttons(buttons: [Button]) fails BadPanel {
+fn check_buttons(buttons: [Button], edit seen: Set<Text>) fails BadPanel {
   claim succeeds == (are_distinct_and_can_sink(buttons) and are_sound(buttons))
 
-  var seen = Set<Text>()
   for at, button in buttons {
     invariant every id: Text {
       seen.has(id) == any i in 0..at { buttons[i].id == id }
@@ -203,6 +293,8 @@ spec fn are_distinct_and_can_sink(buttons: [Button]) -> Bool {
     buttons[j].travel > 0.0 and every i in 0..j { buttons[i].id != buttons[j].id }
   }
 }
+
+spec fn Panel.all_buttons(self) -> [Button] { @buttons + @content_buttons() }
 
 spec fn Panel.is_sound(self) -> Bool {
   is_position(@center)

@@ -1,0 +1,130 @@
+// Content behind a window, and its offset.
+
+import thinair { BadPanel, Button, Content, Panel, Window }
+import vectors { vec2, vec3 }
+import ./lists { Desk, click, finger, list, on_list, ray, rows_of }
+
+test "the offset moves the content's buttons, and not the ordinary ones" {
+  var desk = Desk(0.4)
+  desk.tap(0.0, 0.07)
+  expect desk.drain() == click("r10")
+  desk.tap(-0.07, 0.12)
+  expect desk.drain() == click("back")
+}
+
+test "a row that's cut off by the window isn't hovered or pressed" {
+  var desk = Desk(0.4)
+  desk.tap(0.05, 0.12)
+  expect desk.events[0] == []
+}
+
+test "a row that's half cut off can be poked and pinched just up to the window's edge" {
+  (y, expected) = each((0.089, click("r10")), (0.091, []))
+  var desk = Desk(0.42)
+  desk.tap(0.05, y)
+  expect desk.drain() == expected
+
+  var far = Desk(0.42, Panel { ..list(), center: vec3(0.0, 0.0, -2.0) })
+  for gap in [60.0, 5.0, 60.0] { far.show(ray(0.05, y, gap)) }
+  expect far.drain() == expected
+  expect (far.pointers[0].view.hovered is none) == expected.is_empty()
+}
+
+test "a press that slides out of the window is canceled, though the row goes on" {
+  var desk = Desk(0.43, Panel { ..list(), scrolling: :off })
+  desk.land(0.05, 0.085)
+  desk.drag(each(0.016, 0.018), 1)
+  is_off = desk.hands[0]?.index_tip.y is some(y) and y > 0.102
+  desk.lift()
+  row = on_list("r10")
+  expect desk.drain()
+    == if is_off { [:pressed(row), :canceled(row, :slid_off)] } else { click("r10") }
+}
+
+test "an ordinary button lies on top of the content" {
+  floating = Button { id: "add", center: vec2(0.07, -0.1), size: vec2(0.04, 0.04) }
+  var desk = Desk(0.4, Panel { ..list(), buttons: [floating] })
+  desk.tap(0.07, -0.1)
+  desk.tap(0.0, -0.1)
+  expect desk.drain() == click("add") + click("r14")
+}
+
+test "a content button sinks, and holds the fingertip at its bottom" {
+  var desk = Desk(0.4)
+  desk.land(0.0, 0.07)
+  expect desk.pointers[0].depth_of("list", "r10") == 0.008
+  expect desk.pointers[0].view.fingertip == finger(0.0, 0.07, -0.008).index_tip
+}
+
+test "an offset is brought within the limits, and a bad one changes nothing" {
+  var desk = Desk(5.0)
+  expect desk.scene.offset_of("list") == vec2(0.0, 1.76)
+  bad = each(0.0 / 0.0, F64.infinity())
+  expect desk.scene.set_offset("list", each(vec2(0.0, bad), vec2(bad, 0.0))) fails :not_finite
+  expect desk.scene.offset_of("list") == vec2(0.0, 1.76)
+  desk.scene.set_offset("list", vec2(-1.0, -1.0))
+  expect desk.scene.offset_of("list") is some(offset) and "{offset.x} {offset.y}" == "0 0"
+}
+
+test "wide content moves left, by up to its extra width" {
+  var desk = Desk(0.0, Panel { ..list(), content: Content { ..rows_of(), size: vec2(0.7, 2.0) } })
+  (asked, given) = each((1.0, 0.0), (-0.15, -0.15), (-1.0, 0.2 - 0.7))
+  desk.scene.set_offset("list", vec2(asked, 0.0))
+  expect desk.scene.offset_of("list") == vec2(given, 0.0)
+  desk.tap(0.0, 0.07)
+  expect desk.drain() == if given == 0.0 { click("r0") } else { [] }
+}
+
+test "only a panel with content has an offset" {
+  var desk = Desk()
+  desk.scene.put(Panel { ..list(), content: none })
+  id = each("list", "other")
+  expect desk.scene.offset_of(id) is none
+  expect desk.scene.set_offset(id, vec2(0.0, 0.0)) fails :no_content
+}
+
+test "putting a panel again keeps its offset, within the new limits" {
+  var desk = Desk(1.0)
+  desk.scene.put(Panel { ..list(), center: vec3(0.01, 0.0, -0.5) })
+  expect desk.offset() == 1.0
+  desk.scene.put(list(15))
+  expect desk.is_at(0.36)
+  desk.scene.put(list(3))
+  expect desk.offset() == 0.0
+  desk.scene.put(list())
+  expect desk.offset() == 0.0
+}
+
+test "removing a panel or its content forgets the offset" {
+  var desk = Desk(1.0)
+  if each(true, false) {
+    expect desk.scene.remove("list") == list()
+  } else {
+    desk.scene.put(Panel { ..list(), content: none })
+  }
+
+  desk.scene.put(list())
+  expect desk.offset() == 0.0
+}
+
+fn Desk.refuses(edit self, content: Content, why: BadPanel) -> Bool {
+  @scene.put(Panel { ..list(), content }) catch e {
+    return e == why and @scene.get("list") == list() and @offset() == 1.0
+  }
+
+  false
+}
+
+test "bad content is refused, and the old content stays where it was" {
+  var desk = Desk(1.0)
+  (few, bad) = (rows_of(3), each(0.0, -1.0, F64.infinity(), 0.0 / 0.0))
+  (window, row) = (few.window, few.buttons[0])
+  size = each(vec2(0.2, bad), vec2(bad, 0.2))
+  expect desk.refuses(Content { ..few, size }, :size)
+  expect desk.refuses(Content { ..few, window: Window { ..window, size } }, :size)
+  expect desk.refuses(Content { ..few, window: Window { ..window, center: size / 0.0 } }, :center)
+  expect desk.refuses(Content { ..few, buttons: [Button { ..row, size }] }, :button("r0"))
+  expect desk.refuses(Content { ..few, buttons: [row, row] }, :duplicate_button("r0"))
+  twin = Button { ..row, id: "back" }
+  expect desk.refuses(Content { ..few, buttons: [twin] }, :duplicate_button("back"))
+}

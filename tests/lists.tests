@@ -1,0 +1,125 @@
+// Panels with content, and two hands for tests to use on them.
+
+import thinair { Button, Content, Event, Hand, Panel, Pointer, Scene, Settings, Target, Window }
+import vectors { vec2, vec3 }
+import ./rig { hand_at, hand_toward }
+
+// A list 50 cm from the shoulder, with rows 4 cm tall under a header that has one button.
+pub fn list(rows: Size = 50) -> Panel {
+  Panel {
+    id: "list",
+    center: vec3(0.0, 0.0, -0.5),
+    size: vec2(0.2, 0.3),
+    buttons: [Button { id: "back", center: vec2(-0.07, 0.12), size: vec2(0.04, 0.04) }],
+    scrolling: :vertical,
+    content: rows_of(rows),
+  }
+}
+
+pub fn rows_of(count: Size = 50) -> Content {
+  Content {
+    window: Window { center: vec2(0.0, -0.03), size: vec2(0.2, 0.24) },
+    size: vec2(0.2, 0.04 * F64(count)),
+    buttons: List.filled_by(count, k => {
+      Button { id: "r{k}", center: vec2(0.0, 0.07 - 0.04 * F64(k)), size: vec2(0.2, 0.04) }
+    }),
+  }
+}
+
+pub fn on_list(button: Str) -> Target { Target { panel: "list", button } }
+
+pub fn click(button: Str) -> List<Event> {
+  [:pressed(on_list(button)), :activated(on_list(button))]
+}
+
+// A finger that's `z` in front of the list.
+pub fn finger(x: F64, y: F64, z: F64) -> Hand {
+  Hand { ..hand_at(x, y, z - 0.5), shoulder: vec3(0.0, 0.0, 0.0) }
+}
+
+// A far hand that points at a spot on a panel 2 m away. The gap is in mm.
+pub fn ray(x: F64, y: F64, gap: F64) -> Hand {
+  hand_toward(vec3(0.0, 0.0, 0.0), vec3(x, y, -2.0), gap / 1000.0)
+}
+
+// One panel and two hands, which stay as they are until they're moved.
+pub data Desk {
+  scene: Scene,
+  panel: Text,
+  pointers: [Pointer; 2],
+  hands: [Hand?; 2] = [none, none],
+  events: [List<Event>; 2] = [[], []],
+  now: Duration = 0s,
+}
+
+// The hands are updated in this order.
+pub type Side = Int where 0 <= it <= 1
+
+pub fn Desk.new(
+  offset: F64 = 0.0,
+  panel: Panel = list(),
+  settings: Settings = Settings {},
+) -> Desk {
+  var scene = Scene.new()
+  scene.put(panel)
+  scene.set_offset(panel.id, vec2(0.0, offset))
+  Desk { scene, panel: panel.id, pointers: [Pointer.new(settings), Pointer.new(settings)] }
+}
+
+pub fn Desk.frame(edit self, step: Duration = 10ms) {
+  @now += step
+  for side in 0..2 {
+    @events[side].append(@pointers[side].update(@now, @hands[side], @scene))
+  }
+}
+
+pub fn Desk.wait(edit self, time: Duration) {
+  for _ in 0..time / 10ms { @frame() }
+}
+
+pub fn Desk.show(edit self, hand: Hand?, side: Side = 0) {
+  @hands[side] = hand
+  @frame()
+}
+
+// Goes straight from 30 mm in front to 10 mm deep.
+pub fn Desk.land(edit self, x: F64, y: F64, side: Side = 0) {
+  for z in [0.03, -0.01] { @show(finger(x, y, z), side) }
+}
+
+// Goes straight from 30 mm in front to 20 mm deep, and back.
+pub fn Desk.tap(edit self, x: F64, y: F64, side: Side = 0) {
+  for z in [0.03, -0.02, 0.03] { @show(finger(x, y, z), side) }
+}
+
+// Moves a finger from where it is, without a frame.
+pub fn Desk.nudge(edit self, x: F64, y: F64, z: F64, side: Side = 0) {
+  tip = @hands[side]?.index_tip else panic("the hand should be in view")
+  @hands[side] = finger(tip.x + x, tip.y + y, tip.z + 0.5 + z)
+}
+
+// Moves a finger up by `step` in each sample.
+pub fn Desk.drag(edit self, step: F64, samples: Int, side: Side = 0) {
+  for _ in 0..samples {
+    @nudge(0.0, step, 0.0, side)
+    @frame()
+  }
+}
+
+// Rests for 200 ms, and comes straight out.
+pub fn Desk.lift(edit self, side: Side = 0) {
+  @wait(200ms)
+  @nudge(0.0, 0.0, 0.04, side)
+  @frame()
+}
+
+// Returns a hand's events since they were last drained, without hovers.
+pub fn Desk.drain(edit self, side: Side = 0) -> List<Event> {
+  replace(edit @events[side], []).filter(event => event is not :hover_started(_) | :hover_ended(_))
+}
+
+pub fn Desk.offset(self) -> F64 { @scene.offset_of(@panel)?.y else panic("there's no content") }
+
+pub fn Desk.is_at(self, offset: F64, tolerance: F64 = 1e-9) -> Bool {
+  (@offset() - offset).abs() <= tolerance
+}
