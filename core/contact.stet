@@ -8,7 +8,7 @@ import ./stroke { Stroke, Treatment }
 import ./surface { Surface, Vec2, never_jumps_from_itself }
 
 // What went while the hand was unseen. It counts as gone even if it's back before the hand is.
-type Missed = nothing | button | panel
+type Missed = nothing | button(Reason) | panel
 
 pub type Contact {
   pub readonly panel: Text,
@@ -48,6 +48,7 @@ pub fn Contact.new(placed: Placed, stroke: Stroke) -> Contact {
 
   panel = placed.panel.id
   button = placed.button_at(stroke.start)
+  pane = placed.pane_at(stroke.start)
   gesture: Gesture = if button is some(found) {
     :touching(Target { panel, button: found.id })
   } else {
@@ -59,9 +60,9 @@ pub fn Contact.new(placed: Placed, stroke: Stroke) -> Contact {
     surface: placed.surface,
     gesture,
     button,
-    pane: placed.pane_at(stroke.start),
+    pane,
     stroke,
-    scrolling: placed.panel.scrolling,
+    scrolling: placed.scrolling_for(pane),
     scrolled_to: stroke.start,
   }
 }
@@ -100,19 +101,27 @@ pub fn Contact.refresh(edit self, scene: Scene, settings: Settings, edit events:
       and found is some(placed)
       and not placed.surface.has_jumped_from(@surface, @spot, settings.max_panel_step) {
     @surface = placed.surface
-    @scrolling = placed.panel.scrolling
+    @scrolling = placed.scrolling_for(@pane)
     target = @gesture.target() else return
-    button = placed.button(target.button)
-    if button is none or missed is :button {
-      @cancel(:removed, edit events)
+    loss = if missed is :button(reason) { some(reason) } else { @loss_of(target.button, placed) }
+    if loss is some(reason) {
+      @cancel(reason, edit events)
     } else {
-      @button = button
+      @button = placed.button(target.button)
+      @pane = placed.pane_of(target.button)
     }
   } else {
     @cancel(:removed, edit events)
     @scrolling = :off
     @is_detached = true
   }
+}
+
+// Returns why the contact can't keep its button, if that has gone or its content has moved.
+fn Contact.loss_of(self, button: Str, placed: Placed) -> Reason? {
+  pane = placed.pane_of(button)
+  if placed.button(button) is none or pane?.serial != @pane?.serial { return :removed }
+  if pane?.moves != @pane?.moves or pane?.offset != @pane?.offset { :became_scroll } else { none }
 }
 
 // Follows the panel while the hand is unseen, so that its steps don't add up to a jump. If it or
@@ -126,7 +135,7 @@ pub fn Contact.ride_along(edit self, scene: Scene, settings: Settings) {
       and not placed.surface.has_jumped_from(@surface, @spot, settings.max_panel_step) {
     @surface = placed.surface
     target = @gesture.target() else return
-    if placed.button(target.button) is none { @missed = :button }
+    if @loss_of(target.button, placed) is some(reason) { @missed = :button(reason) }
   } else {
     @missed = :panel
   }

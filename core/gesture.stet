@@ -17,7 +17,7 @@ pub type Event =
   | scroll_ended(Text)
 
 pub type Reason =
-  | became_scroll
+  | became_scroll  // The hand began to scroll, or the content that its button is on moved.
   | slid_off
   | pushed_through
   | removed        // The button or its panel was removed, or the panel jumped.

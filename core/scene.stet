@@ -100,7 +100,7 @@ pub type Placed {
   claim identical(Surface.of(@panel.center, @panel.size, @panel.facing, @panel.up), some(@surface))
   claim are_distinct_and_can_sink(@panel.all_buttons())
 
-pub type Scene { internal readonly panels: Map<Text, Placed> }
+pub type Scene { internal readonly panels: Map<Text, Placed>, serials: Int = 0 }
   claim every id, placed in @panels { placed.panel.id == id }
 
 pub fn Scene.new() -> Scene { Scene { panels: Map() } }
@@ -135,7 +135,7 @@ pub fn Scene.put(edit self, take panel: Panel) fails BadPanel {
   if panel.content is some(content) {
     if not content.window.center.is_finite() { fail :center }
     if not (is_size(content.window.size) and is_size(content.size)) { fail :size }
-    var kept = @panels.get(panel.id)?.scroll else Scroll.new()
+    var kept = @panels.get(panel.id)?.scroll else Scroll.new(@next_serial())
     kept.fit(content)
     scroll = kept
   }
@@ -167,6 +167,12 @@ pub fn Scene.set_offset(edit self, panel: Str, offset: Vec2) fails BadOffset {
   edit placed = @panels.get(panel) else fail :no_content
   edit scroll = placed.scroll else fail :no_content
   scroll.set(offset)
+}
+
+// Returns a number that this scene hasn't given out before.
+internal fn Scene.next_serial(edit self) -> Int {
+  @serials += 1
+  @serials
 }
 
 internal fn Scene.has_panel_within(self, distance: F64, point: Vec3) -> Bool {
@@ -236,11 +242,13 @@ pub fn Placed.button(self, id: Str) -> read Button? {
   @panel.content_buttons().first_where(button => button.id == id)
 }
 
-// A window, and where its content stands behind it.
-pub data Pane { window: Window, offset: Vec2 }
+// A window, and where its content stands behind it. The numbers are its Scroll's.
+pub data Pane { window: Window, offset: Vec2, serial: Int, moves: Int }
 
 pub fn Placed.pane(self) -> Pane? {
-  Pane { window: try @panel.content?.window, offset: try @scroll?.offset }
+  window = try @panel.content?.window
+  scroll = try @scroll
+  Pane { window, offset: scroll.offset, serial: scroll.serial, moves: scroll.moves }
 }
 
 // Returns the pane if a point is in the window, and not on an ordinary button.
@@ -254,6 +262,11 @@ pub fn Placed.pane_at(self, point: Vec2) -> Pane? {
 pub fn Placed.pane_of(self, button: Str) -> Pane? {
   pane = try @pane()
   if @panel.buttons.any(each => each.id == button) { none } else { pane }
+}
+
+// Returns the ways that a hand can scroll. Where there's content, it has to have landed on that.
+pub fn Placed.scrolling_for(self, pane: Pane?) -> Scrolling {
+  if @panel.content is none or pane is not none { @panel.scrolling } else { :off }
 }
 
 // Whether a point is within `margin` of what shows of a button. A content button has a `pane`.

@@ -1,8 +1,8 @@
 // Content behind a window, and its offset.
 
-import thinair { BadPanel, Button, Content, Panel, Window }
+import thinair { BadPanel, Button, Content, Event, Panel, Window }
 import vectors { vec2, vec3 }
-import ./lists { Desk, click, finger, list, on_list, ray, rows_of }
+import ./lists { Desk, click, finger, list, lost, on_list, ray, rows_of }
 
 test "the offset moves the content's buttons, and not the ordinary ones" {
   var desk = Desk(0.4)
@@ -127,4 +127,91 @@ test "bad content is refused, and the old content stays where it was" {
   expect desk.refuses(Content { ..few, buttons: [row, row] }, :duplicate_button("r0"))
   twin = Button { ..row, id: "back" }
   expect desk.refuses(Content { ..few, buttons: [twin] }, :duplicate_button("back"))
+}
+
+test "a slide that lands outside the window, or on an ordinary button, doesn't scroll" {
+  floating = Button { id: "add", center: vec2(0.05, 0.0), size: vec2(0.04, 0.04) }
+  var desk = Desk(0.4, Panel { ..list(), buttons: [floating] })
+  add = on_list("add")
+  (y, expected) = each((0.12, List<Event>()), (0.0, [:pressed(add), :canceled(add, :slid_off)]))
+  desk.land(0.05, y)
+  desk.drag(-0.002, 50)
+  desk.lift()
+  expect desk.drain() == expected and desk.offset() == 0.4
+}
+
+test "a press on an ordinary button can slide along it, as if the panel didn't scroll" {
+  var desk = Desk(0.4)
+  desk.land(-0.07, 0.13)
+  desk.drag(-0.002, 10)
+  desk.lift()
+  expect desk.drain() == click("back")
+}
+
+test "a held row is lost if the offset is set to anything else, even if it's set back" {
+  offsets = each([0.41, 0.41], [0.41, 0.4], [0.4, 0.4])
+  var desk = Desk(0.4)
+  desk.land(0.0, 0.07)
+  if each(false, true) { desk.show(none) }
+  for y in offsets { desk.scene.set_offset("list", vec2(0.0, y)) }
+  desk.frame()
+  desk.show(finger(0.0, 0.07, -0.01))
+  desk.lift()
+  expect desk.drain() == if offsets.has(0.41) { lost("r10", :became_scroll) } else { click("r10") }
+}
+
+test "a row isn't activated by a poke or a pinch that lets go just after the offset changed" {
+  (z, hands) = each(
+    (-0.5, [0.03, -0.01, 0.03].map(height => finger(0.0, 0.07, height))),
+    (-2.0, [60.0, 5.0, 60.0].map(gap => ray(0.0, 0.07, gap))),
+  )
+
+  var desk = Desk(0.4, Panel { ..list(), center: vec3(0.0, 0.0, z) })
+  for hand in hands[..2] { desk.show(hand) }
+  desk.scene.set_offset("list", vec2(0.0, 0.4001))
+  desk.show(hands[2])
+  expect desk.drain() == lost("r10", :became_scroll)
+}
+
+test "a row that's only touched is lost too, and then can't be pressed" {
+  var desk = Desk(0.4)
+  for z in [0.03, -0.002] { desk.show(finger(0.0, 0.07, z)) }
+  desk.scene.set_offset("list", vec2(0.0, 0.401))
+  desk.show(finger(0.0, 0.07, -0.02))
+  desk.lift()
+  expect desk.drain() == []
+}
+
+test "putting the panel again takes a held row only if that moves or replaces the content" {
+  plain = Panel { ..list(), content: none }
+  row = Button { ..rows_of().buttons[10], center: vec2(0.0, 0.06) }
+  (panels, expected) = each(
+    ([list(), list(16)], click("r10")),
+    ([list(15), list()], lost("r10", :became_scroll)),
+    ([list(), plain], lost("r10", :removed)),
+    ([plain, list()], lost("r10", :removed)),
+    ([list(), Panel { ..list(10), buttons: [row] }], lost("r10", :removed)),
+  )
+
+  var desk = Desk(0.39)
+  desk.land(0.0, 0.07)
+  for panel in panels { desk.scene.put(panel) }
+  desk.lift()
+  expect desk.drain() == expected
+}
+
+test "an ordinary button is kept whatever the content does, unless it becomes a row" {
+  var desk = Desk(0.4)
+  desk.land(-0.07, 0.12)
+  desk.scene.set_offset("list", vec2(0.0, 0.0))
+  content = Content { ..rows_of(), buttons: list().buttons }
+  (panel, expected) = each(
+    (list(3), click("back")),
+    (Panel { ..list(), content: none }, click("back")),
+    (Panel { ..list(), buttons: [], content }, lost("back", :removed)),
+  )
+
+  desk.scene.put(panel)
+  desk.lift()
+  expect desk.drain() == expected
 }

@@ -1,6 +1,8 @@
 // Panels with content, and two hands for tests to use on them.
 
-import thinair { Button, Content, Event, Hand, Panel, Pointer, Scene, Settings, Target, Window }
+import thinair {
+  Button, Content, Event, Hand, Panel, Pointer, Reason, Scene, Settings, Target, Window,
+}
 import vectors { vec2, vec3 }
 import ./rig { hand_at, hand_toward }
 
@@ -30,6 +32,10 @@ pub fn on_list(button: Str) -> Target { Target { panel: "list", button } }
 
 pub fn click(button: Str) -> List<Event> {
   [:pressed(on_list(button)), :activated(on_list(button))]
+}
+
+pub fn lost(button: Str, reason: Reason) -> List<Event> {
+  [:pressed(on_list(button)), :canceled(on_list(button), reason)]
 }
 
 // A finger that's `z` in front of the list.
