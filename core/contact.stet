@@ -79,6 +79,8 @@ pub fn Contact.travel_at(self, point: Vec2, scene: Scene) -> F64 {
 // Where the hand means to be, which leaves out the movement that comes with pressing.
 pub fn Contact.point(self) -> Vec2 { @stroke.point }
 
+pub fn Contact.has_landed_on_content(self) -> Bool { @pane is not none }
+
 pub fn Contact.is_on_panel(self) -> Bool { @surface.contains(@stroke.point, @stroke.slop) }
 
 // Catches up with whatever the caller has done to the panel and its button.

@@ -1,6 +1,6 @@
 // Follows one hand from sample to sample. The terms in its claims are defined in rules.stet.
 
-part rules, wholes
+part dragging, rules, wholes
 
 import ./aim { AimHistory }
 import ./approach { Approaches, Landing, is_in_front }
@@ -13,6 +13,7 @@ import ./pinch { Fingers, Pinch, can_pinch }
 import ./poke { Poke }
 import ./ray { Ray }
 import ./scene { Cursor, Scene, Target }
+import ./scroll { Pull, Turn }
 import ./settings { BadSetting, Settings }
 import ./stroke { Stroke }
 import ./surface { Surface, Vec2, Vec3, never_jumps_from_itself }
@@ -62,6 +63,8 @@ pub type Pointer {
   grip: Grip = Grip.new(),
   aim: AimHistory,
   hold: Hold = :free,
+  ended: Hold = :free,  // The last hold as it ended, which `update_and_scroll` has yet to look at.
+  drag: Drag? = none,   // This outlasts a lost hand or a reset, until the scene has been told.
   pub readonly view: View = View {},
 }
   claim @settings.is_sound()
@@ -239,11 +242,7 @@ pub fn Pointer.update(edit self, now: Duration, hand: Hand?, scene: Scene) -> Li
     )
   }
 
-  if @last_update is some(last) and now < last { fail :time_went_back }
-  if hand is some(given) and (given.confidence < 0.0 or given.confidence > 1.0) {
-    fail :confidence_out_of_range
-  }
-
+  @check_sample(now, hand)
   @last_update = now
   var events = List<Event>()
 
@@ -264,12 +263,20 @@ pub fn Pointer.update(edit self, now: Duration, hand: Hand?, scene: Scene) -> Li
   events
 }
 
+fn Pointer.check_sample(self, now: Duration, hand: Hand?) fails BadSample {
+  if @last_update is some(last) and now < last { fail :time_went_back }
+  if hand is some(given) and (given.confidence < 0.0 or given.confidence > 1.0) {
+    fail :confidence_out_of_range
+  }
+}
+
 // Cancels whatever the hand is doing, and forgets where it was and what time it is. Call this when
 // the hand jumps without moving, as when the user teleports, or when the app loses focus.
 pub fn Pointer.reset(edit self) -> List<Event> {
   claim (old self).gesture().drifts_to(:inert, [], result)
   claim (old self).gesture().scrolls_safely_to(:inert, [], result)
-  claim identical(self, Pointer.without_hand(old @settings, none)) and @knows_no_hand()
+  claim identical(self, Pointer { ..Pointer.without_hand(old @settings, none), drag: old @drag })
+  claim @knows_no_hand()
 
   var events = List<Event>()
   @forget_hand(:reset, edit events)
@@ -294,7 +301,10 @@ pub fn Pointer.depth_of(self, panel: Str, button: Str) -> F64 {
 fn Pointer.forget_hand(edit self, reason: Reason, edit events: List<Event>) {
   claim (old self).gesture().drifts_to(:inert, old events, events)
   claim (old self).gesture().scrolls_safely_to(:inert, old events, events)
-  claim identical(self, Pointer.without_hand(old @settings, old @last_update))
+  claim identical(self, Pointer {
+    ..Pointer.without_hand(old @settings, old @last_update),
+    drag: old @drag,
+  })
 
   match edit @hold {
     :poke(poke) => poke.contact.cancel(reason, edit events)
@@ -303,7 +313,15 @@ fn Pointer.forget_hand(edit self, reason: Reason, edit events: List<Event>) {
   }
 
   @hover(none, edit events)
-  self = Pointer.without_hand(@settings, @last_update)
+  self = Pointer { ..Pointer.without_hand(@settings, @last_update), drag: @drag }
+}
+
+fn Hold.contact(self) -> read Contact? {
+  match self {
+    :poke(poke) => poke.contact
+    :pinch(pinch) => pinch.contact
+    :free => none
+  }
 }
 
 fn Hold.ride_along(edit self, scene: Scene, settings: Settings) {
@@ -391,7 +409,7 @@ fn Pointer.follow(edit self, now: Duration, hand: Hand, scene: Scene, edit event
     :free => false
   }
 
-  if not goes_on { @hold = :free }
+  if not goes_on { @ended = replace(edit @hold, :free) }
   @draw(now, hand, scene, edit events)
 }
 

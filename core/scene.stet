@@ -1,7 +1,7 @@
 // The panels that hands can reach. Each is checked as it comes in.
 
 import vectors { vec2, vec3 }
-import ./scroll { Scroll }
+import ./scroll { Pull, Scroll }
 import ./surface { Surface, Vec2, Vec3, is_position, is_within }
 
 // A rectangle on a panel. Its center is measured from the panel's, with x right and y up. Its face
@@ -167,6 +167,24 @@ pub fn Scene.set_offset(edit self, panel: Str, offset: Vec2) fails BadOffset {
   edit placed = @panels.get(panel) else fail :no_content
   edit scroll = placed.scroll else fail :no_content
   scroll.set(offset)
+}
+
+internal fn Scene.advance(edit self, now: Duration) {
+  for _, edit placed in @panels {
+    if edit placed.scroll is some(scroll) { scroll.advance(now) }
+  }
+}
+
+// These pass a hand's doings on to a panel's content, which may have gone since the hand landed.
+
+internal fn Scene.drag(edit self, panel: Str, now: Duration, pull: Pull) {
+  edit placed = @panels.get(panel) else return
+  if edit placed.scroll is some(scroll) { scroll.drag(now, pull) }
+}
+
+internal fn Scene.withdraw(edit self, panel: Str, serial: Int) {
+  edit placed = @panels.get(panel) else return
+  if edit placed.scroll is some(scroll) { scroll.withdraw(serial) }
 }
 
 // Returns a number that this scene hasn't given out before.

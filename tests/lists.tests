@@ -75,7 +75,7 @@ pub fn Desk.new(
 pub fn Desk.frame(edit self, step: Duration = 10ms) {
   @now += step
   for side in 0..2 {
-    @events[side].append(@pointers[side].update(@now, @hands[side], @scene))
+    @events[side].append(@pointers[side].update_and_scroll(@now, @hands[side], edit @scene))
   }
 }
 
