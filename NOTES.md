@@ -62,8 +62,8 @@ A button is activated when it's let go, and not when it reaches the bottom or th
 **Coasting**
 - Content coasts when the last hand that's dragging it lets go in view or slides off the panel, and after no other ending.
 - It sets off at the hand's average speed over the last 100 ms, or since it landed if that's less. Those end as a finger gets 5 mm in front, or as a pinch's fingers begin to part.
-- That movement has to be a slide by the rules above, in any direction, and the content takes the part of it that scrolls. So a finger that comes out steeply only flings if it has moved more than 24 mm.
+- That movement has to be a slide that would start a scroll: for a poke, flatter than 56 degrees, and more than 12 mm along the ways that the panel scrolls. So a finger that comes out more steeply never flings, however deep it was.
 - It slows evenly to a stop in the content's `coast_time`, and each axis stops dead at its limit, even if the content then grows.
 - Putting the panel again keeps its coasting, along the ways that it still scrolls. A new `coast_time` applies to the next flick.
-- A time that's earlier than the last one doesn't move it back. A clock that starts again, more than `coast_time` before the flick, takes it to its end.
+- A clock that goes back, as it may after a reset, doesn't move it back. If that's by more than the coast has left, it goes to its end.
 - A poke or a pinch that lands on coasting content stops it and presses nothing, as does a second hand that lands at the same time. A hand that was already resting there only stops it by dragging.

@@ -83,6 +83,13 @@ pub fn AimHistory.is_opening(self, now: Duration, gap: F64) -> Bool {
   @has_recent(now, sample => gap - sample.gap > @gap_noise)
 }
 
+// Whether the fingers are opening, or have set off at a pace that would soon count as that.
+pub fn AimHistory.is_parting(self, now: Duration, gap: F64) -> Bool {
+  last = @samples.last() else return false
+  pauses = (now - last.time).float_seconds() / pause.float_seconds()
+  gap - last.gap > @gap_noise * pauses or @is_opening(now, gap)
+}
+
 pub fn AimHistory.is_closing(self, now: Duration, gap: F64) -> Bool {
   @has_recent(now, sample => sample.gap - gap > @gap_noise)
 }

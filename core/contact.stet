@@ -17,7 +17,7 @@ pub type Contact {
   button: Button?,  // The shape of the gesture's button, as the caller last gave it.
   pane: Pane?,      // Only a hand that landed on content has one. Its button is behind that.
   pub readonly stroke: Stroke,
-  scrolling: Scrolling,
+  pub readonly scrolling: Scrolling,
   scrolled_to: Vec2,  // How far along the stroke the caller has been told to scroll.
   missed: Missed = :nothing,
 

@@ -4,7 +4,7 @@
 part of pointer
 
 // A poke or a pinch that has landed on content. The scene knows it by its serial.
-type Drag { panel: Text, serial: Int }
+type Drag { panel: Text, serial: Int, trail: Trail }
 
 // Does what `update` does, and also moves the content of the scene's panels. If any has content,
 // call this instead, for every pointer on every frame, and with the same clock.
@@ -16,38 +16,80 @@ pub fn Pointer.update_and_scroll(
 ) -> List<Event> fails BadSample {
   @check_sample(now, hand)
   scene.advance(now)
-  was_free = @hold is :free
+  prior = Prior {
+    was_free: @hold is :free,
+    was_seen: @view.tracking is :tracked,
+    is_parting: @hold is :pinch(_) and hand is some(given) and @aim.is_parting(now, given.gap()),
+  }
+
   @ended = :free
   events = @update(now, hand, scene)
-  @move_content(now, was_free, events, edit scene)
+  @move_content(now, hand, prior, events, edit scene)
   events
 }
+
+// What has to be asked before `update` takes in a sample.
+type Prior { was_free: Bool, was_seen: Bool, is_parting: Bool }
 
 fn Pointer.move_content(
   edit self,
   now: Duration,
-  was_free: Bool,
+  hand: Hand?,
+  prior: Prior,
   events: [Event],
   edit scene: Scene,
 ) {
   is_last = @hold is :free
-  found = if is_last { @ended.contact() } else { @hold.contact() }
+  hold = if is_last { @ended } else { @hold }
 
   // A drag that's left over ended with a reset or a lost hand.
-  if (was_free or found?.panel != @drag?.panel) and @drag.take() is some(over) {
+  if (prior.was_free or hold.contact()?.panel != @drag?.panel) and @drag.take() is some(over) {
     scene.withdraw(over.panel, over.serial)
   }
 
-  contact = found else return
+  contact = hold.contact() else return
   if not contact.has_landed_on_content() { return }
-  drag = @drag.take() else Drag { panel: contact.panel, serial: scene.next_serial() }
+  var drag = @drag.take()
+    else Drag { panel: contact.panel, serial: scene.next_serial(), trail: Trail(now) }
+
+  var fling = Vec2.zero()
+  if @view.tracking is :tracked and hand is some(given) {
+    hold.trace(now, given, prior.is_parting, @settings, edit drag.trail)
+    if is_last and hold.can_fling(given, prior.was_seen, @settings) {
+      fling = drag.trail.velocity(contact.scrolling, contact.stroke.slop)
+    }
+  }
+
   is_scrolling = contact.gesture is :scrolling(_) or events.any(event => event is :scroll_ended(_))
   if is_scrolling and @last_seen is some(last_seen) {
     turn = Turn { serial: drag.serial, last_seen, grace: @settings.grace }
-    scene.drag(drag.panel, now, Pull { turn, movement: movement_in(events), is_last })
+    scene.drag(drag.panel, now, Pull { turn, movement: movement_in(events), is_last, fling })
   }
 
   if not is_last { @drag = drag }
+}
+
+fn Hold.trace(
+  self,
+  now: Duration,
+  hand: Hand,
+  is_parting: Bool,
+  settings: Settings,
+  edit trail: Trail,
+) {
+  match self {
+    :poke(poke) => poke.trace(now, hand, settings, edit trail)
+    :pinch(pinch) => pinch.trace(now, hand, is_parting, edit trail)
+    :free => {}
+  }
+}
+
+fn Hold.can_fling(self, hand: Hand, was_seen: Bool, settings: Settings) -> Bool {
+  match self {
+    :poke(poke) => poke.can_fling(hand, was_seen, settings)
+    :pinch(pinch) => pinch.can_fling(was_seen)
+    :free => false
+  }
 }
 
 fn movement_in(events: [Event]) -> Vec2 {

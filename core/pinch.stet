@@ -9,6 +9,7 @@ import ./scene { Cursor, Placed, Scene, Target, cursor_on }
 import ./settings { Settings }
 import ./stroke { Stroke, Treatment }
 import ./surface { Surface, Vec2 }
+import ./trail { Trail }
 
 // Closing or opening the fingers by this much excuses a turn of `max_aim_shift`.
 const full_squeeze = 0.03
@@ -153,6 +154,16 @@ fn Pinch.has_loosened(self, level: F64, fingers: Fingers) -> Bool {
   (moved, parted) = @contact.stroke.stretch_to(@last_spot, level)
   fingers is :closing | :resting and parted > @contact.stroke.slop and moved <= parted
 }
+
+// Adds the sample that was just followed to a trail. Parting fingers may be letting go, unless the
+// pinch has slid off the panel first.
+pub fn Pinch.trace(self, now: Duration, hand: Hand, is_parting: Bool, edit trail: Trail) {
+  at = pointed_at(@contact.surface, hand) else return
+  trail.record(now, at, hand.gap() * @level_per_gap, is_parting and @contact.is_on_panel())
+}
+
+// Whether the pinch that has just ended was seen to, or else slid off the panel.
+pub fn Pinch.can_fling(self, was_seen: Bool) -> Bool { was_seen or not @contact.is_on_panel() }
 
 // Returns the spot that the pinch holds, and a ray from the hand to that.
 pub fn Pinch.aim(self, hand: Hand) -> (Cursor, Ray?) {

@@ -17,6 +17,7 @@ import ./scroll { Pull, Turn }
 import ./settings { BadSetting, Settings }
 import ./stroke { Stroke }
 import ./surface { Surface, Vec2, Vec3, never_jumps_from_itself }
+import ./trail { Trail }
 
 // A near hand pokes, and a far one points.
 pub type Mode = near | far

@@ -8,6 +8,7 @@ import ./scene { Cursor, Placed, Scene, Target, cursor_on }
 import ./settings { Settings }
 import ./stroke { Stroke }
 import ./surface { Vec3 }
+import ./trail { Trail }
 
 // The sideways movement that each meter in or out excuses. It allows a poke to slant by 56 degrees.
 const max_slant = 1.5
@@ -132,6 +133,19 @@ pub fn Poke.follow(
 // finger that has gone right through it is free again.
 pub fn Poke.is_hidden(self, hand: Hand, scene: Scene, settings: Settings) -> Bool {
   scene.hides(@contact.panel, @contact.point(), hand.shoulder, settings.push_through)
+}
+
+// Adds the sample that was just followed to a trail, as far as where the finger came out.
+pub fn Poke.trace(self, now: Duration, hand: Hand, settings: Settings, edit trail: Trail) {
+  tip = @contact.surface.to_local(hand.index_tip)
+  trail.record(now, tip.xy(), tip.z * max_slant)
+  if tip.z > settings.clearance { trail.end_at(settings.clearance * max_slant) }
+}
+
+// Whether the poke that this sample ended was seen to let go, or else slid off the panel.
+pub fn Poke.can_fling(self, hand: Hand, was_seen: Bool, settings: Settings) -> Bool {
+  has_left = @contact.surface.to_local(hand.index_tip).z > settings.clearance
+  if has_left { was_seen } else { not @contact.is_on_panel() }
 }
 
 // How far the button has sunk.

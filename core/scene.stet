@@ -30,7 +30,13 @@ internal fn Window.contains(self, point: Vec2, margin: F64 = 0.0) -> Bool {
 
 // What scrolls behind a panel's window. Its buttons are given where they are at an offset of zero,
 // when its top left corner is at the window's. The panel's ordinary buttons lie on top of them.
-pub data Content { window: Window, size: Vec2, buttons: List<Button> = [] }
+pub data Content {
+  window: Window,
+  size: Vec2,
+  buttons: List<Button> = [],
+  // How long a flick takes to slow to a stop. With 0s, it doesn't coast.
+  coast_time: Duration = 1s,
+}
 
 // How much wider and taller than its window the content is.
 internal fn Content.extra(self) -> Vec2 { (@size - @window.size).max(Vec2.zero()) }
@@ -106,7 +112,7 @@ pub type Scene { internal readonly panels: Map<Text, Placed>, serials: Int = 0 }
 pub fn Scene.new() -> Scene { Scene { panels: Map() } }
 
 // Adds a panel, or replaces the one with the same id. That's how to move it or change its buttons.
-// Its content keeps its offset, within the new limits.
+// Its content keeps its offset, within the new limits, and its coasting.
 pub fn Scene.put(edit self, take panel: Panel) fails BadPanel {
   claim succeeds == (old panel).is_sound()
   claim if fails {
@@ -134,9 +140,12 @@ pub fn Scene.put(edit self, take panel: Panel) fails BadPanel {
   var scroll: Scroll? = none
   if panel.content is some(content) {
     if not content.window.center.is_finite() { fail :center }
-    if not (is_size(content.window.size) and is_size(content.size)) { fail :size }
+    if not (is_size(content.window.size) and is_size(content.size) and content.coast_time >= 0s) {
+      fail :size
+    }
+
     var kept = @panels.get(panel.id)?.scroll else Scroll.new(@next_serial())
-    kept.fit(content)
+    kept.fit(content, panel.scrolling)
     scroll = kept
   }
 
@@ -161,7 +170,11 @@ pub fn Scene.get(self, id: Str) -> Panel? { @panels.get(id)?.panel }
 // Returns what to add to the centers of a panel's content buttons, or none if it has no content.
 pub fn Scene.offset_of(self, panel: Str) -> Vec2? { @panels.get(panel)?.scroll?.offset }
 
-// Moves a panel's content, as far as its limits allow.
+pub fn Scene.is_coasting(self, panel: Str) -> Bool {
+  @panels.get(panel)?.scroll is some(scroll) and scroll.is_coasting()
+}
+
+// Moves a panel's content, as far as its limits allow, and stops any coasting.
 pub fn Scene.set_offset(edit self, panel: Str, offset: Vec2) fails BadOffset {
   if not offset.is_finite() { fail :not_finite }
   edit placed = @panels.get(panel) else fail :no_content

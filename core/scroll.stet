@@ -1,15 +1,18 @@
 // How far a panel's content has been scrolled, and which hand gets to move it.
 
 import vectors { vec2 }
-import ./scene { Content }
+import ./scene { Content, Scrolling }
 import ./surface { Vec2 }
 
 // A dragging hand's place in line. It lapses as a lost hand does, since a pointer that's dropped
 // never says that it has gone.
 pub data Turn { serial: Int, last_seen: Duration, grace: Duration }
 
-// What a dragging hand did in one sample.
-pub data Pull { turn: Turn, movement: Vec2, is_last: Bool }
+// What a dragging hand did in one sample. `fling` is the velocity that it left the content with.
+pub data Pull { turn: Turn, movement: Vec2, is_last: Bool, fling: Vec2 }
+
+// How fast content was going `at` some time, and how long it then had `left` to slow to a stop.
+type Coast { velocity: Vec2, at: Duration, left: Duration }
 
 pub type Scroll {
   pub readonly serial: Int,                // Tells this content from any that the panel had before.
@@ -23,23 +26,45 @@ pub type Scroll {
 
   // When the first hand moved the content as it left. The next one mustn't move it in that frame.
   handed_over: Duration? = none,
+  coast_time: Duration = 0s,
+  coast: Coast? = none,
 }
   claim -@extra.x <= @offset.x <= 0.0 and 0.0 <= @offset.y <= @extra.y
 
 pub fn Scroll.new(serial: Int) -> Scroll { Scroll { serial } }
 
-// Takes on the limits of content that has been put.
-pub fn Scroll.fit(edit self, content: Content) { @move_to(@offset, content.extra()) }
+pub fn Scroll.is_coasting(self) -> Bool { @coast is not none }
 
-pub fn Scroll.set(edit self, offset: Vec2) { @move_to(offset, @extra) }
+// Takes on the limits of content that has been put, and the ways that its panel scrolls.
+pub fn Scroll.fit(edit self, content: Content, scrolling: Scrolling) {
+  @coast_time = content.coast_time
+  @move_to(@offset, content.extra())
+  if @coast is some(coast) {
+    @coast_on(Coast { ..coast, velocity: scrolling.part_of(coast.velocity) })
+  }
+}
+
+pub fn Scroll.set(edit self, offset: Vec2) {
+  @coast = none
+  @move_to(offset, @extra)
+}
 
 // Lets time pass. The clock may also have been started again, after a reset.
 pub fn Scroll.advance(edit self, now: Duration) {
   @turns.retain(turn => (now - turn.last_seen).abs() <= turn.grace)
+  coast = @coast else return
+  passed = if (now - coast.at).abs() >= coast.left { coast.left } else { now - coast.at }
+  if passed <= 0s { return }
+
+  // The content loses this part of its speed, so its average speed is less by half of that.
+  part = passed.float_seconds() / coast.left.float_seconds()
+  @move_to(@offset + coast.velocity * (passed.float_seconds() * (1.0 - part / 2.0)), @extra)
+  @coast_on(Coast { velocity: coast.velocity * (1.0 - part), at: now, left: coast.left - passed })
 }
 
 // Puts a hand in line if it's new, and follows it if it's first.
 pub fn Scroll.drag(edit self, now: Duration, pull: Pull) {
+  @coast = none
   if edit @turns.first_where(turn => turn.serial == pull.turn.serial) is some(turn) {
     turn = pull.turn
   } else {
@@ -51,11 +76,30 @@ pub fn Scroll.drag(edit self, now: Duration, pull: Pull) {
     if pull.is_last and pull.movement != Vec2.zero() and @turns.size > 1 { @handed_over = now }
   }
 
-  if pull.is_last { @withdraw(pull.turn.serial) }
+  if not pull.is_last { return }
+  @withdraw(pull.turn.serial)
+  if @turns.is_empty() {
+    @coast_on(Coast { velocity: pull.fling, at: now, left: @coast_time })
+  }
 }
 
 // Takes a hand out of line.
 pub fn Scroll.withdraw(edit self, serial: Int) { @turns.retain(turn => turn.serial != serial) }
+
+// Coasts along each axis that hasn't run into its limit, if there's any time left.
+fn Scroll.coast_on(edit self, coast: Coast) {
+  (x, y) = (coast.velocity.x, coast.velocity.y)
+  velocity = vec2(
+    if (x < 0.0 and @offset.x > -@extra.x) or (x > 0.0 and @offset.x < 0.0) { x } else { 0.0 },
+    if (y < 0.0 and @offset.y > 0.0) or (y > 0.0 and @offset.y < @extra.y) { y } else { 0.0 },
+  )
+
+  @coast = if coast.left > 0s and velocity != Vec2.zero() {
+    Coast { ..coast, velocity }
+  } else {
+    none
+  }
+}
 
 // Every change to the offset or its limits comes through here.
 fn Scroll.move_to(edit self, goal: Vec2, extra: Vec2) {

@@ -125,6 +125,7 @@ test "bad content is refused, and the old content stays where it was" {
   expect desk.refuses(Content { ..few, window: Window { ..window, center: size / 0.0 } }, :center)
   expect desk.refuses(Content { ..few, buttons: [Button { ..row, size }] }, :button("r0"))
   expect desk.refuses(Content { ..few, buttons: [row, row] }, :duplicate_button("r0"))
+  expect desk.refuses(Content { ..few, coast_time: -1us }, :size)
   twin = Button { ..row, id: "back" }
   expect desk.refuses(Content { ..few, buttons: [twin] }, :duplicate_button("back"))
 }

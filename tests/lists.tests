@@ -38,6 +38,22 @@ pub fn lost(button: Str, reason: Reason) -> List<Event> {
   [:pressed(on_list(button)), :canceled(on_list(button), reason)]
 }
 
+// A feed 2 m away, whose one post fills its content.
+pub fn feed() -> Panel {
+  (window, size) = (Window { center: vec2(0.0, 0.0), size: vec2(1.0, 1.0) }, vec2(1.0, 10.0))
+  Panel {
+    id: "feed",
+    center: vec3(0.0, 0.0, -2.0),
+    size: window.size,
+    scrolling: :vertical,
+    content: Content {
+      window,
+      size,
+      buttons: [Button { id: "post", center: vec2(0.0, -4.5), size }],
+    },
+  }
+}
+
 // A finger that's `z` in front of the list.
 pub fn finger(x: F64, y: F64, z: F64) -> Hand {
   Hand { ..hand_at(x, y, z - 0.5), shoulder: vec3(0.0, 0.0, 0.0) }
@@ -118,6 +134,20 @@ pub fn Desk.lift(edit self, side: Side = 0) {
   @nudge(0.0, 0.0, 0.04, side)
   @frame()
 }
+
+// Drags up by 15 cm at 1 m/s.
+pub fn Desk.wind_up(edit self, side: Side = 0) {
+  @land(0.0, -0.12, side)
+  @drag(0.01, 15, side)
+}
+
+// The same, and then comes out 1 cm farther up.
+pub fn Desk.flick(edit self, side: Side = 0) {
+  @wind_up(side)
+  @show(finger(0.0, 0.04, 0.006), side)
+}
+
+pub fn Desk.is_coasting(self) -> Bool { @scene.is_coasting(@panel) }
 
 // Returns a hand's events since they were last drained, without hovers.
 pub fn Desk.drain(edit self, side: Side = 0) -> List<Event> {

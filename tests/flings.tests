@@ -1,0 +1,78 @@
+// Content coasts after a pinch lets go. Gaps here are in mm.
+
+import random
+import thinair { Settings }
+import ./lists { Desk, feed, ray }
+import ./room { between }
+
+// Returns a feed that has been pinched and dragged up by 40 cm at 1 m/s, to a y of 0.1.
+fn dragged(settings: Settings = Settings {}) -> Desk {
+  var desk = Desk(0.0, feed(), settings)
+  desk.show(ray(0.0, -0.3, 60.0))
+  desk.show(ray(0.0, -0.3, 5.0))
+  desk.wait(200ms)
+  desk.sweep(-0.3, 0.01, List.filled(40, 5.0))
+  desk
+}
+
+// Moves the ray up from `y` by `step` for each gap.
+fn Desk.sweep(edit self, y: F64, step: F64, gaps: [F64]) {
+  for i, gap in gaps { @show(ray(0.0, y + step * F64(i + 1), gap)) }
+}
+
+test "a pinch that lets go on the move flings at its pace" {
+  var desk = dragged(Settings { max_aim_shift: each(0.09, 0.0) })
+  desk.sweep(0.1, 0.01, [15.0, 25.0, 35.0])
+  desk.wait(1s)
+  expect desk.is_at(0.9)
+}
+
+test "opening the fingers after a rest doesn't fling" {
+  var desk = dragged()
+  desk.wait(200ms)
+  desk.sweep(0.1, 0.1 / 3.0, [15.0, 25.0, 35.0])
+  desk.wait(1s)
+  expect desk.is_at(0.4)
+}
+
+test "opening them at any pace neither flings nor brakes" (seed: u32) {
+  var rng = random.new(seed), desk = dragged()
+  is_resting = each(true, false)
+  if is_resting { desk.wait(100ms) }
+  (widening, shift) = (between(0.25, 12.0, edit rng), between(-0.006, 0.006, edit rng))
+  var gap = 5.0
+  while gap < 30.1 {
+    gap += widening
+    desk.show(ray(0.0, 0.1 + shift * (gap - 5.0), gap))
+    if desk.drain().has(:scroll_ended("feed")) { break }
+  }
+
+  from = desk.offset()
+  desk.wait(1s)
+  expect desk.is_at(from + if is_resting { 0.0 } else { 0.5 })
+}
+
+test "a wobble that came before the release isn't taken for it" {
+  (step, end) = each((0.01, 1.1), (0.0, 0.4))
+  var desk = dragged()
+  desk.sweep(0.1, step, List.filled_by(20, i => if i % 2 == 0 { 8.0 } else { 5.0 }))
+  desk.sweep(0.1 + 20.0 * step, 0.0, [20.0, 40.0])
+  desk.wait(1s)
+  expect desk.is_at(end)
+}
+
+test "a pinch has to be sliding, and be seen to let go" {
+  (step, is_seen, coasts) = each((0.0053, true, true), (0.0052, true, false), (0.01, false, false))
+  var desk = dragged()
+  desk.sweep(0.1, step, List.filled(10, 5.0))
+  if not is_seen { desk.show(none) }
+  desk.sweep(0.1 + 10.0 * step, 0.0, [40.0])
+  expect desk.is_coasting() == coasts
+}
+
+test "a pinch that slides off the panel flings it" {
+  var desk = dragged()
+  desk.sweep(0.1, 0.01, List.filled(50, 5.0))
+  desk.wait(1s)
+  expect desk.is_at(1.3)
+}
