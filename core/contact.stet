@@ -47,7 +47,7 @@ pub fn Contact.new(placed: Placed, stroke: Stroke) -> Contact {
   }
 
   panel = placed.panel.id
-  button = placed.button_at(stroke.start)
+  button = if placed.is_catch_at(stroke.start) { none } else { placed.button_at(stroke.start) }
   pane = placed.pane_at(stroke.start)
   gesture: Gesture = if button is some(found) {
     :touching(Target { panel, button: found.id })

@@ -190,6 +190,11 @@ internal fn Scene.advance(edit self, now: Duration) {
 
 // These pass a hand's doings on to a panel's content, which may have gone since the hand landed.
 
+internal fn Scene.catch_at(edit self, panel: Str, now: Duration) {
+  edit placed = @panels.get(panel) else return
+  if edit placed.scroll is some(scroll) { scroll.catch_at(now) }
+}
+
 internal fn Scene.drag(edit self, panel: Str, now: Duration, pull: Pull) {
   edit placed = @panels.get(panel) else return
   if edit placed.scroll is some(scroll) { scroll.drag(now, pull) }
@@ -287,6 +292,11 @@ pub fn Placed.pane_at(self, point: Vec2) -> Pane? {
   pane = try @pane()
   is_covered = @panel.buttons.any(button => button.contains(point))
   if pane.window.contains(point) and not is_covered { pane } else { none }
+}
+
+// Whether a hand that lands at a point is catching the content, and so takes no button.
+pub fn Placed.is_catch_at(self, point: Vec2) -> Bool {
+  @scroll is some(scroll) and scroll.is_in_flight() and @pane_at(point) is not none
 }
 
 // Returns the pane that a button is behind, or none for an ordinary button.

@@ -1,0 +1,94 @@
+// A hand lands on content that's coasting.
+
+import thinair { Button, Event, Panel }
+import vectors { vec2, vec3 }
+import ./lists { Desk, click, finger, list, ray }
+
+// Where a flick has got to after 300 ms, and where it would end.
+const caught = 0.414375
+const uncaught = 0.659375
+
+// Returns a list that was flicked 280 ms ago, so that the next tap lands at 300.
+fn coasting() -> Desk {
+  var desk = Desk()
+  desk.flick()
+  desk.wait(280ms)
+  _ = desk.drain()
+  desk
+}
+
+test "a tap stops the list and presses nothing, and the next one activates a row" {
+  var desk = coasting()
+  desk.tap(0.0, 0.0)
+  expect desk.is_at(caught) and not desk.is_coasting() and desk.drain() == []
+  desk.tap(0.0, 0.0)
+  expect desk.is_at(caught) and desk.drain() == click("r12")
+}
+
+test "a finger that catches presses nothing, however long or deep it goes on" {
+  var desk = coasting()
+  desk.show(finger(0.0, 0.0, 0.03))
+  desk.show(finger(0.0, 0.0, each(-0.001, -0.02, -0.4)))
+  expect desk.is_at(caught) and desk.pointers[0].view.push is none
+  desk.wait(2s)
+  for z in [-0.03, 0.03] { desk.show(finger(0.0, 0.0, z)) }
+  expect desk.is_at(caught) and desk.drain() == []
+}
+
+test "a pinch catches too" {
+  var desk = coasting()
+  desk.scene.put(Panel { ..list(), center: vec3(0.0, 0.0, -2.0) })
+  for gap in [60.0, 5.0, 60.0] { desk.show(ray(0.0, 0.0, gap)) }
+  expect desk.is_at(caught) and not desk.is_coasting() and desk.drain() == []
+  for gap in [60.0, 5.0, 60.0] { desk.show(ray(0.0, 0.0, gap)) }
+  expect desk.drain() == click("r12")
+}
+
+test "a hand that catches can drag" {
+  var desk = coasting()
+  desk.land(0.0, 0.0)
+  desk.drag(-0.002, 25)
+  desk.lift()
+  expect desk.is_at(caught - 0.05) and desk.drain().first() == :scroll_started("list")
+}
+
+test "the header and ordinary buttons work as usual, and don't stop it" {
+  var desk = coasting()
+  floating = Button { id: "add", center: vec2(0.07, -0.1), size: vec2(0.04, 0.04) }
+  desk.scene.put(Panel { ..list(), buttons: list().buttons + [floating] })
+  (x, y, expected) =
+    each((-0.07, 0.12, click("back")), (0.07, -0.1, click("add")), (0.05, 0.12, List<Event>()))
+
+  desk.tap(x, y)
+  desk.wait(1s)
+  expect desk.is_at(uncaught) and desk.drain() == expected
+}
+
+test "two hands that catch it together both press nothing" {
+  var desk = coasting()
+  for z in [0.03, -0.02, 0.03] {
+    desk.hands = [finger(-0.05, 0.0, z), finger(0.05, -0.04, z)]
+    desk.frame()
+  }
+
+  expect desk.is_at(caught) and desk.drain(0) == [] and desk.drain(1) == []
+}
+
+test "a hand that was already resting there only stops it by dragging" {
+  var desk = Desk()
+  desk.land(0.05, 0.0, 1)
+  desk.flick()
+  desk.wait(300ms)
+  expect desk.is_at(caught) and desk.is_coasting()
+  desk.drag(0.02, 1, 1)
+  desk.lift(1)
+  expect desk.is_at(caught + 0.00695 + 0.02) and not desk.is_coasting()
+}
+
+test "a tap that lands just as the list has stopped activates a row" {
+  var desk = coasting()
+  (wait, expected) = each((690ms, List<Event>()), (700ms, click("r18")))
+  desk.wait(wait)
+  desk.tap(0.0, 0.0)
+  expect desk.drain() == expected
+}
