@@ -39,8 +39,8 @@ fn Pointer.move_content(
   events: [Event],
   edit scene: Scene,
 ) {
-  is_last = @hold is :free
-  hold = if is_last { @ended } else { @hold }
+  has_ended = @hold is :free
+  hold = if has_ended { @ended } else { @hold }
 
   // A drag that's left over ended with a reset or a lost hand.
   if (prior.was_free or hold.contact()?.panel != @drag?.panel) and @drag.take() is some(over) {
@@ -56,18 +56,19 @@ fn Pointer.move_content(
   var fling = Vec2.zero()
   if @view.tracking is :tracked and hand is some(given) {
     hold.trace(now, given, prior.is_parting, @settings, edit drag.trail)
-    if is_last and hold.can_fling(given, prior.was_seen, @settings) {
+    if has_ended and hold.can_fling(given, prior.was_seen, @settings) {
       fling = drag.trail.velocity(contact.scrolling, contact.stroke.slop)
     }
   }
 
-  is_scrolling = contact.gesture is :scrolling(_) or events.any(event => event is :scroll_ended(_))
-  if is_scrolling and @last_seen is some(last_seen) {
+  // A scroll can end before its poke does, if the panel jumps.
+  is_last = events.any(event => event is :scroll_ended(_))
+  if (is_last or contact.gesture is :scrolling(_)) and @last_seen is some(last_seen) {
     turn = Turn { serial: drag.serial, last_seen, grace: @settings.grace }
     scene.drag(drag.panel, now, Pull { turn, movement: movement_in(events), is_last, fling })
   }
 
-  if not is_last { @drag = drag }
+  if not has_ended { @drag = drag }
 }
 
 fn Hold.trace(

@@ -24,7 +24,7 @@ pub type Scroll {
   pub readonly moves: Int = 0,
   turns: List<Turn> = [],  // In the order that their scrolls started.
 
-  // When the first hand moved the content as it left. The next one mustn't move it in that frame.
+  // When the first hand let go. A step that the next began before then would make the content jump.
   handed_over: Duration? = none,
   coast_time: Duration = 0s,
   coast: Coast? = none,
@@ -75,15 +75,18 @@ pub fn Scroll.advance(edit self, now: Duration) {
 // Puts a hand in line if it's new, and follows it if it's first.
 pub fn Scroll.drag(edit self, now: Duration, pull: Pull) {
   @coast = none
+  if @turns.is_empty() { @handed_over = none }
+  var is_early = false
   if edit @turns.first_where(turn => turn.serial == pull.turn.serial) is some(turn) {
+    is_early = @handed_over is some(handover) and turn.last_seen < handover
     turn = pull.turn
   } else {
     @turns.push(pull.turn)
   }
 
   if @turns.first()?.serial == pull.turn.serial {
-    if @handed_over.take() != now { @move_to(@offset + pull.movement, @extra) }
-    if pull.is_last and pull.movement != Vec2.zero() and @turns.size > 1 { @handed_over = now }
+    if not is_early { @move_to(@offset + pull.movement, @extra) }
+    if pull.is_last { @handed_over = now }
   }
 
   if not pull.is_last { return }

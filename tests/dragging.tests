@@ -1,7 +1,7 @@
 // One hand or two drag a panel's content.
 
 import thinair { Content, Event, Hand, Panel, Pointer, Scrolling }
-import vectors { vec2 }
+import vectors { vec2, vec3 }
 import ./lists { Desk, Side, click, finger, list, lost, rows_of }
 import ./rig { total_scroll }
 
@@ -168,4 +168,26 @@ test "a sample that's refused moves nothing" {
   ) fails :confidence_out_of_range
   desk.drag(0.002, 10, 1)
   expect desk.is_at(0.42)
+}
+
+test "what the second hand did unseen, while the first was still dragging, isn't made up" {
+  first: Side = each(0, 1)
+  var desk = both_dragging(first)
+  desk.hands[1 - first] = none
+  desk.drag(0.01, 5, first)
+  desk.nudge(0.0, 0.0, 0.04, first)
+  desk.frame()
+  desk.show(finger(0.05, -0.03, -0.01), 1 - first)
+  expect desk.is_at(0.47)
+  desk.drag(0.002, 10, 1 - first)
+  expect desk.is_at(0.49)
+}
+
+test "a drag that its panel's jump has ended doesn't hold up the next" {
+  var desk = Desk()
+  desk.wind_up()
+  desk.scene.put(Panel { ..list(), center: vec3(0.2, 0.0, -0.5) })
+  desk.land(0.2, 0.0, 1)
+  desk.drag(0.02, 1, 1)
+  expect desk.is_at(0.17)
 }
