@@ -2,7 +2,7 @@
 
 import ./floats
 import ./gesture { Event, Gesture, Reason }
-import ./scene { Button, Pane, Placed, Scene, Scrolling, Target }
+import ./scene { Button, Pane, Placed, Scene, Scrolling, Target, has_stood_still }
 import ./settings { Settings }
 import ./stroke { Stroke, Treatment }
 import ./surface { Surface, Vec2, never_jumps_from_itself }
@@ -40,7 +40,7 @@ pub fn Contact.new(placed: Placed, stroke: Stroke) -> Contact {
   claim identical(result.stroke, stroke)
     and identical(result.surface, placed.surface)
     and not result.is_detached
-  claim if placed.button_at(stroke.start) is some(top) {
+  claim if placed.button_at(stroke.start) is some(top) and not placed.is_catch_at(stroke.start) {
     result.gesture == :touching(Target { panel: placed.panel.id, button: top.id })
   } else {
     result.gesture is :inert
@@ -262,8 +262,14 @@ pub spec fn Contact.is_up_to_date(self, scene: Scene) -> Bool {
     or (scene.panels.get(@panel) is some(placed)
       and @missed is :nothing
       and identical(@surface, placed.surface)
-      and @scrolling == placed.panel.scrolling
-      and if @gesture.target() is some(target) { identical(@button, scene.button_of(target)) })
+      and @scrolling == placed.scrolling_for(@pane)
+      and if @gesture.target() is some(target) { identical(@button, scene.button_of(target)) }
+      and @knows_its_content(scene))
+}
+
+// Whether the contact has noted where its button's content stands in a scene.
+pub spec fn Contact.knows_its_content(self, scene: Scene) -> Bool {
+  if @gesture.target() is some(target) { identical(@pane, scene.pane_of(target)) }
 }
 
 // Whether the contact has the same panel as before, and the same button or none.
@@ -271,23 +277,25 @@ spec fn Contact.keeps_shapes_of(self, before: Contact) -> Bool {
   @panel == before.panel
     and identical(@surface, before.surface)
     and @scrolling == before.scrolling
+    and identical(@pane, before.pane)
     and @is_detached == before.is_detached
     and @missed == before.missed
     and identical(@spot, before.spot)
     and (@button is none or identical(@button, before.button))
 }
 
-// Whether the contact's button or its panel went while the hand was unseen.
+// Whether the contact's button or its panel went, or its content moved, while the hand was unseen.
 pub spec fn Contact.has_missed_removal(self) -> Bool {
   @gesture.target() is not none and @missed is not :nothing
 }
 
-// The same, or it's gone from this scene. A panel that has jumped counts as gone.
+// The same, or that has happened in this scene. A panel that has jumped counts as gone.
 pub spec fn Contact.has_lost_button(self, scene: Scene, settings: Settings) -> Bool {
   target = @gesture.target() else return false
   surface = scene.surface_of(target.panel) else return true
   @has_missed_removal()
     or scene.button_of(target) is none
+    or not has_stood_still(@pane, scene.pane_of(target))
     or surface.has_jumped_from(@surface, @spot, settings.max_panel_step)
 }
 
@@ -304,8 +312,8 @@ pub spec fn Contact.is_carried_from(
     }
 }
 
-// Whether a button is still there to be pressed. Its panel hasn't gone or jumped, and the hand
-// hasn't slid off the button or along a way that the panel scrolls.
+// Whether a button is still there to be pressed. Its panel hasn't gone or jumped, its content
+// hasn't moved, and the hand hasn't slid off the button or along a way that it can scroll.
 pub spec fn Contact.rests_on(self, target: Target, scene: Scene, settings: Settings) -> Bool {
   @gesture.target() == target
     and not @has_missed_removal()
@@ -314,8 +322,10 @@ pub spec fn Contact.rests_on(self, target: Target, scene: Scene, settings: Setti
     and not placed.surface.has_jumped_from(@surface, @spot, settings.max_panel_step)
     and placed.surface.contains(@stroke.point, @stroke.slop)
     and placed.button(target.button) is some(button)
-    and button.contains(@stroke.point, @stroke.slop)
-    and not (placed.panel.scrolling.part_of(@stroke.point - @stroke.start).length() > @stroke.slop)
+    and has_stood_still(@pane, placed.pane_of(target.button))
+    and button.shows_at(@stroke.point, placed.pane_of(target.button), @stroke.slop)
+    and not (placed.scrolling_for(@pane).part_of(@stroke.point - @stroke.start).length()
+      > @stroke.slop)
 }
 
 // The same, by the contact's own copies of the panel and the button.
@@ -323,7 +333,7 @@ pub spec fn Contact.is_settled(self) -> Bool {
   @stroke.slop >= 0.0
     and @is_on_panel()
     and @button is some(button)
-    and button.contains(@stroke.point, @stroke.slop)
+    and button.shows_at(@stroke.point, @pane, @stroke.slop)
     and not (@scrolling.part_of(@stroke.point - @stroke.start).length() > @stroke.slop)
 }
 
@@ -337,7 +347,7 @@ pub proof fn rests_where_it_lands(
 ) {
   require settings.is_sound(), stroke.slop >= 0.0, identical(stroke.point, stroke.start)
   require identical(scene.panels.get(target.panel), some(placed)),
-    scene.has_on_top(target, stroke.start)
+    scene.offers(target, stroke.start)
 
   claim Contact.new(placed, stroke).rests_on(target, scene, settings)
 
@@ -345,7 +355,12 @@ pub proof fn rests_where_it_lands(
   floats.has_not_moved(stroke.start, stroke.slop)
   floats.margin_keeps_within(placed.surface.size, stroke.start, stroke.slop)
   if placed.button_at(stroke.start) is some(top) {
-    floats.margin_keeps_within(top.size, stroke.start - top.center, stroke.slop)
+    if placed.pane_at(stroke.start) is some(pane) {
+      floats.margin_keeps_within(pane.window.size, stroke.start - pane.window.center, stroke.slop)
+      floats.margin_keeps_within(top.size, stroke.start - pane.offset - top.center, stroke.slop)
+    } else {
+      floats.margin_keeps_within(top.size, stroke.start - top.center, stroke.slop)
+    }
   }
 }
 

@@ -14,6 +14,17 @@ pub fn Pointer.update_and_scroll(
   hand: Hand?,
   edit scene: Scene,
 ) -> List<Event> fails BadSample {
+  spec before = old self
+
+  // These say that it's `update`, in the scene as it is by `now`. So all of those claims hold here.
+  claim fails == before.refuses(now, hand)
+  claim if fails { identical(self, before) and identical(scene, old scene) }
+  claim if succeeds {
+    before.updated(now, hand, (old scene).advanced(now)) is some((pointer, events))
+      and identical(result, events)
+      and identical(self, Pointer { ..pointer, drag: @drag })
+  }
+
   @check_sample(now, hand)
   scene.advance(now)
   prior = Prior {
@@ -39,6 +50,8 @@ fn Pointer.move_content(
   events: [Event],
   edit scene: Scene,
 ) {
+  claim identical(self, Pointer { ..old self, drag: @drag })
+
   has_ended = @hold is :free
   hold = if has_ended { @ended } else { @hold }
 

@@ -97,9 +97,7 @@ pub fn Pointer.update(edit self, now: Duration, hand: Hand?, scene: Scene) -> Li
   spec is_dropout = before.last_seen is some(seen) and now - seen <= before.settings.max_dropout
   spec can_start = is_watched or (is_trusted and is_dropout and not is_late)
 
-  claim fails
-    == ((before.last_update is some(last) and now < last)
-      or (hand is some(given) and (given.confidence < 0.0 or given.confidence > 1.0)))
+  claim fails == before.refuses(now, hand)
   claim if fails { identical(self, before) } else { @last_update == now }
   claim identical(@settings, before.settings)
 
@@ -225,6 +223,9 @@ pub fn Pointer.update(edit self, now: Duration, hand: Hand?, scene: Scene) -> Li
       @contact() is some(kept) and kept.is_carried_from(held, scene, @settings)
     }
   }
+
+  // That includes a button whose content has moved, since the last sample noted where it stood.
+  claim if succeeds and is_trusted and @contact() is some(held) { held.knows_its_content(scene) }
 
   // For a poke, the next jump is measured at the spot that the fingertip is over.
   claim if succeeds and is_trusted and hand is some(given) and @hold is :poke(poke) {
@@ -383,6 +384,7 @@ fn Pointer.follow(edit self, now: Duration, hand: Hand, scene: Scene, edit event
       or (before.grip.is_open and not (hand.gap() <= @settings.pinch_close))
   }
 
+  claim if @contact() is some(held) { held.knows_its_content(scene) }
   claim if @hold is :poke(poke) { poke.is_at(hand.index_tip, scene) }
   claim @view.tracking is :tracked
   claim @sinks_within_travel(scene) and @holds_fingertip(hand.index_tip, scene)
@@ -457,9 +459,9 @@ fn Pointer.start_poke(
     or (can_press
       and @gesture() is :touching(target)
       and target.panel == landing.panel
-      and scene.has_on_top(target, landing.at.xy()))
+      and scene.offers(target, landing.at.xy()))
   claim every target: Target {
-    if can_press and target.panel == landing.panel and scene.has_on_top(target, landing.at.xy()) {
+    if can_press and target.panel == landing.panel and scene.offers(target, landing.at.xy()) {
       @hold is :poke(poke) and poke.has_just_landed(target, landing, scene, @settings)
     }
   }
@@ -468,7 +470,7 @@ fn Pointer.start_poke(
   var poke = Poke(placed, landing, @settings.poke_slop)
 
   prove every target: Target {
-    if target.panel == landing.panel and scene.has_on_top(target, landing.at.xy()) {
+    if target.panel == landing.panel and scene.offers(target, landing.at.xy()) {
       poke.contact.rests_on(target, scene, @settings)
     }
   } by {

@@ -40,11 +40,11 @@ spec fn Pointer.lands_or_pinches(self, target: Target, hand: Hand, scene: Scene)
 }
 
 // Whether the first front that the fingertip goes in through has this button on top at that spot,
-// and no other panel hides it.
+// no other panel hides it, and it isn't coasting.
 spec fn Pointer.lands_on(self, target: Target, hand: Hand, scene: Scene) -> Bool {
   @approaches.crossing(target.panel, scene, hand.index_tip, @settings) is some(landing)
     and @approaches.is_first(landing, scene, hand.index_tip, @settings)
-    and scene.has_on_top(target, landing.at.xy())
+    and scene.offers(target, landing.at.xy())
     and not @is_hidden(target.panel, landing.at.xy(), hand, scene)
 }
 
@@ -62,7 +62,7 @@ spec fn Pointer.aims_at(self, target: Target, hand: Hand, scene: Scene) -> Bool 
   @aim.intended_ray(hand, scene, @settings.max_aim_shift) is some(ray)
     and ray.first_hit(target.panel, scene) is some(hit)
     and hit.is_front
-    and scene.has_on_top(target, hit.point)
+    and scene.offers(target, hit.point)
     and @aim.allows(target, hand, scene, @settings.max_aim_shift)
 }
 
@@ -89,7 +89,7 @@ spec fn Pointer.aims_plainly_at(self, target: Target, hand: Hand, scene: Scene) 
   @aim.intended_ray(hand, scene, @settings.max_aim_shift) is some(ray)
     and ray.plain_hit(target.panel, scene) is some(hit)
     and hit.is_front
-    and scene.has_on_top(target, hit.point)
+    and scene.offers(target, hit.point)
     and @aim.allows(target, hand, scene, @settings.max_aim_shift)
     and scene.surface_of(target.panel) is some(surface)
     and can_pinch(surface, hit.point, hand)
@@ -102,7 +102,7 @@ spec fn Pointer.first_effort(self, target: Target, hand: Hand, scene: Scene) -> 
     travel = (try scene.button_of(target)).travel
     to = (try scene.surface_of(target.panel)).to_local(tip)
     is_good = @approaches.is_plainly_first(landing, scene, tip, @settings)
-      and scene.has_on_top(target, landing.at.xy())
+      and scene.offers(target, landing.at.xy())
       and not @is_hidden(target.panel, landing.at.xy(), hand, scene)
       and Stroke.new(landing.at.xy(), landing.at.xy(), 0.0, @settings.poke_slop)
         .excuses(to.xy(), to.z * 1.5)
@@ -208,4 +208,16 @@ spec fn Pointer.holds_fingertip(self, tip: Vec3, scene: Scene) -> Bool {
   }
 
   identical(@view.fingertip, some(surface.to_world(local.xy(), max(local.z, -give))))
+}
+
+spec fn Pointer.refuses(self, now: Duration, hand: Hand?) -> Bool {
+  (@last_update is some(last) and now < last)
+    or (hand is some(given) and (given.confidence < 0.0 or given.confidence > 1.0))
+}
+
+// The pointer after a call of `update`, and the events of that.
+spec fn Pointer.updated(self, now: Duration, hand: Hand?, scene: Scene) -> (Pointer, List<Event>)? {
+  var pointer = Pointer { ..self, ended: :free }
+  events = pointer.update(now, hand, scene) catch _ { return none }
+  (pointer, events)
 }

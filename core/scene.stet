@@ -104,10 +104,25 @@ pub type Placed {
   pub readonly scroll: Scroll?,
 }
   claim identical(Surface.of(@panel.center, @panel.size, @panel.facing, @panel.up), some(@surface))
-  claim are_distinct_and_can_sink(@panel.all_buttons())
+  claim @panel.has_distinct_buttons_that_sink()
+  claim identical(@scroll?.extra, @panel.content?.extra())
 
 pub type Scene { internal readonly panels: Map<Text, Placed>, serials: Int = 0 }
   claim every id, placed in @panels { placed.panel.id == id }
+
+  // Content can't move, or be replaced, and look afterward as if it had stood still.
+  claim every method {
+    @serials >= old @serials and every id: Text {
+      if @scroll_of(id) is some(scroll) {
+        scroll.serial > old @serials
+          or ((old self).scroll_of(id) is some(before) and scroll.follows(before))
+      }
+    }
+  }
+
+  claim every _, placed in @panels {
+    placed.scroll is not some(scroll) or scroll.serial <= @serials
+  }
 
 pub fn Scene.new() -> Scene { Scene { panels: Map() } }
 
@@ -123,6 +138,15 @@ pub fn Scene.put(edit self, take panel: Panel) fails BadPanel {
 
   claim every id: Text {
     id == (old panel).id or identical(@get(id), (old self).get(id))
+  }
+
+  claim every id: Text {
+    id == (old panel).id or identical(@scroll_of(id), (old self).scroll_of(id))
+  }
+
+  claim if succeeds and (old panel).content is some(content) {
+    @offset_of((old panel).id) is some(offset)
+      and content.is_nearest_allowed(offset, (old self).offset_of((old panel).id) else Vec2.zero())
   }
 
   // A new panel goes last, and one that's replaced keeps its place. The order settles ties.
@@ -168,7 +192,15 @@ pub fn Scene.remove(edit self, id: Str) -> Panel? {
 pub fn Scene.get(self, id: Str) -> Panel? { @panels.get(id)?.panel }
 
 // Returns what to add to the centers of a panel's content buttons, or none if it has no content.
-pub fn Scene.offset_of(self, panel: Str) -> Vec2? { @panels.get(panel)?.scroll?.offset }
+pub fn Scene.offset_of(self, panel: Str) -> Vec2? {
+  claim if @get(panel)?.content is some(content) {
+    result is some(offset) and content.allows(offset)
+  } else {
+    result is none
+  }
+
+  @panels.get(panel)?.scroll?.offset
+}
 
 pub fn Scene.is_coasting(self, panel: Str) -> Bool {
   @panels.get(panel)?.scroll is some(scroll) and scroll.is_coasting()
@@ -176,6 +208,19 @@ pub fn Scene.is_coasting(self, panel: Str) -> Bool {
 
 // Moves a panel's content, as far as its limits allow, and stops any coasting.
 pub fn Scene.set_offset(edit self, panel: Str, offset: Vec2) fails BadOffset {
+  claim succeeds == (offset.is_finite() and (old self).get(panel)?.content is not none)
+  claim if succeeds {
+    @get(panel)?.content is some(content)
+      and @offset_of(panel) is some(given)
+      and content.is_nearest_allowed(given, offset)
+      and not @is_coasting(panel)
+  }
+
+  claim every id: Text {
+    identical(@get(id), (old self).get(id))
+      and ((succeeds and id == panel) or identical(@scroll_of(id), (old self).scroll_of(id)))
+  }
+
   if not offset.is_finite() { fail :not_finite }
   edit placed = @panels.get(panel) else fail :no_content
   edit scroll = placed.scroll else fail :no_content
@@ -250,29 +295,31 @@ pub fn cursor_on(panel: Str, surface: Surface, point: Vec2, distance: F64) -> Cu
 // Returns the button on top at a point. Any part of one that's past the panel's edge is cut off, as
 // is any part of a content button that's past the window's.
 pub fn Placed.button_at(self, point: Vec2) -> read Button? {
-  spec buttons = @panel.buttons
-
-  claim (result is none)
-    == (not @surface.contains(point) or not buttons.any(each => each.contains(point)))
-  claim if result is some(top) {
-    top.contains(point) and any i in 0..buttons.size {
-      identical(buttons[i], top)
-        and every later in i + 1..buttons.size { not buttons[later].contains(point) }
-    }
+  claim if not @surface.contains(point) {
+    result is none
+  } else if @pane_at(point) is some(pane) {
+    is_on_top(result, @panel.content_buttons(), point - pane.offset)
+  } else {
+    is_on_top(result, @panel.buttons, point)
   }
 
-  claim if result is some(top) { identical(@button(top.id), result) }
+  claim if result is some(top) {
+    identical(@button(top.id), result)
+      and identical(@pane_of(top.id), @pane_at(point))
+      and top.shows_at(point, @pane_at(point))
+  }
 
   if not @surface.contains(point) { return none }
-  if @panel.buttons.last_where(button => button.contains(point)) is some(top) { return top }
-  pane = try @pane()
-  if not pane.window.contains(point) { return none }
-  @panel.content_buttons().last_where(button => button.contains(point - pane.offset))
+  if @pane_at(point) is some(pane) {
+    return @panel.content_buttons().last_where(button => button.contains(point - pane.offset))
+  }
+
+  @panel.buttons.last_where(button => button.contains(point))
 }
 
 pub fn Placed.button(self, id: Str) -> read Button? {
   claim if result is some(found) { found.id == id and found.travel > 0.0 }
-  claim (result is none) == not @panel.all_buttons().any(each => each.id == id)
+  claim (result is none) == not (has_id(@panel.buttons, id) or has_id(@panel.content_buttons(), id))
 
   if @panel.buttons.first_where(button => button.id == id) is some(found) { return found }
   @panel.content_buttons().first_where(button => button.id == id)
@@ -326,11 +373,17 @@ pub fn is_length(x: F64) -> Bool { x > 0.0 and x.is_finite() }
 fn is_size(size: Vec2) -> Bool { is_length(size.x) and is_length(size.y) }
 
 fn check_buttons(buttons: [Button], edit seen: Set<Text>) fails BadPanel {
-  claim succeeds == (are_distinct_and_can_sink(buttons) and are_sound(buttons))
+  claim succeeds
+    == (are_distinct_and_can_sink(buttons)
+      and are_sound(buttons)
+      and every i in 0..buttons.size { not (old seen).has(buttons[i].id) })
+  claim if succeeds {
+    every id: Text { seen.has(id) == ((old seen).has(id) or has_id(buttons, id)) }
+  }
 
   for at, button in buttons {
     invariant every id: Text {
-      seen.has(id) == any i in 0..at { buttons[i].id == id }
+      seen.has(id) == ((old seen).has(id) or any i in 0..at { buttons[i].id == id })
     }
 
     is_sound = button.center.is_finite() and is_size(button.size) and is_length(button.travel)
@@ -348,16 +401,62 @@ spec fn are_distinct_and_can_sink(buttons: [Button]) -> Bool {
   }
 }
 
-spec fn Panel.all_buttons(self) -> [Button] { @buttons + @content_buttons() }
+spec fn has_id(buttons: [Button], id: Str) -> Bool {
+  any i in 0..buttons.size { buttons[i].id == id }
+}
+
+spec fn Panel.has_distinct_buttons_that_sink(self) -> Bool {
+  rows = @content_buttons()
+  are_distinct_and_can_sink(@buttons)
+    and are_distinct_and_can_sink(rows)
+    and every i in 0..rows.size { not has_id(@buttons, rows[i].id) }
+}
+
+// Whether `found` is the last of the buttons that holds a point, or is none because none does.
+spec fn is_on_top(found: Button?, buttons: [Button], point: Vec2) -> Bool {
+  top = found else return not buttons.any(each => each.contains(point))
+  top.contains(point) and any i in 0..buttons.size {
+    identical(buttons[i], top)
+      and every later in i + 1..buttons.size { not buttons[later].contains(point) }
+  }
+}
 
 spec fn Panel.is_sound(self) -> Bool {
   is_position(@center)
     and 0.0 < @size.x < F64.infinity()
     and 0.0 < @size.y < F64.infinity()
     and Surface.of(@center, @size, @facing, @up) is not none
-    and are_distinct_and_can_sink(@buttons)
+    and @has_distinct_buttons_that_sink()
+    and are_sound(@buttons)
+    and if @content is some(content) { content.is_sound() }
+}
+
+spec fn Content.is_sound(self) -> Bool {
+  @window.center.is_finite()
+    and 0.0 < @window.size.x < F64.infinity()
+    and 0.0 < @window.size.y < F64.infinity()
+    and 0.0 < @size.x < F64.infinity()
+    and 0.0 < @size.y < F64.infinity()
+    and @coast_time >= 0s
     and are_sound(@buttons)
 }
+
+// y runs from 0 up to the content's extra height, and x from 0 down to minus its extra width.
+spec fn Content.limits(self) -> (F64, F64) {
+  (-max(@size.x - @window.size.x, 0.0), max(@size.y - @window.size.y, 0.0))
+}
+
+spec fn Content.allows(self, offset: Vec2) -> Bool {
+  (left, top) = @limits()
+  left <= offset.x <= 0.0 and 0.0 <= offset.y <= top
+}
+
+internal spec fn Content.is_nearest_allowed(self, offset: Vec2, wanted: Vec2) -> Bool {
+  (left, top) = @limits()
+  offset.x == wanted.x.clamp(left, 0.0) and offset.y == wanted.y.clamp(0.0, top)
+}
+
+spec fn Scene.scroll_of(self, panel: Str) -> Scroll? { @panels.get(panel)?.scroll }
 
 spec fn are_sound(buttons: [Button]) -> Bool {
   every i in 0..buttons.size { buttons[i].is_sound() }
@@ -368,6 +467,13 @@ spec fn Button.is_sound(self) -> Bool {
     and 0.0 < @size.x < F64.infinity()
     and 0.0 < @size.y < F64.infinity()
     and 0.0 < @travel < F64.infinity()
+}
+
+// The same scene, once its content has coasted until `now`.
+internal spec fn Scene.advanced(self, now: Duration) -> Scene {
+  var scene = self
+  scene.advance(now)
+  scene
 }
 
 spec fn Scene.order(self) -> [Text] { @panels.entry_list().map(entry => entry.key) }
@@ -391,6 +497,39 @@ internal spec fn Scene.has_on_top(self, target: Target, point: Vec2) -> Bool {
   @panels.get(target.panel) is some(placed)
     and placed.button_at(point) is some(top)
     and top.id == target.button
+}
+
+// The same, where a hand that lands there isn't catching the content.
+internal spec fn Scene.offers(self, target: Target, point: Vec2) -> Bool {
+  @has_on_top(target, point)
+    and @panels.get(target.panel) is some(placed)
+    and not placed.is_catch_at(point)
+}
+
+// A content button is only offered inside the window, and never while the content is coasting.
+pub proof fn offers_only_what_shows_and_stands(scene: Scene, target: Target, point: Vec2) {
+  claim if scene.offers(target, point)
+      and scene.get(target.panel) is some(panel)
+      and panel.content is some(content)
+      and has_id(content.buttons, target.button) {
+    is_within(content.window.size, point - content.window.center, 0.0)
+      and not panel.buttons.any(each => each.contains(point))
+      and not scene.is_coasting(target.panel)
+      and scene.pane_of(target) is not none
+  }
+}
+
+internal spec fn Scene.pane_of(self, target: Target) -> Pane? {
+  (try @panels.get(target.panel)).pane_of(target.button)
+}
+
+// Whether a button is an ordinary one in both, or is on the same content, which hasn't moved.
+pub spec fn has_stood_still(before: Pane?, after: Pane?) -> Bool {
+  was = before else return after is none
+  after is some(pane)
+    and pane.serial == was.serial
+    and pane.moves == was.moves
+    and pane.offset == was.offset
 }
 
 internal spec fn Scene.button_of(self, target: Target) -> Button? {

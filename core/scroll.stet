@@ -31,6 +31,7 @@ pub type Scroll {
   caught_at: Duration? = none,  // This is kept until the clock moves on.
 }
   claim -@extra.x <= @offset.x <= 0.0 and 0.0 <= @offset.y <= @extra.y
+  claim every method { @follows(old self) }
 
 pub fn Scroll.new(serial: Int) -> Scroll { Scroll { serial } }
 
@@ -46,6 +47,11 @@ pub fn Scroll.catch_at(edit self, now: Duration) {
 
 // Takes on the limits of content that has been put, and the ways that its panel scrolls.
 pub fn Scroll.fit(edit self, content: Content, scrolling: Scrolling) {
+  proved require content.extra().x >= 0.0 and content.extra().y >= 0.0
+
+  claim identical(@extra, content.extra())
+  claim content.is_nearest_allowed(@offset, old @offset)
+
   @coast_time = content.coast_time
   @move_to(@offset, content.extra())
   if @coast is some(coast) {
@@ -116,8 +122,19 @@ fn Scroll.coast_on(edit self, coast: Coast) {
 
 // Every change to the offset or its limits comes through here.
 fn Scroll.move_to(edit self, goal: Vec2, extra: Vec2) {
+  proved require extra.x >= 0.0 and extra.y >= 0.0
+
+  // Only overflow could make a goal that isn't a number, and that moves nothing.
+  to = if goal.x.is_nan() or goal.y.is_nan() { @offset } else { goal }
+
   // Subtracting from 0 keeps the offset from being -0, which would print with its sign.
-  offset = vec2(goal.x.clamp(0.0 - extra.x, 0.0), goal.y.clamp(0.0, extra.y))
+  offset = vec2(to.x.clamp(0.0 - extra.x, 0.0), to.y.clamp(0.0, extra.y))
   if offset != @offset { @moves += 1 }
   (@offset, @extra) = (offset, extra)
+}
+
+// Whether this is the same content as `before`, and has counted any change to its offset.
+pub spec fn Scroll.follows(self, before: Scroll) -> Bool {
+  @serial == before.serial
+    and (@moves > before.moves or (@moves == before.moves and @offset == before.offset))
 }

@@ -50,7 +50,7 @@ spec fn QuickPoke.is_good_on(self, target: Target) -> Bool {
     and surface.to_local(@ahead.index_tip).z > @settings.clearance
     and surface.to_local(@out.index_tip).z > @settings.clearance
     and button.travel <= -bottom.z <= button.travel + @settings.push_through
-    and @scene.has_on_top(target, entry)
+    and @scene.offers(target, entry)
     and not @scene.hides(target.panel, entry, @inside.shoulder, @settings.push_through)
     and @is_steep(entry, 0.0, bottom)
     and @is_steep(bottom.xy(), bottom.z * 1.5, exit)
