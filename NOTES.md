@@ -49,7 +49,7 @@ A button is activated when it's let go, and not when it reaches the bottom or th
 
 **Content**
 - A content button is cut off at the window's edge, so a slide that gets more than 12 mm past that edge cancels its press. Ordinary buttons lie on top.
-- Putting a panel again keeps its offset, within the new limits. Removing it or its content forgets the offset and any coasting, and cancels a press on a content button as `removed`, even if it's put back at once. So does moving a button into or out of the content.
+- Putting a panel or its content again keeps the offset, within the new limits. Either is refused if it would leave two of the panel's buttons with one id. Removing either forgets the offset and any coasting, and cancels a press on a content button as `removed`, even if it's put back at once. Moving a button into or out of the content cancels its press too.
 - Setting the offset brings it within the limits and stops any coasting, and a drag carries on from there. It works along both axes, whichever ways the panel scrolls. An infinite offset is refused, as NaN is.
 - A hand loses its content button whenever the offset changes, even if it changes back before the next sample. A press is canceled as `became_scroll` at that hand's next tracked sample, and the hand can still drag.
 
@@ -64,6 +64,6 @@ A button is activated when it's let go, and not when it reaches the bottom or th
 - It sets off at the hand's average speed over the last 100 ms, or since it landed if that's less. Those end as a finger gets 5 mm in front, or as a pinch's fingers begin to part.
 - That movement has to be a slide that would start a scroll: for a poke, flatter than 56 degrees, and more than 12 mm along the ways that the panel scrolls. So a finger that comes out more steeply never flings, however deep it was.
 - It slows evenly to a stop in the content's `coast_time`, and each axis stops dead at its limit, even if the content then grows.
-- Putting the panel again keeps its coasting, along the ways that it still scrolls. A new `coast_time` applies to the next flick.
+- Putting the panel or its content again keeps its coasting, along the ways that it still scrolls. A new `coast_time` applies to the next flick.
 - A clock that goes back, as it may after a reset, doesn't move it back. If that's by more than the coast has left, it goes to its end.
 - A poke or a pinch that lands on coasting content stops it and presses nothing, as does a second hand that lands at the same time. A hand that was already resting there only stops it by dragging.

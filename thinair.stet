@@ -28,6 +28,7 @@ pub type Window = scene.Window
 pub type Scrolling = scene.Scrolling
 pub type Target = scene.Target
 pub type BadPanel = scene.BadPanel
+pub type BadContent = scene.BadContent
 pub type BadOffset = scene.BadOffset
 
 pub type Pointer = pointer.Pointer

@@ -30,6 +30,8 @@ internal fn Window.contains(self, point: Vec2, margin: F64 = 0.0) -> Bool {
 
 // What scrolls behind a panel's window. Its buttons are given where they are at an offset of zero,
 // when its top left corner is at the window's. The panel's ordinary buttons lie on top of them.
+//
+// It isn't a field of Panel, since a new field would break callers whose patterns name them all.
 pub data Content {
   window: Window,
   size: Vec2,
@@ -51,11 +53,6 @@ pub data Panel {
   up: Vec3 = vec3(0.0, 1.0, 0.0),
   buttons: List<Button> = [],
   scrolling: Scrolling = :off,
-  content: Content? = none,
-}
-
-fn Panel.content_buttons(self) -> [Button] {
-  if @content is some(content) { content.buttons } else { [] }
 }
 
 // Names one button of one panel.
@@ -69,8 +66,7 @@ pub data Cursor {
   distance: F64,   // From the fingertip, which is 0 once it touches, or along the ray.
 }
 
-// Why a panel was refused. A Text is the id of the button at fault. `center` and `size` cover its
-// window and its content too, since a new case would break callers that match on them all.
+// Why a panel was refused. A Text is the id of the button at fault.
 pub type BadPanel = center | size | orientation | button(Text) | duplicate_button(Text)
 
 pub BadPanel is Shown {
@@ -81,6 +77,20 @@ pub BadPanel is Shown {
       :orientation => "the panel's facing and up have to be directions that aren't parallel"
       :button(id) => "button {id} needs a finite center, and a finite size and travel above zero"
       :duplicate_button(id) => "the panel has two buttons called {id}"
+    }
+  }
+}
+
+// Why content was refused.
+pub type BadContent = no_panel | window | size | coast_time
+
+pub BadContent is Shown {
+  fn text(self) -> Text {
+    match self {
+      :no_panel => "a panel has to be put before its content"
+      :window => "the window needs a finite center, and a finite size above zero"
+      :size => "the content's size has to be finite and above zero"
+      :coast_time => "the content's coast_time can't be below zero"
     }
   }
 }
@@ -101,11 +111,13 @@ pub BadOffset is Shown {
 pub type Placed {
   pub readonly panel: Panel,
   pub readonly surface: Surface,
-  pub readonly scroll: Scroll?,
+  content: Content? = none,
+  scroll: Scroll? = none,
 }
   claim identical(Surface.of(@panel.center, @panel.size, @panel.facing, @panel.up), some(@surface))
-  claim @panel.has_distinct_buttons_that_sink()
-  claim identical(@scroll?.extra, @panel.content?.extra())
+  claim are_distinct_and_can_sink(@panel.buttons) and are_distinct_and_can_sink(@content_buttons())
+  claim are_apart(@panel.buttons, @content_buttons())
+  claim identical(@scroll?.extra, @content?.extra())
 
 pub type Scene { internal readonly panels: Map<Text, Placed>, serials: Int = 0 }
   claim every id, placed in @panels { placed.panel.id == id }
@@ -127,9 +139,14 @@ pub type Scene { internal readonly panels: Map<Text, Placed>, serials: Int = 0 }
 pub fn Scene.new() -> Scene { Scene { panels: Map() } }
 
 // Adds a panel, or replaces the one with the same id. That's how to move it or change its buttons.
-// Its content keeps its offset, within the new limits, and its coasting.
+// It keeps any content, with its offset and its coasting.
 pub fn Scene.put(edit self, take panel: Panel) fails BadPanel {
-  claim succeeds == (old panel).is_sound()
+  claim succeeds
+    == ((old panel).is_sound()
+      and if (old self).content_of((old panel).id) is some(content) {
+        are_apart((old panel).buttons, content.buttons)
+      })
+
   claim if fails {
     identical(self, old self)
   } else {
@@ -141,12 +158,8 @@ pub fn Scene.put(edit self, take panel: Panel) fails BadPanel {
   }
 
   claim every id: Text {
-    id == (old panel).id or identical(@scroll_of(id), (old self).scroll_of(id))
-  }
-
-  claim if succeeds and (old panel).content is some(content) {
-    @offset_of((old panel).id) is some(offset)
-      and content.is_nearest_allowed(offset, (old self).offset_of((old panel).id) else Vec2.zero())
+    identical(@content_of(id), (old self).content_of(id))
+      and identical(@offset_of(id), (old self).offset_of(id))
   }
 
   // A new panel goes last, and one that's replaced keeps its place. The order settles ties.
@@ -158,23 +171,54 @@ pub fn Scene.put(edit self, take panel: Panel) fails BadPanel {
   if not is_position(panel.center) { fail :center }
   if not is_size(panel.size) { fail :size }
   surface = Surface.of(panel.center, panel.size, panel.facing, panel.up) else fail :orientation
-  var ids = Set<Text>()
-  check_buttons(panel.buttons, edit ids)
-  check_buttons(panel.content_buttons(), edit ids)
-  var scroll: Scroll? = none
-  if panel.content is some(content) {
-    if not content.window.center.is_finite() { fail :center }
-    if not (is_size(content.window.size) and is_size(content.size) and content.coast_time >= 0s) {
-      fail :size
-    }
+  check_buttons(panel.buttons)
+  id = panel.id
+  if edit @panels.get(id) is some(placed) {
+    check_apart(panel.buttons, placed.content_buttons())
+    if edit placed.scroll is some(scroll) { scroll.coast_only(panel.scrolling) }
+    (placed.panel, placed.surface) = (panel, surface)
+  } else {
+    @panels[id] = Placed { panel, surface }
+  }
+}
 
-    var kept = @panels.get(panel.id)?.scroll else Scroll.new(@next_serial())
-    kept.fit(content, panel.scrolling)
-    scroll = kept
+// Gives a panel content, or replaces what it has. That keeps its offset, within the new limits, and
+// its coasting. Its buttons are refused as a panel's are.
+pub fn Scene.put_content(edit self, panel: Str, take content: Content) fails BadContent | BadPanel {
+  claim succeeds
+    == ((old self).get(panel) is some(under)
+      and (old content).is_sound()
+      and are_apart(under.buttons, (old content).buttons))
+  claim if fails {
+    identical(self, old self)
+  } else {
+    identical(@content_of(panel), some(old content))
+      and @offset_of(panel) is some(offset)
+      and (old content).is_nearest_allowed(offset, (old self).offset_of(panel) else Vec2.zero())
   }
 
-  id = panel.id
-  @panels[id] = Placed { panel, surface, scroll }
+  claim @changes_only_content_of(panel, old self)
+
+  under = @panels.get(panel) else fail BadContent.no_panel
+  window = content.window
+  if not (window.center.is_finite() and is_size(window.size)) { fail BadContent.window }
+  if not is_size(content.size) { fail BadContent.size }
+  if content.coast_time < 0s { fail BadContent.coast_time }
+  check_buttons(content.buttons)
+  check_apart(under.panel.buttons, content.buttons)
+  var scroll = under.scroll else Scroll.new(@next_serial())
+  scroll.fit(content)
+  if edit @panels.get(panel) is some(placed) { (placed.content, placed.scroll) = (content, scroll) }
+}
+
+// Removes a panel's content and returns it, or returns none if there isn't any.
+pub fn Scene.remove_content(edit self, panel: Str) -> Content? {
+  claim identical(result, (old self).content_of(panel)) and @content_of(panel) is none
+  claim @changes_only_content_of(panel, old self)
+
+  edit placed = @panels.get(panel) else return none
+  placed.scroll = none
+  placed.content.take()
 }
 
 // Removes a panel and returns it, or returns none if there's no such panel.
@@ -191,9 +235,11 @@ pub fn Scene.remove(edit self, id: Str) -> Panel? {
 
 pub fn Scene.get(self, id: Str) -> Panel? { @panels.get(id)?.panel }
 
+pub fn Scene.content_of(self, panel: Str) -> Content? { @panels.get(panel)?.content }
+
 // Returns what to add to the centers of a panel's content buttons, or none if it has no content.
 pub fn Scene.offset_of(self, panel: Str) -> Vec2? {
-  claim if @get(panel)?.content is some(content) {
+  claim if @content_of(panel) is some(content) {
     result is some(offset) and content.allows(offset)
   } else {
     result is none
@@ -208,18 +254,16 @@ pub fn Scene.is_coasting(self, panel: Str) -> Bool {
 
 // Moves a panel's content, as far as its limits allow, and stops any coasting.
 pub fn Scene.set_offset(edit self, panel: Str, offset: Vec2) fails BadOffset {
-  claim succeeds == (offset.is_finite() and (old self).get(panel)?.content is not none)
+  claim succeeds == (offset.is_finite() and (old self).content_of(panel) is not none)
   claim if succeeds {
-    @get(panel)?.content is some(content)
+    @content_of(panel) is some(content)
       and @offset_of(panel) is some(given)
       and content.is_nearest_allowed(given, offset)
       and not @is_coasting(panel)
   }
 
-  claim every id: Text {
-    identical(@get(id), (old self).get(id))
-      and ((succeeds and id == panel) or identical(@scroll_of(id), (old self).scroll_of(id)))
-  }
+  claim if fails { identical(self, old self) }
+  claim @changes_only_content_of(panel, old self)
 
   if not offset.is_finite() { fail :not_finite }
   edit placed = @panels.get(panel) else fail :no_content
@@ -298,7 +342,7 @@ pub fn Placed.button_at(self, point: Vec2) -> read Button? {
   claim if not @surface.contains(point) {
     result is none
   } else if @pane_at(point) is some(pane) {
-    is_on_top(result, @panel.content_buttons(), point - pane.offset)
+    is_on_top(result, @content_buttons(), point - pane.offset)
   } else {
     is_on_top(result, @panel.buttons, point)
   }
@@ -311,7 +355,7 @@ pub fn Placed.button_at(self, point: Vec2) -> read Button? {
 
   if not @surface.contains(point) { return none }
   if @pane_at(point) is some(pane) {
-    return @panel.content_buttons().last_where(button => button.contains(point - pane.offset))
+    return @content_buttons().last_where(button => button.contains(point - pane.offset))
   }
 
   @panel.buttons.last_where(button => button.contains(point))
@@ -319,17 +363,21 @@ pub fn Placed.button_at(self, point: Vec2) -> read Button? {
 
 pub fn Placed.button(self, id: Str) -> read Button? {
   claim if result is some(found) { found.id == id and found.travel > 0.0 }
-  claim (result is none) == not (has_id(@panel.buttons, id) or has_id(@panel.content_buttons(), id))
+  claim (result is none) == not (has_id(@panel.buttons, id) or has_id(@content_buttons(), id))
 
   if @panel.buttons.first_where(button => button.id == id) is some(found) { return found }
-  @panel.content_buttons().first_where(button => button.id == id)
+  @content_buttons().first_where(button => button.id == id)
+}
+
+fn Placed.content_buttons(self) -> [Button] {
+  if @content is some(content) { content.buttons } else { [] }
 }
 
 // A window, and where its content stands behind it. The numbers are its Scroll's.
 pub data Pane { window: Window, offset: Vec2, serial: Int, moves: Int }
 
 pub fn Placed.pane(self) -> Pane? {
-  window = try @panel.content?.window
+  window = try @content?.window
   scroll = try @scroll
   Pane { window, offset: scroll.offset, serial: scroll.serial, moves: scroll.moves }
 }
@@ -354,7 +402,7 @@ pub fn Placed.pane_of(self, button: Str) -> Pane? {
 
 // Returns the ways that a hand can scroll. Where there's content, it has to have landed on that.
 pub fn Placed.scrolling_for(self, pane: Pane?) -> Scrolling {
-  if @panel.content is none or pane is not none { @panel.scrolling } else { :off }
+  if @content is none or pane is not none { @panel.scrolling } else { :off }
 }
 
 // Whether a point is within `margin` of what shows of a button. A content button has a `pane`.
@@ -372,24 +420,37 @@ pub fn is_length(x: F64) -> Bool { x > 0.0 and x.is_finite() }
 
 fn is_size(size: Vec2) -> Bool { is_length(size.x) and is_length(size.y) }
 
-fn check_buttons(buttons: [Button], edit seen: Set<Text>) fails BadPanel {
-  claim succeeds
-    == (are_distinct_and_can_sink(buttons)
-      and are_sound(buttons)
-      and every i in 0..buttons.size { not (old seen).has(buttons[i].id) })
-  claim if succeeds {
-    every id: Text { seen.has(id) == ((old seen).has(id) or has_id(buttons, id)) }
-  }
+fn check_buttons(buttons: [Button]) fails BadPanel {
+  claim succeeds == (are_distinct_and_can_sink(buttons) and are_sound(buttons))
 
+  var seen = Set<Text>()
   for at, button in buttons {
     invariant every id: Text {
-      seen.has(id) == ((old seen).has(id) or any i in 0..at { buttons[i].id == id })
+      seen.has(id) == any i in 0..at { buttons[i].id == id }
     }
 
     is_sound = button.center.is_finite() and is_size(button.size) and is_length(button.travel)
     if not is_sound { fail :button(button.id) }
     if seen.has(button.id) { fail :duplicate_button(button.id) }
     seen.add(button.id)
+  }
+}
+
+fn check_apart(buttons: [Button], rows: [Button]) fails BadPanel {
+  claim succeeds == are_apart(buttons, rows)
+
+  if rows.is_empty() { return }
+  var ids = Set<Text>()
+  for at, button in buttons {
+    invariant every id: Text {
+      ids.has(id) == any i in 0..at { buttons[i].id == id }
+    }
+
+    ids.add(button.id)
+  }
+
+  for row in rows {
+    if ids.has(row.id) { fail :duplicate_button(row.id) }
   }
 }
 
@@ -405,11 +466,8 @@ spec fn has_id(buttons: [Button], id: Str) -> Bool {
   any i in 0..buttons.size { buttons[i].id == id }
 }
 
-spec fn Panel.has_distinct_buttons_that_sink(self) -> Bool {
-  rows = @content_buttons()
-  are_distinct_and_can_sink(@buttons)
-    and are_distinct_and_can_sink(rows)
-    and every i in 0..rows.size { not has_id(@buttons, rows[i].id) }
+spec fn are_apart(buttons: [Button], rows: [Button]) -> Bool {
+  every i in 0..rows.size { not has_id(buttons, rows[i].id) }
 }
 
 // Whether `found` is the last of the buttons that holds a point, or is none because none does.
@@ -426,9 +484,8 @@ spec fn Panel.is_sound(self) -> Bool {
     and 0.0 < @size.x < F64.infinity()
     and 0.0 < @size.y < F64.infinity()
     and Surface.of(@center, @size, @facing, @up) is not none
-    and @has_distinct_buttons_that_sink()
+    and are_distinct_and_can_sink(@buttons)
     and are_sound(@buttons)
-    and if @content is some(content) { content.is_sound() }
 }
 
 spec fn Content.is_sound(self) -> Bool {
@@ -438,6 +495,7 @@ spec fn Content.is_sound(self) -> Bool {
     and 0.0 < @size.x < F64.infinity()
     and 0.0 < @size.y < F64.infinity()
     and @coast_time >= 0s
+    and are_distinct_and_can_sink(@buttons)
     and are_sound(@buttons)
 }
 
@@ -467,6 +525,13 @@ spec fn Button.is_sound(self) -> Bool {
     and 0.0 < @size.x < F64.infinity()
     and 0.0 < @size.y < F64.infinity()
     and 0.0 < @travel < F64.infinity()
+}
+
+spec fn Scene.changes_only_content_of(self, panel: Str, before: Scene) -> Bool {
+  every id: Text {
+    identical(@get(id), before.get(id))
+      and (id == panel or identical(@panels.get(id), before.panels.get(id)))
+  }
 }
 
 // The same scene, once its content has coasted until `now`.
@@ -510,7 +575,7 @@ internal spec fn Scene.offers(self, target: Target, point: Vec2) -> Bool {
 pub proof fn offers_only_what_shows_and_stands(scene: Scene, target: Target, point: Vec2) {
   claim if scene.offers(target, point)
       and scene.get(target.panel) is some(panel)
-      and panel.content is some(content)
+      and scene.content_of(target.panel) is some(content)
       and has_id(content.buttons, target.button) {
     is_within(content.window.size, point - content.window.center, 0.0)
       and not panel.buttons.any(each => each.contains(point))

@@ -45,8 +45,8 @@ pub fn Scroll.catch_at(edit self, now: Duration) {
   if @coast.take() is not none { @caught_at = now }
 }
 
-// Takes on the limits of content that has been put, and the ways that its panel scrolls.
-pub fn Scroll.fit(edit self, content: Content, scrolling: Scrolling) {
+// Takes on the limits of content that has been put.
+pub fn Scroll.fit(edit self, content: Content) {
   proved require content.extra().x >= 0.0 and content.extra().y >= 0.0
 
   claim identical(@extra, content.extra())
@@ -54,9 +54,13 @@ pub fn Scroll.fit(edit self, content: Content, scrolling: Scrolling) {
 
   @coast_time = content.coast_time
   @move_to(@offset, content.extra())
-  if @coast is some(coast) {
-    @coast_on(Coast { ..coast, velocity: scrolling.part_of(coast.velocity) })
-  }
+  if @coast is some(coast) { @coast_on(coast) }
+}
+
+// Stops coasting along any way that the panel no longer scrolls.
+pub fn Scroll.coast_only(edit self, scrolling: Scrolling) {
+  coast = @coast else return
+  @coast_on(Coast { ..coast, velocity: scrolling.part_of(coast.velocity) })
 }
 
 pub fn Scroll.set(edit self, offset: Vec2) {

@@ -30,7 +30,7 @@ type Session {
   counts: Map<Text, Int> = Map(),
 }
 
-fn random_list(edit rng: Rng) -> Panel {
+fn random_content(edit rng: Rng) -> Content {
   window = Window {
     center: spot_in(vec2(0.05, 0.05), edit rng),
     size: vec2(between(0.1, 0.3, edit rng), between(0.15, 0.3, edit rng)),
@@ -38,10 +38,13 @@ fn random_list(edit rng: Rng) -> Panel {
 
   rows = rows_of([3, 20, 50][rng.below(3)])
   size = vec2(between(0.1, 0.4, edit rng), rows.size.y)
-  content = Content { ..rows, window, size, coast_time: 100ms * rng.below(12) }
-  floating = Button { id: "add", center: spot_in(window.size, edit rng), size: vec2(0.05, 0.05) }
+  Content { ..rows, window, size, coast_time: 100ms * rng.below(12) }
+}
+
+fn random_list(edit rng: Rng) -> Panel {
+  floating = Button { id: "add", center: spot_in(list().size, edit rng), size: vec2(0.05, 0.05) }
   scrolling = [Scrolling.vertical, :vertical, :both, :horizontal, :off][rng.below(5)]
-  Panel { ..list(), buttons: list().buttons + [floating], scrolling, content }
+  Panel { ..list(), buttons: list().buttons + [floating], scrolling }
 }
 
 fn Session.move_arm(edit self, side: Side) {
@@ -72,6 +75,7 @@ fn Session.meddle(edit self) {
   match @rng.below(400) {
     0 | 1 => @desk.scene.put(random_list(edit @rng))
     2 | 3 => @desk.scene.set_offset("list", spot_in(vec2(0.5, 5.0), edit @rng))
+    4 | 5 => @desk.scene.put_content("list", random_content(edit @rng))
     else => {}
   }
 
@@ -80,7 +84,7 @@ fn Session.meddle(edit self) {
 
 // Checks the offset against the limits, and notes any change in it.
 fn Session.note_offset(edit self) {
-  content = @desk.scene.get("list")?.content else panic("the list should have content")
+  content = @desk.scene.content_of("list") else panic("the list should have content")
   offset = @desk.scene.offset_of("list") else panic("content should have an offset")
   extra = content.size - content.window.size
   expect -max(extra.x, 0.0) <= offset.x <= 0.0 and 0.0 <= offset.y <= max(extra.y, 0.0)
@@ -99,7 +103,7 @@ fn holds(center: Vec2, size: Vec2, point: Vec2) -> Bool {
 // Checks that a hand which has just taken a row landed on a part of it that shows.
 fn Session.check_landing(self, row: Str, point: Vec2) {
   panel = @desk.scene.get("list") else panic("the list should be there")
-  content = panel.content else panic("the list should have content")
+  content = @desk.scene.content_of("list") else panic("the list should have content")
   expect holds(content.window.center, content.window.size, point)
   expect not panel.buttons.any(button => holds(button.center, button.size * 0.999, point))
   expect @offset is some(offset)

@@ -7,9 +7,7 @@ import ./lists { Desk, Side, finger, list, on_list, rows_of }
 // The finger is clear after 15 mm of its last 16.
 const let_go = 0.159375
 
-fn coasting_for(coast_time: Duration) -> Panel {
-  Panel { ..list(), content: Content { ..rows_of(), coast_time } }
-}
+fn coasting_for(coast_time: Duration) -> Content { Content { ..rows_of(), coast_time } }
 
 test "a flick slows evenly to a stop in a second, with no hand and no events" {
   var desk = Desk()
@@ -40,7 +38,7 @@ test "it stops dead at a limit, and stays there if the content grows" {
   desk.flick()
   desk.wait(110ms)
   expect desk.offset() == 1.76 and not desk.is_coasting()
-  desk.scene.put(list(100))
+  desk.scene.put_content("list", rows_of(100))
   desk.wait(1s)
   expect desk.offset() == 1.76
 }
@@ -53,7 +51,7 @@ test "a flick against a limit doesn't coast" {
 
 test "each panel has its own coasting time" {
   time = each(0s, 400ms, 3s)
-  var desk = Desk(0.0, coasting_for(time))
+  var desk = Desk(content: coasting_for(time))
   desk.flick()
   desk.wait(time)
   expect desk.is_at(let_go + time.float_seconds() / 2.0) and not desk.is_coasting()
@@ -67,7 +65,7 @@ test "it coasts along the ways that the panel scrolls, and each axis stops by it
   )
 
   content = Content { ..rows_of(), size: vec2(0.4, 2.0) }
-  var desk = Desk(0.0, Panel { ..list(), scrolling, content })
+  var desk = Desk(0.0, Panel { ..list(), scrolling }, content)
   desk.land(0.05, -0.1)
   for i in 1..=10 {
     desk.show(
@@ -213,7 +211,8 @@ test "setting the offset stops it, even where it is, and so does removing the co
   if each(true, false) {
     desk.scene.set_offset("list", vec2(0.0, desk.offset()))
   } else {
-    for content in [none, some(rows_of())] { desk.scene.put(Panel { ..list(), content }) }
+    _ = desk.scene.remove_content("list")
+    desk.scene.put_content("list", rows_of())
   }
 
   from = desk.offset()
@@ -223,11 +222,11 @@ test "setting the offset stops it, even where it is, and so does removing the co
 }
 
 test "putting the panel again keeps it coasting, within the new limits and ways" {
-  (panel, end) = each(
-    (coasting_for(5s), let_go + 0.5),
-    (list(15), 0.36),
-    (list(8), 0.08),
-    (Panel { ..list(), scrolling: :horizontal }, let_go + 0.095),
+  (panel, content, end) = each(
+    (list(), coasting_for(5s), let_go + 0.5),
+    (list(), rows_of(15), 0.36),
+    (list(), rows_of(8), 0.08),
+    (Panel { ..list(), scrolling: :horizontal }, rows_of(), let_go + 0.095),
   )
 
   var desk = Desk()
@@ -235,6 +234,7 @@ test "putting the panel again keeps it coasting, within the new limits and ways"
   desk.wait(100ms)
   for _ in 0..90 {
     desk.scene.put(panel)
+    desk.scene.put_content("list", content)
     desk.frame()
   }
 

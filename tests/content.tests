@@ -1,6 +1,6 @@
 // Content behind a window, and its offset.
 
-import thinair { BadPanel, Button, Content, Event, Panel, Window }
+import thinair { BadContent, BadPanel, Button, Content, Event, Panel, Window }
 import vectors { vec2, vec3 }
 import ./lists { Desk, click, finger, list, lost, on_list, ray, rows_of }
 
@@ -67,7 +67,7 @@ test "an offset is brought within the limits, and a bad one changes nothing" {
 }
 
 test "wide content moves left, by up to its extra width" {
-  var desk = Desk(0.0, Panel { ..list(), content: Content { ..rows_of(), size: vec2(0.7, 2.0) } })
+  var desk = Desk(content: Content { ..rows_of(), size: vec2(0.7, 2.0) })
   (asked, given) = each((1.0, 0.0), (-0.15, -0.15), (-1.0, 0.2 - 0.7))
   desk.scene.set_offset("list", vec2(asked, 0.0))
   expect desk.scene.offset_of("list") == vec2(given, 0.0)
@@ -77,7 +77,7 @@ test "wide content moves left, by up to its extra width" {
 
 test "only a panel with content has an offset" {
   var desk = Desk()
-  desk.scene.put(Panel { ..list(), content: none })
+  _ = desk.scene.remove_content("list")
   id = each("list", "other")
   expect desk.scene.offset_of(id) is none
   expect desk.scene.set_offset(id, vec2(0.0, 0.0)) fails :no_content
@@ -87,11 +87,11 @@ test "putting a panel again keeps its offset, within the new limits" {
   var desk = Desk(1.0)
   desk.scene.put(Panel { ..list(), center: vec3(0.01, 0.0, -0.5) })
   expect desk.offset() == 1.0
-  desk.scene.put(list(15))
+  desk.scene.put_content("list", rows_of(15))
   expect desk.is_at(0.36)
-  desk.scene.put(list(3))
+  desk.scene.put_content("list", rows_of(3))
   expect desk.offset() == 0.0
-  desk.scene.put(list())
+  desk.scene.put_content("list", rows_of())
   expect desk.offset() == 0.0
 }
 
@@ -100,19 +100,13 @@ test "removing a panel or its content forgets the offset" {
   if each(true, false) {
     expect desk.scene.remove("list") == list()
   } else {
-    desk.scene.put(Panel { ..list(), content: none })
+    expect desk.scene.remove_content("list") == rows_of()
   }
 
   desk.scene.put(list())
+  expect desk.scene.content_of("list") is none
+  desk.scene.put_content("list", rows_of())
   expect desk.offset() == 0.0
-}
-
-fn Desk.refuses(edit self, content: Content, why: BadPanel) -> Bool {
-  @scene.put(Panel { ..list(), content }) catch e {
-    return e == why and @scene.get("list") == list() and @offset() == 1.0
-  }
-
-  false
 }
 
 test "bad content is refused, and the old content stays where it was" {
@@ -120,14 +114,28 @@ test "bad content is refused, and the old content stays where it was" {
   (few, bad) = (rows_of(3), each(0.0, -1.0, F64.infinity(), 0.0 / 0.0))
   (window, row) = (few.window, few.buttons[0])
   size = each(vec2(0.2, bad), vec2(bad, 0.2))
-  expect desk.refuses(Content { ..few, size }, :size)
-  expect desk.refuses(Content { ..few, window: Window { ..window, size } }, :size)
-  expect desk.refuses(Content { ..few, window: Window { ..window, center: size / 0.0 } }, :center)
-  expect desk.refuses(Content { ..few, buttons: [Button { ..row, size }] }, :button("r0"))
-  expect desk.refuses(Content { ..few, buttons: [row, row] }, :duplicate_button("r0"))
-  expect desk.refuses(Content { ..few, coast_time: -1us }, :size)
-  twin = Button { ..row, id: "back" }
-  expect desk.refuses(Content { ..few, buttons: [twin] }, :duplicate_button("back"))
+  edit scene = desk.scene
+  expect scene.put_content("other", few) fails BadContent.no_panel
+  expect scene.put_content("list", Content { ..few, size }) fails BadContent.size
+  expect scene.put_content("list", Content { ..few, coast_time: -1us }) fails BadContent.coast_time
+  for wrong in [Window { ..window, size }, Window { ..window, center: size / 0.0 }] {
+    expect scene.put_content("list", Content { ..few, window: wrong }) fails BadContent.window
+  }
+
+  flat = Content { ..few, buttons: [Button { ..row, size }] }
+  expect scene.put_content("list", flat) fails BadPanel.button("r0")
+  expect desk.scene.content_of("list") == rows_of() and desk.offset() == 1.0
+}
+
+test "no two of a panel's buttons can share an id" {
+  var desk = Desk(1.0)
+  row = rows_of().buttons[0]
+  twin = Button { ..row, id: each("r0", "back") }
+  content = Content { ..rows_of(3), buttons: [row, twin] }
+  expect desk.scene.put_content("list", content) fails BadPanel.duplicate_button(twin.id)
+  expect desk.scene.put(Panel { ..list(), buttons: [row] }) fails :duplicate_button("r0")
+  expect desk.scene.get("list") == list() and desk.scene.content_of("list") == rows_of()
+  expect desk.offset() == 1.0
 }
 
 test "a slide that lands outside the window, or on an ordinary button, doesn't scroll" {
@@ -183,36 +191,52 @@ test "a row that's only touched is lost too, and then can't be pressed" {
   expect desk.drain() == []
 }
 
-test "putting the panel again takes a held row only if that moves or replaces the content" {
-  plain = Panel { ..list(), content: none }
-  row = Button { ..rows_of().buttons[10], center: vec2(0.0, 0.06) }
-  (panels, expected) = each(
-    ([list(), list(16)], click("r10")),
-    ([list(15), list()], lost("r10", :became_scroll)),
-    ([list(), plain], lost("r10", :removed)),
-    ([plain, list()], lost("r10", :removed)),
-    ([list(), Panel { ..list(10), buttons: [row] }], lost("r10", :removed)),
+test "putting the content again takes a held row only if that moves it or removes the row" {
+  (counts, expected) = each(
+    ([50, 16], click("r10")),
+    ([15, 50], lost("r10", :became_scroll)),
+    ([50, 10], lost("r10", :removed)),
   )
 
   var desk = Desk(0.39)
   desk.land(0.0, 0.07)
-  for panel in panels { desk.scene.put(panel) }
+  desk.scene.put(list())
+  for count in counts { desk.scene.put_content("list", rows_of(count)) }
   desk.lift()
   expect desk.drain() == expected
 }
 
-test "an ordinary button is kept whatever the content does, unless it becomes a row" {
+test "a held row goes with its content, even if it's back at once or as an ordinary button" {
+  var desk = Desk()
+  desk.land(0.0, 0.07)
+  _ = desk.scene.remove_content("list")
+  match each(0..3) {
+    0 => desk.scene.put_content("list", rows_of())
+    1 => desk.scene.put(Panel { ..list(), buttons: rows_of().buttons })
+    else => {}
+  }
+
+  desk.lift()
+  expect desk.drain() == lost("r0", :removed)
+}
+
+test "an ordinary button is kept whatever the content does" {
   var desk = Desk(0.4)
   desk.land(-0.07, 0.12)
   desk.scene.set_offset("list", vec2(0.0, 0.0))
-  content = Content { ..rows_of(), buttons: list().buttons }
-  (panel, expected) = each(
-    (list(3), click("back")),
-    (Panel { ..list(), content: none }, click("back")),
-    (Panel { ..list(), buttons: [], content }, lost("back", :removed)),
-  )
-
-  desk.scene.put(panel)
+  desk.frame()
+  desk.scene.put_content("list", rows_of(3))
+  desk.frame()
+  _ = desk.scene.remove_content("list")
   desk.lift()
-  expect desk.drain() == expected
+  expect desk.drain() == click("back")
+}
+
+test "a held button is lost if it becomes a row" {
+  var desk = Desk()
+  desk.land(-0.07, 0.12)
+  desk.scene.put(Panel { ..list(), buttons: [] })
+  desk.scene.put_content("list", Content { ..rows_of(), buttons: list().buttons })
+  desk.lift()
+  expect desk.drain() == lost("back", :removed)
 }

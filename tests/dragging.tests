@@ -36,7 +36,7 @@ test "content moves along the ways that its panel scrolls, even once the hand le
   )
 
   content = Content { ..rows_of(), size: vec2(2.0, 2.0) }
-  var desk = Desk(0.0, Panel { ..list(), scrolling, content })
+  var desk = Desk(0.0, Panel { ..list(), scrolling }, content)
   desk.land(0.0, 0.0)
   desk.show(finger(-0.05, 0.13, -0.01))
   desk.lift()
@@ -45,7 +45,7 @@ test "content moves along the ways that its panel scrolls, even once the hand le
 
 test "no drag moves content that fits in its window" {
   var desk = Desk(1.0)
-  desk.scene.put(list(3))
+  desk.scene.put_content("list", rows_of(3))
   desk.land(0.0, 0.0)
   desk.drag(each(0.01, -0.01), 10)
   expect desk.offset() == 0.0
@@ -54,10 +54,10 @@ test "no drag moves content that fits in its window" {
 test "a drag carries on from an offset that's set, and doesn't move content that came later" {
   var desk = Desk()
   is_late = each(false, true)
-  if is_late { desk.scene.put(Panel { ..list(), content: none }) }
+  if is_late { _ = desk.scene.remove_content("list") }
   desk.land(0.0, -0.1)
   desk.drag(0.002, 25)
-  desk.scene.put(list())
+  desk.scene.put_content("list", rows_of())
   desk.scene.set_offset("list", vec2(0.0, 1.0))
   desk.drag(0.002, 25)
   expect desk.is_at(if is_late { 1.0 } else { 1.05 })

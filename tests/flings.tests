@@ -1,13 +1,17 @@
 // Content coasts after a pinch lets go. Gaps here are in mm.
 
 import random
-import thinair { Settings }
-import ./lists { Desk, feed, ray }
+import thinair { Button, Content, Panel, Settings, Window }
+import vectors { vec2, vec3 }
+import ./lists { Desk, ray }
 import ./room { between }
 
 // Returns a feed that has been pinched and dragged up by 40 cm at 1 m/s, to a y of 0.1.
 fn dragged(settings: Settings = Settings {}) -> Desk {
-  var desk = Desk(0.0, feed(), settings)
+  (window, size) = (Window { center: vec2(0.0, 0.0), size: vec2(1.0, 1.0) }, vec2(1.0, 10.0))
+  feed = Panel { id: "feed", center: vec3(0.0, 0.0, -2.0), size: window.size, scrolling: :vertical }
+  post = Button { id: "post", center: vec2(0.0, -4.5), size }
+  var desk = Desk(0.0, feed, Content { window, size, buttons: [post] }, settings)
   desk.show(ray(0.0, -0.3, 60.0))
   desk.show(ray(0.0, -0.3, 5.0))
   desk.wait(200ms)

@@ -6,18 +6,18 @@ import thinair {
 import vectors { vec2, vec3 }
 import ./rig { hand_at, hand_toward }
 
-// A list 50 cm from the shoulder, with rows 4 cm tall under a header that has one button.
-pub fn list(rows: Size = 50) -> Panel {
+// A list 50 cm from the shoulder, with a header that has one button.
+pub fn list() -> Panel {
   Panel {
     id: "list",
     center: vec3(0.0, 0.0, -0.5),
     size: vec2(0.2, 0.3),
     buttons: [Button { id: "back", center: vec2(-0.07, 0.12), size: vec2(0.04, 0.04) }],
     scrolling: :vertical,
-    content: rows_of(rows),
   }
 }
 
+// Its content, in rows 4 cm tall.
 pub fn rows_of(count: Size = 50) -> Content {
   Content {
     window: Window { center: vec2(0.0, -0.03), size: vec2(0.2, 0.24) },
@@ -36,22 +36,6 @@ pub fn click(button: Str) -> List<Event> {
 
 pub fn lost(button: Str, reason: Reason) -> List<Event> {
   [:pressed(on_list(button)), :canceled(on_list(button), reason)]
-}
-
-// A feed 2 m away, whose one post fills its content.
-pub fn feed() -> Panel {
-  (window, size) = (Window { center: vec2(0.0, 0.0), size: vec2(1.0, 1.0) }, vec2(1.0, 10.0))
-  Panel {
-    id: "feed",
-    center: vec3(0.0, 0.0, -2.0),
-    size: window.size,
-    scrolling: :vertical,
-    content: Content {
-      window,
-      size,
-      buttons: [Button { id: "post", center: vec2(0.0, -4.5), size }],
-    },
-  }
 }
 
 // A finger that's `z` in front of the list.
@@ -80,10 +64,12 @@ pub type Side = Int where 0 <= it <= 1
 pub fn Desk.new(
   offset: F64 = 0.0,
   panel: Panel = list(),
+  content: Content = rows_of(),
   settings: Settings = Settings {},
 ) -> Desk {
   var scene = Scene.new()
   scene.put(panel)
+  scene.put_content(panel.id, content)
   scene.set_offset(panel.id, vec2(0.0, offset))
   Desk { scene, panel: panel.id, pointers: [Pointer.new(settings), Pointer.new(settings)] }
 }
