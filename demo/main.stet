@@ -1,7 +1,7 @@
 // A music player floats within reach, and a lamp's switch floats across the room. A scripted hand
 // stands in for a headset's, and each event is printed with its time.
 
-import thinair { Button, Event, Hand, Panel, Pointer, Scene, Vec3 }
+import thinair { Button, Content, Event, Hand, Panel, Pointer, Scene, Vec3, Window }
 import vectors { vec2, vec3 }
 
 const frame_time = 10ms
@@ -13,7 +13,8 @@ type App { scene: Scene, pointer: Pointer, now: Duration = 0s, hand: Hand }
 
 fn main() {
   var scene = Scene.new()
-  scene.put(songs())
+  scene.put(player())
+  scene.put_content("songs", songs())
   scene.put(lamp())
   var app = App { scene, pointer: Pointer.new(), hand: reaching(0.0, 1.3, -0.42) }
 
@@ -25,7 +26,9 @@ fn main() {
   Console.print("Drag the list up:")
   app.move_hand(reaching(0.0, 1.3, -0.51), 100ms)
   app.move_hand(reaching(0.0, 1.36, -0.51), 40ms)
+  app.move_hand(app.hand, 100ms)
   app.move_hand(reaching(0.0, 1.36, -0.45), 100ms)
+  app.print_offset("songs")
 
   Console.print("Press again, and lose the hand:")
   app.move_hand(reaching(0.0, 1.36, -0.52), 100ms)
@@ -36,21 +39,45 @@ fn main() {
   app.move_hand(app.hand, 200ms)
   app.move_hand(pointing(1.2, 1.45, shut), 150ms)
   app.move_hand(pointing(1.2, 1.6, open), 150ms)
+
+  Console.print("Flick the list, and let it coast:")
+  app.move_hand(reaching(0.0, 1.2, -0.45), 10ms)
+  app.move_hand(reaching(0.0, 1.2, -0.505), 50ms)
+  app.move_hand(reaching(0.0, 1.28, -0.505), 80ms)
+  app.move_hand(reaching(0.0, 1.31, -0.48), 30ms)
+  app.move_hand(app.hand, 300ms)
+  app.print_offset("songs")
+
+  for heading in ["Catch it:", "Poke a song again:"] {
+    Console.print(heading)
+    app.move_hand(reaching(0.0, 1.29, -0.52), 50ms)
+    app.move_hand(reaching(0.0, 1.29, -0.48), 50ms)
+    app.print_offset("songs")
+  }
 }
 
-fn songs() -> Panel {
-  var buttons = List<Button>()
-  for row, id in ["Gymnopédie", "Clair de Lune", "Arabesque"] {
-    buttons.push(Button { id, center: vec2(0.0, 0.05 - 0.05 * F64(row)), size: vec2(0.18, 0.045) })
-  }
-
+fn player() -> Panel {
+  shuffle = Button { id: "Shuffle", center: vec2(0.0, 0.125), size: vec2(0.08, 0.04) }
   Panel {
     id: "songs",
     center: vec3(0.0, 1.3, -0.5),
-    size: vec2(0.2, 0.2),
-    buttons,
+    size: vec2(0.2, 0.3),
+    buttons: [shuffle],
     scrolling: :vertical,
   }
+}
+
+// The songs slide under the player's header.
+fn songs() -> Content {
+  var titles: List<Text> = ["Gymnopédie", "Clair de Lune", "Arabesque"]
+  for number in 1..=24 { titles.push("Prelude {number}") }
+  var buttons = List<Button>()
+  for row, id in titles {
+    buttons.push(Button { id, center: vec2(0.0, 0.05 - 0.05 * F64(row)), size: vec2(0.18, 0.045) })
+  }
+
+  window = Window { center: vec2(0.0, -0.035), size: vec2(0.2, 0.22) }
+  Content { window, size: vec2(0.2, 0.05 * F64(titles.size)), buttons }
 }
 
 fn lamp() -> Panel {
@@ -61,12 +88,8 @@ fn lamp() -> Panel {
 // This is what a real app does on each frame, with the hand that its tracker reports.
 fn App.frame(edit self, hand: Hand?) {
   @now += frame_time
-  for event in @pointer.update(@now, hand, @scene) {
+  for event in @pointer.update_and_scroll(@now, hand, edit @scene) {
     Console.print("{@now.ms().text().pad_start(6)} ms  {describe(event)}")
-    if event is :scrolled(id, movement) and @scene.get(id) is some(panel) {
-      buttons = panel.buttons.map(button => Button { ..button, center: button.center + movement })
-      @scene.put(Panel { ..panel, buttons })
-    }
   }
 }
 
@@ -89,6 +112,12 @@ fn App.print_push(self, panel: Str, button: Str) {
   sunk = millimeters(@pointer.depth_of(panel, button))
   held = millimeters((drawn - @hand.index_tip).length())
   Console.print("           the button has sunk {sunk}, and the fingertip is held back {held}")
+}
+
+fn App.print_offset(self, panel: Str) {
+  offset = @scene.offset_of(panel) else return
+  state = if @scene.is_coasting(panel) { "coasting" } else { "still" }
+  Console.print("           the list is {state}, at {millimeters(offset.y)}")
 }
 
 fn millimeters(meters: F64) -> Text { "{(meters * 1000.0).to_fixed(0)} mm" }
