@@ -1,5 +1,8 @@
 # Notes
 
+## Open questions
+- Which movements "count as a slide by itself", and so coast? I took it to be those that would start a scroll by their slant and length. So a steep lift from deep in a panel doesn't fling, even if it comes out over 24 mm away, and nor does a swipe across a list that drifts 12 mm or less along it.
+
 ## Rules that must always hold
 1. My finger only presses a button that it reached from the front, however fast it went through, and never one that's hidden behind another panel.
 2. One poke or pinch activates at most one button, and that's the one that it landed on.
@@ -56,7 +59,7 @@ A button is activated when it's let go, and not when it reaches the bottom or th
 **Dragging content**
 - On a panel with content, only a poke or a pinch that lands in the window, and not on an ordinary button, can scroll. That's settled as it lands, and the drag may then leave the window.
 - The offset follows the scroll events, and movement past a limit is dropped.
-- Of the hands that drag, the one whose scroll started first moves the content, even through a brief loss. In a tie, that's the one that was updated first. When it ends, the next carries on with no jump or coasting.
+- Of the hands that drag, the one whose scroll started first moves the content, even through a brief loss. In a tie, that's the one that was updated first. When it ends, the next carries on with no jump or coasting. So a step of its own that began before then, as across a brief loss, is dropped.
 - A drag whose pointer is reset gives way at that pointer's next update, or after the grace period if there's none.
 
 **Coasting**

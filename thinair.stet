@@ -1,8 +1,8 @@
 // Turns tracked hands into hovers, presses and scrolls on panels that float in space.
 //
 // Put panels in a Scene, keep a Pointer for each hand, and call its `update` on every frame. Act on
-// the events that it returns, and draw its `view`. Lengths are in meters, and space is
-// right-handed.
+// the events that it returns, and draw its `view`. If a panel has content, call
+// `update_and_scroll` instead. Lengths are in meters, and space is right-handed.
 
 pub module
 

@@ -13,7 +13,7 @@ pub type Event =
   | activated(Target)  // The press was completed, so do what the button says.
   | canceled(Target, Reason)
   | scroll_started(Text)
-  | scrolled(Text, Vec2)  // Move the panel's content this far to keep it under the hand.
+  | scrolled(Text, Vec2)  // The hand dragged this far. Any content's offset follows by itself.
   | scroll_ended(Text)
 
 pub type Reason =
