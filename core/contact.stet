@@ -222,7 +222,8 @@ pub fn Contact.press(edit self, edit events: List<Event>) {
   claim (old @gesture).leads_to(@gesture, old events, events)
   claim (old @gesture).scrolls_safely_to(@gesture, old events, events)
   claim (old @gesture).activates_only_if(false, old events, events)
-  claim @keeps_shapes_of(old self)
+  claim @keeps_shapes_of(old self) and identical(@stroke, old @stroke)
+  claim if old @gesture is :inert { @gesture is :inert }
   claim if (old @gesture).target() is some(target) {
     (old @gesture).obeys(@gesture, target, :down, old events, events)
   }

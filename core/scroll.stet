@@ -64,6 +64,11 @@ pub fn Scroll.coast_only(edit self, scrolling: Scrolling) {
 }
 
 pub fn Scroll.set(edit self, offset: Vec2) {
+  claim identical(@extra, old @extra) and not @is_coasting()
+  claim if offset.is_finite() {
+    @offset.x == offset.x.clamp(-@extra.x, 0.0) and @offset.y == offset.y.clamp(0.0, @extra.y)
+  }
+
   @coast = none
   @move_to(offset, @extra)
 }
