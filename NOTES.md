@@ -1,7 +1,9 @@
 # Notes
 
 ## Open questions
-- Which movements "count as a slide by itself", and so coast? I took it to be those that would start a scroll by their slant and length. So a steep lift from deep in a panel doesn't fling, even if it comes out over 24 mm away, and nor does a swipe across a list that drifts 12 mm or less along it.
+- Should a margin reach a content button from outside its window? The ticket reads that way, but rule 8 says that I have to land inside the window, so I kept the rule. From outside, only ordinary buttons count.
+- Should a margin reach a button that's behind another panel, from a spot that isn't? Rule 1 says no, so I kept it, and did the same for rays.
+- Should a margin let a slide go farther past the panel's edge? I took it not to, since a spot there is on nothing. So a slide more than 12 mm off the panel still cancels, however near its button is.
 
 ## Rules that must always hold
 1. My finger only presses a button that it reached from the front, however fast it went through, and never one that's hidden behind another panel.
@@ -13,6 +15,7 @@
 7. My fingertip is never drawn through the panel that it's touching, and a button never sinks past its travel.
 8. A content button is only activated if I landed on it inside the window, and the content stood still from then until I let go. Catching a list never activates anything.
 9. A panel's offset is always within its limits.
+10. A spot that's on a button never goes to its neighbor, whatever the margin.
 
 ## Other rules
 The numbers are the default settings.
@@ -27,7 +30,7 @@ A button is activated when it's let go, and not when it reaches the bottom or th
 - The drawn fingertip only sinks with a button while it's over that button. Anywhere else it rests on the panel, even if the press goes on.
 - A poke that goes 25 cm past the bottom is canceled, and the finger is then free to poke something beyond.
 - A poke may slant by up to 56 degrees. Flatter movement of more than 12 mm is a slide, and so is coming out more than 24 mm from where the finger went in or slid to.
-- A slide along a way that the panel scrolls starts a scroll. Any other slide cancels the press once it's more than 12 mm off the button. Slides are noticed 12 mm at a time, so a slow one can get up to 12 mm farther first.
+- A slide along a way that the panel scrolls starts a scroll. Any other slide cancels the press once it's more than 12 mm plus the panel's margin off the button, or more than 12 mm off the panel. Slides are noticed 12 mm at a time, so a slow one can get up to 12 mm farther first.
 - A scroll ends when the hand lets go or slides off the panel. Only a panel's content coasts.
 
 **Pointing and pinching**
@@ -50,8 +53,18 @@ A button is activated when it's let go, and not when it reaches the bottom or th
 - A poke or a pinch that begins during a loss starts a press if the tracked samples on either side are at most 50 ms apart, and within the grace period. After a longer loss it presses nothing. Letting go during any loss cancels.
 - Hands are independent. Two on one button each activate it, and two that drag one panel each report their own movement.
 
+**Near misses**
+- A spot on a panel that's on no button counts as on the nearest one within the panel's margin, for hovers, pokes and pinches. The distance is a straight line to the nearest part that isn't cut off by the panel's edge or the window's.
+- In a tie, the one that would lie on top wins. To allow for rounding, distances within a nanometer are a tie, and a button with under 2 nm showing is all cut off.
+- The cursor stays at the real spot. The button sinks, but the drawn fingertip rests on the panel, since it isn't over the button (rule 7).
+- Only a spot inside the window can count as on a content button (rule 8).
+- If the nearest part of that button is hidden from my finger, or another panel is in the way of a ray from my hand to it, I hover over nothing and press nothing (rule 1). The next nearest doesn't take its place.
+- The real spot settles whether a hand can drag, and whether it's catching. So a near miss of an ordinary button from inside the window can still drag the content, and presses nothing if that's coasting.
+- A margin starts at zero, and has to be finite and not below zero. It lasts until its panel is removed.
+- A new margin applies from the next tracked sample, even in the middle of a press. A press that a smaller one leaves too far from its button is canceled as `slid_off`.
+
 **Content**
-- A content button is cut off at the window's edge, so a slide that gets more than 12 mm past that edge cancels its press. Ordinary buttons lie on top.
+- A content button is cut off at the window's edge, so a slide that gets more than 12 mm plus the margin past that edge cancels its press. Ordinary buttons lie on top.
 - Putting a panel or its content again keeps the offset, within the new limits. Either is refused if it would leave two of the panel's buttons with one id. Removing either forgets the offset and any coasting, and cancels a press on a content button as `removed`, even if it's put back at once. Moving a button into or out of the content cancels its press too.
 - Setting the offset brings it within the limits and stops any coasting, and a drag carries on from there. It works along both axes, whichever ways the panel scrolls. An infinite offset is refused, as NaN is.
 - A hand loses its content button whenever the offset changes, even if it changes back before the next sample. A press is canceled as `became_scroll` at that hand's next tracked sample, and the hand can still drag.
