@@ -30,6 +30,7 @@ pub type Target = scene.Target
 pub type BadPanel = scene.BadPanel
 pub type BadContent = scene.BadContent
 pub type BadOffset = scene.BadOffset
+pub type BadMargin = scene.BadMargin
 
 pub type Pointer = pointer.Pointer
 pub type Settings = settings.Settings

@@ -1,5 +1,7 @@
 // The panels that hands can reach. Each is checked as it comes in.
 
+part margin
+
 import vectors { vec2, vec3 }
 import ./scroll { Pull, Scroll }
 import ./surface { Surface, Vec2, Vec3, is_position, is_within }
@@ -113,7 +115,9 @@ pub type Placed {
   pub readonly surface: Surface,
   content: Content? = none,
   scroll: Scroll? = none,
+  pub readonly margin: F64 = 0.0,
 }
+  claim 0.0 <= @margin < F64.infinity()
   claim identical(Surface.of(@panel.center, @panel.size, @panel.facing, @panel.up), some(@surface))
   claim are_distinct_and_can_sink(@panel.buttons) and are_distinct_and_can_sink(@content_buttons())
   claim are_apart(@panel.buttons, @content_buttons())
@@ -139,7 +143,7 @@ pub type Scene { internal readonly panels: Map<Text, Placed>, serials: Int = 0 }
 pub fn Scene.new() -> Scene { Scene { panels: Map() } }
 
 // Adds a panel, or replaces the one with the same id. That's how to move it or change its buttons.
-// It keeps any content, with its offset and its coasting.
+// It keeps its margin, and any content, with its offset and its coasting.
 pub fn Scene.put(edit self, take panel: Panel) fails BadPanel {
   claim succeeds
     == ((old panel).is_sound()
@@ -160,6 +164,11 @@ pub fn Scene.put(edit self, take panel: Panel) fails BadPanel {
   claim every id: Text {
     identical(@content_of(id), (old self).content_of(id))
       and identical(@offset_of(id), (old self).offset_of(id))
+  }
+
+  claim every id: Text {
+    is_new = succeeds and id == (old panel).id and (old self).get(id) is none
+    identical(@margin_of(id), if is_new { some(0.0) } else { (old self).margin_of(id) })
   }
 
   // A new panel goes last, and one that's replaced keeps its place. The order settles ties.
@@ -530,6 +539,7 @@ spec fn Button.is_sound(self) -> Bool {
 spec fn Scene.changes_only_content_of(self, panel: Str, before: Scene) -> Bool {
   every id: Text {
     identical(@get(id), before.get(id))
+      and identical(@margin_of(id), before.margin_of(id))
       and (id == panel or identical(@panels.get(id), before.panels.get(id)))
   }
 }
