@@ -15,7 +15,8 @@ pub type Contact {
   pub readonly surface: Surface,
   pub readonly gesture: Gesture,
   button: Button?,  // The shape of the gesture's button, as the caller last gave it.
-  pane: Pane?,      // Only a hand that landed on content has one. Its button is behind that.
+  pane: Pane?,      // What that button is behind, if it's a content button.
+  pub readonly has_landed_on_content: Bool,
   pub readonly stroke: Stroke,
   pub readonly scrolling: Scrolling,
   scrolled_to: Vec2,  // How far along the stroke the caller has been told to scroll.
@@ -48,7 +49,7 @@ pub fn Contact.new(placed: Placed, stroke: Stroke) -> Contact {
 
   panel = placed.panel.id
   button = if placed.is_catch_at(stroke.start) { none } else { placed.button_at(stroke.start) }
-  pane = placed.pane_at(stroke.start)
+  has_landed_on_content = placed.pane_at(stroke.start) is not none
   gesture: Gesture = if button is some(found) {
     :touching(Target { panel, button: found.id })
   } else {
@@ -60,9 +61,10 @@ pub fn Contact.new(placed: Placed, stroke: Stroke) -> Contact {
     surface: placed.surface,
     gesture,
     button,
-    pane,
+    pane: if button is some(found) { placed.pane_of(found.id) } else { none },
+    has_landed_on_content,
     stroke,
-    scrolling: placed.scrolling_for(pane),
+    scrolling: placed.scrolling_for(has_landed_on_content),
     scrolled_to: stroke.start,
   }
 }
@@ -78,8 +80,6 @@ pub fn Contact.travel_at(self, point: Vec2, scene: Scene) -> F64 {
 
 // Where the hand means to be, which leaves out the movement that comes with pressing.
 pub fn Contact.point(self) -> Vec2 { @stroke.point }
-
-pub fn Contact.has_landed_on_content(self) -> Bool { @pane is not none }
 
 pub fn Contact.is_on_panel(self) -> Bool { @surface.contains(@stroke.point, @stroke.slop) }
 
@@ -103,7 +103,7 @@ pub fn Contact.refresh(edit self, scene: Scene, settings: Settings, edit events:
       and found is some(placed)
       and not placed.surface.has_jumped_from(@surface, @spot, settings.max_panel_step) {
     @surface = placed.surface
-    @scrolling = placed.scrolling_for(@pane)
+    @scrolling = placed.scrolling_for(@has_landed_on_content)
     target = @gesture.target() else return
     loss = if missed is :button(reason) { some(reason) } else { @loss_of(target.button, placed) }
     if loss is some(reason) {
@@ -263,7 +263,7 @@ pub spec fn Contact.is_up_to_date(self, scene: Scene) -> Bool {
     or (scene.panels.get(@panel) is some(placed)
       and @missed is :nothing
       and identical(@surface, placed.surface)
-      and @scrolling == placed.scrolling_for(@pane)
+      and @scrolling == placed.scrolling_for(@has_landed_on_content)
       and if @gesture.target() is some(target) { identical(@button, scene.button_of(target)) }
       and @knows_its_content(scene))
 }
@@ -279,6 +279,7 @@ spec fn Contact.keeps_shapes_of(self, before: Contact) -> Bool {
     and identical(@surface, before.surface)
     and @scrolling == before.scrolling
     and identical(@pane, before.pane)
+    and @has_landed_on_content == before.has_landed_on_content
     and @is_detached == before.is_detached
     and @missed == before.missed
     and identical(@spot, before.spot)
@@ -325,7 +326,9 @@ pub spec fn Contact.rests_on(self, target: Target, scene: Scene, settings: Setti
     and placed.button(target.button) is some(button)
     and has_stood_still(@pane, placed.pane_of(target.button))
     and button.shows_at(@stroke.point, placed.pane_of(target.button), @stroke.slop)
-    and not (placed.scrolling_for(@pane).part_of(@stroke.point - @stroke.start).length()
+    and not (placed.scrolling_for(@has_landed_on_content)
+        .part_of(@stroke.point - @stroke.start)
+        .length()
       > @stroke.slop)
 }
 

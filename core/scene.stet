@@ -410,8 +410,8 @@ pub fn Placed.pane_of(self, button: Str) -> Pane? {
 }
 
 // Returns the ways that a hand can scroll. Where there's content, it has to have landed on that.
-pub fn Placed.scrolling_for(self, pane: Pane?) -> Scrolling {
-  if @content is none or pane is not none { @panel.scrolling } else { :off }
+pub fn Placed.scrolling_for(self, has_landed_on_content: Bool) -> Scrolling {
+  if @content is none or has_landed_on_content { @panel.scrolling } else { :off }
 }
 
 // Whether a point is within `margin` of what shows of a button. A content button has a `pane`.
