@@ -19,6 +19,7 @@ pub type Contact {
   pub readonly has_landed_on_content: Bool,
   pub readonly stroke: Stroke,
   pub readonly scrolling: Scrolling,
+  margin: F64,
   scrolled_to: Vec2,  // How far along the stroke the caller has been told to scroll.
   missed: Missed = :nothing,
 
@@ -41,14 +42,14 @@ pub fn Contact.new(placed: Placed, stroke: Stroke) -> Contact {
   claim identical(result.stroke, stroke)
     and identical(result.surface, placed.surface)
     and not result.is_detached
-  claim if placed.button_at(stroke.start) is some(top) and not placed.is_catch_at(stroke.start) {
+  claim if placed.button_for(stroke.start) is some(top) and not placed.is_catch_at(stroke.start) {
     result.gesture == :touching(Target { panel: placed.panel.id, button: top.id })
   } else {
     result.gesture is :inert
   }
 
   panel = placed.panel.id
-  button = if placed.is_catch_at(stroke.start) { none } else { placed.button_at(stroke.start) }
+  button = if placed.is_catch_at(stroke.start) { none } else { placed.button_for(stroke.start) }
   has_landed_on_content = placed.pane_at(stroke.start) is not none
   gesture: Gesture = if button is some(found) {
     :touching(Target { panel, button: found.id })
@@ -65,6 +66,7 @@ pub fn Contact.new(placed: Placed, stroke: Stroke) -> Contact {
     has_landed_on_content,
     stroke,
     scrolling: placed.scrolling_for(has_landed_on_content),
+    margin: placed.margin,
     scrolled_to: stroke.start,
   }
 }
@@ -72,7 +74,8 @@ pub fn Contact.new(placed: Placed, stroke: Stroke) -> Contact {
 // How far the button can sink, or 0 if the contact has no button.
 pub fn Contact.travel(self) -> F64 { @button?.travel else 0.0 }
 
-// How far the panel can give way at a point. Only the contact's own button does.
+// How far the panel can give way at a point. Only the contact's own button does, and not the
+// margin around it.
 pub fn Contact.travel_at(self, point: Vec2, scene: Scene) -> F64 {
   placed = scene.panels.get(@panel) else return 0.0
   if placed.button_at(point)?.id == @button?.id { @travel() } else { 0.0 }
@@ -104,6 +107,7 @@ pub fn Contact.refresh(edit self, scene: Scene, settings: Settings, edit events:
       and not placed.surface.has_jumped_from(@surface, @spot, settings.max_panel_step) {
     @surface = placed.surface
     @scrolling = placed.scrolling_for(@has_landed_on_content)
+    @margin = placed.margin
     target = @gesture.target() else return
     loss = if missed is :button(reason) { some(reason) } else { @loss_of(target.button, placed) }
     if loss is some(reason) {
@@ -206,7 +210,7 @@ fn Contact.judge_stroke(edit self, edit events: List<Event>) {
 
   if @gesture is :scrolling(_) { @report_scroll(edit events) }
   is_off_button =
-    @button is some(button) and not button.shows_at(@stroke.point, @pane, @stroke.slop)
+    @button is some(button) and not button.shows_at(@stroke.point, @pane, @stroke.slop + @margin)
   if is_off_button or not @is_on_panel() { @cancel(:slid_off, edit events) }
 }
 
@@ -263,6 +267,7 @@ pub spec fn Contact.is_up_to_date(self, scene: Scene) -> Bool {
     or (scene.panels.get(@panel) is some(placed)
       and @missed is :nothing
       and identical(@surface, placed.surface)
+      and identical(@margin, placed.margin)
       and @scrolling == placed.scrolling_for(@has_landed_on_content)
       and if @gesture.target() is some(target) { identical(@button, scene.button_of(target)) }
       and @knows_its_content(scene))
@@ -278,6 +283,7 @@ spec fn Contact.keeps_shapes_of(self, before: Contact) -> Bool {
   @panel == before.panel
     and identical(@surface, before.surface)
     and @scrolling == before.scrolling
+    and identical(@margin, before.margin)
     and identical(@pane, before.pane)
     and @has_landed_on_content == before.has_landed_on_content
     and @is_detached == before.is_detached
@@ -325,7 +331,7 @@ pub spec fn Contact.rests_on(self, target: Target, scene: Scene, settings: Setti
     and placed.surface.contains(@stroke.point, @stroke.slop)
     and placed.button(target.button) is some(button)
     and has_stood_still(@pane, placed.pane_of(target.button))
-    and button.shows_at(@stroke.point, placed.pane_of(target.button), @stroke.slop)
+    and button.shows_at(@stroke.point, placed.pane_of(target.button), @stroke.slop + placed.margin)
     and not (placed.scrolling_for(@has_landed_on_content)
         .part_of(@stroke.point - @stroke.start)
         .length()
@@ -337,7 +343,7 @@ pub spec fn Contact.is_settled(self) -> Bool {
   @stroke.slop >= 0.0
     and @is_on_panel()
     and @button is some(button)
-    and button.shows_at(@stroke.point, @pane, @stroke.slop)
+    and button.shows_at(@stroke.point, @pane, @stroke.slop + @margin)
     and not (@scrolling.part_of(@stroke.point - @stroke.start).length() > @stroke.slop)
 }
 

@@ -2,6 +2,9 @@
 
 part of scene
 
+// Lengths that differ by no more than this are taken to differ only by rounding.
+const rounding = 1e-9
+
 // Why a margin was refused.
 pub type BadMargin = out_of_range | no_panel
 
@@ -30,6 +33,54 @@ pub fn Scene.set_margin(edit self, panel: Str, margin: F64) fails BadMargin {
   if margin < 0.0 or not margin.is_finite() { fail :out_of_range }
   edit placed = @panels.get(panel) else fail :no_panel
   placed.margin = margin
+}
+
+// Returns the button that a point counts as on. That's the one on top there, or else the nearest
+// one within the margin.
+pub fn Placed.button_for(self, point: Vec2) -> read Button? {
+  if @button_at(point) is some(top) { return top }
+  if @margin == 0.0 or not @surface.contains(point) { return none }
+
+  // A content button can only be taken from inside the window.
+  pane = @pane_at(point)
+  rows: [Button] = if pane is none { [] } else { @content_buttons() }
+  least = min(@least_miss(@panel.buttons, none, point), @least_miss(rows, pane, point))
+  if @last_tied(least, @panel.buttons, none, point) is some(found) { return found }
+  @last_tied(least, rows, pane, point)
+}
+
+// Returns infinity if none of the buttons is within the margin.
+fn Placed.least_miss(self, buttons: [Button], pane: Pane?, point: Vec2) -> F64 {
+  var least = F64.infinity()
+  for button in buttons {
+    if @miss_of(button, pane, point) is some(miss) and miss < least { least = miss }
+  }
+
+  least
+}
+
+// Buttons with one edge in common are tied all along it, so rounding mustn't choose between them.
+fn Placed.last_tied(self, least: F64, buttons: [Button], pane: Pane?, point: Vec2) -> read Button? {
+  buttons.last_where(each => @miss_of(each, pane, point) is some(miss) and miss - rounding <= least)
+}
+
+// Returns how far a point is from what shows of a button, or none if that's beyond the margin.
+fn Placed.miss_of(self, button: Button, pane: Pane?, point: Vec2) -> F64? {
+  if not button.shows_at(point, pane, @margin) { return none }
+  miss = ((try @shown_part(button, pane)).nearest(point) - point).length()
+  if miss <= @margin { miss } else { none }
+}
+
+// Returns none if the button is all cut off, as a row is that only touches the window's edge.
+fn Placed.shown_part(self, button: Button, pane: Pane?) -> Rectangle? {
+  var shown = Rectangle.around(button.center + (pane?.offset else Vec2.zero()), button.size)
+    .within(Rectangle.around(Vec2.zero(), @surface.size))
+
+  if pane?.window is some(window) {
+    shown = shown.within(Rectangle.around(window.center, window.size))
+  }
+
+  if shown.shrunk_by(rounding).is_empty() { none } else { shown }
 }
 
 // The claims about margins are written in these terms.

@@ -3,6 +3,7 @@
 part margin
 
 import vectors { vec2, vec3 }
+import ./rectangle { Rectangle }
 import ./scroll { Pull, Scroll }
 import ./surface { Surface, Vec2, Vec3, is_position, is_within }
 
@@ -337,7 +338,7 @@ internal fn Scene.hides(self, panel: Str, point: Vec2, shoulder: Vec3, range: F6
 }
 
 internal fn Scene.target_under(self, cursor: Cursor) -> Target? {
-  button = try (try @panels.get(cursor.panel)).button_at(cursor.point)
+  button = try (try @panels.get(cursor.panel)).button_for(cursor.point)
   Target { panel: cursor.panel, button: button.id }
 }
 
@@ -574,10 +575,10 @@ internal spec fn Scene.has_on_top(self, target: Target, point: Vec2) -> Bool {
     and top.id == target.button
 }
 
-// The same, where a hand that lands there isn't catching the content.
+// Whether a point counts as on a button, and a hand that lands there isn't catching the content.
 internal spec fn Scene.offers(self, target: Target, point: Vec2) -> Bool {
-  @has_on_top(target, point)
-    and @panels.get(target.panel) is some(placed)
+  @panels.get(target.panel) is some(placed)
+    and placed.button_for(point)?.id == target.button
     and not placed.is_catch_at(point)
 }
 

@@ -1,8 +1,9 @@
 // A panel's margin, and the near misses that it forgives.
 
-import thinair { Button, Panel, Pointer, Scene }
+import thinair { Button, Event, Panel, Pointer, Scene, Target }
 import vectors { vec2, vec3 }
-import ./lists { Desk, rows_of }
+import ./lists { Desk, finger, ray, rows_of }
+import ./rig { is_near }
 
 fn key(id: Str, x: F64, y: F64 = 0.0) -> Button {
   Button { id, center: vec2(x, y), size: vec2(0.02, 0.02) }
@@ -20,6 +21,16 @@ fn desk_with(margin: F64?, panel: Panel = pad()) -> Desk {
   if margin is some(meters) { scene.set_margin(panel.id, meters) }
   Desk { scene, panel: panel.id, pointers: [Pointer.new(), Pointer.new()] }
 }
+
+fn on_pad(button: Str) -> Target { Target { panel: "pad", button } }
+
+// The events of activating a button, if there is one.
+fn click(button: Str?) -> List<Event> {
+  id = button else return []
+  [:pressed(on_pad(id)), :activated(on_pad(id))]
+}
+
+const slid_off: List<Event> = [:pressed(on_pad("a")), :canceled(on_pad("a"), :slid_off)]
 
 test "a margin starts at zero, and lasts until its panel is removed" {
   expect desk_with(none).scene.margin_of("pad") == 0.0
@@ -43,4 +54,138 @@ test "a bad margin is refused, as is one for a panel that isn't there" {
   expect scene.margin_of("pad") == 0.008 and scene.margin_of("other") is none
   scene.set_margin("pad", 0.0)
   expect scene.margin_of("pad") == 0.0
+}
+
+test "a near miss hovers and sinks the button, and the cursor and the fingertip stay in the gap" {
+  var desk = desk_with(0.008)
+  desk.show(finger(-0.002, 0.0, 0.03))
+  expect desk.pointers[0].view.hovered == on_pad("a")
+  expect desk.pointers[0].view.cursor?.point == vec2(-0.002, 0.0)
+  desk.show(finger(-0.002, 0.0, -0.02))
+  expect desk.pointers[0].depth_of("pad", "a") == 0.008
+  expect desk.pointers[0].view.cursor?.point == vec2(-0.002, 0.0)
+  expect is_near(desk.pointers[0].view.fingertip, vec3(-0.002, 0.0, -0.5))
+  desk.show(finger(-0.002, 0.0, 0.03))
+  expect desk.drain() == click("a")
+}
+
+test "a tap in a gap goes to the nearer button, or in a tie the later, and needs a margin" {
+  (x, button) = each((-0.002, "a"), (0.002, "b"), (0.0, "b"))
+  var desk = desk_with(0.008), strict = desk_with(none)
+  desk.tap(x, 0.0)
+  strict.tap(x, 0.0)
+  expect desk.drain() == click(button) and strict.events[0] == []
+}
+
+test "the margin is measured in a straight line, and stops at the panel's edge" {
+  (x, y, expected) = each(
+    (-0.015, 0.017, click("a")),
+    (-0.030, 0.015, click("a")),
+    (-0.015, 0.019, click(none)),
+    (-0.031, 0.016, click(none)),
+    (0.099, 0.0, click("c")),
+    (0.101, 0.0, click(none)),
+  )
+
+  var desk = desk_with(0.008)
+  desk.tap(x, y)
+  expect desk.drain() == expected
+}
+
+test "a wide margin reaches far, and never takes a spot from the button that it's on" {
+  (x, y) = each((-0.006, 0.0), (-0.015, 0.028))
+  var desk = desk_with(each(0.02, F64.max_value()))
+  desk.tap(x, y)
+  expect desk.drain() == click("a")
+}
+
+test "a spot that's exactly the margin away counts" {
+  square = Button { id: "a", center: vec2(0.0, 0.0), size: vec2(0.03125, 0.03125) }
+  var desk = desk_with(0.015625, Panel { ..pad(), buttons: [square] })
+  desk.tap(0.03125, 0.0)
+  expect desk.drain() == click("a")
+}
+
+test "where two buttons share an edge, the one on top wins however that rounds" {
+  y = 0.001 * F64(each(0..20))
+  under = Button { id: "under", center: vec2(0.0, y - 0.015), size: vec2(0.06, 0.05) }
+  var desk = desk_with(0.008, Panel { ..pad(), buttons: [under, key("over", 0.0, y)] })
+  desk.tap(0.0, y + 0.015)
+  expect desk.drain() == click("over")
+}
+
+test "a button that's all past the panel's edge is never the nearest" {
+  (x, expected) = each((0.109, click("out")), (0.11, click("c")), (0.1101, click("c")))
+  var desk = desk_with(0.008, Panel { ..pad(), buttons: [key("c", 0.08), key("out", x)] })
+  desk.tap(0.097, 0.0)
+  expect desk.drain() == expected
+}
+
+test "a slide may stray farther by the margin" {
+  (y, margin, expected) = each<(F64, F64?, List<Event>)>(
+    (0.027, 0.008, click("a")),
+    (0.033, 0.008, slid_off),
+    (0.027, none, slid_off),
+    (0.033, none, slid_off),
+  )
+
+  var desk = desk_with(margin)
+  for hand in [finger(-0.015, 0.0, 0.03), finger(-0.015, 0.0, -0.02)] { desk.show(hand) }
+  for z in [-0.02, 0.03] { desk.show(finger(-0.015, y, z)) }
+  expect desk.drain() == expected
+}
+
+test "a slide may stray no farther past the panel's edge" {
+  (y, expected) = each((0.061, click("a")), (0.063, slid_off))
+  var desk = desk_with(0.05)
+  desk.land(-0.015, 0.0)
+  desk.drag(y, 1)
+  desk.lift()
+  expect desk.drain() == expected
+}
+
+test "a new margin applies from the next tracked sample, even to a press" {
+  (margin, expected) = each((0.007, click("a")), (0.005, slid_off))
+  var desk = desk_with(none)
+  desk.show(finger(-0.015, 0.028, 0.03))
+  desk.scene.set_margin("pad", 0.02)
+  desk.frame()
+  expect desk.pointers[0].view.hovered == on_pad("a")
+  desk.show(finger(-0.015, 0.028, -0.02))
+
+  // A margin that only an untracked sample saw doesn't count.
+  desk.scene.set_margin("pad", 0.0)
+  desk.show(none)
+  desk.scene.set_margin("pad", margin)
+  for z in [-0.02, 0.03] { desk.show(finger(-0.015, 0.028, z)) }
+  expect desk.drain() == expected
+}
+
+fn wall() -> Panel {
+  only = Button { id: "go", center: vec2(0.0, 0.0), size: vec2(0.08, 0.08) }
+  Panel { id: "wall", center: vec3(0.0, 0.0, -2.0), size: vec2(1.0, 1.0), buttons: [only] }
+}
+
+const go = Target { panel: "wall", button: "go" }
+
+test "a ray that just misses hovers over the button, and a pinch there activates it" {
+  (x, is_hit) = each((0.06, true), (0.08, false))
+  var desk = desk_with(0.03, wall())
+  for gap in [60.0, 5.0, 60.0] {
+    desk.show(ray(x, 0.0, gap))
+    expect desk.pointers[0].view.hovered == if is_hit { some(go) } else { none }
+    expect is_near(desk.pointers[0].view.cursor?.position, vec3(x, 0.0, -2.0))
+  }
+
+  expect desk.drain() == if is_hit { [:pressed(go), :activated(go)] } else { [] }
+}
+
+test "a pinch goes by the near miss that it was aimed with, and not by where closing takes it" {
+  (aimed, shifted, is_hit) = each((0.06, 0.15, true), (0.08, 0.06, false))
+  var desk = desk_with(0.03, wall())
+  for hand in [ray(aimed, 0.0, 60.0), ray(shifted, 0.0, 5.0), ray(aimed, 0.0, 60.0)] {
+    desk.show(hand)
+  }
+
+  expect desk.drain().has(:activated(go)) == is_hit
 }
