@@ -36,7 +36,7 @@ pub fn AimHistory.record(edit self, now: Duration, hand: Hand, scene: Scene) {
   if @samples.size == max_samples { _ = @samples.pop_front() }
   ray = hand.ray()
   cursor = ray?.cast(scene)
-  target = if cursor is some(spot) { scene.target_under(spot) } else { none }
+  target = if cursor is some(spot) { ray?.target_at(spot, scene) } else { none }
   @samples.push_back(Sample {
     time: now,
     gap: hand.gap(),
@@ -48,6 +48,9 @@ pub fn AimHistory.record(edit self, now: Duration, hand: Hand, scene: Scene) {
 
 // Returns where the hand pointed at the newest sample.
 pub fn AimHistory.cursor(self) -> Cursor? { @samples.last()?.cursor }
+
+// Returns the button that it pointed at then.
+pub fn AimHistory.target(self) -> Target? { @samples.last()?.target }
 
 // Returns the ray that a hand would have if closing its fingers hadn't turned it. A hand that has
 // turned by more than `max_shift` was on its way somewhere else, and keeps the ray that it has.

@@ -83,6 +83,29 @@ fn Placed.shown_part(self, button: Button, pane: Pane?) -> Rectangle? {
   if shown.shrunk_by(rounding).is_empty() { none } else { shown }
 }
 
+// Whether a finger at a point has missed a button, and the nearest part of that is hidden from it.
+// A margin mustn't reach under another panel.
+internal fn Scene.hides_missed(
+  self,
+  target: Target,
+  point: Vec2,
+  shoulder: Vec3,
+  range: F64,
+) -> Bool {
+  @missed_part(target, point) is some(part) and @hides(target.panel, part, shoulder, range)
+}
+
+// Returns the nearest part of a button, if a point is off it and its panel has a margin. That's
+// just inside its edge, so that a panel which covers it exactly does so despite rounding.
+internal fn Scene.missed_part(self, target: Target, point: Vec2) -> Vec2? {
+  placed = try @panels.get(target.panel)
+  if placed.margin == 0.0 { return none }
+  button = try placed.button(target.button)
+  pane = placed.pane_of(target.button)
+  if button.shows_at(point, pane) { return none }
+  (try placed.shown_part(button, pane)).shrunk_by(rounding).nearest(point)
+}
+
 // The claims about margins are written in these terms.
 
 spec fn Scene.changes_only_margin_of(self, panel: Str, before: Scene) -> Bool {

@@ -398,8 +398,7 @@ fn Pointer.follow(edit self, now: Duration, hand: Hand, scene: Scene, edit event
   has_closed = @grip.advance(hand.gap(), @settings)
   if @hold is :free {
     if landing is some(landed) {
-      is_hidden = @is_hidden(landed.panel, landed.at.xy(), hand, scene)
-      @start_poke(landed, can_start and not is_hidden, scene, edit events)
+      @start_poke(landed, can_start, hand, scene, edit events)
     } else if has_closed and can_start and not @is_near(hand, scene) {
       @start_pinch(hand, scene, edit events)
     }
@@ -451,6 +450,7 @@ fn Pointer.start_poke(
   edit self,
   landing: Landing,
   can_press: Bool,
+  hand: Hand,
   scene: Scene,
   edit events: List<Event>,
 ) {
@@ -459,9 +459,13 @@ fn Pointer.start_poke(
     or (can_press
       and @gesture() is :touching(target)
       and target.panel == landing.panel
-      and scene.offers(target, landing.at.xy()))
+      and scene.offers(target, landing.at.xy())
+      and not @is_hidden(target, landing.at.xy(), hand, scene))
   claim every target: Target {
-    if can_press and target.panel == landing.panel and scene.offers(target, landing.at.xy()) {
+    if can_press
+        and target.panel == landing.panel
+        and scene.offers(target, landing.at.xy())
+        and not @is_hidden(target, landing.at.xy(), hand, scene) {
       @hold is :poke(poke) and poke.has_just_landed(target, landing, scene, @settings)
     }
   }
@@ -478,7 +482,7 @@ fn Pointer.start_poke(
   }
 
   // A finger that can't press is still held on the panel.
-  if not can_press { poke.contact.drop_button() }
+  if not can_press or poke.is_hidden(hand, scene, @settings) { poke.contact.drop_button() }
   @hover(poke.contact.gesture.target(), edit events)
   @hold = :poke(poke)
 }
@@ -508,7 +512,8 @@ fn Pointer.start_pinch(edit self, hand: Hand, scene: Scene, edit events: List<Ev
 
   // A button that the user never pointed at isn't pressed, though its panel can still be scrolled.
   if pinch.contact.gesture.target() is some(target)
-      and not @aim.allows(target, hand, scene, @settings.max_aim_shift) {
+      and (not @aim.allows(target, hand, scene, @settings.max_aim_shift)
+        or ray.is_blocked_from(target, aimed.point, scene)) {
     pinch.contact.drop_button()
   }
 
@@ -534,10 +539,6 @@ fn Pointer.is_near(self, hand: Hand, scene: Scene) -> Bool {
   scene.has_panel_within(range, hand.index_tip)
 }
 
-fn Pointer.is_hidden(self, panel: Str, point: Vec2, hand: Hand, scene: Scene) -> Bool {
-  scene.hides(panel, point, hand.shoulder, @settings.push_through)
-}
-
 fn Pointer.free_view(self, hand: Hand, scene: Scene) -> View {
   claim result.tracking is :tracked
 
@@ -545,15 +546,19 @@ fn Pointer.free_view(self, hand: Hand, scene: Scene) -> View {
   if @is_near(hand, scene) {
     view.mode = :near
     if @approaches.cursor(scene, @settings.far_distance) is some(cursor)
-        and not @is_hidden(cursor.panel, cursor.point, hand, scene) {
+        and not scene.hides(cursor.panel, cursor.point, hand.shoulder, @settings.push_through) {
       view.cursor = cursor
+      if scene.target_under(cursor) is some(target)
+          and not scene.hides_missed(target, cursor.point, hand.shoulder, @settings.push_through) {
+        view.hovered = target
+      }
     }
   } else if hand.ray() is some(ray) {
     view.ray = ray
     view.cursor = @aim.cursor()
+    view.hovered = @aim.target()
   }
 
-  if view.cursor is some(cursor) { view.hovered = scene.target_under(cursor) }
   view
 }
 

@@ -129,10 +129,12 @@ pub fn Poke.follow(
   @contact.is_on_panel()
 }
 
-// Whether another panel hides the spot. One that's farther out than `push_through` doesn't, since a
-// finger that has gone right through it is free again.
+// Whether another panel hides the button. One that's farther out than `push_through` doesn't, since
+// a finger that has gone right through it is free again.
 pub fn Poke.is_hidden(self, hand: Hand, scene: Scene, settings: Settings) -> Bool {
-  scene.hides(@contact.panel, @contact.point(), hand.shoulder, settings.push_through)
+  target = @contact.gesture.target() else return false
+  scene.hides(target.panel, @contact.point(), hand.shoulder, settings.push_through)
+    or scene.hides_missed(target, @contact.point(), hand.shoulder, settings.push_through)
 }
 
 // Adds the sample that was just followed to a trail, as far as where the finger came out.

@@ -1,7 +1,7 @@
 // Pointing at panels from a distance.
 
-import ./scene { Cursor, Scene, cursor_on }
-import ./surface { Hit, Surface, Vec3 }
+import ./scene { Cursor, Scene, Target, cursor_on }
+import ./surface { Hit, Surface, Vec2, Vec3 }
 
 // `direction` has a length of 1.
 pub data Ray { origin: Vec3, direction: Vec3 }
@@ -55,6 +55,21 @@ internal fn Ray.cast(self, scene: Scene) -> Cursor? {
   }
 
   top
+}
+
+// Whether the ray, which meets a button's panel at a point, has missed the button and couldn't be
+// turned onto it, since another panel is in the way.
+internal fn Ray.is_blocked_from(self, target: Target, point: Vec2, scene: Scene) -> Bool {
+  part = scene.missed_part(target, point) else return false
+  placed = scene.panels.get(target.panel) else return false
+  direction = (placed.surface.to_world(part) - @origin).normalize() else return false
+  Ray { origin: @origin, direction }.cast(scene)?.panel != target.panel
+}
+
+// Returns the button that the ray points at, given where it was cast to.
+internal fn Ray.target_at(self, cursor: Cursor, scene: Scene) -> Target? {
+  target = try scene.target_under(cursor)
+  if @is_blocked_from(target, cursor.point, scene) { none } else { target }
 }
 
 fn Ray.nearest_panel(self, scene: Scene) -> (Text, Surface)? {

@@ -39,13 +39,19 @@ spec fn Pointer.lands_or_pinches(self, target: Target, hand: Hand, scene: Scene)
   @lands_on(target, hand, scene) or @pinches(target, hand, scene)
 }
 
-// Whether the first front that the fingertip goes in through has this button on top at that spot,
+// Whether the first front that the fingertip goes in through counts that spot as on this button,
 // no other panel hides it, and it isn't coasting.
 spec fn Pointer.lands_on(self, target: Target, hand: Hand, scene: Scene) -> Bool {
   @approaches.crossing(target.panel, scene, hand.index_tip, @settings) is some(landing)
     and @approaches.is_first(landing, scene, hand.index_tip, @settings)
     and scene.offers(target, landing.at.xy())
-    and not @is_hidden(target.panel, landing.at.xy(), hand, scene)
+    and not @is_hidden(target, landing.at.xy(), hand, scene)
+}
+
+// Whether another panel hides a point, or the nearest part of a button that the point is beside.
+spec fn Pointer.is_hidden(self, target: Target, point: Vec2, hand: Hand, scene: Scene) -> Bool {
+  scene.hides(target.panel, point, hand.shoulder, @settings.push_through)
+    or scene.hides_missed(target, point, hand.shoulder, @settings.push_through)
 }
 
 // Whether a far hand's open fingers close while it aims at this button.
@@ -56,13 +62,15 @@ spec fn Pointer.pinches(self, target: Target, hand: Hand, scene: Scene) -> Bool 
     and @aims_at(target, hand, scene)
 }
 
-// Whether the first thing in the way of the intended ray is a front with this button on top there,
-// and the hand pointed at that button before it closed or has moved on since.
+// Whether the first thing in the way of the intended ray is a front that counts that spot as on
+// this button, which isn't blocked, and the hand pointed at it before it closed or has moved on
+// since.
 spec fn Pointer.aims_at(self, target: Target, hand: Hand, scene: Scene) -> Bool {
   @aim.intended_ray(hand, scene, @settings.max_aim_shift) is some(ray)
     and ray.first_hit(target.panel, scene) is some(hit)
     and hit.is_front
     and scene.offers(target, hit.point)
+    and not ray.is_blocked_from(target, hit.point, scene)
     and @aim.allows(target, hand, scene, @settings.max_aim_shift)
 }
 
@@ -90,6 +98,7 @@ spec fn Pointer.aims_plainly_at(self, target: Target, hand: Hand, scene: Scene) 
     and ray.plain_hit(target.panel, scene) is some(hit)
     and hit.is_front
     and scene.offers(target, hit.point)
+    and not ray.is_blocked_from(target, hit.point, scene)
     and @aim.allows(target, hand, scene, @settings.max_aim_shift)
     and scene.surface_of(target.panel) is some(surface)
     and can_pinch(surface, hit.point, hand)
@@ -103,7 +112,7 @@ spec fn Pointer.first_effort(self, target: Target, hand: Hand, scene: Scene) -> 
     to = (try scene.surface_of(target.panel)).to_local(tip)
     is_good = @approaches.is_plainly_first(landing, scene, tip, @settings)
       and scene.offers(target, landing.at.xy())
-      and not @is_hidden(target.panel, landing.at.xy(), hand, scene)
+      and not @is_hidden(target, landing.at.xy(), hand, scene)
       and Stroke.new(landing.at.xy(), landing.at.xy(), 0.0, @settings.poke_slop)
         .excuses(to.xy(), to.z * 1.5)
       and -to.z <= travel + @settings.push_through

@@ -35,7 +35,7 @@ pub fn QuickPoke.play(self, target: Target) -> (List<Event>, List<Event>)
 
 // Whether the fingertip starts clear in front of a panel, goes in through a button to the bottom of
 // its travel, and comes clear again near where it went in. It doesn't slide, or cross another
-// panel's plane on its way in, and no other panel hides the spot.
+// panel's plane on its way in, and no other panel hides the spot or the button.
 spec fn QuickPoke.is_good_on(self, target: Target) -> Bool {
   surface = @scene.surface_of(target.panel) else return false
   button = @scene.button_of(target) else return false
@@ -52,6 +52,7 @@ spec fn QuickPoke.is_good_on(self, target: Target) -> Bool {
     and button.travel <= -bottom.z <= button.travel + @settings.push_through
     and @scene.offers(target, entry)
     and not @scene.hides(target.panel, entry, @inside.shoulder, @settings.push_through)
+    and not @scene.hides_missed(target, entry, @inside.shoulder, @settings.push_through)
     and @is_steep(entry, 0.0, bottom)
     and @is_steep(bottom.xy(), bottom.z * 1.5, exit)
     and (exit.xy() - entry).length() <= @settings.poke_slop

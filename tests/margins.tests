@@ -189,3 +189,57 @@ test "a pinch goes by the near miss that it was aimed with, and not by where clo
 
   expect desk.drain().has(:activated(go)) == is_hit
 }
+
+// A bare panel that's `height` in front of a spot of another.
+fn cover(over: Panel, x: F64, width: F64, height: F64) -> Panel {
+  Panel { id: "cover", center: over.center + vec3(x, 0.0, height), size: vec2(width, width) }
+}
+
+test "a margin doesn't reach a button that's hidden, even by a panel of just its size" {
+  var desk = desk_with(0.02)
+  (width, height) = each((0.02, 0.0), (0.024, 0.0), (0.024, 0.02))
+  (x, y) = each((-0.002, 0.0), (-0.03, 0.0), (-0.015, 0.015), (-0.03, -0.015))
+  desk.scene.put(cover(pad(), -0.015, width, height))
+  desk.show(finger(x, y, 0.03))
+  expect desk.pointers[0].view.cursor?.point == vec2(x, y)
+  desk.tap(x, y)
+  expect desk.events[0] == []
+}
+
+test "it reaches a button whose nearest part is in the open, though the rest isn't" {
+  var desk = desk_with(0.008)
+  desk.scene.put(cover(pad(), -0.02, 0.024, each(0.0, 0.02)))
+  desk.tap(-0.002, 0.0)
+  expect desk.drain() == click("a")
+}
+
+test "a near miss loses a button that's covered before it's pressed, but not after" {
+  (depth, expected) = each((-0.002, click(none)), (-0.02, click("a")))
+  var desk = desk_with(0.008)
+  for z in [0.03, depth] { desk.show(finger(-0.002, 0.0, z)) }
+  desk.scene.put(cover(pad(), -0.015, 0.022, 0.0))
+  for z in [-0.02, 0.03] { desk.show(finger(-0.002, 0.0, z)) }
+  expect desk.drain() == expected
+}
+
+test "a margin doesn't take a ray to a button that another panel is in front of" {
+  (width, height) = each((0.08, 0.0), (0.09, 0.0), (0.05, 1.0))
+  (x, is_hit) = each((0.0, false), (-0.02, true))
+  var desk = desk_with(0.03, wall())
+  desk.scene.put(cover(wall(), x, width, height))
+  for gap in [60.0, 5.0, 60.0] {
+    desk.show(ray(0.06, 0.0, gap))
+    expect desk.pointers[0].view.cursor?.panel == "wall"
+    expect (desk.pointers[0].view.hovered == go) == is_hit
+  }
+
+  expect desk.drain().has(:activated(go)) == is_hit
+}
+
+test "a pinch doesn't press a button that it missed, if that's covered as the fingers close" {
+  var desk = desk_with(0.03, wall())
+  desk.show(ray(0.06, 0.0, 60.0))
+  desk.scene.put(cover(wall(), 0.0, 0.09, 0.0))
+  for gap in [5.0, 60.0] { desk.show(ray(0.06, 0.0, gap)) }
+  expect desk.drain() == []
+}
