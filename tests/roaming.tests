@@ -12,7 +12,8 @@ import ./room { Board, between, jitter, leaning, random_board, random_settings, 
 type Spot { board: Board, point: Vec2 }
 
 fn Spot.target(self) -> Target? {
-  Target { panel: @board.id, button: (try @board.button_on_top(@point)).id }
+  button = @board.button_on_top(@point) else (try @board.button_missed(@point)).0
+  Target { panel: @board.id, button: button.id }
 }
 
 fn Spot.position(self) -> Vec3 { @board.to_world(Vec3.of(@point, 0.0)) }
@@ -61,6 +62,12 @@ fn Room.change_boards(edit self) {
   }
 }
 
+fn Room.change_margins(edit self) {
+  for edit board in @boards {
+    if @rng.below(50) == 0 { board.margin = max(between(-0.02, 0.15, edit @rng), 0.0) }
+  }
+}
+
 // Heads for a random depth by a step of any size, and now and then goes sideways or turns.
 fn Room.move_hand(edit self, is_far: Bool) {
   // None of these is 0, where rounding would put the fingertip on either side of a turned panel.
@@ -101,6 +108,17 @@ fn Room.pointed_at(self, origin: Vec3, toward: Vec3) -> Spot? {
 
   (_, spot, is_front) = try hits.min_by(hit => hit.0)
   if is_front { spot } else { none }
+}
+
+// Returns the button that such a line is on, or just misses and could be turned onto.
+fn Room.target_at(self, origin: Vec3, toward: Vec3) -> Target? {
+  spot = try @pointed_at(origin, toward)
+  if spot.board.button_missed(spot.point) is some((_, part)) {
+    turned = @pointed_at(origin, Spot { ..spot, point: part }.position())
+    if turned?.board.id != spot.board.id { return none }
+  }
+
+  spot.target()
 }
 
 fn Room.button(self, target: Target) -> (Board, Button)? {
@@ -190,6 +208,7 @@ fn Referee.watch_hold(
     @is_pinch = landing is none
     if landing is some(spot) {
       expect spot.target() == target
+      if spot.board.button_on_top(spot.point) is none { @counts.increment("near miss") }
     } else {
       expect has_closed and view.mode == :far
       @watch_aim(room, hand, target, view)
@@ -219,8 +238,10 @@ fn Referee.watch_hold(
     expect @held is none or not room.jumped.has(push.target.panel)
     @watch_depth(room, hand, push.target, push.depth, view)
   } else if view.ray is some(ray) and @is_open {
-    spot = room.pointed_at(hand.knuckle, hand.knuckle * 2.0 - hand.shoulder)
-    expect ray.origin == hand.knuckle and view.hovered == spot?.target()
+    ahead = hand.knuckle * 2.0 - hand.shoulder
+    spot = room.pointed_at(hand.knuckle, ahead)
+    expect ray.origin == hand.knuckle and view.hovered == room.target_at(hand.knuckle, ahead)
+    if view.hovered != spot?.target() { @counts.increment("blocked") }
     expect if spot is some(found) {
       is_near(view.cursor?.position, found.position())
     } else {
@@ -235,7 +256,7 @@ fn Referee.watch_aim(self, room: Room, hand: Hand, target: Target, view: View) {
   (aim, arm) = (cursor.position - hand.shoulder, hand.knuckle - hand.shoulder)
   expect aim.dot(arm) / (aim.length() * arm.length()) >= @settings.max_aim_shift.cos() - 1e-9
   origin = hand.shoulder + aim * (arm.length() / aim.length())
-  expect room.pointed_at(origin, cursor.position)?.target() == target
+  expect room.target_at(origin, cursor.position) == target
 }
 
 fn Referee.watch_depth(self, room: Room, hand: Hand, target: Target, depth: F64, view: View) {
@@ -253,15 +274,19 @@ fn Referee.watch_depth(self, room: Room, hand: Hand, target: Target, depth: F64,
 }
 
 // Runs a session, and returns how many presses ended in each way.
-fn roam(seed: u32) -> Map<Text, Int> {
+fn roam(seed: u32, has_margins: Bool = false) -> Map<Text, Int> {
   var rng = random.new(seed)
   settings = random_settings(edit rng)
   var room = Room(rng), rig = Rig([], settings), referee = Referee { settings }
   for sample in 0..900 {
     room.change_boards()
+    if has_margins { room.change_margins() }
     room.move_hand(is_far: sample % 300 >= 200)
     for id in room.missing { _ = rig.scene.remove(id) }
-    for board in room.present() { rig.scene.put(board.panel()) }
+    for board in room.present() {
+      rig.scene.put(board.panel())
+      if has_margins { rig.scene.set_margin(board.id, board.margin) }
+    }
 
     rig.now += 1ms * if room.rng.below(100) == 0 { 300 } else { room.rng.below(20) }
     hand = room.boards[0].place(room.hand)
@@ -283,5 +308,16 @@ test "presses in those sessions end in every way" {
     "poke", "pinch", "became_scroll", "slid_off", "pushed_through", "removed", "tracking_lost",
   ] {
     expect sessions.sum(counts => counts.get(ending) else 0) >= 20
+  }
+}
+
+test "every rule holds with margins that change, too" (seed: u32) {
+  _ = roam(seed, has_margins: true)
+}
+
+test "those sessions do forgive near misses, and have rays whose buttons are blocked" {
+  sessions = List.filled_by(100, seed => roam(u32(seed), has_margins: true))
+  for what in ["near miss", "blocked"] {
+    expect sessions.sum(counts => counts.get(what) else 0) >= 20
   }
 }

@@ -54,6 +54,7 @@ pub data Board {
   size: Vec2,
   buttons: List<Button>,
   scrolling: Scrolling,
+  margin: F64 = 0.0,
 }
 
 // Its buttons may overlap each other and its edge, and have the same ids as any other board's.
@@ -128,6 +129,19 @@ pub fn Board.button_on_top(self, point: Vec2) -> Button? {
   }
 
   top
+}
+
+// Returns the nearest button within the margin of a point that's on none, and its nearest part.
+pub fn Board.button_missed(self, point: Vec2) -> (Button, Vec2)? {
+  if not @covers(point) or @button_on_top(point) is not none { return none }
+  parts = @buttons.reversed().map(button => {
+    (button, button.center + (point - button.center).min(button.size / 2.0).max(button.size / -2.0))
+  })
+
+  // The point is on the board, so if a button's nearest part is cut off, all of it is.
+  shown = parts.filter(each => @covers(each.1))
+  (button, part) = try shown.min_by(each => (each.1 - point).length())
+  if (part - point).length() <= @margin { (button, part) } else { none }
 }
 
 fn is_inside(point: Vec2, size: Vec2) -> Bool { (point / size).max_abs_component() <= 0.5 }
