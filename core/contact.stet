@@ -2,7 +2,9 @@
 
 import ./floats
 import ./gesture { Event, Gesture, Reason }
-import ./scene { Button, Pane, Placed, Scene, Scrolling, Target, has_stood_still }
+import ./scene {
+  Button, Pane, Placed, Scene, Scrolling, Target, has_stood_still, shows_within_more,
+}
 import ./settings { Settings }
 import ./stroke { Stroke, Treatment }
 import ./surface { Surface, Vec2, never_jumps_from_itself }
@@ -363,14 +365,11 @@ pub proof fn rests_where_it_lands(
 
   never_jumps_from_itself(placed.surface, Vec2.zero(), settings.max_panel_step)
   floats.has_not_moved(stroke.start, stroke.slop)
-  floats.margin_keeps_within(placed.surface.size, stroke.start, stroke.slop)
-  if placed.button_at(stroke.start) is some(top) {
-    if placed.pane_at(stroke.start) is some(pane) {
-      floats.margin_keeps_within(pane.window.size, stroke.start - pane.window.center, stroke.slop)
-      floats.margin_keeps_within(top.size, stroke.start - pane.offset - top.center, stroke.slop)
-    } else {
-      floats.margin_keeps_within(top.size, stroke.start - top.center, stroke.slop)
-    }
+  floats.margin_keeps_within(placed.surface.size, stroke.start, 0.0, stroke.slop)
+  floats.adding_keeps_above(placed.margin, stroke.slop)
+  if placed.button_for(stroke.start) is some(found) {
+    pane = placed.pane_of(found.id)
+    shows_within_more(found, stroke.start, pane, placed.margin, stroke.slop + placed.margin)
   }
 }
 

@@ -3,10 +3,22 @@
 import vectors { vec2 }
 import ./surface { Vec2, Vec3, is_within }
 
-pub proof fn margin_keeps_within(size: Vec2, point: Vec2, margin: F64) {
-  require margin >= 0.0, is_within(size, point, 0.0)
+pub proof fn margin_keeps_within(size: Vec2, point: Vec2, less: F64, more: F64) {
+  require 0.0 <= less <= more, is_within(size, point, less)
 
-  claim is_within(size, point, margin)
+  claim is_within(size, point, more)
+}
+
+pub proof fn adding_keeps_above(x: F64, extra: F64) {
+  require x >= 0.0, extra >= 0.0
+
+  claim x <= extra + x
+}
+
+pub proof fn lessening_keeps_below(x: F64, less: F64) {
+  require not x.is_nan(), 0.0 <= less < F64.infinity()
+
+  claim x - less <= x
 }
 
 // A point is no distance from itself, along either axis or both.

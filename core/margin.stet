@@ -38,21 +38,48 @@ pub fn Scene.set_margin(edit self, panel: Str, margin: F64) fails BadMargin {
 // Returns the button that a point counts as on. That's the one on top there, or else the nearest
 // one within the margin.
 pub fn Placed.button_for(self, point: Vec2) -> read Button? {
-  if @button_at(point) is some(top) { return top }
+  // A spot that's on a button never goes to its neighbor, and a margin of zero changes nothing.
+  claim if @button_at(point) is not none or @margin == 0.0 or not @surface.contains(point) {
+    identical(result, @button_at(point))
+  } else {
+    @is_nearest(result, point)
+  }
+
+  // It never reaches farther than the margin along either axis, or into the window from outside.
+  claim if result is some(found) {
+    identical(@button(found.id), result)
+      and found.shows_at(point, @pane_of(found.id), @margin)
+      and (@pane_of(found.id) is none or @pane_at(point) is not none)
+  }
+
+  if @button_at(point) is some(top) {
+    proof shows_within_more(top, point, @pane_at(point), 0.0, @margin)
+    return top
+  }
+
   if @margin == 0.0 or not @surface.contains(point) { return none }
 
   // A content button can only be taken from inside the window.
   pane = @pane_at(point)
   rows: [Button] = if pane is none { [] } else { @content_buttons() }
   least = min(@least_miss(@panel.buttons, none, point), @least_miss(rows, pane, point))
+  proof floats.lessening_keeps_below(least, rounding)
   if @last_tied(least, @panel.buttons, none, point) is some(found) { return found }
   @last_tied(least, rows, pane, point)
 }
 
 // Returns infinity if none of the buttons is within the margin.
 fn Placed.least_miss(self, buttons: [Button], pane: Pane?, point: Vec2) -> F64 {
+  claim not result.is_nan() and @misses_all_by(result, buttons, pane, point)
+  claim result == F64.infinity()
+    or any i in 0..buttons.size { identical(@miss_of(buttons[i], pane, point), some(result)) }
+
   var least = F64.infinity()
-  for button in buttons {
+  for at, button in buttons {
+    invariant not least.is_nan() and @misses_all_by(least, buttons[..at], pane, point)
+    invariant least == F64.infinity()
+      or any i in 0..at { identical(@miss_of(buttons[i], pane, point), some(least)) }
+
     if @miss_of(button, pane, point) is some(miss) and miss < least { least = miss }
   }
 
@@ -66,6 +93,8 @@ fn Placed.last_tied(self, least: F64, buttons: [Button], pane: Pane?, point: Vec
 
 // Returns how far a point is from what shows of a button, or none if that's beyond the margin.
 fn Placed.miss_of(self, button: Button, pane: Pane?, point: Vec2) -> F64? {
+  claim if result is some(miss) { miss <= @margin and button.shows_at(point, pane, @margin) }
+
   if not button.shows_at(point, pane, @margin) { return none }
   miss = ((try @shown_part(button, pane)).nearest(point) - point).length()
   if miss <= @margin { miss } else { none }
@@ -107,6 +136,47 @@ internal fn Scene.missed_part(self, target: Target, point: Vec2) -> Vec2? {
 }
 
 // The claims about margins are written in these terms.
+
+// Whether `found` is within the margin of a point, and no other button is nearer but for rounding,
+// or else it's none because no button is within the margin. Rows only count from inside the window.
+spec fn Placed.is_nearest(self, found: Button?, point: Vec2) -> Bool {
+  var least = F64.infinity()
+  if found is some(button) {
+    miss = @miss_of(button, @pane_of(button.id), point) else return false
+    least = miss - rounding
+  }
+
+  @misses_all_by(least, @panel.buttons, none, point)
+    and (@pane_at(point) is none
+      or @misses_all_by(least, @content_buttons(), @pane_at(point), point))
+}
+
+// Whether each of the buttons that's within the margin of a point is at least this far from it.
+spec fn Placed.misses_all_by(
+  self,
+  least: F64,
+  buttons: [Button],
+  pane: Pane?,
+  point: Vec2,
+) -> Bool {
+  every i in 0..buttons.size {
+    if @miss_of(buttons[i], pane, point) is some(miss) { least <= miss }
+  }
+}
+
+// A point that's within some distance of what shows of a button is within any greater one.
+pub proof fn shows_within_more(button: Button, point: Vec2, pane: Pane?, less: F64, more: F64) {
+  require 0.0 <= less <= more, button.shows_at(point, pane, less)
+
+  claim button.shows_at(point, pane, more)
+
+  if pane is some(front) {
+    floats.margin_keeps_within(front.window.size, point - front.window.center, less, more)
+    floats.margin_keeps_within(button.size, point - front.offset - button.center, less, more)
+  } else {
+    floats.margin_keeps_within(button.size, point - button.center, less, more)
+  }
+}
 
 spec fn Scene.changes_only_margin_of(self, panel: Str, before: Scene) -> Bool {
   every id: Text {

@@ -3,6 +3,7 @@
 part margin
 
 import vectors { vec2, vec3 }
+import ./floats
 import ./rectangle { Rectangle }
 import ./scroll { Pull, Scroll }
 import ./surface { Surface, Vec2, Vec3, is_position, is_within }
