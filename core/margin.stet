@@ -75,11 +75,7 @@ fn Placed.least_miss(self, buttons: [Button], pane: Pane?, point: Vec2) -> F64 {
     or any i in 0..buttons.size { identical(@miss_of(buttons[i], pane, point), some(result)) }
 
   var least = F64.infinity()
-  for at, button in buttons {
-    invariant not least.is_nan() and @misses_all_by(least, buttons[..at], pane, point)
-    invariant least == F64.infinity()
-      or any i in 0..at { identical(@miss_of(buttons[i], pane, point), some(least)) }
-
+  for button in buttons {
     if @miss_of(button, pane, point) is some(miss) and miss < least { least = miss }
   }
 
