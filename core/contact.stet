@@ -50,6 +50,9 @@ pub fn Contact.new(placed: Placed, stroke: Stroke) -> Contact {
     result.gesture is :inert
   }
 
+  // Where a drag can start goes by the real spot, whatever button that counts as on.
+  claim result.has_landed_on_content == (placed.pane_at(stroke.start) is not none)
+
   panel = placed.panel.id
   button = if placed.is_catch_at(stroke.start) { none } else { placed.button_for(stroke.start) }
   has_landed_on_content = placed.pane_at(stroke.start) is not none
