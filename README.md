@@ -134,42 +134,59 @@ The button hovers, sinks and is activated as usual. The cursor stays at the real
 An update takes time in proportion to the number of panels: about 7 µs for 100 panels of 100 buttons each, on one desktop core. The sample in which a poke lands takes another pass over the panels for each one that it crosses. It also searches the buttons of the panel that the hand is over or pointing at, which takes about 45 µs for a list of 10,000 rows. Over a gap on a panel with a margin, that takes about six times as long.
 
 ## What's proved
-These hold for every call of `update` that returns, with any hand, scene and settings. The numbers are the rules in NOTES.md. The claims are on `update` in core/pointer.stet, and their terms are in core/rules.stet. `update_and_scroll` is proved to give the events and the view that `update` does, once the content has coasted up to that time, so they hold for it too.
+These hold with any hand, scene and settings, for every call of `update` that returns. They hold for `update_and_scroll` too, which is proved to give the same events and view once the content has coasted up to that time. The numbers are the rules in NOTES.md, and most of the claims are on `update` in core/pointer.stet. All of them rest on some measurements that are only tested, which the next section lists.
 
-**What can't happen**
-- (1, 2) A hand only gets hold of a button on the second of two tracked samples that came in a row or within `max_dropout`, and within the grace period. For a poke, the straight step between them went in through that panel's front, before that of any other that it was approaching, unless that one was under another in its plane, and the button is the one that the spot counts as on. The first sample didn't have the shoulder behind that panel and the finger pointing out through its front. For a pinch, a far hand's open fingers closed, the panel is the first that its corrected ray meets or is in one plane with that, it faces the hand, and the button is the one that the spot counts as on. After a near miss, no other panel hides that button's nearest part from the finger, or blocks a ray to it.
-- (10) A spot that's on a button counts as on the one on top there, whatever the margin. One that's on none counts as on nothing if the margin is zero or it's past the panel's edge. Otherwise it counts as on a button just if there's one within the margin, and no other is nearer by more than a nanometer. Content buttons only count from inside the window.
-- (6) A corrected pinch only takes the button that was recorded for the sample from which the fingers set off.
-- (2) A poke or a pinch never moves on to another button. It can only activate the one that it was pressing, and that ends it. A poke only presses at the bottom of the button's own travel, where no other panel hides it, and only activates once the fingertip is clear in front. A pinch only activates once the fingers are open.
-- (3) Nothing is activated unless both this sample and the last were tracked, within the grace period of each other. Within the grace period, an untracked sample causes no events and keeps the press. The first update after the grace period cancels it.
-- A press isn't activated once any update's scene has lacked its button, or had its panel jump, whether or not the hand was tracked then. For a poke, a jump is measured at the spot that the fingertip was last seen over, too.
-- (8) A hand only gets hold of a content button inside the window, off the ordinary buttons, and while the content isn't coasting. It isn't activated once an update has found that the offset changed, even if it changed back, or that the content was removed or put back.
-- (4) Once a poke or a pinch has reported any scrolling, it activates nothing, in that update or later.
-- (5) For each button, `pressed` events equal `activated` and `canceled` ones together, apart from a press that's still held. Scrolls start and end in pairs in the same way. That goes for `reset` too.
-- (7) After a tracked sample, only the hand's own button is sunk, and by no more than its travel in that scene. While a poke lasts and its panel hasn't gone or jumped, the fingertip is drawn no deeper than the panel's face, or than the bottom of the button if it's over the one that it's pushing. During a brief loss the view stays as it was, even if the scene changes.
-- A pointer remembers at most 4,000 samples of its aim.
-- A sample is refused only for the two reasons above, and then changes nothing.
+**Getting a button**
+- (1, 2) A poke only gets the button that it lands on, going in through the front of the first panel that it crosses, of those that it was approaching. A finger that sticks out through a panel from behind isn't approaching it.
+- (2) A pinch only gets a button when a far hand's open fingers close. It's the one that the corrected ray lands on, on the front of the first panel in its way.
+- (6) If a pinch's aim is corrected, it only gets a button that the hand pointed at in an earlier sample. That this is the sample in which the fingers began to close is only tested.
+- (1) A poke doesn't get a button if another panel hides the spot. After a near miss, neither a poke nor a pinch gets one whose nearest part is hidden or blocked. To hide a spot from a finger, a panel has to lie flat on it, or be both straight over it within `push_through` (25 cm) and between it and your shoulder.
+- (10) A spot that's on a button counts as on the top one there, whatever the margin. Any other spot on the panel counts as on the nearest button within the margin, to a nanometer, or on nothing if there's none.
+- (8) A hand only gets a content button from inside the window, off the ordinary buttons, and if the content isn't coasting at that sample. A finger goes in between two samples, and the content may still have been coasting then.
+- (3) A hand only gets a button on the second of two tracked samples. They have to come in a row or within `max_dropout`, and within the grace period.
 
-**What does happen**
-- A free, tracked fingertip that has been clear in front of a button and goes in through a spot that counts as on it takes that button, and presses it on reaching the bottom. A far hand's pinch presses the button that its corrected ray is on, if that's the recorded one. Both hold across a dropout too. This leaves out a hand that reaches from behind, a poke at a hidden spot, a near miss of a button that's hidden or blocked, a catch, ties between panels, a ray that meets two in one plane, a poke that slides or goes right through, and a pinch whose real ray no longer meets the front of the panel's plane.
-- While the button stays and isn't hidden before it's pressed, its panel doesn't jump, its content stands still and the hand doesn't slide or go right through, the press is kept, and letting go in view activates it.
-- Those two are about one sample at a time. core/wholes.stet joins them up for a new pointer and a poke of three samples: in front, at the bottom, and out again. Longer pokes and whole pinches are only tested.
+**Pressing and letting go**
+- (2) A poke or a pinch never moves on to another button. It can only activate the one that it was pressing, and that ends it.
+- (1, 2) A poke only presses at the bottom of the button's travel, and not if a panel has come to hide the spot that it landed on or had slid to. It only activates once the fingertip is clear in front, and a pinch only once the fingers are open.
+- (3) Nothing is activated unless this sample and the last were both tracked, within the grace period of each other. During that period, an untracked sample causes no events and keeps the press. The first update after it cancels the press.
+- A press isn't activated once any update has found its button gone or its panel jumped, even if the hand was unseen then. That leaves out an ordinary button that goes and comes back between two updates.
+- (8) A content button isn't activated if its content has moved or been removed since the hand got it, even if that's been undone.
+- (4) Once a poke or a pinch has reported any scrolling, it activates nothing.
+- (5) Each press is either still held or has ended exactly once, as `activated` or `canceled`. Scrolls start and end in pairs too. Both hold through a `reset`.
+
+**What's drawn**
+- (7) After a tracked sample, only the hand's own button is sunk, and by no more than its travel. During a brief loss the view stays as it was, even if the scene changes.
+- (7) While a poke lasts and its panel hasn't gone or jumped, the fingertip is drawn no deeper than that panel's face, or than the bottom of its button if it's over that.
+
+**Good gestures work**
+- A free finger that comes from clear in front and lands on a button gets it, and presses it on reaching the bottom. A far hand's pinch presses the button that its corrected ray lands on, if that's the one that it pointed at earlier. Both hold across a dropout.
+- That leaves out what the rules above refuse, ties between panels, and a panel that jumps. It also leaves out a poke that slides or goes right through, and a pinch whose real ray no longer meets the front of the panel's plane.
+- A press is kept, and letting go in view activates it, unless a rule above ends it, the button moves from under the hand, or the hand slides or goes right through.
+- These are proved one sample at a time. The only whole gesture that's proved is a new pointer's poke of three samples: in front, at the bottom, and out again.
 
 **Scenes and settings**
-- `put` accepts exactly the panels whose numbers are in range, whose directions settle which way they're turned, and whose buttons have ids distinct from each other's and from its content's. It stores that panel, or else changes nothing. It keeps all content, offsets and margins, and a new panel's margin is zero. `put` and `remove` leave the other panels alone, and in order.
-- `put_content` accepts exactly the content whose panel is there, whose numbers are in range, and whose ids are distinct in the same way. It stores that and brings the offset within the new limits, or else changes nothing. `set_offset` accepts exactly the finite offsets for a panel with content, gives the nearest that the limits allow, and stops any coasting. Those two and `remove_content` leave the other panels and all margins alone.
-- `set_margin` accepts exactly the finite margins of zero or more, for a panel that's there. It stores that one and leaves the panels, content, offsets and other margins alone, or else changes nothing.
-- (9) The offset is always within its limits.
-- `Pointer.new` accepts exactly the settings that are in range, and keeps them. A pointer that's new, reset or has lost its hand holds nothing, and has no approach or open fingers to press with.
+- `put`, `put_content`, `set_offset`, `set_margin` and `Pointer.new` accept exactly what's valid: numbers in range, a `facing` and `up` that settle how a panel is turned, distinct button ids, and a panel or content that's there to be changed. They store what they accept, and otherwise change nothing.
+- Those calls, `remove` and `remove_content` leave the other panels alone. `put` and `remove` keep their order. Putting a panel again keeps its content, offset and margin, and a new panel's margin is zero. Changing content keeps the margin, and changing the margin keeps the content and its offset.
+- (9) The offset is always within its limits. `set_offset` and `put_content` bring it to the nearest that they allow, and `set_offset` stops any coasting.
+- A sample is refused just if time goes back or its confidence is below 0 or above 1, and then nothing changes.
+- A pointer that's new, reset or past its grace period holds nothing, and has to see the finger in front or the fingers open before it can press.
+- A pointer remembers at most 4,000 samples of its aim.
 
 ## What's only tested
-The claims share some helpers with the code, so a slip in one of these would be in both:
-- The basic geometry: which directions settle how a panel is turned, a point's coordinates on it, whether a rectangle or a window holds it, whether a button shows there, which part of one is nearest and how far that is, where a ray meets a plane, whether two panels are in one plane and which is on top, whether one hides a spot of another or blocks a ray to a missed button, and whether a panel has jumped.
-- Which samples count as tracked, the gap between the fingers, the hand's real ray, and whether a hand is near or far.
-- (6) The corrected ray. It's proved to be within `max_aim_shift` of the real one, but that it points where you did before your fingers closed is tested. So are finding that sample, recording its button, and telling that a hand has moved on.
-- How far a pinch's ray can turn before it slides, and which part of a slide counts toward a scroll.
+The claims take these from the code, so a slip in one could break a rule above and still be proved:
+- Geometry: how a panel is turned, where a point or a ray is on it, what shows of a button and how far off that is, which panels are in one plane and which is on top, what hides or blocks a spot, and whether a panel has jumped.
+- The hand: which samples count as tracked, the gap between the fingers, the real ray, and whether it's near or far.
+- (8) The link from a panel's content to the hand: that rows are pressed where `offset_of` puts them, and that a hand is told when the content has moved or been replaced.
+- (6) A pinch's aim: which earlier sample it goes back to, which button that pointed at, where the corrected ray points, and whether the hand has moved on. The correction is only proved to be within `max_aim_shift`.
+- Slides: where a hand counts as having slid to, how far a pinch's ray can turn first, and which part counts toward a scroll.
 
-No claim covers how hands move content: that the offset follows a drag, which of two hands moves it, when and how far it coasts, and that a catch stops it. Nor does any cover these: that a slide does start a scroll or cancel a press, scroll distances, ties between panels, which of two equally near buttons wins, hovers and cursors, the order of events, and that a touch on a bare panel holds the fingertip. Nor does any say how long a poke lasts once it has no button. So it's only tested that a finger whose press was canceled or became a scroll stays held on that panel, and doesn't go on to press one behind it.
+No claim covers these:
+- How hands move content: that the offset follows a drag, which of two hands moves it, when and how far it coasts, and that a catch stops it.
+- That a slide does start a scroll or cancel a press, and how far it scrolls.
+- (7) How long a poke lasts when it has no button, as on a bare panel, in a scroll or after a cancel. So it's only tested that such a finger stays held on the panel, and doesn't go on to press one behind it.
+- Ties between panels or between equally near buttons, hovers, cursors, and the order of events.
+
+REVIEWS.md has known bugs in these parts, which break rules 6, 7 and 8.
 
 The tests use scripted hands, and try most of the numbers in NOTES.md from both sides. They also play good pokes, pinches and drags on random panels that face any way and are being carried, and have a referee with geometry of its own watch random sessions among panels that move, change and go. Both of those use random settings, and the sessions run with and without margins. Near misses are also compared with a model that tries every cell of a grid. Another referee watches two hands poke, pinch, flick and catch a list that changes. The default settings haven't been tried with a real headset.
 
