@@ -1,8 +1,10 @@
 // One pinch follows another on a row of keys. Gaps here are in mm.
 
+import random
 import thinair { Button, Event, Panel, Target }
-import vectors { vec2 }
-import ./rig { Rig, page }
+import vectors { vec2, vec3 }
+import ./rig { Rig, is_near, page }
+import ./room { between }
 
 // Keys that are 8 cm square, with the first at the center of the page.
 fn keys(ids: [Str]) -> Panel {
@@ -44,4 +46,27 @@ test "so it does when the fingers never stop between the two" {
   rig.leg((0.08, between_them), (0.08, 5.0), samples)
   rig.leg((0.08, 5.0), (0.08, 60.0), samples)
   expect rig.drain() == typed("a") + typed("b")
+}
+
+test "each pinch in a run lands where I pointed as my fingers began to close for it" (seed: u32) {
+  ids = ["a", "b", "c"]
+  var rng = random.new(seed), rig = Rig([keys(ids)]), pose = (0.0, 5.0)
+  period = each(2ms, 10ms, 33ms)
+  for _ in 0..20 {
+    // A fourth of the pinches are on the bare panel, and half follow the least opening there is.
+    key = rng.below(4)
+    aim = 0.08 * F64(key) + between(-0.03, 0.03, edit rng)
+    open = (aim, if rng.below(2) == 0 { 30.001 } else { between(30.001, 70.0, edit rng) })
+    rig.leg(pose, open, 1 + rng.below(7), period)
+    rig.leg(open, open, rng.below(3), period)
+    _ = rig.drain()
+
+    // Each sample is narrower than the last by more than the noise, and shifts the ray.
+    gap = between(0.0, 14.999, edit rng)
+    pose = (aim + between(-1.0, 1.0, edit rng) * min(0.005 * (open.1 - gap), 0.17), gap)
+    rig.leg(open, pose, 1 + rng.below(7), period)
+    rig.leg(pose, pose, rng.below(3), period)
+    expect is_near(rig.pointer.view.cursor?.position, vec3(aim, 0.0, -2.0))
+    expect rig.drain() == if ids.get(key) is some(id) { [typed(id)[0]] } else { [] }
+  }
 }
