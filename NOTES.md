@@ -38,6 +38,7 @@ A button is activated when it's let go, and not when it reaches the bottom or th
 - A pinch closes at a gap of 15 mm and opens at 30 mm. The fingers have to be seen open first. It slides as a poke does, once the ray has turned by 1.5 degrees. Opening or closing the fingers by 3 cm excuses a turn of about 5 degrees.
 - A pinch's slide is measured on the panel, so it varies with the slant. At 70 degrees, a drag up or down the slope still takes 1.5 degrees, but one across takes about 4.3, and opening the fingers by 3 cm excuses only 3.7 up the slope.
 - A pinch lands where the ray pointed when the fingers began to close. If the ray has turned by more than about 5 degrees since then, the hand was moving on, and it lands where the ray is now.
+- Each pinch begins afresh when the fingers open from the last, so it never goes by an aim or a gap from before that. Fingers that turn back short of 15 mm haven't pinched, and keep their first aim if they close past the same gap again within 100 ms.
 - Unless the hand was moving on, a pinch presses nothing if the button where it lands isn't the one that I was pointing at, or I was pointing at none. It can still scroll. A panel that moves away from my ray doesn't count as my hand moving on.
 - Fingers that rest for over 100 ms as they close take a new aim. If they take over 2 s to close, only the last 2 s of shift is undone, and at most the last 4,000 samples.
 - Until a pinch slides, its cursor and ray stay on the spot where it landed.

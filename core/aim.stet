@@ -16,7 +16,7 @@ const max_samples = 4000
 
 type Sample { time: Duration, gap: F64, direction: Vec3?, cursor: Cursor?, target: Target? }
 
-// Where a hand has been pointing lately, oldest first.
+// Where a hand has been pointing lately, and since its fingers last opened. The oldest is first.
 pub type AimHistory { samples: Deque<Sample>, gap_noise: F64 }
   claim @samples.size <= max_samples
 
@@ -45,6 +45,9 @@ pub fn AimHistory.record(edit self, now: Duration, hand: Hand, scene: Scene) {
     target,
   })
 }
+
+// Forgets the pinch that has just opened, so that nothing about it is taken for part of the next.
+pub fn AimHistory.clear(edit self) { @samples.clear() }
 
 // Returns where the hand pointed at the newest sample.
 pub fn AimHistory.cursor(self) -> Cursor? { @samples.last()?.cursor }

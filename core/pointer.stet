@@ -390,6 +390,7 @@ fn Pointer.follow(edit self, now: Duration, hand: Hand, scene: Scene, edit event
   claim @sinks_within_travel(scene) and @holds_fingertip(hand.index_tip, scene)
 
   was_seen = @view.tracking is :tracked
+  was_open = @grip.is_open
   can_start = @can_start(now)
 
   // These run during a hold too, so that what they find then is passed over and not saved for
@@ -412,6 +413,7 @@ fn Pointer.follow(edit self, now: Duration, hand: Hand, scene: Scene, edit event
   }
 
   if not goes_on { @ended = replace(edit @hold, :free) }
+  if @grip.is_open and not was_open { @aim.clear() }
   @draw(now, hand, scene, edit events)
 }
 
