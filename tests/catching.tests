@@ -74,6 +74,30 @@ test "two hands that catch it together both press nothing" {
   expect desk.is_at(caught) and desk.drain(0) == [] and desk.drain(1) == []
 }
 
+test "so they do if the clock is read afresh for each, and the next tap activates a row" {
+  var desk = coasting()
+  desk.lag = each(0s, 1us, 1ms)
+  for z in [0.03, -0.02, 0.03] {
+    desk.hands = [finger(-0.05, 0.0, z), finger(0.05, -0.04, z)]
+    desk.frame()
+  }
+
+  expect desk.is_at(caught) and desk.drain(0) == [] and desk.drain(1) == []
+  desk.tap(0.05, -0.04, 1)
+  expect desk.drain(1) == click("r13")
+}
+
+test "a tap presses nothing if the list reaches its end while the finger goes in unseen" {
+  var desk = Desk(1.5)
+  desk.flick()
+  desk.wait(50ms)
+  _ = desk.drain()
+  for z in [0.03, 0.001] { desk.show(finger(0.0, 0.0, z)) }
+  for _ in 0..4 { desk.show(none) }
+  for z in [-0.019, 0.03] { desk.show(finger(0.0, 0.0, z)) }
+  expect desk.offset() == 1.76 and desk.drain() == []
+}
+
 test "a hand that was already resting there only stops it by dragging" {
   var desk = Desk()
   desk.land(0.05, 0.0, 1)

@@ -1,17 +1,13 @@
 // Content coasts after a pinch lets go. Gaps here are in mm.
 
 import random
-import thinair { Button, Content, Panel, Settings, Window }
-import vectors { vec2, vec3 }
+import thinair { Settings }
 import ./lists { Desk, ray }
 import ./room { between }
 
 // Returns a feed that has been pinched and dragged up by 40 cm at 1 m/s, to a y of 0.1.
 fn dragged(settings: Settings = Settings {}) -> Desk {
-  (window, size) = (Window { center: vec2(0.0, 0.0), size: vec2(1.0, 1.0) }, vec2(1.0, 10.0))
-  feed = Panel { id: "feed", center: vec3(0.0, 0.0, -2.0), size: window.size, scrolling: :vertical }
-  post = Button { id: "post", center: vec2(0.0, -4.5), size }
-  var desk = Desk(0.0, feed, Content { window, size, buttons: [post] }, settings)
+  var desk = Desk.with_feed(settings)
   desk.show(ray(0.0, -0.3, 60.0))
   desk.show(ray(0.0, -0.3, 5.0))
   desk.wait(200ms)
@@ -79,4 +75,19 @@ test "a pinch that slides off the panel flings it" {
   desk.sweep(0.1, 0.01, List.filled(50, 5.0))
   desk.wait(1s)
   expect desk.is_at(1.3)
+}
+
+test "two hands that pinch a coasting feed a microsecond apart both press nothing" {
+  var desk = dragged()
+  desk.sweep(0.1, 0.01, [15.0, 25.0, 35.0])
+  expect desk.is_coasting()
+  _ = desk.drain()
+  desk.lag = 1us
+  for gap in List.filled(30, 60.0) + [5.0, 5.0, 60.0] {
+    desk.hands = [ray(0.0, 0.2, gap), ray(0.0, -0.2, gap)]
+    desk.frame()
+  }
+
+  expect desk.is_at(0.66, 0.015) and not desk.is_coasting()
+  expect desk.drain(0) == [] and desk.drain(1) == []
 }

@@ -56,6 +56,7 @@ pub data Desk {
   hands: [Hand?; 2] = [none, none],
   events: [List<Event>; 2] = [[], []],
   now: Duration = 0s,
+  lag: Duration = 0s,  // How much later than the first hand's the second's clock is read.
 }
 
 // The hands are updated in this order.
@@ -74,10 +75,19 @@ pub fn Desk.new(
   Desk { scene, panel: panel.id, pointers: [Pointer.new(settings), Pointer.new(settings)] }
 }
 
+// A feed that's 1 m square and 2 m away. One button covers its 10 m of content.
+pub fn Desk.with_feed(settings: Settings = Settings {}) -> Desk {
+  (window, size) = (Window { center: vec2(0.0, 0.0), size: vec2(1.0, 1.0) }, vec2(1.0, 10.0))
+  feed = Panel { id: "feed", center: vec3(0.0, 0.0, -2.0), size: window.size, scrolling: :vertical }
+  post = Button { id: "post", center: vec2(0.0, -4.5), size }
+  Desk(0.0, feed, Content { window, size, buttons: [post] }, settings)
+}
+
 pub fn Desk.frame(edit self, step: Duration = 10ms) {
   @now += step
   for side in 0..2 {
-    @events[side].append(@pointers[side].update_and_scroll(@now, @hands[side], edit @scene))
+    now = @now + @lag * side
+    @events[side].append(@pointers[side].update_and_scroll(now, @hands[side], edit @scene))
   }
 }
 
