@@ -18,6 +18,7 @@ type Watch {
   tip: Vec3 = Vec3.zero(),  // Where the fingertip was last seen.
   held: Text? = none,
   is_moved: Bool = false,
+  has_coasted: Bool = false,  // Whether the content has, since the hand was last seen.
 }
 
 type Session {
@@ -82,7 +83,7 @@ fn Session.meddle(edit self) {
   @note_offset()
 }
 
-// Checks the offset against the limits, and notes any change in it.
+// Checks the offset against the limits, and notes any change in it and any coasting.
 fn Session.note_offset(edit self) {
   content = @desk.scene.content_of("list") else panic("the list should have content")
   offset = @desk.scene.offset_of("list") else panic("content should have an offset")
@@ -90,6 +91,10 @@ fn Session.note_offset(edit self) {
   expect -max(extra.x, 0.0) <= offset.x <= 0.0 and 0.0 <= offset.y <= max(extra.y, 0.0)
   if offset != @offset {
     for edit watch in @watches { watch.is_moved = true }
+  }
+
+  if @desk.is_coasting() {
+    for edit watch in @watches { watch.has_coasted = true }
   }
 
   @offset = offset
@@ -144,7 +149,7 @@ fn Session.watch_row(edit self, side: Side, was_coasting: Bool, events: [Event])
     aimed = view.cursor?.point else panic("a hand that's down has a cursor")
     poked = from.mix(to, (from.z + 0.5) / (from.z - to.z)).xy()
     @check_landing(id, if view.mode == :far { aimed } else { poked })
-    expect not was_coasting and not @desk.is_coasting()
+    expect not was_coasting and not @watches[side].has_coasted
     @watches[side].is_moved = false
   }
 
@@ -160,6 +165,7 @@ fn Session.watch_row(edit self, side: Side, was_coasting: Bool, events: [Event])
 
   @watches[side].held = row
   @watches[side].tip = to
+  if @desk.hands[side] is not none { @watches[side].has_coasted = @desk.is_coasting() }
 }
 
 // Runs a session, and returns how often each thing happened.

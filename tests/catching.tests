@@ -1,8 +1,9 @@
 // A hand lands on content that's coasting.
 
-import thinair { Button, Event, Panel }
+import thinair { Button, Content, Event, Hand, Panel }
 import vectors { vec2, vec3 }
-import ./lists { Desk, click, finger, list, ray }
+import ./lists { Desk, click, finger, list, ray, rows_of }
+import ./rig { hand_toward }
 
 // Where a flick has got to after 300 ms, and where it would end.
 const caught = 0.414375
@@ -115,4 +116,54 @@ test "a tap that lands just as the list has stopped activates a row" {
   desk.wait(wait)
   desk.tap(0.0, 0.0)
   expect desk.drain() == expected
+}
+
+type Stop = runs_out | limit | caught | set | turned_off | shrunk | replaced
+
+// Has the first hand flick the list in frame 2, and has that stop by frame 6.
+fn Desk.flick_and_stop(edit self, stop: Stop, frame: Int) {
+  if frame == 2 { @hands[0] = finger(0.0, 0.04, 0.006) }
+  if frame != 6 { return }
+  match stop {
+    :runs_out | :limit => {}
+    :caught => @hands[0] = finger(0.0, 0.04, -0.01)
+    :set => @scene.set_offset("list", vec2(0.0, @offset()))
+    :turned_off => @scene.put(Panel { ..list(), scrolling: :off })
+    :shrunk => @scene.put_content("list", rows_of(8))
+    :replaced => {
+      _ = @scene.remove_content("list")
+      @scene.put_content("list", rows_of())
+    }
+  }
+}
+
+fn poke_or_pinch(is_poke: Bool, x: F64, y: F64, is_down: Bool) -> Hand {
+  if is_poke {
+    return finger(x, y, if is_down { -0.02 } else { 0.03 })
+  }
+
+  hand_toward(vec3(0.0, 0.0, 1.0), vec3(x, y, -0.5), if is_down { 0.005 } else { 0.06 })
+}
+
+test "a hand catches just if the list has coasted since it was last seen, whatever stopped it" {
+  (stop, is_poke, is_on_row) = (each(Stop.all), each(true, false), each(true, false))
+  (landing, unseen) = (each(5..=11), each(0, 1, 4))
+  content = Content { ..rows_of(), coast_time: if stop is :runs_out { 20ms } else { 1s } }
+  var desk = Desk(if stop is :limit { 1.58 } else { 0.0 }, list(), content), has_coasted = false
+  desk.lag = each(0s, 1us)
+  desk.wind_up()
+  (x, y) = if is_on_row { (0.05, 0.003) } else { (-0.07, 0.12) }
+  for frame in 0..=landing {
+    is_seen = not (landing - unseen <= frame < landing)
+    desk.hands[1] = if is_seen { poke_or_pinch(is_poke, x, y, frame == landing) } else { none }
+    desk.flick_and_stop(stop, frame)
+    desk.frame()
+    if is_seen and frame < landing { has_coasted = false }
+    if desk.is_coasting() { has_coasted = true }
+  }
+
+  desk.show(poke_or_pinch(is_poke, x, y, false), 1)
+  row = "r{((0.09 + desk.offset() - y) / 0.04).floor()}"
+  expect desk.drain(1)
+    == if not is_on_row { click("back") } else if has_coasted { [] } else { click(row) }
 }
