@@ -83,4 +83,5 @@ A button is activated when it's let go, and not when it reaches the bottom or th
 - It slows evenly to a stop in the content's `coast_time`, and each axis stops dead at its limit, even if the content then grows.
 - Putting the panel or its content again keeps its coasting, along the ways that it still scrolls. A new `coast_time` applies to the next flick.
 - A clock that goes back, as it may after a reset, doesn't move it back. If that's by more than the coast has left, it goes to its end.
-- A poke or a pinch that lands on coasting content stops it and presses nothing, as does a second hand that lands at the same time. A hand that was already resting there only stops it by dragging.
+- A poke or a pinch that lands on content is a catch if that's coasting, or has coasted at all since that hand's previous tracked sample, whatever stopped it. It stops the content and presses nothing, and may still drag. "Since" goes by the order of the calls. Removing the content and putting it back counts as stopping it, but a panel that's put back is new.
+- A hand that was already resting there only stops it by dragging.

@@ -40,11 +40,13 @@ pub type Contact {
     @button is none
   }
 
-pub fn Contact.new(placed: Placed, stroke: Stroke) -> Contact {
+// `since` is the scene's last serial when the hand was last seen.
+pub fn Contact.new(placed: Placed, stroke: Stroke, since: Int) -> Contact {
   claim identical(result.stroke, stroke)
     and identical(result.surface, placed.surface)
     and not result.is_detached
-  claim if placed.button_for(stroke.start) is some(top) and not placed.is_catch_at(stroke.start) {
+  claim if placed.button_for(stroke.start) is some(top)
+      and not placed.is_catch_at(stroke.start, since) {
     result.gesture == :touching(Target { panel: placed.panel.id, button: top.id })
   } else {
     result.gesture is :inert
@@ -54,7 +56,12 @@ pub fn Contact.new(placed: Placed, stroke: Stroke) -> Contact {
   claim result.has_landed_on_content == (placed.pane_at(stroke.start) is not none)
 
   panel = placed.panel.id
-  button = if placed.is_catch_at(stroke.start) { none } else { placed.button_for(stroke.start) }
+  button = if placed.is_catch_at(stroke.start, since) {
+    none
+  } else {
+    placed.button_for(stroke.start)
+  }
+
   has_landed_on_content = placed.pane_at(stroke.start) is not none
   gesture: Gesture = if button is some(found) {
     :touching(Target { panel, button: found.id })
@@ -356,15 +363,16 @@ pub spec fn Contact.is_settled(self) -> Bool {
 pub proof fn rests_where_it_lands(
   placed: Placed,
   stroke: Stroke,
+  since: Int,
   target: Target,
   scene: Scene,
   settings: Settings,
 ) {
   require settings.is_sound(), stroke.slop >= 0.0, identical(stroke.point, stroke.start)
   require identical(scene.panels.get(target.panel), some(placed)),
-    scene.offers(target, stroke.start)
+    scene.offers(target, stroke.start, since)
 
-  claim Contact.new(placed, stroke).rests_on(target, scene, settings)
+  claim Contact.new(placed, stroke, since).rests_on(target, scene, settings)
 
   never_jumps_from_itself(placed.surface, Vec2.zero(), settings.max_panel_step)
   floats.has_not_moved(stroke.start, stroke.slop)

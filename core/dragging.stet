@@ -62,7 +62,7 @@ fn Pointer.move_content(
 
   contact = hold.contact() else return
   if not contact.has_landed_on_content { return }
-  if prior.was_free { scene.catch_at(contact.panel, now) }
+  if prior.was_free { scene.stop_coasting(contact.panel) }
   var drag = @drag.take()
     else Drag { panel: contact.panel, serial: scene.next_serial(), trail: Trail(now) }
 

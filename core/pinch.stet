@@ -25,7 +25,13 @@ pub type Pinch {
 pub type Fingers = closing | resting | opening | open
 
 // Begins a pinch on the spot that was aimed at. Returns none if the hand has turned from the panel.
-pub fn Pinch.of(placed: Placed, aimed: Cursor, hand: Hand, settings: Settings) -> Pinch? {
+pub fn Pinch.of(
+  placed: Placed,
+  aimed: Cursor,
+  since: Int,
+  hand: Hand,
+  settings: Settings,
+) -> Pinch? {
   claim if settings.is_sound()
       and identical(aimed.position, placed.surface.to_world(aimed.point))
       and can_pinch(placed.surface, aimed.point, hand) {
@@ -47,7 +53,7 @@ pub fn Pinch.of(placed: Placed, aimed: Cursor, hand: Hand, settings: Settings) -
     floats.has_not_moved(at, stroke.slop)
   }
 
-  Pinch { contact: Contact(placed, stroke), level_per_gap, last_spot: at }
+  Pinch { contact: Contact(placed, stroke, since), level_per_gap, last_spot: at }
 }
 
 // Follows the hand, and returns whether the pinch goes on. `was_seen` is false if the hand was lost

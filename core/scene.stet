@@ -118,6 +118,7 @@ pub type Placed {
   content: Content? = none,
   scroll: Scroll? = none,
   pub readonly margin: F64 = 0.0,
+  last_coasted: Int = 0,  // The serial that was given out when its content was last found coasting.
 }
   claim 0.0 <= @margin < F64.infinity()
   claim identical(Surface.of(@panel.center, @panel.size, @panel.facing, @panel.up), some(@surface))
@@ -125,7 +126,9 @@ pub type Placed {
   claim are_apart(@panel.buttons, @content_buttons())
   claim identical(@scroll?.extra, @content?.extra())
 
-pub type Scene { internal readonly panels: Map<Text, Placed>, serials: Int = 0 }
+// Serials only go up, so they put things in order where the hands' clocks and the caller's own
+// calls couldn't.
+pub type Scene { internal readonly panels: Map<Text, Placed>, internal readonly serials: Int = 0 }
   claim every id, placed in @panels { placed.panel.id == id }
 
   // Content can't move, or be replaced, and look afterward as if it had stood still.
@@ -141,6 +144,17 @@ pub type Scene { internal readonly panels: Map<Text, Placed>, serials: Int = 0 }
   claim every _, placed in @panels {
     placed.scroll is not some(scroll) or scroll.serial <= @serials
   }
+
+  // Whatever stops content, a hand that was last seen before then can tell that it has coasted.
+  claim every method {
+    every id: Text {
+      if @panels.get(id) is some(placed) {
+        placed.remembers_coasting_of((old self).panels.get(id), old @serials)
+      }
+    }
+  }
+
+  claim @serials >= 0 and every _, placed in @panels { placed.last_coasted <= @serials }
 
 pub fn Scene.new() -> Scene { Scene { panels: Map() } }
 
@@ -186,6 +200,7 @@ pub fn Scene.put(edit self, take panel: Panel) fails BadPanel {
   id = panel.id
   if edit @panels.get(id) is some(placed) {
     check_apart(panel.buttons, placed.content_buttons())
+    placed.note_coasting(edit @serials)
     if edit placed.scroll is some(scroll) { scroll.coast_only(panel.scrolling) }
     (placed.panel, placed.surface) = (panel, surface)
   } else {
@@ -219,7 +234,10 @@ pub fn Scene.put_content(edit self, panel: Str, take content: Content) fails Bad
   check_apart(under.panel.buttons, content.buttons)
   var scroll = under.scroll else Scroll.new(@next_serial())
   scroll.fit(content)
-  if edit @panels.get(panel) is some(placed) { (placed.content, placed.scroll) = (content, scroll) }
+  if edit @panels.get(panel) is some(placed) {
+    placed.note_coasting(edit @serials)
+    (placed.content, placed.scroll) = (content, scroll)
+  }
 }
 
 // Removes a panel's content and returns it, or returns none if there isn't any.
@@ -228,6 +246,7 @@ pub fn Scene.remove_content(edit self, panel: Str) -> Content? {
   claim @changes_only_content_of(panel, old self)
 
   edit placed = @panels.get(panel) else return none
+  placed.note_coasting(edit @serials)
   placed.scroll = none
   placed.content.take()
 }
@@ -260,7 +279,7 @@ pub fn Scene.offset_of(self, panel: Str) -> Vec2? {
 }
 
 pub fn Scene.is_coasting(self, panel: Str) -> Bool {
-  @panels.get(panel)?.scroll is some(scroll) and scroll.is_coasting()
+  @panels.get(panel) is some(placed) and placed.is_coasting()
 }
 
 // Moves a panel's content, as far as its limits allow, and stops any coasting.
@@ -278,25 +297,29 @@ pub fn Scene.set_offset(edit self, panel: Str, offset: Vec2) fails BadOffset {
 
   if not offset.is_finite() { fail :not_finite }
   edit placed = @panels.get(panel) else fail :no_content
+  placed.note_coasting(edit @serials)
   edit scroll = placed.scroll else fail :no_content
   scroll.set(offset)
 }
 
 internal fn Scene.advance(edit self, now: Duration) {
   for _, edit placed in @panels {
+    placed.note_coasting(edit @serials)
     if edit placed.scroll is some(scroll) { scroll.advance(now) }
   }
 }
 
 // These pass a hand's doings on to a panel's content, which may have gone since the hand landed.
 
-internal fn Scene.catch_at(edit self, panel: Str, now: Duration) {
+internal fn Scene.stop_coasting(edit self, panel: Str) {
   edit placed = @panels.get(panel) else return
-  if edit placed.scroll is some(scroll) { scroll.catch_at(now) }
+  placed.note_coasting(edit @serials)
+  if edit placed.scroll is some(scroll) { scroll.stop() }
 }
 
 internal fn Scene.drag(edit self, panel: Str, now: Duration, pull: Pull) {
   edit placed = @panels.get(panel) else return
+  placed.note_coasting(edit @serials)
   if edit placed.scroll is some(scroll) { scroll.drag(now, pull) }
 }
 
@@ -400,9 +423,19 @@ pub fn Placed.pane_at(self, point: Vec2) -> Pane? {
   if pane.window.contains(point) and not is_covered { pane } else { none }
 }
 
-// Whether a hand that lands at a point is catching the content, and so takes no button.
-pub fn Placed.is_catch_at(self, point: Vec2) -> Bool {
-  @scroll is some(scroll) and scroll.is_in_flight() and @pane_at(point) is not none
+// Whether a hand that lands at a point is catching the content, and so takes no button. `since` is
+// the scene's last serial when the hand was last seen.
+pub fn Placed.is_catch_at(self, point: Vec2, since: Int) -> Bool {
+  (@is_coasting() or @last_coasted > since) and @pane_at(point) is not none
+}
+
+fn Placed.is_coasting(self) -> Bool { @scroll is some(scroll) and scroll.is_coasting() }
+
+// This comes before anything that may stop the content.
+fn Placed.note_coasting(edit self, edit serials: Int) {
+  if not @is_coasting() { return }
+  serials += 1
+  @last_coasted = serials
 }
 
 // Returns the pane that a button is behind, or none for an ordinary button.
@@ -525,6 +558,14 @@ internal spec fn Content.is_nearest_allowed(self, offset: Vec2, wanted: Vec2) ->
   offset.x == wanted.x.clamp(left, 0.0) and offset.y == wanted.y.clamp(0.0, top)
 }
 
+// Whether a panel that was coasting still is, or has been given a serial after `since` to say that
+// it was. Otherwise its serial stays as it was.
+spec fn Placed.remembers_coasting_of(self, before: Placed?, since: Int) -> Bool {
+  was = before else return @last_coasted == 0
+  if was.is_coasting() and @last_coasted > since { return true }
+  @last_coasted == was.last_coasted and (@is_coasting() or not was.is_coasting())
+}
+
 spec fn Scene.scroll_of(self, panel: Str) -> Scroll? { @panels.get(panel)?.scroll }
 
 spec fn are_sound(buttons: [Button]) -> Bool {
@@ -577,21 +618,28 @@ internal spec fn Scene.has_on_top(self, target: Target, point: Vec2) -> Bool {
 }
 
 // Whether a point counts as on a button, and a hand that lands there isn't catching the content.
-internal spec fn Scene.offers(self, target: Target, point: Vec2) -> Bool {
+internal spec fn Scene.offers(self, target: Target, point: Vec2, since: Int) -> Bool {
   @panels.get(target.panel) is some(placed)
     and placed.button_for(point)?.id == target.button
-    and not placed.is_catch_at(point)
+    and not placed.is_catch_at(point, since)
 }
 
-// A content button is only offered inside the window, and never while the content is coasting.
-pub proof fn offers_only_what_shows_and_stands(scene: Scene, target: Target, point: Vec2) {
-  claim if scene.offers(target, point)
+// A content button is only offered inside the window, and never if the content has coasted since.
+pub proof fn offers_only_what_shows_and_stands(
+  scene: Scene,
+  target: Target,
+  point: Vec2,
+  since: Int,
+) {
+  claim if scene.offers(target, point, since)
       and scene.get(target.panel) is some(panel)
       and scene.content_of(target.panel) is some(content)
       and has_id(content.buttons, target.button) {
     is_within(content.window.size, point - content.window.center, 0.0)
       and not panel.buttons.any(each => each.contains(point))
       and not scene.is_coasting(target.panel)
+      and scene.panels.get(target.panel) is some(placed)
+      and placed.last_coasted <= since
       and scene.pane_of(target) is not none
   }
 }

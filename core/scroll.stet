@@ -28,7 +28,6 @@ pub type Scroll {
   handed_over: Duration? = none,
   coast_time: Duration = 0s,
   coast: Coast? = none,
-  caught_at: Duration? = none,  // This is kept until the clock moves on.
 }
   claim -@extra.x <= @offset.x <= 0.0 and 0.0 <= @offset.y <= @extra.y
   claim every method { @follows(old self) }
@@ -37,13 +36,7 @@ pub fn Scroll.new(serial: Int) -> Scroll { Scroll { serial } }
 
 pub fn Scroll.is_coasting(self) -> Bool { @coast is not none }
 
-// Whether a hand that lands now is catching the content. Two can do that in one frame.
-pub fn Scroll.is_in_flight(self) -> Bool { @coast is not none or @caught_at is not none }
-
-// Stops the content, if it's coasting, because a hand has landed on it.
-pub fn Scroll.catch_at(edit self, now: Duration) {
-  if @coast.take() is not none { @caught_at = now }
-}
+pub fn Scroll.stop(edit self) { @coast = none }
 
 // Takes on the limits of content that has been put.
 pub fn Scroll.fit(edit self, content: Content) {
@@ -76,7 +69,6 @@ pub fn Scroll.set(edit self, offset: Vec2) {
 // Lets time pass. The clock may also have been started again, after a reset.
 pub fn Scroll.advance(edit self, now: Duration) {
   @turns.retain(turn => (now - turn.last_seen).abs() <= turn.grace)
-  if @caught_at != now { @caught_at = none }
   coast = @coast else return
   passed = if (now - coast.at).abs() >= coast.left { coast.left } else { now - coast.at }
   if passed <= 0s { return }

@@ -110,9 +110,9 @@ test "a hand that was already resting there only stops it by dragging" {
   expect desk.is_at(caught + 0.00695 + 0.02) and not desk.is_coasting()
 }
 
-test "a tap that lands just as the list has stopped activates a row" {
+test "a tap activates a row if the list had stopped by the sample before it lands" {
   var desk = coasting()
-  (wait, expected) = each((690ms, List<Event>()), (700ms, click("r18")))
+  (wait, expected) = each((690ms, List<Event>()), (700ms, List<Event>()), (710ms, click("r18")))
   desk.wait(wait)
   desk.tap(0.0, 0.0)
   expect desk.drain() == expected
