@@ -304,6 +304,14 @@ spec fn Contact.keeps_shapes_of(self, before: Contact) -> Bool {
     and (@button is none or identical(@button, before.button))
 }
 
+// Whether the contact's panel is in a scene, and has neither gone nor jumped since the hand landed.
+pub spec fn Contact.keeps_panel(self, scene: Scene, settings: Settings) -> Bool {
+  not @is_detached
+    and @missed is not :panel
+    and scene.surface_of(@panel) is some(surface)
+    and not surface.has_jumped_from(@surface, @spot, settings.max_panel_step)
+}
+
 // Whether the contact's button or its panel went, or its content moved, while the hand was unseen.
 pub spec fn Contact.has_missed_removal(self) -> Bool {
   @gesture.target() is not none and @missed is not :nothing

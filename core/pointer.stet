@@ -240,6 +240,11 @@ pub fn Pointer.update(edit self, now: Duration, hand: Hand?, scene: Scene) -> Li
     @sinks_within_travel(scene) and @holds_fingertip(given.index_tip, scene)
   }
 
+  // So that the fingertip stays held, a poke goes on for as long as it's in the panel.
+  claim if succeeds and is_trusted and not is_late and hand is some(given) {
+    before.keeps_poking(self, given, scene)
+  }
+
   claim if succeeds and not is_trusted {
     identical(
       @view,
@@ -390,6 +395,7 @@ fn Pointer.follow(edit self, now: Duration, hand: Hand, scene: Scene, edit event
 
   claim if @contact() is some(held) { held.knows_its_content(scene) }
   claim if @hold is :poke(poke) { poke.is_at(hand.index_tip, scene) }
+  claim before.keeps_poking(self, hand, scene)
   claim @view.tracking is :tracked
   claim @sinks_within_travel(scene) and @holds_fingertip(hand.index_tip, scene)
 

@@ -51,6 +51,10 @@ pub fn Poke.follow(
 
   claim result or @contact.gesture is :inert
   claim if result { @is_at(tip, scene) }
+  claim if (old self).is_inside(tip, scene, settings) {
+    result and @contact.panel == old @contact.panel and not @contact.is_detached
+  }
+
   claim every target: Target {
     if (old self).effort(target, hand, scene, settings) is some(effort)
         and (was_seen or effort is not :let_go) {
@@ -176,6 +180,16 @@ pub spec fn Poke.is_at(self, tip: Vec3, scene: Scene) -> Bool {
 // Whether a fingertip is far enough in front of the poke's panel to have let go.
 pub spec fn Poke.is_clear(self, tip: Vec3, scene: Scene, settings: Settings) -> Bool {
   scene.height_over(@contact.panel, tip) is some(z) and z > settings.clearance
+}
+
+// Whether a fingertip is over the poke's panel or as near as a slide may stray, and is neither
+// clear in front of it nor right through it. The panel hasn't gone or jumped.
+pub spec fn Poke.is_inside(self, tip: Vec3, scene: Scene, settings: Settings) -> Bool {
+  surface = scene.surface_of(@contact.panel) else return false
+  local = surface.to_local(tip)
+  @contact.keeps_panel(scene, settings)
+    and surface.contains(local.xy(), @contact.stroke.slop)
+    and -settings.push_through <= local.z <= settings.clearance
 }
 
 // What a sample does with a button, if it's a good poke: one that stays on the button, isn't a

@@ -219,6 +219,15 @@ spec fn Pointer.holds_fingertip(self, tip: Vec3, scene: Scene) -> Bool {
   identical(@view.fingertip, some(surface.to_world(local.xy(), max(local.z, -give))))
 }
 
+// Whether a poke whose fingertip is still in its panel goes on.
+spec fn Pointer.keeps_poking(self, next: Pointer, hand: Hand, scene: Scene) -> Bool {
+  if @hold is :poke(was) and was.is_inside(hand.index_tip, scene, @settings) {
+    next.hold is :poke(poke)
+      and poke.contact.panel == was.contact.panel
+      and not poke.contact.is_detached
+  }
+}
+
 spec fn Pointer.refuses(self, now: Duration, hand: Hand?) -> Bool {
   (@last_update is some(last) and now < last)
     or (hand is some(given) and (given.confidence < 0.0 or given.confidence > 1.0))

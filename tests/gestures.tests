@@ -238,3 +238,59 @@ test "opening a pinch scrolls nothing, however far apart its samples are" (seed:
 
   expect walk.rig.drain() == [:scroll_ended("pad")]
 }
+
+// Pokes a spot at a slant, to below its button's travel, and returns where the fingertip ends up.
+// That's toward `goal`, by as much as the depth allows.
+fn Walk.slant_in(edit self, spot: Vec2, goal: Vec2) -> Vec3 {
+  depth = between(0.031, @settings.push_through, edit @rng)
+  part = min(1.4 * depth / (goal - spot).length(), 1.0)
+  inside = Vec3.of(spot.mix(goal, part), -depth)
+  @move_tip(inside.mix(Vec3.of(spot, 0.0), 1.0 + 0.011 / depth), inside)
+  inside
+}
+
+test "a press lasts wherever the fingertip slides on its button, or may stray" (seed: u32) {
+  var walk = Walk(seed)
+  size = walk.board.size * between(0.1, 1.0, edit walk.rng)
+  walk.board.buttons = [Button { id: "a", center: vec2(0.0, 0.0), size }]
+  walk.board.scrolling = :off
+  walk.show(none)
+  margin = each(0.0, 0.02)
+  walk.rig.scene.set_margin("pad", margin)
+  range = size
+    .map(x => x + 2.0 * margin)
+    .min(walk.board.size)
+    .map(x => x + 1.999 * walk.settings.poke_slop)
+
+  var tip = walk.slant_in(spot_in(size, edit walk.rng), spot_in(range, edit walk.rng))
+  for _ in 0..4 {
+    to = Vec3.of(spot_in(range, edit walk.rng), tip.z)
+    walk.move_tip(tip, to)
+    tip = to
+  }
+
+  walk.move_tip(tip, Vec3.of(tip.xy(), 0.05))
+  target = Target { panel: "pad", button: "a" }
+  expect walk.rig.drain() == [:pressed(target), :activated(target)]
+}
+
+test "a drag follows the fingertip all over the panel, and holds it there" (seed: u32) {
+  var walk = Walk(seed)
+  walk.board.scrolling = :both
+  size = walk.board.size
+  var tip = walk.slant_in(spot_in(size, edit walk.rng), spot_in(size, edit walk.rng))
+
+  // It goes to the farthest corner first, which is sure to start a scroll.
+  corner = Vec3.of(size * tip.xy().map(x => if x > 0.0 { -0.499 } else { 0.499 }), tip.z)
+  walk.move_tip(tip, corner)
+  expect total_scroll(walk.rig.drain()).1.last() == :scroll_started("pad")
+  tip = corner
+  for _ in 0..4 {
+    to = Vec3.of(spot_in(size, edit walk.rng), tip.z)
+    walk.move_tip(tip, to)
+    (total, others) = total_scroll(walk.rig.drain())
+    expect others == [] and (total - (to - tip).xy()).length() < 1e-9
+    expect is_near(walk.rig.pointer.view.fingertip, walk.board.to_world(Vec3.of(to.xy(), 0.0)))
+    tip = to
+  }
+}
