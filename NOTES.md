@@ -31,6 +31,7 @@ A button is activated when it's let go, and not when it reaches the bottom or th
 - A poke that goes 25 cm past the bottom is canceled, and the finger is then free to poke something beyond.
 - A poke may slant by up to 56 degrees. Flatter movement of more than 12 mm is a slide, and so is coming out more than 24 mm from where the finger went in or slid to.
 - A slide along a way that the panel scrolls starts a scroll. Any other slide cancels the press once it's more than 12 mm plus the panel's margin off the button, or more than 12 mm off the panel. Slides are noticed 12 mm at a time, so a slow one can get up to 12 mm farther first.
+- After a slanting poke, a slide is measured from where I landed. But I've only slid off a button or a panel once the fingertip itself is that far off it too, and a drag follows the fingertip for as long as that's over the panel.
 - A scroll ends when the hand lets go or slides off the panel. Only a panel's content coasts.
 
 **Pointing and pinching**

@@ -2,6 +2,7 @@
 
 import ./floats
 import ./gesture { Event, Gesture, Reason }
+import ./rectangle { Rectangle }
 import ./scene {
   Button, Pane, Placed, Scene, Scrolling, Target, has_stood_still, shows_within_more,
 }
@@ -25,9 +26,11 @@ pub type Contact {
   scrolled_to: Vec2,  // How far along the stroke the caller has been told to scroll.
   missed: Missed = :nothing,
 
-  // The spot that a poking fingertip was last seen over, where a jump of the panel is measured. A
-  // pinch leaves it at the center.
-  pub spot: Vec2 = Vec2.zero(),
+  // The spot that a poking fingertip was last seen over. A pinch has none.
+  pub fingertip: Vec2? = none,
+
+  // How far the stroke is from that during a scroll, which is as far as the poke had slanted.
+  lead: Vec2 = Vec2.zero(),
 
   // If the panel goes, the contact carries on against the place where it was. That keeps the rest
   // of the same poke from pressing whatever was behind it.
@@ -96,7 +99,25 @@ pub fn Contact.travel_at(self, point: Vec2, scene: Scene) -> F64 {
 // Where the hand means to be, which leaves out the movement that comes with pressing.
 pub fn Contact.point(self) -> Vec2 { @stroke.point }
 
-pub fn Contact.is_on_panel(self) -> Bool { @surface.contains(@stroke.point, @stroke.slop) }
+// Where a jump of the panel is measured.
+fn Contact.spot(self) -> Vec2 { @fingertip else Vec2.zero() }
+
+// A poke that slants parts the stroke from the fingertip. It has only slid off once both have.
+pub fn Contact.is_on_panel(self) -> Bool {
+  @panel_holds(@stroke.point) or (@fingertip is some(tip) and @panel_holds(tip))
+}
+
+// The same, for its button too if it has one.
+fn Contact.is_in_place(self) -> Bool {
+  @holds(@stroke.point) or (@fingertip is some(tip) and @holds(tip))
+}
+
+fn Contact.panel_holds(self, point: Vec2) -> Bool { @surface.contains(point, @stroke.slop) }
+
+fn Contact.holds(self, point: Vec2) -> Bool {
+  @panel_holds(point)
+    and (@button is not some(button) or button.shows_at(point, @pane, @stroke.slop + @margin))
+}
 
 // Catches up with whatever the caller has done to the panel and its button.
 pub fn Contact.refresh(edit self, scene: Scene, settings: Settings, edit events: List<Event>) {
@@ -116,7 +137,7 @@ pub fn Contact.refresh(edit self, scene: Scene, settings: Settings, edit events:
   found = scene.panels.get(@panel)
   if missed is not :panel
       and found is some(placed)
-      and not placed.surface.has_jumped_from(@surface, @spot, settings.max_panel_step) {
+      and not placed.surface.has_jumped_from(@surface, @spot(), settings.max_panel_step) {
     @surface = placed.surface
     @scrolling = placed.scrolling_for(@has_landed_on_content)
     @margin = placed.margin
@@ -150,7 +171,7 @@ pub fn Contact.ride_along(edit self, scene: Scene, settings: Settings) {
 
   if @is_detached or @missed is :panel { return }
   if scene.panels.get(@panel) is some(placed)
-      and not placed.surface.has_jumped_from(@surface, @spot, settings.max_panel_step) {
+      and not placed.surface.has_jumped_from(@surface, @spot(), settings.max_panel_step) {
     @surface = placed.surface
     target = @gesture.target() else return
     if @loss_of(target.button, placed) is some(reason) { @missed = :button(reason) }
@@ -218,17 +239,17 @@ fn Contact.judge_stroke(edit self, edit events: List<Event>) {
   if is_dragging and @scrolling is not :off and @gesture is not :scrolling(_) {
     @gesture.start_scroll(@panel, edit events)
     @button = none
+    if @fingertip is not none { @lead = @stroke.lead() }
   }
 
   if @gesture is :scrolling(_) { @report_scroll(edit events) }
-  is_off_button =
-    @button is some(button) and not button.shows_at(@stroke.point, @pane, @stroke.slop + @margin)
-  if is_off_button or not @is_on_panel() { @cancel(:slid_off, edit events) }
+  if not @is_in_place() { @cancel(:slid_off, edit events) }
 }
 
-// The first report makes up for the slop, and a hand that leaves the panel scrolls it to the edge.
+// The first report makes up for the slop. A hand that leaves the panel scrolls it until the stroke
+// and the fingertip have both reached the edge.
 fn Contact.report_scroll(edit self, edit events: List<Event>) {
-  to = @surface.nearest(@stroke.point)
+  to = Rectangle.around(Vec2.zero(), @surface.size).swept_by(@lead).nearest(@stroke.point)
   movement = @scrolling.part_of(to - @scrolled_to)
   @scrolled_to = to
   if movement != Vec2.zero() { events.push(:scrolled(@panel, movement)) }
@@ -300,7 +321,7 @@ spec fn Contact.keeps_shapes_of(self, before: Contact) -> Bool {
     and @has_landed_on_content == before.has_landed_on_content
     and @is_detached == before.is_detached
     and @missed == before.missed
-    and identical(@spot, before.spot)
+    and identical(@fingertip, before.fingertip)
     and (@button is none or identical(@button, before.button))
 }
 
@@ -309,7 +330,7 @@ pub spec fn Contact.keeps_panel(self, scene: Scene, settings: Settings) -> Bool 
   not @is_detached
     and @missed is not :panel
     and scene.surface_of(@panel) is some(surface)
-    and not surface.has_jumped_from(@surface, @spot, settings.max_panel_step)
+    and not surface.has_jumped_from(@surface, @spot(), settings.max_panel_step)
 }
 
 // Whether the contact's button or its panel went, or its content moved, while the hand was unseen.
@@ -324,7 +345,7 @@ pub spec fn Contact.has_lost_button(self, scene: Scene, settings: Settings) -> B
   @has_missed_removal()
     or scene.button_of(target) is none
     or not has_stood_still(@pane, scene.pane_of(target))
-    or surface.has_jumped_from(@surface, @spot, settings.max_panel_step)
+    or surface.has_jumped_from(@surface, @spot(), settings.max_panel_step)
 }
 
 // Whether a contact has followed its panel, and noted a removal just if it has lost its button.
@@ -347,7 +368,7 @@ pub spec fn Contact.rests_on(self, target: Target, scene: Scene, settings: Setti
     and not @has_missed_removal()
     and @stroke.slop >= 0.0
     and scene.panels.get(target.panel) is some(placed)
-    and not placed.surface.has_jumped_from(@surface, @spot, settings.max_panel_step)
+    and not placed.surface.has_jumped_from(@surface, @spot(), settings.max_panel_step)
     and placed.surface.contains(@stroke.point, @stroke.slop)
     and placed.button(target.button) is some(button)
     and has_stood_still(@pane, placed.pane_of(target.button))
@@ -361,7 +382,7 @@ pub spec fn Contact.rests_on(self, target: Target, scene: Scene, settings: Setti
 // The same, by the contact's own copies of the panel and the button.
 pub spec fn Contact.is_settled(self) -> Bool {
   @stroke.slop >= 0.0
-    and @is_on_panel()
+    and @surface.contains(@stroke.point, @stroke.slop)
     and @button is some(button)
     and button.shows_at(@stroke.point, @pane, @stroke.slop + @margin)
     and not (@scrolling.part_of(@stroke.point - @stroke.start).length() > @stroke.slop)
@@ -402,6 +423,6 @@ pub proof fn rests_if_settled(contact: Contact, scene: Scene, settings: Settings
   }
 
   if settings.is_sound() {
-    never_jumps_from_itself(contact.surface, contact.spot, settings.max_panel_step)
+    never_jumps_from_itself(contact.surface, contact.spot(), settings.max_panel_step)
   }
 }

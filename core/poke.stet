@@ -97,7 +97,7 @@ pub fn Poke.follow(
     next
   }
 
-  @contact.spot = @tip.xy()
+  @contact.fingertip = @tip.xy()
   prove if is_good { @contact.stroke.excuses(@tip.xy(), @tip.z * max_slant) }
   @contact.slide(@tip.xy(), @tip.z * max_slant, :follow, edit events)
   prove if is_good {
@@ -174,7 +174,7 @@ pub fn Poke.cursor(self) -> Cursor? {
 pub spec fn Poke.is_at(self, tip: Vec3, scene: Scene) -> Bool {
   @contact.is_up_to_date(scene)
     and identical(@tip, @contact.surface.to_local(tip))
-    and identical(@contact.spot, @tip.xy())
+    and identical(@contact.fingertip, some(@tip.xy()))
 }
 
 // Whether a fingertip is far enough in front of the poke's panel to have let go.

@@ -19,6 +19,11 @@ pub fn Rectangle.shrunk_by(self, inset: F64) -> Rectangle {
   Rectangle { low: @low.map(x => x + inset), high: @high.map(x => x - inset) }
 }
 
+// Returns the least one that holds it both before and after a move.
+pub fn Rectangle.swept_by(self, step: Vec2) -> Rectangle {
+  Rectangle { low: @low.min(@low + step), high: @high.max(@high + step) }
+}
+
 pub fn Rectangle.is_empty(self) -> Bool { @low.x > @high.x or @low.y > @high.y }
 
 // Returns its point that's nearest to another.

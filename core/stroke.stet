@@ -50,10 +50,13 @@ pub fn Stroke.stretch_to(self, at: Vec2, level: F64) -> (F64, F64) {
   ((at - @anchor).length(), level - @anchor_level)
 }
 
+// Returns how far the point is from the hand, leaving out the stretch that has yet to be judged.
+pub fn Stroke.lead(self) -> Vec2 { @point - @anchor }
+
 // Says where a finger came out. A poke comes out about where it went in, so one that comes out far
 // away was a swipe, however steeply it dipped.
 pub fn Stroke.exit(edit self, at: Vec2) {
-  if (at - @point).length() > 2.0 * @slop { @point = at }
+  if (at - @point).length() > 2.0 * @slop { (@point, @anchor) = (at, at) }
 }
 
 // The claims about good gestures are written in these terms.
