@@ -294,3 +294,37 @@ test "a drag follows the fingertip all over the panel, and holds it there" (seed
     tip = to
   }
 }
+
+test "a poke that's never flatter than 56 degrees, and comes out near by, is no slide" (seed: u32) {
+  var walk = Walk(seed)
+  (spot, button) = walk.choose_button()
+  walk.board.scrolling = :both
+  walk.board.size = vec2(1.0, 1.0)
+  (clearance, range) = (walk.settings.clearance, 1.99 * walk.settings.poke_slop)
+  heading = spot_in(vec2(1.0, 1.0), edit walk.rng).normalize() else vec2(1.0, 0.0)
+  var tip = Vec3.of(spot, 0.0), along = 0.0
+  walk.move_tip(Vec3.of(spot, 0.02), tip)
+
+  // It turns any number of times, and reaches the bottom at least once.
+  turns = 1 + walk.rng.below(5)
+  bottom = walk.rng.below(turns)
+  for turn in 0..=turns {
+    deepest = -button.travel - 0.02
+    z = if turn == turns {
+      clearance
+    } else {
+      between(deepest, if turn == bottom { -button.travel } else { clearance }, edit walk.rng)
+    }
+
+    // It keeps to where it could still come out within range.
+    reach = range + 1.48 * (clearance - z)
+    along = (along + between(-0.5, 1.48, edit walk.rng) * (z - tip.z).abs()).clamp(-reach, reach)
+    to = Vec3.of(spot + heading * along, z)
+    walk.move_tip(tip, to)
+    tip = to
+  }
+
+  walk.move_tip(tip, tip + vec3(0.0, 0.0, 0.02))
+  target = Target { panel: "pad", button: button.id }
+  expect walk.rig.drain() == [:pressed(target), :activated(target)]
+}
