@@ -29,7 +29,7 @@ A button is activated when it's let go, and not when it reaches the bottom or th
 - A touch that doesn't reach the bottom of the button's travel sinks the button, but doesn't press it.
 - The drawn fingertip only sinks with a button while it's over that button. Anywhere else it rests on the panel, even if the press goes on.
 - A poke that goes 25 cm past the bottom is canceled, and the finger is then free to poke something beyond.
-- A poke may slant by up to 56 degrees. Flatter movement of more than 12 mm is a slide, and so is coming out more than 24 mm from where the finger went in or slid to.
+- A poke may slant by up to 56 degrees. Flatter movement of more than 12 mm is a slide, and so is coming out more than 24 mm from where the finger went in or slid to. A slide begins at a flat step, so a poke with none is no slide until it comes out, at any depth or pace and however it turns or zigzags.
 - A slide along a way that the panel scrolls starts a scroll. Any other slide cancels the press once it's more than 12 mm plus the panel's margin off the button, or more than 12 mm off the panel. Slides are noticed 12 mm at a time, so a slow one can get up to 12 mm farther first.
 - After a slanting poke, a slide is measured from where I landed. But I've only slid off a button or a panel once the fingertip itself is that far off it too, and a drag follows the fingertip for as long as that's over the panel.
 - A scroll ends when the hand lets go or slides off the panel. Only a panel's content coasts.
@@ -80,7 +80,7 @@ A button is activated when it's let go, and not when it reaches the bottom or th
 **Coasting**
 - Content coasts when the last hand that's dragging it lets go in view or slides off the panel, and after no other ending.
 - It sets off at the hand's average speed over the last 100 ms, or since it landed if that's less. Those end as a finger gets 5 mm in front, or as a pinch's fingers begin to part.
-- That movement has to be a slide that would start a scroll: for a poke, flatter than 56 degrees, and more than 12 mm along the ways that the panel scrolls. So a finger that comes out more steeply never flings, however deep it was.
+- That movement has to be a slide that would start a scroll: for a poke, flatter than 56 degrees, and more than 12 mm along the ways that the panel scrolls. So a finger that's nowhere that flat in those 100 ms never flings, however deep it was and wherever it comes out.
 - It slows evenly to a stop in the content's `coast_time`, and each axis stops dead at its limit, even if the content then grows.
 - Putting the panel or its content again keeps its coasting, along the ways that it still scrolls. A new `coast_time` applies to the next flick.
 - A clock that goes back, as it may after a reset, doesn't move it back. If that's by more than the coast has left, it goes to its end.

@@ -200,9 +200,10 @@ pub fn Contact.slide(
   }
 
   match treatment {
-    :follow if @gesture is :scrolling(_) => @stroke.drag(at, level)
+    :follow | :follow_poke if @gesture is :scrolling(_) => @stroke.drag(at, level)
     :follow => @stroke.follow(at, level)
-    :hold_back => {}
+    :follow_poke => @stroke.follow_poke(at, level)
+    :hold_back => @stroke.hold_back(level)
     :skip => @stroke.skip(at, level)
   }
 

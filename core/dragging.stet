@@ -69,7 +69,7 @@ fn Pointer.move_content(
   var fling = Vec2.zero()
   if @view.tracking is :tracked and hand is some(given) {
     hold.trace(now, given, prior.is_parting, @settings, edit drag.trail)
-    if has_ended and hold.can_fling(given, prior.was_seen, @settings) {
+    if has_ended and hold.can_fling(given, prior.was_seen, drag.trail, @settings) {
       fling = drag.trail.velocity(contact.scrolling, contact.stroke.slop)
     }
   }
@@ -99,9 +99,9 @@ fn Hold.trace(
   }
 }
 
-fn Hold.can_fling(self, hand: Hand, was_seen: Bool, settings: Settings) -> Bool {
+fn Hold.can_fling(self, hand: Hand, was_seen: Bool, trail: Trail, settings: Settings) -> Bool {
   match self {
-    :poke(poke) => poke.can_fling(hand, was_seen, settings)
+    :poke(poke) => poke.can_fling(hand, was_seen, trail, settings)
     :pinch(pinch) => pinch.can_fling(was_seen)
     :free => false
   }

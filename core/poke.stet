@@ -99,7 +99,7 @@ pub fn Poke.follow(
 
   @contact.fingertip = @tip.xy()
   prove if is_good { @contact.stroke.excuses(@tip.xy(), @tip.z * max_slant) }
-  @contact.slide(@tip.xy(), @tip.z * max_slant, :follow, edit events)
+  @contact.slide(@tip.xy(), @tip.z * max_slant, :follow_poke, edit events)
   prove if is_good {
     @contact.is_settled()
       and @contact.gesture == old @contact.gesture
@@ -148,8 +148,10 @@ pub fn Poke.trace(self, now: Duration, hand: Hand, settings: Settings, edit trai
   if tip.z > settings.clearance { trail.end_at(settings.clearance * max_slant) }
 }
 
-// Whether the poke that this sample ended was seen to let go, or else slid off the panel.
-pub fn Poke.can_fling(self, hand: Hand, was_seen: Bool, settings: Settings) -> Bool {
+// Whether the poke that this sample ended was sliding, and was seen to let go or slid off the
+// panel.
+pub fn Poke.can_fling(self, hand: Hand, was_seen: Bool, trail: Trail, settings: Settings) -> Bool {
+  if not trail.has_poke_slid(@contact.stroke.slop) { return false }
   has_left = @contact.surface.to_local(hand.index_tip).z > settings.clearance
   if has_left { was_seen } else { not @contact.is_on_panel() }
 }

@@ -56,7 +56,7 @@ pub fn Trail.end_at(edit self, level: F64) {
 // Returns the hand's velocity along the ways that scroll, or zero unless its movement would start a
 // scroll by itself.
 pub fn Trail.velocity(self, scrolling: Scrolling, slop: F64) -> Vec2 {
-  start = max(@end - span, 0.0)
+  start = @start()
   from = @step_at(start) else return Vec2.zero()
   to = @step_at(@end) else return Vec2.zero()
   var stroke = Stroke(from.point, from.point, from.level, slop)
@@ -64,6 +64,22 @@ pub fn Trail.velocity(self, scrolling: Scrolling, slop: F64) -> Vec2 {
   movement = scrolling.part_of(stroke.point - stroke.start)
   if movement.length() > slop { movement / (@end - start) } else { Vec2.zero() }
 }
+
+// Whether a finger slid in that time, going by each step. Its ends alone would take a finger that
+// dips steeply in and out for one that moved flat.
+pub fn Trail.has_poke_slid(self, slop: F64) -> Bool {
+  from = @step_at(@start()) else return false
+  to = @step_at(@end) else return false
+  var stroke = Stroke(from.point, from.point, from.level, slop)
+  for step in @steps {
+    if @start() < step.time < @end { stroke.follow_poke(step.point, step.level) }
+  }
+
+  stroke.follow_poke(to.point, to.level)
+  stroke.point != stroke.start
+}
+
+fn Trail.start(self) -> F64 { max(@end - span, 0.0) }
 
 // Between two samples, the hand is taken to have moved evenly.
 fn Trail.step_at(self, time: F64) -> Step? {
