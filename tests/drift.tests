@@ -1,8 +1,10 @@
 // A pinch's ray drifts a little before the fingers open. Gaps here are in mm.
 
+import random
 import thinair { Event, Target, Vec2 }
 import vectors { vec2 }
 import ./lists { Desk, ray }
+import ./room { between, spot_in }
 
 const post = Target { panel: "feed", button: "post" }
 
@@ -42,4 +44,56 @@ test "a longer drift or a wider turn still scrolls" {
   var desk = drifted(vec2(0.0, drift))
   desk.glide((vec2(0.0, drift), 5.0), (vec2(0.0, drift + turn), 35.0), 10)
   expect desk.drain()[..2] == [Event.pressed(post), :canceled(post, :became_scroll)]
+}
+
+// A slide takes 51.4 mm on the feed, and each mm of opening excuses 6. Parting takes 0.2 mm a
+// sample.
+
+test "no drift short of a slide uses up any of the turn that opening excuses" (seed: u32) {
+  var rng = random.new(seed)
+  heading = spot_in(vec2(1.0, 1.0), edit rng).normalize() else vec2(0.0, 1.0)
+  drift = heading * each(0.051, between(-0.051, 0.051, edit rng))
+  shift = heading * each(0.00599, between(0.0, 0.00599, edit rng))
+  var desk = drifted(drift), pose = (drift, 5.0)
+
+  // The fingers open in legs, each at a pace of its own, and may rest between them.
+  while pose.1 < 30.1 {
+    (samples, pace) = (1 + rng.below(30), 0.201 * between(1.0, 60.0, edit rng).pow(rng.float()))
+    gap = min(pose.1 + pace * F64(samples), 40.0)
+    to = (drift + shift * (gap - 5.0), gap)
+    desk.glide(pose, to, samples)
+    desk.wait([0s, 0s, 50ms, 300ms][rng.below(4)])
+    pose = to
+  }
+
+  expect desk.has_clicked()
+}
+
+test "nor does a drift while the gap wobbles, or while the fingers tighten" (seed: u32) {
+  var rng = random.new(seed), desk = Desk.with_feed()
+  for gap in [60.0, 12.0] { desk.show(ray(0.0, 0.0, gap)) }
+  (drift, samples) = (between(0.0, 0.05, edit rng), 1 + rng.below(60))
+  for i in 1..=samples {
+    desk.show(ray(0.0, drift * F64(i) / F64(samples), between(5.0, 12.0, edit rng)))
+  }
+
+  desk.show(ray(0.0, drift, 5.0))
+  desk.glide((vec2(0.0, drift), 5.0), (vec2(0.0, drift + 0.179), 35.0), 1 + rng.below(140))
+  expect desk.has_clicked()
+}
+
+test "a ray that turns by more than opening excuses slides, after any drift" (seed: u32) {
+  var rng = random.new(seed)
+  (drift, turn) = (between(0.0, 0.051, edit rng), between(0.181, 0.3, edit rng))
+  var desk = drifted(vec2(0.0, drift))
+  desk.glide((vec2(0.0, drift), 5.0), (vec2(0.0, drift + turn), 35.0), 1 + rng.below(140))
+  expect desk.drain()[..2] == [Event.pressed(post), :canceled(post, :became_scroll)]
+}
+
+test "what loosening excuses after a drift isn't scrolled, or excused a second time" {
+  var desk = drifted(vec2(0.0, 0.03))
+  desk.glide((vec2(0.0, 0.03), 5.0), (vec2(0.0, 0.11), 20.0), 5)
+  desk.wait(200ms)
+  desk.show(ray(0.0, 0.18, each(20.0, 30.1)))
+  expect desk.is_at(0.07)
 }
