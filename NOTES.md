@@ -37,6 +37,8 @@ A button is activated when it's let go, and not when it reaches the bottom or th
 **Pointing and pinching**
 - A hand turns near within 10 cm of any panel, on either side, and far beyond 15 cm. It doesn't switch during a poke or a pinch. A far hand can still poke, but a near hand's pinch does nothing. What counts is where the fingertip is as the pinch closes.
 - A pinch closes at a gap of 15 mm and opens at 30 mm. The fingers have to be seen open first. It slides as a poke does, once the ray has turned by 1.5 degrees. Opening or closing the fingers by 3 cm excuses a turn of about 5 degrees.
+- Drift that's too small to be a slide uses up none of the turn that opening excuses. For that, a turn counts from the first sample in which the gap widens by over 20 mm a second. It becomes drift if the fingers come back, or stop without having parted enough to excuse it.
+- If the fingers part within 100 ms of coming back from a wobble, a ray that carries on as it was going, at under twice that pace, is dragging and isn't excused. So a wobbling drag starts as soon as a steady one.
 - A pinch's slide is measured on the panel, so it varies with the slant. At 70 degrees, a drag up or down the slope still takes 1.5 degrees, but one across takes about 4.3, and opening the fingers by 3 cm excuses only 3.7 up the slope.
 - A pinch lands where the ray pointed when the fingers began to close. If the ray has turned by more than about 5 degrees since then, the hand was moving on, and it lands where the ray is now.
 - Each pinch begins afresh when the fingers open from the last, so it never goes by an aim or a gap from before that. Fingers that turn back short of 15 mm haven't pinched, and keep their first aim if they close past the same gap again within 100 ms.

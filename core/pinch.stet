@@ -19,6 +19,12 @@ pub type Pinch {
   level_per_gap: F64,  // Converts the gap between the fingers to a Stroke's level.
   last_spot: Vec2,     // Where the real ray met the panel's plane at the last sample.
   is_still_closing: Bool = true,
+
+  // The part of the stroke's current stretch that came with parting fingers. The rest is drift.
+  turn: Vec2 = Vec2.zero(),
+
+  // The ray's last step before the fingers parted, if they had just come back from a wobble.
+  wobble_step: Vec2 = Vec2.zero(),
 }
 
 // What the fingers are doing. They're still pinching while they open, until they're `open`.
@@ -57,11 +63,12 @@ pub fn Pinch.of(
 }
 
 // Follows the hand, and returns whether the pinch goes on. `was_seen` is false if the hand was lost
-// since the last call.
+// since the last call. `is_parting` includes fingers that have only just set off.
 pub fn Pinch.follow(
   edit self,
   hand: Hand,
   fingers: Fingers,
+  is_parting: Bool,
   was_seen: Bool,
   scene: Scene,
   settings: Settings,
@@ -124,7 +131,8 @@ pub fn Pinch.follow(
   if fingers is not :closing { @is_still_closing = false }
   level = hand.gap() * @level_per_gap
   if @has_loosened(level, fingers) { @contact.skip_scroll(@last_spot, level) }
-  @contact.slide(at, level, @treatment(at, level, fingers, settings), edit events)
+  @note_turn(at - @last_spot, level, fingers, is_parting)
+  @contact.slide(at, level, @treatment(at, level, fingers, is_parting, settings), edit events)
   @last_spot = at
   prove if is_good {
     @contact.gesture == old @contact.gesture and identical(events, old events)
@@ -141,9 +149,28 @@ pub fn Pinch.follow(
   @contact.is_on_panel() and not @contact.is_detached
 }
 
+// Sorts the ray's step into turn or drift. A ray that keeps its pace from one wobble into the next
+// is dragging, and a turn becomes drift if the fingers stop at a gap that doesn't excuse it.
+fn Pinch.note_turn(edit self, step: Vec2, level: F64, fingers: Fingers, is_parting: Bool) {
+  if @contact.stroke.is_fresh() { @turn = Vec2.zero() }
+  if is_parting {
+    if (step - @wobble_step).length() >= @wobble_step.length() { @turn += step }
+  } else {
+    @wobble_step = if fingers is :closing and not @is_still_closing { step } else { Vec2.zero() }
+    if @turn.length() > @contact.stroke.rise_to(level) { @turn = Vec2.zero() }
+  }
+}
+
 // Fingers that part may be letting go or only wobbling, and that isn't known until they stop. So
 // the ray's movement is held back meanwhile, to be counted if it turns out to have been a drag.
-fn Pinch.treatment(self, at: Vec2, level: F64, fingers: Fingers, settings: Settings) -> Treatment {
+fn Pinch.treatment(
+  self,
+  at: Vec2,
+  level: F64,
+  fingers: Fingers,
+  is_parting: Bool,
+  settings: Settings,
+) -> Treatment {
   (moved, parted) = @contact.stroke.stretch_to(at, level)
   if @contact.gesture is :scrolling(_) {
     is_excused = parted > settings.gap_noise * @level_per_gap and moved <= parted
@@ -152,7 +179,19 @@ fn Pinch.treatment(self, at: Vec2, level: F64, fingers: Fingers, settings: Setti
 
   // Closing's excuse is used up at once. Else a wobble could top it up, and excuse part of a drag.
   if @is_still_closing and moved <= -parted { return :skip }
-  if fingers is :opening and moved <= parted { :hold_back } else { :follow }
+  if fingers is :opening and moved <= parted { return :hold_back }
+  if moved <= max(@contact.stroke.slop, parted.abs()) { return :follow }
+  @treatment_apart(at, level, is_parting and fingers is not :open)
+}
+
+// For a stretch that would be a slide as a whole. It isn't one if its drift and its turn each pass
+// alone. A turn may run ahead of fingers that are still parting, by as much as the slop.
+fn Pinch.treatment_apart(self, at: Vec2, level: F64, is_parting: Bool) -> Treatment {
+  (slop, parted) = (@contact.stroke.slop, @contact.stroke.rise_to(level))
+  (drift, _) = @contact.stroke.stretch_to(at - @turn, level)
+  allowed = if is_parting { max(parted, slop) } else { parted }
+  if drift > slop or @turn.length() > allowed { return :follow }
+  if is_parting or parted <= slop { :hold_back } else { :skip }
 }
 
 // Whether the fingers have stopped too wide to have wobbled, and that excuses what's held back.

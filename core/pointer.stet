@@ -416,9 +416,11 @@ fn Pointer.follow(edit self, now: Duration, hand: Hand, scene: Scene, edit event
   }
 
   fingers = @fingers(now, hand)
+  is_parting = @hold is :pinch(_) and @aim.is_parting(now, hand.gap())
   goes_on = match edit @hold {
     :poke(poke) => poke.follow(hand, was_seen, scene, @settings, edit events)
-    :pinch(pinch) => pinch.follow(hand, fingers, was_seen, scene, @settings, edit events)
+    :pinch(pinch) =>
+      pinch.follow(hand, fingers, is_parting, was_seen, scene, @settings, edit events)
     :free => false
   }
 
