@@ -302,7 +302,7 @@ test "a poke that's never flatter than 56 degrees, and comes out near by, is no 
   walk.board.size = vec2(1.0, 1.0)
   (clearance, range) = (walk.settings.clearance, 1.99 * walk.settings.poke_slop)
   heading = spot_in(vec2(1.0, 1.0), edit walk.rng).normalize() else vec2(1.0, 0.0)
-  var tip = Vec3.of(spot, 0.0), along = 0.0
+  var tip = Vec3.of(spot, -0.0001), along = 0.0
   walk.move_tip(Vec3.of(spot, 0.02), tip)
 
   // It turns any number of times, and reaches the bottom at least once.
