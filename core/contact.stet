@@ -1,7 +1,7 @@
 // A hand's hold on one panel, from when it lands until it leaves.
 
 import ./floats
-import ./gesture { Event, Gesture, Reason }
+import ./gesture { Event, Gesture, Reason, presses }
 import ./rectangle { Rectangle }
 import ./scene {
   Button, Pane, Placed, Scene, Scrolling, Target, has_stood_still, shows_within_more,
@@ -131,6 +131,7 @@ pub fn Contact.refresh(edit self, scene: Scene, settings: Settings, edit events:
   }
 
   claim if (old self).has_lost_button(scene, settings) { @gesture is :inert }
+  claim @panel == old @panel and if (old self).keeps_panel(scene, settings) { not @is_detached }
 
   missed = replace(edit @missed, :nothing)
   if @is_detached { return }
@@ -190,7 +191,7 @@ pub fn Contact.slide(
 ) {
   claim (old @gesture).drifts_to(@gesture, old events, events)
   claim (old @gesture).scrolls_safely_to(@gesture, old events, events)
-  claim @keeps_shapes_of(old self)
+  claim @keeps_shapes_of(old self) and identical(@stroke.slop, old @stroke.slop)
   claim @is_on_panel() or @gesture is :inert
   claim if (old self).is_settled() and (old @stroke).excuses(at, level) {
     identical(self, Contact { ..old self, stroke: @stroke })
@@ -274,6 +275,10 @@ pub fn Contact.release(edit self, was_seen: Bool, edit events: List<Event>) {
   claim @gesture is :inert and (old @gesture).leads_to(@gesture, old events, events)
   claim (old @gesture).scrolls_safely_to(@gesture, old events, events)
   claim (old @gesture).activates_only_if(was_seen, old events, events)
+  claim every target: Target { presses(events, target) == presses(old events, target) }
+  claim if was_seen and (old @gesture).target() is some(target) {
+    (old @gesture).obeys(@gesture, target, :let_go, old events, events)
+  }
 
   if was_seen { @gesture.complete(edit events) } else { @cancel(:tracking_lost, edit events) }
   @button = none

@@ -138,6 +138,7 @@ pub fn Pinch.follow(
     @contact.gesture == old @contact.gesture and identical(events, old events)
   }
 
+  prove if is_good { @contact.is_settled() }
   if fingers is :open {
     @contact.release(was_seen, edit events)
     return false

@@ -2,6 +2,7 @@
 
 import ./approach { Landing }
 import ./contact { Contact, rests_if_settled }
+import ./floats
 import ./gesture { Effort, Event, presses }
 import ./hand { Hand }
 import ./scene { Cursor, Placed, Scene, Target, cursor_on }
@@ -51,7 +52,7 @@ pub fn Poke.follow(
 
   claim result or @contact.gesture is :inert
   claim if result { @is_at(tip, scene) }
-  claim if (old self).is_inside(tip, scene, settings) {
+  claim if settings.is_sound() and (old self).is_inside(tip, scene, settings) {
     result and @contact.panel == old @contact.panel and not @contact.is_detached
   }
 
@@ -109,6 +110,11 @@ pub fn Poke.follow(
   prove if is_good and has_left { @contact.stroke.ends_near(@tip.xy()) }
   if has_left {
     @contact.exit(@tip.xy(), edit events)
+    prove (old @contact.gesture).drifts_to(@contact.gesture, old events, events)
+    prove if is_good {
+      @contact.gesture == old @contact.gesture and identical(events, old events)
+    }
+
     @contact.release(was_seen, edit events)
     return false
   }
@@ -120,6 +126,20 @@ pub fn Poke.follow(
       and (old self).effort(target, hand, scene, settings) is some(effort)
       and (effort is :down) == (-@tip.z >= button.travel)
       and effort is not :let_go
+  }
+
+  prove if (old self).is_inside(tip, scene, settings) {
+    @contact.is_on_panel() and -@tip.z <= settings.push_through and @contact.travel() >= 0.0
+  }
+
+  proof if settings.is_sound() and @contact.travel() >= 0.0 {
+    floats.adding_keeps_above(settings.push_through, @contact.travel())
+  }
+
+  prove (old @contact.gesture).drifts_to(@contact.gesture, old events, events)
+  prove if @contact.gesture is :touching(target) {
+    not (old self).is_hidden(hand, scene, settings)
+      and (scene.is_at_bottom(target, tip) or not (-@tip.z >= @contact.travel()))
   }
 
   if -@tip.z >= @contact.travel() { @contact.press(edit events) }
