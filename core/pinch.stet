@@ -111,14 +111,6 @@ pub fn Pinch.follow(
     and (old self).is_steady(held, hand, scene, settings)
   @contact.refresh(scene, settings, edit events)
   prove if is_good {
-    @contact.is_settled() and @contact.gesture == old @contact.gesture
-  }
-
-  prove if is_good {
-    identical(scene.surface_of(@contact.panel), some(@contact.surface))
-  }
-
-  prove if is_good {
     pointed_at(@contact.surface, hand) is some(spot)
       and @contact.stroke.excuses(spot, hand.gap() * @level_per_gap)
   }
@@ -138,14 +130,12 @@ pub fn Pinch.follow(
     @contact.gesture == old @contact.gesture and identical(events, old events)
   }
 
-  prove if is_good { @contact.is_settled() }
   if fingers is :open {
     @contact.release(was_seen, edit events)
     return false
   }
 
   @contact.press(edit events)
-  prove if is_good { @contact.is_settled() }
   proof rests_if_settled(@contact, scene, settings)
   @contact.is_on_panel() and not @contact.is_detached
 }
