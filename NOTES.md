@@ -1,10 +1,5 @@
 # Notes
 
-## Open questions
-- Should a margin reach a content button from outside its window? The ticket reads that way, but rule 8 says that I have to land inside the window, so I kept the rule. From outside, only ordinary buttons count.
-- Should a margin reach a button that's behind another panel, from a spot that isn't? Rule 1 says no, so I kept it, and did the same for rays.
-- Should a margin let a slide go farther past the panel's edge? I took it not to, since a spot there is on nothing. So a slide more than 12 mm off the panel still cancels, however near its button is.
-
 ## Rules that must always hold
 1. My finger only presses a button that it reached from the front, however fast it went through, and never one that's hidden behind another panel.
 2. One poke or pinch activates at most one button, and that's the one that it landed on.
@@ -25,12 +20,12 @@ A button is activated when it's let go, and not when it reaches the bottom or th
 **Poking**
 - A finger has to be more than 5 mm in front of a panel before it can poke it, and the poke lasts until it's that far out again.
 - If my shoulder is behind a panel and my finger points out through its front, I can't hover over it or poke it, however far through I've gone. Reaching around it to poke its front works. Any other fingertip that gets over 5 mm in front can press, such as one that I raise through a desk panel and lower again.
-- A spot is hidden from my finger if another panel lies on top of it in its plane, or is both straight over it within 25 cm and between it and my shoulder, whichever way that panel faces. A near hand doesn't hover there, and a poke there is held but presses nothing. A press that has already begun goes on.
+- A spot is hidden from my finger if another panel lies on top of it in its plane, or is both straight over it within 25 cm and between it and my shoulder, whichever way that panel faces. A near hand doesn't hover there, and a poke there is held but presses nothing. A press that has already begun goes on. A hidden spot can still be dragged and flung, and a button that's laid over the one that I'm touching doesn't hide it.
 - A touch that doesn't reach the bottom of the button's travel sinks the button, but doesn't press it.
-- The drawn fingertip only sinks with a button while it's over that button. Anywhere else it rests on the panel, even if the press goes on.
+- The drawn fingertip only sinks with a button while it's over that button. Anywhere else it rests on the panel, even if the press goes on. It's only held by the panel that it landed on, so it can be drawn through a popup on that, or through the panel under a popup that it has slid off.
 - A poke that goes 25 cm past the bottom is canceled, and the finger is then free to poke something beyond.
 - A poke may slant by up to 56 degrees. Flatter movement of more than 12 mm is a slide, and so is coming out more than 24 mm from where the finger went in or slid to. A slide begins at a flat step, so a poke with none is no slide until it comes out, at any depth or pace and however it turns or zigzags.
-- A slide along a way that the panel scrolls starts a scroll. Any other slide cancels the press once it's more than 12 mm plus the panel's margin off the button, or more than 12 mm off the panel. Slides are noticed 12 mm at a time, so a slow one can get up to 12 mm farther first.
+- A slide along a way that the panel scrolls starts a scroll. Any other slide cancels the press once it's more than 12 mm plus the panel's margin off the button, or more than 12 mm off the panel. Those are along each axis, so it's farther past a corner. Slides are noticed 12 mm at a time, so a slow one can get up to 12 mm farther first.
 - After a slanting poke, a slide is measured from where I landed. But I've only slid off a button or a panel once the fingertip itself is that far off it too, and a drag follows the fingertip for as long as that's over the panel.
 - A scroll ends when the hand lets go or slides off the panel. Only a panel's content coasts.
 
@@ -43,7 +38,7 @@ A button is activated when it's let go, and not when it reaches the bottom or th
 - A pinch lands where the ray pointed when the fingers began to close. If the ray has turned by more than about 5 degrees since then, the hand was moving on, and it lands where the ray is now.
 - Each pinch begins afresh when the fingers open from the last, so it never goes by an aim or a gap from before that. Fingers that turn back short of 15 mm haven't pinched, and keep their first aim if they close past the same gap again within 100 ms.
 - Unless the hand was moving on, a pinch presses nothing if the button where it lands isn't the one that I was pointing at, or I was pointing at none. It can still scroll. A panel that moves away from my ray doesn't count as my hand moving on.
-- Fingers that rest for over 100 ms as they close take a new aim. If they take over 2 s to close, only the last 2 s of shift is undone, and at most the last 4,000 samples.
+- Fingers that rest for over 100 ms as they close take a new aim. Narrowing by no more than 2 mm in that time counts as resting, so a pinch that closes at under about 18 mm a second has none of its shift undone. If they take over 2 s to close, only the last 2 s of shift is undone, and at most the last 4,000 samples.
 - Until a pinch slides, its cursor and ray stay on the spot where it landed.
 - My fingers are parting while their gap is over 2 mm wider than at its narrowest in the last 100 ms, or than at the last sample. README.md says what a drag does meanwhile. A turn of the ray that's excused as they finish closing isn't part of a drag.
 - The back of a panel blocks a ray, unless there's a front in its plane at that spot.
@@ -51,9 +46,9 @@ A button is activated when it's let go, and not when it reaches the bottom or th
 **Panels and hands**
 - Where buttons overlap, the later one is on top. Replacing or moving a panel doesn't change its order among panels in one plane, which README.md gives. A button is cut off at its panel's edge.
 - Movement is measured against each panel, so one that's carried can be poked, and one that glides onto a still finger is pressed. A panel that moves 10 cm or turns 30 degrees between updates counts as removed and added again. For a finger that's approaching or poking, so does one whose spot under the fingertip moves 10 cm. That's the nearest spot if the fingertip is past the edge, and the last one that it was seen over during a loss. Panels are followed through a brief loss too, as long as updates keep coming, so their steps don't add up to a jump.
-- A change to a button's travel or to a panel's scrolling applies from the next tracked sample, even in the middle of a press. If scrolling is turned off during a scroll, the content stays put until the hand lets go.
-- If a panel or a button goes, its press is canceled at the next tracked sample, even if it's back by then, and the rest of that poke presses nothing behind it.
-- A sample counts as lost if its confidence is under 0.5 or NaN, or if any of its positions isn't finite. More than 200 ms between tracked samples is a loss too, even with no updates between them.
+- A change to a button's travel or to a panel's scrolling applies from the next tracked sample, even in the middle of a press. If scrolling is turned off during a scroll, the content stays put until the hand lets go. If it's turned on after a slide, the content makes that slide up. A panel whose center moves under a still finger is being dragged, even if it has only grown.
+- If an update finds a panel or a button gone, its press is canceled at the next tracked sample, even if it's back by then, and the rest of that poke presses nothing behind it. Nor do I hover behind a panel that went, until I draw back past where it was. A panel or an ordinary button that goes and comes back between two updates keeps its press.
+- A sample counts as lost if its confidence is under 0.5 or NaN, or if any of its positions isn't finite. More than 200 ms between tracked samples is a loss too, even with no updates between them. A shorter one isn't, unless an update says so.
 - A poke or a pinch that begins during a loss starts a press if the tracked samples on either side are at most 50 ms apart, and within the grace period. After a longer loss it presses nothing. Letting go during any loss cancels.
 - Hands are independent. Two on one button each activate it, and two that drag one panel each report their own movement.
 
@@ -81,7 +76,7 @@ A button is activated when it's let go, and not when it reaches the bottom or th
 
 **Coasting**
 - Content coasts when the last hand that's dragging it lets go in view or slides off the panel, and after no other ending.
-- It sets off at the hand's average speed over the last 100 ms, or since it landed if that's less. Those end as a finger gets 5 mm in front, or as a pinch's fingers begin to part.
+- It sets off at the hand's average speed over the last 100 ms, or since it landed if that's less. Those end as a finger gets 5 mm in front, or as a pinch's fingers begin to part, which is before a brief loss that they come back from wider.
 - That movement has to be a slide that would start a scroll: for a poke, flatter than 56 degrees, and more than 12 mm along the ways that the panel scrolls. So a finger that's nowhere that flat in those 100 ms never flings, however deep it was and wherever it comes out.
 - It slows evenly to a stop in the content's `coast_time`, and each axis stops dead at its limit, even if the content then grows.
 - Putting the panel or its content again keeps its coasting, along the ways that it still scrolls. A new `coast_time` applies to the next flick.

@@ -123,6 +123,24 @@ test "fingers have to rest for over 100 ms before their aim counts again" {
   expect rig.drain() == [:pressed(pressed)]
 }
 
+test "fingers that close at under about 18 mm a second count as resting" {
+  (pace, pressed) = each((0.0185, left), (0.018, right))
+  var rig = Rig()
+  for step in 0..=140 {
+    rig.show(
+      hand_aiming(if step < 30 { -0.05 } else { 0.05 }, 0.0, 0.04 - pace * F64(step) / 100.0)
+    )
+  }
+
+  expect rig.drain() == [:pressed(pressed)]
+}
+
+test "fingers that turn back briefly without having pinched keep their first aim" {
+  var rig = Rig()
+  rig.aim([(-0.05, 0.0, open), (0.0, 0.0, 0.02), (0.05, 0.0, 0.035), (0.05, 0.0, shut)], 3)
+  expect rig.drain() == [:pressed(left)]
+}
+
 test "fingers that take over 2 s to close only have the end of their shift undone" {
   var rig = Rig()
   for step in 0..=300 {

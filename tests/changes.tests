@@ -26,6 +26,19 @@ test "a button that goes as the finger leaves isn't activated" {
   expect rig.drain() == [:canceled(right, :removed)]
 }
 
+test "a panel or a button that goes and comes back between two updates keeps its press" {
+  var rig = pressing_right()
+  if each(true, false) {
+    _ = rig.scene.remove("pad")
+  } else {
+    rig.scene.put(Panel { ..keypad(), buttons: [] })
+  }
+
+  rig.scene.put(keypad())
+  rig.tip(0.05, 0.0, 0.05)
+  expect rig.drain() == [:activated(right)]
+}
+
 test "a panel that appears around a finger isn't pressed" {
   var rig = Rig([])
   rig.trace([(0.05, 0.0, 0.05), (0.05, 0.0, 0.01)])
