@@ -142,7 +142,7 @@ These hold with any hand, scene and settings, for every call of `update` that re
 - (6) If a pinch's aim is corrected, it only gets a button that the hand pointed at in an earlier sample. That this is the sample in which the fingers began to close is only tested.
 - (1) A poke doesn't get a button if another panel hides the spot. After a near miss, neither a poke nor a pinch gets one whose nearest part is hidden or blocked. To hide a spot from a finger, a panel has to lie flat on it, or be both straight over it within `push_through` (25 cm) and between it and your shoulder.
 - (10) A spot that's on a button counts as on the top one there, whatever the margin. Any other spot on the panel counts as on the nearest button within the margin, to a nanometer, or on nothing if there's none.
-- (8) A hand only gets a content button from inside the window, off the ordinary buttons, and if the content isn't coasting at that sample. A finger goes in between two samples, and the content may still have been coasting then.
+- (8) A hand only gets a content button from inside the window, off the ordinary buttons, and if the content isn't coasting and hasn't coasted since that hand's last tracked sample. That's proved in two parts: the scene records it whatever call stops the content, and the hand goes by that record.
 - (3) A hand only gets a button on the second of two tracked samples. They have to come in a row or within `max_dropout`, and within the grace period.
 
 **Pressing and letting go**
@@ -157,6 +157,7 @@ These hold with any hand, scene and settings, for every call of `update` that re
 **What's drawn**
 - (7) After a tracked sample, only the hand's own button is sunk, and by no more than its travel. During a brief loss the view stays as it was, even if the scene changes.
 - (7) While a poke lasts and its panel hasn't gone or jumped, the fingertip is drawn no deeper than that panel's face, or than the bottom of its button if it's over that.
+- (7) With a button or without, a poke goes on while the fingertip is over its panel. That leaves out a fingertip that's clear in front or over `push_through` deep, a panel that has gone or jumped, and a hand that's lost or reset.
 
 **Good gestures work**
 - A free finger that comes from clear in front and lands on a button gets it, and presses it on reaching the bottom. A far hand's pinch presses the button that its corrected ray lands on, if that's the one that it pointed at earlier. Both hold across a dropout.
@@ -177,17 +178,18 @@ The claims take these from the code, so a slip in one could break a rule above a
 - Geometry: how a panel is turned, where a point or a ray is on it, what shows of a button and how far off that is, which panels are in one plane and which is on top, what hides or blocks a spot, and whether a panel has jumped.
 - The hand: which samples count as tracked, the gap between the fingers, the real ray, and whether it's near or far.
 - (8) The link from a panel's content to the hand: that rows are pressed where `offset_of` puts them, and that a hand is told when the content has moved or been replaced.
-- (6) A pinch's aim: which earlier sample it goes back to, which button that pointed at, where the corrected ray points, and whether the hand has moved on. The correction is only proved to be within `max_aim_shift`.
-- Slides: where a hand counts as having slid to, how far a pinch's ray can turn first, and which part counts toward a scroll.
+- (6) A pinch's aim: which earlier sample it goes back to and that this is after the last pinch, which button that pointed at, where the corrected ray points, and whether the hand has moved on. The correction is only proved to be within `max_aim_shift`.
+- Slides: where a hand counts as having slid to, how far it may stray, how far a pinch's ray can turn first, and which part counts toward a scroll.
 
 No claim covers these:
 - How hands move content: that the offset follows a drag, which of two hands moves it, when and how far it coasts, and that a catch stops it.
 - That a slide does start a scroll or cancel a press, and how far it scrolls.
-- (7) How long a poke lasts when it has no button, as on a bare panel, in a scroll or after a cancel. So it's only tested that such a finger stays held on the panel, and doesn't go on to press one behind it.
+- That a whole poke is no slide if it's steep all the way, that a slanting poke which slides keeps a button that the fingertip is still over, and that a pinch's drift leaves what opening excuses.
+- That a finger whose panel has gone doesn't go on to press one behind it.
 - Ties between panels or between equally near buttons, hovers, cursors, and the order of events.
 
-REVIEWS.md has known bugs in these parts, which break rules 6, 7 and 8.
+One bug is known in these parts, which is 4 in REVIEWS.md: content can jump when the second of two dragging hands takes over. It breaks none of the numbered rules.
 
-The tests use scripted hands, and try most of the numbers in NOTES.md from both sides. They also play good pokes, pinches and drags on random panels that face any way and are being carried, and have a referee with geometry of its own watch random sessions among panels that move, change and go. Both of those use random settings, and the sessions run with and without margins. Near misses are also compared with a model that tries every cell of a grid. Another referee watches two hands poke, pinch, flick and catch a list that changes. The default settings haven't been tried with a real headset.
+The tests use scripted hands, and try most of the numbers in NOTES.md from both sides. They also play good pokes, pinches and drags on random panels that face any way and are being carried, and have a referee with geometry of its own watch random sessions among panels that move, change and go. Both of those use random settings, and the sessions run with and without margins. Near misses are also compared with a model that tries every cell of a grid. Another referee watches two hands poke, pinch, flick and catch a list that changes. Quick runs of pinches, steep pokes that turn anywhere, slides after a slant and drifting pinches are drawn at random too. The default settings haven't been tried with a real headset.
 
 Two lookups of a panel that was just found are checked at run time, and would panic if it weren't there.

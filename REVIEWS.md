@@ -1,5 +1,7 @@
 # Reviews
 
+Of the bugs below, only 4 is still open. 1 to 3 and 6 to 8 are fixed. The owner has settled 5 and the ten questions as the package behaves, and NOTES.md has those rules.
+
 ## 2027-01-09, at c9970f3
 I read all of core/, and called the package from a program of my own. I tried quick pinches in a row, slanting pokes that go on to slide, catches and handovers across a loss, panels that go and come back, covered buttons, and slides with a margin. README.md's three examples print what it says. Nothing panicked. Time grew about in line with the rows, up to a million, and a tap on 1,000 panels in one place took 8 ms.
 
