@@ -304,6 +304,12 @@ pub fn Scene.set_offset(edit self, panel: Str, offset: Vec2) fails BadOffset {
 
 internal fn Scene.advance(edit self, now: Duration) {
   for _, edit placed in @panels {
+    invariant every id: Text {
+      if @scroll_of(id) is some(scroll) {
+        (old self).scroll_of(id) is some(before) and scroll.follows(before)
+      }
+    }
+
     placed.note_coasting(edit @serials)
     if edit placed.scroll is some(scroll) { scroll.advance(now) }
   }
