@@ -124,13 +124,6 @@ The button hovers, sinks and is activated as usual. The cursor stays at the real
 
 `put`, `put_content` and `new` fail on numbers that are out of range, and `set_offset` on ones that aren't finite. `set_margin` fails on one that's below zero or isn't finite, or if there's no such panel. No two of a panel's buttons can share an id, counting its content's. Both updates fail if time goes back, or if a confidence is below 0 or above 1. Give it a clock that keeps running while your app is paused, since the grace period and a pinch's aim are both timed by it. NOTES.md has the finer rules.
 
-**Panels in one plane.** Two panels are in one plane if all of one is within 0.05 mm of the other's plane. Where they overlap, a front beats a back, and then the one added later wins. That goes for hovers, pokes and pinches, so you can lay a popup flat on a panel, or make a two-sided sign.
-
-**A wobbling pinch.** Fingers that part during a drag may be wobbling or letting go, so the content waits for them. It catches up once they've stopped parting, and have either come back or moved the ray by more than their parting excuses. If they open instead, it stays put. So a gap that goes back and forth within a band of 8 mm loses no distance. With the default settings, the limits are these:
-- The content lags for as long as the gap keeps widening, and for 100 ms or so more if it stays wide.
-- Fingers that stop more than about 8.5 mm wider have loosened, and the movement that this excuses is never scrolled. Before the scroll has started, that's measured from their tightest.
-- A release can scroll until the gap has widened by 2 mm, and all along if it widens by less than that in 100 ms.
-
 An update takes time in proportion to the number of panels: about 7 µs for 100 panels of 100 buttons each, on one desktop core. The sample in which a poke lands takes another pass over the panels for each one that it crosses. It also searches the buttons of the panel that the hand is over or pointing at, which takes about 45 µs for a list of 10,000 rows. Over a gap on a panel with a margin, that takes about six times as long.
 
 ## What's proved
@@ -188,8 +181,14 @@ No claim covers these:
 - That a finger whose panel has gone doesn't go on to press one behind it.
 - Ties between panels or between equally near buttons, hovers, cursors, and the order of events.
 
-One bug is known in these parts, which is 4 in REVIEWS.md: content can jump when the second of two dragging hands takes over. It breaks none of the numbered rules.
-
 The tests use scripted hands, and try most of the numbers in NOTES.md from both sides. They also play good pokes, pinches and drags on random panels that face any way and are being carried, and have a referee with geometry of its own watch random sessions among panels that move, change and go. Both of those use random settings, and the sessions run with and without margins. Near misses are also compared with a model that tries every cell of a grid. Another referee watches two hands poke, pinch, flick and catch a list that changes. Quick runs of pinches, steep pokes that turn anywhere, slides after a slant and drifting pinches are drawn at random too. The default settings haven't been tried with a real headset.
 
 Two lookups of a panel that was just found are checked at run time, and would panic if it weren't there.
+
+## Known limits
+- **There's one known bug: content can jump when the second of two dragging hands takes over.** Land two fingers on a list, and drag each up by 20 mm in turn. Lose the second hand, and move both up by 75 mm. Then reset the first hand's pointer, and bring the second back 170 ms after it was last seen. The list should stay put, but it jumps by 75 mm.
+- **A pinch that closes very slowly has none of its shift undone.** At under about 18 mm a second, the fingers count as resting, so the pinch can press the button next to the one that you aimed at.
+- **A panel that goes while your finger is in it leaves the space behind it dead.** That finger can't hover over anything there or press it until you draw it back past where the panel was.
+- **A hidden list can still be dragged.** A panel that covers a list keeps a finger that's already behind it from pressing the rows, but not from dragging or flicking them.
+- **A dialog that's replaced between two updates by one with the same ids takes over its press.** Letting go then activates the new dialog's button. Give the new one another id to prevent that. Content buttons lose their press if the content is removed first.
+- **A loss can complete a press if you skip updates during it.** A pointer can't tell a gap of up to 200 ms between calls from a slow frame. So update on every frame, and pass `none` when there's no hand.
