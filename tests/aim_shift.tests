@@ -3,13 +3,16 @@
 import random
 import thinair { Button, Hand, Panel, Settings, Target }
 import vectors { vec2, vec3 }
-import ./rig { Rig, hand_aiming, is_near, keypad, left, list, page, right, total_scroll }
+import ./kit/checks { is_near, total_scroll }
+import ./kit/hands { hand_aiming }
+import ./kit/panels { keypad, left, page, right, scrolling_keypad }
+import ./rig { Rig }
 
 const open = 0.06
 const shut = 0.003
 
 test "a pinch presses the key that was aimed at, though closing turns the ray off it" {
-  var rig = Rig([list()])
+  var rig = Rig([scrolling_keypad()])
   rig.aim([(0.05, 0.0, open), (0.05, 0.0, open)])
   rig.aim([(0.05, 0.0, open), (0.05, -0.16, shut), (0.05, 0.0, open)], each(1, 3, 15, 60, 150))
   expect rig.drain() == [:pressed(right), :activated(right)]
@@ -22,7 +25,7 @@ test "with the correction turned off, the same pinch misses" {
 }
 
 test "a shaky pinch lands within 2 cm of its aim, whichever way it turns the ray" (seed: u32) {
-  var rig = Rig([list()]), rng = random.new(seed)
+  var rig = Rig([scrolling_keypad()]), rng = random.new(seed)
   shift = vec2(rng.float() - 0.5, rng.float() - 0.5) * 0.2
   steps = 5 + rng.below(40)
   for step in -2 * steps..=steps {
@@ -95,7 +98,7 @@ test "a panel that has come up in front gets in the way of the earlier aim" {
 }
 
 test "a drag starts from the aim, and letting go doesn't jog the list" {
-  var rig = Rig([list()])
+  var rig = Rig([scrolling_keypad()])
   rig.aim([(0.05, 0.0, open), (0.05, -0.1, shut)], 1)
   expect is_near(rig.pointer.view.cursor?.position, vec3(0.05, 0.0, 0.0))
   rig.aim([(0.05, -0.1, shut), (0.05, -0.25, shut), (0.05, -0.15, open)], each(5, 20, 100))
@@ -190,13 +193,13 @@ test "a panel that's behind the hand doesn't get in the way of the earlier aim" 
 
 test "opening the fingers by 3 cm excuses a turn of about 5 degrees" {
   (shifted, is_excused) = each((-0.17, true), (-0.19, false))
-  var rig = Rig([list()])
+  var rig = Rig([scrolling_keypad()])
   rig.aim([(0.05, 0.0, open), (0.05, 0.0, shut), (0.05, shifted, shut + 0.03)], 1)
   expect rig.drain().has(:activated(right)) == is_excused
 }
 
 test "a ray that turns straight after the pinch closes is a drag" {
-  var rig = Rig([list()])
+  var rig = Rig([scrolling_keypad()])
   rig.aim([(0.05, 0.0, open), (0.05, 0.0, 0.014), (0.05, 0.06, 0.014)], 1)
   expect rig.drain().has(:scroll_started("pad"))
 }
@@ -216,7 +219,7 @@ test "the shift is undone if closing the fingers takes the hand from near to far
 }
 
 test "fingers that begin to open during a brief loss don't jog the list" {
-  var rig = Rig([list()])
+  var rig = Rig([scrolling_keypad()])
   rig.aim([(0.05, 0.0, open), (0.05, 0.0, shut), (0.05, -0.15, shut)])
   expect rig.drain().has(:scroll_started("pad"))
   rig.hide(each(50ms, 110ms, 190ms))
@@ -225,7 +228,7 @@ test "fingers that begin to open during a brief loss don't jog the list" {
 }
 
 test "a drag goes on once fingers that loosened have rested for 100 ms" {
-  var rig = Rig([list()])
+  var rig = Rig([scrolling_keypad()])
   rig.aim([(0.05, 0.0, open), (0.05, 0.0, shut), (0.05, -0.1, shut)])
   for _ in 0..10 { rig.aim([(0.05, -0.1, 0.02)]) }
   _ = rig.drain()

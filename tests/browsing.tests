@@ -4,10 +4,11 @@
 import random { Rng }
 import thinair { Button, Content, Event, Panel, Pointer, Scrolling, Vec2, Vec3, Window }
 import vectors { vec2, vec3 }
-import ./ledger { Ledger }
-import ./lists { Desk, Side, finger, list, rows_of }
-import ./rig { hand_toward }
-import ./room { between, spot_in }
+import ./kit/checks { Ledger }
+import ./kit/hands { finger, hand_toward }
+import ./kit/panels { list, rows_of }
+import ./kit/room { between, spot_in }
+import ./lists { Desk, Side }
 
 // A hand keeps its pace for a while, so that it often flicks. It pinches if `is_far`.
 type Arm { spot: Vec2, pace: Vec2, is_down: Bool = false, is_far: Bool = false, unseen: Int = 0 }

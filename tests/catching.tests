@@ -2,8 +2,10 @@
 
 import thinair { Button, Content, Event, Hand, Panel }
 import vectors { vec2, vec3 }
-import ./lists { Desk, click, finger, list, ray, rows_of }
-import ./rig { hand_toward }
+import ./kit/checks { click }
+import ./kit/hands { finger, hand_toward, ray }
+import ./kit/panels { list, rows_of }
+import ./lists { Desk }
 
 // Where a flick has got to after 300 ms, and where it would end.
 const caught = 0.414375

@@ -4,8 +4,10 @@ import math { pi }
 import random
 import thinair { Panel, Vec3 }
 import vectors { vec3 }
-import ./rig { Rig, keypad, list, pressing_right, right, total_scroll }
-import ./room { leaning }
+import ./kit/checks { total_scroll }
+import ./kit/panels { keypad, right, scrolling_keypad }
+import ./kit/room { leaning }
+import ./rig { Rig, pressing_right }
 
 test "a panel that goes cancels the press, and the rest of that poke presses nothing" {
   var rig = pressing_right([keypad(), keypad("behind", -0.05)])
@@ -144,7 +146,7 @@ test "a change to a button's travel reaches the finger that's in it" {
 }
 
 test "a change to how a panel scrolls reaches the finger that's on it" {
-  (before, after) = each((keypad(), list()), (list(), keypad()))
+  (before, after) = each((keypad(), scrolling_keypad()), (scrolling_keypad(), keypad()))
   var rig = pressing_right([before])
   rig.scene.put(after)
   rig.trace([(0.05, 0.0, -0.02), (0.05, 0.04, -0.02), (0.05, 0.04, 0.05)])
@@ -168,16 +170,16 @@ test "of panels in one place, the last added is on top, whatever is changed or r
 }
 
 test "a poke whose panel went has no cursor, and doesn't scroll the panel if it comes back" {
-  var rig = pressing_right([list()])
+  var rig = pressing_right([scrolling_keypad()])
   _ = rig.scene.remove("pad")
   rig.tip(0.05, 0.0, -0.02)
-  rig.scene.put(list())
+  rig.scene.put(scrolling_keypad())
   rig.trace([(0.05, 0.0, -0.02), (0.05, 0.1, -0.02)])
   expect rig.drain() == [:canceled(right, :removed)] and rig.pointer.view.cursor is none
 }
 
 test "a scroll stands still once its panel stops scrolling, and still activates nothing" {
-  var rig = pressing_right([list()])
+  var rig = pressing_right([scrolling_keypad()])
   rig.tip(0.05, 0.03, -0.02)
   expect rig.drain().has(:scroll_started("pad"))
   rig.scene.put(keypad())

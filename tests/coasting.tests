@@ -2,7 +2,9 @@
 
 import thinair { Content, Panel, Scrolling, Settings }
 import vectors { vec2, vec3 }
-import ./lists { Desk, Side, finger, list, on_list, rows_of }
+import ./kit/hands { finger }
+import ./kit/panels { list, on_list, rows_of }
+import ./lists { Desk, Side }
 
 // The finger is clear after 15 mm of its last 16.
 const let_go = 0.159375

@@ -1,7 +1,7 @@
 // A program that names every case or field stops compiling if one is added. These do the same.
 
 import thinair { BadPanel, Event, Panel, Reason }
-import ./rig { keypad }
+import ./kit/panels { keypad }
 
 test "a panel has the fields that it had before there was content" {
   Panel { id, center: _, size: _, facing: _, up: _, buttons: _, scrolling: _ } = keypad()

@@ -2,7 +2,10 @@
 
 import thinair { BadContent, BadPanel, Button, Content, Event, Panel, Window }
 import vectors { vec2, vec3 }
-import ./lists { Desk, click, finger, list, lost, on_list, ray, rows_of }
+import ./kit/checks { click, lost }
+import ./kit/hands { finger, ray }
+import ./kit/panels { list, on_list, rows_of }
+import ./lists { Desk }
 
 test "the offset moves the content's buttons, and not the ordinary ones" {
   var desk = Desk(0.4)

@@ -1,9 +1,11 @@
 // One hand or two drag a panel's content.
 
-import thinair { Content, Event, Hand, Panel, Pointer, Scrolling }
+import thinair { Content, Hand, Panel, Pointer, Scrolling }
 import vectors { vec2, vec3 }
-import ./lists { Desk, Side, click, finger, list, lost, rows_of }
-import ./rig { total_scroll }
+import ./kit/checks { click, lost, total_scroll }
+import ./kit/hands { finger }
+import ./kit/panels { list, rows_of }
+import ./lists { Desk, Side }
 
 test "the offset follows a drag, and stays where it's left" {
   var desk = Desk()

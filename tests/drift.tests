@@ -3,8 +3,9 @@
 import random
 import thinair { Event, Target, Vec2 }
 import vectors { vec2 }
-import ./lists { Desk, ray }
-import ./room { between, spot_in }
+import ./kit/hands { ray }
+import ./kit/room { between, spot_in }
+import ./lists { Desk }
 
 const post = Target { panel: "feed", button: "post" }
 

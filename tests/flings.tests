@@ -2,8 +2,9 @@
 
 import random
 import thinair { Settings }
-import ./lists { Desk, ray }
-import ./room { between }
+import ./kit/hands { ray }
+import ./kit/room { between }
+import ./lists { Desk }
 
 // Returns a feed that has been pinched and dragged up by 40 cm at 1 m/s, to a y of 0.1.
 fn dragged(settings: Settings = Settings {}) -> Desk {

@@ -4,8 +4,10 @@
 import random { Rng }
 import thinair { Button, Event, Hand, Scrolling, Settings, Target, Vec2, Vec3 }
 import vectors { vec2, vec3 }
-import ./rig { Rig, hand_at, is_near, total_scroll }
-import ./room { Board, between, jitter, leaning, random_board, random_settings, spot_in }
+import ./kit/checks { is_near, total_scroll }
+import ./kit/hands { hand_at }
+import ./kit/room { Board, between, jitter, leaning, random_board, random_settings, spot_in }
+import ./rig { Rig }
 
 const open = 0.065
 const shut = 0.005

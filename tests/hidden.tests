@@ -3,8 +3,11 @@
 import random
 import thinair { Event, Hand, Panel, Target }
 import vectors { vec2, vec3 }
-import ./rig { Rig, hand_at, is_near, keypad, right }
-import ./room { Board, between, random_board }
+import ./kit/checks { is_near }
+import ./kit/hands { hand_at }
+import ./kit/panels { keypad, right }
+import ./kit/room { Board, between, random_board }
+import ./rig { Rig }
 
 fn cover(z: F64) -> Panel { Panel { ..keypad("cover", z), buttons: [] } }
 

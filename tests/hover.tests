@@ -1,6 +1,9 @@
 import thinair { BadSetting, Hand, Mode, Panel, Pointer, Settings, Target }
 import vectors { vec2, vec3 }
-import ./rig { Rig, hand_at, is_near, keypad, left, pressing_right, right }
+import ./kit/checks { is_near }
+import ./kit/hands { hand_at }
+import ./kit/panels { keypad, left, right }
+import ./rig { Rig, pressing_right }
 
 test "a hover follows the hand from key to key, near or far" {
   z = each(0.05, 2.0)

@@ -2,10 +2,11 @@
 
 import math { pi }
 import random
-import thinair { Button, Event, Hand, Panel, Target, Vec2, Vec3 }
+import thinair { Button, Event, Target, Vec2, Vec3 }
 import vectors { vec2, vec3 }
-import ./rig { Rig, hand_at, hand_toward }
-import ./room { Board, between, jitter, spot_in }
+import ./kit/hands { hand_at, hand_toward }
+import ./kit/room { Board, between, jitter, spot_in }
+import ./rig { Rig }
 
 // A square board that's covered by one button.
 fn tile(id: Str, center: Vec3, angles: Vec3, width: F64) -> Board {

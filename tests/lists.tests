@@ -1,52 +1,9 @@
 // Panels with content, and two hands for tests to use on them.
 
-import thinair {
-  Button, Content, Event, Hand, Panel, Pointer, Reason, Scene, Settings, Target, Window,
-}
+import thinair { Button, Content, Event, Hand, Panel, Pointer, Scene, Settings, Window }
 import vectors { vec2, vec3 }
-import ./rig { hand_at, hand_toward }
-
-// A list 50 cm from the shoulder, with a header that has one button.
-pub fn list() -> Panel {
-  Panel {
-    id: "list",
-    center: vec3(0.0, 0.0, -0.5),
-    size: vec2(0.2, 0.3),
-    buttons: [Button { id: "back", center: vec2(-0.07, 0.12), size: vec2(0.04, 0.04) }],
-    scrolling: :vertical,
-  }
-}
-
-// Its content, in rows 4 cm tall.
-pub fn rows_of(count: Size = 50) -> Content {
-  Content {
-    window: Window { center: vec2(0.0, -0.03), size: vec2(0.2, 0.24) },
-    size: vec2(0.2, 0.04 * F64(count)),
-    buttons: List.filled_by(count, k => {
-      Button { id: "r{k}", center: vec2(0.0, 0.07 - 0.04 * F64(k)), size: vec2(0.2, 0.04) }
-    }),
-  }
-}
-
-pub fn on_list(button: Str) -> Target { Target { panel: "list", button } }
-
-pub fn click(button: Str) -> List<Event> {
-  [:pressed(on_list(button)), :activated(on_list(button))]
-}
-
-pub fn lost(button: Str, reason: Reason) -> List<Event> {
-  [:pressed(on_list(button)), :canceled(on_list(button), reason)]
-}
-
-// A finger that's `z` in front of the list.
-pub fn finger(x: F64, y: F64, z: F64) -> Hand {
-  Hand { ..hand_at(x, y, z - 0.5), shoulder: vec3(0.0, 0.0, 0.0) }
-}
-
-// A far hand that points at a spot on a panel 2 m away. The gap is in mm.
-pub fn ray(x: F64, y: F64, gap: F64) -> Hand {
-  hand_toward(vec3(0.0, 0.0, 0.0), vec3(x, y, -2.0), gap / 1000.0)
-}
+import ./kit/hands { finger }
+import ./kit/panels { list, rows_of }
 
 // One panel and two hands, which stay as they are until they're moved.
 pub data Desk {

@@ -1,8 +1,11 @@
 // Near misses on a panel that has content.
 
-import thinair { Button, Content, Event, Panel }
+import thinair { Button, Content, Panel }
 import vectors { vec2, vec3 }
-import ./lists { Desk, click, finger, list, lost, ray, rows_of }
+import ./kit/checks { click, lost }
+import ./kit/hands { finger, ray }
+import ./kit/panels { list, rows_of }
+import ./lists { Desk }
 
 // Rows 3 cm tall and 1 cm apart, with a margin of 8 mm.
 fn spaced(offset: F64, panel: Panel = Panel { ..list(), buttons: [] }) -> Desk {

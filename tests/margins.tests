@@ -2,8 +2,10 @@
 
 import thinair { Button, Event, Panel, Pointer, Scene, Target }
 import vectors { vec2, vec3 }
-import ./lists { Desk, finger, ray, rows_of }
-import ./rig { is_near }
+import ./kit/checks { is_near }
+import ./kit/hands { finger, ray }
+import ./kit/panels { rows_of }
+import ./lists { Desk }
 
 fn key(id: Str, x: F64, y: F64 = 0.0) -> Button {
   Button { id, center: vec2(x, y), size: vec2(0.02, 0.02) }

@@ -4,7 +4,9 @@
 import random { Rng }
 import thinair { Button, Content, Panel, Window }
 import vectors { vec2, vec3 }
-import ./lists { Desk, click, ray }
+import ./kit/checks { click }
+import ./kit/hands { ray }
+import ./lists { Desk }
 
 type Tile { id: Text, left: Int, right: Int, bottom: Int, top: Int }
 

@@ -1,13 +1,16 @@
 import thinair { BadSetting, Event, Hand, Panel, Pointer, Settings }
 import vectors { vec2, vec3 }
-import ./rig { Rig, hand_aiming, hand_at, is_near, keypad, list, right, total_scroll }
+import ./kit/checks { is_near, total_scroll }
+import ./kit/hands { hand_aiming, hand_at }
+import ./kit/panels { keypad, right, scrolling_keypad }
+import ./rig { Rig }
 
 const open = 0.06
 const closed = 0.01
 
 // Returns a rig that's pinching the right key of a list.
 fn pinching_right() -> Rig {
-  var rig = Rig([list()])
+  var rig = Rig([scrolling_keypad()])
   rig.aim([(0.05, 0.0, open), (0.05, 0.0, closed)])
   if rig.drain() != [:pressed(right)] { panic("the key should be pressed") }
   rig
@@ -74,7 +77,7 @@ test "a pinch slides once the ray has turned by 1.5 degrees, at any slant to the
   slant = each(0.0, 45.0, 70.0).to_radians()
   (degrees, is_slide) = each((1.35, false), (1.6, true))
   facing = vec3(0.0, slant.sin(), slant.cos())
-  var rig = Rig([Panel { ..list(), facing, size: vec2(0.4, 1.0) }])
+  var rig = Rig([Panel { ..scrolling_keypad(), facing, size: vec2(0.4, 1.0) }])
   rig.aim([(0.05, 0.0, open), (0.05, 0.0, closed)])
   expect rig.drain() == [:pressed(right)]
   rig.aim([(0.05, 2.0 * degrees.to_radians().tan(), closed)])

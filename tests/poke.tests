@@ -1,6 +1,8 @@
 import thinair { BadSetting, Panel, Pointer, Settings, Target }
 import vectors { vec3 }
-import ./rig { Rig, is_near, keypad, left, right }
+import ./kit/checks { is_near }
+import ./kit/panels { keypad, left, right }
+import ./rig { Rig }
 
 test "a poke presses on the way in, and activates on the way out" {
   steps = each(1, 2, 7, 100)

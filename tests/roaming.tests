@@ -4,9 +4,9 @@
 import random { Rng }
 import thinair { Button, Event, Hand, Settings, Target, Vec2, Vec3, View }
 import vectors { vec2, vec3 }
-import ./ledger { Ledger }
-import ./rig { Rig, is_near }
-import ./room { Board, between, jitter, leaning, random_board, random_settings, spot_in }
+import ./kit/checks { Ledger, is_near }
+import ./kit/room { Board, between, jitter, leaning, random_board, random_settings, spot_in }
+import ./rig { Rig }
 
 // A point on one of the boards, measured as its buttons are.
 type Spot { board: Board, point: Vec2 }

@@ -2,7 +2,9 @@ import math { pi }
 import random
 import thinair { Event, Panel, Scrolling }
 import vectors { vec2 }
-import ./rig { Rig, keypad, list, pressing_right, right, total_scroll }
+import ./kit/checks { total_scroll }
+import ./kit/panels { keypad, right, scrolling_keypad }
+import ./rig { Rig, pressing_right }
 
 const one_scroll: List<Event> = [:scroll_started("pad"), :scroll_ended("pad")]
 
@@ -21,20 +23,20 @@ test "content follows a finger exactly, along the ways that it scrolls" {
 }
 
 test "a press that turns into a scroll is canceled, even if the finger comes back" {
-  var rig = pressing_right([list()])
+  var rig = pressing_right([scrolling_keypad()])
   rig.trace([(0.05, 0.0, -0.02), (0.05, 0.03, -0.02), (0.05, 0.0, -0.02), (0.05, 0.0, 0.05)])
   (total, others) = total_scroll(rig.drain())
   expect others == [Event.canceled(right, :became_scroll)] + one_scroll and total.length() < 1e-9
 }
 
 test "sliding across a list that scrolls up and down doesn't scroll it" {
-  var rig = pressing_right([list()])
+  var rig = pressing_right([scrolling_keypad()])
   rig.trace([(0.05, 0.0, -0.02), (0.09, 0.005, -0.02), (0.09, 0.005, 0.05)])
   expect rig.drain() == [:activated(right)]
 }
 
 test "a slanting, shaky poke on a list is still a poke" (seed: u32) {
-  var rig = Rig([list()]), rng = random.new(seed)
+  var rig = Rig([scrolling_keypad()]), rng = random.new(seed)
   slant = rng.float() * 2.0 - 1.0
   for step in -40..=40 {
     z = F64(step.abs()) * 0.002 - 0.05
@@ -48,7 +50,7 @@ test "a slanting, shaky poke on a list is still a poke" (seed: u32) {
 test "a curved flick scrolls and activates nothing, however deep or fast" {
   depth = each(0.004, 0.015, 0.04)
   steps = each(3, 8, 100)
-  var rig = Rig([list()])
+  var rig = Rig([scrolling_keypad()])
   rig.tip(0.05, -0.05, 0.02)
   for step in 0..=steps {
     done = F64(step) / F64(steps)
@@ -63,14 +65,14 @@ test "a curved flick scrolls and activates nothing, however deep or fast" {
 
 test "a finger that leaves by the edge scrolls as far as the edge" {
   way = each(1.0, -1.0)
-  var rig = pressing_right([list()])
+  var rig = pressing_right([scrolling_keypad()])
   rig.trace([(0.05, 0.0, -0.02), (0.05, 0.5 * way, -0.02)], each(1, 100))
   (total, others) = total_scroll(rig.drain())
   expect others.last_items(2) == one_scroll and (total.y - 0.2 * way).abs() < 1e-9
 }
 
 test "a scroll outlasts a brief loss, and ends with a long one or with its panel" {
-  var rig = pressing_right([list()])
+  var rig = pressing_right([scrolling_keypad()])
   rig.tip(0.05, 0.0625, -0.02)
   _ = rig.drain()
   rig.hide(100ms)

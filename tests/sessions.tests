@@ -4,10 +4,14 @@
 import random
 import thinair { Hand, Panel, Target, Vec3 }
 import vectors { vec2, vec3 }
-import ./ledger { Ledger }
-import ./rig { Rig, hand_at, keypad, list }
+import ./kit/checks { Ledger }
+import ./kit/hands { hand_at }
+import ./kit/panels { keypad, scrolling_keypad }
+import ./rig { Rig }
 
-fn panels() -> List<Panel> { [list(), keypad("behind", -0.04), keypad("distant", -1.0)] }
+fn panels() -> List<Panel> {
+  [scrolling_keypad(), keypad("behind", -0.04), keypad("distant", -1.0)]
+}
 
 fn Rig.button_center(self, target: Target) -> Vec3 {
   panel = @scene.get(target.panel) else panic("the panel should be there")
@@ -103,7 +107,7 @@ test "those sessions do poke and pinch" {
 }
 
 test "wild numbers keep the events in order and the view finite" (hands: List<Hand>) {
-  var rig = Rig([Panel { ..list(), size: vec2(1e200, 1e200) }]), ledger = Ledger {}
+  var rig = Rig([Panel { ..scrolling_keypad(), size: vec2(1e200, 1e200) }]), ledger = Ledger {}
   for hand in hands {
     rig.show(Hand { ..hand, confidence: 1.0 })
     for event in rig.drain_all() { expect ledger.accepts(event) }

@@ -1,6 +1,8 @@
 import thinair { Panel }
 import vectors { vec2, vec3 }
-import ./rig { Rig, is_near, keypad, left, list, pressing_right, right }
+import ./kit/checks { is_near }
+import ./kit/panels { keypad, left, right, scrolling_keypad }
+import ./rig { Rig, pressing_right }
 
 test "sliding to the next key cancels the first, and doesn't press the second" {
   var rig = pressing_right()
@@ -72,7 +74,7 @@ test "a fingertip that has left its key's outline is held on the panel, and not 
 
 test "a finger that comes out over 24 mm from where it went in has slid" {
   (y, is_poke) = each((0.023, true), (0.025, false))
-  var rig = pressing_right([list()])
+  var rig = pressing_right([scrolling_keypad()])
   rig.tip(0.05, y, 0.0051)
   expect rig.drain().has(:activated(right)) == is_poke
 }

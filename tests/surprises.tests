@@ -3,8 +3,11 @@
 import random { Rng }
 import thinair { Event, Panel, Target, Vec3 }
 import vectors { vec2, vec3 }
-import ./rig { Rig, hand_toward, next, page, total_scroll }
-import ./room { Board, jitter, leaning, random_board, random_settings, spot_in }
+import ./kit/checks { total_scroll }
+import ./kit/hands { hand_toward }
+import ./kit/panels { next, page }
+import ./kit/room { Board, jitter, leaning, random_board, random_settings, spot_in }
+import ./rig { Rig }
 
 fn dialog() -> Panel { page("dialog", "delete", -1.8) }
 

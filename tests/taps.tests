@@ -3,9 +3,11 @@
 
 import math { tau }
 import random { Rng }
-import vectors { vec2, vec3 }
-import ./lists { Desk, click, finger, lost }
-import ./room { between, jitter }
+import vectors { vec3 }
+import ./kit/checks { click, lost }
+import ./kit/hands { finger }
+import ./kit/room { between, jitter }
+import ./lists { Desk }
 
 // Goes straight in from 30 mm in front, rests, and comes out upward at 45 degrees.
 fn Desk.hooked_tap(edit self, depth: Int, pace: Int, rest: Duration = 0s) {

@@ -1,6 +1,9 @@
 import thinair { BadSetting, Hand, Panel, Pointer, Settings, View }
 import vectors { vec3 }
-import ./rig { Rig, hand_at, is_near, keypad, pressing_right, right }
+import ./kit/checks { is_near }
+import ./kit/hands { hand_at }
+import ./kit/panels { keypad, right }
+import ./rig { Rig, pressing_right }
 
 test "a press outlasts a brief loss, and stays as it was drawn" {
   var rig = pressing_right()

@@ -3,8 +3,10 @@
 import random
 import thinair { Button, Event, Panel, Target }
 import vectors { vec2, vec3 }
-import ./rig { Rig, is_near, page }
-import ./room { between }
+import ./kit/checks { is_near }
+import ./kit/panels { page }
+import ./kit/room { between }
+import ./rig { Rig }
 
 // Keys that are 8 cm square, with the first at the center of the page.
 fn keys(ids: [Str]) -> Panel {

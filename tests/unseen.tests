@@ -2,10 +2,11 @@
 // effect as if the hand had been seen holding still over it.
 
 import random
-import thinair { Event, Hand, Panel, Target, Vec3 }
-import vectors { vec2, vec3 }
-import ./rig { Rig, hand_aiming, hand_at }
-import ./room { Board, jitter, random_board }
+import thinair { Event, Hand, Panel, Target }
+import vectors { vec2 }
+import ./kit/hands { hand_aiming, hand_at }
+import ./kit/room { jitter, random_board }
+import ./rig { Rig }
 
 // What happens to the panel before one update. It glides by up to 5 cm every time.
 type Change = none_but_gliding | jumps | is_missing | has_no_buttons

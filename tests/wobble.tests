@@ -3,8 +3,10 @@
 import math { tau }
 import random { Rng }
 import thinair { Panel }
-import ./rig { Rig, page, total_scroll }
-import ./room { between }
+import ./kit/checks { total_scroll }
+import ./kit/panels { page }
+import ./kit/room { between }
+import ./rig { Rig }
 
 // Returns a rig that has closed a pinch low on a list, in `steps` samples, and held it for 200 ms.
 fn pinching(gap: F64, steps: Int) -> Rig {
