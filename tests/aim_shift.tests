@@ -3,7 +3,7 @@
 import random
 import thinair { Button, Hand, Panel, Settings, Target }
 import vectors { vec2, vec3 }
-import ./kit/checks { is_near, total_scroll }
+import ./kit/checks { click, is_near, total_scroll }
 import ./kit/hands { hand_aiming }
 import ./kit/panels { keypad, left, page, right, scrolling_keypad }
 import ./rig { Rig }
@@ -15,7 +15,7 @@ test "a pinch presses the key that was aimed at, though closing turns the ray of
   var rig = Rig([scrolling_keypad()])
   rig.aim([(0.05, 0.0, open), (0.05, 0.0, open)])
   rig.aim([(0.05, 0.0, open), (0.05, -0.16, shut), (0.05, 0.0, open)], each(1, 3, 15, 60, 150))
-  expect rig.drain() == [:pressed(right), :activated(right)]
+  expect rig.drain() == click(right)
 }
 
 test "with the correction turned off, the same pinch misses" {
@@ -41,7 +41,7 @@ test "a shaky pinch lands within 2 cm of its aim, whichever way it turns the ray
     }
   }
 
-  expect rig.drain() == [:pressed(right), :activated(right)]
+  expect rig.drain() == click(right)
 }
 
 test "the hover goes back to the key that's pressed" {
@@ -167,7 +167,7 @@ test "a pinch that takes 1.8 s to close lands on the key that it was aimed at" {
 
   rig.point(0.14, 0.0, [40.0])
   center = Target { panel: "page", button: "0" }
-  expect rig.drain() == [:pressed(center), :activated(center)]
+  expect rig.drain() == click(center)
 }
 
 test "an aim is remembered for 2 s before the last sample, and no longer" {

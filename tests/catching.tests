@@ -4,7 +4,7 @@ import thinair { Button, Content, Event, Hand, Panel }
 import vectors { vec2, vec3 }
 import ./kit/checks { click }
 import ./kit/hands { finger, hand_toward, ray }
-import ./kit/panels { list, rows_of }
+import ./kit/panels { list, on_list, rows_of }
 import ./lists { Desk }
 
 // Where a flick has got to after 300 ms, and where it would end.
@@ -25,7 +25,7 @@ test "a tap stops the list and presses nothing, and the next one activates a row
   desk.tap(0.0, 0.0)
   expect desk.is_at(caught) and not desk.is_coasting() and desk.drain() == []
   desk.tap(0.0, 0.0)
-  expect desk.is_at(caught) and desk.drain() == click("r12")
+  expect desk.is_at(caught) and desk.drain() == click(on_list("r12"))
 }
 
 test "a finger that catches presses nothing, however long or deep it goes on" {
@@ -44,7 +44,7 @@ test "a pinch catches too" {
   for gap in [60.0, 5.0, 60.0] { desk.show(ray(0.0, 0.0, gap)) }
   expect desk.is_at(caught) and not desk.is_coasting() and desk.drain() == []
   for gap in [60.0, 5.0, 60.0] { desk.show(ray(0.0, 0.0, gap)) }
-  expect desk.drain() == click("r12")
+  expect desk.drain() == click(on_list("r12"))
 }
 
 test "a hand that catches can drag" {
@@ -59,8 +59,11 @@ test "the header and ordinary buttons work as usual, and don't stop it" {
   var desk = coasting()
   floating = Button { id: "add", center: vec2(0.07, -0.1), size: vec2(0.04, 0.04) }
   desk.scene.put(Panel { ..list(), buttons: list().buttons + [floating] })
-  (x, y, expected) =
-    each((-0.07, 0.12, click("back")), (0.07, -0.1, click("add")), (0.05, 0.12, List<Event>()))
+  (x, y, expected) = each(
+    (-0.07, 0.12, click(on_list("back"))),
+    (0.07, -0.1, click(on_list("add"))),
+    (0.05, 0.12, List<Event>()),
+  )
 
   desk.tap(x, y)
   desk.wait(1s)
@@ -87,7 +90,7 @@ test "so they do if the clock is read afresh for each, and the next tap activate
 
   expect desk.is_at(caught) and desk.drain(0) == [] and desk.drain(1) == []
   desk.tap(0.05, -0.04, 1)
-  expect desk.drain(1) == click("r13")
+  expect desk.drain(1) == click(on_list("r13"))
 }
 
 test "a tap presses nothing if the list reaches its end while the finger goes in unseen" {
@@ -114,7 +117,8 @@ test "a hand that was already resting there only stops it by dragging" {
 
 test "a tap activates a row if the list had stopped by the sample before it lands" {
   var desk = coasting()
-  (wait, expected) = each((690ms, List<Event>()), (700ms, List<Event>()), (710ms, click("r18")))
+  (wait, expected) =
+    each((690ms, List<Event>()), (700ms, List<Event>()), (710ms, click(on_list("r18"))))
   desk.wait(wait)
   desk.tap(0.0, 0.0)
   expect desk.drain() == expected
@@ -167,5 +171,11 @@ test "a hand catches just if the list has coasted since it was last seen, whatev
   desk.show(poke_or_pinch(is_poke, x, y, false), 1)
   row = "r{((0.09 + desk.offset() - y) / 0.04).floor()}"
   expect desk.drain(1)
-    == if not is_on_row { click("back") } else if has_coasted { [] } else { click(row) }
+    == if not is_on_row {
+      click(on_list("back"))
+    } else if has_coasted {
+      []
+    } else {
+      click(on_list(row))
+    }
 }

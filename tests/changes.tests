@@ -4,7 +4,7 @@ import math { pi }
 import random
 import thinair { Panel, Vec3 }
 import vectors { vec3 }
-import ./kit/checks { total_scroll }
+import ./kit/checks { click, total_scroll }
 import ./kit/panels { keypad, right, scrolling_keypad }
 import ./kit/room { leaning }
 import ./rig { Rig, pressing_right }
@@ -72,7 +72,7 @@ test "a panel that's carried along can be poked" {
     rig.tip(0.05, 0.0, walked + height)
   }
 
-  expect rig.drain() == [:pressed(right), :activated(right)]
+  expect rig.drain() == click(right)
 }
 
 test "a press follows a panel that turns by under 30 degrees, about x, y or z" {

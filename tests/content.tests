@@ -10,9 +10,9 @@ import ./lists { Desk }
 test "the offset moves the content's buttons, and not the ordinary ones" {
   var desk = Desk(0.4)
   desk.tap(0.0, 0.07)
-  expect desk.drain() == click("r10")
+  expect desk.drain() == click(on_list("r10"))
   desk.tap(-0.07, 0.12)
-  expect desk.drain() == click("back")
+  expect desk.drain() == click(on_list("back"))
 }
 
 test "a row that's cut off by the window isn't hovered or pressed" {
@@ -22,7 +22,7 @@ test "a row that's cut off by the window isn't hovered or pressed" {
 }
 
 test "a row that's half cut off can be poked and pinched just up to the window's edge" {
-  (y, expected) = each((0.089, click("r10")), (0.091, []))
+  (y, expected) = each((0.089, click(on_list("r10"))), (0.091, []))
   var desk = Desk(0.42)
   desk.tap(0.05, y)
   expect desk.drain() == expected
@@ -40,8 +40,7 @@ test "a press that slides out of the window is canceled, though the row goes on"
   is_off = desk.hands[0]?.index_tip.y is some(y) and y > 0.102
   desk.lift()
   row = on_list("r10")
-  expect desk.drain()
-    == if is_off { [:pressed(row), :canceled(row, :slid_off)] } else { click("r10") }
+  expect desk.drain() == if is_off { lost(row, :slid_off) } else { click(row) }
 }
 
 test "an ordinary button lies on top of the content" {
@@ -49,7 +48,7 @@ test "an ordinary button lies on top of the content" {
   var desk = Desk(0.4, Panel { ..list(), buttons: [floating] })
   desk.tap(0.07, -0.1)
   desk.tap(0.0, -0.1)
-  expect desk.drain() == click("add") + click("r14")
+  expect desk.drain() == click(on_list("add")) + click(on_list("r14"))
 }
 
 test "a content button sinks, and holds the fingertip at its bottom" {
@@ -75,7 +74,7 @@ test "wide content moves left, by up to its extra width" {
   desk.scene.set_offset("list", vec2(asked, 0.0))
   expect desk.scene.offset_of("list") == vec2(given, 0.0)
   desk.tap(0.0, 0.07)
-  expect desk.drain() == if given == 0.0 { click("r0") } else { [] }
+  expect desk.drain() == if given == 0.0 { click(on_list("r0")) } else { [] }
 }
 
 test "only a panel with content has an offset" {
@@ -145,7 +144,7 @@ test "a slide that lands outside the window, or on an ordinary button, doesn't s
   floating = Button { id: "add", center: vec2(0.05, 0.0), size: vec2(0.04, 0.04) }
   var desk = Desk(0.4, Panel { ..list(), buttons: [floating] })
   add = on_list("add")
-  (y, expected) = each((0.12, List<Event>()), (0.0, [:pressed(add), :canceled(add, :slid_off)]))
+  (y, expected) = each((0.12, List<Event>()), (0.0, lost(add, :slid_off)))
   desk.land(0.05, y)
   desk.drag(-0.002, 50)
   desk.lift()
@@ -157,7 +156,7 @@ test "a press on an ordinary button can slide along it, as if the panel didn't s
   desk.land(-0.07, 0.13)
   desk.drag(-0.002, 10)
   desk.lift()
-  expect desk.drain() == click("back")
+  expect desk.drain() == click(on_list("back"))
 }
 
 test "a held row is lost if the offset is set to anything else, even if it's set back" {
@@ -169,7 +168,8 @@ test "a held row is lost if the offset is set to anything else, even if it's set
   desk.frame()
   desk.show(finger(0.0, 0.07, -0.01))
   desk.lift()
-  expect desk.drain() == if offsets.has(0.41) { lost("r10", :became_scroll) } else { click("r10") }
+  expect desk.drain()
+    == if offsets.has(0.41) { lost(on_list("r10"), :became_scroll) } else { click(on_list("r10")) }
 }
 
 test "a row isn't activated by a poke or a pinch that lets go just after the offset changed" {
@@ -182,7 +182,7 @@ test "a row isn't activated by a poke or a pinch that lets go just after the off
   for hand in hands[..2] { desk.show(hand) }
   desk.scene.set_offset("list", vec2(0.0, 0.4001))
   desk.show(hands[2])
-  expect desk.drain() == lost("r10", :became_scroll)
+  expect desk.drain() == lost(on_list("r10"), :became_scroll)
 }
 
 test "a row that's only touched is lost too, and then can't be pressed" {
@@ -196,9 +196,9 @@ test "a row that's only touched is lost too, and then can't be pressed" {
 
 test "putting the content again takes a held row only if that moves it or removes the row" {
   (counts, expected) = each(
-    ([50, 16], click("r10")),
-    ([15, 50], lost("r10", :became_scroll)),
-    ([50, 10], lost("r10", :removed)),
+    ([50, 16], click(on_list("r10"))),
+    ([15, 50], lost(on_list("r10"), :became_scroll)),
+    ([50, 10], lost(on_list("r10"), :removed)),
   )
 
   var desk = Desk(0.39)
@@ -220,7 +220,7 @@ test "a held row goes with its content, even if it's back at once or as an ordin
   }
 
   desk.lift()
-  expect desk.drain() == lost("r0", :removed)
+  expect desk.drain() == lost(on_list("r0"), :removed)
 }
 
 test "an ordinary button is kept whatever the content does" {
@@ -232,7 +232,7 @@ test "an ordinary button is kept whatever the content does" {
   desk.frame()
   _ = desk.scene.remove_content("list")
   desk.lift()
-  expect desk.drain() == click("back")
+  expect desk.drain() == click(on_list("back"))
 }
 
 test "a held button is lost if it becomes a row" {
@@ -241,5 +241,5 @@ test "a held button is lost if it becomes a row" {
   desk.scene.put(Panel { ..list(), buttons: [] })
   desk.scene.put_content("list", Content { ..rows_of(), buttons: list().buttons })
   desk.lift()
-  expect desk.drain() == lost("back", :removed)
+  expect desk.drain() == lost(on_list("back"), :removed)
 }

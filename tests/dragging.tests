@@ -4,7 +4,7 @@ import thinair { Content, Hand, Panel, Pointer, Scrolling }
 import vectors { vec2, vec3 }
 import ./kit/checks { click, lost, total_scroll }
 import ./kit/hands { finger }
-import ./kit/panels { list, rows_of }
+import ./kit/panels { list, on_list, rows_of }
 import ./lists { Desk, Side }
 
 test "the offset follows a drag, and stays where it's left" {
@@ -66,7 +66,8 @@ test "a drag carries on from an offset that's set, and doesn't move content that
 }
 
 test "one hand's drag takes a row from the other, but not an ordinary button" {
-  (x, y, expected) = each((0.0, 0.07, lost("r10", :became_scroll)), (-0.07, 0.12, click("back")))
+  (x, y, expected) =
+    each((0.0, 0.07, lost(on_list("r10"), :became_scroll)), (-0.07, 0.12, click(on_list("back"))))
   holder: Side = each(0, 1)
   var desk = Desk(0.4)
   desk.land(x, y, holder)
@@ -83,7 +84,7 @@ test "a drag against a limit moves nothing, so the other hand keeps its row" {
   desk.land(0.05, 0.0, 1)
   desk.drag(-0.002, 25, 1)
   desk.lift()
-  expect desk.drain() == click("r0")
+  expect desk.drain() == click(on_list("r0"))
 }
 
 // Moves both fingers up, each by its own step in each sample.

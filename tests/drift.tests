@@ -1,8 +1,9 @@
 // A pinch's ray drifts a little before the fingers open. Gaps here are in mm.
 
 import random
-import thinair { Event, Target, Vec2 }
+import thinair { Target, Vec2 }
 import vectors { vec2 }
+import ./kit/checks { click, lost }
 import ./kit/hands { ray }
 import ./kit/room { between, spot_in }
 import ./lists { Desk }
@@ -27,9 +28,7 @@ fn drifted(drift: Vec2) -> Desk {
   desk
 }
 
-fn Desk.has_clicked(edit self) -> Bool {
-  @drain() == [Event.pressed(post), :activated(post)] and @offset() == 0.0
-}
+fn Desk.has_clicked(edit self) -> Bool { @drain() == click(post) and @offset() == 0.0 }
 
 test "a drift and an opening that are each a click are a click together" {
   (drift, turn, samples) =
@@ -44,7 +43,7 @@ test "a longer drift or a wider turn still scrolls" {
   (drift, turn) = each((0.07, 0.1), (0.03, 0.3))
   var desk = drifted(vec2(0.0, drift))
   desk.glide((vec2(0.0, drift), 5.0), (vec2(0.0, drift + turn), 35.0), 10)
-  expect desk.drain()[..2] == [Event.pressed(post), :canceled(post, :became_scroll)]
+  expect desk.drain()[..2] == lost(post, :became_scroll)
 }
 
 // A slide takes 51.4 mm on the feed, and each mm of opening excuses 6. Parting takes 0.2 mm a
@@ -88,7 +87,7 @@ test "a ray that turns by more than opening excuses slides, after any drift" (se
   (drift, turn) = (between(0.0, 0.051, edit rng), between(0.181, 0.3, edit rng))
   var desk = drifted(vec2(0.0, drift))
   desk.glide((vec2(0.0, drift), 5.0), (vec2(0.0, drift + turn), 35.0), 1 + rng.below(140))
-  expect desk.drain()[..2] == [Event.pressed(post), :canceled(post, :became_scroll)]
+  expect desk.drain()[..2] == lost(post, :became_scroll)
 }
 
 test "what loosening excuses after a drift isn't scrolled, or excused a second time" {

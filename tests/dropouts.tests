@@ -2,6 +2,7 @@
 
 import thinair { BadSetting, Button, Event, Panel, Pointer, Settings, Target }
 import vectors { vec2, vec3 }
+import ./kit/checks { click, lost }
 import ./kit/panels { next, page }
 import ./rig { Rig }
 
@@ -16,8 +17,6 @@ fn Rig.poke_ok(edit self, heights: [F64]) {
   for height in heights { @tip(0.0, 0.0, height / 1000.0 - 0.5) }
 }
 
-fn click(target: Target) -> List<Event> { [:pressed(target), :activated(target)] }
-
 test "one dropped sample doesn't swallow a poke" {
   var rig = Rig([menu()])
   rig.poke_ok([30.0, 10.0])
@@ -27,19 +26,19 @@ test "one dropped sample doesn't swallow a poke" {
 }
 
 test "a poke starts between samples that are 50 ms apart, and no more" {
-  (lost, expected) = each((40ms, click(ok)), (50ms, List<Event>()))
+  (unseen, expected) = each((40ms, click(ok)), (50ms, List<Event>()))
   var rig = Rig([menu()])
   rig.poke_ok([30.0, 10.0])
-  rig.hide(lost)
+  rig.hide(unseen)
   rig.poke_ok([-20.0, 30.0])
   expect rig.drain() == expected
 }
 
 test "a dropped sample doesn't swallow a pinch, but a longer loss does" {
-  (lost, expected) = each((10ms, click(next)), (40ms, click(next)), (50ms, List<Event>()))
+  (unseen, expected) = each((10ms, click(next)), (40ms, click(next)), (50ms, List<Event>()))
   var rig = Rig([page()])
   rig.point(0.0, 0.0, List.filled(20, 60.0) + [40.0, 20.0])
-  rig.hide(lost)
+  rig.hide(unseen)
   rig.point(0.0, 0.0, [10.0, 5.0, 5.0, 40.0])
   expect rig.drain() == expected
 }
@@ -49,24 +48,24 @@ test "letting go during one dropped sample still cancels" {
   rig.poke_ok([30.0, -20.0, 2.0])
   rig.show(none)
   rig.poke_ok([20.0])
-  expect rig.drain() == [:pressed(ok), :canceled(ok, :tracking_lost)]
+  expect rig.drain() == lost(ok, :tracking_lost)
 }
 
 test "a dropout doesn't extend the grace period" {
-  (lost, expected) = each((20ms, click(ok)), (30ms, List<Event>()))
+  (unseen, expected) = each((20ms, click(ok)), (30ms, List<Event>()))
   var rig = Rig([menu()], Settings { grace: 30ms })
   rig.poke_ok([30.0, 10.0])
-  rig.hide(lost)
+  rig.hide(unseen)
   rig.poke_ok([-20.0, 30.0])
   expect rig.drain() == expected
 }
 
 test "the length of a dropout is a setting, which can be 0 but no less" {
-  (max_dropout, lost) = each((0ms, 0ms), (100ms, 90ms))
+  (max_dropout, unseen) = each((0ms, 0ms), (100ms, 90ms))
   (extra, expected) = each((0ms, click(ok)), (10ms, List<Event>()))
   var rig = Rig([menu()], Settings { max_dropout })
   rig.poke_ok([30.0, 10.0])
-  rig.hide(lost + extra)
+  rig.hide(unseen + extra)
   rig.poke_ok([-20.0, 30.0])
   expect rig.drain() == expected
   expect Pointer.new(Settings { max_dropout: -1us }) fails BadSetting { name: "max_dropout" }

@@ -4,7 +4,7 @@
 import random { Rng }
 import thinair { Button, Event, Hand, Scrolling, Settings, Target, Vec2, Vec3 }
 import vectors { vec2, vec3 }
-import ./kit/checks { is_near, total_scroll }
+import ./kit/checks { click, is_near, total_scroll }
 import ./kit/hands { hand_at }
 import ./kit/room { Board, between, jitter, leaning, random_board, random_settings, spot_in }
 import ./rig { Rig }
@@ -109,7 +109,7 @@ test "dropouts anywhere on the way in change nothing about a poke or a pinch" (s
     }
   }
 
-  expect walk.rig.drain() == [:pressed(target), :activated(target)]
+  expect walk.rig.drain() == click(target)
 }
 
 // Moves the fingertip, with the knuckle and the shoulder at these offsets from it.
@@ -149,7 +149,7 @@ test "a poke works from someone who reaches around, or whose finger points away"
   (outside, inside) = (Vec3.of(spot, 0.05), Vec3.of(spot, -0.04))
   walk.move_arm(outside, inside, to_knuckle, to_shoulder)
   walk.move_arm(inside, outside, to_knuckle, to_shoulder)
-  expect walk.rig.drain() == [:pressed(target), :activated(target)]
+  expect walk.rig.drain() == click(target)
 }
 
 test "a pinch from any side activates what it was aimed at before it closed" (seed: u32) {
@@ -273,7 +273,7 @@ test "a press lasts wherever the fingertip slides on its button, or may stray" (
 
   walk.move_tip(tip, Vec3.of(tip.xy(), 0.05))
   target = Target { panel: "pad", button: "a" }
-  expect walk.rig.drain() == [:pressed(target), :activated(target)]
+  expect walk.rig.drain() == click(target)
 }
 
 test "a drag follows the fingertip all over the panel, and holds it there" (seed: u32) {
@@ -328,5 +328,5 @@ test "a poke that's never flatter than 56 degrees, and comes out near by, is no 
 
   walk.move_tip(tip, tip + vec3(0.0, 0.0, 0.02))
   target = Target { panel: "pad", button: button.id }
-  expect walk.rig.drain() == [:pressed(target), :activated(target)]
+  expect walk.rig.drain() == click(target)
 }

@@ -3,7 +3,7 @@
 import random
 import thinair { Event, Hand, Panel, Target }
 import vectors { vec2, vec3 }
-import ./kit/checks { is_near }
+import ./kit/checks { click, is_near }
 import ./kit/hands { hand_at }
 import ./kit/panels { keypad, right }
 import ./kit/room { Board, between, random_board }
@@ -41,7 +41,7 @@ test "a press that has begun outlasts a popup" {
   rig.trace([(0.05, 0.0, 0.05), (0.05, 0.0, -0.02)])
   rig.scene.put(cover(0.0))
   rig.trace([(0.05, 0.0, -0.02), (0.05, 0.0, 0.05)])
-  expect rig.drain() == [:pressed(right), :activated(right)]
+  expect rig.drain() == click(right)
 }
 
 test "a covered button is never pressed, whenever its cover came and whichever way that faces" (
@@ -71,7 +71,7 @@ test "a covered button is never pressed, whenever its cover came and whichever w
   }
 
   is_clear = is_aside or (is_reversed and height <= 0.00005)
-  expected: List<Event> = if is_clear { [:pressed(target), :activated(target)] } else { [] }
+  expected: List<Event> = if is_clear { click(target) } else { [] }
   expect rig.drain() == expected
 }
 
@@ -81,7 +81,7 @@ test "a panel hides nothing unless it's both over the button and in my way" {
 
   var rig = Rig([keypad(), Panel { ..cover(0.0), center, size: vec2(0.1, 0.1) }])
   for z in [0.05, -0.02, 0.05] { rig.show(Hand { ..hand_at(0.05, 0.0, z), shoulder }) }
-  expect rig.drain() == [:pressed(right), :activated(right)]
+  expect rig.drain() == click(right)
 }
 
 test "a panel that's far enough out to be reached right through hides nothing" {

@@ -4,6 +4,7 @@ import math { pi }
 import random
 import thinair { Button, Event, Target, Vec2, Vec3 }
 import vectors { vec2, vec3 }
+import ./kit/checks { click }
 import ./kit/hands { hand_at, hand_toward }
 import ./kit/room { Board, between, jitter, spot_in }
 import ./rig { Rig }
@@ -34,7 +35,7 @@ type Use = poke | pinch
 
 // Hovers over a spot on a board and clicks it, and then takes the hand away. One of the poke's
 // samples is right on the surface, where rounding can put it on either side.
-fn Rig.click(edit self, board: Board, spot: Vec2, use: Use) -> List<Event> {
+fn Rig.visit(edit self, board: Board, spot: Vec2, use: Use) -> List<Event> {
   if use == :poke {
     for z in [0.05, 0.03, 0.01, 0.0, -0.01, -0.02, 0.02] {
       @show(board.place(hand_at(spot.x, spot.y, z)))
@@ -48,9 +49,10 @@ fn Rig.click(edit self, board: Board, spot: Vec2, use: Use) -> List<Event> {
   @drain_all() + @pointer.reset()
 }
 
-fn clicked(panel: Str, button: Str = "all") -> List<Event> {
+// A click, inside the hover that goes with it.
+fn visited(panel: Str, button: Str = "all") -> List<Event> {
   target = Target { panel, button }
-  [:hover_started(target), :pressed(target), :activated(target), :hover_ended(target)]
+  [Event.hover_started(target)] + click(target) + [Event.hover_ended(target)]
 }
 
 fn spots() -> List<Vec2> {
@@ -61,14 +63,14 @@ test "a popup that's laid flat on a turned panel is on top, unless it's over 0.0
   (lift, top) = each((0.0, "popup"), (-0.000049, "popup"), (-0.000051, "wall"), (-0.001, "wall"))
   use = each(Use.all)
   var rig = Rig([wall().panel(), wall().popup(lift).panel()])
-  for spot in spots() { expect rig.click(wall(), spot, use) == clicked(top) }
+  for spot in spots() { expect rig.visit(wall(), spot, use) == visited(top) }
 }
 
 test "each side of a two-sided sign works, whichever was added first" {
   sides = [wall(), wall().reverse("back")]
   (side, use) = (sides[each(0, 1)], each(Use.all))
   var rig = Rig(each(sides, [sides[1], sides[0]]).map(board => board.panel()))
-  for spot in spots() { expect rig.click(side, spot, use) == clicked(side.id) }
+  for spot in spots() { expect rig.visit(side, spot, use) == visited(side.id) }
 }
 
 test "of any panels in one plane, the last one added that faces me is on top" (seed: u32) {
@@ -87,8 +89,8 @@ test "of any panels in one plane, the last one added that faces me is on top" (s
     spot = spot_in(vec2(0.6, 0.6), edit rng)
     position = plane.to_world(Vec3.of(spot, 0.0))
     top = fronts.last_where(board => board.covers(board.to_local(position).xy()))
-    expected: List<Event> = if top is some(board) { clicked(board.id) } else { [] }
-    for use in Use.all { expect rig.click(plane, spot, use) == expected }
+    expected: List<Event> = if top is some(board) { visited(board.id) } else { [] }
+    for use in Use.all { expect rig.visit(plane, spot, use) == expected }
   }
 }
 
@@ -97,5 +99,5 @@ test "a popup that leans out of a panel's plane is only on top where it's in fro
   popup.angles.y += 0.001
   (x, top) = each((0.09, "popup"), (0.11, "wall"))
   var rig = Rig([wall().panel(), popup.panel()])
-  expect rig.click(wall(), vec2(x, 0.05), each(Use.all)) == clicked(top)
+  expect rig.visit(wall(), vec2(x, 0.05), each(Use.all)) == visited(top)
 }

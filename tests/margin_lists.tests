@@ -4,7 +4,7 @@ import thinair { Button, Content, Panel }
 import vectors { vec2, vec3 }
 import ./kit/checks { click, lost }
 import ./kit/hands { finger, ray }
-import ./kit/panels { list, rows_of }
+import ./kit/panels { list, on_list, rows_of }
 import ./lists { Desk }
 
 // Rows 3 cm tall and 1 cm apart, with a margin of 8 mm.
@@ -24,11 +24,11 @@ test "a poke or a pinch between two rows activates the nearer, or in a tie the l
   (y, row) = each((0.052, "r10"), (0.048, "r11"), (0.05, "r11"))
   var desk = spaced(0.4)
   desk.tap(0.0, y)
-  expect desk.drain() == click(row)
+  expect desk.drain() == click(on_list(row))
 
   var far = spaced(0.4, Panel { ..list(), center: vec3(0.0, 0.0, -2.0) })
   for gap in [60.0, 5.0, 60.0] { far.show(ray(0.0, y, gap)) }
-  expect far.drain() == click(row)
+  expect far.drain() == click(on_list(row))
 }
 
 test "a drag from between two rows scrolls, and activates nothing" {
@@ -37,7 +37,7 @@ test "a drag from between two rows scrolls, and activates nothing" {
   desk.drag(-0.002, 25)
   desk.lift()
   events = desk.drain()
-  expect desk.is_at(0.35) and events[..2] == lost("r11", :became_scroll)
+  expect desk.is_at(0.35) and events[..2] == lost(on_list("r11"), :became_scroll)
   expect not events.any(event => event is :activated(_))
 }
 
@@ -45,7 +45,7 @@ test "a row that's all cut off by the window is never the nearest" {
   (offset, row) = each((0.394, "r9"), (0.395, "r10"), (0.396, "r10"))
   var desk = spaced(offset)
   desk.tap(0.0, 0.087)
-  expect desk.drain() == click(row)
+  expect desk.drain() == click(on_list(row))
 }
 
 test "a spot outside the window never counts as on a row" {
@@ -61,7 +61,7 @@ test "a spot outside the window never counts as on a row" {
 test "it can still count as on an ordinary button, and can't start a drag" {
   var desk = spaced(0.42, with_add_at(0.108))
   desk.tap(0.0, 0.092)
-  expect desk.drain() == click("add")
+  expect desk.drain() == click(on_list("add"))
   desk.land(each(0.0, 0.05), 0.092)
   desk.drag(-0.002, 25)
   desk.lift()
@@ -80,7 +80,7 @@ test "an ordinary button beats a row in a tie, but not one that's nearer or unde
 
   var desk = spaced(0.4, with_add_at(0.035))
   desk.tap(x, y)
-  expect desk.drain() == click(button)
+  expect desk.drain() == click(on_list(button))
 }
 
 test "a near miss of an ordinary button from inside the window can drag as it did" {
@@ -90,11 +90,12 @@ test "a near miss of an ordinary button from inside the window can drag as it di
   desk.drag(-0.002, samples)
   desk.lift()
   expect desk.is_at(offset)
-  expect desk.drain()[..2] == if samples == 5 { click("add") } else { lost("add", :became_scroll) }
+  expect desk.drain()[..2]
+    == if samples == 5 { click(on_list("add")) } else { lost(on_list("add"), :became_scroll) }
 }
 
 test "when the content moves, a near miss loses a row and keeps an ordinary button" {
-  (x, expected) = each((0.0, click("add")), (0.05, lost("r11", :became_scroll)))
+  (x, expected) = each((0.0, click(on_list("add"))), (0.05, lost(on_list("r11"), :became_scroll)))
   var desk = spaced(0.4, with_add_at(0.035))
   desk.land(x, 0.048)
   desk.scene.set_offset("list", vec2(0.0, 0.401))
@@ -113,7 +114,7 @@ test "a catch presses nothing, however near a row or an ordinary button it is" {
 }
 
 test "a slide may stray past the window's edge by the margin too" {
-  (step, expected) = each((0.024, click("r10")), (0.026, lost("r10", :slid_off)))
+  (step, expected) = each((0.024, click(on_list("r10"))), (0.026, lost(on_list("r10"), :slid_off)))
   var desk = spaced(0.43, Panel { ..list(), scrolling: :off })
   desk.land(0.05, 0.085)
   desk.drag(step, 1)
@@ -128,5 +129,5 @@ test "two hands that miss the same row from either side each activate it" {
     desk.frame()
   }
 
-  expect desk.drain(0) == click("r11") and desk.drain(1) == click("r11")
+  expect desk.drain(0) == click(on_list("r11")) and desk.drain(1) == click(on_list("r11"))
 }

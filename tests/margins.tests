@@ -2,7 +2,7 @@
 
 import thinair { Button, Event, Panel, Pointer, Scene, Target }
 import vectors { vec2, vec3 }
-import ./kit/checks { is_near }
+import ./kit/checks { click, is_near, lost }
 import ./kit/hands { finger, ray }
 import ./kit/panels { rows_of }
 import ./lists { Desk }
@@ -25,14 +25,6 @@ fn desk_with(margin: F64?, panel: Panel = pad()) -> Desk {
 }
 
 fn on_pad(button: Str) -> Target { Target { panel: "pad", button } }
-
-// The events of activating a button, if there is one.
-fn click(button: Str?) -> List<Event> {
-  id = button else return []
-  [:pressed(on_pad(id)), :activated(on_pad(id))]
-}
-
-const slid_off: List<Event> = [:pressed(on_pad("a")), :canceled(on_pad("a"), :slid_off)]
 
 test "a margin starts at zero, and lasts until its panel is removed" {
   expect desk_with(none).scene.margin_of("pad") == 0.0
@@ -68,7 +60,7 @@ test "a near miss hovers and sinks the button, and the cursor and the fingertip 
   expect desk.pointers[0].view.cursor?.point == vec2(-0.002, 0.0)
   expect is_near(desk.pointers[0].view.fingertip, vec3(-0.002, 0.0, -0.5))
   desk.show(finger(-0.002, 0.0, 0.03))
-  expect desk.drain() == click("a")
+  expect desk.drain() == click(on_pad("a"))
 }
 
 test "a tap in a gap goes to the nearer button, or in a tie the later, and needs a margin" {
@@ -76,17 +68,17 @@ test "a tap in a gap goes to the nearer button, or in a tie the later, and needs
   var desk = desk_with(0.008), strict = desk_with(none)
   desk.tap(x, 0.0)
   strict.tap(x, 0.0)
-  expect desk.drain() == click(button) and strict.events[0] == []
+  expect desk.drain() == click(on_pad(button)) and strict.events[0] == []
 }
 
 test "the margin is measured in a straight line, and stops at the panel's edge" {
   (x, y, expected) = each(
-    (-0.015, 0.017, click("a")),
-    (-0.030, 0.015, click("a")),
-    (-0.015, 0.019, click(none)),
-    (-0.031, 0.016, click(none)),
-    (0.099, 0.0, click("c")),
-    (0.101, 0.0, click(none)),
+    (-0.015, 0.017, click(on_pad("a"))),
+    (-0.030, 0.015, click(on_pad("a"))),
+    (-0.015, 0.019, List<Event>()),
+    (-0.031, 0.016, List<Event>()),
+    (0.099, 0.0, click(on_pad("c"))),
+    (0.101, 0.0, List<Event>()),
   )
 
   var desk = desk_with(0.008)
@@ -98,14 +90,14 @@ test "a wide margin reaches far, and never takes a spot from the button that it'
   (x, y) = each((-0.006, 0.0), (-0.015, 0.028))
   var desk = desk_with(each(0.02, F64.max_value()))
   desk.tap(x, y)
-  expect desk.drain() == click("a")
+  expect desk.drain() == click(on_pad("a"))
 }
 
 test "a spot that's exactly the margin away counts" {
   square = Button { id: "a", center: vec2(0.0, 0.0), size: vec2(0.03125, 0.03125) }
   var desk = desk_with(0.015625, Panel { ..pad(), buttons: [square] })
   desk.tap(0.03125, 0.0)
-  expect desk.drain() == click("a")
+  expect desk.drain() == click(on_pad("a"))
 }
 
 test "where two buttons share an edge, the one on top wins however that rounds" {
@@ -113,11 +105,12 @@ test "where two buttons share an edge, the one on top wins however that rounds" 
   under = Button { id: "under", center: vec2(0.0, y - 0.015), size: vec2(0.06, 0.05) }
   var desk = desk_with(0.008, Panel { ..pad(), buttons: [under, key("over", 0.0, y)] })
   desk.tap(0.0, y + 0.015)
-  expect desk.drain() == click("over")
+  expect desk.drain() == click(on_pad("over"))
 }
 
 test "a button that's all past the panel's edge is never the nearest" {
-  (x, expected) = each((0.109, click("out")), (0.11, click("c")), (0.1101, click("c")))
+  (x, expected) =
+    each((0.109, click(on_pad("out"))), (0.11, click(on_pad("c"))), (0.1101, click(on_pad("c"))))
   var desk = desk_with(0.008, Panel { ..pad(), buttons: [key("c", 0.08), key("out", x)] })
   desk.tap(0.097, 0.0)
   expect desk.drain() == expected
@@ -125,10 +118,10 @@ test "a button that's all past the panel's edge is never the nearest" {
 
 test "a slide may stray farther by the margin" {
   (y, margin, expected) = each<(F64, F64?, List<Event>)>(
-    (0.027, 0.008, click("a")),
-    (0.033, 0.008, slid_off),
-    (0.027, none, slid_off),
-    (0.033, none, slid_off),
+    (0.027, 0.008, click(on_pad("a"))),
+    (0.033, 0.008, lost(on_pad("a"), :slid_off)),
+    (0.027, none, lost(on_pad("a"), :slid_off)),
+    (0.033, none, lost(on_pad("a"), :slid_off)),
   )
 
   var desk = desk_with(margin)
@@ -138,7 +131,7 @@ test "a slide may stray farther by the margin" {
 }
 
 test "a slide may stray no farther past the panel's edge" {
-  (y, expected) = each((0.061, click("a")), (0.063, slid_off))
+  (y, expected) = each((0.061, click(on_pad("a"))), (0.063, lost(on_pad("a"), :slid_off)))
   var desk = desk_with(0.05)
   desk.land(-0.015, 0.0)
   desk.drag(y, 1)
@@ -147,7 +140,7 @@ test "a slide may stray no farther past the panel's edge" {
 }
 
 test "a new margin applies from the next tracked sample, even to a press" {
-  (margin, expected) = each((0.007, click("a")), (0.005, slid_off))
+  (margin, expected) = each((0.007, click(on_pad("a"))), (0.005, lost(on_pad("a"), :slid_off)))
   var desk = desk_with(none)
   desk.show(finger(-0.015, 0.028, 0.03))
   desk.scene.set_margin("pad", 0.02)
@@ -179,7 +172,7 @@ test "a ray that just misses hovers over the button, and a pinch there activates
     expect is_near(desk.pointers[0].view.cursor?.position, vec3(x, 0.0, -2.0))
   }
 
-  expect desk.drain() == if is_hit { [:pressed(go), :activated(go)] } else { [] }
+  expect desk.drain() == if is_hit { click(go) } else { [] }
 }
 
 test "a pinch goes by the near miss that it was aimed with, and not by where closing takes it" {
@@ -212,11 +205,11 @@ test "it reaches a button whose nearest part is in the open, though the rest isn
   var desk = desk_with(0.008)
   desk.scene.put(cover(pad(), -0.02, 0.024, each(0.0, 0.02)))
   desk.tap(-0.002, 0.0)
-  expect desk.drain() == click("a")
+  expect desk.drain() == click(on_pad("a"))
 }
 
 test "a near miss loses a button that's covered before it's pressed, but not after" {
-  (depth, expected) = each((-0.002, click(none)), (-0.02, click("a")))
+  (depth, expected) = each((-0.002, List<Event>()), (-0.02, click(on_pad("a"))))
   var desk = desk_with(0.008)
   for z in [0.03, depth] { desk.show(finger(-0.002, 0.0, z)) }
   desk.scene.put(cover(pad(), -0.015, 0.022, 0.0))

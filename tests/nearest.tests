@@ -6,6 +6,7 @@ import thinair { Button, Content, Panel, Window }
 import vectors { vec2, vec3 }
 import ./kit/checks { click }
 import ./kit/hands { ray }
+import ./kit/panels { on_list }
 import ./lists { Desk }
 
 type Tile { id: Text, left: Int, right: Int, bottom: Int, top: Int }
@@ -80,7 +81,7 @@ test "pokes and pinches go to the button that the model says" (seed: u32) {
   for _ in 0..100 {
     (x, y) = (2 * rng.below(22) - 21, 2 * rng.below(22) - 21)
     button = layout.button_for(x, y)
-    expected = if button is some(id) { click(id) } else { [] }
+    expected = if button is some(id) { click(on_list(id)) } else { [] }
     near.tap(F64(x) / 1000.0, F64(y) / 1000.0)
     expect near.drain() == expected and near.pointers[0].view.hovered?.button == button
     for gap in [60.0, 5.0, 60.0] { far.show(ray(F64(x) / 1000.0, F64(y) / 1000.0, gap)) }

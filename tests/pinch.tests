@@ -1,6 +1,6 @@
 import thinair { BadSetting, Event, Hand, Panel, Pointer, Settings }
 import vectors { vec2, vec3 }
-import ./kit/checks { is_near, total_scroll }
+import ./kit/checks { click, is_near, total_scroll }
 import ./kit/hands { hand_aiming, hand_at }
 import ./kit/panels { keypad, right, scrolling_keypad }
 import ./rig { Rig }
@@ -122,7 +122,7 @@ test "a pinching hand stays far, and pokes nothing" {
   expect rig.pointer.view.mode == :far
   rig.tip(0.05, 0.0, -0.02)
   rig.tip(0.05, 0.0, 0.05)
-  expect rig.drain() == [:pressed(right), :activated(right)]
+  expect rig.drain() == click(right)
 }
 
 fn pinched_at(z: F64) -> Hand {

@@ -1,6 +1,6 @@
 import thinair { BadSetting, Panel, Pointer, Settings, Target }
 import vectors { vec3 }
-import ./kit/checks { is_near }
+import ./kit/checks { click, is_near, lost }
 import ./kit/panels { keypad, left, right }
 import ./rig { Rig }
 
@@ -70,14 +70,14 @@ test "a finger that trembles in a button activates it once" {
   rig.tip(0.05, 0.0, 0.05)
   for _ in 0..10 { rig.trace([(0.05, 0.0, -0.01), (0.05, 0.0, 0.004)]) }
   rig.tip(0.05, 0.0, 0.05)
-  expect rig.drain() == [:pressed(right), :activated(right)]
+  expect rig.drain() == click(right)
 }
 
 test "a poke through two panels only presses the first" {
   panels = [keypad(), keypad("behind", -0.03)]
   var rig = Rig(each(panels, [panels[1], panels[0]]))
   rig.trace([(0.05, 0.0, 0.1), (0.05, 0.0, -0.1), (0.05, 0.0, 0.1)], each(1, 20))
-  expect rig.drain() == [:pressed(right), :activated(right)]
+  expect rig.drain() == click(right)
 }
 
 test "of two panels in the same place, the later is poked" {
@@ -91,7 +91,7 @@ test "reaching right through a panel cancels the press, and frees the finger" {
   rig.trace([(0.05, 0.0, 0.1), (0.05, 0.0, -0.3)], each(1, 20))
   expect rig.pointer.view.fingertip == vec3(0.05, 0.0, -0.3)
   rig.trace([(0.05, 0.0, -0.3), (0.05, 0.0, 0.1)])
-  expect rig.drain() == [:pressed(right), :canceled(right, :pushed_through)]
+  expect rig.drain() == lost(right, :pushed_through)
 }
 
 test "a panel that lies flat is poked from above" {

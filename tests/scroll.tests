@@ -2,7 +2,7 @@ import math { pi }
 import random
 import thinair { Event, Panel, Scrolling }
 import vectors { vec2 }
-import ./kit/checks { total_scroll }
+import ./kit/checks { click, total_scroll }
 import ./kit/panels { keypad, right, scrolling_keypad }
 import ./rig { Rig, pressing_right }
 
@@ -44,7 +44,7 @@ test "a slanting, shaky poke on a list is still a poke" (seed: u32) {
     rig.tip(0.05 + shake[0], z * slant + shake[1], z + shake[2])
   }
 
-  expect rig.drain() == [:pressed(right), :activated(right)]
+  expect rig.drain() == click(right)
 }
 
 test "a curved flick scrolls and activates nothing, however deep or fast" {

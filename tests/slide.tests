@@ -1,6 +1,6 @@
 import thinair { Panel }
 import vectors { vec2, vec3 }
-import ./kit/checks { is_near }
+import ./kit/checks { click, is_near, lost }
 import ./kit/panels { keypad, left, right, scrolling_keypad }
 import ./rig { Rig, pressing_right }
 
@@ -26,13 +26,13 @@ test "sliding within a key, or a little past its edge, keeps the press" {
 test "a slanting poke keeps its key, though it ends up behind the next" {
   var rig = Rig()
   rig.trace([(-0.06, 0.0, 0.05), (0.07, 0.0, -0.08), (-0.06, 0.0, 0.05)], each(1, 5, 100))
-  expect rig.drain() == [:pressed(left), :activated(left)]
+  expect rig.drain() == click(left)
 }
 
 test "a swipe that dips steeply through a key doesn't activate it" {
   var rig = Rig()
   rig.trace([(-0.06, 0.0, 0.05), (0.04, 0.0, -0.05), (0.14, 0.0, 0.05)], each(1, 5, 100))
-  expect rig.drain() == [:pressed(left), :canceled(left, :slid_off)]
+  expect rig.drain() == lost(left, :slid_off)
 }
 
 test "where a fast finger goes after it has left doesn't matter" {

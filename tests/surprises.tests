@@ -1,9 +1,9 @@
 // The scene changes under a hand that's about to pinch.
 
 import random { Rng }
-import thinair { Event, Panel, Target, Vec3 }
+import thinair { Panel, Target, Vec3 }
 import vectors { vec2, vec3 }
-import ./kit/checks { total_scroll }
+import ./kit/checks { click, total_scroll }
 import ./kit/hands { hand_toward }
 import ./kit/panels { next, page }
 import ./kit/room { Board, jitter, leaning, random_board, random_settings, spot_in }
@@ -56,7 +56,7 @@ test "a pinch presses a dialog that came up before the fingers began to close" {
   rig.point(0.0, 0.0, List.filled(30, 60.0))
   rig.begin_to_close()
   rig.close_and_open()
-  expect rig.drain() == [:pressed(delete), :activated(delete)]
+  expect rig.drain() == click(delete)
 }
 
 test "a pinch can scroll a dialog that comes up as the fingers close" {
@@ -75,7 +75,7 @@ test "a hand that turns a long way as it closes presses a dialog that has just c
   rig.point(0.3, 0.0, [60.0, 60.0, 40.0, 20.0])
   rig.scene.put(dialog())
   rig.close_and_open()
-  expect rig.drain() == [:pressed(delete), :activated(delete)]
+  expect rig.drain() == click(delete)
 }
 
 // Puts a panel near a board, or moves it, or changes its buttons, or takes it away.
@@ -109,13 +109,8 @@ test "whatever changes as a still hand closes, it activates what it was over, or
 
     rig.show(hand_toward(shoulder, spot, 0.06))
     events = rig.drain()
-    click: List<Event> = if aimed is some(target) {
-      [:pressed(target), :activated(target)]
-    } else {
-      []
-    }
-
+    expected = if aimed is some(target) { click(target) } else { [] }
     is_changed = ["one", "two"].any(id => rig.scene.get(id) != before.get(id))
-    expect events == click or (is_changed and events == [])
+    expect events == expected or (is_changed and events == [])
   }
 }

@@ -3,6 +3,7 @@
 import random
 import thinair { Button, Event, Panel, Settings, Target, Vec3 }
 import vectors { vec2, vec3 }
+import ./kit/checks { click, lost }
 import ./kit/hands { hand_at, hand_toward }
 import ./kit/room { jitter, random_board, spot_in }
 import ./rig { Rig }
@@ -45,7 +46,7 @@ test "a press at a wide panel's center outlasts a turn that swings its ends a lo
   rig.trace([(0.0, 0.0, -0.6), (0.0, 0.0, -0.72)])
   rig.scene.put(wide(10.0, button_x: 0.0))
   rig.trace([(0.0, 0.0, -0.72), (0.0, 0.0, -0.6)])
-  expect rig.drain() == [:pressed(go), :activated(go)]
+  expect rig.drain() == click(go)
 }
 
 type Stage = about_to_touch | poking | pinching
@@ -80,8 +81,8 @@ test "a turn is a jump just if it moves the spot under my finger too far" (seed:
   for hand in poses[2..] { rig.show(turned.place(hand)) }
   expected: List<Event> = match stage {
     :about_to_touch if is_too_far => []
-    :poking if is_too_far => [:pressed(go), :canceled(go, :removed)]
-    else => [:pressed(go), :activated(go)]
+    :poking if is_too_far => lost(go, :removed)
+    else => click(go)
   }
 
   expect rig.drain() == expected

@@ -6,6 +6,7 @@ import random { Rng }
 import vectors { vec3 }
 import ./kit/checks { click, lost }
 import ./kit/hands { finger }
+import ./kit/panels { on_list }
 import ./kit/room { between, jitter }
 import ./lists { Desk }
 
@@ -29,14 +30,14 @@ test "a straight tap that comes out at 45 degrees activates its row, from any de
   var desk = Desk(0.4)
   desk.hooked_tap(depth, pace, rest)
   desk.wait(1s)
-  expect desk.drain() == click("r12") and desk.offset() == 0.4
+  expect desk.drain() == click(on_list("r12")) and desk.offset() == 0.4
 }
 
 test "one that comes out over 24 mm away scrolls, and doesn't coast" {
   var desk = Desk(0.4)
   desk.hooked_tap(21, 3)
   desk.wait(1s)
-  expect desk.drain()[..2] == lost("r12", :became_scroll) and desk.is_at(0.426)
+  expect desk.drain()[..2] == lost(on_list("r12"), :became_scroll) and desk.is_at(0.426)
 }
 
 test "such a tap stops a coasting list for good" {
@@ -86,7 +87,7 @@ test "a shaky tap that comes out at 45 degrees still activates its row" (seed: u
     gone += pace
   }
 
-  expect desk.drain() == click("r12") and desk.offset() == 0.4
+  expect desk.drain() == click(on_list("r12")) and desk.offset() == 0.4
 }
 
 test "a drag scrolls however slow it is, though its depth trembles" (seed: u32) {

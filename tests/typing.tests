@@ -1,9 +1,9 @@
 // One pinch follows another on a row of keys. Gaps here are in mm.
 
 import random
-import thinair { Button, Event, Panel, Target }
+import thinair { Button, Panel, Target }
 import vectors { vec2, vec3 }
-import ./kit/checks { is_near }
+import ./kit/checks { click, is_near }
 import ./kit/panels { page }
 import ./kit/room { between }
 import ./rig { Rig }
@@ -17,10 +17,7 @@ fn keys(ids: [Str]) -> Panel {
   Panel { ..page("keys"), buttons }
 }
 
-fn typed(button: Str) -> List<Event> {
-  key = Target { panel: "keys", button }
-  [:pressed(key), :activated(key)]
-}
+fn on_keys(button: Str) -> Target { Target { panel: "keys", button } }
 
 // Moves the ray's x and the gap evenly, from one pose to another.
 fn Rig.leg(edit self, from: (F64, F64), to: (F64, F64), samples: Int, period: Duration = 10ms) {
@@ -36,7 +33,7 @@ test "a quick second pinch activates its own key, with samples 33 ms apart" {
   first = List.filled(10, (0.0, 60.0)) + [(0.0, 45.0), (0.0, 10.0), (0.0, 10.0), (0.04, 22.0)]
   second = [(0.08, 35.0), (0.08, 22.0), (0.08, 10.0), (0.08, 10.0), (0.08, 40.0)]
   for pose in first + second { rig.leg(pose, pose, 1, 33ms) }
-  expect rig.drain() == typed("a") + typed("b")
+  expect rig.drain() == click(on_keys("a")) + click(on_keys("b"))
 }
 
 test "so it does when the fingers never stop between the two" {
@@ -47,7 +44,7 @@ test "so it does when the fingers never stop between the two" {
   rig.leg((0.0, 5.0), (0.08, between_them), samples)
   rig.leg((0.08, between_them), (0.08, 5.0), samples)
   rig.leg((0.08, 5.0), (0.08, 60.0), samples)
-  expect rig.drain() == typed("a") + typed("b")
+  expect rig.drain() == click(on_keys("a")) + click(on_keys("b"))
 }
 
 test "each pinch in a run lands where I pointed as my fingers began to close for it" (seed: u32) {
@@ -69,6 +66,6 @@ test "each pinch in a run lands where I pointed as my fingers began to close for
     rig.leg(open, pose, 1 + rng.below(7), period)
     rig.leg(pose, pose, rng.below(3), period)
     expect is_near(rig.pointer.view.cursor?.position, vec3(aim, 0.0, -2.0))
-    expect rig.drain() == if ids.get(key) is some(id) { [typed(id)[0]] } else { [] }
+    expect rig.drain() == if ids.get(key) is some(id) { [:pressed(on_keys(id))] } else { [] }
   }
 }

@@ -4,6 +4,7 @@
 import random
 import thinair { Event, Hand, Panel, Target }
 import vectors { vec2 }
+import ./kit/checks { click, lost }
 import ./kit/hands { hand_aiming, hand_at }
 import ./kit/room { jitter, random_board }
 import ./rig { Rig }
@@ -61,9 +62,9 @@ test "a brief loss hides no change to a panel, and makes none up" (changes: Chan
   expected: List<Event> = if stage == :about_to_touch and has_gone {
     []
   } else if stage != :about_to_touch and (has_gone or changes.has(:has_no_buttons)) {
-    [:pressed(key), :canceled(key, :removed)]
+    lost(key, :removed)
   } else {
-    [:pressed(key), :activated(key)]
+    click(key)
   }
 
   expect play(stage, changes, is_seen: each(true, false), seed) == expected
@@ -71,5 +72,5 @@ test "a brief loss hides no change to a panel, and makes none up" (changes: Chan
 
 test "a panel can be carried any distance through a brief loss" (seed: u32) {
   changes = List.filled(18, Change.none_but_gliding)
-  expect play(each(Stage.all), changes, is_seen: false, seed) == [:pressed(key), :activated(key)]
+  expect play(each(Stage.all), changes, is_seen: false, seed) == click(key)
 }

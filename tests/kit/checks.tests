@@ -2,14 +2,13 @@
 
 import thinair { Event, Reason, Target, Vec2, Vec3 }
 import vectors { vec2 }
-import ./panels { on_list }
 
-pub fn click(button: Str) -> List<Event> {
-  [:pressed(on_list(button)), :activated(on_list(button))]
-}
+// The events of a press that activates a button.
+pub fn click(target: Target) -> List<Event> { [:pressed(target), :activated(target)] }
 
-pub fn lost(button: Str, reason: Reason) -> List<Event> {
-  [:pressed(on_list(button)), :canceled(on_list(button), reason)]
+// The events of one that's canceled.
+pub fn lost(target: Target, reason: Reason) -> List<Event> {
+  [:pressed(target), :canceled(target, reason)]
 }
 
 // Adds up the scrolling in some events, and returns that with the other events.
