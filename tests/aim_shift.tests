@@ -159,13 +159,13 @@ test "a pinch that takes 1.8 s to close lands on the key that it was aimed at" {
   })
 
   var rig = Rig([Panel { ..page(), buttons: keys }])
-  rig.point(0.0, 0.0, List.filled(20, 80.0))
+  rig.point(0.0, 0.0, List.filled(20, 0.08))
   for step in 1..=180 {
     done = F64(step) / 180.0
-    rig.point(0.14 * done, 0.0, [80.0 - 70.0 * done])
+    rig.point(0.14 * done, 0.0, [0.08 - 0.07 * done])
   }
 
-  rig.point(0.14, 0.0, [40.0])
+  rig.point(0.14, 0.0, [0.04])
   center = Target { panel: "page", button: "0" }
   expect rig.drain() == click(center)
 }

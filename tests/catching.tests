@@ -41,9 +41,9 @@ test "a finger that catches presses nothing, however long or deep it goes on" {
 test "a pinch catches too" {
   var desk = coasting()
   desk.scene.put(Panel { ..list(), center: vec3(0.0, 0.0, -2.0) })
-  for gap in [60.0, 5.0, 60.0] { desk.show(ray(0.0, 0.0, gap)) }
+  for gap in [0.06, 0.005, 0.06] { desk.show(ray(0.0, 0.0, gap)) }
   expect desk.is_at(caught) and not desk.is_coasting() and desk.drain() == []
-  for gap in [60.0, 5.0, 60.0] { desk.show(ray(0.0, 0.0, gap)) }
+  for gap in [0.06, 0.005, 0.06] { desk.show(ray(0.0, 0.0, gap)) }
   expect desk.drain() == click(on_list("r12"))
 }
 

@@ -28,7 +28,7 @@ test "a row that's half cut off can be poked and pinched just up to the window's
   expect desk.drain() == expected
 
   var far = Desk(0.42, Panel { ..list(), center: vec3(0.0, 0.0, -2.0) })
-  for gap in [60.0, 5.0, 60.0] { far.show(ray(0.05, y, gap)) }
+  for gap in [0.06, 0.005, 0.06] { far.show(ray(0.05, y, gap)) }
   expect far.drain() == expected
   expect (far.pointers[0].view.hovered is none) == expected.is_empty()
 }
@@ -175,7 +175,7 @@ test "a held row is lost if the offset is set to anything else, even if it's set
 test "a row isn't activated by a poke or a pinch that lets go just after the offset changed" {
   (z, hands) = each(
     (-0.5, [0.03, -0.01, 0.03].map(height => finger(0.0, 0.07, height))),
-    (-2.0, [60.0, 5.0, 60.0].map(gap => ray(0.0, 0.07, gap))),
+    (-2.0, [0.06, 0.005, 0.06].map(gap => ray(0.0, 0.07, gap))),
   )
 
   var desk = Desk(0.4, Panel { ..list(), center: vec3(0.0, 0.0, z) })

@@ -1,4 +1,4 @@
-// Content coasts after a pinch lets go. Gaps here are in mm.
+// Content coasts after a pinch lets go.
 
 import random
 import thinair { Settings }
@@ -9,10 +9,10 @@ import ./lists { Desk }
 // Returns a feed that has been pinched and dragged up by 40 cm at 1 m/s, to a y of 0.1.
 fn dragged(settings: Settings = Settings {}) -> Desk {
   var desk = Desk.with_feed(settings)
-  desk.show(ray(0.0, -0.3, 60.0))
-  desk.show(ray(0.0, -0.3, 5.0))
+  desk.show(ray(0.0, -0.3, 0.06))
+  desk.show(ray(0.0, -0.3, 0.005))
   desk.wait(200ms)
-  desk.sweep(-0.3, 0.01, List.filled(40, 5.0))
+  desk.sweep(-0.3, 0.01, List.filled(40, 0.005))
   desk
 }
 
@@ -23,7 +23,7 @@ fn Desk.sweep(edit self, y: F64, step: F64, gaps: [F64]) {
 
 test "a pinch that lets go on the move flings at its pace" {
   var desk = dragged(Settings { max_aim_shift: each(0.09, 0.0) })
-  desk.sweep(0.1, 0.01, [15.0, 25.0, 35.0])
+  desk.sweep(0.1, 0.01, [0.015, 0.025, 0.035])
   desk.wait(1s)
   expect desk.is_at(0.9)
 }
@@ -31,7 +31,7 @@ test "a pinch that lets go on the move flings at its pace" {
 test "opening the fingers after a rest doesn't fling" {
   var desk = dragged()
   desk.wait(200ms)
-  desk.sweep(0.1, 0.1 / 3.0, [15.0, 25.0, 35.0])
+  desk.sweep(0.1, 0.1 / 3.0, [0.015, 0.025, 0.035])
   desk.wait(1s)
   expect desk.is_at(0.4)
 }
@@ -40,11 +40,11 @@ test "opening them at any pace neither flings nor brakes" (seed: u32) {
   var rng = random.new(seed), desk = dragged()
   is_resting = each(true, false)
   if is_resting { desk.wait(100ms) }
-  (widening, shift) = (between(0.25, 12.0, edit rng), between(-0.006, 0.006, edit rng))
-  var gap = 5.0
-  while gap < 30.1 {
+  (widening, shift) = (between(0.00025, 0.012, edit rng), between(-6.0, 6.0, edit rng))
+  var gap = 0.005
+  while gap < 0.0301 {
     gap += widening
-    desk.show(ray(0.0, 0.1 + shift * (gap - 5.0), gap))
+    desk.show(ray(0.0, 0.1 + shift * (gap - 0.005), gap))
     if desk.drain().has(:scroll_ended("feed")) { break }
   }
 
@@ -56,8 +56,8 @@ test "opening them at any pace neither flings nor brakes" (seed: u32) {
 test "a wobble that came before the release isn't taken for it" {
   (step, end) = each((0.01, 1.1), (0.0, 0.4))
   var desk = dragged()
-  desk.sweep(0.1, step, List.filled_by(20, i => if i % 2 == 0 { 8.0 } else { 5.0 }))
-  desk.sweep(0.1 + 20.0 * step, 0.0, [20.0, 40.0])
+  desk.sweep(0.1, step, List.filled_by(20, i => if i % 2 == 0 { 0.008 } else { 0.005 }))
+  desk.sweep(0.1 + 20.0 * step, 0.0, [0.02, 0.04])
   desk.wait(1s)
   expect desk.is_at(end)
 }
@@ -65,26 +65,26 @@ test "a wobble that came before the release isn't taken for it" {
 test "a pinch has to be sliding, and be seen to let go" {
   (step, is_seen, coasts) = each((0.0053, true, true), (0.0052, true, false), (0.01, false, false))
   var desk = dragged()
-  desk.sweep(0.1, step, List.filled(10, 5.0))
+  desk.sweep(0.1, step, List.filled(10, 0.005))
   if not is_seen { desk.show(none) }
-  desk.sweep(0.1 + 10.0 * step, 0.0, [40.0])
+  desk.sweep(0.1 + 10.0 * step, 0.0, [0.04])
   expect desk.is_coasting() == coasts
 }
 
 test "a pinch that slides off the panel flings it" {
   var desk = dragged()
-  desk.sweep(0.1, 0.01, List.filled(50, 5.0))
+  desk.sweep(0.1, 0.01, List.filled(50, 0.005))
   desk.wait(1s)
   expect desk.is_at(1.3)
 }
 
 test "two hands that pinch a coasting feed a microsecond apart both press nothing" {
   var desk = dragged()
-  desk.sweep(0.1, 0.01, [15.0, 25.0, 35.0])
+  desk.sweep(0.1, 0.01, [0.015, 0.025, 0.035])
   expect desk.is_coasting()
   _ = desk.drain()
   desk.lag = 1us
-  for gap in List.filled(30, 60.0) + [5.0, 5.0, 60.0] {
+  for gap in List.filled(30, 0.06) + [0.005, 0.005, 0.06] {
     desk.hands = [ray(0.0, 0.2, gap), ray(0.0, -0.2, gap)]
     desk.frame()
   }

@@ -27,7 +27,7 @@ test "a poke or a pinch between two rows activates the nearer, or in a tie the l
   expect desk.drain() == click(on_list(row))
 
   var far = spaced(0.4, Panel { ..list(), center: vec3(0.0, 0.0, -2.0) })
-  for gap in [60.0, 5.0, 60.0] { far.show(ray(0.0, y, gap)) }
+  for gap in [0.06, 0.005, 0.06] { far.show(ray(0.0, y, gap)) }
   expect far.drain() == click(on_list(row))
 }
 
@@ -54,7 +54,7 @@ test "a spot outside the window never counts as on a row" {
   expect desk.events[0] == []
 
   var far = spaced(0.42, Panel { ..list(), center: vec3(0.0, 0.0, -2.0) })
-  for gap in [60.0, 5.0, 60.0] { far.show(ray(0.0, 0.092, gap)) }
+  for gap in [0.06, 0.005, 0.06] { far.show(ray(0.0, 0.092, gap)) }
   expect far.events[0] == []
 }
 

@@ -166,7 +166,7 @@ const go = Target { panel: "wall", button: "go" }
 test "a ray that just misses hovers over the button, and a pinch there activates it" {
   (x, is_hit) = each((0.06, true), (0.08, false))
   var desk = desk_with(0.03, wall())
-  for gap in [60.0, 5.0, 60.0] {
+  for gap in [0.06, 0.005, 0.06] {
     desk.show(ray(x, 0.0, gap))
     expect desk.pointers[0].view.hovered == if is_hit { some(go) } else { none }
     expect is_near(desk.pointers[0].view.cursor?.position, vec3(x, 0.0, -2.0))
@@ -178,7 +178,7 @@ test "a ray that just misses hovers over the button, and a pinch there activates
 test "a pinch goes by the near miss that it was aimed with, and not by where closing takes it" {
   (aimed, shifted, is_hit) = each((0.06, 0.15, true), (0.08, 0.06, false))
   var desk = desk_with(0.03, wall())
-  for hand in [ray(aimed, 0.0, 60.0), ray(shifted, 0.0, 5.0), ray(aimed, 0.0, 60.0)] {
+  for hand in [ray(aimed, 0.0, 0.06), ray(shifted, 0.0, 0.005), ray(aimed, 0.0, 0.06)] {
     desk.show(hand)
   }
 
@@ -222,7 +222,7 @@ test "a margin doesn't take a ray to a button that another panel is in front of"
   (x, is_hit) = each((0.0, false), (-0.02, true))
   var desk = desk_with(0.03, wall())
   desk.scene.put(cover(wall(), x, width, height))
-  for gap in [60.0, 5.0, 60.0] {
+  for gap in [0.06, 0.005, 0.06] {
     desk.show(ray(0.06, 0.0, gap))
     expect desk.pointers[0].view.cursor?.panel == "wall"
     expect (desk.pointers[0].view.hovered == go) == is_hit
@@ -233,8 +233,8 @@ test "a margin doesn't take a ray to a button that another panel is in front of"
 
 test "a pinch doesn't press a button that it missed, if that's covered as the fingers close" {
   var desk = desk_with(0.03, wall())
-  desk.show(ray(0.06, 0.0, 60.0))
+  desk.show(ray(0.06, 0.0, 0.06))
   desk.scene.put(cover(wall(), 0.0, 0.09, 0.0))
-  for gap in [5.0, 60.0] { desk.show(ray(0.06, 0.0, gap)) }
+  for gap in [0.005, 0.06] { desk.show(ray(0.06, 0.0, gap)) }
   expect desk.drain() == []
 }

@@ -84,7 +84,7 @@ test "pokes and pinches go to the button that the model says" (seed: u32) {
     expected = if button is some(id) { click(on_list(id)) } else { [] }
     near.tap(F64(x) / 1000.0, F64(y) / 1000.0)
     expect near.drain() == expected and near.pointers[0].view.hovered?.button == button
-    for gap in [60.0, 5.0, 60.0] { far.show(ray(F64(x) / 1000.0, F64(y) / 1000.0, gap)) }
+    for gap in [0.06, 0.005, 0.06] { far.show(ray(F64(x) / 1000.0, F64(y) / 1000.0, gap)) }
     expect far.drain() == expected and far.pointers[0].view.hovered?.button == button
   }
 }

@@ -1,8 +1,7 @@
 // A pointer and a scene for tests to move a hand through. It keeps the events that come out.
 
 import thinair { Event, Hand, Panel, Pointer, Scene, Settings }
-import vectors { vec3 }
-import ./kit/hands { hand_aiming, hand_at, hand_toward, path_through }
+import ./kit/hands { hand_aiming, hand_at, path_through, ray }
 import ./kit/panels { keypad, right }
 
 pub data Rig { pointer: Pointer, scene: Scene, now: Duration = 0s, events: List<Event> = [] }
@@ -53,9 +52,7 @@ pub fn Rig.drain(edit self) -> List<Event> {
   @drain_all().filter(event => event is not :hover_started(_) | :hover_ended(_))
 }
 
-// Points at a spot on the page from the origin, for one sample with each gap. The gaps are in mm.
+// Points at a spot on the page from the origin, for one sample with each gap.
 pub fn Rig.point(edit self, x: F64, y: F64, gaps: [F64]) {
-  for gap in gaps {
-    @show(hand_toward(vec3(0.0, 0.0, 0.0), vec3(x, y, -2.0), gap / 1000.0))
-  }
+  for gap in gaps { @show(ray(x, y, gap)) }
 }

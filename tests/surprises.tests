@@ -14,10 +14,10 @@ fn dialog() -> Panel { page("dialog", "delete", -1.8) }
 const delete = Target { panel: "dialog", button: "delete" }
 
 fn Rig.begin_to_close(edit self) {
-  @point(0.0, 0.0, List.filled(20, 60.0) + [50.0, 40.0, 30.0, 20.0])
+  @point(0.0, 0.0, List.filled(20, 0.06) + [0.05, 0.04, 0.03, 0.02])
 }
 
-fn Rig.close_and_open(edit self) { @point(0.0, 0.0, [10.0, 5.0, 20.0, 40.0]) }
+fn Rig.close_and_open(edit self) { @point(0.0, 0.0, [0.01, 0.005, 0.02, 0.04]) }
 
 test "a pinch doesn't press a dialog or a button that comes up as the fingers close" {
   var rig = Rig([page()])
@@ -50,10 +50,10 @@ test "a pinch that was aimed at no button presses none" {
 
 test "a pinch presses a dialog that came up before the fingers began to close" {
   var rig = Rig([page()])
-  rig.point(0.0, 0.0, List.filled(20, 60.0))
+  rig.point(0.0, 0.0, List.filled(20, 0.06))
   expect rig.pointer.view.hovered == next
   rig.scene.put(dialog())
-  rig.point(0.0, 0.0, List.filled(30, 60.0))
+  rig.point(0.0, 0.0, List.filled(30, 0.06))
   rig.begin_to_close()
   rig.close_and_open()
   expect rig.drain() == click(delete)
@@ -63,8 +63,8 @@ test "a pinch can scroll a dialog that comes up as the fingers close" {
   var rig = Rig([page()])
   rig.begin_to_close()
   rig.scene.put(Panel { ..dialog(), scrolling: :vertical })
-  rig.point(0.0, 0.0, [10.0])
-  rig.point(0.0, 0.2, [10.0, 40.0])
+  rig.point(0.0, 0.0, [0.01])
+  rig.point(0.0, 0.2, [0.01, 0.04])
   (total, others) = total_scroll(rig.drain())
   expect others == [:scroll_started("dialog"), :scroll_ended("dialog")]
   expect (total.y - 0.18).abs() < 1e-9
@@ -72,7 +72,7 @@ test "a pinch can scroll a dialog that comes up as the fingers close" {
 
 test "a hand that turns a long way as it closes presses a dialog that has just come up there" {
   var rig = Rig([page()])
-  rig.point(0.3, 0.0, [60.0, 60.0, 40.0, 20.0])
+  rig.point(0.3, 0.0, [0.06, 0.06, 0.04, 0.02])
   rig.scene.put(dialog())
   rig.close_and_open()
   expect rig.drain() == click(delete)

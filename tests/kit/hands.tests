@@ -1,4 +1,4 @@
-// Hands for tests to show.
+// Hands for tests to show. Every length is in meters, including the gap between the fingers.
 
 import thinair { Hand, Vec3 }
 import vectors { vec3 }
@@ -27,9 +27,9 @@ pub fn finger(x: F64, y: F64, z: F64) -> Hand {
   Hand { ..hand_at(x, y, z - 0.5), shoulder: vec3(0.0, 0.0, 0.0) }
 }
 
-// A far hand that points at a spot on a panel 2 m away. The gap is in mm.
+// A far hand that points at a spot on a panel 2 m away.
 pub fn ray(x: F64, y: F64, gap: F64) -> Hand {
-  hand_toward(vec3(0.0, 0.0, 0.0), vec3(x, y, -2.0), gap / 1000.0)
+  hand_toward(vec3(0.0, 0.0, 0.0), vec3(x, y, -2.0), gap)
 }
 
 pub fn hand_toward(shoulder: Vec3, spot: Vec3, gap: F64) -> Hand {
