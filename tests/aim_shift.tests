@@ -6,7 +6,7 @@ import vectors { vec2, vec3 }
 import ./kit/checks { click, is_near, total_scroll }
 import ./kit/hands { hand_aiming }
 import ./kit/panels { keypad, left, page, right, scrolling_keypad }
-import ./rig { Rig }
+import ./kit/rig { Rig }
 
 const open = 0.06
 const shut = 0.003
@@ -35,9 +35,8 @@ test "a shaky pinch lands within 2 cm of its aim, whichever way it turns the ray
     shake = [rng.float(), rng.float(), rng.float()].map(x => x - 0.5)
     at = vec2(0.05, 0.0) + shift * done + vec2(shake[0], shake[1]) * 0.005
     rig.show(hand_aiming(at.x, at.y, open + (shut - open) * done + shake[2] * 0.001))
-    if rig.pointer.view.push is not none {
-      expect rig.pointer.view.cursor is some(cursor)
-        and (cursor.point - vec2(0.05, 0.0)).length() < 0.02
+    if rig.view().push is not none {
+      expect rig.view().cursor is some(cursor) and (cursor.point - vec2(0.05, 0.0)).length() < 0.02
     }
   }
 
@@ -94,13 +93,13 @@ test "a panel that has come up in front gets in the way of the earlier aim" {
   rig.aim([(0.05, 0.0, open), (0.05, 0.0, 0.02)])
   rig.scene.put(Panel { ..keypad("cover", 0.5), buttons: [] })
   rig.aim([(0.05, 0.0, shut)])
-  expect rig.drain() == [] and rig.pointer.view.cursor?.panel == "cover"
+  expect rig.drain() == [] and rig.view().cursor?.panel == "cover"
 }
 
 test "a drag starts from the aim, and letting go doesn't jog the list" {
   var rig = Rig([scrolling_keypad()])
   rig.aim([(0.05, 0.0, open), (0.05, -0.1, shut)], 1)
-  expect is_near(rig.pointer.view.cursor?.position, vec3(0.05, 0.0, 0.0))
+  expect is_near(rig.view().cursor?.position, vec3(0.05, 0.0, 0.0))
   rig.aim([(0.05, -0.1, shut), (0.05, -0.25, shut), (0.05, -0.15, open)], each(5, 20, 100))
   (total, others) = total_scroll(rig.drain())
   expect others.last() == :scroll_ended("pad") and (total.y + 0.15).abs() < 0.005
@@ -111,10 +110,7 @@ test "a shift of up to about 5 degrees is undone, and a larger one isn't" {
   shifted = -2.0 * degrees.to_radians().tan()
   var rig = Rig()
   rig.aim([(0.0, 0.0, open), (0.0, shifted, shut)], 1)
-  expect is_near(
-    rig.pointer.view.cursor?.position,
-    vec3(0.0, if is_undone { 0.0 } else { shifted }, 0.0),
-  )
+  expect is_near(rig.view().cursor?.position, vec3(0.0, if is_undone { 0.0 } else { shifted }, 0.0))
 }
 
 test "fingers have to rest for over 100 ms before their aim counts again" {

@@ -7,8 +7,9 @@ import vectors { vec2, vec3 }
 import ./kit/checks { Ledger }
 import ./kit/hands { finger, hand_toward }
 import ./kit/panels { list, rows_of }
+import ./kit/rig { Side }
 import ./kit/room { between, spot_in }
-import ./lists { Desk, Side }
+import ./lists { Desk }
 
 // A hand keeps its pace for a while, so that it often flicks. It pinches if `is_far`.
 type Arm { spot: Vec2, pace: Vec2, is_down: Bool = false, is_far: Bool = false, unseen: Int = 0 }

@@ -6,14 +6,14 @@ import thinair { Panel, Vec3 }
 import vectors { vec3 }
 import ./kit/checks { click, total_scroll }
 import ./kit/panels { keypad, right, scrolling_keypad }
+import ./kit/rig { Rig, pressing_right }
 import ./kit/room { leaning }
-import ./rig { Rig, pressing_right }
 
 test "a panel that goes cancels the press, and the rest of that poke presses nothing" {
   var rig = pressing_right([keypad(), keypad("behind", -0.05)])
   _ = rig.scene.remove("pad")
   rig.trace([(0.05, 0.0, -0.02), (0.05, 0.0, -0.1)])
-  expect rig.pointer.view.fingertip == vec3(0.05, 0.0, -0.1)
+  expect rig.view().fingertip == vec3(0.05, 0.0, -0.1)
   rig.scene.put(keypad())
   rig.tip(0.05, 0.0, 0.05)
   expect rig.drain() == [:canceled(right, :removed)]
@@ -54,7 +54,7 @@ test "a panel that jumps or flips across a still finger isn't pressed" {
   rig.tip(0.05, 0.0, 0.05)
   rig.scene.put(each(keypad(z: 0.11), Panel { ..keypad(), facing: vec3(0.0, 0.0, -1.0) }))
   rig.tip(0.05, 0.0, 0.05)
-  expect rig.drain() == [] and rig.pointer.view.push is none
+  expect rig.drain() == [] and rig.view().push is none
 }
 
 test "a panel that jumps or flips off a finger doesn't complete its press" {
@@ -141,8 +141,8 @@ test "a change to a button's travel reaches the finger that's in it" {
   changed.buttons[1].travel = travel
   rig.scene.put(changed)
   rig.tip(0.05, 0.0, -0.02)
-  expect rig.pointer.depth_of("pad", "right") == travel
-  expect rig.pointer.view.fingertip == vec3(0.05, 0.0, -travel)
+  expect rig.depth_of("pad", "right") == travel
+  expect rig.view().fingertip == vec3(0.05, 0.0, -travel)
 }
 
 test "a change to how a panel scrolls reaches the finger that's on it" {
@@ -164,7 +164,7 @@ test "of panels in one place, the last added is on top, whatever is changed or r
   _ = rig.scene.remove("first")
   rig.scene.put(keypad("second"))
   rig.tip(0.05, 0.0, each(0.05, 2.0))
-  expect rig.pointer.view.hovered == right
+  expect rig.view().hovered == right
   rig.tip(0.05, 0.0, -0.02)
   expect rig.drain() == [:pressed(right)]
 }
@@ -175,7 +175,7 @@ test "a poke whose panel went has no cursor, and doesn't scroll the panel if it 
   rig.tip(0.05, 0.0, -0.02)
   rig.scene.put(scrolling_keypad())
   rig.trace([(0.05, 0.0, -0.02), (0.05, 0.1, -0.02)])
-  expect rig.drain() == [:canceled(right, :removed)] and rig.pointer.view.cursor is none
+  expect rig.drain() == [:canceled(right, :removed)] and rig.view().cursor is none
 }
 
 test "a scroll stands still once its panel stops scrolling, and still activates nothing" {

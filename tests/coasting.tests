@@ -4,7 +4,8 @@ import thinair { Content, Panel, Scrolling, Settings }
 import vectors { vec2, vec3 }
 import ./kit/hands { finger }
 import ./kit/panels { list, on_list, rows_of }
-import ./lists { Desk, Side }
+import ./kit/rig { Side }
+import ./lists { Desk }
 
 // The finger is clear after 15 mm of its last 16.
 const let_go = 0.159375

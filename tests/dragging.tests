@@ -5,7 +5,8 @@ import vectors { vec2, vec3 }
 import ./kit/checks { click, lost, total_scroll }
 import ./kit/hands { finger }
 import ./kit/panels { list, on_list, rows_of }
-import ./lists { Desk, Side }
+import ./kit/rig { Side }
+import ./lists { Desk }
 
 test "the offset follows a drag, and stays where it's left" {
   var desk = Desk()

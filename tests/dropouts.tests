@@ -4,7 +4,7 @@ import thinair { BadSetting, Button, Event, Panel, Pointer, Settings, Target }
 import vectors { vec2, vec3 }
 import ./kit/checks { click, lost }
 import ./kit/panels { next, page }
-import ./rig { Rig }
+import ./kit/rig { Rig }
 
 fn menu() -> Panel {
   button = Button { id: "ok", center: vec2(0.0, 0.0), size: vec2(0.04, 0.04) }

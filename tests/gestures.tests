@@ -6,8 +6,8 @@ import thinair { Button, Event, Hand, Scrolling, Settings, Target, Vec2, Vec3 }
 import vectors { vec2, vec3 }
 import ./kit/checks { click, is_near, total_scroll }
 import ./kit/hands { hand_at }
+import ./kit/rig { Rig }
 import ./kit/room { Board, between, jitter, leaning, random_board, random_settings, spot_in }
-import ./rig { Rig }
 
 const open = 0.065
 const shut = 0.005
@@ -79,7 +79,7 @@ test "a poke at any slant up to 55 degrees activates the button that it lands on
 
   walk.move_tip(outside, inside)
   expect walk.rig.drain() == [:pressed(target)]
-  expect walk.rig.pointer.depth_of("pad", button.id) == button.travel
+  expect walk.rig.depth_of("pad", button.id) == button.travel
   if each(false, true) { walk.blink() }
   walk.move_tip(inside, outside)
   expect walk.rig.drain() == [:activated(target)]
@@ -135,7 +135,7 @@ test "pokes at a panel's back do nothing, however far through they go" (seed: u3
     walk.move_arm(behind, through, lean * -0.08, lean * -0.6)
     walk.move_arm(through, behind, lean * -0.08, lean * -0.6)
     expect walk.rig.drain_all() == []
-    expect is_near(walk.rig.pointer.view.fingertip, walk.board.to_world(behind))
+    expect is_near(walk.rig.view().fingertip, walk.board.to_world(behind))
   }
 }
 
@@ -162,8 +162,8 @@ test "a pinch from any side activates what it was aimed at before it closed" (se
 
   walk.move_ray(shoulder, (spot, open), (shifted, shut))
   expect walk.rig.drain() == [:pressed(target)]
-  expect is_near(walk.rig.pointer.view.cursor?.position, walk.board.to_world(Vec3.of(spot, 0.0)))
-  expect walk.rig.pointer.depth_of("pad", button.id) == button.travel
+  expect is_near(walk.rig.view().cursor?.position, walk.board.to_world(Vec3.of(spot, 0.0)))
+  expect walk.rig.depth_of("pad", button.id) == button.travel
   if each(false, true) { walk.blink() }
   walk.move_ray(shoulder, (shifted, shut), (spot, open))
   expect walk.rig.drain() == [:activated(target)]
@@ -187,7 +187,7 @@ test "a pinch lands on its aim, wherever the fingertip was as it began to close"
   }
 
   expect walk.rig.drain() == [:pressed(Target { panel: "pad", button: button.id })]
-  expect is_near(walk.rig.pointer.view.cursor?.position, walk.board.to_world(Vec3.of(spot, 0.0)))
+  expect is_near(walk.rig.view().cursor?.position, walk.board.to_world(Vec3.of(spot, 0.0)))
 }
 
 test "a drag, near or far, scrolls by as much as it moved and activates nothing" (seed: u32) {
@@ -292,7 +292,7 @@ test "a drag follows the fingertip all over the panel, and holds it there" (seed
     walk.move_tip(tip, to)
     (total, others) = total_scroll(walk.rig.drain())
     expect others == [] and (total - (to - tip).xy()).length() < 1e-9
-    expect is_near(walk.rig.pointer.view.fingertip, walk.board.to_world(Vec3.of(to.xy(), 0.0)))
+    expect is_near(walk.rig.view().fingertip, walk.board.to_world(Vec3.of(to.xy(), 0.0)))
     tip = to
   }
 }

@@ -6,8 +6,8 @@ import vectors { vec2, vec3 }
 import ./kit/checks { click, is_near }
 import ./kit/hands { hand_at }
 import ./kit/panels { keypad, right }
+import ./kit/rig { Rig }
 import ./kit/room { Board, between, random_board }
-import ./rig { Rig }
 
 fn cover(z: F64) -> Panel { Panel { ..keypad("cover", z), buttons: [] } }
 
@@ -16,7 +16,7 @@ test "a poke doesn't press a button that a popup was laid on at the last moment"
   rig.trace([(0.05, 0.0, 0.05), (0.05, 0.0, each(0.003, -0.003))])
   rig.scene.put(cover(each(0.0, 0.001)))
   rig.tip(0.05, 0.0, -0.02)
-  expect rig.drain() == [] and is_near(rig.pointer.view.fingertip, vec3(0.05, 0.0, 0.0))
+  expect rig.drain() == [] and is_near(rig.view().fingertip, vec3(0.05, 0.0, 0.0))
   rig.tip(0.05, 0.0, 0.05)
   expect rig.drain() == []
 }

@@ -6,8 +6,8 @@ import thinair { Button, Event, Target, Vec2, Vec3 }
 import vectors { vec2, vec3 }
 import ./kit/checks { click }
 import ./kit/hands { hand_at, hand_toward }
+import ./kit/rig { Rig }
 import ./kit/room { Board, between, jitter, spot_in }
-import ./rig { Rig }
 
 // A square board that's covered by one button.
 fn tile(id: Str, center: Vec3, angles: Vec3, width: F64) -> Board {
@@ -46,7 +46,7 @@ fn Rig.visit(edit self, board: Board, spot: Vec2, use: Use) -> List<Event> {
     }
   }
 
-  @drain_all() + @pointer.reset()
+  @drain_all() + @reset()
 }
 
 // A click, inside the hover that goes with it.

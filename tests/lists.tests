@@ -4,6 +4,7 @@ import thinair { Button, Content, Event, Hand, Panel, Pointer, Scene, Settings, 
 import vectors { vec2, vec3 }
 import ./kit/hands { finger }
 import ./kit/panels { list, rows_of }
+import ./kit/rig { Side }
 
 // One panel and two hands, which stay as they are until they're moved.
 pub data Desk {
@@ -15,9 +16,6 @@ pub data Desk {
   now: Duration = 0s,
   lag: Duration = 0s,  // How much later than the first hand's the second's clock is read.
 }
-
-// The hands are updated in this order.
-pub type Side = Int where 0 <= it <= 1
 
 pub fn Desk.new(
   offset: F64 = 0.0,

@@ -3,7 +3,7 @@ import vectors { vec2, vec3 }
 import ./kit/checks { click, is_near, total_scroll }
 import ./kit/hands { hand_aiming, hand_at }
 import ./kit/panels { keypad, right, scrolling_keypad }
-import ./rig { Rig }
+import ./kit/rig { Rig }
 
 const open = 0.06
 const closed = 0.01
@@ -18,15 +18,15 @@ fn pinching_right() -> Rig {
 
 test "a pinch presses as it closes, and activates as it opens" {
   var rig = pinching_right()
-  expect rig.pointer.depth_of("pad", "right") == 0.008
+  expect rig.depth_of("pad", "right") == 0.008
   rig.aim([(0.05, 0.0, closed), (0.05, 0.0, open)], each(1, 20))
-  expect rig.drain() == [:activated(right)] and rig.pointer.view.push is none
+  expect rig.drain() == [:activated(right)] and rig.view().push is none
 }
 
 test "fingers that tremble in a pinch activate once, and the cursor holds still" {
   var rig = pinching_right()
   for _ in 0..10 { rig.aim([(0.04, 0.01, 0.028), (0.06, -0.01, 0.012)], 3) }
-  view = rig.pointer.view
+  view = rig.view()
   expect is_near(view.cursor?.position, vec3(0.05, 0.0, 0.0))
   expect is_near(
     view.ray.map(ray => ray.origin + ray.direction * (view.cursor?.distance else 0.0)),
@@ -95,7 +95,7 @@ test "a pinch sinks its button by that button's own travel" {
   panel.buttons[1].travel = 0.003
   var rig = Rig([panel])
   rig.aim([(0.05, 0.0, open), (0.05, 0.0, closed)])
-  expect rig.pointer.depth_of("pad", "right") == 0.003
+  expect rig.depth_of("pad", "right") == 0.003
 }
 
 test "a pinch doesn't move on to the panel behind one that goes" {
@@ -119,7 +119,7 @@ test "a pinching hand stays far, and pokes nothing" {
   rig.tip(0.05, 0.0, 0.5)
   rig.show(pinched_at(0.5))
   for z in [0.2, 0.05, -0.02] { rig.show(pinched_at(z)) }
-  expect rig.pointer.view.mode == :far
+  expect rig.view().mode == :far
   rig.tip(0.05, 0.0, -0.02)
   rig.tip(0.05, 0.0, 0.05)
   expect rig.drain() == click(right)
@@ -190,5 +190,5 @@ test "a pinch that's dragged off its panel, or whose panel goes, gets its ray ba
   rig.scene.put(Panel { ..keypad("wall", -1.0), size: vec2(9.0, 9.0) })
   if each(true, false) { rig.aim([(0.5, 0.0, closed)]) } else { _ = rig.scene.remove("pad") }
   rig.aim([(0.5, 0.0, closed)])
-  expect rig.pointer.view.cursor?.panel == "wall"
+  expect rig.view().cursor?.panel == "wall"
 }

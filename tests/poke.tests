@@ -2,7 +2,7 @@ import thinair { BadSetting, Panel, Pointer, Settings, Target }
 import vectors { vec3 }
 import ./kit/checks { click, is_near, lost }
 import ./kit/panels { keypad, left, right }
-import ./rig { Rig }
+import ./kit/rig { Rig }
 
 test "a poke presses on the way in, and activates on the way out" {
   steps = each(1, 2, 7, 100)
@@ -16,26 +16,26 @@ test "a poke presses on the way in, and activates on the way out" {
 test "a light touch sinks the button but doesn't press it" {
   var rig = Rig()
   rig.trace([(0.05, 0.0, 0.05), (0.05, 0.0, -0.003)])
-  expect rig.pointer.depth_of("pad", "right") == 0.003
-  expect rig.pointer.depth_of("pad", "left") == 0.0
+  expect rig.depth_of("pad", "right") == 0.003
+  expect rig.depth_of("pad", "left") == 0.0
   rig.tip(0.05, 0.0, 0.05)
-  expect rig.drain() == [] and rig.pointer.view.push is none
+  expect rig.drain() == [] and rig.view().push is none
 }
 
 test "a fingertip that's exactly on the surface has landed" {
   var rig = Rig()
   rig.trace([(0.05, 0.0, 0.05), (0.05, 0.0, 0.0)], 1)
-  expect rig.pointer.view.push?.target == right and rig.pointer.view.push?.depth == 0.0
+  expect rig.view().push?.target == right and rig.view().push?.depth == 0.0
 }
 
 test "the fingertip is held at the bottom of a button, or on a bare panel" {
   (y, held) = each((0.0, -0.008), (0.15, 0.0))
   var rig = Rig()
   rig.trace([(0.05, y, 0.05), (0.05, y, -0.1)])
-  expect is_near(rig.pointer.view.fingertip, vec3(0.05, y, held))
-  expect rig.pointer.depth_of("pad", "right") == -held
+  expect is_near(rig.view().fingertip, vec3(0.05, y, held))
+  expect rig.depth_of("pad", "right") == -held
   rig.tip(0.05, y, 0.03)
-  expect rig.pointer.view.fingertip == vec3(0.05, y, 0.03)
+  expect rig.view().fingertip == vec3(0.05, y, 0.03)
 }
 
 test "a fast poke presses the button that it crossed, and not the one behind either sample" {
@@ -60,7 +60,7 @@ test "someone who pokes a panel's back presses nothing as they pull their finger
 test "a finger that goes around the edge presses nothing, and isn't held" {
   var rig = Rig()
   rig.trace([(0.3, 0.0, 0.1), (0.3, 0.0, -0.02), (0.05, 0.0, -0.02)], each(1, 20))
-  expect rig.pointer.view.fingertip == vec3(0.05, 0.0, -0.02)
+  expect rig.view().fingertip == vec3(0.05, 0.0, -0.02)
   rig.tip(0.05, 0.0, 0.1)
   expect rig.drain() == []
 }
@@ -89,7 +89,7 @@ test "of two panels in the same place, the later is poked" {
 test "reaching right through a panel cancels the press, and frees the finger" {
   var rig = Rig()
   rig.trace([(0.05, 0.0, 0.1), (0.05, 0.0, -0.3)], each(1, 20))
-  expect rig.pointer.view.fingertip == vec3(0.05, 0.0, -0.3)
+  expect rig.view().fingertip == vec3(0.05, 0.0, -0.3)
   rig.trace([(0.05, 0.0, -0.3), (0.05, 0.0, 0.1)])
   expect rig.drain() == lost(right, :pushed_through)
 }
@@ -117,11 +117,11 @@ test "each button is pressed at its own travel, and sinks no farther" {
   panel.buttons[1].travel = travel
   var rig = Rig([panel])
   rig.trace([(0.05, 0.0, 0.05), (0.05, 0.0, -0.99 * travel)])
-  expect rig.drain() == [] and rig.pointer.depth_of("pad", "right") == 0.99 * travel
+  expect rig.drain() == [] and rig.depth_of("pad", "right") == 0.99 * travel
   for z in [-travel, -0.25 - 0.99 * travel] {
     rig.tip(0.05, 0.0, z)
-    expect rig.pointer.depth_of("pad", "right") == travel
-    expect is_near(rig.pointer.view.fingertip, vec3(0.05, 0.0, -travel))
+    expect rig.depth_of("pad", "right") == travel
+    expect is_near(rig.view().fingertip, vec3(0.05, 0.0, -travel))
     expect rig.drain() == if z == -travel { [:pressed(right)] } else { [] }
   }
 
@@ -132,8 +132,8 @@ test "each button is pressed at its own travel, and sinks no farther" {
 test "a button with the same id on another panel doesn't sink" {
   var rig = Rig([keypad(), keypad("behind", -0.03)])
   rig.trace([(0.05, 0.0, 0.05), (0.05, 0.0, -0.05)])
-  expect rig.pointer.depth_of("pad", "right") == 0.008
-  expect rig.pointer.depth_of("behind", "right") == 0.0
+  expect rig.depth_of("pad", "right") == 0.008
+  expect rig.depth_of("behind", "right") == 0.0
 }
 
 test "a finger has to be over 5 mm out to begin a poke, and to end one" {

@@ -5,8 +5,8 @@ import random { Rng }
 import thinair { Button, Event, Hand, Settings, Target, Vec2, Vec3, View }
 import vectors { vec2, vec3 }
 import ./kit/checks { Ledger, is_near }
+import ./kit/rig { Rig }
 import ./kit/room { Board, between, jitter, leaning, random_board, random_settings, spot_in }
-import ./rig { Rig }
 
 // A point on one of the boards, measured as its buttons are.
 type Spot { board: Board, point: Vec2 }
@@ -290,8 +290,8 @@ fn roam(seed: u32, has_margins: Bool = false) -> Map<Text, Int> {
 
     rig.now += 1ms * if room.rng.below(100) == 0 { 300 } else { room.rng.below(20) }
     hand = room.boards[0].place(room.hand)
-    events = rig.pointer.update(rig.now, hand, rig.scene)
-    referee.watch(room, hand, rig.now, events, rig.pointer.view)
+    events = rig.pointers[0].update(rig.now, hand, rig.scene)
+    referee.watch(room, hand, rig.now, events, rig.view())
     if not room.is_hidden { room.jumped.clear() }
   }
 

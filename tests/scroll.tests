@@ -4,7 +4,7 @@ import thinair { Event, Panel, Scrolling }
 import vectors { vec2 }
 import ./kit/checks { click, total_scroll }
 import ./kit/panels { keypad, right, scrolling_keypad }
-import ./rig { Rig, pressing_right }
+import ./kit/rig { Rig, pressing_right }
 
 const one_scroll: List<Event> = [:scroll_started("pad"), :scroll_ended("pad")]
 

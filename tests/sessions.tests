@@ -7,7 +7,7 @@ import vectors { vec2, vec3 }
 import ./kit/checks { Ledger }
 import ./kit/hands { hand_at }
 import ./kit/panels { keypad, scrolling_keypad }
-import ./rig { Rig }
+import ./kit/rig { Rig }
 
 fn panels() -> List<Panel> {
   [scrolling_keypad(), keypad("behind", -0.04), keypad("distant", -1.0)]
@@ -69,8 +69,7 @@ fn referee_session(seed: u32) -> (Int, Int) {
     for event in rig.drain_all() {
       expect ledger.accepts(event)
       if event is :pressed(target) {
-        is_pinch =
-          gap == 0.005 and rig.pointer.view.mode == :far and tip.z > rig.button_center(target).z
+        is_pinch = gap == 0.005 and rig.view().mode == :far and tip.z > rig.button_center(target).z
         if is_pinch {
           expect can_start and last_gap > gap
         } else {
@@ -84,7 +83,7 @@ fn referee_session(seed: u32) -> (Int, Int) {
       }
     }
 
-    view = rig.pointer.view
+    view = rig.view()
     expect view.hovered == ledger.hovered
     if unseen_samples > 20 { expect ledger == Ledger {} }
     if view.push is some(push) { expect 0.0 <= push.depth <= 0.008 }
@@ -111,7 +110,7 @@ test "wild numbers keep the events in order and the view finite" (hands: List<Ha
   for hand in hands {
     rig.show(Hand { ..hand, confidence: 1.0 })
     for event in rig.drain_all() { expect ledger.accepts(event) }
-    view = rig.pointer.view
+    view = rig.view()
     for point in [view.fingertip, view.cursor?.position, view.ray?.direction] {
       expect point is not some(given) or given.is_finite()
     }

@@ -4,8 +4,8 @@ import thinair { Button, Event, Panel, Target }
 import vectors { vec2, vec3 }
 import ./kit/checks { is_near }
 import ./kit/hands { finger }
+import ./kit/rig { Rig }
 import ./lists { Desk }
-import ./rig { Rig }
 
 // Goes into the list at 45 degrees to 30 mm deep, and drags up by 5 mm for each sample.
 fn slanted_drag(samples: Int) -> Desk {

@@ -2,7 +2,7 @@ import thinair { Panel }
 import vectors { vec2, vec3 }
 import ./kit/checks { click, is_near, lost }
 import ./kit/panels { keypad, left, right, scrolling_keypad }
-import ./rig { Rig, pressing_right }
+import ./kit/rig { Rig, pressing_right }
 
 test "sliding to the next key cancels the first, and doesn't press the second" {
   var rig = pressing_right()
@@ -45,7 +45,7 @@ test "sliding off the panel frees the finger, even if the key overhangs it" {
   var rig = pressing_right([Panel { ..keypad(), size: vec2(0.12, 0.4) }])
   rig.trace([(0.05, 0.0, -0.02), (0.1, 0.0, -0.02)])
   expect rig.drain() == [:canceled(right, :slid_off)]
-  expect rig.pointer.view.fingertip == vec3(0.1, 0.0, -0.02)
+  expect rig.view().fingertip == vec3(0.1, 0.0, -0.02)
 }
 
 test "a key that's moved from under the finger cancels its press" {
@@ -61,15 +61,15 @@ test "a poke may slant by 56 degrees, and a flatter one slides" {
   across = degrees.to_radians().tan() * 0.06
   var rig = Rig()
   rig.trace([(0.05 + across, 0.0, 0.06), (0.05 - across, 0.0, -0.06)], each(1, 5, 100))
-  expect rig.pointer.view.push?.target == if is_poke { some(right) } else { none }
+  expect rig.view().push?.target == if is_poke { some(right) } else { none }
 }
 
 test "a fingertip that has left its key's outline is held on the panel, and not under it" {
   (x, y, z) = each((-0.01, 0.0, -0.02), (0.05, 0.06, -0.02), (-0.04, 0.0, -0.1))
   var rig = pressing_right()
   rig.tip(x, y, z)
-  expect rig.drain() == [] and rig.pointer.depth_of("pad", "right") == 0.008
-  expect is_near(rig.pointer.view.fingertip, vec3(x, y, 0.0))
+  expect rig.drain() == [] and rig.depth_of("pad", "right") == 0.008
+  expect is_near(rig.view().fingertip, vec3(x, y, 0.0))
 }
 
 test "a finger that comes out over 24 mm from where it went in has slid" {

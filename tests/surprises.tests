@@ -6,8 +6,8 @@ import vectors { vec2, vec3 }
 import ./kit/checks { click, total_scroll }
 import ./kit/hands { hand_toward }
 import ./kit/panels { next, page }
+import ./kit/rig { Rig }
 import ./kit/room { Board, jitter, leaning, random_board, random_settings, spot_in }
-import ./rig { Rig }
 
 fn dialog() -> Panel { page("dialog", "delete", -1.8) }
 
@@ -51,7 +51,7 @@ test "a pinch that was aimed at no button presses none" {
 test "a pinch presses a dialog that came up before the fingers began to close" {
   var rig = Rig([page()])
   rig.point(0.0, 0.0, List.filled(20, 0.06))
-  expect rig.pointer.view.hovered == next
+  expect rig.view().hovered == next
   rig.scene.put(dialog())
   rig.point(0.0, 0.0, List.filled(30, 0.06))
   rig.begin_to_close()
@@ -100,7 +100,7 @@ test "whatever changes as a still hand closes, it activates what it was over, or
   for _ in 0..20 {
     rig.shuffle(board, edit rng)
     rig.show(hand_toward(shoulder, spot, 0.06))
-    aimed = rig.pointer.view.hovered
+    aimed = rig.view().hovered
     before = rig.scene
     for gap in [0.05, 0.04, 0.03, 0.021, 0.005] {
       if rng.below(4) == 0 { rig.shuffle(board, edit rng) }

@@ -5,8 +5,8 @@ import thinair { Button, Event, Panel, Settings, Target, Vec3 }
 import vectors { vec2, vec3 }
 import ./kit/checks { click, lost }
 import ./kit/hands { hand_at, hand_toward }
+import ./kit/rig { Rig }
 import ./kit/room { jitter, random_board, spot_in }
-import ./rig { Rig }
 
 fn wide(degrees: F64, button_x: F64 = 0.72) -> Panel {
   Panel {

@@ -3,15 +3,15 @@ import vectors { vec3 }
 import ./kit/checks { is_near }
 import ./kit/hands { hand_at }
 import ./kit/panels { keypad, right }
-import ./rig { Rig, pressing_right }
+import ./kit/rig { Rig, pressing_right }
 
 test "a press outlasts a brief loss, and stays as it was drawn" {
   var rig = pressing_right()
-  before = rig.pointer.view
+  before = rig.view()
   rig.hide(190ms)
-  expect rig.pointer.view == View { ..before, tracking: :interrupted }
+  expect rig.view() == View { ..before, tracking: :interrupted }
   rig.tip(0.05, 0.0, -0.02)
-  expect rig.pointer.view == before and rig.drain() == []
+  expect rig.view() == before and rig.drain() == []
   rig.tip(0.05, 0.0, 0.05)
   expect rig.drain() == [:activated(right)]
 }
@@ -35,7 +35,7 @@ test "a press is canceled just after the grace period, however the hand was lost
   expect rig.drain() == []
   rig.show(sample)
   expect rig.drain() == [:canceled(right, :tracking_lost)]
-  expect rig.pointer.view == View {}
+  expect rig.view() == View {}
   rig.trace([(0.05, 0.0, -0.02), (0.05, 0.0, 0.05)])
   expect rig.drain() == []
 }
@@ -73,13 +73,13 @@ test "an approach outlasts a brief loss" {
 test "a hand with just enough confidence is tracked" {
   var rig = Rig()
   rig.show(Hand { ..hand_at(0.0, 0.0, 1.0), confidence: 0.5 })
-  expect rig.pointer.view.tracking == :tracked
-  expect rig.pointer.view.fingertip == vec3(0.0, 0.0, 1.0)
+  expect rig.view().tracking == :tracked
+  expect rig.view().fingertip == vec3(0.0, 0.0, 1.0)
 }
 
 test "a reset cancels the press, and lets the clock start again" {
   var rig = pressing_right()
-  expect rig.pointer.reset() == [:canceled(right, :reset), :hover_ended(right)]
+  expect rig.reset() == [:canceled(right, :reset), :hover_ended(right)]
   rig.now = 0s
   rig.tip(0.05, 0.0, 0.05)
   expect rig.drain() == []
@@ -88,10 +88,10 @@ test "a reset cancels the press, and lets the clock start again" {
 test "a bad sample is refused, and changes nothing" {
   var rig = pressing_right()
   withdrawn = hand_at(0.05, 0.0, 0.05)
-  expect rig.pointer.update(rig.now - 1us, withdrawn, rig.scene) fails :time_went_back
+  expect rig.pointers[0].update(rig.now - 1us, withdrawn, rig.scene) fails :time_went_back
   unsure = Hand { ..withdrawn, confidence: each(-0.1, 1.1) }
-  expect rig.pointer.update(rig.now + 1h, unsure, rig.scene) fails :confidence_out_of_range
-  expect rig.pointer.update(rig.now, withdrawn, rig.scene) == [:activated(right)]
+  expect rig.pointers[0].update(rig.now + 1h, unsure, rig.scene) fails :confidence_out_of_range
+  expect rig.pointers[0].update(rig.now, withdrawn, rig.scene) == [:activated(right)]
 }
 
 test "a tracking setting that's out of range is refused by name" {
@@ -132,7 +132,7 @@ test "a finger that went into a carried panel while it was unseen presses nothin
   }
 
   rig.trace([(0.05, 0.0, -0.16), (0.05, 0.0, -0.24)])
-  expect is_near(rig.pointer.view.fingertip, vec3(0.05, 0.0, -0.14))
+  expect is_near(rig.view().fingertip, vec3(0.05, 0.0, -0.14))
   rig.tip(0.05, 0.0, 0.05)
   expect rig.drain() == []
 }
@@ -162,5 +162,5 @@ test "a finger still rests on a panel that only lost its button unseen, but not 
   rig.hide(20ms)
   rig.tip(0.05, 0.0, -0.02)
   expect rig.drain() == [:canceled(right, :removed)]
-  expect is_near(rig.pointer.view.fingertip, vec3(0.05, 0.0, if has_gone { -0.02 } else { 0.0 }))
+  expect is_near(rig.view().fingertip, vec3(0.05, 0.0, if has_gone { -0.02 } else { 0.0 }))
 }

@@ -5,8 +5,8 @@ import thinair { Button, Panel, Target }
 import vectors { vec2, vec3 }
 import ./kit/checks { click, is_near }
 import ./kit/panels { page }
+import ./kit/rig { Rig }
 import ./kit/room { between }
-import ./rig { Rig }
 
 // Keys that are 8 cm square, with the first at the center of the page.
 fn keys(ids: [Str]) -> Panel {
@@ -65,7 +65,7 @@ test "each pinch in a run lands where I pointed as my fingers began to close for
     pose = (aim + between(-1.0, 1.0, edit rng) * min(5.0 * (open.1 - gap), 0.17), gap)
     rig.leg(open, pose, 1 + rng.below(7), period)
     rig.leg(pose, pose, rng.below(3), period)
-    expect is_near(rig.pointer.view.cursor?.position, vec3(aim, 0.0, -2.0))
+    expect is_near(rig.view().cursor?.position, vec3(aim, 0.0, -2.0))
     expect rig.drain() == if ids.get(key) is some(id) { [:pressed(on_keys(id))] } else { [] }
   }
 }

@@ -6,8 +6,8 @@ import thinair { Event, Hand, Panel, Target }
 import vectors { vec2 }
 import ./kit/checks { click, lost }
 import ./kit/hands { hand_aiming, hand_at }
+import ./kit/rig { Rig }
 import ./kit/room { jitter, random_board }
-import ./rig { Rig }
 
 // What happens to the panel before one update. It glides by up to 5 cm every time.
 type Change = none_but_gliding | jumps | is_missing | has_no_buttons

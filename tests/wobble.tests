@@ -5,8 +5,8 @@ import random { Rng }
 import thinair { Panel }
 import ./kit/checks { total_scroll }
 import ./kit/panels { page }
+import ./kit/rig { Rig }
 import ./kit/room { between }
-import ./rig { Rig }
 
 // Returns a rig that has closed a pinch low on a list, in `steps` samples, and held it for 200 ms.
 fn pinching(gap: F64, steps: Int) -> Rig {
@@ -16,7 +16,7 @@ fn pinching(gap: F64, steps: Int) -> Rig {
   rig
 }
 
-fn Rig.scrolled(self) -> F64 { total_scroll(@events).0.y }
+fn Rig.scrolled(self) -> F64 { total_scroll(@events[0]).0.y }
 
 // Drags up by 40 cm, a sample for each gap, and returns how far behind the list was at each.
 fn Rig.drag(edit self, gaps: [F64]) -> List<F64> {
