@@ -7,9 +7,8 @@ import vectors { vec2, vec3 }
 import ./kit/checks { Ledger }
 import ./kit/hands { finger, hand_toward }
 import ./kit/panels { list, rows_of }
-import ./kit/rig { Side }
+import ./kit/rig { Rig, Side }
 import ./kit/room { between, spot_in }
-import ./lists { Desk }
 
 // A hand keeps its pace for a while, so that it often flicks. It pinches if `is_far`.
 type Arm { spot: Vec2, pace: Vec2, is_down: Bool = false, is_far: Bool = false, unseen: Int = 0 }
@@ -25,7 +24,7 @@ type Watch {
 
 type Session {
   rng: Rng,
-  desk: Desk,
+  rig: Rig,
   arms: [Arm; 2],
   watches: [Watch; 2] = [Watch {}, Watch {}],
   offset: Vec2? = Vec2.zero(),
@@ -61,7 +60,7 @@ fn Session.move_arm(edit self, side: Side) {
   if not arm.is_down and @rng.below(10) == 0 { arm.spot = spot_in(vec2(0.2, 0.3), edit @rng) }
   if not arm.is_down and @rng.below(100) == 0 { arm.is_far = not arm.is_far }
   arm.unseen = max(arm.unseen - 1, if @rng.below(200) == 0 { @rng.below(30) } else { 0 })
-  @desk.hands[side] = if arm.unseen > 0 {
+  @rig.hands[side] = if arm.unseen > 0 {
     none
   } else if arm.is_far {
     hand_toward(
@@ -76,9 +75,9 @@ fn Session.move_arm(edit self, side: Side) {
 
 fn Session.meddle(edit self) {
   match @rng.below(400) {
-    0 | 1 => @desk.scene.put(random_list(edit @rng))
-    2 | 3 => @desk.scene.set_offset("list", spot_in(vec2(0.5, 5.0), edit @rng))
-    4 | 5 => @desk.scene.put_content("list", random_content(edit @rng))
+    0 | 1 => @rig.scene.put(random_list(edit @rng))
+    2 | 3 => @rig.scene.set_offset("list", spot_in(vec2(0.5, 5.0), edit @rng))
+    4 | 5 => @rig.scene.put_content("list", random_content(edit @rng))
     else => {}
   }
 
@@ -87,15 +86,15 @@ fn Session.meddle(edit self) {
 
 // Checks the offset against the limits, and notes any change in it and any coasting.
 fn Session.note_offset(edit self) {
-  content = @desk.scene.content_of("list") else panic("the list should have content")
-  offset = @desk.scene.offset_of("list") else panic("content should have an offset")
+  content = @rig.scene.content_of("list") else panic("the list should have content")
+  offset = @rig.scene.offset_of("list") else panic("content should have an offset")
   extra = content.size - content.window.size
   expect -max(extra.x, 0.0) <= offset.x <= 0.0 and 0.0 <= offset.y <= max(extra.y, 0.0)
   if offset != @offset {
     for edit watch in @watches { watch.is_moved = true }
   }
 
-  if @desk.is_coasting() {
+  if @rig.is_coasting() {
     for edit watch in @watches { watch.has_coasted = true }
   }
 
@@ -109,8 +108,8 @@ fn holds(center: Vec2, size: Vec2, point: Vec2) -> Bool {
 
 // Checks that a hand which has just taken a row landed on a part of it that shows.
 fn Session.check_landing(self, row: Str, point: Vec2) {
-  panel = @desk.scene.get("list") else panic("the list should be there")
-  content = @desk.scene.content_of("list") else panic("the list should have content")
+  panel = @rig.scene.get("list") else panic("the list should be there")
+  content = @rig.scene.content_of("list") else panic("the list should have content")
   expect holds(content.window.center, content.window.size, point)
   expect not panel.buttons.any(button => holds(button.center, button.size * 0.999, point))
   expect @offset is some(offset)
@@ -122,7 +121,7 @@ fn Session.check_landing(self, row: Str, point: Vec2) {
 // `was_coasting` is as the frame began.
 fn Session.update(edit self, side: Side, was_coasting: Bool) {
   before = @offset else panic("there should be an offset")
-  events = @desk.pointers[side].update_and_scroll(@desk.now, @desk.hands[side], edit @desk.scene)
+  events = @rig.pointers[side].update_and_scroll(@rig.now, @rig.hands[side], edit @rig.scene)
   var movement = Vec2.zero()
   for event in events {
     expect @watches[side].ledger.accepts(event)
@@ -138,14 +137,14 @@ fn Session.update(edit self, side: Side, was_coasting: Bool) {
   }
 
   if events.has(:scroll_ended("list")) { @line.retain(other => other != side) }
-  if @desk.is_coasting() { expect @line.is_empty() }
-  if @desk.is_coasting() and not was_coasting { @counts.increment("fling") }
+  if @rig.is_coasting() { expect @line.is_empty() }
+  if @rig.is_coasting() and not was_coasting { @counts.increment("fling") }
   @watch_row(side, was_coasting, events)
 }
 
 fn Session.watch_row(edit self, side: Side, was_coasting: Bool, events: [Event]) {
-  view = @desk.pointers[side].view
-  (from, to) = (@watches[side].tip, @desk.hands[side]?.index_tip else @watches[side].tip)
+  view = @rig.pointers[side].view
+  (from, to) = (@watches[side].tip, @rig.hands[side]?.index_tip else @watches[side].tip)
   row = view.push?.target.button
   if row is some(id) and id.starts_with("r") and @watches[side].held != row {
     aimed = view.cursor?.point else panic("a hand that's down has a cursor")
@@ -167,13 +166,13 @@ fn Session.watch_row(edit self, side: Side, was_coasting: Bool, events: [Event])
 
   @watches[side].held = row
   @watches[side].tip = to
-  if @desk.hands[side] is not none { @watches[side].has_coasted = @desk.is_coasting() }
+  if @rig.hands[side] is not none { @watches[side].has_coasted = @rig.is_coasting() }
 }
 
 // Runs a session, and returns how often each thing happened.
 fn browse(seed: u32) -> Map<Text, Int> {
   arm = Arm { spot: Vec2.zero(), pace: Vec2.zero() }
-  var session = Session { rng: random.new(seed), desk: Desk(), arms: [arm, arm] }
+  var session = Session { rng: random.new(seed), rig: Rig.with_list(), arms: [arm, arm] }
   for _ in 0..1500 {
     session.meddle()
     session.frame()
@@ -181,25 +180,25 @@ fn browse(seed: u32) -> Map<Text, Int> {
 
   // Nothing sticks, or coasts for good.
   for edit hidden in session.arms { hidden.unseen = 1000 }
-  session.desk.now += 2s
+  session.rig.now += 2s
   session.frame()
-  expect session.watches.all(watch => watch.ledger == Ledger {}) and not session.desk.is_coasting()
+  expect session.watches.all(watch => watch.ledger == Ledger {}) and not session.rig.is_coasting()
   session.counts
 }
 
 // A pointer with no hand goes first, so that the referee sees the content as the hands find it.
 fn Session.frame(edit self) {
-  @desk.now += 10ms
+  @rig.now += 10ms
   var clock = Pointer.new()
-  _ = clock.update_and_scroll(@desk.now, none, edit @desk.scene)
+  _ = clock.update_and_scroll(@rig.now, none, edit @rig.scene)
   @note_offset()
-  was_coasting = @desk.is_coasting()
+  was_coasting = @rig.is_coasting()
   for side in 0..2 {
     @move_arm(side)
     @update(side, was_coasting)
   }
 
-  if was_coasting and not @desk.is_coasting() { @counts.increment("catch") }
+  if was_coasting and not @rig.is_coasting() { @counts.increment("catch") }
 }
 
 test "every rule holds while two hands browse a list that changes" (seed: u32) { _ = browse(seed) }

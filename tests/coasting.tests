@@ -4,8 +4,7 @@ import thinair { Content, Panel, Scrolling, Settings }
 import vectors { vec2, vec3 }
 import ./kit/hands { finger }
 import ./kit/panels { list, on_list, rows_of }
-import ./kit/rig { Side }
-import ./lists { Desk }
+import ./kit/rig { Rig, Side }
 
 // The finger is clear after 15 mm of its last 16.
 const let_go = 0.159375
@@ -13,51 +12,51 @@ const let_go = 0.159375
 fn coasting_for(coast_time: Duration) -> Content { Content { ..rows_of(), coast_time } }
 
 test "a flick slows evenly to a stop in a second, with no hand and no events" {
-  var desk = Desk()
-  desk.flick()
-  expect desk.is_at(let_go) and desk.drain().last() == :scroll_ended("list")
-  desk.hands[0] = none
-  desk.wait(500ms)
-  expect desk.is_at(let_go + 0.375)
-  desk.wait(490ms)
-  expect desk.is_coasting()
-  desk.frame()
-  expect desk.is_at(let_go + 0.5) and not desk.is_coasting()
-  desk.wait(1s)
-  expect desk.is_at(let_go + 0.5) and desk.drain() == []
+  var rig = Rig.with_list()
+  rig.flick()
+  expect rig.is_at(let_go) and rig.drain().last() == :scroll_ended("list")
+  rig.hands[0] = none
+  rig.wait(500ms)
+  expect rig.is_at(let_go + 0.375)
+  rig.wait(490ms)
+  expect rig.is_coasting()
+  rig.frame()
+  expect rig.is_at(let_go + 0.5) and not rig.is_coasting()
+  rig.wait(1s)
+  expect rig.is_at(let_go + 0.5) and rig.drain() == []
 }
 
 test "it ends at the same place, whatever the frame rate" {
-  var desk = Desk()
-  desk.flick()
-  desk.hands[0] = none
+  var rig = Rig.with_list()
+  rig.flick()
+  rig.hands[0] = none
   step = each(5ms, 333ms, 5s)
-  for _ in 0..5s / step { desk.frame(step) }
-  expect desk.is_at(let_go + 0.5)
+  for _ in 0..5s / step { rig.frame(step) }
+  expect rig.is_at(let_go + 0.5)
 }
 
 test "it stops dead at a limit, and stays there if the content grows" {
-  var desk = Desk(1.5)
-  desk.flick()
-  desk.wait(110ms)
-  expect desk.offset() == 1.76 and not desk.is_coasting()
-  desk.scene.put_content("list", rows_of(100))
-  desk.wait(1s)
-  expect desk.offset() == 1.76
+  var rig = Rig.with_list(1.5)
+  rig.flick()
+  rig.wait(110ms)
+  expect rig.offset() == 1.76 and not rig.is_coasting()
+  rig.scene.put_content("list", rows_of(100))
+  rig.wait(1s)
+  expect rig.offset() == 1.76
 }
 
 test "a flick against a limit doesn't coast" {
-  var desk = Desk(1.76)
-  desk.flick()
-  expect not desk.is_coasting()
+  var rig = Rig.with_list(1.76)
+  rig.flick()
+  expect not rig.is_coasting()
 }
 
 test "each panel has its own coasting time" {
   time = each(0s, 400ms, 3s)
-  var desk = Desk(content: coasting_for(time))
-  desk.flick()
-  desk.wait(time)
-  expect desk.is_at(let_go + time.float_seconds() / 2.0) and not desk.is_coasting()
+  var rig = Rig.with_list(content: coasting_for(time))
+  rig.flick()
+  rig.wait(time)
+  expect rig.is_at(let_go + time.float_seconds() / 2.0) and not rig.is_coasting()
 }
 
 test "it coasts along the ways that the panel scrolls, and each axis stops by itself" {
@@ -68,52 +67,52 @@ test "it coasts along the ways that the panel scrolls, and each axis stops by it
   )
 
   content = Content { ..rows_of(), size: vec2(0.4, 2.0) }
-  var desk = Desk(0.0, Panel { ..list(), scrolling }, content)
-  desk.land(0.05, -0.1)
+  var rig = Rig.with_list(0.0, Panel { ..list(), scrolling }, content)
+  rig.land(0.05, -0.1)
   for i in 1..=10 {
-    desk.show(
+    rig.show(
       finger(0.05 - 0.01 * F64(i), -0.1 + 0.01 * F64(i), if i < 10 { -0.01 } else { 0.0050001 })
     )
   }
 
-  desk.wait(1s)
-  expect desk.scene.offset_of("list") is some(offset) and (offset - expected).length() < 1e-6
+  rig.wait(1s)
+  expect rig.scene.offset_of("list") is some(offset) and (offset - expected).length() < 1e-6
 }
 
 test "a finger that slides off the panel flings it, up or down" {
   way = each(1.0, -1.0)
-  var desk = Desk(0.8)
-  desk.land(0.05, 0.0)
-  desk.drag(0.01 * way, 17)
-  desk.wait(1s)
-  expect desk.is_at(0.8 + 0.65 * way)
+  var rig = Rig.with_list(0.8)
+  rig.land(0.05, 0.0)
+  rig.drag(0.01 * way, 17)
+  rig.wait(1s)
+  expect rig.is_at(0.8 + 0.65 * way)
 }
 
 test "the speed is the average over the last 100 ms, or since landing if that's less" {
   (rest, samples, speed) = each((300ms, 4, 0.4), (300ms, 10, 1.0), (0s, 4, 1.0))
-  var desk = Desk()
-  desk.land(0.0, -0.1)
-  desk.wait(rest)
-  desk.drag(0.01, samples - 1)
-  desk.nudge(0.0, 0.01, 0.0150001)
-  desk.wait(2s)
-  expect desk.is_at(0.01 * F64(samples) + speed / 2.0, 1e-6)
+  var rig = Rig.with_list()
+  rig.land(0.0, -0.1)
+  rig.wait(rest)
+  rig.drag(0.01, samples - 1)
+  rig.nudge(0.0, 0.01, 0.0150001)
+  rig.wait(2s)
+  expect rig.is_at(0.01 * F64(samples) + speed / 2.0, 1e-6)
 }
 
 test "a steady flick sets off at its speed, whatever the sample rate" {
   step = each(1ms, 7ms, 33ms, 70ms)
-  var desk = Desk()
-  desk.land(0.0, -0.14)
+  var rig = Rig.with_list()
+  rig.land(0.0, -0.14)
   for i in 1..=210ms / step {
-    desk.hands[0] = finger(0.0, -0.14 + (step * i).float_seconds(), -0.01)
-    desk.frame(step)
+    rig.hands[0] = finger(0.0, -0.14 + (step * i).float_seconds(), -0.01)
+    rig.frame(step)
   }
 
-  desk.nudge(0.0, step.float_seconds(), 0.05)
-  desk.frame(step)
-  from = desk.offset()
-  desk.wait(1s)
-  expect desk.is_at(from + 0.5)
+  rig.nudge(0.0, step.float_seconds(), 0.05)
+  rig.frame(step)
+  from = rig.offset()
+  rig.wait(1s)
+  expect rig.is_at(from + 0.5)
 }
 
 test "it only coasts if the last 100 ms would start a scroll by themselves" {
@@ -126,102 +125,102 @@ test "it only coasts if the last 100 ms would start a scroll by themselves" {
     (0.0, 0.06, 0.04, false),
   )
 
-  var desk = Desk()
-  desk.wind_up()
-  desk.show(finger(0.0, 0.03, -depth))
-  desk.wait(200ms)
-  desk.show(finger(across, 0.03 + up, 0.0050001))
-  expect desk.is_coasting() == coasts
+  var rig = Rig.with_list()
+  rig.wind_up()
+  rig.show(finger(0.0, 0.03, -depth))
+  rig.wait(200ms)
+  rig.show(finger(across, 0.03 + up, 0.0050001))
+  expect rig.is_coasting() == coasts
 }
 
 test "a finger that rests and then comes out at 45 degrees doesn't fling" {
-  var desk = Desk()
-  desk.wind_up()
-  desk.wait(200ms)
+  var rig = Rig.with_list()
+  rig.wind_up()
+  rig.wait(200ms)
   for _ in 0..10 {
-    desk.nudge(0.0, 0.004, 0.004)
-    desk.frame()
+    rig.nudge(0.0, 0.004, 0.004)
+    rig.frame()
   }
 
-  desk.wait(1s)
-  expect desk.is_at(0.165)
+  rig.wait(1s)
+  expect rig.is_at(0.165)
 }
 
 type Ending = lost | reset | unseen | pushed_through | jumped | turned_off
 
 test "a drag that ends any other way doesn't coast" {
-  var desk = Desk(settings: Settings { push_through: 0.02 })
-  desk.wind_up()
+  var rig = Rig.with_list(settings: Settings { push_through: 0.02 })
+  rig.wind_up()
   match each(Ending.all) {
     :lost => {
-      desk.hands[0] = none
-      desk.wait(300ms)
+      rig.hands[0] = none
+      rig.wait(300ms)
     }
-    :reset => _ = desk.pointers[0].reset()
-    :unseen => desk.show(none)
-    :pushed_through => desk.show(finger(0.0, 0.03, -0.03))
-    :jumped => desk.scene.put(Panel { ..list(), center: vec3(0.2, 0.0, -0.5) })
-    :turned_off => desk.scene.put(Panel { ..list(), scrolling: :off })
+    :reset => _ = rig.pointers[0].reset()
+    :unseen => rig.show(none)
+    :pushed_through => rig.show(finger(0.0, 0.03, -0.03))
+    :jumped => rig.scene.put(Panel { ..list(), center: vec3(0.2, 0.0, -0.5) })
+    :turned_off => rig.scene.put(Panel { ..list(), scrolling: :off })
   }
 
-  desk.show(finger(0.0, 0.03, 0.006))
-  desk.wait(1s)
-  expect desk.is_at(0.15)
+  rig.show(finger(0.0, 0.03, 0.006))
+  rig.wait(1s)
+  expect rig.is_at(0.15)
 }
 
 test "of two hands that drag, only the last to let go flings" {
   other: Side = each(0, 1)
-  var desk = Desk()
-  desk.land(0.05, -0.1, other)
-  desk.drag(0.02, 1, other)
-  desk.flick(1 - other)
-  expect desk.is_at(0.02) and not desk.is_coasting()
-  desk.drag(0.01, 10, other)
-  desk.nudge(0.0, 0.01, 0.016, other)
-  desk.wait(2s)
-  expect desk.is_at(let_go - 0.03 + 0.5)
+  var rig = Rig.with_list()
+  rig.land(0.05, -0.1, other)
+  rig.drag(0.02, 1, other)
+  rig.flick(1 - other)
+  expect rig.is_at(0.02) and not rig.is_coasting()
+  rig.drag(0.01, 10, other)
+  rig.nudge(0.0, 0.01, 0.016, other)
+  rig.wait(2s)
+  expect rig.is_at(let_go - 0.03 + 0.5)
 }
 
 test "two hands that flick together fling it once" {
-  var desk = Desk()
-  for side in 0..2 { desk.land(0.0, -0.12, side) }
+  var rig = Rig.with_list()
+  for side in 0..2 { rig.land(0.0, -0.12, side) }
   for i in 1..=16 {
     for side in 0..2 {
-      desk.nudge(0.0, 0.01, if i == 16 { 0.016 } else { 0.0 }, side)
+      rig.nudge(0.0, 0.01, if i == 16 { 0.016 } else { 0.0 }, side)
     }
 
-    desk.frame()
+    rig.frame()
   }
 
-  desk.wait(1s)
-  expect desk.is_at(let_go + 0.5)
+  rig.wait(1s)
+  expect rig.is_at(let_go + 0.5)
 }
 
 test "hovers follow the rows as they coast by" {
-  var desk = Desk()
-  desk.flick()
-  desk.events[0].clear()
-  desk.wait(1s)
+  var rig = Rig.with_list()
+  rig.flick()
+  rig.events[0].clear()
+  rig.wait(1s)
   rows =
-    desk.events[0].filter_map(event => if event is :hover_started(row) { some(row) } else { none })
+    rig.events[0].filter_map(event => if event is :hover_started(row) { some(row) } else { none })
   expect rows == List.filled_by(12, i => on_list("r{i + 6}"))
 }
 
 test "setting the offset stops it, even where it is, and so does removing the content" {
-  var desk = Desk()
-  desk.flick()
-  desk.wait(100ms)
+  var rig = Rig.with_list()
+  rig.flick()
+  rig.wait(100ms)
   if each(true, false) {
-    desk.scene.set_offset("list", vec2(0.0, desk.offset()))
+    rig.scene.set_offset("list", vec2(0.0, rig.offset()))
   } else {
-    _ = desk.scene.remove_content("list")
-    desk.scene.put_content("list", rows_of())
+    _ = rig.scene.remove_content("list")
+    rig.scene.put_content("list", rows_of())
   }
 
-  from = desk.offset()
-  expect not desk.is_coasting()
-  desk.wait(1s)
-  expect desk.offset() == from
+  from = rig.offset()
+  expect not rig.is_coasting()
+  rig.wait(1s)
+  expect rig.offset() == from
 }
 
 test "putting the panel again keeps it coasting, within the new limits and ways" {
@@ -232,27 +231,27 @@ test "putting the panel again keeps it coasting, within the new limits and ways"
     (Panel { ..list(), scrolling: :horizontal }, rows_of(), let_go + 0.095),
   )
 
-  var desk = Desk()
-  desk.flick()
-  desk.wait(100ms)
+  var rig = Rig.with_list()
+  rig.flick()
+  rig.wait(100ms)
   for _ in 0..90 {
-    desk.scene.put(panel)
-    desk.scene.put_content("list", content)
-    desk.frame()
+    rig.scene.put(panel)
+    rig.scene.put_content("list", content)
+    rig.frame()
   }
 
-  expect desk.is_at(end) and not desk.is_coasting()
+  expect rig.is_at(end) and not rig.is_coasting()
 }
 
 test "a clock that goes back doesn't move it back, or leave it coasting for good" {
-  var desk = Desk()
-  desk.now = 1h
-  desk.flick()
-  desk.wait(500ms)
-  for edit pointer in desk.pointers { _ = pointer.reset() }
+  var rig = Rig.with_list()
+  rig.now = 1h
+  rig.flick()
+  rig.wait(500ms)
+  _ = rig.reset()
   (step, offset) = each((-5ms, let_go + 0.375), (-1h, let_go + 0.5))
-  desk.frame(step)
-  expect desk.is_at(offset)
-  desk.wait(510ms)
-  expect desk.is_at(let_go + 0.5) and not desk.is_coasting()
+  rig.frame(step)
+  expect rig.is_at(offset)
+  rig.wait(510ms)
+  expect rig.is_at(let_go + 0.5) and not rig.is_coasting()
 }

@@ -5,9 +5,8 @@ import random { Rng }
 import thinair { Button, Content, Panel, Window }
 import vectors { vec2, vec3 }
 import ./kit/checks { click }
-import ./kit/hands { ray }
 import ./kit/panels { on_list }
-import ./lists { Desk }
+import ./kit/rig { Rig }
 
 type Tile { id: Text, left: Int, right: Int, bottom: Int, top: Int }
 
@@ -41,7 +40,7 @@ fn random_layout(edit rng: Rng) -> Layout {
   Layout { buttons, rows, window, offset: rng.float(), margin }
 }
 
-fn Layout.desk(self, z: F64) -> Desk {
+fn Layout.rig(self, z: F64) -> Rig {
   buttons = @buttons.map(tile => tile.button())
   panel = Panel { id: "list", center: vec3(0.0, 0.0, z), size: outline.button().size, buttons }
   rows = @rows.map(tile => {
@@ -49,9 +48,9 @@ fn Layout.desk(self, z: F64) -> Desk {
   })
 
   window = Window { center: @window.button().center, size: @window.button().size }
-  var desk = Desk(@offset, panel, Content { window, size: vec2(0.2, 2.0), buttons: rows })
-  desk.scene.set_margin("list", @margin / 1000.0)
-  desk
+  var rig = Rig.with_list(@offset, panel, Content { window, size: vec2(0.2, 2.0), buttons: rows })
+  rig.scene.set_margin("list", @margin / 1000.0)
+  rig
 }
 
 // Goes from the bottom tile to the top one, so that the top one wins a tie.
@@ -77,14 +76,14 @@ fn Layout.button_for(self, x: Int, y: Int) -> Text? {
 test "pokes and pinches go to the button that the model says" (seed: u32) {
   var rng = random.new(seed)
   layout = random_layout(edit rng)
-  var near = layout.desk(-0.5), far = layout.desk(-2.0)
+  var near = layout.rig(-0.5), far = layout.rig(-2.0)
   for _ in 0..100 {
     (x, y) = (2 * rng.below(22) - 21, 2 * rng.below(22) - 21)
     button = layout.button_for(x, y)
     expected = if button is some(id) { click(on_list(id)) } else { [] }
     near.tap(F64(x) / 1000.0, F64(y) / 1000.0)
-    expect near.drain() == expected and near.pointers[0].view.hovered?.button == button
-    for gap in [0.06, 0.005, 0.06] { far.show(ray(F64(x) / 1000.0, F64(y) / 1000.0, gap)) }
-    expect far.drain() == expected and far.pointers[0].view.hovered?.button == button
+    expect near.drain() == expected and near.view().hovered?.button == button
+    far.point(F64(x) / 1000.0, F64(y) / 1000.0, [0.06, 0.005, 0.06])
+    expect far.drain() == expected and far.view().hovered?.button == button
   }
 }

@@ -5,30 +5,29 @@ import vectors { vec2, vec3 }
 import ./kit/checks { is_near }
 import ./kit/hands { finger }
 import ./kit/rig { Rig }
-import ./lists { Desk }
 
 // Goes into the list at 45 degrees to 30 mm deep, and drags up by 5 mm for each sample.
-fn slanted_drag(samples: Int) -> Desk {
-  var desk = Desk(0.4)
+fn slanted_drag(samples: Int) -> Rig {
+  var rig = Rig.with_list(0.4)
   for i in 0..=20 {
-    desk.show(finger(0.0, 0.03 - 0.003 * F64(i), 0.03 - 0.003 * F64(i)))
+    rig.show(finger(0.0, 0.03 - 0.003 * F64(i), 0.03 - 0.003 * F64(i)))
   }
 
-  desk.drag(0.005, samples)
-  desk
+  rig.drag(0.005, samples)
+  rig
 }
 
 test "a drag that rests 1 cm short of the edge goes on, after a slanting poke" {
-  var desk = slanted_drag(34)
-  desk.wait(1200ms)
-  expect not desk.drain().has(:scroll_ended("list"))
-  expect desk.is_at(0.57, 0.015) and not desk.is_coasting()
-  expect is_near(desk.pointers[0].view.fingertip, vec3(0.0, 0.14, -0.5))
+  var rig = slanted_drag(34)
+  rig.wait(1200ms)
+  expect not rig.drain().has(:scroll_ended("list"))
+  expect rig.is_at(0.57, 0.015) and not rig.is_coasting()
+  expect is_near(rig.view().fingertip, vec3(0.0, 0.14, -0.5))
 }
 
 test "it ends once the fingertip has left the panel" {
-  var desk = slanted_drag(42)
-  expect desk.drain().last() == :scroll_ended("list")
+  var rig = slanted_drag(42)
+  expect rig.drain().last() == :scroll_ended("list")
 }
 
 test "a slanting poke that slides back keeps its button until the fingertip has left it" {

@@ -19,7 +19,7 @@ fn pinching(gap: F64, steps: Int) -> Rig {
 fn Rig.scrolled(self) -> F64 { total_scroll(@events[0]).0.y }
 
 // Drags up by 40 cm, a sample for each gap, and returns how far behind the list was at each.
-fn Rig.drag(edit self, gaps: [F64]) -> List<F64> {
+fn Rig.drag_ray(edit self, gaps: [F64]) -> List<F64> {
   var lags = List<F64>()
   for i, gap in gaps {
     dragged = 0.4 * F64(i + 1) / F64(gaps.size)
@@ -33,7 +33,7 @@ fn Rig.drag(edit self, gaps: [F64]) -> List<F64> {
 test "a drag keeps up, and scrolls all the way, while the gap wobbles" {
   (period, first) = each((2, 0), (2, 1), (10, 0), (10, 9))
   var rig = pinching(0.005, each(1, 5, 20))
-  lags = rig.drag(List.filled_by(100, i => if i % period == first { 0.004 } else { 0.007 }))
+  lags = rig.drag_ray(List.filled_by(100, i => if i % period == first { 0.004 } else { 0.007 }))
   rig.point(0.0, 0.2, List.filled(20, 0.005) + [0.02, 0.04])
   expect (rig.scrolled() - 0.4).abs() < 1e-9
   expect lags[9..].all(lag => lag <= 0.05)
@@ -57,7 +57,7 @@ test "any wobble of up to 8 mm scrolls as far as steady fingers, at any speed" (
   low = between(0.0, 0.007, edit rng)
   high = low + between(0.0, 0.008, edit rng)
   var rig = pinching(between(low, high, edit rng), 1 + rng.below(40))
-  _ = rig.drag(wobble(low, high, 20 + rng.below(400), edit rng))
+  _ = rig.drag_ray(wobble(low, high, 20 + rng.below(400), edit rng))
   rig.point(0.0, 0.2, [low, 0.04])
   expect (rig.scrolled() - 0.4).abs() < 1e-9
 }
@@ -70,13 +70,13 @@ test "a quick wobble of any size keeps up, wherever the gap is" (seed: u32) {
   // A pinch that's too wide to close has to begin tight.
   var rig = pinching(if low < 0.015 { low } else { 0.0 }, 1)
   rig.point(0.0, -0.2, List.filled(20, low))
-  lags = rig.drag(List.filled_by(100, i => if i % 2 == 0 { high } else { low }))
+  lags = rig.drag_ray(List.filled_by(100, i => if i % 2 == 0 { high } else { low }))
   expect lags[13..].all(lag => lag <= 0.004 + 1e-9) and lags[99].abs() < 1e-9
 }
 
 test "letting go after a wobble doesn't jog the list, even with rests on the way" (seed: u32) {
   var rng = random.new(seed), rig = pinching(0.005, 1)
-  _ = rig.drag(wobble(0.004, 0.007, 100, edit rng))
+  _ = rig.drag_ray(wobble(0.004, 0.007, 100, edit rng))
   rig.point(0.0, 0.2, List.filled(20, 0.004))
   before = rig.scrolled()
 
@@ -103,12 +103,12 @@ test "fingers that stay over 8 mm wider have loosened, and what that excuses isn
 test "fingers that loosen by over 8 mm as a drag begins excuse its start, even in two steps" {
   var rig = pinching(0.0, 1)
   rig.point(0.0, -0.2, List.filled(20, 0.0075))
-  _ = rig.drag(List.filled_by(100, i => if i < 4 { 0.0075 } else { 0.009 }))
+  _ = rig.drag_ray(List.filled_by(100, i => if i < 4 { 0.0075 } else { 0.009 }))
   expect (rig.scrolled() - 0.38).abs() < 1e-9
 }
 
 test "a gap that changes by no more than the tracker's noise holds nothing back" {
   var rig = pinching(0.005, 1)
-  lags = rig.drag(List.filled_by(400, i => if i % 2 == 0 { 0.0069 } else { 0.005 }))
+  lags = rig.drag_ray(List.filled_by(400, i => if i % 2 == 0 { 0.0069 } else { 0.005 }))
   expect lags[60..].all(lag => lag.abs() < 1e-9)
 }

@@ -1,8 +1,11 @@
 // A scene and two hands for tests to move through it. It keeps the events that come out.
 
-import thinair { Event, Hand, Panel, Pointer, Scene, Settings, View }
-import ./hands { hand_aiming, hand_at, path_through, ray }
-import ./panels { keypad, right }
+import thinair {
+  Button, Content, Event, Hand, Panel, Pointer, Scene, Settings, Target, View, Window,
+}
+import vectors { vec2, vec3 }
+import ./hands { finger, hand_aiming, hand_at, path_through, ray }
+import ./panels { keypad, list, right, rows_of }
 
 // A hand stays as it is until it's moved. Most tests use only the first.
 pub data Rig {
@@ -11,6 +14,10 @@ pub data Rig {
   hands: [Hand?; 2] = [none, none],
   events: [List<Event>; 2] = [[], []],
   now: Duration = 0s,
+  lag: Duration = 0s,  // How much later than the first hand's the second's clock is read.
+
+  // The panel that was given content. Without one, the rig calls plain `update`.
+  scrolled_panel: Text? = none,
 }
 
 // The hands are updated in this order.
@@ -21,6 +28,29 @@ pub fn Rig.new(panels: [Panel] = [keypad()], settings: Settings = Settings {}) -
   for panel in panels { scene.put(panel) }
   Rig { scene, pointers: [Pointer.new(settings), Pointer.new(settings)] }
 }
+
+pub fn Rig.with_list(
+  offset: F64 = 0.0,
+  panel: Panel = list(),
+  content: Content = rows_of(),
+  settings: Settings = Settings {},
+) -> Rig {
+  var rig = Rig([panel], settings)
+  rig.scene.put_content(panel.id, content)
+  rig.scene.set_offset(panel.id, vec2(0.0, offset))
+  rig.scrolled_panel = panel.id
+  rig
+}
+
+// A feed that's 1 m square and 2 m away. One button covers its 10 m of content.
+pub fn Rig.with_feed(settings: Settings = Settings {}) -> Rig {
+  (window, size) = (Window { center: vec2(0.0, 0.0), size: vec2(1.0, 1.0) }, vec2(1.0, 10.0))
+  feed = Panel { id: "feed", center: vec3(0.0, 0.0, -2.0), size: window.size, scrolling: :vertical }
+  button = Button { id: "post", center: vec2(0.0, -4.5), size }
+  Rig.with_list(0.0, feed, Content { window, size, buttons: [button] }, settings)
+}
+
+pub const post = Target { panel: "feed", button: "post" }
 
 // Returns a rig whose finger is 2 cm into the right key, and has pressed it.
 pub fn pressing_right(panels: [Panel] = [keypad()]) -> Rig {
@@ -34,7 +64,14 @@ pub fn pressing_right(panels: [Panel] = [keypad()]) -> Rig {
 pub fn Rig.frame(edit self, step: Duration = 10ms) {
   @now += step
   for side in 0..2 {
-    @events[side].append(@pointers[side].update(@now, @hands[side], @scene))
+    now = @now + @lag * side
+    events = if @scrolled_panel is none {
+      @pointers[side].update(now, @hands[side], @scene)
+    } else {
+      @pointers[side].update_and_scroll(now, @hands[side], edit @scene)
+    }
+
+    @events[side].append(events)
   }
 }
 
@@ -67,6 +104,19 @@ pub fn Rig.view(self) -> View { @pointers[0].view }
 
 pub fn Rig.depth_of(self, panel: Str, button: Str) -> F64 { @pointers[0].depth_of(panel, button) }
 
+pub fn Rig.is_coasting(self) -> Bool { @scrolled_panel is some(id) and @scene.is_coasting(id) }
+
+pub fn Rig.offset(self) -> F64 {
+  id = @scrolled_panel else panic("the rig should have been given content")
+  @scene.offset_of(id)?.y else panic("the content should be there")
+}
+
+pub fn Rig.is_at(self, offset: F64, tolerance: F64 = 1e-9) -> Bool {
+  (@offset() - offset).abs() <= tolerance
+}
+
+// These move a hand at the keypad.
+
 // Puts the fingertip at a point, in one sample.
 pub fn Rig.tip(edit self, x: F64, y: F64, z: F64) { @show(hand_at(x, y, z)) }
 
@@ -80,7 +130,54 @@ pub fn Rig.aim(edit self, poses: [(F64, F64, F64)], steps: Int = 20) {
   for at in path_through(poses, steps) { @show(hand_aiming(at.x, at.y, at.z)) }
 }
 
-// Points at a spot on the page from the origin, for one sample with each gap.
+// This moves a ray on a panel 2 m away, such as the page or the feed.
+
+// Points at a spot, for one sample with each gap.
 pub fn Rig.point(edit self, x: F64, y: F64, gaps: [F64]) {
   for gap in gaps { @show(ray(x, y, gap)) }
+}
+
+// These move a finger on a panel 50 cm away, such as the list.
+
+// Goes straight from 30 mm in front to 10 mm deep.
+pub fn Rig.land(edit self, x: F64, y: F64, side: Side = 0) {
+  for z in [0.03, -0.01] { @show(finger(x, y, z), side) }
+}
+
+// Goes straight from 30 mm in front to 20 mm deep, and back.
+pub fn Rig.tap(edit self, x: F64, y: F64, side: Side = 0) {
+  for z in [0.03, -0.02, 0.03] { @show(finger(x, y, z), side) }
+}
+
+// Moves a finger from where it is, without a frame.
+pub fn Rig.nudge(edit self, x: F64, y: F64, z: F64, side: Side = 0) {
+  tip = @hands[side]?.index_tip else panic("the hand should be in view")
+  @hands[side] = finger(tip.x + x, tip.y + y, tip.z + 0.5 + z)
+}
+
+// Moves a finger up by `step` in each sample.
+pub fn Rig.drag(edit self, step: F64, samples: Int, side: Side = 0) {
+  for _ in 0..samples {
+    @nudge(0.0, step, 0.0, side)
+    @frame()
+  }
+}
+
+// Rests for 200 ms, and comes straight out.
+pub fn Rig.lift(edit self, side: Side = 0) {
+  @wait(200ms)
+  @nudge(0.0, 0.0, 0.04, side)
+  @frame()
+}
+
+// Drags up by 15 cm at 1 m/s.
+pub fn Rig.wind_up(edit self, side: Side = 0) {
+  @land(0.0, -0.12, side)
+  @drag(0.01, 15, side)
+}
+
+// The same, and then comes out 1 cm farther up.
+pub fn Rig.flick(edit self, side: Side = 0) {
+  @wind_up(side)
+  @show(finger(0.0, 0.04, 0.006), side)
 }
