@@ -5,7 +5,7 @@ import random { Rng }
 import thinair { Button, Event, Hand, Scrolling, Settings, Target, Vec2, Vec3 }
 import vectors { vec2, vec3 }
 import ./kit/checks { click, is_near, total_scroll }
-import ./kit/hands { hand_at }
+import ./kit/hands { hand_at, hand_toward, path_through, steps_between }
 import ./kit/rig { Rig }
 import ./kit/room { Board, between, jitter, leaning, random_board, random_settings, spot_in }
 
@@ -32,27 +32,28 @@ fn Walk.show(edit self, hand: Hand?) {
   @rig.show(hand.map(local => @board.place(local)))
 }
 
-fn Walk.move_tip(edit self, from: Vec3, to: Vec3) {
-  steps = [1, 2, 5, 30][@rng.below(4)]
-  for step in 0..=steps {
-    tip = from.mix(to, F64(step) / F64(steps))
-    @show(hand_at(tip.x, tip.y, tip.z))
+// Moves the fingertip, with the knuckle and the shoulder at these offsets from it.
+fn Walk.move_tip(
+  edit self,
+  from: Vec3,
+  to: Vec3,
+  to_knuckle: Vec3 = vec3(0.0, 0.0, 0.08),
+  to_shoulder: Vec3 = vec3(0.0, 0.0, 0.58),
+) {
+  for tip in [from] + steps_between(from, to, [1, 2, 5, 30][@rng.below(4)]) {
+    hand = hand_at(tip.x, tip.y, tip.z)
+    @show(Hand { ..hand, knuckle: tip + to_knuckle, shoulder: tip + to_shoulder })
   }
 }
 
 fn Walk.point(edit self, shoulder: Vec3, spot: Vec2, gap: F64) {
-  knuckle = shoulder.mix(Vec3.of(spot, 0.0), 0.25)
-  thumb_tip = knuckle + vec3(gap, 0.0, 0.0)
-  @show(Hand { index_tip: knuckle, thumb_tip, knuckle, shoulder, confidence: 1.0 })
+  @show(hand_toward(shoulder, Vec3.of(spot, 0.0), gap))
 }
 
 // Moves the ray from one spot to another, while the gap between the fingers changes.
 fn Walk.move_ray(edit self, shoulder: Vec3, from: (Vec2, F64), to: (Vec2, F64)) {
-  steps = 1 + @rng.below(10)
-  for step in 0..=steps {
-    done = F64(step) / F64(steps)
-    @point(shoulder, from.0.mix(to.0, done), from.1 + (to.1 - from.1) * done)
-  }
+  poses = [from, to].map(((spot, gap)) => (spot.x, spot.y, gap))
+  for pose in path_through(poses, 1 + @rng.below(10)) { @point(shoulder, pose.xy(), pose.z) }
 }
 
 // Hides the hand for as long as it can be and still be back within the grace period.
@@ -112,19 +113,6 @@ test "dropouts anywhere on the way in change nothing about a poke or a pinch" (s
   expect walk.rig.drain() == click(target)
 }
 
-// Moves the fingertip, with the knuckle and the shoulder at these offsets from it.
-fn Walk.move_arm(edit self, from: Vec3, to: Vec3, to_knuckle: Vec3, to_shoulder: Vec3) {
-  steps = [1, 2, 5, 30][@rng.below(4)]
-  for step in 0..=steps {
-    tip = from.mix(to, F64(step) / F64(steps))
-    @show(Hand {
-      ..hand_at(tip.x, tip.y, tip.z),
-      knuckle: tip + to_knuckle,
-      shoulder: tip + to_shoulder,
-    })
-  }
-}
-
 test "pokes at a panel's back do nothing, however far through they go" (seed: u32) {
   var walk = Walk(seed)
   (spot, _) = walk.choose_button()
@@ -132,8 +120,8 @@ test "pokes at a panel's back do nothing, however far through they go" (seed: u3
   for _ in 0..3 {
     behind = Vec3.of(spot, 0.0) - lean * between(0.0, 0.3, edit walk.rng)
     through = Vec3.of(spot, 0.0) + lean * between(0.0, 0.4, edit walk.rng)
-    walk.move_arm(behind, through, lean * -0.08, lean * -0.6)
-    walk.move_arm(through, behind, lean * -0.08, lean * -0.6)
+    walk.move_tip(behind, through, lean * -0.08, lean * -0.6)
+    walk.move_tip(through, behind, lean * -0.08, lean * -0.6)
     expect walk.rig.drain_all() == []
     expect is_near(walk.rig.view().fingertip, walk.board.to_world(behind))
   }
@@ -147,8 +135,8 @@ test "a poke works from someone who reaches around, or whose finger points away"
   to_knuckle = leaning(85.0.to_radians(), edit walk.rng) * (0.08 * way)
   to_shoulder = leaning(60.0.to_radians(), edit walk.rng) * (-0.6 * way)
   (outside, inside) = (Vec3.of(spot, 0.05), Vec3.of(spot, -0.04))
-  walk.move_arm(outside, inside, to_knuckle, to_shoulder)
-  walk.move_arm(inside, outside, to_knuckle, to_shoulder)
+  walk.move_tip(outside, inside, to_knuckle, to_shoulder)
+  walk.move_tip(inside, outside, to_knuckle, to_shoulder)
   expect walk.rig.drain() == click(target)
 }
 

@@ -38,15 +38,18 @@ pub fn hand_toward(shoulder: Vec3, spot: Vec3, gap: F64) -> Hand {
   Hand { index_tip: knuckle, thumb_tip, knuckle, shoulder, confidence: 1.0 }
 }
 
-pub fn path_through(points: [(F64, F64, F64)], steps: Int) -> List<Vec3> {
+// Returns the samples of an even move, which leave out its start. They may be a fingertip's places,
+// or a ray's poses. A pose is the x and y that it points at, and then the gap.
+pub fn steps_between(from: Vec3, to: Vec3, steps: Size) -> List<Vec3> {
+  List.filled_by(steps, i => if i + 1 < steps { from.mix(to, F64(i + 1) / F64(steps)) } else { to })
+}
+
+// Returns the first of some points, and the samples from each to the next.
+pub fn path_through(points: [(F64, F64, F64)], steps: Size) -> List<Vec3> {
   var path = List<Vec3>()
   for (x, y, z) in points {
     to = vec3(x, y, z)
-    if path.last() is some(from) {
-      for step in 1..steps { path.push(from.mix(to, F64(step) / F64(steps))) }
-    }
-
-    path.push(to)
+    path += if path.last() is some(from) { steps_between(from, to, steps) } else { [to] }
   }
 
   path

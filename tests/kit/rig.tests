@@ -1,10 +1,10 @@
 // A scene and two hands for tests to move through it. It keeps the events that come out.
 
 import thinair {
-  Button, Content, Event, Hand, Panel, Pointer, Scene, Settings, Target, View, Window,
+  Button, Content, Event, Hand, Panel, Pointer, Scene, Settings, Target, Vec3, View, Window,
 }
 import vectors { vec2, vec3 }
-import ./hands { finger, hand_aiming, hand_at, path_through, ray }
+import ./hands { finger, hand_aiming, hand_at, path_through, ray, steps_between }
 import ./panels { keypad, list, right, rows_of }
 
 // A hand stays as it is until it's moved. Most tests use only the first.
@@ -125,16 +125,24 @@ pub fn Rig.trace(edit self, points: [(F64, F64, F64)], steps: Int = 20) {
   for at in path_through(points, steps) { @tip(at.x, at.y, at.z) }
 }
 
-// Aims at the keypad through some poses, each an x, a y and a gap, with `steps` samples between.
+// Moves the ray through some poses, with `steps` samples from each to the next.
 pub fn Rig.aim(edit self, poses: [(F64, F64, F64)], steps: Int = 20) {
   for at in path_through(poses, steps) { @show(hand_aiming(at.x, at.y, at.z)) }
 }
 
-// This moves a ray on a panel 2 m away, such as the page or the feed.
+// These move a ray on a panel 2 m away, such as the page or the feed.
 
 // Points at a spot, for one sample with each gap.
 pub fn Rig.point(edit self, x: F64, y: F64, gaps: [F64]) {
   for gap in gaps { @show(ray(x, y, gap)) }
+}
+
+// Moves the ray on from one pose to another, with a sample in each `period`.
+pub fn Rig.glide(edit self, from: Vec3, to: Vec3, steps: Size, period: Duration = 10ms) {
+  for pose in steps_between(from, to, steps) {
+    @hands[0] = ray(pose.x, pose.y, pose.z)
+    @frame(period)
+  }
 }
 
 // These move a finger on a panel 50 cm away, such as the list.
