@@ -180,3 +180,13 @@ test "a hand catches just if the list has coasted since it was last seen, whatev
       click(on_list(row))
     }
 }
+
+test "a tap that comes out at 45 degrees stops a coasting list for good" {
+  var rig = Rig.with_list()
+  rig.flick()
+  rig.wait(200ms)
+  _ = rig.drain()
+  rig.hooked_tap(15, 3)
+  rig.wait(1s)
+  expect rig.is_at(0.42, 0.015) and rig.drain() == []
+}

@@ -1,10 +1,13 @@
 // Content coasts after a poke's flick. One that comes out at 1 m/s leaves it at `let_go`.
 
+import math { tau }
+import random { Rng }
 import thinair { Content, Panel, Scrolling, Settings }
 import vectors { vec2, vec3 }
 import ./kit/hands { finger }
 import ./kit/panels { list, on_list, rows_of }
 import ./kit/rig { Rig, Side }
+import ./kit/room { between }
 
 // The finger is clear after 15 mm of its last 16.
 const let_go = 0.159375
@@ -254,4 +257,44 @@ test "a clock that goes back doesn't move it back, or leave it coasting for good
   expect rig.is_at(offset)
   rig.wait(510ms)
   expect rig.is_at(let_go + 0.5) and not rig.is_coasting()
+}
+
+// Moves a finger to a height at up to 56 degrees, at any pace, heading up the list or down it.
+fn Rig.go_steeply(edit self, height: F64, way: F64, edit rng: Rng) {
+  rise = height - 0.5 - (@hands[0]?.index_tip.z else panic("the hand should be in view"))
+  (samples, slant) = (1 + rng.below(8), between(0.0, 56.0, edit rng).to_radians().tan())
+  for _ in 0..samples {
+    @nudge(0.0, way * slant * rise.abs() / F64(samples), rise / F64(samples))
+    @frame()
+  }
+}
+
+test "a finger that's never flatter than 56 degrees doesn't fling, even after a drag" (seed: u32) {
+  var rng = random.new(seed), rig = Rig.with_list(0.8)
+  way = each(1.0, -1.0)
+  rig.land(0.0, -0.03 - 0.1 * way)
+  if each(true, false) {
+    rig.drag(0.01 * way, 3)
+    rig.wait(110ms)
+  }
+
+  for _ in 0..1 + rng.below(4) {
+    rig.go_steeply(between(-0.025, 0.004, edit rng), way, edit rng)
+  }
+
+  rig.go_steeply(0.006, way, edit rng)
+  expect not rig.is_coasting() and rig.view().push is none
+}
+
+test "a swipe that dips in and out in one curve still coasts" {
+  (depth, samples) = (each(0.004, 0.015, 0.04), each(5, 10, 20))
+  var rig = Rig.with_list(0.4)
+  rig.show(finger(0.0, -0.1, 0.02))
+  for i in 0..=samples {
+    done = F64(i) / F64(samples)
+    rig.show(finger(0.0, 0.15 * done - 0.09, -depth * (done * tau / 2.0).sin()))
+  }
+
+  rig.show(finger(0.0, 0.09, 0.02))
+  expect rig.is_coasting()
 }

@@ -1,17 +1,9 @@
 // The tracker drops a few samples just as a click begins or ends.
 
-import thinair { BadSetting, Button, Event, Panel, Pointer, Settings, Target }
-import vectors { vec2, vec3 }
+import thinair { BadSetting, Event, Pointer, Settings }
 import ./kit/checks { click, lost }
-import ./kit/panels { next, page }
+import ./kit/panels { menu, next, ok, page }
 import ./kit/rig { Rig }
-
-fn menu() -> Panel {
-  button = Button { id: "ok", center: vec2(0.0, 0.0), size: vec2(0.04, 0.04) }
-  Panel { id: "menu", center: vec3(0.0, 0.0, -0.5), size: vec2(0.3, 0.2), buttons: [button] }
-}
-
-const ok = Target { panel: "menu", button: "ok" }
 
 fn Rig.poke_ok(edit self, heights: [F64]) {
   for height in heights { @tip(0.0, 0.0, height - 0.5) }

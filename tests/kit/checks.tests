@@ -11,6 +11,9 @@ pub fn lost(target: Target, reason: Reason) -> List<Event> {
   [:pressed(target), :canceled(target, reason)]
 }
 
+// The events that begin and end a scroll of the keypad.
+pub const one_scroll: List<Event> = [:scroll_started("pad"), :scroll_ended("pad")]
+
 // Adds up the scrolling in some events, and returns that with the other events.
 pub fn total_scroll(events: [Event]) -> (Vec2, List<Event>) {
   var total = vec2(0.0, 0.0), others = List<Event>()

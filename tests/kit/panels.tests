@@ -51,3 +51,11 @@ pub fn page(id: Str = "page", button: Str = "next", z: F64 = -2.0) -> Panel {
 }
 
 pub const next = Target { panel: "page", button: "next" }
+
+// A menu 50 cm from a shoulder at the origin, with one button at its center.
+pub fn menu() -> Panel {
+  button = Button { id: "ok", center: vec2(0.0, 0.0), size: vec2(0.08, 0.04) }
+  Panel { id: "menu", center: vec3(0.0, 0.0, -0.5), size: vec2(0.3, 0.2), buttons: [button] }
+}
+
+pub const ok = Target { panel: "menu", button: "ok" }

@@ -189,3 +189,14 @@ pub fn Rig.flick(edit self, side: Side = 0) {
   @wind_up(side)
   @show(finger(0.0, 0.04, 0.006), side)
 }
+
+// Goes straight in from 30 mm in front, rests, and comes out upward at 45 degrees. The depth and
+// the pace are in whole millimeters.
+pub fn Rig.hooked_tap(edit self, depth: Int, pace: Int, rest: Duration = 0s) {
+  for z in 0..=30 + depth by pace { @show(finger(0.0, -0.01, F64(30 - z) / 1000.0)) }
+  @wait(rest)
+  for _ in 0..(30 + depth) / pace {
+    @nudge(0.0, F64(pace) / 1000.0, F64(pace) / 1000.0)
+    @frame()
+  }
+}

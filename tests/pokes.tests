@@ -1,8 +1,12 @@
-import thinair { BadSetting, Panel, Pointer, Settings, Target }
+// How a finger lands on a button, presses it and lets go.
+
+import thinair { BadSetting, Panel, Pointer, Settings, Target, Vec3 }
 import vectors { vec3 }
 import ./kit/checks { click, is_near, lost }
 import ./kit/panels { keypad, left, right }
 import ./kit/rig { Rig }
+import ./kit/room { between, leaning }
+import ./kit/walk { Walk }
 
 test "a poke presses on the way in, and activates on the way out" {
   steps = each(1, 2, 7, 100)
@@ -144,4 +148,48 @@ test "a finger has to be over 5 mm out to begin a poke, and to end one" {
   expect rig.drain() == [:pressed(right)]
   rig.tip(0.05, 0.0, 0.0051)
   expect rig.drain() == [:activated(right)]
+}
+
+test "a poke at any slant up to 55 degrees activates the button that it lands on" (seed: u32) {
+  var walk = Walk(seed)
+  (spot, button) = walk.choose_button()
+  target = Target { panel: "pad", button: button.id }
+  lean = leaning(55.0.to_radians(), edit walk.rng)
+  depth = button.travel + between(0.0, walk.settings.push_through, edit walk.rng)
+  outside = Vec3.of(spot, 0.0) + lean * (between(0.011, 0.3, edit walk.rng) / lean.z)
+  inside = Vec3.of(spot, 0.0) - lean * (depth / lean.z)
+
+  walk.move_tip(outside, inside)
+  expect walk.rig.drain() == [:pressed(target)]
+  expect walk.rig.depth_of("pad", button.id) == button.travel
+  if each(false, true) { walk.blink() }
+  walk.move_tip(inside, outside)
+  expect walk.rig.drain() == [:activated(target)]
+}
+
+test "pokes at a panel's back do nothing, however far through they go" (seed: u32) {
+  var walk = Walk(seed)
+  (spot, _) = walk.choose_button()
+  lean = leaning(55.0.to_radians(), edit walk.rng)
+  for _ in 0..3 {
+    behind = Vec3.of(spot, 0.0) - lean * between(0.0, 0.3, edit walk.rng)
+    through = Vec3.of(spot, 0.0) + lean * between(0.0, 0.4, edit walk.rng)
+    walk.move_tip(behind, through, lean * -0.08, lean * -0.6)
+    walk.move_tip(through, behind, lean * -0.08, lean * -0.6)
+    expect walk.rig.drain_all() == []
+    expect is_near(walk.rig.view().fingertip, walk.board.to_world(behind))
+  }
+}
+
+test "a poke works from someone who reaches around, or whose finger points away" (seed: u32) {
+  var walk = Walk(seed)
+  (spot, button) = walk.choose_button()
+  target = Target { panel: "pad", button: button.id }
+  way = each(1.0, -1.0)
+  to_knuckle = leaning(85.0.to_radians(), edit walk.rng) * (0.08 * way)
+  to_shoulder = leaning(60.0.to_radians(), edit walk.rng) * (-0.6 * way)
+  (outside, inside) = (Vec3.of(spot, 0.05), Vec3.of(spot, -0.04))
+  walk.move_tip(outside, inside, to_knuckle, to_shoulder)
+  walk.move_tip(inside, outside, to_knuckle, to_shoulder)
+  expect walk.rig.drain() == click(target)
 }

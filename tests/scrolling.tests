@@ -1,14 +1,14 @@
-import math { pi }
-import random
-import thinair { Event, Panel, Scrolling }
+// The events of a scroll, which are the same with content or without.
+
+import thinair { Event, Panel, Scrolling, Target, Vec3 }
 import vectors { vec2 }
-import ./kit/checks { click, total_scroll }
+import ./kit/checks { one_scroll, total_scroll }
 import ./kit/panels { keypad, right, scrolling_keypad }
 import ./kit/rig { Rig, pressing_right }
+import ./kit/room { between, leaning }
+import ./kit/walk { Walk, walk_open, walk_shut }
 
-const one_scroll: List<Event> = [:scroll_started("pad"), :scroll_ended("pad")]
-
-test "content follows a finger exactly, along the ways that it scrolls" {
+test "a scroll follows a finger exactly, along the ways that its panel scrolls" {
   (scrolling, expected) = each(
     (Scrolling.vertical, vec2(0.0, 0.1)),
     (Scrolling.horizontal, vec2(-0.15, 0.0)),
@@ -29,40 +29,6 @@ test "a press that turns into a scroll is canceled, even if the finger comes bac
   expect others == [Event.canceled(right, :became_scroll)] + one_scroll and total.length() < 1e-9
 }
 
-test "sliding across a list that scrolls up and down doesn't scroll it" {
-  var rig = pressing_right([scrolling_keypad()])
-  rig.trace([(0.05, 0.0, -0.02), (0.09, 0.005, -0.02), (0.09, 0.005, 0.05)])
-  expect rig.drain() == [:activated(right)]
-}
-
-test "a slanting, shaky poke on a list is still a poke" (seed: u32) {
-  var rig = Rig([scrolling_keypad()]), rng = random.new(seed)
-  slant = rng.float() * 2.0 - 1.0
-  for step in -40..=40 {
-    z = F64(step.abs()) * 0.002 - 0.05
-    shake = [rng.float(), rng.float(), rng.float()].map(x => (x - 0.5) * 0.002)
-    rig.tip(0.05 + shake[0], z * slant + shake[1], z + shake[2])
-  }
-
-  expect rig.drain() == click(right)
-}
-
-test "a curved flick scrolls and activates nothing, however deep or fast" {
-  depth = each(0.004, 0.015, 0.04)
-  steps = each(3, 8, 100)
-  var rig = Rig([scrolling_keypad()])
-  rig.tip(0.05, -0.05, 0.02)
-  for step in 0..=steps {
-    done = F64(step) / F64(steps)
-    rig.tip(0.05, -0.04 + 0.12 * done, -depth * (done * pi).sin())
-  }
-
-  rig.tip(0.05, 0.09, 0.02)
-  (total, others) = total_scroll(rig.drain())
-  expect total.y > 0.03 and others.last_items(2) == one_scroll
-  expect not others.any(event => event is :activated(_))
-}
-
 test "a finger that leaves by the edge scrolls as far as the edge" {
   way = each(1.0, -1.0)
   var rig = pressing_right([scrolling_keypad()])
@@ -81,4 +47,35 @@ test "a scroll outlasts a brief loss, and ends with a long one or with its panel
   if each(true, false) { rig.hide(300ms) } else { _ = rig.scene.remove("pad") }
   rig.trace([(0.05, 0.125, -0.02), (0.05, 0.0, -0.02)])
   expect rig.drain() == [:scroll_ended("pad")]
+}
+
+test "a drag, near or far, scrolls by as much as it moved and activates nothing" (seed: u32) {
+  var walk = Walk(seed)
+  (scrolling, ways) = each(
+    (Scrolling.horizontal, vec2(1.0, 0.0)),
+    (Scrolling.vertical, vec2(0.0, 1.0)),
+    (Scrolling.both, vec2(1.0, 1.0)),
+  )
+
+  (from, button) = walk.choose_button()
+  walk.board.scrolling = scrolling
+  walk.board.size = vec2(2.0, 2.0)
+  movement = vec2(each(-0.5, 0.5), between(0.4, 0.6, edit walk.rng))
+  to = from + movement
+  if each(true, false) {
+    walk.move_tip(Vec3.of(from, 0.05), Vec3.of(from, -0.04))
+    walk.move_tip(Vec3.of(from, -0.04), Vec3.of(to, -0.04))
+    walk.move_tip(Vec3.of(to, -0.04), Vec3.of(to, 0.05))
+  } else {
+    shoulder = Vec3.of(from, 0.0) + leaning(45.0.to_radians(), edit walk.rng) * 2.0
+    walk.move_ray(shoulder, (from, walk_open), (from, walk_shut))
+    walk.move_ray(shoulder, (from, walk_shut), (to, walk_shut))
+    walk.move_ray(shoulder, (to, walk_shut), (to, walk_open))
+  }
+
+  (total, others) = total_scroll(walk.rig.drain())
+  expect (total - movement * ways).length() < 1e-9
+  expect others.size == 4 and others[0] == :pressed(Target { panel: "pad", button: button.id })
+  expect others[1] is :canceled(_, :became_scroll | :slid_off)
+  expect others[2..] == [Event.scroll_started("pad"), :scroll_ended("pad")]
 }
