@@ -20,11 +20,11 @@ type Stage = about_to_touch | poking | pinching
 // The hand, in the panel's coordinates: before the loss, during it, and afterward.
 fn Stage.poses(self) -> (Hand, Hand, List<Hand>) {
   (ahead, inside) = (hand_at(0.0, 0.0, 0.05), hand_at(0.0, 0.0, -0.04))
-  (open, shut) = (hand_aiming(0.0, 0.0, 0.06), hand_aiming(0.0, 0.0, 0.005))
+  (apart, pinched) = (hand_aiming(0.0, 0.0, 0.06), hand_aiming(0.0, 0.0, 0.005))
   match self {
     :about_to_touch => (ahead, hand_at(0.0, 0.0, 0.002), [inside, ahead])
     :poking => (ahead, inside, [ahead])
-    :pinching => (open, shut, [open])
+    :pinching => (apart, pinched, [apart])
   }
 }
 

@@ -3,6 +3,11 @@
 import thinair { Hand, Vec3 }
 import vectors { vec3 }
 
+// Gaps between the fingers.
+pub const open = 0.06
+pub const closed = 0.01
+pub const shut = 0.003
+
 // A hand with its fingertip at a point, and its ray running through that along -z.
 pub fn hand_at(x: F64, y: F64, z: F64) -> Hand {
   Hand {

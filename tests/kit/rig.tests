@@ -4,8 +4,8 @@ import thinair {
   Button, Content, Event, Hand, Panel, Pointer, Scene, Settings, Target, Vec3, View, Window,
 }
 import vectors { vec2, vec3 }
-import ./hands { finger, hand_aiming, hand_at, path_through, ray, steps_between }
-import ./panels { keypad, list, right, rows_of }
+import ./hands { closed, finger, hand_aiming, hand_at, open, path_through, ray, steps_between }
+import ./panels { keypad, list, right, rows_of, scrolling_keypad }
 
 // A hand stays as it is until it's moved. Most tests use only the first.
 pub data Rig {
@@ -56,6 +56,14 @@ pub const post = Target { panel: "feed", button: "post" }
 pub fn pressing_right(panels: [Panel] = [keypad()]) -> Rig {
   var rig = Rig(panels)
   rig.trace([(0.05, 0.0, 0.05), (0.05, 0.0, -0.02)])
+  if rig.drain() != [:pressed(right)] { panic("the key should be pressed") }
+  rig
+}
+
+// Returns a rig that's pinching the right key of a keypad that scrolls.
+pub fn pinching_right() -> Rig {
+  var rig = Rig([scrolling_keypad()])
+  rig.aim([(0.05, 0.0, open), (0.05, 0.0, closed)])
   if rig.drain() != [:pressed(right)] { panic("the key should be pressed") }
   rig
 }

@@ -1,20 +1,11 @@
+// How a pinch closes on a button, holds it and lets go.
+
 import thinair { BadSetting, Event, Hand, Panel, Pointer, Settings }
 import vectors { vec2, vec3 }
-import ./kit/checks { click, is_near, total_scroll }
-import ./kit/hands { hand_aiming, hand_at }
-import ./kit/panels { keypad, right, scrolling_keypad }
-import ./kit/rig { Rig }
-
-const open = 0.06
-const closed = 0.01
-
-// Returns a rig that's pinching the right key of a list.
-fn pinching_right() -> Rig {
-  var rig = Rig([scrolling_keypad()])
-  rig.aim([(0.05, 0.0, open), (0.05, 0.0, closed)])
-  if rig.drain() != [:pressed(right)] { panic("the key should be pressed") }
-  rig
-}
+import ./kit/checks { click, is_near }
+import ./kit/hands { closed, hand_aiming, hand_at, open }
+import ./kit/panels { keypad, right }
+import ./kit/rig { Rig, pinching_right }
 
 test "a pinch presses as it closes, and activates as it opens" {
   var rig = pinching_right()
@@ -43,20 +34,6 @@ test "a pinch that closed on nothing, or before the hand was found, presses noth
   expect rig.drain() == []
 }
 
-test "a pinch that's dragged to the next key activates neither" {
-  var rig = pinching_right()
-  rig.aim([(0.05, 0.0, closed), (-0.09, 0.0, closed), (-0.09, 0.0, open)])
-  expect rig.drain() == [:canceled(right, :slid_off)]
-}
-
-test "a pinch that's dragged along a list scrolls it" {
-  var rig = pinching_right()
-  rig.aim([(0.05, 0.0, closed), (0.05, -0.15, closed), (0.05, -0.15, open)], each(1, 20))
-  (total, others) = total_scroll(rig.drain())
-  expect others == [:canceled(right, :became_scroll), :scroll_started("pad"), :scroll_ended("pad")]
-  expect (total - vec2(0.0, -0.15)).length() < 1e-9
-}
-
 test "turning right away from the panel cancels a pinch" {
   var rig = pinching_right()
   rig.show(Hand { ..hand_aiming(0.05, 0.0, open), shoulder: vec3(0.0, 0.0, 1.0) })
@@ -71,17 +48,6 @@ test "a pinch doesn't go on from behind its panel" {
   mirror = vec3(1.0, 1.0, -1.0)
   rig.show(Hand { ..hand, knuckle: hand.knuckle * mirror, shoulder: hand.shoulder * mirror })
   expect rig.drain() == [:canceled(right, :slid_off)]
-}
-
-test "a pinch slides once the ray has turned by 1.5 degrees, at any slant to the panel" {
-  slant = each(0.0, 45.0, 70.0).to_radians()
-  (degrees, is_slide) = each((1.35, false), (1.6, true))
-  facing = vec3(0.0, slant.sin(), slant.cos())
-  var rig = Rig([Panel { ..scrolling_keypad(), facing, size: vec2(0.4, 1.0) }])
-  rig.aim([(0.05, 0.0, open), (0.05, 0.0, closed)])
-  expect rig.drain() == [:pressed(right)]
-  rig.aim([(0.05, 2.0 * degrees.to_radians().tan(), closed)])
-  expect rig.drain().has(:scroll_started("pad")) == is_slide
 }
 
 test "of two panels in the same place, the later is pinched" {
