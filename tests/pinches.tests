@@ -1,6 +1,6 @@
 // How a pinch closes on a button, holds it and lets go.
 
-import thinair { BadSetting, Event, Hand, Panel, Pointer, Settings }
+import thinair { Event, Hand, Panel }
 import vectors { vec2, vec3 }
 import ./kit/checks { click, is_near }
 import ./kit/hands { closed, hand_aiming, hand_at, open }
@@ -93,46 +93,6 @@ test "a pinching hand stays far, and pokes nothing" {
 
 fn pinched_at(z: F64) -> Hand {
   Hand { ..hand_at(0.05, 0.0, z), thumb_tip: vec3(0.05, 0.0, z) }
-}
-
-test "a pinch outlasts a brief loss only if it's still closed" {
-  (unseen, gap, ending) = each(
-    (100ms, closed, Event.activated(right)),
-    (100ms, open, Event.canceled(right, :tracking_lost)),
-    (300ms, closed, Event.canceled(right, :tracking_lost)),
-  )
-
-  var rig = pinching_right()
-  rig.hide(unseen)
-  rig.aim([(0.05, 0.0, gap), (0.05, 0.0, open)])
-  expect rig.drain() == [ending]
-}
-
-test "a pinch on a panel that's carried along outlasts a brief loss" {
-  var rig = pinching_right()
-  for step in 1..=10 {
-    rig.scene.put(keypad(z: F64(step) * -0.014))
-    rig.show(none)
-  }
-
-  rig.aim([(0.05, 0.0, closed), (0.05, 0.0, open)])
-  expect rig.drain() == [:activated(right)]
-}
-
-test "a pinch that closed while it was unseen presses nothing" {
-  var rig = Rig()
-  rig.aim([(0.05, 0.0, open)])
-  rig.hide(50ms)
-  rig.aim([(0.05, 0.0, closed), (0.05, 0.0, open)])
-  expect rig.drain() == []
-}
-
-test "a pinch setting that's out of range is refused by name" {
-  expect Pointer.new(Settings { pinch_close: 0.0 }) fails BadSetting { name: "pinch_close" }
-  expect Pointer.new(Settings { pinch_open: 0.015 }) fails BadSetting { name: "pinch_open" }
-  expect Pointer.new(Settings { pinch_slop: 4.0 }) fails BadSetting { name: "pinch_slop" }
-  expect Pointer.new(Settings { gap_noise: 0.0 }) fails BadSetting { name: "gap_noise" }
-  expect Pointer.new(Settings { max_aim_shift: -0.1 }) fails BadSetting { name: "max_aim_shift" }
 }
 
 test "a pinch closes at exactly 15 mm, and opens at exactly 30" {

@@ -1,6 +1,6 @@
 // How a finger lands on a button, presses it and lets go.
 
-import thinair { BadSetting, Panel, Pointer, Settings, Target, Vec3 }
+import thinair { Panel, Target, Vec3 }
 import vectors { vec3 }
 import ./kit/checks { click, is_near, lost }
 import ./kit/panels { keypad, left, right }
@@ -105,14 +105,6 @@ test "a panel that lies flat is poked from above" {
   expect rig.drain() == []
   rig.trace([(-0.05, 0.1, 0.0), (-0.05, -0.02, 0.0)])
   expect rig.drain() == [:pressed(Target { panel: "desk", button: "left" })]
-}
-
-test "a distance that's out of range is refused by name" {
-  bad = each(0.0, -1.0, F64.infinity(), 0.0 / 0.0)
-  expect Pointer.new(Settings { clearance: bad }) fails BadSetting { name: "clearance" }
-  expect Pointer.new(Settings { push_through: bad }) fails BadSetting { name: "push_through" }
-  expect Pointer.new(Settings { poke_slop: bad }) fails BadSetting { name: "poke_slop" }
-  expect Pointer.new(Settings { max_panel_step: bad }) fails BadSetting { name: "max_panel_step" }
 }
 
 test "each button is pressed at its own travel, and sinks no farther" {

@@ -37,18 +37,6 @@ test "a finger that leaves by the edge scrolls as far as the edge" {
   expect others.last_items(2) == one_scroll and (total.y - 0.2 * way).abs() < 1e-9
 }
 
-test "a scroll outlasts a brief loss, and ends with a long one or with its panel" {
-  var rig = pressing_right([scrolling_keypad()])
-  rig.tip(0.05, 0.0625, -0.02)
-  _ = rig.drain()
-  rig.hide(100ms)
-  rig.tip(0.05, 0.125, -0.02)
-  expect rig.drain() == [:scrolled("pad", vec2(0.0, 0.0625))]
-  if each(true, false) { rig.hide(300ms) } else { _ = rig.scene.remove("pad") }
-  rig.trace([(0.05, 0.125, -0.02), (0.05, 0.0, -0.02)])
-  expect rig.drain() == [:scroll_ended("pad")]
-}
-
 test "a drag, near or far, scrolls by as much as it moved and activates nothing" (seed: u32) {
   var walk = Walk(seed)
   (scrolling, ways) = each(

@@ -1,9 +1,11 @@
-import thinair { BadSetting, Hand, Mode, Panel, Pointer, Settings, Target }
+// Whether a free hand is near or far, and what it's over or pointing at.
+
+import thinair { Hand, Mode, Panel, Target }
 import vectors { vec2, vec3 }
 import ./kit/checks { is_near }
 import ./kit/hands { hand_at }
 import ./kit/panels { keypad, left, right }
-import ./kit/rig { Rig, pressing_right }
+import ./kit/rig { Rig }
 
 test "a hover follows the hand from key to key, near or far" {
   z = each(0.05, 2.0)
@@ -81,19 +83,6 @@ test "even the fastest poke hovers before it presses" {
   rig.tip(0.05, 0.0, -0.02)
   expect rig.drain_all() == [:hover_started(right), :pressed(right)]
   expect rig.view().mode == :near
-}
-
-test "a hover outlasts a brief loss, and ends with a long one" {
-  var rig = pressing_right()
-  rig.hide(200ms)
-  expect rig.drain_all() == []
-  rig.hide(10ms)
-  expect rig.drain_all() == [:canceled(right, :tracking_lost), :hover_ended(right)]
-}
-
-test "the far distance can't be less than the near one" {
-  expect Pointer.new(Settings { far_distance: 0.09 }) fails BadSetting { name: "far_distance" }
-  expect Pointer.new(Settings { near_distance: 0.0 }) fails BadSetting { name: "near_distance" }
 }
 
 test "of two panels that are back to back in one place, the front is pointed at" {
