@@ -3,9 +3,9 @@
 import thinair { Button, Content, Event, Hand, Panel }
 import vectors { vec2, vec3 }
 import ./kit/checks { click }
-import ./kit/hands { finger, hand_toward }
+import ./kit/hands { finger, hand_toward, ray }
 import ./kit/panels { list, on_list, rows_of }
-import ./kit/rig { Rig }
+import ./kit/rig { Rig, dragging_feed }
 
 // Where a flick has got to after 300 ms, and where it would end.
 const caught = 0.414375
@@ -20,7 +20,7 @@ fn coasting() -> Rig {
   rig
 }
 
-test "a tap stops the list and presses nothing, and the next one activates a row" {
+test "a tap stops a coasting list and presses nothing, and the next one activates a row" {
   var rig = coasting()
   rig.tap(0.0, 0.0)
   expect rig.is_at(caught) and not rig.is_coasting() and rig.drain() == []
@@ -38,7 +38,7 @@ test "a finger that catches presses nothing, however long or deep it goes on" {
   expect rig.is_at(caught) and rig.drain() == []
 }
 
-test "a pinch catches too" {
+test "a pinch stops a coasting list and presses nothing, and the next one activates a row" {
   var rig = coasting()
   rig.scene.put(Panel { ..list(), center: vec3(0.0, 0.0, -2.0) })
   rig.point(0.0, 0.0, [0.06, 0.005, 0.06])
@@ -55,7 +55,7 @@ test "a hand that catches can drag" {
   expect rig.is_at(caught - 0.05) and rig.drain().first() == :scroll_started("list")
 }
 
-test "the header and ordinary buttons work as usual, and don't stop it" {
+test "a coasting list's header and ordinary buttons work as usual, and don't stop it" {
   var rig = coasting()
   floating = Button { id: "add", center: vec2(0.07, -0.1), size: vec2(0.04, 0.04) }
   rig.scene.put(Panel { ..list(), buttons: list().buttons + [floating] })
@@ -70,7 +70,7 @@ test "the header and ordinary buttons work as usual, and don't stop it" {
   expect rig.is_at(uncaught) and rig.drain() == expected
 }
 
-test "two hands that catch it together both press nothing" {
+test "two hands that catch a list together both press nothing" {
   var rig = coasting()
   for z in [0.03, -0.02, 0.03] {
     rig.hands = [finger(-0.05, 0.0, z), finger(0.05, -0.04, z)]
@@ -80,7 +80,7 @@ test "two hands that catch it together both press nothing" {
   expect rig.is_at(caught) and rig.drain(0) == [] and rig.drain(1) == []
 }
 
-test "so they do if the clock is read afresh for each, and the next tap activates a row" {
+test "two hands that catch a list at slightly different times press nothing until the next tap" {
   var rig = coasting()
   rig.lag = each(0s, 1us, 1ms)
   for z in [0.03, -0.02, 0.03] {
@@ -104,7 +104,7 @@ test "a tap presses nothing if the list reaches its end while the finger goes in
   expect rig.offset() == 1.76 and rig.drain() == []
 }
 
-test "a hand that was already resting there only stops it by dragging" {
+test "a hand that was already resting on a list only stops its coasting by dragging" {
   var rig = Rig.with_list()
   rig.land(0.05, 0.0, 1)
   rig.flick()
@@ -189,4 +189,19 @@ test "a tap that comes out at 45 degrees stops a coasting list for good" {
   rig.hooked_tap(15, 3)
   rig.wait(1s)
   expect rig.is_at(0.42, 0.015) and rig.drain() == []
+}
+
+test "two hands that pinch a coasting feed a microsecond apart both press nothing" {
+  var rig = dragging_feed()
+  rig.sweep(0.1, 0.01, [0.015, 0.025, 0.035])
+  expect rig.is_coasting()
+  _ = rig.drain()
+  rig.lag = 1us
+  for gap in List.filled(30, 0.06) + [0.005, 0.005, 0.06] {
+    rig.hands = [ray(0.0, 0.2, gap), ray(0.0, -0.2, gap)]
+    rig.frame()
+  }
+
+  expect rig.is_at(0.66, 0.015) and not rig.is_coasting()
+  expect rig.drain(0) == [] and rig.drain(1) == []
 }

@@ -1,15 +1,15 @@
-// Content coasts after a poke's flick. One that comes out at 1 m/s leaves it at `let_go`.
+// When content coasts after a hand lets go, and how far.
 
 import math { tau }
 import random { Rng }
 import thinair { Content, Panel, Scrolling, Settings }
 import vectors { vec2, vec3 }
-import ./kit/hands { finger }
+import ./kit/hands { finger, ray }
 import ./kit/panels { list, on_list, rows_of }
-import ./kit/rig { Rig, Side }
+import ./kit/rig { Rig, Side, dragging_feed }
 import ./kit/room { between }
 
-// The finger is clear after 15 mm of its last 16.
+// Where a flick at 1 m/s leaves the list. The finger is clear after 15 mm of its last 16.
 const let_go = 0.159375
 
 fn coasting_for(coast_time: Duration) -> Content { Content { ..rows_of(), coast_time } }
@@ -29,7 +29,7 @@ test "a flick slows evenly to a stop in a second, with no hand and no events" {
   expect rig.is_at(let_go + 0.5) and rig.drain() == []
 }
 
-test "it ends at the same place, whatever the frame rate" {
+test "a coast ends at the same place, whatever the frame rate" {
   var rig = Rig.with_list()
   rig.flick()
   rig.hands[0] = none
@@ -38,7 +38,7 @@ test "it ends at the same place, whatever the frame rate" {
   expect rig.is_at(let_go + 0.5)
 }
 
-test "it stops dead at a limit, and stays there if the content grows" {
+test "a coast stops dead at a limit, and stays there if the content grows" {
   var rig = Rig.with_list(1.5)
   rig.flick()
   rig.wait(110ms)
@@ -62,7 +62,7 @@ test "each panel has its own coasting time" {
   expect rig.is_at(let_go + time.float_seconds() / 2.0) and not rig.is_coasting()
 }
 
-test "it coasts along the ways that the panel scrolls, and each axis stops by itself" {
+test "content coasts along the ways that its panel scrolls, and each axis stops by itself" {
   (scrolling, expected) = each(
     (Scrolling.horizontal, vec2(0.2 - 0.4, 0.0)),
     (Scrolling.vertical, vec2(0.0, 0.6)),
@@ -91,7 +91,7 @@ test "a finger that slides off the panel flings it, up or down" {
   expect rig.is_at(0.8 + 0.65 * way)
 }
 
-test "the speed is the average over the last 100 ms, or since landing if that's less" {
+test "a flick's speed is its average over the last 100 ms, or since landing if that's less" {
   (rest, samples, speed) = each((300ms, 4, 0.4), (300ms, 10, 1.0), (0s, 4, 1.0))
   var rig = Rig.with_list()
   rig.land(0.0, -0.1)
@@ -118,7 +118,7 @@ test "a steady flick sets off at its speed, whatever the sample rate" {
   expect rig.is_at(from + 0.5)
 }
 
-test "it only coasts if the last 100 ms would start a scroll by themselves" {
+test "content only coasts if a poke's last 100 ms would start a scroll by themselves" {
   (across, up, depth, coasts) = each(
     (0.0, 0.0119, 0.0, false),
     (0.0, 0.0121, 0.0, true),
@@ -151,7 +151,7 @@ test "a finger that rests and then comes out at 45 degrees doesn't fling" {
 
 type Ending = lost | reset | unseen | pushed_through | jumped | turned_off
 
-test "a drag that ends any other way doesn't coast" {
+test "a drag doesn't coast unless the finger lets go in view or slides off" {
   var rig = Rig.with_list(settings: Settings { push_through: 0.02 })
   rig.wind_up()
   match each(Ending.all) {
@@ -184,7 +184,7 @@ test "of two hands that drag, only the last to let go flings" {
   expect rig.is_at(let_go - 0.03 + 0.5)
 }
 
-test "two hands that flick together fling it once" {
+test "two hands that flick together fling the list once" {
   var rig = Rig.with_list()
   for side in 0..2 { rig.land(0.0, -0.12, side) }
   for i in 1..=16 {
@@ -209,7 +209,7 @@ test "hovers follow the rows as they coast by" {
   expect rows == List.filled_by(12, i => on_list("r{i + 6}"))
 }
 
-test "setting the offset stops it, even where it is, and so does removing the content" {
+test "a coast stops if the offset is set, even to where it is, or the content is removed" {
   var rig = Rig.with_list()
   rig.flick()
   rig.wait(100ms)
@@ -226,7 +226,7 @@ test "setting the offset stops it, even where it is, and so does removing the co
   expect rig.offset() == from
 }
 
-test "putting the panel again keeps it coasting, within the new limits and ways" {
+test "putting a panel again keeps its content coasting, within the new limits and ways" {
   (panel, content, end) = each(
     (list(), coasting_for(5s), let_go + 0.5),
     (list(), rows_of(15), 0.36),
@@ -246,7 +246,7 @@ test "putting the panel again keeps it coasting, within the new limits and ways"
   expect rig.is_at(end) and not rig.is_coasting()
 }
 
-test "a clock that goes back doesn't move it back, or leave it coasting for good" {
+test "a clock that goes back doesn't move content back, or leave it coasting for good" {
   var rig = Rig.with_list()
   rig.now = 1h
   rig.flick()
@@ -297,4 +297,63 @@ test "a swipe that dips in and out in one curve still coasts" {
 
   rig.show(finger(0.0, 0.09, 0.02))
   expect rig.is_coasting()
+}
+
+// In these, the hand that lets go is pinching.
+
+test "a pinch that lets go on the move flings at its pace" {
+  var rig = dragging_feed(Settings { max_aim_shift: each(0.09, 0.0) })
+  rig.sweep(0.1, 0.01, [0.015, 0.025, 0.035])
+  rig.wait(1s)
+  expect rig.is_at(0.9)
+}
+
+test "opening the fingers after a rest doesn't fling" {
+  var rig = dragging_feed()
+  rig.wait(200ms)
+  rig.sweep(0.1, 0.1 / 3.0, [0.015, 0.025, 0.035])
+  rig.wait(1s)
+  expect rig.is_at(0.4)
+}
+
+test "opening the fingers at any pace neither flings nor brakes" (seed: u32) {
+  var rng = random.new(seed), rig = dragging_feed()
+  is_resting = each(true, false)
+  if is_resting { rig.wait(100ms) }
+  (widening, shift) = (between(0.00025, 0.012, edit rng), between(-6.0, 6.0, edit rng))
+  var gap = 0.005
+  while gap < 0.0301 {
+    gap += widening
+    rig.show(ray(0.0, 0.1 + shift * (gap - 0.005), gap))
+    if rig.drain().has(:scroll_ended("feed")) { break }
+  }
+
+  from = rig.offset()
+  rig.wait(1s)
+  expect rig.is_at(from + if is_resting { 0.0 } else { 0.5 })
+}
+
+test "a fling doesn't take an earlier wobble for the release" {
+  (step, end) = each((0.01, 1.1), (0.0, 0.4))
+  var rig = dragging_feed()
+  rig.sweep(0.1, step, List.filled_by(20, i => if i % 2 == 0 { 0.008 } else { 0.005 }))
+  rig.sweep(0.1 + 20.0 * step, 0.0, [0.02, 0.04])
+  rig.wait(1s)
+  expect rig.is_at(end)
+}
+
+test "a pinch only flings if it's sliding, and is seen to let go" {
+  (step, is_seen, coasts) = each((0.0053, true, true), (0.0052, true, false), (0.01, false, false))
+  var rig = dragging_feed()
+  rig.sweep(0.1, step, List.filled(10, 0.005))
+  if not is_seen { rig.show(none) }
+  rig.sweep(0.1 + 10.0 * step, 0.0, [0.04])
+  expect rig.is_coasting() == coasts
+}
+
+test "a pinch that slides off the panel flings it" {
+  var rig = dragging_feed()
+  rig.sweep(0.1, 0.01, List.filled(50, 0.005))
+  rig.wait(1s)
+  expect rig.is_at(1.3)
 }

@@ -68,6 +68,16 @@ pub fn pinching_right() -> Rig {
   rig
 }
 
+// Returns a feed that has been pinched and dragged up by 40 cm at 1 m/s, to a y of 0.1.
+pub fn dragging_feed(settings: Settings = Settings {}) -> Rig {
+  var rig = Rig.with_feed(settings)
+  rig.show(ray(0.0, -0.3, 0.06))
+  rig.show(ray(0.0, -0.3, 0.005))
+  rig.wait(200ms)
+  rig.sweep(-0.3, 0.01, List.filled(40, 0.005))
+  rig
+}
+
 // Gives each pointer a sample.
 pub fn Rig.frame(edit self, step: Duration = 10ms) {
   @now += step
@@ -151,6 +161,11 @@ pub fn Rig.glide(edit self, from: Vec3, to: Vec3, steps: Size, period: Duration 
     @hands[0] = ray(pose.x, pose.y, pose.z)
     @frame(period)
   }
+}
+
+// Moves the ray up from `y` by `step` for each gap.
+pub fn Rig.sweep(edit self, y: F64, step: F64, gaps: [F64]) {
+  for i, gap in gaps { @show(ray(0.0, y + step * F64(i + 1), gap)) }
 }
 
 // These move a finger on a panel 50 cm away, such as the list.
