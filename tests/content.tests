@@ -185,7 +185,7 @@ test "a row isn't activated by a poke or a pinch that lets go just after the off
   expect rig.drain() == lost(on_list("r10"), :became_scroll)
 }
 
-test "a row that's only touched is lost too, and then can't be pressed" {
+test "a row that's only touched is lost when the offset changes, and then can't be pressed" {
   var rig = Rig.with_list(0.4)
   for z in [0.03, -0.002] { rig.show(finger(0.0, 0.07, z)) }
   rig.scene.set_offset("list", vec2(0.0, 0.401))

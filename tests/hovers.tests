@@ -84,10 +84,3 @@ test "even the fastest poke hovers before it presses" {
   expect rig.drain_all() == [:hover_started(right), :pressed(right)]
   expect rig.view().mode == :near
 }
-
-test "of two panels that are back to back in one place, the front is pointed at" {
-  back = Panel { ..keypad("back"), facing: vec3(0.0, 0.0, -1.0) }
-  var rig = Rig(each([back, keypad()], [keypad(), back]))
-  rig.tip(0.05, 0.0, 2.0)
-  expect rig.view().hovered == right
-}

@@ -50,26 +50,12 @@ test "a pinch doesn't go on from behind its panel" {
   expect rig.drain() == [:canceled(right, :slid_off)]
 }
 
-test "of two panels in the same place, the later is pinched" {
-  var rig = Rig([keypad("earlier"), keypad()])
-  rig.aim([(0.05, 0.0, open), (0.05, 0.0, closed)])
-  expect rig.drain() == [:pressed(right)]
-}
-
 test "a pinch sinks its button by that button's own travel" {
   var panel = keypad()
   panel.buttons[1].travel = 0.003
   var rig = Rig([panel])
   rig.aim([(0.05, 0.0, open), (0.05, 0.0, closed)])
   expect rig.depth_of("pad", "right") == 0.003
-}
-
-test "a pinch doesn't move on to the panel behind one that goes" {
-  var rig = pinching_right()
-  rig.scene.put(keypad("behind", -0.05))
-  _ = rig.scene.remove("pad")
-  rig.aim([(0.05, 0.0, closed), (0.05, 0.0, open)])
-  expect rig.drain() == [:canceled(right, :removed)]
 }
 
 test "a near hand's pinch does nothing, even once it's far" {

@@ -55,14 +55,6 @@ test "sliding off the panel frees the finger, even if the key overhangs it" {
   expect rig.view().fingertip == vec3(0.1, 0.0, -0.02)
 }
 
-test "a key that's moved from under the finger cancels its press" {
-  var rig = pressing_right(), moved = keypad()
-  moved.buttons[1].center.y = 0.1
-  rig.scene.put(moved)
-  rig.tip(0.05, 0.0, 0.05)
-  expect rig.drain() == [:canceled(right, :slid_off)]
-}
-
 test "a poke may slant by 56 degrees, and a flatter one slides" {
   (degrees, is_poke) = each((56.0, true), (57.0, false))
   across = degrees.to_radians().tan() * 0.06

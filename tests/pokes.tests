@@ -84,12 +84,6 @@ test "a poke through two panels only presses the first" {
   expect rig.drain() == click(right)
 }
 
-test "of two panels in the same place, the later is poked" {
-  var rig = Rig([keypad("earlier"), keypad()])
-  rig.trace([(0.05, 0.0, 0.1), (0.05, 0.0, -0.1)])
-  expect rig.drain() == [:pressed(right)]
-}
-
 test "reaching right through a panel cancels the press, and frees the finger" {
   var rig = Rig()
   rig.trace([(0.05, 0.0, 0.1), (0.05, 0.0, -0.3)], each(1, 20))

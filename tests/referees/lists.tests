@@ -4,11 +4,11 @@
 import random { Rng }
 import thinair { Button, Content, Event, Panel, Pointer, Scrolling, Vec2, Vec3, Window }
 import vectors { vec2, vec3 }
-import ./kit/checks { Ledger }
-import ./kit/hands { finger, hand_toward }
-import ./kit/panels { list, rows_of }
-import ./kit/rig { Rig, Side }
-import ./kit/room { between, spot_in }
+import ../kit/checks { Ledger }
+import ../kit/hands { finger, hand_toward }
+import ../kit/panels { list, rows_of }
+import ../kit/rig { Rig, Side }
+import ../kit/room { between, spot_in }
 
 // A hand keeps its pace for a while, so that it often flicks. It pinches if `is_far`.
 type Arm { spot: Vec2, pace: Vec2, is_down: Bool = false, is_far: Bool = false, unseen: Int = 0 }
@@ -203,7 +203,7 @@ fn Session.frame(edit self) {
 
 test "every rule holds while two hands browse a list that changes" (seed: u32) { _ = browse(seed) }
 
-test "those sessions do activate rows, lose them, fling and catch" {
+test "the random sessions on a list do activate rows, lose them, fling and catch" {
   sessions = List.filled_by(30, seed => browse(u32(seed)))
   for what in ["poke", "pinch", "taken", "fling", "catch"] {
     expect sessions.sum(counts => counts.get(what) else 0) >= 20

@@ -1,13 +1,13 @@
 // Long random sessions, watched by a referee that knows the rules in NOTES.md and works out its own
-// geometry. Every panel here faces +z, which keeps that simple. roaming.tests has ones that don't.
+// geometry. Every panel here faces +z, which keeps that simple.
 
 import random
 import thinair { Hand, Panel, Target, Vec3 }
 import vectors { vec2, vec3 }
-import ./kit/checks { Ledger }
-import ./kit/hands { hand_at }
-import ./kit/panels { keypad, scrolling_keypad }
-import ./kit/rig { Rig }
+import ../kit/checks { Ledger }
+import ../kit/hands { hand_at }
+import ../kit/panels { keypad, scrolling_keypad }
+import ../kit/rig { Rig }
 
 fn panels() -> List<Panel> {
   [scrolling_keypad(), keypad("behind", -0.04), keypad("distant", -1.0)]
@@ -98,9 +98,11 @@ fn referee_session(seed: u32) -> (Int, Int) {
   (pokes, pinches)
 }
 
-test "every rule holds through a random session" (seed: u32) { _ = referee_session(seed) }
+test "every rule holds through a random session among flat panels" (seed: u32) {
+  _ = referee_session(seed)
+}
 
-test "those sessions do poke and pinch" {
+test "the random sessions among flat panels do poke and pinch" {
   counts = [1, 2, 3, 4, 5, 6, 7, 8, 9, 10].map(seed => referee_session(u32(seed)))
   expect counts.sum(count => count.0) >= 50 and counts.sum(count => count.1) >= 20
 }

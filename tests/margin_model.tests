@@ -73,7 +73,7 @@ fn Layout.button_for(self, x: Int, y: Int) -> Text? {
   best
 }
 
-test "pokes and pinches go to the button that the model says" (seed: u32) {
+test "pokes and pinches go to the button that a model of margins says" (seed: u32) {
   var rng = random.new(seed)
   layout = random_layout(edit rng)
   var near = layout.rig(-0.5), far = layout.rig(-2.0)

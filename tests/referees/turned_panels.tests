@@ -4,9 +4,9 @@
 import random { Rng }
 import thinair { Button, Event, Hand, Settings, Target, Vec2, Vec3, View }
 import vectors { vec2, vec3 }
-import ./kit/checks { Ledger, is_near }
-import ./kit/rig { Rig }
-import ./kit/room { Board, between, jitter, leaning, random_board, random_settings, spot_in }
+import ../kit/checks { Ledger, is_near }
+import ../kit/rig { Rig }
+import ../kit/room { Board, between, jitter, leaning, random_board, random_settings, spot_in }
 
 // A point on one of the boards, measured as its buttons are.
 type Spot { board: Board, point: Vec2 }
@@ -302,7 +302,7 @@ test "every rule holds among panels that face any way, move and change" (seed: u
   _ = roam(seed)
 }
 
-test "presses in those sessions end in every way" {
+test "presses in the random sessions among turned panels end in every way" {
   sessions = List.filled_by(100, seed => roam(u32(seed)))
   for ending in [
     "poke", "pinch", "became_scroll", "slid_off", "pushed_through", "removed", "tracking_lost",
@@ -311,11 +311,11 @@ test "presses in those sessions end in every way" {
   }
 }
 
-test "every rule holds with margins that change, too" (seed: u32) {
+test "every rule holds among turned panels whose margins change" (seed: u32) {
   _ = roam(seed, has_margins: true)
 }
 
-test "those sessions do forgive near misses, and have rays whose buttons are blocked" {
+test "the random sessions with margins do forgive near misses, and have blocked rays" {
   sessions = List.filled_by(100, seed => roam(u32(seed), has_margins: true))
   for what in ["near miss", "blocked"] {
     expect sessions.sum(counts => counts.get(what) else 0) >= 20
