@@ -5,8 +5,8 @@ import random
 import thinair { Button, Event, Panel, Settings, Target, Vec3 }
 import vectors { vec2, vec3 }
 import ./kit/checks { click, lost, total_scroll }
-import ./kit/hands { closed, hand_at, hand_toward, open }
-import ./kit/panels { keypad, right, scrolling_keypad }
+import ./kit/hands { closed, finger, hand_at, hand_toward, open }
+import ./kit/panels { keypad, menu, ok, right, scrolling_keypad }
 import ./kit/rig { Rig, pinching_right, pressing_right }
 import ./kit/room { jitter, leaning, random_board, spot_in }
 
@@ -289,4 +289,14 @@ test "a panel's jump is measured where the finger has got to, and not where it c
   rig.scene.put(Panel { ..wide(10.0), scrolling: :horizontal })
   rig.tip(0.65, 0.0, -0.72)
   expect rig.drain() == [:scroll_ended("wide")]
+}
+
+test "a jump is measured at the panel's nearest spot, if the fingertip is past its edge" {
+  (width, expected) = each((0.3, click(ok)), (1.6, List<Event>()))
+  panel = Panel { ..menu(), size: vec2(width, 0.2) }
+  var rig = Rig([panel])
+  rig.show(finger(0.6, 0.0, 0.3))
+  rig.scene.put(Panel { ..panel, facing: rotated(panel.facing, panel.up, 15.0) })
+  for z in [-0.01, 0.03] { rig.show(finger(0.0, 0.0, z)) }
+  expect rig.drain() == expected
 }

@@ -48,6 +48,30 @@ test "a coast stops dead at a limit, and stays there if the content grows" {
   expect rig.offset() == 1.76
 }
 
+test "a sideways coast stops dead at its limit, and stays there if the content grows" {
+  var rig = Rig.with_wide_list()
+  rig.land(0.08, 0.0)
+  for i in 1..=16 {
+    rig.show(finger(0.08 - 0.01 * F64(i), 0.0, if i < 16 { -0.01 } else { 0.006 }))
+  }
+
+  rig.wait(100ms)
+  expect rig.scene.offset_of("list") == vec2(-0.2, 0.0) and not rig.is_coasting()
+  rig.scene.put_content("list", Content { ..rows_of(), size: vec2(2.0, 2.0) })
+  rig.wait(1s)
+  expect rig.scene.offset_of("list") == vec2(-0.2, 0.0)
+}
+
+test "a coast ends if the content shrinks past it, even if that grows again at once" {
+  var rig = Rig.with_list()
+  rig.flick()
+  rig.wait(100ms)
+  for count in [8, 50] { rig.scene.put_content("list", rows_of(count)) }
+  expect rig.is_at(0.08) and not rig.is_coasting()
+  rig.wait(1s)
+  expect rig.is_at(0.08)
+}
+
 test "a flick against a limit doesn't coast" {
   var rig = Rig.with_list(1.76)
   rig.flick()

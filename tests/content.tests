@@ -172,6 +172,14 @@ test "a held row is lost if the offset is set to anything else, even if it's set
     == if offsets.has(0.41) { lost(on_list("r10"), :became_scroll) } else { click(on_list("r10")) }
 }
 
+test "a held row is lost if the offset is set sideways and back" {
+  var rig = Rig.with_wide_list()
+  rig.land(0.0, 0.07)
+  for x in [-0.01, 0.0] { rig.scene.set_offset("list", vec2(x, 0.0)) }
+  rig.lift()
+  expect rig.drain() == lost(on_list("r0"), :became_scroll)
+}
+
 test "a row isn't activated by a poke or a pinch that lets go just after the offset changed" {
   (z, hands) = each(
     (-0.5, [0.03, -0.01, 0.03].map(height => finger(0.0, 0.07, height))),

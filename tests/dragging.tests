@@ -161,6 +161,18 @@ test "a pointer that's reset gives way, and so in time does one that's dropped" 
   expect rig.is_at(0.44)
 }
 
+test "a drag moves the content after a reset has started the clock again" {
+  var rig = Rig.with_list()
+  for (start, offset) in [(1h, 0.05), (0s, 0.1)] {
+    _ = rig.reset()
+    rig.now = start
+    rig.land(0.0, -0.12)
+    rig.drag(0.01, 5)
+    rig.lift()
+    expect rig.is_at(offset)
+  }
+}
+
 test "a sample that's refused moves nothing" {
   var rig = both_dragging(0)
   hand = Hand { ..finger(0.05, 0.0, -0.01), confidence: 2.0 }

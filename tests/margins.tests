@@ -4,7 +4,7 @@ import thinair { Button, Content, Event, Panel, Target }
 import vectors { vec2, vec3 }
 import ./kit/checks { click, is_near, lost }
 import ./kit/hands { finger, ray }
-import ./kit/panels { list, on_list, rows_of }
+import ./kit/panels { list, menu, ok, on_list, rows_of }
 import ./kit/rig { Rig }
 
 fn key(id: Str, x: F64, y: F64 = 0.0) -> Button {
@@ -213,6 +213,17 @@ test "a near miss loses a button that's covered before it's pressed, but not aft
   for z in [0.03, depth] { rig.show(finger(-0.002, 0.0, z)) }
   rig.scene.put(cover(pad(), -0.015, 0.022, 0.0))
   for z in [-0.02, 0.03] { rig.show(finger(-0.002, 0.0, z)) }
+  expect rig.drain() == expected
+}
+
+test "a touch that slides past a button's hidden edge only loses it if there's a margin" {
+  (margin, expected) = each((0.0, click(ok)), (0.001, List<Event>()))
+  var rig = with_margin(margin, menu())
+  rig.scene.put(Panel { id: "strip", center: vec3(0.0, 0.015, -0.5), size: vec2(0.1, 0.02) })
+  for (y, z) in [(0.0, 0.03), (0.0, -0.002), (0.028, -0.002), (0.028, -0.02), (0.028, 0.03)] {
+    rig.show(finger(0.0, y, z))
+  }
+
   expect rig.drain() == expected
 }
 

@@ -265,6 +265,14 @@ test "a second pinch activates its own key, though the fingers never stop betwee
   expect rig.drain() == click(on_keys("a")) + click(on_keys("b"))
 }
 
+test "a quick second pinch has its own aim, after one that was on no panel" {
+  var rig = Rig([Panel { ..keyboard(["a", "b"]), size: vec2(0.24, 0.24) }])
+  rig.point(0.16, 0.0, List.filled(20, 0.06) + [0.01])
+  expect rig.view().cursor is none
+  rig.point(0.08, 0.0, [0.035, 0.01, 0.04])
+  expect rig.drain() == click(on_keys("b"))
+}
+
 test "each pinch in a run lands where I pointed as my fingers began to close for it" (seed: u32) {
   ids = ["a", "b", "c"]
   var rng = random.new(seed), rig = Rig([keyboard(ids)]), pose = vec3(0.0, 0.0, 0.005)

@@ -45,6 +45,15 @@ test "a drag starts from the aim, and letting go doesn't jog the list" {
   expect others.last() == :scroll_ended("pad") and (total.y + 0.15).abs() < 0.005
 }
 
+test "a pinch that leaves its panel scrolls from where it was aimed to the edge" {
+  var rig = Rig.with_feed()
+  rig.point(0.0, 0.0, List.filled(20, 0.06))
+  rig.point(0.0, -0.1, List.filled(20, 0.005))
+  rig.glide(vec3(0.0, -0.1, 0.005), vec3(0.0, 0.6, 0.005), 350)
+  expect rig.drain().last() == :scroll_ended("feed")
+  expect rig.is_at(0.5) and not rig.is_coasting()
+}
+
 test "opening the fingers by 3 cm excuses a turn of about 5 degrees" {
   (shifted, is_excused) = each((-0.17, true), (-0.19, false))
   var rig = Rig([scrolling_keypad()])
@@ -117,6 +126,31 @@ test "a drift and an opening that are each a click are a click together" {
   var rig = drifted(vec2(0.0, drift))
   rig.glide(vec3(0.0, drift, 0.005), vec3(0.0, drift + turn, 0.035), samples)
   expect rig.has_clicked()
+}
+
+// Returns a feed that's been pinched at its center, and whose ray has then stepped up by 3 cm.
+fn stepped() -> Rig {
+  var rig = Rig.with_feed()
+  rig.point(0.0, 0.0, List.filled(20, 0.06) + List.filled(20, 0.005))
+  rig.point(0.0, 0.03, [0.005])
+  rig.wait(200ms)
+  rig
+}
+
+test "a turn may run ahead of fingers that have only just begun to widen" {
+  var rig = stepped()
+  rig.point(0.0, 0.07, [0.006, 0.035])
+  expect rig.has_clicked()
+}
+
+test "a ray that keeps under twice its pace after a wobble is dragging, and a faster one isn't" {
+  (y, ending, offset) = each((0.061, click(post), 0.0), (0.059, lost(post, :became_scroll), 0.059))
+  var rig = stepped()
+  for (at, gap) in [(0.03, 0.009), (0.04, 0.005), (y, 0.01), (y, 0.035)] {
+    rig.show(ray(0.0, at, gap))
+  }
+
+  expect rig.drain()[..2] == ending and rig.is_at(offset)
 }
 
 test "a drift of 7 cm, or a turn of 30 cm as the fingers open, scrolls" {

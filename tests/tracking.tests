@@ -4,7 +4,7 @@ import random
 import thinair { BadSetting, Event, Hand, Panel, Pointer, Settings, Target, Vec3, View }
 import vectors { vec2, vec3 }
 import ./kit/checks { click, is_near, lost }
-import ./kit/hands { closed, hand_aiming, hand_at, open }
+import ./kit/hands { closed, finger, hand_aiming, hand_at, open }
 import ./kit/panels { keypad, menu, next, ok, page, right, scrolling_keypad }
 import ./kit/rig { Rig, pinching_right, pressing_right }
 import ./kit/room { jitter, leaning, random_board, spot_in }
@@ -237,6 +237,17 @@ test "a poke starts between samples that are 50 ms apart, and no more" {
   rig.poke_ok([0.03, 0.01])
   rig.hide(unseen)
   rig.poke_ok([-0.02, 0.03])
+  expect rig.drain() == expected
+}
+
+test "a poke starts after a dropout of exactly 50 ms, and not of 51" {
+  (apart, expected) = each((50ms, click(ok)), (51ms, List<Event>()))
+  var rig = Rig([menu()])
+  rig.show(finger(0.0, 0.0, 0.03))
+  rig.show(none)
+  rig.hands[0] = finger(0.0, 0.0, -0.02)
+  rig.frame(apart - 10ms)
+  rig.show(finger(0.0, 0.0, 0.03))
   expect rig.drain() == expected
 }
 

@@ -42,6 +42,12 @@ pub fn Rig.with_list(
   rig
 }
 
+// The list without its header's button, scrolling sideways over content that's 40 cm wide.
+pub fn Rig.with_wide_list() -> Rig {
+  panel = Panel { ..list(), buttons: [], scrolling: :horizontal }
+  Rig.with_list(0.0, panel, Content { ..rows_of(), size: vec2(0.4, 2.0) })
+}
+
 // A feed that's 1 m square and 2 m away. One button covers its 10 m of content.
 pub fn Rig.with_feed(settings: Settings = Settings {}) -> Rig {
   (window, size) = (Window { center: vec2(0.0, 0.0), size: vec2(1.0, 1.0) }, vec2(1.0, 10.0))
