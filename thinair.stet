@@ -10,6 +10,7 @@ must only panic explicitly
 
 import ./core/gesture
 import ./core/hand
+import ./core/panel
 import ./core/pointer
 import ./core/ray
 import ./core/scene
@@ -21,16 +22,16 @@ pub type Vec2 = surface.Vec2
 pub type Vec3 = surface.Vec3
 
 pub type Scene = scene.Scene
-pub type Panel = scene.Panel
-pub type Button = scene.Button
-pub type Content = scene.Content
-pub type Window = scene.Window
-pub type Scrolling = scene.Scrolling
-pub type Target = scene.Target
-pub type BadPanel = scene.BadPanel
-pub type BadContent = scene.BadContent
-pub type BadOffset = scene.BadOffset
-pub type BadMargin = scene.BadMargin
+pub type Panel = panel.Panel
+pub type Button = panel.Button
+pub type Content = panel.Content
+pub type Window = panel.Window
+pub type Scrolling = panel.Scrolling
+pub type Target = panel.Target
+pub type BadPanel = panel.BadPanel
+pub type BadContent = panel.BadContent
+pub type BadOffset = panel.BadOffset
+pub type BadMargin = panel.BadMargin
 
 pub type Pointer = pointer.Pointer
 pub type Settings = settings.Settings
@@ -44,5 +45,5 @@ pub type View = pointer.View
 pub type Tracking = pointer.Tracking
 pub type Mode = pointer.Mode
 pub type Ray = ray.Ray
-pub type Cursor = scene.Cursor
+pub type Cursor = panel.Cursor
 pub type Push = pointer.Push

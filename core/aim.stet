@@ -1,8 +1,9 @@
 // Undoes the shift in aim that comes from closing and opening the fingers.
 
 import ./hand { Hand }
+import ./panel { Cursor, Target }
 import ./ray { Ray }
-import ./scene { Cursor, Scene, Target }
+import ./scene { Scene }
 import ./surface { Vec3 }
 
 // Fingers count as moving while their gap changes by more than `gap_noise` in each `pause`.

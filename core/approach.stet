@@ -1,7 +1,8 @@
 // Follows a fingertip toward the fronts of panels, and finds where it lands.
 
 import ./hand { Hand }
-import ./scene { Cursor, Scene, cursor_on }
+import ./panel { Cursor, cursor_on }
+import ./scene { Scene }
 import ./settings { Settings }
 import ./surface { Surface, Vec2, Vec3 }
 

@@ -2,10 +2,9 @@
 
 import ./floats
 import ./gesture { Event, Gesture, Reason, presses }
+import ./panel { Button, Scrolling, Target }
 import ./rectangle { Rectangle }
-import ./scene {
-  Button, Pane, Placed, Scene, Scrolling, Target, has_stood_still, shows_within_more,
-}
+import ./scene { Pane, Placed, Scene, has_stood_still, shows_at, shows_within_more }
 import ./settings { Settings }
 import ./stroke { Stroke, Treatment }
 import ./surface { Surface, Vec2, never_jumps_from_itself }
@@ -116,7 +115,7 @@ fn Contact.panel_holds(self, point: Vec2) -> Bool { @surface.contains(point, @st
 
 fn Contact.holds(self, point: Vec2) -> Bool {
   @panel_holds(point)
-    and (@button is not some(button) or button.shows_at(point, @pane, @stroke.slop + @margin))
+    and (@button is not some(button) or shows_at(button, point, @pane, @stroke.slop + @margin))
 }
 
 // Catches up with whatever the caller has done to the panel and its button.
@@ -378,7 +377,7 @@ pub spec fn Contact.rests_on(self, target: Target, scene: Scene, settings: Setti
     and placed.surface.contains(@stroke.point, @stroke.slop)
     and placed.button(target.button) is some(button)
     and has_stood_still(@pane, placed.pane_of(target.button))
-    and button.shows_at(@stroke.point, placed.pane_of(target.button), @stroke.slop + placed.margin)
+    and shows_at(button, @stroke.point, placed.pane_of(target.button), @stroke.slop + placed.margin)
     and not (placed.scrolling_for(@has_landed_on_content)
         .part_of(@stroke.point - @stroke.start)
         .length()
@@ -390,7 +389,7 @@ pub spec fn Contact.is_settled(self) -> Bool {
   @stroke.slop >= 0.0
     and @surface.contains(@stroke.point, @stroke.slop)
     and @button is some(button)
-    and button.shows_at(@stroke.point, @pane, @stroke.slop + @margin)
+    and shows_at(button, @stroke.point, @pane, @stroke.slop + @margin)
     and not (@scrolling.part_of(@stroke.point - @stroke.start).length() > @stroke.slop)
 }
 

@@ -1,7 +1,7 @@
 // What one poke or pinch has turned out to be. Only this module reports presses, so the order in
 // which they can happen is all here.
 
-import ./scene { Target }
+import ./panel { Target }
 import ./surface { Vec2 }
 
 // Each `pressed` is followed by exactly one `activated` or `canceled` for the same button. Each

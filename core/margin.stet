@@ -5,18 +5,6 @@ part of scene
 // Lengths that differ by no more than this are taken to differ only by rounding.
 const rounding = 1e-9
 
-// Why a margin was refused.
-pub type BadMargin = out_of_range | no_panel
-
-pub BadMargin is Shown {
-  fn text(self) -> Text {
-    match self {
-      :out_of_range => "a margin has to be finite, and can't be below zero"
-      :no_panel => "a panel has to be put before its margin is set"
-    }
-  }
-}
-
 // Returns a panel's margin, which starts at zero, or none if there's no such panel.
 pub fn Scene.margin_of(self, panel: Str) -> F64? {
   claim (result is none) == (@get(panel) is none)
@@ -48,7 +36,7 @@ pub fn Placed.button_for(self, point: Vec2) -> read Button? {
   // It never reaches farther than the margin along either axis, or into the window from outside.
   claim if result is some(found) {
     identical(@button(found.id), result)
-      and found.shows_at(point, @pane_of(found.id), @margin)
+      and shows_at(found, point, @pane_of(found.id), @margin)
       and (@pane_of(found.id) is none or @pane_at(point) is not none)
   }
 
@@ -89,9 +77,9 @@ fn Placed.last_tied(self, least: F64, buttons: [Button], pane: Pane?, point: Vec
 
 // Returns how far a point is from what shows of a button, or none if that's beyond the margin.
 fn Placed.miss_of(self, button: Button, pane: Pane?, point: Vec2) -> F64? {
-  claim if result is some(miss) { miss <= @margin and button.shows_at(point, pane, @margin) }
+  claim if result is some(miss) { miss <= @margin and shows_at(button, point, pane, @margin) }
 
-  if not button.shows_at(point, pane, @margin) { return none }
+  if not shows_at(button, point, pane, @margin) { return none }
   miss = ((try @shown_part(button, pane)).nearest(point) - point).length()
   if miss <= @margin { miss } else { none }
 }
@@ -127,7 +115,7 @@ internal fn Scene.missed_part(self, target: Target, point: Vec2) -> Vec2? {
   if placed.margin == 0.0 { return none }
   button = try placed.button(target.button)
   pane = placed.pane_of(target.button)
-  if button.shows_at(point, pane) { return none }
+  if shows_at(button, point, pane) { return none }
   (try placed.shown_part(button, pane)).shrunk_by(rounding).nearest(point)
 }
 
@@ -162,9 +150,9 @@ spec fn Placed.misses_all_by(
 
 // A point that's within some distance of what shows of a button is within any greater one.
 pub proof fn shows_within_more(button: Button, point: Vec2, pane: Pane?, less: F64, more: F64) {
-  require 0.0 <= less <= more, button.shows_at(point, pane, less)
+  require 0.0 <= less <= more, shows_at(button, point, pane, less)
 
-  claim button.shows_at(point, pane, more)
+  claim shows_at(button, point, pane, more)
 
   if pane is some(front) {
     floats.margin_keeps_within(front.window.size, point - front.window.center, less, more)

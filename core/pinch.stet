@@ -4,8 +4,9 @@ import ./contact { Contact, rests_if_settled }
 import ./floats
 import ./gesture { Effort, Event }
 import ./hand { Hand }
+import ./panel { Cursor, Target, cursor_on }
 import ./ray { Ray }
-import ./scene { Cursor, Placed, Scene, Target, cursor_on }
+import ./scene { Placed, Scene }
 import ./settings { Settings }
 import ./stroke { Stroke, Treatment }
 import ./surface { Surface, Vec2 }

@@ -9,10 +9,11 @@ import ./floats
 import ./gesture { Effort, Event, Gesture, Reason, activations, are_hovers, open_presses, presses }
 import ./grip { Grip }
 import ./hand { Hand }
+import ./panel { Cursor, Target }
 import ./pinch { Fingers, Pinch, can_pinch }
 import ./poke { Poke }
 import ./ray { Ray }
-import ./scene { Cursor, Scene, Target }
+import ./scene { Scene }
 import ./scroll { Pull, Turn }
 import ./settings { BadSetting, Settings }
 import ./stroke { Stroke }

@@ -1,5 +1,5 @@
 import vectors { vec2, vec3 }
-import ./scene { Button, Panel }
+import ./panel { Button, Panel }
 
 fn hand_at(tip: Vec3) -> Hand {
   Hand { index_tip: tip, thumb_tip: tip, knuckle: tip, shoulder: tip, confidence: 1.0 }

@@ -5,7 +5,8 @@ import ./contact { Contact, rests_if_settled }
 import ./floats
 import ./gesture { Effort, Event, presses }
 import ./hand { Hand }
-import ./scene { Cursor, Placed, Scene, Target, cursor_on }
+import ./panel { Cursor, Target, cursor_on }
+import ./scene { Placed, Scene }
 import ./settings { Settings }
 import ./stroke { Stroke }
 import ./surface { Vec3 }

@@ -1,6 +1,7 @@
 // Pointing at panels from a distance.
 
-import ./scene { Cursor, Scene, Target, cursor_on }
+import ./panel { Cursor, Target, cursor_on }
+import ./scene { Scene }
 import ./surface { Hit, Surface, Vec2, Vec3 }
 
 // `direction` has a length of 1.

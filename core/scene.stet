@@ -2,114 +2,14 @@
 
 part margin
 
-import vectors { vec2, vec3 }
 import ./floats
+import ./panel {
+  BadContent, BadMargin, BadOffset, BadPanel, Button, Content, Cursor, Panel, Scrolling, Target,
+  Window, are_apart, are_distinct_and_can_sink, check_apart, has_id,
+}
 import ./rectangle { Rectangle }
 import ./scroll { Pull, Scroll }
-import ./surface { Surface, Vec2, Vec3, is_position, is_within }
-
-// A rectangle on a panel. Its center is measured from the panel's, with x right and y up. Its face
-// rests level with the panel, and it's pressed once it has been pushed in by `travel`.
-pub data Button { id: Text, center: Vec2, size: Vec2, travel: F64 = 0.008 }
-
-// Which ways a panel's content can be dragged.
-pub type Scrolling = off | horizontal | vertical | both
-
-// Returns the part of a movement that scrolls.
-internal fn Scrolling.part_of(self, movement: Vec2) -> Vec2 {
-  match self {
-    :off => vec2(0.0, 0.0)
-    :horizontal => vec2(movement.x, 0.0)
-    :vertical => vec2(0.0, movement.y)
-    :both => movement
-  }
-}
-
-// The rectangle on a panel that its content shows through, measured as its buttons are.
-pub data Window { center: Vec2, size: Vec2 }
-
-internal fn Window.contains(self, point: Vec2, margin: F64 = 0.0) -> Bool {
-  is_within(@size, point - @center, margin)
-}
-
-// What scrolls behind a panel's window. Its buttons are given where they are at an offset of zero,
-// when its top left corner is at the window's. The panel's ordinary buttons lie on top of them.
-//
-// It isn't a field of Panel, since a new field would break callers whose patterns name them all.
-pub data Content {
-  window: Window,
-  size: Vec2,
-  buttons: List<Button> = [],
-  // How long a flick takes to slow to a stop. With 0s, it doesn't coast.
-  coast_time: Duration = 1s,
-}
-
-// How much wider and taller than its window the content is.
-internal fn Content.extra(self) -> Vec2 { (@size - @window.size).max(Vec2.zero()) }
-
-// A flat rectangle in space. `facing` points out of its front, toward the user, and `up` only has
-// to be roughly right. Where buttons overlap, the later one is on top.
-pub data Panel {
-  id: Text,
-  center: Vec3,
-  size: Vec2,
-  facing: Vec3 = vec3(0.0, 0.0, 1.0),
-  up: Vec3 = vec3(0.0, 1.0, 0.0),
-  buttons: List<Button> = [],
-  scrolling: Scrolling = :off,
-}
-
-// Names one button of one panel.
-pub data Target { panel: Text, button: Text }
-
-// The spot on a panel that a hand is over, pointing at or touching.
-pub data Cursor {
-  panel: Text,
-  point: Vec2,     // On the panel, measured as its buttons are.
-  position: Vec3,  // The same spot in space.
-  distance: F64,   // From the fingertip, which is 0 once it touches, or along the ray.
-}
-
-// Why a panel was refused. A Text is the id of the button at fault.
-pub type BadPanel = center | size | orientation | button(Text) | duplicate_button(Text)
-
-pub BadPanel is Shown {
-  fn text(self) -> Text {
-    match self {
-      :center => "the panel's center has to be finite"
-      :size => "the panel's size has to be finite and above zero"
-      :orientation => "the panel's facing and up have to be directions that aren't parallel"
-      :button(id) => "button {id} needs a finite center, and a finite size and travel above zero"
-      :duplicate_button(id) => "the panel has two buttons called {id}"
-    }
-  }
-}
-
-// Why content was refused.
-pub type BadContent = no_panel | window | size | coast_time
-
-pub BadContent is Shown {
-  fn text(self) -> Text {
-    match self {
-      :no_panel => "a panel has to be put before its content"
-      :window => "the window needs a finite center, and a finite size above zero"
-      :size => "the content's size has to be finite and above zero"
-      :coast_time => "the content's coast_time can't be below zero"
-    }
-  }
-}
-
-// Why an offset was refused. There's `no_content` if there's no such panel, too.
-pub type BadOffset = not_finite | no_content
-
-pub BadOffset is Shown {
-  fn text(self) -> Text {
-    match self {
-      :not_finite => "an offset has to be finite"
-      :no_content => "only a panel with content has an offset"
-    }
-  }
-}
+import ./surface { Surface, Vec2, Vec3, is_within }
 
 // A panel that has been checked, with its place in space worked out.
 pub type Placed {
@@ -193,10 +93,7 @@ pub fn Scene.put(edit self, take panel: Panel) fails BadPanel {
       == (old self).order() + if (old @panels).has((old panel).id) { [] } else { [(old panel).id] }
   }
 
-  if not is_position(panel.center) { fail :center }
-  if not is_size(panel.size) { fail :size }
-  surface = Surface.of(panel.center, panel.size, panel.facing, panel.up) else fail :orientation
-  check_buttons(panel.buttons)
+  surface = panel.checked_surface()
   id = panel.id
   if edit @panels.get(id) is some(placed) {
     check_apart(panel.buttons, placed.content_buttons())
@@ -226,11 +123,7 @@ pub fn Scene.put_content(edit self, panel: Str, take content: Content) fails Bad
   claim @changes_only_content_of(panel, old self)
 
   under = @panels.get(panel) else fail BadContent.no_panel
-  window = content.window
-  if not (window.center.is_finite() and is_size(window.size)) { fail BadContent.window }
-  if not is_size(content.size) { fail BadContent.size }
-  if content.coast_time < 0s { fail BadContent.coast_time }
-  check_buttons(content.buttons)
+  content.check()
   check_apart(under.panel.buttons, content.buttons)
   var scroll = under.scroll else Scroll.new(@next_serial())
   scroll.fit(content)
@@ -372,10 +265,6 @@ internal fn Scene.target_under(self, cursor: Cursor) -> Target? {
   Target { panel: cursor.panel, button: button.id }
 }
 
-pub fn cursor_on(panel: Str, surface: Surface, point: Vec2, distance: F64) -> Cursor {
-  Cursor { panel, point, position: surface.to_world(point), distance }
-}
-
 // Returns the button on top at a point. Any part of one that's past the panel's edge is cut off, as
 // is any part of a content button that's past the window's.
 pub fn Placed.button_at(self, point: Vec2) -> read Button? {
@@ -390,7 +279,7 @@ pub fn Placed.button_at(self, point: Vec2) -> read Button? {
   claim if result is some(top) {
     identical(@button(top.id), result)
       and identical(@pane_of(top.id), @pane_at(point))
-      and top.shows_at(point, @pane_at(point))
+      and shows_at(top, point, @pane_at(point))
   }
 
   if not @surface.contains(point) { return none }
@@ -456,69 +345,12 @@ pub fn Placed.scrolling_for(self, has_landed_on_content: Bool) -> Scrolling {
 }
 
 // Whether a point is within `margin` of what shows of a button. A content button has a `pane`.
-internal fn Button.shows_at(self, point: Vec2, pane: Pane?, margin: F64 = 0.0) -> Bool {
-  front = pane else return @contains(point, margin)
-  front.window.contains(point, margin) and @contains(point - front.offset, margin)
-}
-
-pub fn Button.contains(self, point: Vec2, margin: F64 = 0.0) -> Bool {
-  is_within(@size, point - @center, margin)
-}
-
-// Whether a number can be a distance between two different places.
-pub fn is_length(x: F64) -> Bool { x > 0.0 and x.is_finite() }
-
-fn is_size(size: Vec2) -> Bool { is_length(size.x) and is_length(size.y) }
-
-fn check_buttons(buttons: [Button]) fails BadPanel {
-  claim succeeds == (are_distinct_and_can_sink(buttons) and are_sound(buttons))
-
-  var seen = Set<Text>()
-  for at, button in buttons {
-    invariant every id: Text {
-      seen.has(id) == any i in 0..at { buttons[i].id == id }
-    }
-
-    is_sound = button.center.is_finite() and is_size(button.size) and is_length(button.travel)
-    if not is_sound { fail :button(button.id) }
-    if seen.has(button.id) { fail :duplicate_button(button.id) }
-    seen.add(button.id)
-  }
-}
-
-fn check_apart(buttons: [Button], rows: [Button]) fails BadPanel {
-  claim succeeds == are_apart(buttons, rows)
-
-  if rows.is_empty() { return }
-  var ids = Set<Text>()
-  for at, button in buttons {
-    invariant every id: Text {
-      ids.has(id) == any i in 0..at { buttons[i].id == id }
-    }
-
-    ids.add(button.id)
-  }
-
-  for row in rows {
-    if ids.has(row.id) { fail :duplicate_button(row.id) }
-  }
+pub fn shows_at(button: Button, point: Vec2, pane: Pane?, margin: F64 = 0.0) -> Bool {
+  front = pane else return button.contains(point, margin)
+  front.window.contains(point, margin) and button.contains(point - front.offset, margin)
 }
 
 // The claims are written in these terms.
-
-spec fn are_distinct_and_can_sink(buttons: [Button]) -> Bool {
-  every j in 0..buttons.size {
-    buttons[j].travel > 0.0 and every i in 0..j { buttons[i].id != buttons[j].id }
-  }
-}
-
-spec fn has_id(buttons: [Button], id: Str) -> Bool {
-  any i in 0..buttons.size { buttons[i].id == id }
-}
-
-spec fn are_apart(buttons: [Button], rows: [Button]) -> Bool {
-  every i in 0..rows.size { not has_id(buttons, rows[i].id) }
-}
 
 // Whether `found` is the last of the buttons that holds a point, or is none because none does.
 spec fn is_on_top(found: Button?, buttons: [Button], point: Vec2) -> Bool {
@@ -527,41 +359,6 @@ spec fn is_on_top(found: Button?, buttons: [Button], point: Vec2) -> Bool {
     identical(buttons[i], top)
       and every later in i + 1..buttons.size { not buttons[later].contains(point) }
   }
-}
-
-spec fn Panel.is_sound(self) -> Bool {
-  is_position(@center)
-    and 0.0 < @size.x < F64.infinity()
-    and 0.0 < @size.y < F64.infinity()
-    and Surface.of(@center, @size, @facing, @up) is not none
-    and are_distinct_and_can_sink(@buttons)
-    and are_sound(@buttons)
-}
-
-spec fn Content.is_sound(self) -> Bool {
-  @window.center.is_finite()
-    and 0.0 < @window.size.x < F64.infinity()
-    and 0.0 < @window.size.y < F64.infinity()
-    and 0.0 < @size.x < F64.infinity()
-    and 0.0 < @size.y < F64.infinity()
-    and @coast_time >= 0s
-    and are_distinct_and_can_sink(@buttons)
-    and are_sound(@buttons)
-}
-
-// y runs from 0 up to the content's extra height, and x from 0 down to minus its extra width.
-spec fn Content.limits(self) -> (F64, F64) {
-  (-max(@size.x - @window.size.x, 0.0), max(@size.y - @window.size.y, 0.0))
-}
-
-spec fn Content.allows(self, offset: Vec2) -> Bool {
-  (left, top) = @limits()
-  left <= offset.x <= 0.0 and 0.0 <= offset.y <= top
-}
-
-internal spec fn Content.is_nearest_allowed(self, offset: Vec2, wanted: Vec2) -> Bool {
-  (left, top) = @limits()
-  offset.x == wanted.x.clamp(left, 0.0) and offset.y == wanted.y.clamp(0.0, top)
 }
 
 // Whether a panel that was coasting still is, or has been given a serial after `since` to say that
@@ -573,17 +370,6 @@ spec fn Placed.remembers_coasting_of(self, before: Placed?, since: Int) -> Bool 
 }
 
 spec fn Scene.scroll_of(self, panel: Str) -> Scroll? { @panels.get(panel)?.scroll }
-
-spec fn are_sound(buttons: [Button]) -> Bool {
-  every i in 0..buttons.size { buttons[i].is_sound() }
-}
-
-spec fn Button.is_sound(self) -> Bool {
-  @center.is_finite()
-    and 0.0 < @size.x < F64.infinity()
-    and 0.0 < @size.y < F64.infinity()
-    and 0.0 < @travel < F64.infinity()
-}
 
 spec fn Scene.changes_only_content_of(self, panel: Str, before: Scene) -> Bool {
   every id: Text {

@@ -1,4 +1,4 @@
-import vectors { vec2 }
+import vectors { vec2, vec3 }
 
 fn key(id: Str, x: F64) -> Button { Button { id, center: vec2(x, 0.0), size: vec2(0.1, 0.1) } }
 

@@ -1,7 +1,7 @@
 // How far a panel's content has been scrolled, and which hand gets to move it.
 
 import vectors { vec2 }
-import ./scene { Content, Scrolling }
+import ./panel { Content, Scrolling }
 import ./surface { Vec2 }
 
 // A dragging hand's place in line. It lapses as a lost hand does, since a pointer that's dropped

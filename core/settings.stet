@@ -1,7 +1,7 @@
 // The distances and times that decide what a hand meant.
 
 import math { pi }
-import ./scene { is_length }
+import ./surface { is_length }
 
 pub data Settings {
   // A hand is near once its fingertip is within `near_distance` of a panel, and far again once it's

@@ -24,6 +24,9 @@ pub data Hit { point: Vec2, distance: F64, is_front: Bool }
 // Whether a point is finite, and small enough that arithmetic on it stays finite.
 pub fn is_position(point: Vec3) -> Bool { point.length_squared().is_finite() }
 
+// Whether a number can be a distance between two different places.
+pub fn is_length(x: F64) -> Bool { x > 0.0 and x.is_finite() }
+
 // Whether a rectangle around the origin, grown by `margin` on each side, holds a point.
 pub fn is_within(size: Vec2, point: Vec2, margin: F64) -> Bool {
   point.x.abs() <= size.x / 2.0 + margin and point.y.abs() <= size.y / 2.0 + margin

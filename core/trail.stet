@@ -1,6 +1,6 @@
 // Where a hand on content has been lately, to tell how fast it was going as it let go.
 
-import ./scene { Scrolling }
+import ./panel { Scrolling }
 import ./stroke { Stroke }
 import ./surface { Vec2 }
 
