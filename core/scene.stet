@@ -15,7 +15,6 @@ import ./surface { Surface, Vec2, Vec3, is_within }
 pub type Placed {
   pub readonly panel: Panel,
   pub readonly surface: Surface,
-  content: Content? = none,
   scroll: Scroll? = none,
   pub readonly margin: F64 = 0.0,
   last_coasted: Int = 0,  // The serial that was given out when its content was last found coasting.
@@ -24,7 +23,6 @@ pub type Placed {
   claim identical(Surface.of(@panel.center, @panel.size, @panel.facing, @panel.up), some(@surface))
   claim are_distinct_and_can_sink(@panel.buttons) and are_distinct_and_can_sink(@content_buttons())
   claim are_apart(@panel.buttons, @content_buttons())
-  claim identical(@scroll?.extra, @content?.extra())
 
 // Serials only go up, so they put things in order where the hands' clocks and the caller's own
 // calls couldn't.
@@ -122,14 +120,15 @@ pub fn Scene.put_content(edit self, panel: Str, take content: Content) fails Bad
 
   claim @changes_only_content_of(panel, old self)
 
-  under = @panels.get(panel) else fail BadContent.no_panel
+  edit placed = @panels.get(panel) else fail BadContent.no_panel
   content.check()
-  check_apart(under.panel.buttons, content.buttons)
-  var scroll = under.scroll else Scroll.new(@next_serial())
-  scroll.fit(content)
-  if edit @panels.get(panel) is some(placed) {
-    placed.note_coasting(edit @serials)
-    (placed.content, placed.scroll) = (content, scroll)
+  check_apart(placed.panel.buttons, content.buttons)
+  placed.note_coasting(edit @serials)
+  if edit placed.scroll is some(scroll) {
+    scroll.replace_content(content)
+  } else {
+    @serials += 1
+    placed.scroll = Scroll(@serials, content)
   }
 }
 
@@ -140,8 +139,7 @@ pub fn Scene.remove_content(edit self, panel: Str) -> Content? {
 
   edit placed = @panels.get(panel) else return none
   placed.note_coasting(edit @serials)
-  placed.scroll = none
-  placed.content.take()
+  (try placed.scroll.take()).into_content()
 }
 
 // Removes a panel and returns it, or returns none if there's no such panel.
@@ -158,7 +156,7 @@ pub fn Scene.remove(edit self, id: Str) -> Panel? {
 
 pub fn Scene.get(self, id: Str) -> Panel? { @panels.get(id)?.panel }
 
-pub fn Scene.content_of(self, panel: Str) -> Content? { @panels.get(panel)?.content }
+pub fn Scene.content_of(self, panel: Str) -> Content? { @panels.get(panel)?.scroll?.content }
 
 // Returns what to add to the centers of a panel's content buttons, or none if it has no content.
 pub fn Scene.offset_of(self, panel: Str) -> Vec2? {
@@ -299,15 +297,15 @@ pub fn Placed.button(self, id: Str) -> read Button? {
 }
 
 fn Placed.content_buttons(self) -> [Button] {
-  if @content is some(content) { content.buttons } else { [] }
+  if @scroll is some(scroll) { scroll.content.buttons } else { [] }
 }
 
 // A window, and where its content stands behind it. The numbers are its Scroll's.
 pub data Pane { window: Window, offset: Vec2, serial: Int, moves: Int }
 
 pub fn Placed.pane(self) -> Pane? {
-  window = try @content?.window
   scroll = try @scroll
+  window = scroll.content.window
   Pane { window, offset: scroll.offset, serial: scroll.serial, moves: scroll.moves }
 }
 
@@ -341,7 +339,7 @@ pub fn Placed.pane_of(self, button: Str) -> Pane? {
 
 // Returns the ways that a hand can scroll. Where there's content, it has to have landed on that.
 pub fn Placed.scrolling_for(self, has_landed_on_content: Bool) -> Scrolling {
-  if @content is none or has_landed_on_content { @panel.scrolling } else { :off }
+  if @scroll is none or has_landed_on_content { @panel.scrolling } else { :off }
 }
 
 // Whether a point is within `margin` of what shows of a button. A content button has a `pane`.

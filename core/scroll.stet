@@ -1,4 +1,4 @@
-// How far a panel's content has been scrolled, and which hand gets to move it.
+// A panel's content, how far it has been scrolled, and which hand gets to move it.
 
 import vectors { vec2 }
 import ./panel { Content, Scrolling }
@@ -15,8 +15,8 @@ pub data Pull { turn: Turn, movement: Vec2, is_last: Bool, fling: Vec2 }
 type Coast { velocity: Vec2, at: Duration, left: Duration }
 
 pub type Scroll {
-  pub readonly serial: Int,                // Tells this content from any that the panel had before.
-  pub readonly extra: Vec2 = Vec2.zero(),  // How much wider and taller than its window it is.
+  pub readonly serial: Int,  // Tells this content from any that the panel had before.
+  pub readonly content: Content,
   pub readonly offset: Vec2 = Vec2.zero(),
 
   // Counts the changes to the offset, so that a hand notices one that's undone before its next
@@ -26,27 +26,32 @@ pub type Scroll {
 
   // When the first hand let go. A step that the next began before then would make the content jump.
   handed_over: Duration? = none,
-  coast_time: Duration = 0s,
   coast: Coast? = none,
 }
-  claim -@extra.x <= @offset.x <= 0.0 and 0.0 <= @offset.y <= @extra.y
+  claim @content.allows(@offset)
   claim every method { @follows(old self) }
 
-pub fn Scroll.new(serial: Int) -> Scroll { Scroll { serial } }
+pub fn Scroll.new(serial: Int, take content: Content) -> Scroll {
+  proved require content.is_sound()
+
+  Scroll { serial, content }
+}
+
+pub fn Scroll.into_content(take self) -> Content { @content }
 
 pub fn Scroll.is_coasting(self) -> Bool { @coast is not none }
 
 pub fn Scroll.stop(edit self) { @coast = none }
 
-// Takes on the limits of content that has been put.
-pub fn Scroll.fit(edit self, content: Content) {
-  proved require content.extra().x >= 0.0 and content.extra().y >= 0.0
+// Keeps the offset and any coasting, within the new content's limits.
+pub fn Scroll.replace_content(edit self, take content: Content) {
+  proved require content.is_sound()
 
-  claim identical(@extra, content.extra())
-  claim content.is_nearest_allowed(@offset, old @offset)
+  claim identical(@content, old content)
+  claim @content.is_nearest_allowed(@offset, old @offset)
 
-  @coast_time = content.coast_time
-  @move_to(@offset, content.extra())
+  @move_to(within_limits(@offset, content))
+  @content = content
   if @coast is some(coast) { @coast_on(coast) }
 }
 
@@ -57,13 +62,11 @@ pub fn Scroll.coast_only(edit self, scrolling: Scrolling) {
 }
 
 pub fn Scroll.set(edit self, offset: Vec2) {
-  claim identical(@extra, old @extra) and not @is_coasting()
-  claim if offset.is_finite() {
-    @offset.x == offset.x.clamp(-@extra.x, 0.0) and @offset.y == offset.y.clamp(0.0, @extra.y)
-  }
+  claim identical(@content, old @content) and not @is_coasting()
+  claim if offset.is_finite() { @content.is_nearest_allowed(@offset, offset) }
 
   @coast = none
-  @move_to(offset, @extra)
+  @move_to(offset)
 }
 
 // Lets time pass. The clock may also have been started again, after a reset.
@@ -75,7 +78,7 @@ pub fn Scroll.advance(edit self, now: Duration) {
 
   // The content loses this part of its speed, so its average speed is less by half of that.
   part = passed.float_seconds() / coast.left.float_seconds()
-  @move_to(@offset + coast.velocity * (passed.float_seconds() * (1.0 - part / 2.0)), @extra)
+  @move_to(@offset + coast.velocity * (passed.float_seconds() * (1.0 - part / 2.0)))
   @coast_on(Coast { velocity: coast.velocity * (1.0 - part), at: now, left: coast.left - passed })
 }
 
@@ -92,14 +95,14 @@ pub fn Scroll.drag(edit self, now: Duration, pull: Pull) {
   }
 
   if @turns.first()?.serial == pull.turn.serial {
-    if not is_early { @move_to(@offset + pull.movement, @extra) }
+    if not is_early { @move_to(@offset + pull.movement) }
     if pull.is_last { @handed_over = now }
   }
 
   if not pull.is_last { return }
   @withdraw(pull.turn.serial)
   if @turns.is_empty() {
-    @coast_on(Coast { velocity: pull.fling, at: now, left: @coast_time })
+    @coast_on(Coast { velocity: pull.fling, at: now, left: @content.coast_time })
   }
 }
 
@@ -108,10 +111,10 @@ pub fn Scroll.withdraw(edit self, serial: Int) { @turns.retain(turn => turn.seri
 
 // Coasts along each axis that hasn't run into its limit, if there's any time left.
 fn Scroll.coast_on(edit self, coast: Coast) {
-  (x, y) = (coast.velocity.x, coast.velocity.y)
+  (x, y, extra) = (coast.velocity.x, coast.velocity.y, @content.extra())
   velocity = vec2(
-    if (x < 0.0 and @offset.x > -@extra.x) or (x > 0.0 and @offset.x < 0.0) { x } else { 0.0 },
-    if (y < 0.0 and @offset.y > 0.0) or (y > 0.0 and @offset.y < @extra.y) { y } else { 0.0 },
+    if (x < 0.0 and @offset.x > -extra.x) or (x > 0.0 and @offset.x < 0.0) { x } else { 0.0 },
+    if (y < 0.0 and @offset.y > 0.0) or (y > 0.0 and @offset.y < extra.y) { y } else { 0.0 },
   )
 
   @coast = if coast.left > 0s and velocity != Vec2.zero() {
@@ -121,17 +124,19 @@ fn Scroll.coast_on(edit self, coast: Coast) {
   }
 }
 
-// Every change to the offset or its limits comes through here.
-fn Scroll.move_to(edit self, goal: Vec2, extra: Vec2) {
-  proved require extra.x >= 0.0 and extra.y >= 0.0
-
+// Every change to the offset comes through here.
+fn Scroll.move_to(edit self, goal: Vec2) {
   // Only overflow could make a goal that isn't a number, and that moves nothing.
-  to = if goal.x.is_nan() or goal.y.is_nan() { @offset } else { goal }
-
-  // Subtracting from 0 keeps the offset from being -0, which would print with its sign.
-  offset = vec2(to.x.clamp(0.0 - extra.x, 0.0), to.y.clamp(0.0, extra.y))
+  if goal.x.is_nan() or goal.y.is_nan() { return }
+  offset = within_limits(goal, @content)
   if offset != @offset { @moves += 1 }
-  (@offset, @extra) = (offset, extra)
+  @offset = offset
+}
+
+fn within_limits(offset: Vec2, content: Content) -> Vec2 {
+  // Subtracting from 0 keeps the offset from being -0, which would print with its sign.
+  extra = content.extra()
+  vec2(offset.x.clamp(0.0 - extra.x, 0.0), offset.y.clamp(0.0, extra.y))
 }
 
 // Whether this is the same content as `before`, and has counted any change to its offset.
