@@ -8,6 +8,7 @@ import ./scene { Pane, Placed, Scene, has_stood_still, shows_at, shows_within_mo
 import ./settings { Settings }
 import ./stroke { Stroke, Treatment }
 import ./surface { Surface, Vec2, never_jumps_from_itself }
+import ./tick { Tick }
 
 // What went while the hand was unseen. It counts as gone even if it's back before the hand is.
 type Missed = nothing | button(Reason) | panel
@@ -42,13 +43,13 @@ pub type Contact {
     @button is none
   }
 
-// `since` is the scene's last serial when the hand was last seen.
-pub fn Contact.new(placed: Placed, stroke: Stroke, since: Int) -> Contact {
+// `seen_tick` is the scene's tick when the hand was last seen.
+pub fn Contact.new(placed: Placed, stroke: Stroke, seen_tick: Tick) -> Contact {
   claim identical(result.stroke, stroke)
     and identical(result.surface, placed.surface)
     and not result.is_detached
   claim if placed.button_for(stroke.start) is some(top)
-      and not placed.is_catch_at(stroke.start, since) {
+      and not placed.is_catch_at(stroke.start, seen_tick) {
     result.gesture == :touching(Target { panel: placed.panel.id, button: top.id })
   } else {
     result.gesture is :inert
@@ -58,7 +59,7 @@ pub fn Contact.new(placed: Placed, stroke: Stroke, since: Int) -> Contact {
   claim result.has_landed_on_content == (placed.pane_at(stroke.start) is not none)
 
   panel = placed.panel.id
-  button = if placed.is_catch_at(stroke.start, since) {
+  button = if placed.is_catch_at(stroke.start, seen_tick) {
     none
   } else {
     placed.button_for(stroke.start)
@@ -159,7 +160,7 @@ pub fn Contact.refresh(edit self, scene: Scene, settings: Settings, edit events:
 // Returns why the contact can't keep its button, if that has gone or its content has moved.
 fn Contact.loss_of(self, button: Str, placed: Placed) -> Reason? {
   pane = placed.pane_of(button)
-  if placed.button(button) is none or pane?.serial != @pane?.serial { return :removed }
+  if placed.button(button) is none or pane?.content != @pane?.content { return :removed }
   if pane?.moves != @pane?.moves or pane?.offset != @pane?.offset { :became_scroll } else { none }
 }
 
@@ -397,16 +398,16 @@ pub spec fn Contact.is_settled(self) -> Bool {
 pub proof fn rests_where_it_lands(
   placed: Placed,
   stroke: Stroke,
-  since: Int,
+  seen_tick: Tick,
   target: Target,
   scene: Scene,
   settings: Settings,
 ) {
   require settings.is_sound(), stroke.slop >= 0.0, identical(stroke.point, stroke.start)
   require identical(scene.panels.get(target.panel), some(placed)),
-    scene.offers(target, stroke.start, since)
+    scene.offers(target, stroke.start, seen_tick)
 
-  claim Contact.new(placed, stroke, since).rests_on(target, scene, settings)
+  claim Contact.new(placed, stroke, seen_tick).rests_on(target, scene, settings)
 
   never_jumps_from_itself(placed.surface, Vec2.zero(), settings.max_panel_step)
   floats.has_not_moved(stroke.start, stroke.slop)

@@ -3,8 +3,8 @@
 
 part of pointer
 
-// A poke or a pinch that has landed on content. The scene knows it by its serial.
-type Drag { panel: Text, serial: Int, trail: Trail }
+// A poke or a pinch that has landed on content.
+type Drag { panel: Text, id: DragId, trail: Trail }
 
 // Does what `update` does, and also moves the content of the scene's panels. If any has content,
 // call this instead, for every pointer on every frame, and with the same clock.
@@ -57,14 +57,14 @@ fn Pointer.move_content(
 
   // A drag that's left over ended with a reset or a lost hand.
   if (prior.was_free or hold.contact()?.panel != @drag?.panel) and @drag.take() is some(over) {
-    scene.withdraw(over.panel, over.serial)
+    scene.withdraw(over.panel, over.id)
   }
 
   contact = hold.contact() else return
   if not contact.has_landed_on_content { return }
   if prior.was_free { scene.stop_coasting(contact.panel) }
   var drag = @drag.take()
-    else Drag { panel: contact.panel, serial: scene.next_serial(), trail: Trail(now) }
+    else Drag { panel: contact.panel, id: scene.begin_drag(), trail: Trail(now) }
 
   var fling = Vec2.zero()
   if @view.tracking is :tracked and hand is some(given) {
@@ -77,7 +77,7 @@ fn Pointer.move_content(
   // A scroll can end before its poke does, if the panel jumps.
   is_last = events.any(event => event is :scroll_ended(_))
   if (is_last or contact.gesture is :scrolling(_)) and @last_seen is some(last_seen) {
-    turn = Turn { serial: drag.serial, last_seen, grace: @settings.grace }
+    turn = Turn { drag: drag.id, last_seen, grace: @settings.grace }
     scene.drag(drag.panel, now, Pull { turn, movement: movement_in(events), is_last, fling })
   }
 

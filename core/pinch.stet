@@ -10,6 +10,7 @@ import ./scene { Placed, Scene }
 import ./settings { Settings }
 import ./stroke { Stroke, Treatment }
 import ./surface { Surface, Vec2 }
+import ./tick { Tick }
 import ./trail { Trail }
 
 // Closing or opening the fingers by this much excuses a turn of `max_aim_shift`.
@@ -35,7 +36,7 @@ pub type Fingers = closing | resting | opening | open
 pub fn Pinch.of(
   placed: Placed,
   aimed: Cursor,
-  since: Int,
+  seen_tick: Tick,
   hand: Hand,
   settings: Settings,
 ) -> Pinch? {
@@ -60,7 +61,7 @@ pub fn Pinch.of(
     floats.has_not_moved(at, stroke.slop)
   }
 
-  Pinch { contact: Contact(placed, stroke, since), level_per_gap, last_spot: at }
+  Pinch { contact: Contact(placed, stroke, seen_tick), level_per_gap, last_spot: at }
 }
 
 // Follows the hand, and returns whether the pinch goes on. `was_seen` is false if the hand was lost

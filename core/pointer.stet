@@ -18,6 +18,7 @@ import ./scroll { Pull, Turn }
 import ./settings { BadSetting, Settings }
 import ./stroke { Stroke }
 import ./surface { Surface, Vec2, Vec3, never_jumps_from_itself }
+import ./tick { DragId, Tick }
 import ./trail { Trail }
 
 // A near hand pokes, and a far one points.
@@ -61,7 +62,7 @@ pub type Pointer {
   settings: Settings,
   last_update: Duration? = none,
   last_seen: Duration? = none,
-  last_serial: Int = 0,  // The scene's at `last_seen`, to tell what has coasted since.
+  seen_tick: Tick = 0,  // The scene's at `last_seen`, to tell what has coasted since.
   approaches: Approaches = Approaches.new(),
   grip: Grip = Grip.new(),
   aim: AimHistory,
@@ -213,8 +214,8 @@ pub fn Pointer.update(edit self, now: Duration, hand: Hand?, scene: Scene) -> Li
     @last_seen == if is_trusted { some(now) } else if is_late { none } else { before.last_seen }
   }
 
-  claim if succeeds and is_trusted { @last_serial == scene.serials }
-  claim if succeeds and not is_trusted and not is_late { @last_serial == before.last_serial }
+  claim if succeeds and is_trusted { @seen_tick == scene.tick }
+  claim if succeeds and not is_trusted and not is_late { @seen_tick == before.seen_tick }
   claim if succeeds { (@view.tracking is :tracked) == is_trusted }
 
   // A press doesn't outlast its button, even if that goes while the hand is unseen and comes back.
@@ -265,7 +266,7 @@ pub fn Pointer.update(edit self, now: Duration, hand: Hand?, scene: Scene) -> Li
   if hand is some(given) and given.is_tracked(@settings.min_confidence) {
     @follow(now, given, scene, edit events)
     @last_seen = now
-    @last_serial = scene.serials
+    @seen_tick = scene.tick
   } else {
     if @view.tracking is :tracked { @view.tracking = :interrupted }
     @approaches.ride_along(scene, @settings)
@@ -474,26 +475,26 @@ fn Pointer.start_poke(
     or (can_press
       and @gesture() is :touching(target)
       and target.panel == landing.panel
-      and scene.offers(target, landing.at.xy(), @last_serial)
+      and scene.offers(target, landing.at.xy(), @seen_tick)
       and not @is_hidden(target, landing.at.xy(), hand, scene))
   claim every target: Target {
     if can_press
         and target.panel == landing.panel
-        and scene.offers(target, landing.at.xy(), @last_serial)
+        and scene.offers(target, landing.at.xy(), @seen_tick)
         and not @is_hidden(target, landing.at.xy(), hand, scene) {
       @hold is :poke(poke) and poke.has_just_landed(target, landing, scene, @settings)
     }
   }
 
   placed = scene.panels.get(landing.panel) else panic("a landing is on one of the scene's panels")
-  var poke = Poke(placed, landing, @last_serial, @settings.poke_slop)
+  var poke = Poke(placed, landing, @seen_tick, @settings.poke_slop)
 
   prove every target: Target {
-    if target.panel == landing.panel and scene.offers(target, landing.at.xy(), @last_serial) {
+    if target.panel == landing.panel and scene.offers(target, landing.at.xy(), @seen_tick) {
       poke.contact.rests_on(target, scene, @settings)
     }
   } by {
-    rests_where_it_lands(placed, poke.contact.stroke, @last_serial, target, scene, @settings)
+    rests_where_it_lands(placed, poke.contact.stroke, @seen_tick, target, scene, @settings)
   }
 
   // A finger that can't press is still held on the panel.
@@ -518,11 +519,11 @@ fn Pointer.start_pinch(edit self, hand: Hand, scene: Scene, edit events: List<Ev
   ray = @aim.intended_ray(hand, scene, @settings.max_aim_shift) else return
   aimed = ray.cast(scene) else return
   placed = scene.panels.get(aimed.panel) else panic("a ray meets one of the scene's panels")
-  var pinch = Pinch.of(placed, aimed, @last_serial, hand, @settings) else return
+  var pinch = Pinch.of(placed, aimed, @seen_tick, hand, @settings) else return
   prove every target: Target {
     if @aims_plainly_at(target, hand, scene) { pinch.contact.rests_on(target, scene, @settings) }
   } by {
-    rests_where_it_lands(placed, pinch.contact.stroke, @last_serial, target, scene, @settings)
+    rests_where_it_lands(placed, pinch.contact.stroke, @seen_tick, target, scene, @settings)
   }
 
   // A button that the user never pointed at isn't pressed, though its panel can still be scrolled.

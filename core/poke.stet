@@ -10,6 +10,7 @@ import ./scene { Placed, Scene }
 import ./settings { Settings }
 import ./stroke { Stroke }
 import ./surface { Vec3 }
+import ./tick { Tick }
 import ./trail { Trail }
 
 // The sideways movement that each meter in or out excuses. It allows a poke to slant by 56 degrees.
@@ -18,9 +19,9 @@ const max_slant = 1.5
 // `tip` is where the fingertip last was, in the panel's coordinates.
 pub type Poke { pub contact: Contact, tip: Vec3 }
 
-pub fn Poke.new(placed: Placed, landing: Landing, since: Int, slop: F64) -> Poke {
+pub fn Poke.new(placed: Placed, landing: Landing, seen_tick: Tick, slop: F64) -> Poke {
   point = landing.at.xy()
-  Poke { contact: Contact(placed, Stroke(point, point, 0.0, slop), since), tip: landing.at }
+  Poke { contact: Contact(placed, Stroke(point, point, 0.0, slop), seen_tick), tip: landing.at }
 }
 
 // Follows the fingertip, and returns whether the poke goes on. `was_seen` is false if the hand was

@@ -44,7 +44,7 @@ spec fn Pointer.lands_or_pinches(self, target: Target, hand: Hand, scene: Scene)
 spec fn Pointer.lands_on(self, target: Target, hand: Hand, scene: Scene) -> Bool {
   @approaches.crossing(target.panel, scene, hand.index_tip, @settings) is some(landing)
     and @approaches.is_first(landing, scene, hand.index_tip, @settings)
-    and scene.offers(target, landing.at.xy(), @last_serial)
+    and scene.offers(target, landing.at.xy(), @seen_tick)
     and not @is_hidden(target, landing.at.xy(), hand, scene)
 }
 
@@ -69,7 +69,7 @@ spec fn Pointer.aims_at(self, target: Target, hand: Hand, scene: Scene) -> Bool 
   @aim.intended_ray(hand, scene, @settings.max_aim_shift) is some(ray)
     and ray.first_hit(target.panel, scene) is some(hit)
     and hit.is_front
-    and scene.offers(target, hit.point, @last_serial)
+    and scene.offers(target, hit.point, @seen_tick)
     and not ray.is_blocked_from(target, hit.point, scene)
     and @aim.allows(target, hand, scene, @settings.max_aim_shift)
 }
@@ -97,7 +97,7 @@ spec fn Pointer.aims_plainly_at(self, target: Target, hand: Hand, scene: Scene) 
   @aim.intended_ray(hand, scene, @settings.max_aim_shift) is some(ray)
     and ray.plain_hit(target.panel, scene) is some(hit)
     and hit.is_front
-    and scene.offers(target, hit.point, @last_serial)
+    and scene.offers(target, hit.point, @seen_tick)
     and not ray.is_blocked_from(target, hit.point, scene)
     and @aim.allows(target, hand, scene, @settings.max_aim_shift)
     and scene.surface_of(target.panel) is some(surface)
@@ -111,7 +111,7 @@ spec fn Pointer.first_effort(self, target: Target, hand: Hand, scene: Scene) -> 
     travel = (try scene.button_of(target)).travel
     to = (try scene.surface_of(target.panel)).to_local(tip)
     is_good = @approaches.is_plainly_first(landing, scene, tip, @settings)
-      and scene.offers(target, landing.at.xy(), @last_serial)
+      and scene.offers(target, landing.at.xy(), @seen_tick)
       and not @is_hidden(target, landing.at.xy(), hand, scene)
       and Stroke.new(landing.at.xy(), landing.at.xy(), 0.0, @settings.poke_slop)
         .excuses(to.xy(), to.z * 1.5)

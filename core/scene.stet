@@ -9,50 +9,49 @@ import ./panel {
 }
 import ./rectangle { Rectangle }
 import ./scroll { Pull, Scroll }
+import ./slot { Slot }
 import ./surface { Surface, Vec2, Vec3, is_within }
+import ./tick { ContentId, DragId, Tick }
 
 // A panel that has been checked, with its place in space worked out.
 pub type Placed {
   pub readonly panel: Panel,
   pub readonly surface: Surface,
-  scroll: Scroll? = none,
+  slot: Slot = Slot.new(),
   pub readonly margin: F64 = 0.0,
-  last_coasted: Int = 0,  // The serial that was given out when its content was last found coasting.
 }
   claim 0.0 <= @margin < F64.infinity()
   claim identical(Surface.of(@panel.center, @panel.size, @panel.facing, @panel.up), some(@surface))
   claim are_distinct_and_can_sink(@panel.buttons) and are_distinct_and_can_sink(@content_buttons())
   claim are_apart(@panel.buttons, @content_buttons())
 
-// Serials only go up, so they put things in order where the hands' clocks and the caller's own
-// calls couldn't.
-pub type Scene { internal readonly panels: Map<Text, Placed>, internal readonly serials: Int = 0 }
+pub type Scene { internal readonly panels: Map<Text, Placed>, internal readonly tick: Tick = 0 }
   claim every id, placed in @panels { placed.panel.id == id }
 
   // Content can't move, or be replaced, and look afterward as if it had stood still.
   claim every method {
-    @serials >= old @serials and every id: Text {
+    @tick >= old @tick and every id: Text {
       if @scroll_of(id) is some(scroll) {
-        scroll.serial > old @serials
+        scroll.id.put_at > old @tick
           or ((old self).scroll_of(id) is some(before) and scroll.follows(before))
       }
     }
   }
 
   claim every _, placed in @panels {
-    placed.scroll is not some(scroll) or scroll.serial <= @serials
+    placed.slot.scroll is not some(scroll) or scroll.id.put_at <= @tick
   }
 
   // Whatever stops content, a hand that was last seen before then can tell that it has coasted.
   claim every method {
     every id: Text {
       if @panels.get(id) is some(placed) {
-        placed.remembers_coasting_of((old self).panels.get(id), old @serials)
+        placed.slot.remembers_coasting_of((old self).panels.get(id)?.slot, old @tick)
       }
     }
   }
 
-  claim @serials >= 0 and every _, placed in @panels { placed.last_coasted <= @serials }
+  claim @tick >= 0 and every _, placed in @panels { placed.slot.coasted_tick <= @tick }
 
 pub fn Scene.new() -> Scene { Scene { panels: Map() } }
 
@@ -95,8 +94,7 @@ pub fn Scene.put(edit self, take panel: Panel) fails BadPanel {
   id = panel.id
   if edit @panels.get(id) is some(placed) {
     check_apart(panel.buttons, placed.content_buttons())
-    placed.note_coasting(edit @serials)
-    if edit placed.scroll is some(scroll) { scroll.coast_only(panel.scrolling) }
+    if edit placed.slot.to_change(edit @tick) is some(scroll) { scroll.coast_only(panel.scrolling) }
     (placed.panel, placed.surface) = (panel, surface)
   } else {
     @panels[id] = Placed { panel, surface }
@@ -123,13 +121,7 @@ pub fn Scene.put_content(edit self, panel: Str, take content: Content) fails Bad
   edit placed = @panels.get(panel) else fail BadContent.no_panel
   content.check()
   check_apart(placed.panel.buttons, content.buttons)
-  placed.note_coasting(edit @serials)
-  if edit placed.scroll is some(scroll) {
-    scroll.replace_content(content)
-  } else {
-    @serials += 1
-    placed.scroll = Scroll(@serials, content)
-  }
+  placed.slot.put(content, edit @tick)
 }
 
 // Removes a panel's content and returns it, or returns none if there isn't any.
@@ -138,8 +130,7 @@ pub fn Scene.remove_content(edit self, panel: Str) -> Content? {
   claim @changes_only_content_of(panel, old self)
 
   edit placed = @panels.get(panel) else return none
-  placed.note_coasting(edit @serials)
-  (try placed.scroll.take()).into_content()
+  placed.slot.remove(edit @tick)
 }
 
 // Removes a panel and returns it, or returns none if there's no such panel.
@@ -156,7 +147,7 @@ pub fn Scene.remove(edit self, id: Str) -> Panel? {
 
 pub fn Scene.get(self, id: Str) -> Panel? { @panels.get(id)?.panel }
 
-pub fn Scene.content_of(self, panel: Str) -> Content? { @panels.get(panel)?.scroll?.content }
+pub fn Scene.content_of(self, panel: Str) -> Content? { @panels.get(panel)?.slot.scroll?.content }
 
 // Returns what to add to the centers of a panel's content buttons, or none if it has no content.
 pub fn Scene.offset_of(self, panel: Str) -> Vec2? {
@@ -166,11 +157,11 @@ pub fn Scene.offset_of(self, panel: Str) -> Vec2? {
     result is none
   }
 
-  @panels.get(panel)?.scroll?.offset
+  @panels.get(panel)?.slot.scroll?.offset
 }
 
 pub fn Scene.is_coasting(self, panel: Str) -> Bool {
-  @panels.get(panel) is some(placed) and placed.is_coasting()
+  @panels.get(panel) is some(placed) and placed.slot.is_coasting()
 }
 
 // Moves a panel's content, as far as its limits allow, and stops any coasting.
@@ -188,8 +179,7 @@ pub fn Scene.set_offset(edit self, panel: Str, offset: Vec2) fails BadOffset {
 
   if not offset.is_finite() { fail :not_finite }
   edit placed = @panels.get(panel) else fail :no_content
-  placed.note_coasting(edit @serials)
-  edit scroll = placed.scroll else fail :no_content
+  edit scroll = placed.slot.to_change(edit @tick) else fail :no_content
   scroll.set(offset)
 }
 
@@ -201,8 +191,7 @@ internal fn Scene.advance(edit self, now: Duration) {
       }
     }
 
-    placed.note_coasting(edit @serials)
-    if edit placed.scroll is some(scroll) { scroll.advance(now) }
+    if edit placed.slot.to_change(edit @tick) is some(scroll) { scroll.advance(now) }
   }
 }
 
@@ -210,25 +199,22 @@ internal fn Scene.advance(edit self, now: Duration) {
 
 internal fn Scene.stop_coasting(edit self, panel: Str) {
   edit placed = @panels.get(panel) else return
-  placed.note_coasting(edit @serials)
-  if edit placed.scroll is some(scroll) { scroll.stop() }
+  if edit placed.slot.to_change(edit @tick) is some(scroll) { scroll.stop() }
 }
 
 internal fn Scene.drag(edit self, panel: Str, now: Duration, pull: Pull) {
   edit placed = @panels.get(panel) else return
-  placed.note_coasting(edit @serials)
-  if edit placed.scroll is some(scroll) { scroll.drag(now, pull) }
+  if edit placed.slot.to_change(edit @tick) is some(scroll) { scroll.drag(now, pull) }
 }
 
-internal fn Scene.withdraw(edit self, panel: Str, serial: Int) {
+internal fn Scene.withdraw(edit self, panel: Str, drag: DragId) {
   edit placed = @panels.get(panel) else return
-  if edit placed.scroll is some(scroll) { scroll.withdraw(serial) }
+  placed.slot.withdraw(drag)
 }
 
-// Returns a number that this scene hasn't given out before.
-internal fn Scene.next_serial(edit self) -> Int {
-  @serials += 1
-  @serials
+internal fn Scene.begin_drag(edit self) -> DragId {
+  @tick += 1
+  DragId { begun_at: @tick }
 }
 
 internal fn Scene.has_panel_within(self, distance: F64, point: Vec3) -> Bool {
@@ -297,16 +283,16 @@ pub fn Placed.button(self, id: Str) -> read Button? {
 }
 
 fn Placed.content_buttons(self) -> [Button] {
-  if @scroll is some(scroll) { scroll.content.buttons } else { [] }
+  if @slot.scroll is some(scroll) { scroll.content.buttons } else { [] }
 }
 
-// A window, and where its content stands behind it. The numbers are its Scroll's.
-pub data Pane { window: Window, offset: Vec2, serial: Int, moves: Int }
+// A window, and where its content stands behind it. The rest is from its Scroll.
+pub data Pane { window: Window, offset: Vec2, content: ContentId, moves: Int }
 
 pub fn Placed.pane(self) -> Pane? {
-  scroll = try @scroll
+  scroll = try @slot.scroll
   window = scroll.content.window
-  Pane { window, offset: scroll.offset, serial: scroll.serial, moves: scroll.moves }
+  Pane { window, offset: scroll.offset, content: scroll.id, moves: scroll.moves }
 }
 
 // Returns the pane if a point is in the window, and not on an ordinary button.
@@ -316,19 +302,9 @@ pub fn Placed.pane_at(self, point: Vec2) -> Pane? {
   if pane.window.contains(point) and not is_covered { pane } else { none }
 }
 
-// Whether a hand that lands at a point is catching the content, and so takes no button. `since` is
-// the scene's last serial when the hand was last seen.
-pub fn Placed.is_catch_at(self, point: Vec2, since: Int) -> Bool {
-  (@is_coasting() or @last_coasted > since) and @pane_at(point) is not none
-}
-
-fn Placed.is_coasting(self) -> Bool { @scroll is some(scroll) and scroll.is_coasting() }
-
-// This comes before anything that may stop the content.
-fn Placed.note_coasting(edit self, edit serials: Int) {
-  if not @is_coasting() { return }
-  serials += 1
-  @last_coasted = serials
+// Whether a hand that lands at a point is catching the content, and so takes no button.
+pub fn Placed.is_catch_at(self, point: Vec2, seen_tick: Tick) -> Bool {
+  @slot.has_coasted_since(seen_tick) and @pane_at(point) is not none
 }
 
 // Returns the pane that a button is behind, or none for an ordinary button.
@@ -339,7 +315,7 @@ pub fn Placed.pane_of(self, button: Str) -> Pane? {
 
 // Returns the ways that a hand can scroll. Where there's content, it has to have landed on that.
 pub fn Placed.scrolling_for(self, has_landed_on_content: Bool) -> Scrolling {
-  if @scroll is none or has_landed_on_content { @panel.scrolling } else { :off }
+  if @slot.scroll is none or has_landed_on_content { @panel.scrolling } else { :off }
 }
 
 // Whether a point is within `margin` of what shows of a button. A content button has a `pane`.
@@ -359,15 +335,7 @@ spec fn is_on_top(found: Button?, buttons: [Button], point: Vec2) -> Bool {
   }
 }
 
-// Whether a panel that was coasting still is, or has been given a serial after `since` to say that
-// it was. Otherwise its serial stays as it was.
-spec fn Placed.remembers_coasting_of(self, before: Placed?, since: Int) -> Bool {
-  was = before else return @last_coasted == 0
-  if was.is_coasting() and @last_coasted > since { return true }
-  @last_coasted == was.last_coasted and (@is_coasting() or not was.is_coasting())
-}
-
-spec fn Scene.scroll_of(self, panel: Str) -> Scroll? { @panels.get(panel)?.scroll }
+spec fn Scene.scroll_of(self, panel: Str) -> Scroll? { @panels.get(panel)?.slot.scroll }
 
 spec fn Scene.changes_only_content_of(self, panel: Str, before: Scene) -> Bool {
   every id: Text {
@@ -408,10 +376,10 @@ internal spec fn Scene.has_on_top(self, target: Target, point: Vec2) -> Bool {
 }
 
 // Whether a point counts as on a button, and a hand that lands there isn't catching the content.
-internal spec fn Scene.offers(self, target: Target, point: Vec2, since: Int) -> Bool {
+internal spec fn Scene.offers(self, target: Target, point: Vec2, seen_tick: Tick) -> Bool {
   @panels.get(target.panel) is some(placed)
     and placed.button_for(point)?.id == target.button
-    and not placed.is_catch_at(point, since)
+    and not placed.is_catch_at(point, seen_tick)
 }
 
 // A content button is only offered inside the window, and never if the content has coasted since.
@@ -419,9 +387,9 @@ pub proof fn offers_only_what_shows_and_stands(
   scene: Scene,
   target: Target,
   point: Vec2,
-  since: Int,
+  seen_tick: Tick,
 ) {
-  claim if scene.offers(target, point, since)
+  claim if scene.offers(target, point, seen_tick)
       and scene.get(target.panel) is some(panel)
       and scene.content_of(target.panel) is some(content)
       and has_id(content.buttons, target.button) {
@@ -429,7 +397,7 @@ pub proof fn offers_only_what_shows_and_stands(
       and not panel.buttons.any(each => each.contains(point))
       and not scene.is_coasting(target.panel)
       and scene.panels.get(target.panel) is some(placed)
-      and placed.last_coasted <= since
+      and placed.slot.coasted_tick <= seen_tick
       and scene.pane_of(target) is not none
   }
 }
@@ -442,7 +410,7 @@ internal spec fn Scene.pane_of(self, target: Target) -> Pane? {
 pub spec fn has_stood_still(before: Pane?, after: Pane?) -> Bool {
   was = before else return after is none
   after is some(pane)
-    and pane.serial == was.serial
+    and pane.content == was.content
     and pane.moves == was.moves
     and pane.offset == was.offset
 }

@@ -3,10 +3,11 @@
 import vectors { vec2 }
 import ./panel { Content, Scrolling }
 import ./surface { Vec2 }
+import ./tick { ContentId, DragId }
 
 // A dragging hand's place in line. It lapses as a lost hand does, since a pointer that's dropped
 // never says that it has gone.
-pub data Turn { serial: Int, last_seen: Duration, grace: Duration }
+pub data Turn { drag: DragId, last_seen: Duration, grace: Duration }
 
 // What a dragging hand did in one sample. `fling` is the velocity that it left the content with.
 pub data Pull { turn: Turn, movement: Vec2, is_last: Bool, fling: Vec2 }
@@ -15,7 +16,7 @@ pub data Pull { turn: Turn, movement: Vec2, is_last: Bool, fling: Vec2 }
 type Coast { velocity: Vec2, at: Duration, left: Duration }
 
 pub type Scroll {
-  pub readonly serial: Int,  // Tells this content from any that the panel had before.
+  pub readonly id: ContentId,
   pub readonly content: Content,
   pub readonly offset: Vec2 = Vec2.zero(),
 
@@ -31,10 +32,10 @@ pub type Scroll {
   claim @content.allows(@offset)
   claim every method { @follows(old self) }
 
-pub fn Scroll.new(serial: Int, take content: Content) -> Scroll {
+pub fn Scroll.new(id: ContentId, take content: Content) -> Scroll {
   proved require content.is_sound()
 
-  Scroll { serial, content }
+  Scroll { id, content }
 }
 
 pub fn Scroll.into_content(take self) -> Content { @content }
@@ -87,27 +88,27 @@ pub fn Scroll.drag(edit self, now: Duration, pull: Pull) {
   @coast = none
   if @turns.is_empty() { @handed_over = none }
   var is_early = false
-  if edit @turns.first_where(turn => turn.serial == pull.turn.serial) is some(turn) {
+  if edit @turns.first_where(turn => turn.drag == pull.turn.drag) is some(turn) {
     is_early = @handed_over is some(handover) and turn.last_seen < handover
     turn = pull.turn
   } else {
     @turns.push(pull.turn)
   }
 
-  if @turns.first()?.serial == pull.turn.serial {
+  if @turns.first()?.drag == pull.turn.drag {
     if not is_early { @move_to(@offset + pull.movement) }
     if pull.is_last { @handed_over = now }
   }
 
   if not pull.is_last { return }
-  @withdraw(pull.turn.serial)
+  @withdraw(pull.turn.drag)
   if @turns.is_empty() {
     @coast_on(Coast { velocity: pull.fling, at: now, left: @content.coast_time })
   }
 }
 
 // Takes a hand out of line.
-pub fn Scroll.withdraw(edit self, serial: Int) { @turns.retain(turn => turn.serial != serial) }
+pub fn Scroll.withdraw(edit self, drag: DragId) { @turns.retain(turn => turn.drag != drag) }
 
 // Coasts along each axis that hasn't run into its limit, if there's any time left.
 fn Scroll.coast_on(edit self, coast: Coast) {
@@ -141,6 +142,6 @@ fn within_limits(offset: Vec2, content: Content) -> Vec2 {
 
 // Whether this is the same content as `before`, and has counted any change to its offset.
 pub spec fn Scroll.follows(self, before: Scroll) -> Bool {
-  @serial == before.serial
+  @id == before.id
     and (@moves > before.moves or (@moves == before.moves and @offset == before.offset))
 }

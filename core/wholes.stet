@@ -50,7 +50,7 @@ spec fn QuickPoke.is_good_on(self, target: Target) -> Bool {
     and surface.to_local(@ahead.index_tip).z > @settings.clearance
     and surface.to_local(@out.index_tip).z > @settings.clearance
     and button.travel <= -bottom.z <= button.travel + @settings.push_through
-    and @scene.offers(target, entry, @scene.serials)
+    and @scene.offers(target, entry, @scene.tick)
     and not @scene.hides(target.panel, entry, @inside.shoulder, @settings.push_through)
     and not @scene.hides_missed(target, entry, @inside.shoulder, @settings.push_through)
     and @is_steep(entry, 0.0, bottom)
@@ -87,7 +87,7 @@ spec fn QuickPoke.crosses_plane_of(self, panel: Text) -> Bool {
 
 proof fn lands_well(poke: QuickPoke, target: Target, pointer: Pointer) {
   require poke.is_good_on(target), identical(pointer.settings, poke.settings)
-  require pointer.last_serial == poke.scene.serials
+  require pointer.seen_tick == poke.scene.tick
   require pointer.approaches.follows(Approaches.new(), poke.scene, poke.ahead, poke.settings)
 
   claim pointer.approaches.crossing(target.panel, poke.scene, poke.inside.index_tip, poke.settings)
