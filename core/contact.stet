@@ -3,8 +3,9 @@
 import ./floats
 import ./gesture { Event, Gesture, Reason, presses }
 import ./panel { Button, Scrolling, Target }
+import ./placed { Pane, Placed, has_stood_still, shows_at, shows_within_more }
 import ./rectangle { Rectangle }
-import ./scene { Pane, Placed, Scene, has_stood_still, shows_at, shows_within_more }
+import ./scene { Scene }
 import ./settings { Settings }
 import ./stroke { Stroke, Treatment }
 import ./surface { Surface, Vec2, never_jumps_from_itself }

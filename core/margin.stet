@@ -1,26 +1,14 @@
 // Forgives a near miss of a button, by as much as its panel's margin.
 
-part of scene
+part of placed
 
 // Lengths that differ by no more than this are taken to differ only by rounding.
 const rounding = 1e-9
 
-// Returns a panel's margin, which starts at zero, or none if there's no such panel.
-pub fn Scene.margin_of(self, panel: Str) -> F64? {
-  claim (result is none) == (@get(panel) is none)
+pub fn Placed.set_margin(edit self, margin: F64) {
+  proved require 0.0 <= margin < F64.infinity()
 
-  @panels.get(panel)?.margin
-}
-
-// Sets how far a hand can miss one of a panel's buttons, in meters, and still count as on it.
-pub fn Scene.set_margin(edit self, panel: Str, margin: F64) fails BadMargin {
-  claim succeeds == (0.0 <= margin < F64.infinity() and (old self).get(panel) is not none)
-  claim if fails { identical(self, old self) } else { identical(@margin_of(panel), some(margin)) }
-  claim @changes_only_margin_of(panel, old self)
-
-  if margin < 0.0 or not margin.is_finite() { fail :out_of_range }
-  edit placed = @panels.get(panel) else fail :no_panel
-  placed.margin = margin
+  @margin = margin
 }
 
 // Returns the button that a point counts as on. That's the one on top there, or else the nearest
@@ -96,27 +84,14 @@ fn Placed.shown_part(self, button: Button, pane: Pane?) -> Rectangle? {
   if shown.shrunk_by(rounding).is_empty() { none } else { shown }
 }
 
-// Whether a finger at a point has missed a button, and the nearest part of that is hidden from it.
-// A margin mustn't reach under another panel.
-internal fn Scene.hides_missed(
-  self,
-  target: Target,
-  point: Vec2,
-  shoulder: Vec3,
-  range: F64,
-) -> Bool {
-  @missed_part(target, point) is some(part) and @hides(target.panel, part, shoulder, range)
-}
-
-// Returns the nearest part of a button, if a point is off it and its panel has a margin. That's
+// Returns the nearest part of a button, if a point is off it and the panel has a margin. That's
 // just inside its edge, so that a panel which covers it exactly does so despite rounding.
-internal fn Scene.missed_part(self, target: Target, point: Vec2) -> Vec2? {
-  placed = try @panels.get(target.panel)
-  if placed.margin == 0.0 { return none }
-  button = try placed.button(target.button)
-  pane = placed.pane_of(target.button)
+pub fn Placed.missed_part(self, id: Str, point: Vec2) -> Vec2? {
+  if @margin == 0.0 { return none }
+  button = try @button(id)
+  pane = @pane_of(id)
   if shows_at(button, point, pane) { return none }
-  (try placed.shown_part(button, pane)).shrunk_by(rounding).nearest(point)
+  (try @shown_part(button, pane)).shrunk_by(rounding).nearest(point)
 }
 
 // The claims about margins are written in these terms.
@@ -159,14 +134,5 @@ pub proof fn shows_within_more(button: Button, point: Vec2, pane: Pane?, less: F
     floats.margin_keeps_within(button.size, point - front.offset - button.center, less, more)
   } else {
     floats.margin_keeps_within(button.size, point - button.center, less, more)
-  }
-}
-
-spec fn Scene.changes_only_margin_of(self, panel: Str, before: Scene) -> Bool {
-  every id: Text {
-    identical(@get(id), before.get(id))
-      and identical(@content_of(id), before.content_of(id))
-      and identical(@scroll_of(id), before.scroll_of(id))
-      and (id == panel or identical(@margin_of(id), before.margin_of(id)))
   }
 }

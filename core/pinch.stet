@@ -5,8 +5,9 @@ import ./floats
 import ./gesture { Effort, Event }
 import ./hand { Hand }
 import ./panel { Cursor, Target, cursor_on }
+import ./placed { Placed }
 import ./ray { Ray }
-import ./scene { Placed, Scene }
+import ./scene { Scene }
 import ./settings { Settings }
 import ./stroke { Stroke, Treatment }
 import ./surface { Surface, Vec2 }

@@ -6,7 +6,8 @@ import ./floats
 import ./gesture { Effort, Event, presses }
 import ./hand { Hand }
 import ./panel { Cursor, Target, cursor_on }
-import ./scene { Placed, Scene }
+import ./placed { Placed }
+import ./scene { Scene }
 import ./settings { Settings }
 import ./stroke { Stroke }
 import ./surface { Vec3 }

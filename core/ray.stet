@@ -61,8 +61,8 @@ internal fn Ray.cast(self, scene: Scene) -> Cursor? {
 // Whether the ray, which meets a button's panel at a point, has missed the button and couldn't be
 // turned onto it, since another panel is in the way.
 internal fn Ray.is_blocked_from(self, target: Target, point: Vec2, scene: Scene) -> Bool {
-  part = scene.missed_part(target, point) else return false
   placed = scene.panels.get(target.panel) else return false
+  part = placed.missed_part(target.button, point) else return false
   direction = (placed.surface.to_world(part) - @origin).normalize() else return false
   Ray { origin: @origin, direction }.cast(scene)?.panel != target.panel
 }

@@ -1,29 +1,15 @@
 // The panels that hands can reach. Each is checked as it comes in.
 
-part margin
+part hiding, scene_terms
 
-import ./floats
 import ./panel {
-  BadContent, BadMargin, BadOffset, BadPanel, Button, Content, Cursor, Panel, Scrolling, Target,
-  Window, are_apart, are_distinct_and_can_sink, check_apart, has_id,
+  BadContent, BadMargin, BadOffset, BadPanel, Button, Content, Cursor, Panel, Target, are_apart,
+  has_id,
 }
-import ./rectangle { Rectangle }
+import ./placed { Pane, Placed }
 import ./scroll { Pull, Scroll }
-import ./slot { Slot }
 import ./surface { Surface, Vec2, Vec3, is_within }
-import ./tick { ContentId, DragId, Tick }
-
-// A panel that has been checked, with its place in space worked out.
-pub type Placed {
-  pub readonly panel: Panel,
-  pub readonly surface: Surface,
-  slot: Slot = Slot.new(),
-  pub readonly margin: F64 = 0.0,
-}
-  claim 0.0 <= @margin < F64.infinity()
-  claim identical(Surface.of(@panel.center, @panel.size, @panel.facing, @panel.up), some(@surface))
-  claim are_distinct_and_can_sink(@panel.buttons) and are_distinct_and_can_sink(@content_buttons())
-  claim are_apart(@panel.buttons, @content_buttons())
+import ./tick { DragId, Tick }
 
 pub type Scene { internal readonly panels: Map<Text, Placed>, internal readonly tick: Tick = 0 }
   claim every id, placed in @panels { placed.panel.id == id }
@@ -90,14 +76,11 @@ pub fn Scene.put(edit self, take panel: Panel) fails BadPanel {
       == (old self).order() + if (old @panels).has((old panel).id) { [] } else { [(old panel).id] }
   }
 
-  surface = panel.checked_surface()
   id = panel.id
   if edit @panels.get(id) is some(placed) {
-    check_apart(panel.buttons, placed.content_buttons())
-    if edit placed.slot.to_change(edit @tick) is some(scroll) { scroll.coast_only(panel.scrolling) }
-    (placed.panel, placed.surface) = (panel, surface)
+    placed.replace_panel(panel, edit @tick)
   } else {
-    @panels[id] = Placed { panel, surface }
+    @panels[id] = Placed(panel)
   }
 }
 
@@ -119,9 +102,7 @@ pub fn Scene.put_content(edit self, panel: Str, take content: Content) fails Bad
   claim @changes_only_content_of(panel, old self)
 
   edit placed = @panels.get(panel) else fail BadContent.no_panel
-  content.check()
-  check_apart(placed.panel.buttons, content.buttons)
-  placed.slot.put(content, edit @tick)
+  placed.put_content(content, edit @tick)
 }
 
 // Removes a panel's content and returns it, or returns none if there isn't any.
@@ -130,7 +111,7 @@ pub fn Scene.remove_content(edit self, panel: Str) -> Content? {
   claim @changes_only_content_of(panel, old self)
 
   edit placed = @panels.get(panel) else return none
-  placed.slot.remove(edit @tick)
+  placed.remove_content(edit @tick)
 }
 
 // Removes a panel and returns it, or returns none if there's no such panel.
@@ -179,10 +160,29 @@ pub fn Scene.set_offset(edit self, panel: Str, offset: Vec2) fails BadOffset {
 
   if not offset.is_finite() { fail :not_finite }
   edit placed = @panels.get(panel) else fail :no_content
-  edit scroll = placed.slot.to_change(edit @tick) else fail :no_content
-  scroll.set(offset)
+  if placed.slot.scroll is none { fail :no_content }
+  placed.set_offset(offset, edit @tick)
 }
 
+// Returns a panel's margin, which starts at zero, or none if there's no such panel.
+pub fn Scene.margin_of(self, panel: Str) -> F64? {
+  claim (result is none) == (@get(panel) is none)
+
+  @panels.get(panel)?.margin
+}
+
+// Sets how far a hand can miss one of a panel's buttons, in meters, and still count as on it.
+pub fn Scene.set_margin(edit self, panel: Str, margin: F64) fails BadMargin {
+  claim succeeds == (0.0 <= margin < F64.infinity() and (old self).get(panel) is not none)
+  claim if fails { identical(self, old self) } else { identical(@margin_of(panel), some(margin)) }
+  claim @changes_only_margin_of(panel, old self)
+
+  if margin < 0.0 or not margin.is_finite() { fail :out_of_range }
+  edit placed = @panels.get(panel) else fail :no_panel
+  placed.set_margin(margin)
+}
+
+// Lets all the content coast until `now`.
 internal fn Scene.advance(edit self, now: Duration) {
   for _, edit placed in @panels {
     invariant every id: Text {
@@ -191,25 +191,22 @@ internal fn Scene.advance(edit self, now: Duration) {
       }
     }
 
-    if edit placed.slot.to_change(edit @tick) is some(scroll) { scroll.advance(now) }
+    placed.advance(now, edit @tick)
   }
 }
 
 // These pass a hand's doings on to a panel's content, which may have gone since the hand landed.
 
 internal fn Scene.stop_coasting(edit self, panel: Str) {
-  edit placed = @panels.get(panel) else return
-  if edit placed.slot.to_change(edit @tick) is some(scroll) { scroll.stop() }
+  if edit @panels.get(panel) is some(placed) { placed.stop_coasting(edit @tick) }
 }
 
 internal fn Scene.drag(edit self, panel: Str, now: Duration, pull: Pull) {
-  edit placed = @panels.get(panel) else return
-  if edit placed.slot.to_change(edit @tick) is some(scroll) { scroll.drag(now, pull) }
+  if edit @panels.get(panel) is some(placed) { placed.drag(now, pull, edit @tick) }
 }
 
 internal fn Scene.withdraw(edit self, panel: Str, drag: DragId) {
-  edit placed = @panels.get(panel) else return
-  placed.slot.withdraw(drag)
+  if edit @panels.get(panel) is some(placed) { placed.withdraw(drag) }
 }
 
 internal fn Scene.begin_drag(edit self) -> DragId {
@@ -221,207 +218,7 @@ internal fn Scene.has_panel_within(self, distance: F64, point: Vec3) -> Bool {
   @panels.any((_, placed) => placed.surface.distance_to(point) <= distance)
 }
 
-// Returns the panel that's on top at a point of this one. Of fronts in one plane, that's the last.
-internal fn Scene.top_at(self, panel: Str, point: Vec2) -> Str {
-  under = @panels.get(panel) else return panel
-  var top = panel
-  for id, placed in @panels {
-    if placed.surface.overlaps_at(under.surface, point) or id == panel { top = id }
-  }
-
-  top
-}
-
-// Whether a point of a panel has another lying on it, or one over it that's within `range` and in
-// the way of the shoulder. Being over it isn't enough, since a screen is over a sloping keyboard.
-internal fn Scene.hides(self, panel: Str, point: Vec2, shoulder: Vec3, range: F64) -> Bool {
-  under = @panels.get(panel) else return false
-  (spot, above) = (under.surface.to_world(point), under.surface.to_world(point, range))
-  @top_at(panel, point) != panel or @panels.any((id, other) => {
-    other.surface.is_between(spot, above)
-      and other.surface.is_between(spot, shoulder)
-      and not (id == panel or other.surface.shares_plane_with(under.surface))
-  })
-}
-
 internal fn Scene.target_under(self, cursor: Cursor) -> Target? {
   button = try (try @panels.get(cursor.panel)).button_for(cursor.point)
   Target { panel: cursor.panel, button: button.id }
-}
-
-// Returns the button on top at a point. Any part of one that's past the panel's edge is cut off, as
-// is any part of a content button that's past the window's.
-pub fn Placed.button_at(self, point: Vec2) -> read Button? {
-  claim if not @surface.contains(point) {
-    result is none
-  } else if @pane_at(point) is some(pane) {
-    is_on_top(result, @content_buttons(), point - pane.offset)
-  } else {
-    is_on_top(result, @panel.buttons, point)
-  }
-
-  claim if result is some(top) {
-    identical(@button(top.id), result)
-      and identical(@pane_of(top.id), @pane_at(point))
-      and shows_at(top, point, @pane_at(point))
-  }
-
-  if not @surface.contains(point) { return none }
-  if @pane_at(point) is some(pane) {
-    return @content_buttons().last_where(button => button.contains(point - pane.offset))
-  }
-
-  @panel.buttons.last_where(button => button.contains(point))
-}
-
-pub fn Placed.button(self, id: Str) -> read Button? {
-  claim if result is some(found) { found.id == id and found.travel > 0.0 }
-  claim (result is none) == not (has_id(@panel.buttons, id) or has_id(@content_buttons(), id))
-
-  if @panel.buttons.first_where(button => button.id == id) is some(found) { return found }
-  @content_buttons().first_where(button => button.id == id)
-}
-
-fn Placed.content_buttons(self) -> [Button] {
-  if @slot.scroll is some(scroll) { scroll.content.buttons } else { [] }
-}
-
-// A window, and where its content stands behind it. The rest is from its Scroll.
-pub data Pane { window: Window, offset: Vec2, content: ContentId, moves: Int }
-
-pub fn Placed.pane(self) -> Pane? {
-  scroll = try @slot.scroll
-  window = scroll.content.window
-  Pane { window, offset: scroll.offset, content: scroll.id, moves: scroll.moves }
-}
-
-// Returns the pane if a point is in the window, and not on an ordinary button.
-pub fn Placed.pane_at(self, point: Vec2) -> Pane? {
-  pane = try @pane()
-  is_covered = @panel.buttons.any(button => button.contains(point))
-  if pane.window.contains(point) and not is_covered { pane } else { none }
-}
-
-// Whether a hand that lands at a point is catching the content, and so takes no button.
-pub fn Placed.is_catch_at(self, point: Vec2, seen_tick: Tick) -> Bool {
-  @slot.has_coasted_since(seen_tick) and @pane_at(point) is not none
-}
-
-// Returns the pane that a button is behind, or none for an ordinary button.
-pub fn Placed.pane_of(self, button: Str) -> Pane? {
-  pane = try @pane()
-  if @panel.buttons.any(each => each.id == button) { none } else { pane }
-}
-
-// Returns the ways that a hand can scroll. Where there's content, it has to have landed on that.
-pub fn Placed.scrolling_for(self, has_landed_on_content: Bool) -> Scrolling {
-  if @slot.scroll is none or has_landed_on_content { @panel.scrolling } else { :off }
-}
-
-// Whether a point is within `margin` of what shows of a button. A content button has a `pane`.
-pub fn shows_at(button: Button, point: Vec2, pane: Pane?, margin: F64 = 0.0) -> Bool {
-  front = pane else return button.contains(point, margin)
-  front.window.contains(point, margin) and button.contains(point - front.offset, margin)
-}
-
-// The claims are written in these terms.
-
-// Whether `found` is the last of the buttons that holds a point, or is none because none does.
-spec fn is_on_top(found: Button?, buttons: [Button], point: Vec2) -> Bool {
-  top = found else return not buttons.any(each => each.contains(point))
-  top.contains(point) and any i in 0..buttons.size {
-    identical(buttons[i], top)
-      and every later in i + 1..buttons.size { not buttons[later].contains(point) }
-  }
-}
-
-spec fn Scene.scroll_of(self, panel: Str) -> Scroll? { @panels.get(panel)?.slot.scroll }
-
-spec fn Scene.changes_only_content_of(self, panel: Str, before: Scene) -> Bool {
-  every id: Text {
-    identical(@get(id), before.get(id))
-      and identical(@margin_of(id), before.margin_of(id))
-      and (id == panel or identical(@panels.get(id), before.panels.get(id)))
-  }
-}
-
-// The same scene, once its content has coasted until `now`.
-internal spec fn Scene.advanced(self, now: Duration) -> Scene {
-  var scene = self
-  scene.advance(now)
-  scene
-}
-
-spec fn Scene.order(self) -> [Text] { @panels.entry_list().map(entry => entry.key) }
-
-// How far a point is in front of a panel's plane, or none if there's no such panel.
-internal spec fn Scene.height_over(self, panel: Text, point: Vec3) -> F64? {
-  (try @panels.get(panel)).surface.to_local(point).z
-}
-
-internal spec fn Scene.are_in_one_plane(self, a: Text, b: Text) -> Bool {
-  a == b
-    or (@surface_of(a) is some(one)
-      and @surface_of(b) is some(other)
-      and one.shares_plane_with(other))
-}
-
-internal spec fn Scene.surface_of(self, panel: Text) -> Surface? { @panels.get(panel)?.surface }
-
-// Whether a button is the one on top at a point of its panel.
-internal spec fn Scene.has_on_top(self, target: Target, point: Vec2) -> Bool {
-  @panels.get(target.panel) is some(placed)
-    and placed.button_at(point) is some(top)
-    and top.id == target.button
-}
-
-// Whether a point counts as on a button, and a hand that lands there isn't catching the content.
-internal spec fn Scene.offers(self, target: Target, point: Vec2, seen_tick: Tick) -> Bool {
-  @panels.get(target.panel) is some(placed)
-    and placed.button_for(point)?.id == target.button
-    and not placed.is_catch_at(point, seen_tick)
-}
-
-// A content button is only offered inside the window, and never if the content has coasted since.
-pub proof fn offers_only_what_shows_and_stands(
-  scene: Scene,
-  target: Target,
-  point: Vec2,
-  seen_tick: Tick,
-) {
-  claim if scene.offers(target, point, seen_tick)
-      and scene.get(target.panel) is some(panel)
-      and scene.content_of(target.panel) is some(content)
-      and has_id(content.buttons, target.button) {
-    is_within(content.window.size, point - content.window.center, 0.0)
-      and not panel.buttons.any(each => each.contains(point))
-      and not scene.is_coasting(target.panel)
-      and scene.panels.get(target.panel) is some(placed)
-      and placed.slot.coasted_tick <= seen_tick
-      and scene.pane_of(target) is not none
-  }
-}
-
-internal spec fn Scene.pane_of(self, target: Target) -> Pane? {
-  (try @panels.get(target.panel)).pane_of(target.button)
-}
-
-// Whether a button is an ordinary one in both, or is on the same content, which hasn't moved.
-pub spec fn has_stood_still(before: Pane?, after: Pane?) -> Bool {
-  was = before else return after is none
-  after is some(pane)
-    and pane.content == was.content
-    and pane.moves == was.moves
-    and pane.offset == was.offset
-}
-
-internal spec fn Scene.button_of(self, target: Target) -> Button? {
-  (try @panels.get(target.panel)).button(target.button)
-}
-
-// Whether a point is at or past the bottom of a button's travel.
-internal spec fn Scene.is_at_bottom(self, target: Target, point: Vec3) -> Bool {
-  @button_of(target) is some(button)
-    and @height_over(target.panel, point) is some(z)
-    and -z >= button.travel
 }
