@@ -7,7 +7,7 @@ import ./placed { Pane, Placed, has_stood_still, shows_at, shows_within_more }
 import ./rectangle { Rectangle }
 import ./scene { Scene }
 import ./settings { Settings }
-import ./stroke { Stroke, Treatment }
+import ./stroke { Stroke }
 import ./surface { Surface, Vec2, never_jumps_from_itself }
 import ./tick { Tick }
 
@@ -182,67 +182,24 @@ pub fn Contact.ride_along(edit self, scene: Scene, settings: Settings) {
   }
 }
 
-// Moves the hand over the panel. `level` is as a Stroke takes it.
-pub fn Contact.slide(
-  edit self,
-  at: Vec2,
-  level: F64,
-  treatment: Treatment,
-  edit events: List<Event>,
-) {
+// Takes the stroke as the hand has now left it, which may start a scroll or lose the button.
+pub fn Contact.slide(edit self, stroke: Stroke, edit events: List<Event>) {
   claim (old @gesture).drifts_to(@gesture, old events, events)
   claim (old @gesture).scrolls_safely_to(@gesture, old events, events)
-  claim @keeps_shapes_of(old self) and identical(@stroke.slop, old @stroke.slop)
+  claim @keeps_shapes_of(old self) and identical(@stroke, stroke)
   claim @is_on_panel() or @gesture is :inert
-  claim if (old self).is_settled() and (old @stroke).excuses(at, level) {
-    identical(self, Contact { ..old self, stroke: @stroke })
+  claim if (old self).is_settled() and stroke.has_not_slid_from(old @stroke) {
+    identical(self, Contact { ..old self, stroke })
       and @is_settled()
-      and @stroke.stays(old @stroke, at, level)
       and identical(events, old events)
   }
 
-  match treatment {
-    :follow | :follow_poke if @gesture is :scrolling(_) => @stroke.drag(at, level)
-    :follow => @stroke.follow(at, level)
-    :follow_poke => @stroke.follow_poke(at, level)
-    :hold_back => @stroke.hold_back(level)
-    :skip => @stroke.skip(at, level)
-  }
-
-  @judge_stroke(edit events)
-}
-
-// Moves the hand over the panel, but leaves the content where it is if it's being scrolled.
-pub fn Contact.skip_scroll(edit self, at: Vec2, level: F64) {
-  if @gesture is :scrolling(_) { @stroke.skip(at, level) }
-}
-
-// Says where a finger came out of the panel.
-pub fn Contact.exit(edit self, at: Vec2, edit events: List<Event>) {
-  claim (old @gesture).drifts_to(@gesture, old events, events)
-  claim (old @gesture).scrolls_safely_to(@gesture, old events, events)
-  claim if (old self).is_settled() and (old @stroke).ends_near(at) {
-    identical(self, old self) and identical(events, old events)
-  }
-
-  if @gesture is :scrolling(_) { return }
-  @stroke.exit(at)
-  @judge_stroke(edit events)
-}
-
-fn Contact.judge_stroke(edit self, edit events: List<Event>) {
-  claim (old @gesture).drifts_to(@gesture, old events, events)
-  claim (old @gesture).scrolls_safely_to(@gesture, old events, events)
-  claim @keeps_shapes_of(old self)
-  claim @is_on_panel() or @gesture is :inert
-  claim identical(@stroke, old @stroke)
-  claim if (old self).is_settled() { identical(self, old self) and identical(events, old events) }
-
-  is_dragging = @scrolling.part_of(@stroke.point - @stroke.start).length() > @stroke.slop
+  @stroke = stroke
+  is_dragging = @scrolling.part_of(stroke.point - stroke.start).length() > stroke.slop
   if is_dragging and @scrolling is not :off and @gesture is not :scrolling(_) {
     @gesture.start_scroll(@panel, edit events)
     @button = none
-    if @fingertip is not none { @lead = @stroke.lead() }
+    if @fingertip is not none { @lead = stroke.point - stroke.anchor }
   }
 
   if @gesture is :scrolling(_) { @report_scroll(edit events) }

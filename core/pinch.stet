@@ -9,7 +9,7 @@ import ./placed { Placed }
 import ./ray { Ray }
 import ./scene { Scene }
 import ./settings { Settings }
-import ./stroke { Stroke, Treatment }
+import ./stroke { Stroke, Verdict }
 import ./surface { Surface, Vec2 }
 import ./tick { Tick }
 import ./trail { Trail }
@@ -125,9 +125,14 @@ pub fn Pinch.follow(
 
   if fingers is not :closing { @is_still_closing = false }
   level = hand.gap() * @level_per_gap
-  if @has_loosened(level, fingers) { @contact.skip_scroll(@last_spot, level) }
+  var stroke = @contact.stroke
+  if @contact.gesture is :scrolling(_) and @has_loosened(level, fingers) {
+    stroke = stroke.after(@last_spot, level, :excused)
+  }
+
   @note_turn(at - @last_spot, level, fingers, is_parting)
-  @contact.slide(at, level, @treatment(at, level, fingers, is_parting, settings), edit events)
+  verdict = @verdict(stroke, at, level, fingers, is_parting, settings)
+  @contact.slide(stroke.after(at, level, verdict), edit events)
   @last_spot = at
   prove if is_good {
     @contact.gesture == old @contact.gesture and identical(events, old events)
@@ -146,7 +151,7 @@ pub fn Pinch.follow(
 // Sorts the ray's step into turn or drift. A ray that keeps its pace from one wobble into the next
 // is dragging, and a turn becomes drift if the fingers stop at a gap that doesn't excuse it.
 fn Pinch.note_turn(edit self, step: Vec2, level: F64, fingers: Fingers, is_parting: Bool) {
-  if @contact.stroke.is_fresh() { @turn = Vec2.zero() }
+  if @contact.stroke.is_fresh { @turn = Vec2.zero() }
   if is_parting {
     if (step - @wobble_step).length() >= @wobble_step.length() { @turn += step }
   } else {
@@ -157,35 +162,39 @@ fn Pinch.note_turn(edit self, step: Vec2, level: F64, fingers: Fingers, is_parti
 
 // Fingers that part may be letting go or only wobbling, and that isn't known until they stop. So
 // the ray's movement is held back meanwhile, to be counted if it turns out to have been a drag.
-fn Pinch.treatment(
+fn Pinch.verdict(
   self,
+  stroke: Stroke,
   at: Vec2,
   level: F64,
   fingers: Fingers,
   is_parting: Bool,
   settings: Settings,
-) -> Treatment {
-  (moved, parted) = @contact.stroke.stretch_to(at, level)
+) -> Verdict {
+  (moved, parted) = stroke.stretch_to(at, level)
   if @contact.gesture is :scrolling(_) {
     is_excused = parted > settings.gap_noise * @level_per_gap and moved <= parted
-    return if is_excused or fingers is :opening | :open { :hold_back } else { :follow }
+    return if is_excused or fingers is :opening | :open { :undecided } else { :meant }
   }
 
   // Closing's excuse is used up at once. Else a wobble could top it up, and excuse part of a drag.
-  if @is_still_closing and moved <= -parted { return :skip }
-  if fingers is :opening and moved <= parted { return :hold_back }
-  if moved <= max(@contact.stroke.slop, parted.abs()) { return :follow }
-  @treatment_apart(at, level, is_parting and fingers is not :open)
+  if @is_still_closing and moved <= -parted { return :excused }
+  if fingers is :opening and moved <= parted { return :undecided }
+  if moved <= max(@contact.stroke.slop, parted.abs()) {
+    return @contact.stroke.plain_verdict(at, level)
+  }
+
+  @verdict_apart(at, level, is_parting and fingers is not :open)
 }
 
 // For a stretch that would be a slide as a whole. It isn't one if its drift and its turn each pass
 // alone. A turn may run ahead of fingers that are still parting, by as much as the slop.
-fn Pinch.treatment_apart(self, at: Vec2, level: F64, is_parting: Bool) -> Treatment {
+fn Pinch.verdict_apart(self, at: Vec2, level: F64, is_parting: Bool) -> Verdict {
   (slop, parted) = (@contact.stroke.slop, @contact.stroke.rise_to(level))
   (drift, _) = @contact.stroke.stretch_to(at - @turn, level)
   allowed = if is_parting { max(parted, slop) } else { parted }
-  if drift > slop or @turn.length() > allowed { return :follow }
-  if is_parting or parted <= slop { :hold_back } else { :skip }
+  if drift > slop or @turn.length() > allowed { return @contact.stroke.plain_verdict(at, level) }
+  if is_parting or parted <= slop { :undecided } else { :excused }
 }
 
 // Whether the fingers have stopped too wide to have wobbled, and that excuses what's held back.

@@ -12,6 +12,7 @@ import ./hand { Hand }
 import ./panel { Cursor, Target }
 import ./pinch { Fingers, Pinch, can_pinch }
 import ./poke { Poke }
+import ./poke_slide { promised_level }
 import ./ray { Ray }
 import ./scene { Scene }
 import ./scroll { Pull, Turn }

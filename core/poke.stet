@@ -7,15 +7,13 @@ import ./gesture { Effort, Event, presses }
 import ./hand { Hand }
 import ./panel { Cursor, Target, cursor_on }
 import ./placed { Placed }
+import ./poke_slide { after_exit, ends_near, level_at, poke_verdict, promised_level }
 import ./scene { Scene }
 import ./settings { Settings }
 import ./stroke { Stroke }
 import ./surface { Vec3 }
 import ./tick { Tick }
 import ./trail { Trail }
-
-// The sideways movement that each meter in or out excuses. It allows a poke to slant by 56 degrees.
-const max_slant = 1.5
 
 // `tip` is where the fingertip last was, in the panel's coordinates.
 pub type Poke { pub contact: Contact, tip: Vec3 }
@@ -102,17 +100,20 @@ pub fn Poke.follow(
   }
 
   @contact.fingertip = @tip.xy()
-  prove if is_good { @contact.stroke.excuses(@tip.xy(), @tip.z * max_slant) }
-  @contact.slide(@tip.xy(), @tip.z * max_slant, :follow_poke, edit events)
+  prove if is_good { @contact.stroke.excuses(@tip.xy(), level_at(@tip.z)) }
+  @contact.slide(@next_stroke(), edit events)
   prove if is_good {
     @contact.is_settled()
       and @contact.gesture == old @contact.gesture
       and identical(events, old events)
   }
 
-  prove if is_good and has_left { @contact.stroke.ends_near(@tip.xy()) }
+  prove if is_good and has_left { ends_near(@contact.stroke, @tip.xy()) }
   if has_left {
-    @contact.exit(@tip.xy(), edit events)
+    if @contact.gesture is not :scrolling(_) {
+      @contact.slide(after_exit(@contact.stroke, @tip.xy()), edit events)
+    }
+
     prove (old @contact.gesture).drifts_to(@contact.gesture, old events, events)
     prove if is_good {
       @contact.gesture == old @contact.gesture and identical(events, old events)
@@ -156,6 +157,13 @@ pub fn Poke.follow(
   @contact.is_on_panel()
 }
 
+// Returns the stroke once it has followed the fingertip. During a scroll, all movement is meant.
+fn Poke.next_stroke(self) -> Stroke {
+  (stroke, at, level) = (@contact.stroke, @tip.xy(), level_at(@tip.z))
+  is_scrolling = @contact.gesture is :scrolling(_)
+  stroke.after(at, level, if is_scrolling { :meant } else { poke_verdict(stroke, at, level) })
+}
+
 // Whether another panel hides the button. One that's farther out than `push_through` doesn't, since
 // a finger that has gone right through it is free again.
 pub fn Poke.is_hidden(self, hand: Hand, scene: Scene, settings: Settings) -> Bool {
@@ -167,14 +175,14 @@ pub fn Poke.is_hidden(self, hand: Hand, scene: Scene, settings: Settings) -> Boo
 // Adds the sample that was just followed to a trail, as far as where the finger came out.
 pub fn Poke.trace(self, now: Duration, hand: Hand, settings: Settings, edit trail: Trail) {
   tip = @contact.surface.to_local(hand.index_tip)
-  trail.record(now, tip.xy(), tip.z * max_slant)
-  if tip.z > settings.clearance { trail.end_at(settings.clearance * max_slant) }
+  trail.record(now, tip.xy(), level_at(tip.z))
+  if tip.z > settings.clearance { trail.end_at(level_at(settings.clearance)) }
 }
 
 // Whether the poke that this sample ended was sliding, and was seen to let go or slid off the
 // panel.
 pub fn Poke.can_fling(self, hand: Hand, was_seen: Bool, trail: Trail, settings: Settings) -> Bool {
-  if not trail.has_poke_slid(@contact.stroke.slop) { return false }
+  if not trail.has_slid(@contact.stroke.slop, poke_verdict) { return false }
   has_left = @contact.surface.to_local(hand.index_tip).z > settings.clearance
   if has_left { was_seen } else { not @contact.is_on_panel() }
 }
@@ -218,8 +226,7 @@ pub spec fn Poke.is_inside(self, tip: Vec3, scene: Scene, settings: Settings) ->
 }
 
 // What a sample does with a button, if it's a good poke: one that stays on the button, isn't a
-// slide, doesn't go right through, and isn't hidden before it has pressed. Sideways movement may be
-// 1.5 times that in or out.
+// slide, doesn't go right through, and isn't hidden before it has pressed.
 pub spec fn Poke.effort(
   self,
   target: Target,
@@ -234,12 +241,13 @@ pub spec fn Poke.effort(
   stroke = @contact.stroke
   if to.z > settings.clearance {
     exit = @tip.mix(to, (settings.clearance - @tip.z) / (to.z - @tip.z))
-    if stroke.excuses(exit.xy(), exit.z * 1.5) and stroke.ends_near(exit.xy()) {
+    if stroke.excuses(exit.xy(), promised_level(exit.z)) and ends_near(stroke, exit.xy()) {
       :let_go
     } else {
       none
     }
-  } else if stroke.excuses(to.xy(), to.z * 1.5) and -to.z <= travel + settings.push_through {
+  } else if stroke.excuses(to.xy(), promised_level(to.z))
+      and -to.z <= travel + settings.push_through {
     if -to.z >= travel { :down } else { :part_way }
   } else {
     none
@@ -271,5 +279,5 @@ pub spec fn Poke.has_stayed(
   settings: Settings,
 ) -> Bool {
   @contact.rests_on(target, scene, settings)
-    and @contact.stroke.stays(before, @tip.xy(), @tip.z * 1.5)
+    and @contact.stroke.stays(before, @tip.xy(), promised_level(@tip.z))
 }

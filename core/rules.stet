@@ -114,7 +114,7 @@ spec fn Pointer.first_effort(self, target: Target, hand: Hand, scene: Scene) -> 
       and scene.offers(target, landing.at.xy(), @seen_tick)
       and not @is_hidden(target, landing.at.xy(), hand, scene)
       and Stroke.new(landing.at.xy(), landing.at.xy(), 0.0, @settings.poke_slop)
-        .excuses(to.xy(), to.z * 1.5)
+        .excuses(to.xy(), promised_level(to.z))
       and -to.z <= travel + @settings.push_through
 
     return if not is_good { none } else if -to.z >= travel { :down } else { :part_way }

@@ -1,7 +1,7 @@
 // Where a hand on content has been lately, to tell how fast it was going as it let go.
 
 import ./panel { Scrolling }
-import ./stroke { Stroke }
+import ./stroke { Stroke, Verdict }
 import ./surface { Vec2 }
 
 // A hand's speed is its average over this many seconds.
@@ -54,29 +54,39 @@ pub fn Trail.end_at(edit self, level: F64) {
 }
 
 // Returns the hand's velocity along the ways that scroll, or zero unless its movement would start a
-// scroll by itself.
+// scroll by itself. An average goes by the two ends alone.
 pub fn Trail.velocity(self, scrolling: Scrolling, slop: F64) -> Vec2 {
-  start = @start()
-  from = @step_at(start) else return Vec2.zero()
-  to = @step_at(@end) else return Vec2.zero()
-  var stroke = Stroke(from.point, from.point, from.level, slop)
-  stroke.follow(to.point, to.level)
-  movement = scrolling.part_of(stroke.point - stroke.start)
-  if movement.length() > slop { movement / (@end - start) } else { Vec2.zero() }
+  [from, .., to] = @recent_steps() else return Vec2.zero()
+  movement = scrolling.part_of(slide_over([from, to], slop, Stroke.plain_verdict))
+  if movement.length() > slop { movement / (@end - @start()) } else { Vec2.zero() }
 }
 
-// Whether a finger slid in that time, going by each step. Its ends alone would take a finger that
-// dips steeply in and out for one that moved flat.
-pub fn Trail.has_poke_slid(self, slop: F64) -> Bool {
-  from = @step_at(@start()) else return false
-  to = @step_at(@end) else return false
-  var stroke = Stroke(from.point, from.point, from.level, slop)
-  for step in @steps {
-    if @start() < step.time < @end { stroke.follow_poke(step.point, step.level) }
+// Whether the hand slid at all in that time, if each of its steps is judged.
+pub fn Trail.has_slid(self, slop: F64, judge: fn(Stroke, Vec2, F64) -> Verdict) -> Bool {
+  slide_over(@recent_steps(), slop, judge) != Vec2.zero()
+}
+
+// Returns how far a stroke would get along some steps.
+fn slide_over(steps: [Step], slop: F64, judge: fn(Stroke, Vec2, F64) -> Verdict) -> Vec2 {
+  first = steps.first() else return Vec2.zero()
+  var stroke = Stroke(first.point, first.point, first.level, slop)
+  for step in steps[1..] {
+    stroke = stroke.after(step.point, step.level, judge(stroke, step.point, step.level))
   }
 
-  stroke.follow_poke(to.point, to.level)
-  stroke.point != stroke.start
+  stroke.point - stroke.start
+}
+
+// Returns the steps that the speed is taken over, with one at each end of that time.
+fn Trail.recent_steps(self) -> List<Step> {
+  var recent = List<Step>()
+  if @step_at(@start()) is some(from) { recent.push(from) }
+  for step in @steps {
+    if @start() < step.time < @end { recent.push(step) }
+  }
+
+  if @step_at(@end) is some(to) { recent.push(to) }
+  recent
 }
 
 fn Trail.start(self) -> F64 { max(@end - span, 0.0) }

@@ -54,7 +54,7 @@ spec fn QuickPoke.is_good_on(self, target: Target) -> Bool {
     and not @scene.hides(target.panel, entry, @inside.shoulder, @settings.push_through)
     and not @scene.hides_missed(target, entry, @inside.shoulder, @settings.push_through)
     and @is_steep(entry, 0.0, bottom)
-    and @is_steep(bottom.xy(), bottom.z * 1.5, exit)
+    and @is_steep(bottom.xy(), promised_level(bottom.z), exit)
     and (exit.xy() - entry).length() <= @settings.poke_slop
     and every id: Text { id == target.panel or not @crosses_plane_of(id) }
 }
@@ -73,10 +73,10 @@ spec fn QuickPoke.exit(self, surface: Surface) -> Vec3 {
   from.mix(to, (@settings.clearance - from.z) / (to.z - from.z))
 }
 
-// Whether a move is short, or slants by at most 56 degrees. `level` is 1.5 times its first height.
+// Whether a move is short, or slants by at most 56 degrees. `level` is the one at its start.
 spec fn QuickPoke.is_steep(self, from: Vec2, level: F64, to: Vec3) -> Bool {
   sideways = (to.xy() - from).length()
-  sideways <= @settings.poke_slop or sideways <= (to.z * 1.5 - level).abs()
+  sideways <= @settings.poke_slop or sideways <= (promised_level(to.z) - level).abs()
 }
 
 spec fn QuickPoke.crosses_plane_of(self, panel: Text) -> Bool {
