@@ -1,4 +1,5 @@
-// A hand's hold on one panel, from when it lands until it leaves.
+// A hand's hold on one panel, from when it lands until it leaves. This is what pokes and pinches
+// share. Where a function takes a `spot`, that's where on the panel a jump of it is measured.
 
 import ./floats
 import ./gesture { Event, Gesture, Reason, presses }
@@ -14,6 +15,9 @@ import ./tick { Tick }
 // What went while the hand was unseen. It counts as gone even if it's back before the hand is.
 type Missed = nothing | button(Reason) | panel
 
+// Whether a point has strayed from a contact's button or its panel, by more than a slide may.
+pub type Footing = in_place | off_button | off_panel
+
 pub type Contact {
   pub readonly panel: Text,
   pub readonly surface: Surface,
@@ -26,12 +30,6 @@ pub type Contact {
   margin: F64,
   scrolled_to: Vec2,  // How far along the stroke the caller has been told to scroll.
   missed: Missed = :nothing,
-
-  // The spot that a poking fingertip was last seen over. A pinch has none.
-  pub fingertip: Vec2? = none,
-
-  // How far the stroke is from that during a scroll, which is as far as the poke had slanted.
-  lead: Vec2 = Vec2.zero(),
 
   // If the panel goes, the contact carries on against the place where it was. That keeps the rest
   // of the same poke from pressing whatever was behind it.
@@ -100,46 +98,43 @@ pub fn Contact.travel_at(self, point: Vec2, scene: Scene) -> F64 {
 // Where the hand means to be, which leaves out the movement that comes with pressing.
 pub fn Contact.point(self) -> Vec2 { @stroke.point }
 
-// Where a jump of the panel is measured.
-fn Contact.spot(self) -> Vec2 { @fingertip else Vec2.zero() }
+pub fn Contact.is_scrolling(self) -> Bool { @gesture is :scrolling(_) }
 
-// A poke that slants parts the stroke from the fingertip. It has only slid off once both have.
-pub fn Contact.is_on_panel(self) -> Bool {
-  @panel_holds(@stroke.point) or (@fingertip is some(tip) and @panel_holds(tip))
-}
+pub fn Contact.outline(self) -> Rectangle { Rectangle.around(Vec2.zero(), @surface.size) }
 
-// The same, for its button too if it has one.
-fn Contact.is_in_place(self) -> Bool {
-  @holds(@stroke.point) or (@fingertip is some(tip) and @holds(tip))
-}
-
-fn Contact.panel_holds(self, point: Vec2) -> Bool { @surface.contains(point, @stroke.slop) }
-
-fn Contact.holds(self, point: Vec2) -> Bool {
-  @panel_holds(point)
-    and (@button is not some(button) or shows_at(button, point, @pane, @stroke.slop + @margin))
+pub fn Contact.footing_at(self, point: Vec2) -> Footing {
+  if not @surface.contains(point, @stroke.slop) { return :off_panel }
+  button = @button else return :in_place
+  if shows_at(button, point, @pane, @stroke.slop + @margin) { :in_place } else { :off_button }
 }
 
 // Catches up with whatever the caller has done to the panel and its button.
-pub fn Contact.refresh(edit self, scene: Scene, settings: Settings, edit events: List<Event>) {
+pub fn Contact.refresh(
+  edit self,
+  spot: Vec2,
+  scene: Scene,
+  settings: Settings,
+  edit events: List<Event>,
+) {
   claim (old @gesture).drifts_to(@gesture, old events, events)
   claim (old @gesture).scrolls_safely_to(@gesture, old events, events)
   claim @is_up_to_date(scene) and identical(@stroke, old @stroke)
   claim every target: Target {
-    if (old self).rests_on(target, scene, settings) {
+    if (old self).rests_on(target, spot, scene, settings) {
       @is_settled() and @gesture == old @gesture and identical(events, old events)
     }
   }
 
-  claim if (old self).has_lost_button(scene, settings) { @gesture is :inert }
-  claim @panel == old @panel and if (old self).keeps_panel(scene, settings) { not @is_detached }
+  claim if (old self).has_lost_button(spot, scene, settings) { @gesture is :inert }
+  claim @panel == old @panel
+    and if (old self).keeps_panel(spot, scene, settings) { not @is_detached }
 
   missed = replace(edit @missed, :nothing)
   if @is_detached { return }
   found = scene.panels.get(@panel)
   if missed is not :panel
       and found is some(placed)
-      and not placed.surface.has_jumped_from(@surface, @spot(), settings.max_panel_step) {
+      and not placed.surface.has_jumped_from(@surface, spot, settings.max_panel_step) {
     @surface = placed.surface
     @scrolling = placed.scrolling_for(@has_landed_on_content)
     @margin = placed.margin
@@ -167,13 +162,13 @@ fn Contact.loss_of(self, button: Str, placed: Placed) -> Reason? {
 
 // Follows the panel while the hand is unseen, so that its steps don't add up to a jump. If it or
 // the button goes, that's noted for `refresh`, and any other change waits for that.
-pub fn Contact.ride_along(edit self, scene: Scene, settings: Settings) {
+pub fn Contact.ride_along(edit self, spot: Vec2, scene: Scene, settings: Settings) {
   claim identical(self, Contact { ..old self, surface: @surface, missed: @missed })
-  claim @is_carried_from(old self, scene, settings)
+  claim @is_carried_from(old self, spot, scene, settings)
 
   if @is_detached or @missed is :panel { return }
   if scene.panels.get(@panel) is some(placed)
-      and not placed.surface.has_jumped_from(@surface, @spot(), settings.max_panel_step) {
+      and not placed.surface.has_jumped_from(@surface, spot, settings.max_panel_step) {
     @surface = placed.surface
     target = @gesture.target() else return
     if @loss_of(target.button, placed) is some(reason) { @missed = :button(reason) }
@@ -182,12 +177,12 @@ pub fn Contact.ride_along(edit self, scene: Scene, settings: Settings) {
   }
 }
 
-// Takes the stroke as the hand has now left it, which may start a scroll or lose the button.
-pub fn Contact.slide(edit self, stroke: Stroke, edit events: List<Event>) {
+// Takes the stroke as the hand has now left it, which may start a scroll. That follows the stroke
+// as far as the `bounds`, and its first report makes up for the slop.
+pub fn Contact.slide(edit self, stroke: Stroke, bounds: Rectangle, edit events: List<Event>) {
   claim (old @gesture).drifts_to(@gesture, old events, events)
   claim (old @gesture).scrolls_safely_to(@gesture, old events, events)
   claim @keeps_shapes_of(old self) and identical(@stroke, stroke)
-  claim @is_on_panel() or @gesture is :inert
   claim if (old self).is_settled() and stroke.has_not_slid_from(old @stroke) {
     identical(self, Contact { ..old self, stroke })
       and @is_settled()
@@ -196,20 +191,13 @@ pub fn Contact.slide(edit self, stroke: Stroke, edit events: List<Event>) {
 
   @stroke = stroke
   is_dragging = @scrolling.part_of(stroke.point - stroke.start).length() > stroke.slop
-  if is_dragging and @scrolling is not :off and @gesture is not :scrolling(_) {
+  if is_dragging and @scrolling is not :off and not @is_scrolling() {
     @gesture.start_scroll(@panel, edit events)
     @button = none
-    if @fingertip is not none { @lead = stroke.point - stroke.anchor }
   }
 
-  if @gesture is :scrolling(_) { @report_scroll(edit events) }
-  if not @is_in_place() { @cancel(:slid_off, edit events) }
-}
-
-// The first report makes up for the slop. A hand that leaves the panel scrolls it until the stroke
-// and the fingertip have both reached the edge.
-fn Contact.report_scroll(edit self, edit events: List<Event>) {
-  to = Rectangle.around(Vec2.zero(), @surface.size).swept_by(@lead).nearest(@stroke.point)
+  if not @is_scrolling() { return }
+  to = bounds.nearest(stroke.point)
   movement = @scrolling.part_of(to - @scrolled_to)
   @scrolled_to = to
   if movement != Vec2.zero() { events.push(:scrolled(@panel, movement)) }
@@ -276,7 +264,7 @@ pub spec fn Contact.knows_its_content(self, scene: Scene) -> Bool {
 }
 
 // Whether the contact has the same panel as before, and the same button or none.
-spec fn Contact.keeps_shapes_of(self, before: Contact) -> Bool {
+pub spec fn Contact.keeps_shapes_of(self, before: Contact) -> Bool {
   @panel == before.panel
     and identical(@surface, before.surface)
     and @scrolling == before.scrolling
@@ -285,16 +273,15 @@ spec fn Contact.keeps_shapes_of(self, before: Contact) -> Bool {
     and @has_landed_on_content == before.has_landed_on_content
     and @is_detached == before.is_detached
     and @missed == before.missed
-    and identical(@fingertip, before.fingertip)
     and (@button is none or identical(@button, before.button))
 }
 
 // Whether the contact's panel is in a scene, and has neither gone nor jumped since the hand landed.
-pub spec fn Contact.keeps_panel(self, scene: Scene, settings: Settings) -> Bool {
+pub spec fn Contact.keeps_panel(self, spot: Vec2, scene: Scene, settings: Settings) -> Bool {
   not @is_detached
     and @missed is not :panel
     and scene.surface_of(@panel) is some(surface)
-    and not surface.has_jumped_from(@surface, @spot(), settings.max_panel_step)
+    and not surface.has_jumped_from(@surface, spot, settings.max_panel_step)
 }
 
 // Whether the contact's button or its panel went, or its content moved, while the hand was unseen.
@@ -303,23 +290,24 @@ pub spec fn Contact.has_missed_removal(self) -> Bool {
 }
 
 // The same, or that has happened in this scene. A panel that has jumped counts as gone.
-pub spec fn Contact.has_lost_button(self, scene: Scene, settings: Settings) -> Bool {
+pub spec fn Contact.has_lost_button(self, spot: Vec2, scene: Scene, settings: Settings) -> Bool {
   target = @gesture.target() else return false
   surface = scene.surface_of(target.panel) else return true
   @has_missed_removal()
     or scene.button_of(target) is none
     or not has_stood_still(@pane, scene.pane_of(target))
-    or surface.has_jumped_from(@surface, @spot(), settings.max_panel_step)
+    or surface.has_jumped_from(@surface, spot, settings.max_panel_step)
 }
 
 // Whether a contact has followed its panel, and noted a removal just if it has lost its button.
 pub spec fn Contact.is_carried_from(
   self,
   before: Contact,
+  spot: Vec2,
   scene: Scene,
   settings: Settings,
 ) -> Bool {
-  @has_missed_removal() == before.has_lost_button(scene, settings)
+  @has_missed_removal() == before.has_lost_button(spot, scene, settings)
     and if @gesture.target() is some(target) and not @has_missed_removal() {
       identical(scene.surface_of(target.panel), some(@surface))
     }
@@ -327,12 +315,18 @@ pub spec fn Contact.is_carried_from(
 
 // Whether a button is still there to be pressed. Its panel hasn't gone or jumped, its content
 // hasn't moved, and the hand hasn't slid off the button or along a way that it can scroll.
-pub spec fn Contact.rests_on(self, target: Target, scene: Scene, settings: Settings) -> Bool {
+pub spec fn Contact.rests_on(
+  self,
+  target: Target,
+  spot: Vec2,
+  scene: Scene,
+  settings: Settings,
+) -> Bool {
   @gesture.target() == target
     and not @has_missed_removal()
     and @stroke.slop >= 0.0
     and scene.panels.get(target.panel) is some(placed)
-    and not placed.surface.has_jumped_from(@surface, @spot(), settings.max_panel_step)
+    and not placed.surface.has_jumped_from(@surface, spot, settings.max_panel_step)
     and placed.surface.contains(@stroke.point, @stroke.slop)
     and placed.button(target.button) is some(button)
     and has_stood_still(@pane, placed.pane_of(target.button))
@@ -358,6 +352,7 @@ pub proof fn rests_where_it_lands(
   stroke: Stroke,
   seen_tick: Tick,
   target: Target,
+  spot: Vec2,
   scene: Scene,
   settings: Settings,
 ) {
@@ -365,9 +360,9 @@ pub proof fn rests_where_it_lands(
   require identical(scene.panels.get(target.panel), some(placed)),
     scene.offers(target, stroke.start, seen_tick)
 
-  claim Contact.new(placed, stroke, seen_tick).rests_on(target, scene, settings)
+  claim Contact.new(placed, stroke, seen_tick).rests_on(target, spot, scene, settings)
 
-  never_jumps_from_itself(placed.surface, Vec2.zero(), settings.max_panel_step)
+  never_jumps_from_itself(placed.surface, spot, settings.max_panel_step)
   floats.has_not_moved(stroke.start, stroke.slop)
   floats.margin_keeps_within(placed.surface.size, stroke.start, 0.0, stroke.slop)
   floats.adding_keeps_above(placed.margin, stroke.slop)
@@ -378,15 +373,15 @@ pub proof fn rests_where_it_lands(
 }
 
 // A contact that's settled, and up to date with a scene, rests on its button there.
-pub proof fn rests_if_settled(contact: Contact, scene: Scene, settings: Settings) {
+pub proof fn rests_if_settled(contact: Contact, spot: Vec2, scene: Scene, settings: Settings) {
   claim if settings.is_sound()
       and contact.is_settled()
       and contact.is_up_to_date(scene)
       and contact.gesture.target() is some(target) {
-    contact.rests_on(target, scene, settings)
+    contact.rests_on(target, spot, scene, settings)
   }
 
   if settings.is_sound() {
-    never_jumps_from_itself(contact.surface, contact.spot(), settings.max_panel_step)
+    never_jumps_from_itself(contact.surface, spot, settings.max_panel_step)
   }
 }

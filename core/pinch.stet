@@ -1,6 +1,6 @@
 // A pinch that has closed while pointing at a panel.
 
-import ./contact { Contact, rests_if_settled }
+import ./contact { Contact, Footing, rests_if_settled }
 import ./floats
 import ./gesture { Effort, Event }
 import ./hand { Hand }
@@ -16,6 +16,9 @@ import ./trail { Trail }
 
 // Closing or opening the fingers by this much excuses a turn of `max_aim_shift`.
 const full_squeeze = 0.03
+
+// A jump of a pinched panel is measured here, since the hand isn't touching any spot of it.
+pub const panel_center = Vec2.zero()
 
 pub type Pinch {
   pub contact: Contact,
@@ -84,7 +87,7 @@ pub fn Pinch.follow(
     events,
   )
   claim (old @contact.gesture).scrolls_safely_to(@contact.gesture, old events, events)
-  claim if (old @contact).has_lost_button(scene, settings) {
+  claim if (old @contact).has_lost_button(panel_center, scene, settings) {
     (old @contact.gesture).is_dropped(@contact.gesture, old events, events)
   }
 
@@ -112,7 +115,7 @@ pub fn Pinch.follow(
 
   spec is_good = (old @contact.gesture).target() is some(held)
     and (old self).is_steady(held, hand, scene, settings)
-  @contact.refresh(scene, settings, edit events)
+  @contact.refresh(panel_center, scene, settings, edit events)
   prove if is_good {
     pointed_at(@contact.surface, hand) is some(spot)
       and @contact.stroke.excuses(spot, hand.gap() * @level_per_gap)
@@ -126,13 +129,14 @@ pub fn Pinch.follow(
   if fingers is not :closing { @is_still_closing = false }
   level = hand.gap() * @level_per_gap
   var stroke = @contact.stroke
-  if @contact.gesture is :scrolling(_) and @has_loosened(level, fingers) {
+  if @contact.is_scrolling() and @has_loosened(level, fingers) {
     stroke = stroke.after(@last_spot, level, :excused)
   }
 
   @note_turn(at - @last_spot, level, fingers, is_parting)
   verdict = @verdict(stroke, at, level, fingers, is_parting, settings)
-  @contact.slide(stroke.after(at, level, verdict), edit events)
+  @contact.slide(stroke.after(at, level, verdict), @contact.outline(), edit events)
+  if @footing() is not :in_place { @contact.cancel(:slid_off, edit events) }
   @last_spot = at
   prove if is_good {
     @contact.gesture == old @contact.gesture and identical(events, old events)
@@ -144,9 +148,11 @@ pub fn Pinch.follow(
   }
 
   @contact.press(edit events)
-  proof rests_if_settled(@contact, scene, settings)
-  @contact.is_on_panel() and not @contact.is_detached
+  proof rests_if_settled(@contact, panel_center, scene, settings)
+  @footing() is not :off_panel and not @contact.is_detached
 }
+
+fn Pinch.footing(self) -> Footing { @contact.footing_at(@contact.point()) }
 
 // Sorts the ray's step into turn or drift. A ray that keeps its pace from one wobble into the next
 // is dragging, and a turn becomes drift if the fingers stop at a gap that doesn't excuse it.
@@ -172,7 +178,7 @@ fn Pinch.verdict(
   settings: Settings,
 ) -> Verdict {
   (moved, parted) = stroke.stretch_to(at, level)
-  if @contact.gesture is :scrolling(_) {
+  if @contact.is_scrolling() {
     is_excused = parted > settings.gap_noise * @level_per_gap and moved <= parted
     return if is_excused or fingers is :opening | :open { :undecided } else { :meant }
   }
@@ -207,11 +213,11 @@ fn Pinch.has_loosened(self, level: F64, fingers: Fingers) -> Bool {
 // pinch has slid off the panel first.
 pub fn Pinch.trace(self, now: Duration, hand: Hand, is_parting: Bool, edit trail: Trail) {
   at = pointed_at(@contact.surface, hand) else return
-  trail.record(now, at, hand.gap() * @level_per_gap, is_parting and @contact.is_on_panel())
+  trail.record(now, at, hand.gap() * @level_per_gap, is_parting and @footing() is not :off_panel)
 }
 
 // Whether the pinch that has just ended was seen to, or else slid off the panel.
-pub fn Pinch.can_fling(self, was_seen: Bool) -> Bool { was_seen or not @contact.is_on_panel() }
+pub fn Pinch.can_fling(self, was_seen: Bool) -> Bool { was_seen or @footing() is :off_panel }
 
 // Returns the spot that the pinch holds, and a ray from the hand to that.
 pub fn Pinch.aim(self, hand: Hand) -> (Cursor, Ray?) {
@@ -237,7 +243,7 @@ pub spec fn Pinch.is_steady(
   scene: Scene,
   settings: Settings,
 ) -> Bool {
-  @contact.rests_on(target, scene, settings)
+  @contact.rests_on(target, panel_center, scene, settings)
     and scene.surface_of(target.panel) is some(surface)
     and hand.ray() is some(ray)
     and surface.intersect(ray.origin, ray.direction) is some(hit)
@@ -265,7 +271,7 @@ pub spec fn Pinch.has_stayed(
   scene: Scene,
   settings: Settings,
 ) -> Bool {
-  @contact.rests_on(target, scene, settings)
+  @contact.rests_on(target, panel_center, scene, settings)
     and identical(@level_per_gap, before.level_per_gap)
     and pointed_at(@contact.surface, hand) is some(at)
     and @contact.stroke.stays(before.contact.stroke, at, hand.gap() * @level_per_gap)

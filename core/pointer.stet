@@ -10,7 +10,7 @@ import ./gesture { Effort, Event, Gesture, Reason, activations, are_hovers, open
 import ./grip { Grip }
 import ./hand { Hand }
 import ./panel { Cursor, Target }
-import ./pinch { Fingers, Pinch, can_pinch }
+import ./pinch { Fingers, Pinch, can_pinch, panel_center }
 import ./poke { Poke }
 import ./poke_slide { promised_level }
 import ./ray { Ray }
@@ -222,11 +222,11 @@ pub fn Pointer.update(edit self, now: Duration, hand: Hand?, scene: Scene) -> Li
   // A press doesn't outlast its button, even if that goes while the hand is unseen and comes back.
   claim if succeeds and before.contact() is some(held) {
     if is_trusted or is_late {
-      if held.has_lost_button(scene, @settings) {
+      if held.has_lost_button(before.hold.spot(), scene, @settings) {
         before.gesture().is_dropped(@gesture(), [], result)
       }
     } else {
-      @contact() is some(kept) and kept.is_carried_from(held, scene, @settings)
+      @contact() is some(kept) and kept.is_carried_from(held, before.hold.spot(), scene, @settings)
     }
   }
 
@@ -340,8 +340,8 @@ fn Hold.contact(self) -> read Contact? {
 
 fn Hold.ride_along(edit self, scene: Scene, settings: Settings) {
   match edit self {
-    :poke(poke) => poke.contact.ride_along(scene, settings)
-    :pinch(pinch) => pinch.contact.ride_along(scene, settings)
+    :poke(poke) => poke.contact.ride_along(poke.spot(), scene, settings)
+    :pinch(pinch) => pinch.contact.ride_along(panel_center, scene, settings)
     :free => {}
   }
 }
@@ -366,7 +366,8 @@ fn Pointer.follow(edit self, now: Duration, hand: Hand, scene: Scene, edit event
       or before.pushes_home(target, hand, scene)
   }
 
-  claim if before.contact() is some(held) and held.has_lost_button(scene, @settings) {
+  claim if before.contact() is some(held)
+      and held.has_lost_button(before.hold.spot(), scene, @settings) {
     before.gesture().is_dropped(@gesture(), old events, events)
   }
 
@@ -492,10 +493,18 @@ fn Pointer.start_poke(
 
   prove every target: Target {
     if target.panel == landing.panel and scene.offers(target, landing.at.xy(), @seen_tick) {
-      poke.contact.rests_on(target, scene, @settings)
+      poke.contact.rests_on(target, poke.spot(), scene, @settings)
     }
   } by {
-    rests_where_it_lands(placed, poke.contact.stroke, @seen_tick, target, scene, @settings)
+    rests_where_it_lands(
+      placed,
+      poke.contact.stroke,
+      @seen_tick,
+      target,
+      poke.spot(),
+      scene,
+      @settings,
+    )
   }
 
   // A finger that can't press is still held on the panel.
@@ -522,9 +531,13 @@ fn Pointer.start_pinch(edit self, hand: Hand, scene: Scene, edit events: List<Ev
   placed = scene.panels.get(aimed.panel) else panic("a ray meets one of the scene's panels")
   var pinch = Pinch.of(placed, aimed, @seen_tick, hand, @settings) else return
   prove every target: Target {
-    if @aims_plainly_at(target, hand, scene) { pinch.contact.rests_on(target, scene, @settings) }
+    if @aims_plainly_at(target, hand, scene) {
+      pinch.contact.rests_on(target, panel_center, scene, @settings)
+    }
   } by {
-    rests_where_it_lands(placed, pinch.contact.stroke, @seen_tick, target, scene, @settings)
+    rests_where_it_lands(
+      placed, pinch.contact.stroke, @seen_tick, target, panel_center, scene, @settings,
+    )
   }
 
   // A button that the user never pointed at isn't pressed, though its panel can still be scrolled.

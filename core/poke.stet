@@ -1,7 +1,7 @@
 // A fingertip that has gone into a panel from the front.
 
 import ./approach { Landing }
-import ./contact { Contact, rests_if_settled }
+import ./contact { Contact, Footing, rests_if_settled }
 import ./floats
 import ./gesture { Effort, Event, presses }
 import ./hand { Hand }
@@ -11,17 +11,25 @@ import ./poke_slide { after_exit, ends_near, level_at, poke_verdict, promised_le
 import ./scene { Scene }
 import ./settings { Settings }
 import ./stroke { Stroke }
-import ./surface { Vec3 }
+import ./surface { Vec2, Vec3 }
 import ./tick { Tick }
 import ./trail { Trail }
 
-// `tip` is where the fingertip last was, in the panel's coordinates.
-pub type Poke { pub contact: Contact, tip: Vec3 }
+pub type Poke {
+  pub contact: Contact,
+  tip: Vec3,  // Where the fingertip last was, in the panel's coordinates.
+
+  // How far the stroke was from the fingertip as a scroll began, which is as far as it had slanted.
+  lead: Vec2 = Vec2.zero(),
+}
 
 pub fn Poke.new(placed: Placed, landing: Landing, seen_tick: Tick, slop: F64) -> Poke {
   point = landing.at.xy()
   Poke { contact: Contact(placed, Stroke(point, point, 0.0, slop), seen_tick), tip: landing.at }
 }
+
+// The spot that the fingertip was last seen over.
+pub fn Poke.spot(self) -> Vec2 { @tip.xy() }
 
 // Follows the fingertip, and returns whether the poke goes on. `was_seen` is false if the hand was
 // lost on its way there.
@@ -47,7 +55,7 @@ pub fn Poke.follow(
   }
 
   claim (old @contact.gesture).scrolls_safely_to(@contact.gesture, old events, events)
-  claim if (old @contact).has_lost_button(scene, settings) {
+  claim if (old @contact).has_lost_button((old self).spot(), scene, settings) {
     (old @contact.gesture).is_dropped(@contact.gesture, old events, events)
   }
 
@@ -80,7 +88,7 @@ pub fn Poke.follow(
   prove (old @contact.gesture).drifts_to(@contact.gesture, events, events)
   prove (old @contact.gesture).scrolls_safely_to(@contact.gesture, events, events)
   prove if is_good { identical(self, old self) }
-  @contact.refresh(scene, settings, edit events)
+  @contact.refresh(@spot(), scene, settings, edit events)
   prove if is_good {
     @contact.is_settled() and @contact.gesture == old @contact.gesture
   }
@@ -99,9 +107,8 @@ pub fn Poke.follow(
     next
   }
 
-  @contact.fingertip = @tip.xy()
   prove if is_good { @contact.stroke.excuses(@tip.xy(), level_at(@tip.z)) }
-  @contact.slide(@next_stroke(), edit events)
+  @slide(@next_stroke(), edit events)
   prove if is_good {
     @contact.is_settled()
       and @contact.gesture == old @contact.gesture
@@ -110,9 +117,7 @@ pub fn Poke.follow(
 
   prove if is_good and has_left { ends_near(@contact.stroke, @tip.xy()) }
   if has_left {
-    if @contact.gesture is not :scrolling(_) {
-      @contact.slide(after_exit(@contact.stroke, @tip.xy()), edit events)
-    }
+    if not @contact.is_scrolling() { @slide(after_exit(@contact.stroke, @tip.xy()), edit events) }
 
     prove (old @contact.gesture).drifts_to(@contact.gesture, old events, events)
     prove if is_good {
@@ -133,7 +138,7 @@ pub fn Poke.follow(
   }
 
   prove if (old self).is_inside(tip, scene, settings) {
-    @contact.is_on_panel() and -@tip.z <= settings.push_through and @contact.travel() >= 0.0
+    @footing() is not :off_panel and -@tip.z <= settings.push_through and @contact.travel() >= 0.0
   }
 
   proof if settings.is_sound() and @contact.travel() >= 0.0 {
@@ -153,15 +158,42 @@ pub fn Poke.follow(
   }
 
   prove if is_good { @contact.is_settled() }
-  proof rests_if_settled(@contact, scene, settings)
-  @contact.is_on_panel()
+  proof rests_if_settled(@contact, @spot(), scene, settings)
+  @footing() is not :off_panel
 }
 
 // Returns the stroke once it has followed the fingertip. During a scroll, all movement is meant.
 fn Poke.next_stroke(self) -> Stroke {
-  (stroke, at, level) = (@contact.stroke, @tip.xy(), level_at(@tip.z))
-  is_scrolling = @contact.gesture is :scrolling(_)
-  stroke.after(at, level, if is_scrolling { :meant } else { poke_verdict(stroke, at, level) })
+  (stroke, level) = (@contact.stroke, level_at(@tip.z))
+  verdict = if @contact.is_scrolling() { :meant } else { poke_verdict(stroke, @spot(), level) }
+  stroke.after(@spot(), level, verdict)
+}
+
+// A finger that leaves the panel scrolls it until the stroke and the fingertip have both reached
+// the edge.
+fn Poke.slide(edit self, stroke: Stroke, edit events: List<Event>) {
+  claim (old @contact.gesture).drifts_to(@contact.gesture, old events, events)
+  claim (old @contact.gesture).scrolls_safely_to(@contact.gesture, old events, events)
+  claim @contact.keeps_shapes_of(old @contact) and identical(@contact.stroke, stroke)
+  claim @footing() is not :off_panel or @contact.gesture is :inert
+  claim if (old @contact).is_settled() and stroke.has_not_slid_from(old @contact.stroke) {
+    @contact.is_settled()
+      and @contact.gesture == old @contact.gesture
+      and identical(events, old events)
+  }
+
+  if not @contact.is_scrolling() { @lead = stroke.point - stroke.anchor }
+  @contact.slide(stroke, @contact.outline().swept_by(@lead), edit events)
+  if @footing() is not :in_place { @contact.cancel(:slid_off, edit events) }
+}
+
+// A poke that slants parts the stroke from the fingertip. It has only strayed once both have.
+fn Poke.footing(self) -> Footing {
+  match (@contact.footing_at(@contact.point()), @contact.footing_at(@spot())) {
+    (:in_place, _) | (_, :in_place) => :in_place
+    (:off_button, _) | (_, :off_button) => :off_button
+    (:off_panel, :off_panel) => :off_panel
+  }
 }
 
 // Whether another panel hides the button. One that's farther out than `push_through` doesn't, since
@@ -184,7 +216,7 @@ pub fn Poke.trace(self, now: Duration, hand: Hand, settings: Settings, edit trai
 pub fn Poke.can_fling(self, hand: Hand, was_seen: Bool, trail: Trail, settings: Settings) -> Bool {
   if not trail.has_slid(@contact.stroke.slop, poke_verdict) { return false }
   has_left = @contact.surface.to_local(hand.index_tip).z > settings.clearance
-  if has_left { was_seen } else { not @contact.is_on_panel() }
+  if has_left { was_seen } else { @footing() is :off_panel }
 }
 
 // How far the button has sunk.
@@ -205,9 +237,7 @@ pub fn Poke.cursor(self) -> Cursor? {
 
 // Whether the poke has caught up with a fingertip and a scene.
 pub spec fn Poke.is_at(self, tip: Vec3, scene: Scene) -> Bool {
-  @contact.is_up_to_date(scene)
-    and identical(@tip, @contact.surface.to_local(tip))
-    and identical(@contact.fingertip, some(@tip.xy()))
+  @contact.is_up_to_date(scene) and identical(@tip, @contact.surface.to_local(tip))
 }
 
 // Whether a fingertip is far enough in front of the poke's panel to have let go.
@@ -220,7 +250,7 @@ pub spec fn Poke.is_clear(self, tip: Vec3, scene: Scene, settings: Settings) -> 
 pub spec fn Poke.is_inside(self, tip: Vec3, scene: Scene, settings: Settings) -> Bool {
   surface = scene.surface_of(@contact.panel) else return false
   local = surface.to_local(tip)
-  @contact.keeps_panel(scene, settings)
+  @contact.keeps_panel(@spot(), scene, settings)
     and surface.contains(local.xy(), @contact.stroke.slop)
     and -settings.push_through <= local.z <= settings.clearance
 }
@@ -234,7 +264,7 @@ pub spec fn Poke.effort(
   scene: Scene,
   settings: Settings,
 ) -> Effort? {
-  if not @contact.rests_on(target, scene, settings) { return none }
+  if not @contact.rests_on(target, @spot(), scene, settings) { return none }
   if @contact.gesture is :touching(_) and @is_hidden(hand, scene, settings) { return none }
   travel = (try scene.button_of(target)).travel
   to = (try scene.surface_of(target.panel)).to_local(hand.index_tip)
@@ -263,7 +293,7 @@ pub spec fn Poke.has_just_landed(
   settings: Settings,
 ) -> Bool {
   @contact.gesture == :touching(target)
-    and @contact.rests_on(target, scene, settings)
+    and @contact.rests_on(target, @spot(), scene, settings)
     and identical(
       @contact.stroke,
       Stroke.new(landing.at.xy(), landing.at.xy(), 0.0, settings.poke_slop),
@@ -278,6 +308,6 @@ pub spec fn Poke.has_stayed(
   scene: Scene,
   settings: Settings,
 ) -> Bool {
-  @contact.rests_on(target, scene, settings)
+  @contact.rests_on(target, @spot(), scene, settings)
     and @contact.stroke.stays(before, @tip.xy(), promised_level(@tip.z))
 }

@@ -18,6 +18,11 @@ spec fn Pointer.contact(self) -> Contact? {
   }
 }
 
+// Where a jump of the held panel is measured.
+spec fn Hold.spot(self) -> Vec2 {
+  if self is :poke(poke) { poke.spot() } else { Vec2.zero() }
+}
+
 // Whether nothing is held, and a hand would have to be seen in front or open before it could press.
 spec fn Pointer.knows_no_hand(self) -> Bool {
   @hold is :free
@@ -152,7 +157,8 @@ spec fn Pointer.starts_to(
                   @settings,
                 )
             } else {
-              next.hold is :pinch(pinch) and pinch.contact.rests_on(target, scene, @settings)
+              next.hold is :pinch(pinch)
+                and pinch.contact.rests_on(target, panel_center, scene, @settings)
             }
     }
   }
