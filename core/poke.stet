@@ -79,91 +79,85 @@ pub fn Poke.follow(
     }
   }
 
-  spec is_good = (old @contact.gesture).target() is some(held)
-    and (old self).effort(held, hand, scene, settings) is not none
-  if @contact.gesture is :touching(_) and @is_hidden(hand, scene, settings) {
-    @contact.drop_button()
-  }
-
-  prove (old @contact.gesture).drifts_to(@contact.gesture, events, events)
-  prove (old @contact.gesture).scrolls_safely_to(@contact.gesture, events, events)
-  prove if is_good { identical(self, old self) }
-  @contact.refresh(@spot(), scene, settings, edit events)
-  prove if is_good {
-    @contact.is_settled() and @contact.gesture == old @contact.gesture
-  }
-
-  prove if is_good {
-    identical(scene.surface_of(@contact.panel), some(@contact.surface))
-  }
-
+  @catch_up(hand, scene, settings, edit events)
   next = @contact.surface.to_local(hand.index_tip)
   has_left = next.z > settings.clearance
+  @tip = if has_left { @exit_toward(next, settings) } else { next }
 
-  // What the finger did after it left isn't part of the poke.
-  @tip = if has_left {
-    @tip.mix(next, (settings.clearance - @tip.z) / (next.z - @tip.z))
-  } else {
-    next
+  // The contact now has the scene's panel, so the claims measure the same fingertip as the code.
+  prove @contact.is_detached or identical(scene.surface_of(@contact.panel), some(@contact.surface))
+
+  // `effort` judged this same step, so for a good poke it's no slide.
+  prove if (old @contact.gesture).target() is some(held)
+      and (old self).effort(held, hand, scene, settings) is not none {
+    @contact.stroke.excuses(@spot(), promised_level(@tip.z))
   }
 
-  prove if is_good { @contact.stroke.excuses(@tip.xy(), level_at(@tip.z)) }
   @slide(@next_stroke(), edit events)
-  prove if is_good {
-    @contact.is_settled()
-      and @contact.gesture == old @contact.gesture
-      and identical(events, old events)
-  }
-
-  prove if is_good and has_left { ends_near(@contact.stroke, @tip.xy()) }
   if has_left {
-    if not @contact.is_scrolling() { @slide(after_exit(@contact.stroke, @tip.xy()), edit events) }
-
-    prove (old @contact.gesture).drifts_to(@contact.gesture, old events, events)
-    prove if is_good {
-      @contact.gesture == old @contact.gesture and identical(events, old events)
-    }
-
-    @contact.release(was_seen, edit events)
+    @come_out(was_seen, edit events)
     return false
   }
 
-  prove if is_good and @contact.gesture.target() is some(target) {
-    scene.button_of(target) is some(button)
-      and identical(@contact.travel(), button.travel)
-      and -@tip.z <= button.travel + settings.push_through
-      and (old self).effort(target, hand, scene, settings) is some(effort)
-      and (effort is :down) == (-@tip.z >= button.travel)
-      and effort is not :let_go
+  // `push` goes by the contact's copy of the button, which is the scene's.
+  prove if @contact.gesture.target() is some(target) {
+    scene.button_of(target) is some(button) and identical(@contact.travel(), button.travel)
   }
 
   prove if (old self).is_inside(tip, scene, settings) {
     @footing() is not :off_panel and -@tip.z <= settings.push_through and @contact.travel() >= 0.0
   }
 
-  proof if settings.is_sound() and @contact.travel() >= 0.0 {
-    floats.adding_keeps_above(settings.push_through, @contact.travel())
-  }
+  goes_on = @push(settings, edit events)
 
-  prove (old @contact.gesture).drifts_to(@contact.gesture, old events, events)
-  prove if @contact.gesture is :touching(target) {
-    not (old self).is_hidden(hand, scene, settings)
-      and (scene.is_at_bottom(target, tip) or not (-@tip.z >= @contact.travel()))
-  }
-
-  if -@tip.z >= @contact.travel() { @contact.press(edit events) }
-  if -@tip.z > @contact.travel() + settings.push_through {
-    @contact.cancel(:pushed_through, edit events)
-    return false
-  }
-
-  prove if is_good { @contact.is_settled() }
+  // A contact that's still settled rests on its button in this scene, as the next sample needs.
   proof rests_if_settled(@contact, @spot(), scene, settings)
-  @footing() is not :off_panel
+  goes_on
+}
+
+// Takes in whatever the caller has done to the panel, its button, and the panels that may hide it.
+fn Poke.catch_up(
+  edit self,
+  hand: Hand,
+  scene: Scene,
+  settings: Settings,
+  edit events: List<Event>,
+) {
+  spec before = old @contact
+
+  claim before.gesture.drifts_to(@contact.gesture, old events, events)
+  claim before.gesture.scrolls_safely_to(@contact.gesture, old events, events)
+  claim @contact.is_up_to_date(scene) and identical(@contact.stroke, before.stroke)
+  claim @contact.panel == before.panel and identical(@tip, old @tip)
+  claim if before.keeps_panel(@spot(), scene, settings) { not @contact.is_detached }
+  claim if before.has_lost_button(@spot(), scene, settings) { @contact.gesture is :inert }
+  claim if @contact.gesture is :touching(_) { not (old self).is_hidden(hand, scene, settings) }
+  claim every target: Target {
+    if (old self).effort(target, hand, scene, settings) is not none {
+      @contact.is_settled() and @contact.gesture == before.gesture and identical(events, old events)
+    }
+  }
+
+  if @contact.gesture is :touching(_) and @is_hidden(hand, scene, settings) {
+    @contact.drop_button()
+  }
+
+  @contact.refresh(@spot(), scene, settings, edit events)
+}
+
+// Returns where the fingertip came clear on its way to `next`. The rest isn't part of the poke.
+fn Poke.exit_toward(self, next: Vec3, settings: Settings) -> Vec3 {
+  @tip.mix(next, (settings.clearance - @tip.z) / (next.z - @tip.z))
 }
 
 // Returns the stroke once it has followed the fingertip. During a scroll, all movement is meant.
 fn Poke.next_stroke(self) -> Stroke {
+  claim identical(result.slop, @contact.stroke.slop)
+  claim if @contact.is_settled() and @contact.stroke.excuses(@spot(), promised_level(@tip.z)) {
+    result.stays(@contact.stroke, @spot(), promised_level(@tip.z))
+      and result.has_not_slid_from(@contact.stroke)
+  }
+
   (stroke, level) = (@contact.stroke, level_at(@tip.z))
   verdict = if @contact.is_scrolling() { :meant } else { poke_verdict(stroke, @spot(), level) }
   stroke.after(@spot(), level, verdict)
@@ -175,7 +169,9 @@ fn Poke.slide(edit self, stroke: Stroke, edit events: List<Event>) {
   claim (old @contact.gesture).drifts_to(@contact.gesture, old events, events)
   claim (old @contact.gesture).scrolls_safely_to(@contact.gesture, old events, events)
   claim @contact.keeps_shapes_of(old @contact) and identical(@contact.stroke, stroke)
+  claim identical(@tip, old @tip)
   claim @footing() is not :off_panel or @contact.gesture is :inert
+  claim @contact.gesture.target() is none or @contact.gesture == old @contact.gesture
   claim if (old @contact).is_settled() and stroke.has_not_slid_from(old @contact.stroke) {
     @contact.is_settled()
       and @contact.gesture == old @contact.gesture
@@ -187,8 +183,79 @@ fn Poke.slide(edit self, stroke: Stroke, edit events: List<Event>) {
   if @footing() is not :in_place { @contact.cancel(:slid_off, edit events) }
 }
 
+// Ends a poke whose finger has left the panel.
+fn Poke.come_out(edit self, was_seen: Bool, edit events: List<Event>) {
+  spec before = old @contact
+
+  claim @contact.gesture is :inert and before.gesture.leads_to(:inert, old events, events)
+  claim before.gesture.scrolls_safely_to(:inert, old events, events)
+  claim before.gesture.activates_only_if(was_seen, old events, events)
+  claim every target: Target { presses(events, target) == presses(old events, target) }
+  claim if was_seen
+      and before.is_settled()
+      and ends_near(before.stroke, @spot())
+      and before.gesture.target() is some(target) {
+    before.gesture.obeys(:inert, target, :let_go, old events, events)
+  }
+
+  if not @contact.is_scrolling() { @slide(after_exit(@contact.stroke, @spot()), edit events) }
+  @contact.release(was_seen, edit events)
+}
+
+// Presses the button once the fingertip is at the bottom, and returns whether the poke goes on.
+fn Poke.push(edit self, settings: Settings, edit events: List<Event>) -> Bool {
+  spec before = old @contact
+  spec is_down = -(old @tip).z >= before.travel()
+
+  claim before.gesture.leads_to(@contact.gesture, old events, events)
+  claim before.gesture.scrolls_safely_to(@contact.gesture, old events, events)
+  claim before.gesture.activates_only_if(false, old events, events)
+  claim @contact.keeps_shapes_of(before) and identical(@contact.stroke, before.stroke)
+  claim identical(@tip, old @tip)
+  claim every target: Target {
+    presses(events, target) == presses(old events, target)
+      or (is_down and before.gesture == :touching(target))
+  }
+
+  claim result or @contact.gesture is :inert or (old self).footing() is :off_panel
+  claim if before.gesture is :inert { @contact.gesture is :inert }
+  claim if settings.is_sound()
+      and before.travel() >= 0.0
+      and -@tip.z <= settings.push_through
+      and (old self).footing() is not :off_panel {
+    result
+  }
+
+  claim if before.is_settled()
+      and -@tip.z <= before.travel() + settings.push_through
+      and before.gesture.target() is some(target) {
+    effort: Effort = if is_down { :down } else { :part_way }
+    result
+      and @contact.is_settled()
+      and before.gesture.obeys(@contact.gesture, target, effort, old events, events)
+  }
+
+  // Rounding can't make a fingertip that's within `push_through` of the face count as right
+  // through.
+  proof if settings.is_sound() and @contact.travel() >= 0.0 {
+    floats.adding_keeps_above(settings.push_through, @contact.travel())
+  }
+
+  if -@tip.z >= @contact.travel() { @contact.press(edit events) }
+  if -@tip.z > @contact.travel() + settings.push_through {
+    @contact.cancel(:pushed_through, edit events)
+    return false
+  }
+
+  @footing() is not :off_panel
+}
+
 // A poke that slants parts the stroke from the fingertip. It has only strayed once both have.
 fn Poke.footing(self) -> Footing {
+  claim (result is :off_panel)
+    == not (@contact.surface.contains(@contact.point(), @contact.stroke.slop)
+      or @contact.surface.contains(@spot(), @contact.stroke.slop))
+
   match (@contact.footing_at(@contact.point()), @contact.footing_at(@spot())) {
     (:in_place, _) | (_, :in_place) => :in_place
     (:off_button, _) | (_, :off_button) => :off_button
