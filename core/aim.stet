@@ -1,5 +1,6 @@
 // Undoes the shift in aim that comes from closing and opening the fingers.
 
+import ./grip { Fingers, Motion }
 import ./hand { Hand }
 import ./panel { Cursor, Target }
 import ./ray { Ray }
@@ -86,19 +87,28 @@ pub fn AimHistory.allows(self, target: Target, hand: Hand, scene: Scene, max_shi
   before.target == target or before.is_abandoned(hand, scene, max_shift)
 }
 
-pub fn AimHistory.is_opening(self, now: Duration, gap: F64) -> Bool {
-  @has_recent(now, sample => gap - sample.gap > @gap_noise)
+// Compares a sample's gap with the recent ones. That sample mustn't have been recorded yet.
+pub fn AimHistory.fingers(self, now: Duration, gap: F64, is_open: Bool) -> Fingers {
+  claim identical(result.gap, gap) and (result.motion is :open) == is_open
+
+  is_parting = @has_recent(now, sample => gap - sample.gap > @gap_noise)
+  motion: Motion = if is_open {
+    :open
+  } else if is_parting {
+    :parting
+  } else if @has_recent(now, sample => sample.gap - gap > @gap_noise) {
+    :closing
+  } else {
+    :resting
+  }
+
+  Fingers { gap, motion, is_widening: is_parting or @is_setting_off(now, gap) }
 }
 
-// Whether the fingers are opening, or have set off at a pace that would soon count as that.
-pub fn AimHistory.is_parting(self, now: Duration, gap: F64) -> Bool {
+fn AimHistory.is_setting_off(self, now: Duration, gap: F64) -> Bool {
   last = @samples.last() else return false
   pauses = (now - last.time).float_seconds() / pause.float_seconds()
-  gap - last.gap > @gap_noise * pauses or @is_opening(now, gap)
-}
-
-pub fn AimHistory.is_closing(self, now: Duration, gap: F64) -> Bool {
-  @has_recent(now, sample => sample.gap - gap > @gap_noise)
+  gap - last.gap > @gap_noise * pauses
 }
 
 // The last sample counts however old it is, since after a brief loss there may be no recent one.

@@ -27,11 +27,7 @@ pub fn Pointer.update_and_scroll(
 
   @check_sample(now, hand)
   scene.advance(now)
-  prior = Prior {
-    was_free: @hold is :free,
-    was_seen: @view.tracking is :tracked,
-    is_parting: @hold is :pinch(_) and hand is some(given) and @aim.is_parting(now, given.gap()),
-  }
+  prior = Prior { was_free: @hold is :free, was_seen: @view.tracking is :tracked }
 
   @ended = :free
   events = @update(now, hand, scene)
@@ -40,7 +36,7 @@ pub fn Pointer.update_and_scroll(
 }
 
 // What has to be asked before `update` takes in a sample.
-type Prior { was_free: Bool, was_seen: Bool, is_parting: Bool }
+type Prior { was_free: Bool, was_seen: Bool }
 
 fn Pointer.move_content(
   edit self,
@@ -68,7 +64,7 @@ fn Pointer.move_content(
 
   var fling = Vec2.zero()
   if @view.tracking is :tracked and hand is some(given) {
-    hold.trace(now, given, prior.is_parting, @settings, edit drag.trail)
+    hold.trace(now, given, @settings, edit drag.trail)
     if has_ended and hold.can_fling(given, prior.was_seen, drag.trail, @settings) {
       fling = drag.trail.velocity(contact.scrolling, contact.stroke.slop)
     }
@@ -84,17 +80,10 @@ fn Pointer.move_content(
   if not has_ended { @drag = drag }
 }
 
-fn Hold.trace(
-  self,
-  now: Duration,
-  hand: Hand,
-  is_parting: Bool,
-  settings: Settings,
-  edit trail: Trail,
-) {
+fn Hold.trace(self, now: Duration, hand: Hand, settings: Settings, edit trail: Trail) {
   match self {
     :poke(poke) => poke.trace(now, hand, settings, edit trail)
-    :pinch(pinch) => pinch.trace(now, hand, is_parting, edit trail)
+    :pinch(pinch) => pinch.trace(now, hand, edit trail)
     :free => {}
   }
 }

@@ -2,6 +2,18 @@
 
 import ./settings { Settings }
 
+// What the fingers are doing in one sample, in the words of NOTES.md.
+pub data Fingers {
+  gap: F64,
+  motion: Motion,
+
+  // Whether they're parting, or have set off at a pace that would soon count as that.
+  is_widening: Bool,
+}
+
+// Fingers are still pinching while they part, until they're `open`.
+pub type Motion = closing | resting | parting | open
+
 // A new Grip isn't open, so a hand that's already pinching when it's found presses nothing.
 pub type Grip { pub readonly is_open: Bool = false }
 

@@ -3,6 +3,7 @@
 import ./contact { Contact, Footing, rests_if_settled }
 import ./floats
 import ./gesture { Effort, Event }
+import ./grip { Fingers }
 import ./hand { Hand }
 import ./panel { Cursor, Target, cursor_on }
 import ./placed { Placed }
@@ -25,6 +26,7 @@ pub type Pinch {
   level_per_gap: F64,  // Converts the gap between the fingers to a Stroke's level.
   last_spot: Vec2,     // Where the real ray met the panel's plane at the last sample.
   is_still_closing: Bool = true,
+  was_widening: Bool = false,  // Whether the gap was, at the last sample.
 
   // The part of the stroke's current stretch that came with parting fingers. The rest is drift.
   turn: Vec2 = Vec2.zero(),
@@ -32,9 +34,6 @@ pub type Pinch {
   // The ray's last step before the fingers parted, if they had just come back from a wobble.
   wobble_step: Vec2 = Vec2.zero(),
 }
-
-// What the fingers are doing. They're still pinching while they open, until they're `open`.
-pub type Fingers = closing | resting | opening | open
 
 // Begins a pinch on the spot that was aimed at. Returns none if the hand has turned from the panel.
 pub fn Pinch.of(
@@ -69,12 +68,11 @@ pub fn Pinch.of(
 }
 
 // Follows the hand, and returns whether the pinch goes on. `was_seen` is false if the hand was lost
-// since the last call. `is_parting` includes fingers that have only just set off.
+// since the last call.
 pub fn Pinch.follow(
   edit self,
   hand: Hand,
   fingers: Fingers,
-  is_parting: Bool,
   was_seen: Bool,
   scene: Scene,
   settings: Settings,
@@ -82,7 +80,7 @@ pub fn Pinch.follow(
 ) -> Bool {
   claim (old @contact.gesture).leads_to(@contact.gesture, old events, events)
   claim (old @contact.gesture).activates_only_if(
-    was_seen and not result and fingers is :open,
+    was_seen and not result and fingers.motion is :open,
     old events,
     events,
   )
@@ -94,11 +92,12 @@ pub fn Pinch.follow(
   claim result or @contact.gesture is :inert
   claim if result { @contact.is_up_to_date(scene) }
   claim every target: Target {
-    if (old self).is_steady(target, hand, scene, settings) and (was_seen or fingers is not :open) {
+    if (old self).is_steady(target, hand, scene, settings)
+        and (was_seen or fingers.motion is not :open) {
       (old @contact.gesture).obeys(
         @contact.gesture,
         target,
-        if fingers is :open { Effort.let_go } else { :down },
+        if fingers.motion is :open { Effort.let_go } else { :down },
         old events,
         events,
       )
@@ -108,7 +107,7 @@ pub fn Pinch.follow(
   claim every target: Target {
     if settings.is_sound()
         and (old self).is_steady(target, hand, scene, settings)
-        and fingers is not :open {
+        and fingers.motion is not :open {
       result and @has_stayed(old self, target, hand, scene, settings)
     }
   }
@@ -126,23 +125,23 @@ pub fn Pinch.follow(
     return false
   }
 
-  if fingers is not :closing { @is_still_closing = false }
+  if fingers.motion is not :closing { @is_still_closing = false }
   level = hand.gap() * @level_per_gap
   var stroke = @contact.stroke
   if @contact.is_scrolling() and @has_loosened(level, fingers) {
     stroke = stroke.after(@last_spot, level, :excused)
   }
 
-  @note_turn(at - @last_spot, level, fingers, is_parting)
-  verdict = @verdict(stroke, at, level, fingers, is_parting, settings)
+  @note_turn(at - @last_spot, level, fingers)
+  verdict = @verdict(stroke, at, level, fingers, settings)
   @contact.slide(stroke.after(at, level, verdict), @contact.outline(), edit events)
   if @footing() is not :in_place { @contact.cancel(:slid_off, edit events) }
-  @last_spot = at
+  (@last_spot, @was_widening) = (at, fingers.is_widening)
   prove if is_good {
     @contact.gesture == old @contact.gesture and identical(events, old events)
   }
 
-  if fingers is :open {
+  if fingers.motion is :open {
     @contact.release(was_seen, edit events)
     return false
   }
@@ -156,12 +155,17 @@ fn Pinch.footing(self) -> Footing { @contact.footing_at(@contact.point()) }
 
 // Sorts the ray's step into turn or drift. A ray that keeps its pace from one wobble into the next
 // is dragging, and a turn becomes drift if the fingers stop at a gap that doesn't excuse it.
-fn Pinch.note_turn(edit self, step: Vec2, level: F64, fingers: Fingers, is_parting: Bool) {
+fn Pinch.note_turn(edit self, step: Vec2, level: F64, fingers: Fingers) {
   if @contact.stroke.is_fresh { @turn = Vec2.zero() }
-  if is_parting {
+  if fingers.is_widening {
     if (step - @wobble_step).length() >= @wobble_step.length() { @turn += step }
   } else {
-    @wobble_step = if fingers is :closing and not @is_still_closing { step } else { Vec2.zero() }
+    @wobble_step = if fingers.motion is :closing and not @is_still_closing {
+      step
+    } else {
+      Vec2.zero()
+    }
+
     if @turn.length() > @contact.stroke.rise_to(level) { @turn = Vec2.zero() }
   }
 }
@@ -174,46 +178,45 @@ fn Pinch.verdict(
   at: Vec2,
   level: F64,
   fingers: Fingers,
-  is_parting: Bool,
   settings: Settings,
 ) -> Verdict {
   (moved, parted) = stroke.stretch_to(at, level)
   if @contact.is_scrolling() {
     is_excused = parted > settings.gap_noise * @level_per_gap and moved <= parted
-    return if is_excused or fingers is :opening | :open { :undecided } else { :meant }
+    return if is_excused or fingers.motion is :parting | :open { :undecided } else { :meant }
   }
 
   // Closing's excuse is used up at once. Else a wobble could top it up, and excuse part of a drag.
   if @is_still_closing and moved <= -parted { return :excused }
-  if fingers is :opening and moved <= parted { return :undecided }
+  if fingers.motion is :parting and moved <= parted { return :undecided }
   if moved <= max(@contact.stroke.slop, parted.abs()) {
     return @contact.stroke.plain_verdict(at, level)
   }
 
-  @verdict_apart(at, level, is_parting and fingers is not :open)
+  @verdict_apart(at, level, fingers.is_widening and fingers.motion is not :open)
 }
 
 // For a stretch that would be a slide as a whole. It isn't one if its drift and its turn each pass
 // alone. A turn may run ahead of fingers that are still parting, by as much as the slop.
-fn Pinch.verdict_apart(self, at: Vec2, level: F64, is_parting: Bool) -> Verdict {
+fn Pinch.verdict_apart(self, at: Vec2, level: F64, is_widening: Bool) -> Verdict {
   (slop, parted) = (@contact.stroke.slop, @contact.stroke.rise_to(level))
   (drift, _) = @contact.stroke.stretch_to(at - @turn, level)
-  allowed = if is_parting { max(parted, slop) } else { parted }
+  allowed = if is_widening { max(parted, slop) } else { parted }
   if drift > slop or @turn.length() > allowed { return @contact.stroke.plain_verdict(at, level) }
-  if is_parting or parted <= slop { :undecided } else { :excused }
+  if is_widening or parted <= slop { :undecided } else { :excused }
 }
 
 // Whether the fingers have stopped too wide to have wobbled, and that excuses what's held back.
 fn Pinch.has_loosened(self, level: F64, fingers: Fingers) -> Bool {
   (moved, parted) = @contact.stroke.stretch_to(@last_spot, level)
-  fingers is :closing | :resting and parted > @contact.stroke.slop and moved <= parted
+  fingers.motion is :closing | :resting and parted > @contact.stroke.slop and moved <= parted
 }
 
-// Adds the sample that was just followed to a trail. Parting fingers may be letting go, unless the
-// pinch has slid off the panel first.
-pub fn Pinch.trace(self, now: Duration, hand: Hand, is_parting: Bool, edit trail: Trail) {
+// Adds the sample that was just followed to a trail. A gap that widens may be letting go, unless
+// the pinch has slid off the panel first.
+pub fn Pinch.trace(self, now: Duration, hand: Hand, edit trail: Trail) {
   at = pointed_at(@contact.surface, hand) else return
-  trail.record(now, at, hand.gap() * @level_per_gap, is_parting and @footing() is not :off_panel)
+  trail.record(now, at, hand.gap() * @level_per_gap, @was_widening and @footing() is not :off_panel)
 }
 
 // Whether the pinch that has just ended was seen to, or else slid off the panel.

@@ -10,7 +10,7 @@ import ./gesture { Effort, Event, Gesture, Reason, activations, are_hovers, open
 import ./grip { Grip }
 import ./hand { Hand }
 import ./panel { Cursor, Target }
-import ./pinch { Fingers, Pinch, can_pinch, panel_center }
+import ./pinch { Pinch, can_pinch, panel_center }
 import ./poke { Poke }
 import ./poke_slide { promised_level }
 import ./ray { Ray }
@@ -419,12 +419,12 @@ fn Pointer.follow(edit self, now: Duration, hand: Hand, scene: Scene, edit event
     }
   }
 
-  fingers = @fingers(now, hand)
-  is_parting = @hold is :pinch(_) and @aim.is_parting(now, hand.gap())
   goes_on = match edit @hold {
     :poke(poke) => poke.follow(hand, was_seen, scene, @settings, edit events)
-    :pinch(pinch) =>
-      pinch.follow(hand, fingers, is_parting, was_seen, scene, @settings, edit events)
+    :pinch(pinch) => {
+      fingers = @aim.fingers(now, hand.gap(), @grip.is_open)
+      pinch.follow(hand, fingers, was_seen, scene, @settings, edit events)
+    }
     :free => false
   }
 
@@ -456,12 +456,6 @@ fn Pointer.draw(edit self, now: Duration, hand: Hand, scene: Scene, edit events:
 // takes more, since even the shortest loss mustn't complete it.
 fn Pointer.can_start(self, now: Duration) -> Bool {
   @view.tracking is :tracked or (@last_seen is some(seen) and now - seen <= @settings.max_dropout)
-}
-
-fn Pointer.fingers(self, now: Duration, hand: Hand) -> Fingers {
-  if @grip.is_open { return :open }
-  if @aim.is_opening(now, hand.gap()) { return :opening }
-  if @aim.is_closing(now, hand.gap()) { :closing } else { :resting }
 }
 
 fn Pointer.start_poke(
