@@ -6,33 +6,23 @@ import ./gesture { Effort, Event }
 import ./grip { Fingers }
 import ./hand { Hand }
 import ./panel { Cursor, Target, cursor_on }
+import ./pinch_slide { PinchSlide }
 import ./placed { Placed }
 import ./ray { Ray }
 import ./scene { Scene }
 import ./settings { Settings }
-import ./stroke { Stroke, Verdict }
+import ./stroke { Stroke }
 import ./surface { Surface, Vec2 }
 import ./tick { Tick }
 import ./trail { Trail }
-
-// Closing or opening the fingers by this much excuses a turn of `max_aim_shift`.
-const full_squeeze = 0.03
 
 // A jump of a pinched panel is measured here, since the hand isn't touching any spot of it.
 pub const panel_center = Vec2.zero()
 
 pub type Pinch {
   pub contact: Contact,
-  level_per_gap: F64,  // Converts the gap between the fingers to a Stroke's level.
-  last_spot: Vec2,     // Where the real ray met the panel's plane at the last sample.
-  is_still_closing: Bool = true,
+  slide: PinchSlide,
   was_widening: Bool = false,  // Whether the gap was, at the last sample.
-
-  // The part of the stroke's current stretch that came with parting fingers. The rest is drift.
-  turn: Vec2 = Vec2.zero(),
-
-  // The ray's last step before the fingers parted, if they had just come back from a wobble.
-  wobble_step: Vec2 = Vec2.zero(),
 }
 
 // Begins a pinch on the spot that was aimed at. Returns none if the hand has turned from the panel.
@@ -49,7 +39,7 @@ pub fn Pinch.of(
     result is some(pinch)
       and pinch.contact.stroke.slop >= 0.0
       and pointed_at(placed.surface, hand) is some(spot)
-      and pinch.contact.stroke.excuses(spot, hand.gap() * pinch.level_per_gap)
+      and pinch.contact.stroke.excuses(spot, pinch.slide.level_at(hand.gap()))
   }
 
   at = try pointed_at(placed.surface, hand)
@@ -57,14 +47,14 @@ pub fn Pinch.of(
   // This is how far the spot moves for each radian that the ray turns, which is farther at a slant.
   reach =
     (aimed.position - hand.shoulder).length_squared() / placed.surface.to_local(hand.shoulder).z
-  level_per_gap = settings.max_aim_shift * reach / full_squeeze
-  stroke = Stroke(aimed.point, at, hand.gap() * level_per_gap, settings.pinch_slop * reach)
+  slide = PinchSlide(at, reach, settings)
+  stroke = Stroke(aimed.point, at, slide.level_at(hand.gap()), settings.pinch_slop * reach)
   proof if settings.is_sound() and reach >= 0.0 {
     floats.scaling_keeps_sign(settings.pinch_slop, reach)
     floats.has_not_moved(at, stroke.slop)
   }
 
-  Pinch { contact: Contact(placed, stroke, seen_tick), level_per_gap, last_spot: at }
+  Pinch { contact: Contact(placed, stroke, seen_tick), slide }
 }
 
 // Follows the hand, and returns whether the pinch goes on. `was_seen` is false if the hand was lost
@@ -78,6 +68,8 @@ pub fn Pinch.follow(
   settings: Settings,
   edit events: List<Event>,
 ) -> Bool {
+  proved require identical(fingers.gap, hand.gap())
+
   claim (old @contact.gesture).leads_to(@contact.gesture, old events, events)
   claim (old @contact.gesture).activates_only_if(
     was_seen and not result and fingers.motion is :open,
@@ -90,7 +82,10 @@ pub fn Pinch.follow(
   }
 
   claim result or @contact.gesture is :inert
-  claim if result { @contact.is_up_to_date(scene) }
+  claim if result {
+    @contact.is_up_to_date(scene) and fingers.motion is not :open
+  }
+
   claim every target: Target {
     if (old self).is_steady(target, hand, scene, settings)
         and (was_seen or fingers.motion is not :open) {
@@ -112,111 +107,70 @@ pub fn Pinch.follow(
     }
   }
 
-  spec is_good = (old @contact.gesture).target() is some(held)
-    and (old self).is_steady(held, hand, scene, settings)
   @contact.refresh(panel_center, scene, settings, edit events)
-  prove if is_good {
-    pointed_at(@contact.surface, hand) is some(spot)
-      and @contact.stroke.excuses(spot, hand.gap() * @level_per_gap)
-  }
-
   at = pointed_at(@contact.surface, hand) else {
     @contact.cancel(:slid_off, edit events)
     return false
   }
 
-  if fingers.motion is not :closing { @is_still_closing = false }
-  level = hand.gap() * @level_per_gap
-  var stroke = @contact.stroke
-  if @contact.is_scrolling() and @has_loosened(level, fingers) {
-    stroke = stroke.after(@last_spot, level, :excused)
+  // `is_steady` judged this same step, so for a good pinch it's no slide.
+  prove if (old @contact.gesture).target() is some(held)
+      and (old self).is_steady(held, hand, scene, settings) {
+    @contact.stroke.excuses(at, @slide.level_at(fingers.gap))
   }
 
-  @note_turn(at - @last_spot, level, fingers)
-  verdict = @verdict(stroke, at, level, fingers, settings)
-  @contact.slide(stroke.after(at, level, verdict), @contact.outline(), edit events)
-  if @footing() is not :in_place { @contact.cancel(:slid_off, edit events) }
-  (@last_spot, @was_widening) = (at, fingers.is_widening)
-  prove if is_good {
-    @contact.gesture == old @contact.gesture and identical(events, old events)
-  }
-
+  @move_ray(at, fingers, settings, edit events)
   if fingers.motion is :open {
     @contact.release(was_seen, edit events)
     return false
   }
 
   @contact.press(edit events)
+
+  // A contact that's still settled rests on its button in this scene, as the next sample needs.
   proof rests_if_settled(@contact, panel_center, scene, settings)
   @footing() is not :off_panel and not @contact.is_detached
 }
 
-fn Pinch.footing(self) -> Footing { @contact.footing_at(@contact.point()) }
-
-// Sorts the ray's step into turn or drift. A ray that keeps its pace from one wobble into the next
-// is dragging, and a turn becomes drift if the fingers stop at a gap that doesn't excuse it.
-fn Pinch.note_turn(edit self, step: Vec2, level: F64, fingers: Fingers) {
-  if @contact.stroke.is_fresh { @turn = Vec2.zero() }
-  if fingers.is_widening {
-    if (step - @wobble_step).length() >= @wobble_step.length() { @turn += step }
-  } else {
-    @wobble_step = if fingers.motion is :closing and not @is_still_closing {
-      step
-    } else {
-      Vec2.zero()
-    }
-
-    if @turn.length() > @contact.stroke.rise_to(level) { @turn = Vec2.zero() }
-  }
-}
-
-// Fingers that part may be letting go or only wobbling, and that isn't known until they stop. So
-// the ray's movement is held back meanwhile, to be counted if it turns out to have been a drag.
-fn Pinch.verdict(
-  self,
-  stroke: Stroke,
+fn Pinch.move_ray(
+  edit self,
   at: Vec2,
-  level: F64,
   fingers: Fingers,
   settings: Settings,
-) -> Verdict {
-  (moved, parted) = stroke.stretch_to(at, level)
-  if @contact.is_scrolling() {
-    is_excused = parted > settings.gap_noise * @level_per_gap and moved <= parted
-    return if is_excused or fingers.motion is :parting | :open { :undecided } else { :meant }
+  edit events: List<Event>,
+) {
+  spec before = old @contact
+  spec level = (old @slide).level_at(fingers.gap)
+
+  claim before.gesture.drifts_to(@contact.gesture, old events, events)
+  claim before.gesture.scrolls_safely_to(@contact.gesture, old events, events)
+  claim @contact.keeps_shapes_of(before) and @slide.has_levels_of(old @slide)
+  claim @footing() is not :off_panel or @contact.gesture is :inert
+  claim if before.is_settled() and before.stroke.excuses(at, level) {
+    @contact.is_settled()
+      and @contact.stroke.stays(before.stroke, at, level)
+      and @contact.gesture == before.gesture
+      and identical(events, old events)
   }
 
-  // Closing's excuse is used up at once. Else a wobble could top it up, and excuse part of a drag.
-  if @is_still_closing and moved <= -parted { return :excused }
-  if fingers.motion is :parting and moved <= parted { return :undecided }
-  if moved <= max(@contact.stroke.slop, parted.abs()) {
-    return @contact.stroke.plain_verdict(at, level)
+  stroke = if @contact.is_scrolling() {
+    @slide.follow_scroll(@contact.stroke, at, fingers, settings)
+  } else {
+    @slide.follow_press(@contact.stroke, at, fingers)
   }
 
-  @verdict_apart(at, level, fingers.is_widening and fingers.motion is not :open)
+  @was_widening = fingers.is_widening
+  @contact.slide(stroke, @contact.outline(), edit events)
+  if @footing() is not :in_place { @contact.cancel(:slid_off, edit events) }
 }
 
-// For a stretch that would be a slide as a whole. It isn't one if its drift and its turn each pass
-// alone. A turn may run ahead of fingers that are still parting, by as much as the slop.
-fn Pinch.verdict_apart(self, at: Vec2, level: F64, is_widening: Bool) -> Verdict {
-  (slop, parted) = (@contact.stroke.slop, @contact.stroke.rise_to(level))
-  (drift, _) = @contact.stroke.stretch_to(at - @turn, level)
-  allowed = if is_widening { max(parted, slop) } else { parted }
-  if drift > slop or @turn.length() > allowed { return @contact.stroke.plain_verdict(at, level) }
-  if is_widening or parted <= slop { :undecided } else { :excused }
-}
-
-// Whether the fingers have stopped too wide to have wobbled, and that excuses what's held back.
-fn Pinch.has_loosened(self, level: F64, fingers: Fingers) -> Bool {
-  (moved, parted) = @contact.stroke.stretch_to(@last_spot, level)
-  fingers.motion is :closing | :resting and parted > @contact.stroke.slop and moved <= parted
-}
+fn Pinch.footing(self) -> Footing { @contact.footing_at(@contact.point()) }
 
 // Adds the sample that was just followed to a trail. A gap that widens may be letting go, unless
 // the pinch has slid off the panel first.
 pub fn Pinch.trace(self, now: Duration, hand: Hand, edit trail: Trail) {
   at = pointed_at(@contact.surface, hand) else return
-  trail.record(now, at, hand.gap() * @level_per_gap, @was_widening and @footing() is not :off_panel)
+  trail.record(now, at, @slide.level_at(hand.gap()), @was_widening and @footing() is not :off_panel)
 }
 
 // Whether the pinch that has just ended was seen to, or else slid off the panel.
@@ -251,7 +205,7 @@ pub spec fn Pinch.is_steady(
     and hand.ray() is some(ray)
     and surface.intersect(ray.origin, ray.direction) is some(hit)
     and hit.is_front
-    and @contact.stroke.excuses(hit.point, hand.gap() * @level_per_gap)
+    and @contact.stroke.excuses(hit.point, @slide.level_at(hand.gap()))
 }
 
 // Whether a hand's ray meets the front of a surface's plane. The last part says that its shoulder
@@ -275,7 +229,7 @@ pub spec fn Pinch.has_stayed(
   settings: Settings,
 ) -> Bool {
   @contact.rests_on(target, panel_center, scene, settings)
-    and identical(@level_per_gap, before.level_per_gap)
+    and @slide.has_levels_of(before.slide)
     and pointed_at(@contact.surface, hand) is some(at)
-    and @contact.stroke.stays(before.contact.stroke, at, hand.gap() * @level_per_gap)
+    and @contact.stroke.stays(before.contact.stroke, at, @slide.level_at(hand.gap()))
 }
