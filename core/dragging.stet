@@ -27,57 +27,63 @@ pub fn Pointer.update_and_scroll(
 
   @check_sample(now, hand)
   scene.advance(now)
-  prior = Prior { was_free: @hold is :free, was_seen: @view.tracking is :tracked }
-
-  @ended = :free
-  events = @update(now, hand, scene)
-  @move_content(now, hand, prior, events, edit scene)
+  var events = List<Event>()
+  outcome = @take_sample(now, hand, scene, edit events)
+  @move_content(now, hand, outcome, events, edit scene)
   events
 }
-
-// What has to be asked before `update` takes in a sample.
-type Prior { was_free: Bool, was_seen: Bool }
 
 fn Pointer.move_content(
   edit self,
   now: Duration,
   hand: Hand?,
-  prior: Prior,
+  outcome: Outcome,
   events: [Event],
   edit scene: Scene,
 ) {
   claim identical(self, Pointer { ..old self, drag: @drag })
 
-  has_ended = @hold is :free
-  hold = if has_ended { @ended } else { @hold }
-
-  // A drag that's left over ended with a reset or a lost hand.
-  if (prior.was_free or hold.contact()?.panel != @drag?.panel) and @drag.take() is some(over) {
-    scene.withdraw(over.panel, over.id)
-  }
-
+  hold = if outcome.ending is some(ending) { ending.hold } else { @hold }
+  withdraw_if_over(edit @drag, hold, outcome, edit scene)
   contact = hold.contact() else return
   if not contact.has_landed_on_content { return }
-  if prior.was_free { scene.stop_coasting(contact.panel) }
-  var drag = @drag.take()
-    else Drag { panel: contact.panel, id: scene.begin_drag(), trail: Trail(now) }
-
-  var fling = Vec2.zero()
+  var drag = @drag.take() else Drag.begin(contact.panel, outcome, now, edit scene)
   if @view.tracking is :tracked and hand is some(given) {
     hold.trace(now, given, @settings, edit drag.trail)
-    if has_ended and hold.can_fling(given, prior.was_seen, drag.trail, @settings) {
-      fling = drag.trail.velocity(contact.scrolling, contact.stroke.slop)
-    }
   }
 
+  if @pull(drag, contact, outcome, events) is some(pull) { scene.drag(drag.panel, now, pull) }
+  if outcome.ending is none { @drag = drag }
+}
+
+// A drag that isn't this hold's ended with a reset or a lost hand, and the scene has yet to be
+// told.
+fn withdraw_if_over(edit drag: Drag?, hold: Hold, outcome: Outcome, edit scene: Scene) {
+  is_over = outcome.has_landed or hold.contact()?.panel != drag?.panel
+  if is_over and drag.take() is some(over) { scene.withdraw(over.panel, over.id) }
+}
+
+// A hand catches the content as it lands. It may have landed earlier, in a call of plain `update`.
+fn Drag.begin(panel: Str, outcome: Outcome, now: Duration, edit scene: Scene) -> Drag {
+  if outcome.has_landed { scene.stop_coasting(panel) }
+  Drag { panel, id: scene.begin_drag(), trail: Trail(now) }
+}
+
+// Returns what a sample asks of the content, or none if the hand isn't scrolling it.
+fn Pointer.pull(self, drag: Drag, contact: Contact, outcome: Outcome, events: [Event]) -> Pull? {
   // A scroll can end before its poke does, if the panel jumps.
   is_last = events.any(event => event is :scroll_ended(_))
-  if (is_last or contact.gesture is :scrolling(_)) and @last_seen is some(last_seen) {
-    turn = Turn { drag: drag.id, last_seen, grace: @settings.grace }
-    scene.drag(drag.panel, now, Pull { turn, movement: movement_in(events), is_last, fling })
-  }
+  if not (is_last or contact.is_scrolling()) { return none }
+  dragger = Dragger { id: drag.id, last_seen: try @last_seen, grace: @settings.grace }
+  fling = outcome.ending?.fling(drag.trail) else Vec2.zero()
+  Pull { dragger, movement: movement_in(events), is_last, fling }
+}
 
-  if not has_ended { @drag = drag }
+// Returns the velocity that a hold leaves its content with.
+fn Ending.fling(self, trail: Trail) -> Vec2 {
+  contact = @hold.contact() else return Vec2.zero()
+  can_fling = @has_ended_freely and (@hold is not :poke(poke) or poke.was_sliding(trail))
+  if can_fling { trail.velocity(contact.scrolling, contact.stroke.slop) } else { Vec2.zero() }
 }
 
 fn Hold.trace(self, now: Duration, hand: Hand, settings: Settings, edit trail: Trail) {
@@ -85,14 +91,6 @@ fn Hold.trace(self, now: Duration, hand: Hand, settings: Settings, edit trail: T
     :poke(poke) => poke.trace(now, hand, settings, edit trail)
     :pinch(pinch) => pinch.trace(now, hand, edit trail)
     :free => {}
-  }
-}
-
-fn Hold.can_fling(self, hand: Hand, was_seen: Bool, trail: Trail, settings: Settings) -> Bool {
-  match self {
-    :poke(poke) => poke.can_fling(hand, was_seen, trail, settings)
-    :pinch(pinch) => pinch.can_fling(was_seen)
-    :free => false
   }
 }
 

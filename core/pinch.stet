@@ -174,7 +174,7 @@ pub fn Pinch.trace(self, now: Duration, hand: Hand, edit trail: Trail) {
 }
 
 // Whether the pinch that has just ended was seen to, or else slid off the panel.
-pub fn Pinch.can_fling(self, was_seen: Bool) -> Bool { was_seen or @footing() is :off_panel }
+pub fn Pinch.has_ended_freely(self, was_seen: Bool) -> Bool { was_seen or @footing() is :off_panel }
 
 // Returns the spot that the pinch holds, and a ray from the hand to that.
 pub fn Pinch.aim(self, hand: Hand) -> (Cursor, Ray?) {

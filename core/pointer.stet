@@ -15,7 +15,7 @@ import ./poke { Poke }
 import ./poke_slide { promised_level }
 import ./ray { Ray }
 import ./scene { Scene }
-import ./scroll { Pull, Turn }
+import ./scroll { Dragger, Pull }
 import ./settings { BadSetting, Settings }
 import ./stroke { Stroke }
 import ./surface { Surface, Vec2, Vec3, never_jumps_from_itself }
@@ -59,6 +59,12 @@ pub BadSample is Shown {
 // A hand holds on to at most one panel, in one way.
 type Hold = free | poke(Poke) | pinch(Pinch)
 
+// What a sample did to the hand's hold. It may both land and end.
+type Outcome { has_landed: Bool = false, ending: Ending? = none }
+
+// A hold as it ended. That was freely if the hand was seen to let go, or slid off the panel.
+type Ending { hold: Hold, has_ended_freely: Bool }
+
 pub type Pointer {
   settings: Settings,
   last_update: Duration? = none,
@@ -68,8 +74,7 @@ pub type Pointer {
   grip: Grip = Grip.new(),
   aim: AimHistory,
   hold: Hold = :free,
-  ended: Hold = :free,  // The last hold as it ended, which `update_and_scroll` has yet to look at.
-  drag: Drag? = none,   // This outlasts a lost hand or a reset, until the scene has been told.
+  drag: Drag? = none,  // This outlasts a lost hand or a reset, until the scene has been told.
   pub readonly view: View = View {},
 }
   claim @settings.is_sound()
@@ -256,8 +261,19 @@ pub fn Pointer.update(edit self, now: Duration, hand: Hand?, scene: Scene) -> Li
   }
 
   @check_sample(now, hand)
-  @last_update = now
   var events = List<Event>()
+  _ = @take_sample(now, hand, scene, edit events)
+  events
+}
+
+fn Pointer.take_sample(
+  edit self,
+  now: Duration,
+  hand: Hand?,
+  scene: Scene,
+  edit events: List<Event>,
+) -> Outcome {
+  @last_update = now
 
   // This comes first because a hand that's back too late has been lost, even with no call between.
   if @last_seen is some(seen) and now - seen > @settings.grace {
@@ -265,16 +281,15 @@ pub fn Pointer.update(edit self, now: Duration, hand: Hand?, scene: Scene) -> Li
   }
 
   if hand is some(given) and given.is_tracked(@settings.min_confidence) {
-    @follow(now, given, scene, edit events)
-    @last_seen = now
-    @seen_tick = scene.tick
-  } else {
-    if @view.tracking is :tracked { @view.tracking = :interrupted }
-    @approaches.ride_along(scene, @settings)
-    @hold.ride_along(scene, @settings)
+    outcome = @follow(now, given, scene, edit events)
+    (@last_seen, @seen_tick) = (now, scene.tick)
+    return outcome
   }
 
-  events
+  if @view.tracking is :tracked { @view.tracking = :interrupted }
+  @approaches.ride_along(scene, @settings)
+  @hold.ride_along(scene, @settings)
+  Outcome {}
 }
 
 fn Pointer.check_sample(self, now: Duration, hand: Hand?) fails BadSample {
@@ -346,7 +361,14 @@ fn Hold.ride_along(edit self, scene: Scene, settings: Settings) {
   }
 }
 
-fn Pointer.follow(edit self, now: Duration, hand: Hand, scene: Scene, edit events: List<Event>) {
+// Takes in a tracked sample.
+fn Pointer.follow(
+  edit self,
+  now: Duration,
+  hand: Hand,
+  scene: Scene,
+  edit events: List<Event>,
+) -> Outcome {
   spec before = old self
   spec is_watched = before.view.tracking is :tracked
 
@@ -405,13 +427,14 @@ fn Pointer.follow(edit self, now: Duration, hand: Hand, scene: Scene, edit event
 
   was_seen = @view.tracking is :tracked
   was_open = @grip.is_open
+  was_free = @hold is :free
   can_start = @can_start(now)
 
   // These run during a hold too, so that what they find then is passed over and not saved for
   // later.
   landing = @approaches.advance(scene, hand, @settings)
   has_closed = @grip.advance(hand.gap(), @settings)
-  if @hold is :free {
+  if was_free {
     if landing is some(landed) {
       @start_poke(landed, can_start, hand, scene, edit events)
     } else if has_closed and can_start and not @is_near(hand, scene) {
@@ -419,18 +442,32 @@ fn Pointer.follow(edit self, now: Duration, hand: Hand, scene: Scene, edit event
     }
   }
 
+  has_landed = was_free and @hold is not :free
   goes_on = match edit @hold {
     :poke(poke) => poke.follow(hand, was_seen, scene, @settings, edit events)
     :pinch(pinch) => {
       fingers = @aim.fingers(now, hand.gap(), @grip.is_open)
       pinch.follow(hand, fingers, was_seen, scene, @settings, edit events)
     }
+    :free => true
+  }
+
+  ending = if goes_on { none } else { some(@end_hold(hand, was_seen)) }
+  if @grip.is_open and not was_open { @aim.clear() }
+  @draw(now, hand, scene, edit events)
+  Outcome { has_landed, ending }
+}
+
+fn Pointer.end_hold(edit self, hand: Hand, was_seen: Bool) -> Ending {
+  claim identical(self, Pointer { ..old self, hold: :free })
+
+  has_ended_freely = match @hold {
+    :poke(poke) => poke.has_ended_freely(hand, was_seen, @settings)
+    :pinch(pinch) => pinch.has_ended_freely(was_seen)
     :free => false
   }
 
-  if not goes_on { @ended = replace(edit @hold, :free) }
-  if @grip.is_open and not was_open { @aim.clear() }
-  @draw(now, hand, scene, edit events)
+  Ending { hold: replace(edit @hold, :free), has_ended_freely }
 }
 
 // Works out what to show for a tracked sample, and reports any change in the hover.

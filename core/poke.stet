@@ -278,12 +278,16 @@ pub fn Poke.trace(self, now: Duration, hand: Hand, settings: Settings, edit trai
   if tip.z > settings.clearance { trail.end_at(level_at(settings.clearance)) }
 }
 
-// Whether the poke that this sample ended was sliding, and was seen to let go or slid off the
-// panel.
-pub fn Poke.can_fling(self, hand: Hand, was_seen: Bool, trail: Trail, settings: Settings) -> Bool {
-  if not trail.has_slid(@contact.stroke.slop, poke_verdict) { return false }
+// Whether the poke that this sample ended was seen to let go, or slid off the panel.
+pub fn Poke.has_ended_freely(self, hand: Hand, was_seen: Bool, settings: Settings) -> Bool {
   has_left = @contact.surface.to_local(hand.index_tip).z > settings.clearance
   if has_left { was_seen } else { @footing() is :off_panel }
+}
+
+// Whether the finger slid at the end of its trail, going by each step. The ends alone would take a
+// finger that dips steeply in and out for one that moved flat.
+pub fn Poke.was_sliding(self, trail: Trail) -> Bool {
+  trail.has_slid(@contact.stroke.slop, poke_verdict)
 }
 
 // How far the button has sunk.

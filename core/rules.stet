@@ -241,7 +241,7 @@ spec fn Pointer.refuses(self, now: Duration, hand: Hand?) -> Bool {
 
 // The pointer after a call of `update`, and the events of that.
 spec fn Pointer.updated(self, now: Duration, hand: Hand?, scene: Scene) -> (Pointer, List<Event>)? {
-  var pointer = Pointer { ..self, ended: :free }
+  var pointer = self
   events = pointer.update(now, hand, scene) catch _ { return none }
   (pointer, events)
 }

@@ -5,12 +5,12 @@ import ./panel { Content, Scrolling }
 import ./surface { Vec2 }
 import ./tick { ContentId, DragId }
 
-// A dragging hand's place in line. It lapses as a lost hand does, since a pointer that's dropped
-// never says that it has gone.
-pub data Turn { drag: DragId, last_seen: Duration, grace: Duration }
+// A hand that's dragging. Its place in line lapses as a lost hand does, since a pointer that's
+// dropped never says that it has gone.
+pub data Dragger { id: DragId, last_seen: Duration, grace: Duration }
 
 // What a dragging hand did in one sample. `fling` is the velocity that it left the content with.
-pub data Pull { turn: Turn, movement: Vec2, is_last: Bool, fling: Vec2 }
+pub data Pull { dragger: Dragger, movement: Vec2, is_last: Bool, fling: Vec2 }
 
 // How fast content was going `at` some time, and how long it then had `left` to slow to a stop.
 type Coast { velocity: Vec2, at: Duration, left: Duration }
@@ -23,7 +23,7 @@ pub type Scroll {
   // Counts the changes to the offset, so that a hand notices one that's undone before its next
   // sample.
   pub readonly moves: Int = 0,
-  turns: List<Turn> = [],  // In the order that their scrolls started.
+  line: List<Dragger> = [],  // In the order that their scrolls started.
 
   // When the first hand let go. A step that the next began before then would make the content jump.
   handed_over: Duration? = none,
@@ -72,7 +72,7 @@ pub fn Scroll.set(edit self, offset: Vec2) {
 
 // Lets time pass. The clock may also have been started again, after a reset.
 pub fn Scroll.advance(edit self, now: Duration) {
-  @turns.retain(turn => (now - turn.last_seen).abs() <= turn.grace)
+  @line.retain(each => (now - each.last_seen).abs() <= each.grace)
   coast = @coast else return
   passed = if (now - coast.at).abs() >= coast.left { coast.left } else { now - coast.at }
   if passed <= 0s { return }
@@ -86,29 +86,29 @@ pub fn Scroll.advance(edit self, now: Duration) {
 // Puts a hand in line if it's new, and follows it if it's first.
 pub fn Scroll.drag(edit self, now: Duration, pull: Pull) {
   @coast = none
-  if @turns.is_empty() { @handed_over = none }
+  if @line.is_empty() { @handed_over = none }
   var is_early = false
-  if edit @turns.first_where(turn => turn.drag == pull.turn.drag) is some(turn) {
-    is_early = @handed_over is some(handover) and turn.last_seen < handover
-    turn = pull.turn
+  if edit @line.first_where(each => each.id == pull.dragger.id) is some(known) {
+    is_early = @handed_over is some(handover) and known.last_seen < handover
+    known = pull.dragger
   } else {
-    @turns.push(pull.turn)
+    @line.push(pull.dragger)
   }
 
-  if @turns.first()?.drag == pull.turn.drag {
+  if @line.first()?.id == pull.dragger.id {
     if not is_early { @move_to(@offset + pull.movement) }
     if pull.is_last { @handed_over = now }
   }
 
   if not pull.is_last { return }
-  @withdraw(pull.turn.drag)
-  if @turns.is_empty() {
+  @withdraw(pull.dragger.id)
+  if @line.is_empty() {
     @coast_on(Coast { velocity: pull.fling, at: now, left: @content.coast_time })
   }
 }
 
 // Takes a hand out of line.
-pub fn Scroll.withdraw(edit self, drag: DragId) { @turns.retain(turn => turn.drag != drag) }
+pub fn Scroll.withdraw(edit self, drag: DragId) { @line.retain(each => each.id != drag) }
 
 // Coasts along each axis that hasn't run into its limit, if there's any time left.
 fn Scroll.coast_on(edit self, coast: Coast) {
