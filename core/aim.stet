@@ -78,7 +78,7 @@ pub fn AimHistory.intended_ray(self, hand: Hand, scene: Scene, max_shift: F64) -
 pub fn AimHistory.allows(self, target: Target, hand: Hand, scene: Scene, max_shift: F64) -> Bool {
   claim if @earlier_target() == target { result }
 
-  // A corrected pinch presses no other button.
+  // Rule 6: a corrected pinch presses no other button.
   claim if result and not identical(@intended_ray(hand, scene, max_shift), hand.ray()) {
     @earlier_target() == target
   }

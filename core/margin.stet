@@ -14,7 +14,8 @@ pub fn Placed.set_margin(edit self, margin: F64) {
 // Returns the button that a point counts as on. That's the one on top there, or else the nearest
 // one within the margin.
 pub fn Placed.button_for(self, point: Vec2) -> read Button? {
-  // A spot that's on a button never goes to its neighbor, and a margin of zero changes nothing.
+  // Rule 10: a spot that's on a button never goes to its neighbor, and a margin of zero changes
+  // nothing.
   claim if @button_at(point) is not none or @margin == 0.0 or not @surface.contains(point) {
     identical(result, @button_at(point))
   } else {
@@ -29,6 +30,7 @@ pub fn Placed.button_for(self, point: Vec2) -> read Button? {
   }
 
   if @button_at(point) is some(top) {
+    // A point that's on a button is within any margin of it.
     proof shows_within_more(top, point, @pane_at(point), 0.0, @margin)
     return top
   }
@@ -39,6 +41,8 @@ pub fn Placed.button_for(self, point: Vec2) -> read Button? {
   pane = @pane_at(point)
   rows: [Button] = if pane is none { [] } else { @content_buttons() }
   least = min(@least_miss(@panel.buttons, none, point), @least_miss(rows, pane, point))
+
+  // The nearest button ties with itself, so one of these finds a button if any is in reach.
   proof floats.lessening_keeps_below(least, rounding)
   if @last_tied(least, @panel.buttons, none, point) is some(found) { return found }
   @last_tied(least, rows, pane, point)

@@ -49,6 +49,8 @@ pub fn Pinch.of(
     (aimed.position - hand.shoulder).length_squared() / placed.surface.to_local(hand.shoulder).z
   slide = PinchSlide(at, reach, settings)
   stroke = Stroke(aimed.point, at, slide.level_at(hand.gap()), settings.pinch_slop * reach)
+
+  // The ray is where the stroke begins, so it hasn't slid, even if these numbers overflow.
   proof if settings.is_sound() and reach >= 0.0 {
     floats.scaling_keeps_sign(settings.pinch_slop, reach)
     floats.has_not_moved(at, stroke.slop)

@@ -29,7 +29,12 @@ pub fn PinchSlide.new(at: Vec2, reach: F64, settings: Settings) -> PinchSlide {
 }
 
 // Converts the gap between the fingers to a Stroke's level.
-pub fn PinchSlide.level_at(self, gap: F64) -> F64 { gap * @level_per_gap }
+pub fn PinchSlide.level_at(self, gap: F64) -> F64 {
+  // The claims about good pinches call this too, so this keeps a slip here from changing them.
+  claim identical(result, gap * @level_per_gap)
+
+  gap * @level_per_gap
+}
 
 // Follows the ray of a pinch that isn't scrolling, and returns its next stroke.
 pub fn PinchSlide.follow_press(edit self, stroke: Stroke, at: Vec2, fingers: Fingers) -> Stroke {

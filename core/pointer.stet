@@ -1,6 +1,7 @@
-// Follows one hand from sample to sample. The terms in its claims are defined in rules.stet.
+// Follows one hand from sample to sample. The terms in its claims are defined in
+// pointer_terms.stet, and the numbered rules that they serve are in NOTES.md.
 
-part dragging, rules, wholes
+part dragging, pointer_terms, quick_poke_proof
 
 import ./aim { AimHistory }
 import ./approach { Approaches, Landing, is_in_front }
@@ -106,11 +107,12 @@ pub fn Pointer.update(edit self, now: Duration, hand: Hand?, scene: Scene) -> Li
   spec is_dropout = before.last_seen is some(seen) and now - seen <= before.settings.max_dropout
   spec can_start = is_watched or (is_trusted and is_dropout and not is_late)
 
+  // No numbered rule: only a bad sample is refused, and that changes nothing.
   claim fails == before.refuses(now, hand)
   claim if fails { identical(self, before) } else { @last_update == now }
   claim identical(@settings, before.settings)
 
-  // The events tell of each press that begins or ends, so no button sticks.
+  // Rule 5: the events tell of each press that begins or ends, so no button sticks.
   claim if succeeds {
     every target: Target {
       open_presses(result, target)
@@ -118,8 +120,9 @@ pub fn Pointer.update(edit self, now: Duration, hand: Hand?, scene: Scene) -> Li
     }
   }
 
-  // A poke or a pinch never gains a button after it lands. It can only activate the one that it was
-  // pressing, by letting go, and that ends it. Lost tracking never completes a press.
+  // Rules 2 and 3: a poke or a pinch never gains a button after it lands. It can only activate the
+  // one that it was pressing, by letting go, and that ends it. Lost tracking never completes a
+  // press.
   claim if succeeds and before.hold is not :free {
     before.gesture().leads_to(@gesture(), [], result)
   }
@@ -132,7 +135,8 @@ pub fn Pointer.update(edit self, now: Duration, hand: Hand?, scene: Scene) -> Li
     )
   }
 
-  // A poke only presses its button at the bottom of that button's travel, and not if it's hidden.
+  // Rule 1: a poke only presses its button at the bottom of that button's travel, and not if it's
+  // hidden.
   claim if succeeds {
     every target: Target {
       if presses(result, target) > 0 {
@@ -141,22 +145,24 @@ pub fn Pointer.update(edit self, now: Duration, hand: Hand?, scene: Scene) -> Li
     }
   }
 
-  // A good poke or pinch takes the button that it lands on, and presses it if it's down.
+  // No numbered rule, since doing nothing would keep them all: a good poke or pinch takes the
+  // button that it lands on, and presses it if it's down.
   claim if succeeds and can_start and before.hold is :free and hand is some(given) {
     before.starts_to(self, given, scene, [], result)
   }
 
-  // A good poke or pinch keeps its button, presses it and activates it. After a brief loss it does
-  // all but the last.
+  // No numbered rule, for the same reason: a good poke or pinch keeps its button, presses it and
+  // activates it. After a brief loss it does all but the last.
   claim if succeeds and is_trusted and not is_late and hand is some(given) {
     before.goes_on_to(self, given, scene, [], result)
   }
 
-  // Scrolling activates nothing. It also takes the button away, for the rest of that poke or pinch.
+  // Rule 4: scrolling activates nothing. It also takes the button away, for the rest of that poke
+  // or pinch.
   claim if succeeds { before.gesture().scrolls_safely_to(@gesture(), [], result) }
 
-  // A free hand only comes to touch or press a button if it lands on it or pinches it, with no more
-  // than a dropout since it was last seen.
+  // Rules 1, 2, 3, 6, 8 and 10: a free hand only comes to touch or press a button if it lands on it
+  // or pinches it, with no more than a dropout since it was last seen.
   claim if succeeds and before.hold is :free {
     every target: Target {
       if presses(result, target) > 0 or @gesture().target() == target {
@@ -165,7 +171,8 @@ pub fn Pointer.update(edit self, now: Duration, hand: Hand?, scene: Scene) -> Li
     }
   }
 
-  // The panels that it can land on next are ones that it was in front of when it was last seen.
+  // Rule 1: the panels that it can land on next are ones that it was in front of when it was last
+  // seen.
   claim if succeeds {
     every panel: Text {
       if @approaches.is_approaching(panel) {
@@ -178,7 +185,7 @@ pub fn Pointer.update(edit self, now: Duration, hand: Hand?, scene: Scene) -> Li
     }
   }
 
-  // The next step is measured from this sample, or from the last one that was tracked.
+  // Rule 1: the next step is measured from this sample, or from the last one that was tracked.
   claim if succeeds and not is_late {
     if is_trusted and hand is some(given) {
       @approaches.follows(before.approaches, scene, given, @settings)
@@ -191,7 +198,8 @@ pub fn Pointer.update(edit self, now: Duration, hand: Hand?, scene: Scene) -> Li
     @approaches.follows(Approaches.new(), scene, given, @settings)
   }
 
-  // Fingers only count as open once they've been seen apart, and until they're seen to close.
+  // Rule 2: fingers only count as open once they've been seen apart, and until they're seen to
+  // close.
   claim if succeeds and @grip.is_open {
     if is_trusted and hand is some(given) {
       given.gap() >= @settings.pinch_open
@@ -207,7 +215,7 @@ pub fn Pointer.update(edit self, now: Duration, hand: Hand?, scene: Scene) -> Li
 
   claim if succeeds and is_trusted and @hold is :pinch(_) { not @grip.is_open }
 
-  // A press outlasts a brief loss, and no longer one.
+  // Rule 3: a press outlasts a brief loss, and no longer one.
   claim if succeeds and not is_trusted and not is_late {
     result.is_empty()
       and @gesture() == before.gesture()
@@ -220,11 +228,15 @@ pub fn Pointer.update(edit self, now: Duration, hand: Hand?, scene: Scene) -> Li
     @last_seen == if is_trusted { some(now) } else if is_late { none } else { before.last_seen }
   }
 
+  // Rule 8: the next landing can tell what has coasted since the last tracked sample.
   claim if succeeds and is_trusted { @seen_tick == scene.tick }
   claim if succeeds and not is_trusted and not is_late { @seen_tick == before.seen_tick }
+
+  // Rule 3: the next sample can tell whether this one was tracked.
   claim if succeeds { (@view.tracking is :tracked) == is_trusted }
 
-  // A press doesn't outlast its button, even if that goes while the hand is unseen and comes back.
+  // Rules 2 and 8: a press doesn't outlast its button, even if that goes while the hand is unseen
+  // and comes back.
   claim if succeeds and before.contact() is some(held) {
     if is_trusted or is_late {
       if held.has_lost_button(before.hold.spot(), scene, @settings) {
@@ -235,24 +247,26 @@ pub fn Pointer.update(edit self, now: Duration, hand: Hand?, scene: Scene) -> Li
     }
   }
 
-  // That includes a button whose content has moved, since the last sample noted where it stood.
+  // Rule 8: the next sample can tell if a button's content has moved from where it stands now.
   claim if succeeds and is_trusted and @contact() is some(held) { held.knows_its_content(scene) }
 
-  // For a poke, the next jump is measured at the spot that the fingertip is over.
+  // Rules 1 and 7: for a poke, the next jump is measured at the spot that the fingertip is over.
   claim if succeeds and is_trusted and hand is some(given) and @hold is :poke(poke) {
     poke.is_at(given.index_tip, scene)
   }
 
-  // No button sinks past its travel, and the fingertip isn't drawn through the panel that it's on.
+  // Rule 7: no button sinks past its travel, and the fingertip isn't drawn through the panel that
+  // it's on.
   claim if succeeds and is_trusted and hand is some(given) {
     @sinks_within_travel(scene) and @holds_fingertip(given.index_tip, scene)
   }
 
-  // So that the fingertip stays held, a poke goes on for as long as it's in the panel.
+  // Rule 7: so that the fingertip stays held, a poke goes on for as long as it's in the panel.
   claim if succeeds and is_trusted and not is_late and hand is some(given) {
     before.keeps_poking(self, given, scene)
   }
 
+  // Rules 3 and 7: the view stays as it was through a brief loss, and is empty after a long one.
   claim if succeeds and not is_trusted {
     identical(
       @view,
@@ -522,6 +536,7 @@ fn Pointer.start_poke(
   placed = scene.panels.get(landing.panel) else panic("a landing is on one of the scene's panels")
   var poke = Poke(placed, landing, @seen_tick, @settings.poke_slop)
 
+  // A new poke is a good one so far, which is what Poke.follow's claims start from.
   prove every target: Target {
     if target.panel == landing.panel and scene.offers(target, landing.at.xy(), @seen_tick) {
       poke.contact.rests_on(target, poke.spot(), scene, @settings)
@@ -561,6 +576,8 @@ fn Pointer.start_pinch(edit self, hand: Hand, scene: Scene, edit events: List<Ev
   aimed = ray.cast(scene) else return
   placed = scene.panels.get(aimed.panel) else panic("a ray meets one of the scene's panels")
   var pinch = Pinch.of(placed, aimed, @seen_tick, hand, @settings) else return
+
+  // A new pinch is a good one so far, which is what Pinch.follow's claims start from.
   prove every target: Target {
     if @aims_plainly_at(target, hand, scene) {
       pinch.contact.rests_on(target, panel_center, scene, @settings)

@@ -5,7 +5,7 @@ fn hand_at(tip: Vec3) -> Hand {
   Hand { index_tip: tip, thumb_tip: tip, knuckle: tip, shoulder: tip, confidence: 1.0 }
 }
 
-test "a slanting poke like those in the proof presses and activates" {
+test "a slanting poke like those in the proof of a quick poke presses and activates" {
   button = Button { id: "play", center: vec2(0.0, 0.0), size: vec2(0.06, 0.04) }
   var scene = Scene.new()
   scene.put(Panel {

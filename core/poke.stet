@@ -104,6 +104,7 @@ pub fn Poke.follow(
     scene.button_of(target) is some(button) and identical(@contact.travel(), button.travel)
   }
 
+  // A fingertip that's still in the panel meets each of `push`'s conditions for going on.
   prove if (old self).is_inside(tip, scene, settings) {
     @footing() is not :off_panel and -@tip.z <= settings.push_through and @contact.travel() >= 0.0
   }
@@ -308,7 +309,9 @@ pub fn Poke.cursor(self) -> Cursor? {
 
 // Whether the poke has caught up with a fingertip and a scene.
 pub spec fn Poke.is_at(self, tip: Vec3, scene: Scene) -> Bool {
-  @contact.is_up_to_date(scene) and identical(@tip, @contact.surface.to_local(tip))
+  @contact.is_up_to_date(scene)
+    and identical(@tip, @contact.surface.to_local(tip))
+    and identical(@spot(), @tip.xy())
 }
 
 // Whether a fingertip is far enough in front of the poke's panel to have let go.

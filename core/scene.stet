@@ -14,7 +14,7 @@ import ./tick { DragId, Tick }
 pub type Scene { internal readonly panels: Map<Text, Placed>, internal readonly tick: Tick = 0 }
   claim every id, placed in @panels { placed.panel.id == id }
 
-  // Content can't move, or be replaced, and look afterward as if it had stood still.
+  // Rule 8: content can't move, or be replaced, and look afterward as if it had stood still.
   claim every method {
     @tick >= old @tick and every id: Text {
       if @scroll_of(id) is some(scroll) {
@@ -28,7 +28,8 @@ pub type Scene { internal readonly panels: Map<Text, Placed>, internal readonly 
     placed.slot.scroll is not some(scroll) or scroll.id.put_at <= @tick
   }
 
-  // Whatever stops content, a hand that was last seen before then can tell that it has coasted.
+  // Rule 8: whatever stops content, a hand that was last seen before then can tell that it has
+  // coasted.
   claim every method {
     every id: Text {
       if @panels.get(id) is some(placed) {

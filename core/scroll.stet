@@ -29,7 +29,7 @@ pub type Scroll {
   handed_over: Duration? = none,
   coast: Coast? = none,
 }
-  claim @content.allows(@offset)
+  claim @content.allows(@offset)  // This is rule 9.
   claim every method { @follows(old self) }
 
 pub fn Scroll.new(id: ContentId, take content: Content) -> Scroll {
