@@ -1,5 +1,8 @@
 # Notes
 
+## Open question
+Should a scroll be able to end twice? If a dragging finger slides off its panel and comes clear of it in one sample, the events are `scroll_ended`, `scroll_started` and `scroll_ended`. It looks like a slip, but they do pair up, and mending it would change an answer.
+
 ## Rules that must always hold
 1. My finger only presses a button that it reached from the front, however fast it went through, and never one that's hidden behind another panel.
 2. One poke or pinch activates at most one button, and that's the one that it landed on.
