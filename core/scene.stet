@@ -9,7 +9,7 @@ import ./panel {
 import ./placed { Pane, Placed }
 import ./scroll { Pull, Scroll }
 import ./surface { Surface, Vec2, Vec3, is_within }
-import ./tick { DragId, Tick }
+import ./tick { DragId, Tick, next_tick }
 
 pub type Scene { internal readonly panels: Map<Text, Placed>, internal readonly tick: Tick = 0 }
   claim every id, placed in @panels { placed.panel.id == id }
@@ -210,10 +210,7 @@ internal fn Scene.withdraw(edit self, panel: Str, drag: DragId) {
   if edit @panels.get(panel) is some(placed) { placed.withdraw(drag) }
 }
 
-internal fn Scene.begin_drag(edit self) -> DragId {
-  @tick += 1
-  DragId { begun_at: @tick }
-}
+internal fn Scene.begin_drag(edit self) -> DragId { DragId { begun_at: next_tick(edit @tick) } }
 
 internal fn Scene.has_panel_within(self, distance: F64, point: Vec3) -> Bool {
   @panels.any((_, placed) => placed.surface.distance_to(point) <= distance)

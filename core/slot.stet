@@ -3,7 +3,7 @@
 
 import ./panel { Content }
 import ./scroll { Scroll }
-import ./tick { ContentId, DragId, Tick }
+import ./tick { ContentId, DragId, Tick, next_tick }
 
 pub type Slot { pub readonly scroll: Scroll? = none, pub readonly coasted_tick: Tick = 0 }
 
@@ -18,11 +18,7 @@ pub fn Slot.has_coasted_since(self, seen_tick: Tick) -> Bool {
 
 // Lends the content. `tick` is the scene's.
 pub fn Slot.to_change(edit self, edit tick: Tick) -> edit Scroll? {
-  if @is_coasting() {
-    tick += 1
-    @coasted_tick = tick
-  }
-
+  if @is_coasting() { @coasted_tick = next_tick(edit tick) }
   if edit @scroll is some(scroll) { scroll } else { none }
 }
 
@@ -32,8 +28,7 @@ pub fn Slot.put(edit self, take content: Content, edit tick: Tick) {
   if edit @to_change(edit tick) is some(scroll) {
     scroll.replace_content(content)
   } else {
-    tick += 1
-    @scroll = Scroll(ContentId { put_at: tick }, content)
+    @scroll = Scroll(ContentId { put_at: next_tick(edit tick) }, content)
   }
 }
 
